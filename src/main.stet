@@ -1,0 +1,20 @@
+// pump-ring --ring FILE --block NAME
+import cli
+import settings
+import ./config
+import ./server
+
+// Runs the valve controller of one block of vines.
+data Options is cli.Cli {
+  ring: cli.File,  // the ring file, which is the same on every controller
+  block: Text,     // the block's name in that file
+}
+
+// The exit code is 2 for a bad option or ring file, and 1 for any other failure.
+fn main() {
+  options = cli.read<Options>("pump-ring")
+  loaded = settings.load(() => config.read(cli.given<Options>().ring.path()))
+  place = loaded.ring.place_of(options.block)
+    else fail settings.invalid("--block", "the ring has no block named {options.block}")
+  server.run(loaded, place)
+}

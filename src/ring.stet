@@ -1,0 +1,23 @@
+// The ring as the grower configured it. Every controller has the same one.
+
+pub const max_blocks = 256
+pub const max_span: Int = 30 * 24 * 60 * 60 * 1000
+pub const min_timeout = 50
+
+// A length of time that the grower chose, in milliseconds.
+pub type Span = Int where 1 <= it <= max_span
+
+// A block's position in the ring, from 0.
+pub type Place = Int where 0 <= it < max_blocks
+
+pub data Block { name: Text, lease: Span }
+
+pub data Ring {
+  blocks: List<Block>,
+  margin: Span,   // how long to wait past the end of a silent holder's lease
+  timeout: Span,  // how long a controller has to answer
+} where 1 <= blocks.size <= max_blocks and timeout >= min_timeout
+
+pub fn Ring.size(self) -> Int { @blocks.size }
+
+pub fn Ring.place_of(self, name: Str) -> Place? { @blocks.find_where(block => block.name == name) }
