@@ -21,3 +21,19 @@ pub data Ring {
 pub fn Ring.size(self) -> Int { @blocks.size }
 
 pub fn Ring.place_of(self, name: Str) -> Place? { @blocks.find_where(block => block.name == name) }
+
+// How long to wait, by this controller's clock, to be sure that a lease of this length is over by
+// its holder's. A lease may begin as late as a timeout after it was asked for. The 3% covers two
+// clocks that are each 1% off, in opposite directions, and the last millisecond covers rounding.
+pub fn Ring.time_to_outlast(self, lease: Span) -> Int {
+  nominal = @timeout + lease + @margin
+  nominal + (nominal * 3).ceil_div(100) + 1
+}
+
+pub fn Ring.longest_lease(self) -> Span {
+  claim every block in @blocks { block.lease <= result }
+
+  var longest: Span = 1
+  for block in @blocks { longest = max(longest, block.lease) }
+  longest
+}

@@ -1,0 +1,12 @@
+import ./ring { Place }
+
+// A reading of one controller's own clock, in milliseconds since it started. Readings from
+// different controllers are never compared.
+pub type Time = Int
+
+// Names one request for the pump, or one release of it.
+pub data Ticket {
+  place: Place,
+  run: u64,    // drawn at random at each start, so that nothing from before a power cut counts
+  time: Time,  // when it was issued, by the issuer's clock
+}

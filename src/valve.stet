@@ -1,0 +1,67 @@
+// The simulated valve, and its interlock. It opens only with promises from a quorum, and shuts by
+// its own timer, so it's shut on time even if the controller is held up.
+import ./ring { Place, Ring }
+import ./ticket { Ticket, Time }
+
+pub type Valve {
+  pub readonly place: Place,
+  pub readonly run: u64,
+  // For each controller, the time until which its promise lets this valve be open.
+  pub readonly covered_until: List<Time>,
+  // Promises for requests from before this time were given back.
+  pub readonly released_before: Time = 0,
+  // When the lease ends or ended. It's none if there has been no lease since the last release.
+  pub readonly lease_end: Time? = none,
+}
+
+// A valve is shut when its controller starts.
+pub fn Valve.new(ring: Ring, place: Place, run: u64) -> Valve {
+  claim result.lease_end is none
+
+  Valve { place, run, covered_until: List.filled(ring.size(), 0) }
+}
+
+pub fn Valve.is_open(self, now: Time) -> Bool { @lease_end is some(end) and now < end }
+
+pub fn Valve.request(self, now: Time) -> Ticket { Ticket { place: @place, run: @run, time: now } }
+
+// A promise is timed from the request, which certainly came before the voter began to count.
+pub fn Valve.hear_promise(edit self, ring: Ring, voter: Place, request: Ticket) {
+  claim @lease_end == old @lease_end
+
+  if request.run != @run or request.time < @released_before { return }
+  end = request.time + ring.timeout + ring.blocks[@place].lease
+  @covered_until[voter] = max(@covered_until[voter], end)
+}
+
+// A quorum is more than half of the ring, or exactly half with the first block, so any two overlap.
+pub fn has_quorum(covered_until: [Time], end: Time) -> Bool {
+  in_favor = covered_until.count(until => until >= end)
+  against = covered_until.size - in_favor
+  in_favor > against or (in_favor == against and in_favor > 0 and covered_until[0] >= end)
+}
+
+// Opens the valve if a quorum's promises cover a whole lease from now, and returns whether it did.
+pub fn Valve.try_open(edit self, ring: Ring, now: Time) -> Bool {
+  // A lease is exactly as long as the ring says, and is never extended.
+  claim if result {
+    old @lease_end is none and @lease_end == now + ring.blocks[@place].lease
+  }
+
+  claim if not result { @lease_end == old @lease_end }
+
+  end = now + ring.blocks[@place].lease
+  if @lease_end is not none or not has_quorum(@covered_until, end) { return false }
+  @lease_end = end
+  true
+}
+
+// Shuts the valve, and gives back every promise. The ticket tells the voters so.
+pub fn Valve.release(edit self, now: Time) -> Ticket {
+  claim @lease_end is none
+
+  @lease_end = none
+  @released_before = now
+  @covered_until = List.filled(@covered_until.size, 0)
+  @request(now)
+}

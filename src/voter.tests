@@ -1,0 +1,52 @@
+import ./examples { ring_of }
+
+const pair: Ring = ring_of([7000, 17_000])
+
+// By this time, a voter that started at 0 is free.
+const later = 100_000
+
+fn north(time: Time) -> Ticket { Ticket { place: 0, run: 11, time } }
+
+fn south(time: Time) -> Ticket { Ticket { place: 1, run: 22, time } }
+
+fn promised_to_north() -> Voter {
+  var voter = Voter(pair, 0)
+  expect voter.promise(pair, north(50), later)
+  voter
+}
+
+test "after a start, nothing is promised until the longest lease must be over" {
+  var voter = Voter(pair, 0)
+  expect not voter.promise(pair, north(1), 20_600)
+  expect voter.promise(pair, north(1), 20_601)
+}
+
+test "a promise outlasts the timeout, the lease and the margin by 3%" {
+  var voter = promised_to_north()
+  expect not voter.promise(pair, south(1), later + 10_300)
+  expect voter.promise(pair, south(1), later + 10_301)
+}
+
+test "a newer request renews a promise, and a repeat doesn't" {
+  var voter = promised_to_north()
+  expect voter.promise(pair, north(50), later + 500) and voter.bound_until == later + 10_301
+  expect voter.promise(pair, north(51), later + 500) and voter.bound_until == later + 10_801
+}
+
+test "a holder that has restarted can't take over its own promise" {
+  var voter = promised_to_north()
+  expect not voter.promise(pair, Ticket { ..north(60), run: 12 }, later)
+}
+
+test "the holder's release frees the voter" {
+  var voter = promised_to_north()
+  voter.hear_release(north(51), later)
+  expect voter.promise(pair, south(1), later)
+}
+
+test "a late release doesn't, even after a late request, and nor does someone else's" {
+  var voter = promised_to_north()
+  expect voter.promise(pair, north(10), later)
+  voter.hear_release([north(20), north(50), south(99)][each(0..3)], later)
+  expect not voter.promise(pair, south(1), later)
+}
