@@ -8,5 +8,5 @@ pub type Time = Int
 pub data Ticket {
   place: Place,
   run: u64,    // drawn at random at each start, so that nothing from before a power cut counts
-  time: Time,  // when it was issued, by the issuer's clock
+  time: Size,  // when it was issued, by the issuer's clock
 }

@@ -1,0 +1,112 @@
+// A message as a signed datagram. README.md has the layout.
+import cursor
+import sha256
+import ./message { Message, Turn }
+import ./ring { Place, Span }
+import ./ticket { Ticket }
+
+const version: u8 = 1
+const signature_size = 32
+
+table Kind | code: u8 {
+  token    | 1
+  request  | 2
+  promise  | 3
+  watering | 4
+  release  | 5
+}
+
+pub data Envelope {
+  fingerprint: u64,  // of the sender's ring file
+  sender: Place,
+  message: Message,
+}
+
+pub type Rejection = bad_signature | malformed
+
+pub fn seal(key: [u8], envelope: Envelope) -> List<u8> {
+  var bytes = encode(envelope)
+  bytes.extend(sha256.hmac(key, bytes).to_send())
+  bytes
+}
+
+pub fn open(key: [u8], datagram: [u8]) -> Envelope fails Rejection {
+  // Nothing is accepted unless it's signed with the ring's key.
+  claim if succeeds {
+    size = datagram.size - signature_size
+    size >= 0 and sha256.verify(key, datagram[..size], datagram[size..])
+  }
+
+  size = datagram.size - signature_size
+  if size < 0 or not sha256.verify(key, datagram[..size], datagram[size..]) { fail :bad_signature }
+  decode(datagram[..size]) catch _ { fail :malformed }
+}
+
+fn encode(envelope: Envelope) -> List<u8> {
+  var bytes: List<u8> = [version]
+  bytes.put_be64(envelope.fingerprint)
+  bytes.push(u8(envelope.sender))
+  match envelope.message {
+    :token(turn) => {
+      bytes.push(Kind.token.code)
+      bytes.put_be64(u64(turn))
+    }
+    :request(turn, request) => {
+      bytes.push(Kind.request.code)
+      bytes.put_be64(u64(turn))
+      put_ticket(edit bytes, request)
+    }
+    :promise(request) => {
+      bytes.push(Kind.promise.code)
+      put_ticket(edit bytes, request)
+    }
+    :watering(turn, left) => {
+      bytes.push(Kind.watering.code)
+      bytes.put_be64(u64(turn))
+      bytes.put_be32(u32(left))
+    }
+    :release(release) => {
+      bytes.push(Kind.release.code)
+      put_ticket(edit bytes, release)
+    }
+  }
+
+  bytes
+}
+
+fn put_ticket(edit bytes: List<u8>, ticket: Ticket) {
+  bytes.push(u8(ticket.place))
+  bytes.put_be64(ticket.run)
+  bytes.put_be64(u64(ticket.time))
+}
+
+fn decode(bytes: [u8]) -> Envelope {
+  var input = cursor.new(bytes)
+  if input.u8() != version { fail Rejection.malformed }
+  fingerprint = input.be64()
+  sender = input.u8()
+  code = input.u8()
+  kind = Kind.all.first_where(each => each.code == code) else fail Rejection.malformed
+  message: Message = match kind {
+    :token => :token(read_count(edit input))
+    :request => :request(read_count(edit input), read_ticket(edit input))
+    :promise => :promise(read_ticket(edit input))
+    :watering => :watering(read_count(edit input), read_span(edit input))
+    :release => :release(read_ticket(edit input))
+  }
+
+  if not input.is_at_end() { fail Rejection.malformed }
+  Envelope { fingerprint, sender, message }
+}
+
+fn read_count(edit input: cursor.Cursor) -> Size {
+  Size.of(input.be64()) else fail Rejection.malformed
+}
+
+fn read_span(edit input: cursor.Cursor) -> Span {
+  Span.of(input.be32()) else fail Rejection.malformed
+}
+
+fn read_ticket(edit input: cursor.Cursor) -> Ticket {
+  Ticket { place: input.u8(), run: input.be64(), time: read_count(edit input) }
+}
