@@ -1,0 +1,162 @@
+// A ring of controllers on a simulated network, which runs hours in a moment. It checks the safety
+// rules at every opening, from what the valves do and not from what the controllers believe.
+import random
+import ./controller { Controller }
+import ./message { Message, Turn }
+import ./ring { Place, Ring }
+
+// Times here are true ones, in milliseconds.
+pub data Machine {
+  controller: Controller? = none,  // none while it has no power
+  started_at: Int = 0,
+  clock_percent: Int = 100,
+}
+
+pub data Packet { arrives_at: Int, from: Place, to: Place, message: Message }
+
+pub data Watering {
+  place: Place,
+  turn: Turn,
+  opened_at: Int,
+  shut_at: Int? = none,
+  // No other valve may open before this. It's past the lease and the margin, unless the holder
+  // shuts its valve itself.
+  reserved_until: Int,
+}
+
+pub data Weather { loss: F64 = 0.0, repeats: F64 = 0.0, lateness: F64 = 0.0, max_delay: Int = 5 }
+
+pub data Field {
+  ring: Ring,
+  machines: List<Machine>,
+  rng: random.Rng,
+  now: Int = 0,
+  weather: Weather = Weather {},
+  cut_links: Set<(Place, Place)> = Set(),
+  in_flight: List<Packet> = [],
+  waterings: List<Watering> = [],
+}
+
+// How late a late packet may be.
+pub const max_lateness = 60_000
+
+pub fn Field.new(ring: Ring, seed: Int = 0) -> Field {
+  var field = Field { ring, machines: List.filled(ring.size(), Machine {}), rng: random.new(seed) }
+  for place in 0..ring.size() { field.power_on(place) }
+  field
+}
+
+pub fn Field.power_on(edit self, place: Place, clock_percent: Int = 100) {
+  @power_off(place)
+  controller = Controller(@ring, place, @rng.next())
+  @machines[place] = Machine { controller, started_at: @now, clock_percent }
+}
+
+pub fn Field.power_off(edit self, place: Place) {
+  @machines[place].controller = none
+  for edit watering in @waterings {
+    if watering.place == place and watering.shut_at is none { watering.shut_at = @now }
+  }
+}
+
+pub fn Field.stop(edit self, place: Place) {
+  @drive(place, (edit controller, now) => controller.stop(now))
+  @power_off(place)
+}
+
+pub fn Field.run_for(edit self, time: Int) {
+  end = @now + time
+  while @step(end) {}
+}
+
+// Runs until a block opens its valve, which has to happen within ten minutes.
+pub fn Field.run_until_opens(edit self, place: Place) {
+  end = @now + 600_000
+  count = @waterings.size
+  while not @waterings[count..].any(watering => watering.place == place) { expect @step(end) }
+}
+
+// Returns the blocks that have opened their valves since then, in order.
+pub fn Field.order_since(self, time: Int) -> List<Place> {
+  @waterings.filter(watering => watering.opened_at >= time).map(watering => watering.place)
+}
+
+// Takes the next event, or returns false if there's none before `end`.
+fn Field.step(edit self, end: Int) -> Bool {
+  wakes = @machines.map(machine => machine.wake_at() else end)
+  sleeper = wakes.find_min_by(time => time) else panic("a ring isn't empty")
+  arrival = @in_flight.last()?.arrives_at else end
+  @now = max(@now, min(end, min(arrival, wakes[sleeper])))
+  if @now == end { return false }
+
+  if arrival < wakes[sleeper] and @in_flight.pop() is some(packet) {
+    @drive(
+      packet.to,
+      (edit controller, now) => controller.receive(packet.from, packet.message, now),
+    )
+  } else {
+    @drive(sleeper, (edit controller, now) => controller.tick(now))
+  }
+
+  true
+}
+
+fn Machine.wake_at(self) -> Int? {
+  @started_at + ((try @controller?.wake_at()) * 100).ceil_div(@clock_percent)
+}
+
+// Calls a controller that has power, and carries out its actions.
+fn Field.drive(edit self, place: Place, call: fn(edit Controller, Int)) {
+  edit machine = @machines[place]
+  clock = (@now - machine.started_at) * machine.clock_percent / 100
+  edit controller = machine.controller else return
+  call(edit controller, clock)
+  for action in controller.take_actions() {
+    match action {
+      :send(to, message) => @post(place, to, message)
+      :broadcast(message) => for to in 0..@ring.size() { @post(place, to, message) }
+      :valve_opened(turn) => @record_opening(place, turn)
+      :valve_shut(_) => @record_shutting(place)
+    }
+  }
+}
+
+fn Field.post(edit self, from: Place, to: Place, message: Message) {
+  if @cut_links.has((from, to)) or @rng.chance(@weather.loss) { return }
+  loop {
+    max_delay = if @rng.chance(@weather.lateness) { max_lateness } else { @weather.max_delay }
+    arrives_at = @now + 1 + @rng.below(max_delay)
+
+    // The next to arrive is last.
+    at = @in_flight.partition_point(packet => packet.arrives_at > arrives_at)
+    @in_flight.insert(at, Packet { arrives_at, from, to, message })
+    if not @rng.chance(@weather.repeats) { return }
+  }
+}
+
+fn Field.record_opening(edit self, place: Place, turn: Turn) {
+  if @waterings.last() is some(previous) {
+    expect previous.shut_at is not none
+    expect @now >= previous.reserved_until
+  }
+
+  // A controller never uses a turn again, or goes back to an earlier one, while it has power.
+  started_at = @machines[place].started_at
+  expect @waterings.all(earlier => {
+    earlier.place != place or earlier.opened_at <= started_at or earlier.turn < turn
+  })
+
+  reserved_until = @now + @ring.blocks[place].lease + @ring.margin
+  @waterings.push(Watering { place, turn, opened_at: @now, reserved_until })
+}
+
+fn Field.record_shutting(edit self, place: Place) {
+  edit watering = @waterings[@waterings.size - 1]
+  expect watering.place == place and watering.shut_at is none
+  watering.shut_at = @now
+  watering.reserved_until = @now
+
+  // By its own clock, which counts whole milliseconds, it was open for no longer than its lease.
+  open_time = (@now - watering.opened_at) * @machines[place].clock_percent / 100
+  expect open_time <= @ring.blocks[place].lease
+}
