@@ -1,5 +1,7 @@
+import random
 import ./examples { ring_of }
-import ./field { Field }
+import ./ring { Span }
+import ./field { Field, Packet, Weather, max_lateness }
 
 fn four_blocks() -> Field { Field(ring_of([5000, 8000, 3000, 6000])) }
 
@@ -53,4 +55,166 @@ test "a holder that's stopped hands the token on at once" {
   stopped_at = field.now
   field.run_until_opens(2)
   expect field.now - stopped_at < 250
+}
+
+fn five_blocks(seed: Int = 0) -> Field { Field(ring_of([5000, 8000, 3000, 6000, 4000]), seed) }
+
+// Cuts these blocks off from the rest, in both directions.
+fn Field.partition(edit self, side: [Place]) {
+  for inside in side {
+    for outside in 0..@ring.size() {
+      if not side.has(outside) { @cut_links.extend([(inside, outside), (outside, inside)]) }
+    }
+  }
+}
+
+// Expects just these blocks to water, in this order, for three rounds.
+fn Field.expect_rounds(edit self, round: List<Place>) {
+  @run_until_opens(round[0])
+  since = @now
+  for _ in 0..3 { @run_until_opens(round[0]) }
+  expect @order_since(since) == round + round + round + [round[0]]
+}
+
+test "an old token, or any other old message, changes nothing" {
+  var field = four_blocks(), recorded = List<Packet>()
+  for _ in 0..40_000 {
+    field.run_for(1)
+    recorded.extend(field.in_flight.filter(packet => packet.arrives_at == field.now))
+  }
+
+  expect recorded.any(packet => packet.message == :token(3))
+  field.run_until_opens(0)
+  since = field.now
+  for packet in recorded {
+    field.in_flight.push(Packet { ..packet, arrives_at: field.now })
+    field.run_for(100)
+  }
+
+  order = field.order_since(since)
+  expect order.size > 4 and order == List.filled_by(order.size, i => i % 4)
+}
+
+test "when all the others try to replace the token at once, one waters" (seed: Int) {
+  var field = five_blocks(seed)
+  field.run_until_opens(0)
+  field.power_off(0)
+  for place in 0..5 { field.partition([place]) }
+  field.run_for(30_000)
+  expect field.machines[1..].all(machine => machine.controller?.activity is some(:asking(_)))
+
+  field.weather.max_delay = 300
+  field.cut_links.clear()
+  field.run_for(2500)
+  expect field.waterings.size == 2
+}
+
+test "a holder that's cut off finishes its lease, and then only the larger side waters" {
+  var field = five_blocks()
+  field.run_until_opens(1)
+  field.partition([0, 1])
+  field.expect_rounds([2, 3, 4])
+  field.cut_links.clear()
+  field.expect_rounds([0, 1, 2, 3, 4])
+}
+
+test "of two equal halves, the one with the first block waters" {
+  var field = four_blocks()
+  field.partition([1, 2])
+  field.expect_rounds([0, 3])
+}
+
+test "without a quorum nobody waters, until there is one again" {
+  var field = five_blocks()
+  for place in [0, 2, 3] { field.power_off(place) }
+  field.run_for(300_000)
+  expect field.waterings.is_empty()
+  field.power_on(3)
+  field.expect_rounds([1, 3, 4])
+}
+
+test "voters that restart during a lease don't let a second valve open" {
+  var field = Field(ring_of([60_000, 1000, 1000]))
+  field.run_until_opens(0)
+  field.partition([0])
+  for place in [1, 2] { field.power_on(place) }
+  field.expect_rounds([1, 2])
+}
+
+test "a slow holder's day-long lease is waited out by fast voters" {
+  var field = Field(Ring { ..ring_of([86_400_000, 1000, 1000]), margin: 1, timeout: 100_000 })
+  for place in 0..3 {
+    field.power_on(place, clock_percent: if place == 0 { 99 } else { 101 })
+  }
+
+  while field.waterings.is_empty() { field.run_for(1_000_000) }
+  expect field.order_since(0).last() == 0
+  field.partition([0])
+  field.run_for(90_000_000)
+  expect field.order_since(0).has(1)
+}
+
+test "a controller that can't hear, or can't be heard, is skipped" {
+  var field = five_blocks()
+  field.run_for(each(0, 20_000, 25_000))
+  is_deaf = each(false, true)
+  for other in [0, 1, 3, 4] {
+    field.cut_links.add(if is_deaf { (other, 2) } else { (2, other) })
+  }
+
+  field.run_for(60_000)
+  field.expect_rounds([0, 1, 3, 4])
+}
+
+test "one broken link costs no block its turn" {
+  var field = five_blocks()
+  field.cut_links.add((1, each(0, 2, 3, 4)))
+  field.expect_rounds([0, 1, 2, 3, 4])
+}
+
+test "with a third of the messages lost, every block gets nearly all its turns" (seed: Int) {
+  var field = five_blocks(seed)
+  field.weather = Weather { loss: 0.33, repeats: 0.2, max_delay: 100 }
+  field.run_for(600_000)
+
+  // There's time for 22 rounds.
+  for place in 0..5 {
+    expect field.order_since(0).count(each => each == place) >= 15
+  }
+}
+
+// The field checks the safety rules throughout.
+test "no storm opens two valves, and afterward the ring recovers" (seed: Int) {
+  var rng = random.new(seed)
+  size = 1 + rng.below(6)
+  leases: List<Span> = List.filled_by(size, _ => 1 + rng.below(8000))
+  var field = Field(Ring { ..ring_of(leases), margin: 1 + rng.below(1000) }, seed)
+  for _ in 0..60 {
+    place = rng.below(size)
+    match rng.below(10) {
+      0 => field.power_off(place)
+      1 => field.stop(place)
+      2 | 3 | 4 => field.power_on(place, clock_percent: 99 + rng.below(3))
+      5 => field.cut_links.add((place, rng.below(size)))
+      6 => field.partition([place, rng.below(size)])
+      7 | 8 => field.cut_links.clear()
+      else => field.weather = Weather {
+        loss: rng.float() / 2.0,
+        repeats: rng.float() / 2.0,
+        lateness: rng.float() / 4.0,
+        max_delay: 1 + rng.below(1000),
+      }
+    }
+
+    field.run_for(rng.below(15_000))
+  }
+
+  field.weather = Weather {}
+  field.cut_links.clear()
+  for dead in 0..size {
+    if field.machines[dead].controller is none { field.power_on(dead) }
+  }
+
+  field.run_for(max_lateness + 30_000)
+  field.expect_rounds(List.filled_by(size, i => i))
 }

@@ -101,6 +101,8 @@ fn Field.step(edit self, end: Int) -> Bool {
   true
 }
 
+fn Machine.clock(self, now: Int) -> Int { (now - @started_at) * @clock_percent / 100 }
+
 fn Machine.wake_at(self) -> Int? {
   @started_at + ((try @controller?.wake_at()) * 100).ceil_div(@clock_percent)
 }
@@ -108,7 +110,7 @@ fn Machine.wake_at(self) -> Int? {
 // Calls a controller that has power, and carries out its actions.
 fn Field.drive(edit self, place: Place, call: fn(edit Controller, Int)) {
   edit machine = @machines[place]
-  clock = (@now - machine.started_at) * machine.clock_percent / 100
+  clock = machine.clock(@now)
   edit controller = machine.controller else return
   call(edit controller, clock)
   for action in controller.take_actions() {
@@ -156,7 +158,7 @@ fn Field.record_shutting(edit self, place: Place) {
   watering.shut_at = @now
   watering.reserved_until = @now
 
-  // By its own clock, which counts whole milliseconds, it was open for no longer than its lease.
-  open_time = (@now - watering.opened_at) * @machines[place].clock_percent / 100
-  expect open_time <= @ring.blocks[place].lease
+  // It shut at the first step at which its own clock showed that the lease was over, or sooner.
+  machine = @machines[place]
+  expect machine.clock(@now - 1) < machine.clock(watering.opened_at) + @ring.blocks[place].lease
 }
