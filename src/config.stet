@@ -2,11 +2,13 @@
 import addr
 import json { Json }
 import settings
+import sha256
 import system
 import time
 import ./ring { Block, Ring, Span, max_blocks, max_span, min_timeout }
 
 const max_name_size = 64
+const min_key_size = 16
 const name_bytes = ascii_set_where(c => c is 'a'..='z' | 'A'..='Z' | '0'..='9' | '-' | '_')
 
 type Name = Text
@@ -21,8 +23,20 @@ data RingFile is Json {
   timeout_seconds: time.Seconds = 1s,
 }
 
-pub data Config { ring: Ring, addresses: List<settings.Peer> }
-  where addresses.size == ring.blocks.size
+pub data Config {
+  ring: Ring,
+  addresses: List<settings.Peer>,
+  fingerprint: u64,  // differs if anything but the file's layout does
+} where addresses.size == ring.blocks.size
+
+pub fn read_key() -> settings.Secret {
+  key = settings.secret("RING_KEY") else fail settings.invalid("RING_KEY", "it isn't set")
+  if key.expose().size < min_key_size {
+    fail settings.invalid("RING_KEY", "it needs at least {min_key_size} characters")
+  }
+
+  key
+}
 
 // Call this inside `settings.load`, which lets the file name addresses.
 pub fn read(path: Path) -> Config {
@@ -54,7 +68,14 @@ pub fn read(path: Path) -> Config {
 
   margin = span_of("margin_seconds", file.margin_seconds, 1)
   timeout = span_of("timeout_seconds", file.timeout_seconds, min_timeout)
-  Config { ring: Ring { blocks, margin, timeout }, addresses }
+  ring = Ring { blocks, margin, timeout }
+  Config { ring, addresses, fingerprint: fingerprint_of(ring, endpoints) }
+}
+
+fn fingerprint_of(ring: Ring, endpoints: [addr.Endpoint]) -> u64 {
+  var text = "{ring.margin} {ring.timeout}\n"
+  for place, block in ring.blocks { text.add("{block.name} {endpoints[place]} {block.lease}\n") }
+  sha256.sha256(text).be64(0) else panic("a hash has 32 bytes")
 }
 
 // Host names aren't allowed, since each send would wait for a lookup while a lease is running.

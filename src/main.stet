@@ -1,4 +1,4 @@
-// pump-ring --ring FILE --block NAME
+// RING_KEY=SECRET pump-ring --ring FILE --block NAME
 import cli
 import settings
 import ./config
@@ -10,11 +10,11 @@ data Options is cli.Cli {
   block: Text,     // the block's name in that file
 }
 
-// The exit code is 2 for a bad option or ring file, and 1 for any other failure.
+// The exit code is 2 for a bad option, key or ring file, and 1 for any other failure.
 fn main() {
   options = cli.read<Options>("pump-ring")
   loaded = settings.load(() => config.read(cli.given<Options>().ring.path()))
   place = loaded.ring.place_of(options.block)
     else fail settings.invalid("--block", "the ring has no block named {options.block}")
-  server.run(loaded, place)
+  server.run(loaded, place, config.read_key())
 }

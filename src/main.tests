@@ -1,8 +1,13 @@
 // These tests run the real main on simulated machines, with a simulated network and clocks.
-import server/scenarios { checkpoint, run_command, send_sigterm, udp_connect_to, write_bytes }
+import server/scenarios {
+  Checkpoint, becomes_true, checkpoint, host, run_command, send_sigterm, udp_connect_to, wait,
+  write_bytes,
+}
 import ./status
 
 with scenarios
+
+const key = "a-key-for-the-tests"
 
 const lone_ring =
   `{"blocks": [{"name": "north", "address": "127.0.0.1:8090", "lease_seconds": 10}]}`
@@ -10,7 +15,7 @@ const lone_ring =
 fn with_lone_controller(scene: fn()) {
   scenarios.run(
     main,
-    settings: ["--ring", "ring.json", "--block", "north"],
+    settings: ["RING_KEY={key}", "--ring", "ring.json", "--block", "north"],
     files: [("ring.json", lone_ring)],
     () => {
       udp_connect_to("grower", 8090)
@@ -81,4 +86,104 @@ test "a bad ring file is refused, with the reason" {
 
   (ring_file, reason) = cases[each(0..cases.size)]
   expect_refused(ring_file, reason)
+}
+
+test "a missing or short key is refused" {
+  scenarios.run(main, autostart: false, files: [("ring.json", lone_ring)], () => {
+    outcome = run_command(each("", "RING_KEY=fifteen-letters ") + "--ring ring.json --block north")
+    expect outcome.exit_code == 2 and outcome.stderr.contains("RING_KEY")
+  })
+}
+
+const names: List<Text> = ["north", "east", "south"]
+
+// The machines get these addresses in the order that they're first named.
+const trio_ring = `{"margin_seconds": 1, "timeout_seconds": 0.5, "blocks": [`
+  + `{"name": "north", "address": "10.0.0.2:7400", "lease_seconds": 2},`
+  + `{"name": "east", "address": "10.0.0.3:7400", "lease_seconds": 3},`
+  + `{"name": "south", "address": "10.0.0.4:7400", "lease_seconds": 1}]}`
+
+fn start_controller(name: Str, ring_file: Str = trio_ring, ring_key: Str = key) {
+  host(name).write_file("ring.json", ring_file)
+  host(name).start_service("RING_KEY={ring_key} --ring ring.json --block {name}")
+}
+
+// Runs a scene with three controllers, and gives it the moment before they started.
+fn with_trio(scene: fn(Checkpoint)) {
+  scenarios.run(main, autostart: false, () => {
+    since = checkpoint()
+    for name in names { start_controller(name) }
+    scene(since)
+  })
+}
+
+// Returns the lines that the valves have printed, without their times.
+fn valve_events(since: Checkpoint) -> List<Text> {
+  lines = since.output().lines().filter(line => line.contains("valve"))
+  lines.map(line => copy (line.cut(' ').1 else panic("a line begins with its time")))
+}
+
+// Returns the blocks that have opened their valves, in order.
+fn openings(since: Checkpoint) -> List<Text> {
+  valve_events(since).filter(line => line.contains("open")).map(line => copy line.cut(':').0)
+}
+
+// Waits until a block opens its valve, and returns a checkpoint from just afterward.
+fn wait_for_opening(name: Str) -> Checkpoint {
+  since = checkpoint()
+  expect becomes_true(30s, () => openings(since).has(name))
+  checkpoint()
+}
+
+test "three controllers take turns" {
+  with_trio(since => {
+    wait(12500ms)
+    expect valve_events(since) == [
+      "north: valve open, turn 1",
+      "north: valve shut, turn 1",
+      "east: valve open, turn 2",
+      "east: valve shut, turn 2",
+      "south: valve open, turn 3",
+      "south: valve shut, turn 3",
+      "north: valve open, turn 4",
+    ]
+  })
+}
+
+test "after a holder loses power, its lease and the margin are waited out, whatever the date does" {
+  with_trio(_ => {
+    since = wait_for_opening("east")
+    host("east").power_loss()
+    host("south").move_clock(24h)
+    wait(4s)
+    expect openings(since).is_empty()
+    wait(5s)
+    expect openings(since) == ["south", "north", "south"]
+  })
+}
+
+test "SIGTERM shuts the valve and hands the token on" {
+  with_trio(_ => {
+    since = wait_for_opening("east")
+    host("east").send_sigterm()
+    wait(300ms)
+    expect valve_events(since) == ["east: valve shut, turn 2", "south: valve open, turn 3"]
+    expect since.exit_codes() == [0]
+  })
+}
+
+test "a controller with the wrong key or another ring file gets no water, and is skipped" {
+  scenarios.run(main, autostart: false, () => {
+    since = checkpoint()
+    start_controller("north")
+    if each(false, true) {
+      start_controller("east", ring_key: "not-the-key-of-this-ring")
+    } else {
+      start_controller("east", ring_file: trio_ring.replace(": 3", ": 30"))
+    }
+
+    start_controller("south")
+    wait(60s)
+    expect openings(since).size > 20 and not openings(since).has("east")
+  })
 }

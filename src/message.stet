@@ -1,5 +1,5 @@
 // What controllers say to each other.
-import ./ring { Span }
+import ./ring { Ring, Span }
 import ./ticket { Ticket }
 
 // Turns are numbered from 1, and go around the ring, so each belongs to just one block.
@@ -11,3 +11,15 @@ pub type Message =
   | promise(Ticket)                   // The sender has promised the pump for this request.
   | watering(turn: Turn, left: Span)  // The turn's valve is open, for this much longer.
   | release(Ticket)                   // The sender's valve is shut, and it gives its promises back.
+
+// No ring gets this far, and it leaves room to keep counting.
+const max_turn = 1 << 53
+
+// Returns whether a controller of this ring could have sent the message.
+pub fn Message.fits(self, ring: Ring) -> Bool {
+  match self {
+    :token(turn) | :watering(turn, _) => turn <= max_turn
+    :request(turn, request) => turn <= max_turn and request.place < ring.size()
+    :promise(ticket) | :release(ticket) => ticket.place < ring.size()
+  }
+}

@@ -1,32 +1,104 @@
-// One controller's UDP server.
+// Connects a controller to its UDP socket, its clock and its output.
 import error
 import net
 import serving
+import settings
 import tasks
 import ./config { Config }
+import ./controller { Controller }
+import ./message { Message }
 import ./ring { Place }
 import ./status
+import ./ticket { Time }
+import ./wire { Envelope }
 
 const max_datagram_size = 1024
 
+// A send only waits if the system's buffer is full. Losing the message is better than falling
+// behind.
+const send_limit = 20ms
+
+type Server {
+  config: Config,
+  key: settings.Secret,
+  socket: net.Socket,
+  started: MonotonicTime,
+  controller: Controller,
+}
+
 // Serves until SIGTERM or Ctrl-C.
-pub fn run(config: Config, place: Place) {
+pub fn run(take config: Config, place: Place, take key: settings.Secret) {
   address = config.addresses[place]
   _serving = serving.begin()
   socket = net.listen_udp(address.host, address.port)
-  Console.line("{config.ring.blocks[place].name} is listening")
-  tasks.cancel_when(() => serve(socket, config, place), () => { _ = Signal.wait_for_term() })
+  run_id = Random.bytes(8).be64(0) else panic("there are 8 bytes")
+  controller = Controller(config.ring, place, run_id)
+  var server = Server { config, key, socket, started: Clock.monotonic(), controller }
+  server.print("listening")
+  tasks.cancel_when(() => server.serve(), () => { _ = Signal.wait_for_term() })
+  server.controller.stop(server.now())
+  server.perform_actions()
 }
 
-fn serve(socket: net.Socket, config: Config, place: Place) {
+// Leases are timed by the monotonic clock, so setting the date can't affect them.
+fn Server.now(self) -> Time { (Clock.monotonic() - @started).ms() }
+
+fn Server.serve(edit self) {
   while not tasks.is_canceled() {
+    wait = Duration.from_ms(max(@controller.wake_at() - @now(), 1))
     var datagram = List<u8>()
-    match Udp.receive(socket, edit datagram, max_datagram_size) {
-      :ok(_, sender) => if status.is_request(datagram) {
-        _ = Udp.reply(socket, sender, status.report(config.ring, place))
-      }
+    received = tasks.limit_waits(wait, () => Udp.receive(@socket, edit datagram, max_datagram_size))
+    @controller.tick(@now())
+    match received {
+      :ok(_, sender) => @handle_datagram(datagram, sender)
       :refused | :timed_out | :canceled => {}
       :closed | :malformed => fail error.other("the socket failed")
     }
+
+    @perform_actions()
   }
+}
+
+fn Server.handle_datagram(edit self, datagram: [u8], peer: net.Peer) {
+  if status.is_request(datagram) {
+    report = status.report(@config.ring, @controller.place)
+    _ = tasks.limit_waits(send_limit, () => Udp.reply(@socket, peer, report))
+    return
+  }
+
+  Envelope { fingerprint, sender, message } = wire.open(@key.expose(), datagram) catch _ { return }
+  if fingerprint == @config.fingerprint
+      and sender < @config.ring.size()
+      and message.fits(@config.ring) {
+    @controller.receive(sender, message, @now())
+  }
+}
+
+fn Server.perform_actions(edit self) {
+  for action in @controller.take_actions() {
+    match action {
+      :send(to, message) => @send(to, @seal(message))
+      :broadcast(message) => {
+        datagram = @seal(message)
+        for to in 0..@config.ring.size() { @send(to, datagram) }
+      }
+      :valve_opened(turn) => @print("valve open, turn {turn}")
+      :valve_shut(turn) => @print("valve shut, turn {turn}")
+    }
+  }
+}
+
+fn Server.seal(self, message: Message) -> List<u8> {
+  envelope = Envelope { fingerprint: @config.fingerprint, sender: @controller.place, message }
+  wire.seal(@key.expose(), envelope)
+}
+
+// A send that fails is one more lost message, which the protocol allows for.
+fn Server.send(self, to: Place, datagram: [u8]) {
+  address = @config.addresses[to]
+  _ = tasks.limit_waits(send_limit, () => Udp.send(@socket, address.host, address.port, datagram))
+}
+
+fn Server.print(self, event: Str) {
+  Console.print("{Clock.now()} {@config.ring.blocks[@controller.place].name}: {event}")
 }
