@@ -29,7 +29,14 @@ fn send(datagram: [u8]) -> Text { write_bytes("grower", datagram, 100ms).bytes()
 
 test "a controller answers a status request" {
   with_lone_controller(() => {
-    expect send(status.request()) == "block: north (1 of 1)\nlease: 10s\n"
+    wait(20s)
+    expect send([1; 100]) == ""
+    [block, lease, valve, token, pump, ignored] =
+      send(status.request()).lines()[..] else panic("a report has six lines")
+    expect block == "block: north (1 of 1)" and lease == "lease: 10s"
+    expect valve.starts_with("valve: open for 7.") and token == "token: turn 1, held by north"
+    expect pump.starts_with("pump: promised to north for up to 13.")
+    expect ignored == "ignored: 1 without the key, 0 from another ring file"
   })
 }
 

@@ -24,6 +24,7 @@ type Server {
   socket: net.Socket,
   started: MonotonicTime,
   controller: Controller,
+  ignored: status.Ignored = status.Ignored {},
 }
 
 // Serves until SIGTERM or Ctrl-C.
@@ -61,16 +62,25 @@ fn Server.serve(edit self) {
 
 fn Server.handle_datagram(edit self, datagram: [u8], peer: net.Peer) {
   if status.is_request(datagram) {
-    report = status.report(@config.ring, @controller.place)
+    report = status.report(@controller, @ignored, @now())
     _ = tasks.limit_waits(send_limit, () => Udp.reply(@socket, peer, report))
     return
   }
 
-  Envelope { fingerprint, sender, message } = wire.open(@key.expose(), datagram) catch _ { return }
-  if fingerprint == @config.fingerprint
-      and sender < @config.ring.size()
-      and message.fits(@config.ring) {
+  Envelope { fingerprint, sender, message } = wire.open(@key.expose(), datagram) catch e {
+    match e {
+      :bad_signature => @ignored.unsigned += 1
+      :malformed => @ignored.other_ring += 1
+    }
+
+    return
+  }
+
+  ring = @config.ring
+  if fingerprint == @config.fingerprint and sender < ring.size() and message.fits(ring) {
     @controller.receive(sender, message, @now())
+  } else {
+    @ignored.other_ring += 1
   }
 }
 

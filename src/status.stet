@@ -1,5 +1,7 @@
 // The grower's status request, and its reply. Both are plain text.
-import ./ring { Place, Ring }
+import ./controller { Controller }
+import ./ticket { Time }
+import ./token { owner }
 
 // A request is padded with spaces to this size, and no reply is longer. Otherwise a forged sender
 // could use the controllers to flood someone else.
@@ -11,11 +13,49 @@ pub fn is_request(datagram: [u8]) -> Bool {
   datagram.size >= request_size and datagram.trim() == "status"
 }
 
-pub fn report(ring: Ring, place: Place) -> Text {
-  block = ring.blocks[place]
+// Counts of the datagrams that were ignored since the start. They show a grower which setting
+// differs.
+pub data Ignored { unsigned: Int = 0, other_ring: Int = 0 }
+
+pub fn report(controller: Controller, ignored: Ignored, now: Time) -> Text {
+  block = controller.ring.blocks[controller.place]
   """
-    block: {block.name} ({place + 1} of {ring.size()})
+    block: {block.name} ({controller.place + 1} of {controller.ring.size()})
     lease: {Duration.from_ms(block.lease)}
+    valve: {describe_valve(controller, now)}
+    token: {describe_token(controller, now)}
+    pump: {describe_promise(controller, now)}
+    ignored: {ignored.unsigned} without the key, {ignored.other_ring} from another ring file
 
     """
+}
+
+fn describe_valve(controller: Controller, now: Time) -> Text {
+  if controller.valve.lease_end is some(end) and controller.valve.is_open(now) {
+    "open for {Duration.from_ms(end - now)} more"
+  } else if controller.activity is :asking(_) {
+    "shut, until a quorum promises the pump"
+  } else {
+    "shut"
+  }
+}
+
+fn describe_token(controller: Controller, now: Time) -> Text {
+  token = controller.token
+  name = controller.ring.blocks[owner(controller.ring, token.turn)].name
+  match token.stage {
+    :unknown => "not seen since this controller started"
+    :passed => "turn {token.turn}, passed to {name}"
+    :claimed => "turn {token.turn}, claimed by {name}"
+    :watering(ends) if now < ends => "turn {token.turn}, held by {name}"
+    :watering(_) => "turn {token.turn}, overdue from {name}"
+  }
+}
+
+fn describe_promise(controller: Controller, now: Time) -> Text {
+  voter = controller.voter
+  if not voter.is_bound(now) { return "not promised" }
+  left = Duration.from_ms(voter.bound_until - now)
+  request = voter.promised else return "may be in use by an unknown holder for {left} more"
+  "promised to {controller.ring.blocks[request.place].name} for up to {left} more"
 }

@@ -1,0 +1,50 @@
+import ./examples { ring_of }
+import ./ring { Block, Ring, max_blocks, max_span }
+import ./ticket { Ticket }
+
+// Returns the lines about the valve, the token and the pump.
+fn summary(controller: Controller, now: Time) -> Text {
+  report(controller, Ignored {}, now).lines()[2..5].join("; ")
+}
+
+test "a report follows the token through a turn" {
+  var controller = Controller(ring_of([7000, 7000, 7000]), 1, 22)
+  expect summary(controller, 301)
+    == "valve: shut; token: not seen since this controller started; "
+      + "pump: may be in use by an unknown holder for 10s more"
+
+  controller.receive(0, :watering(1, 5000), 20_000)
+  expect summary(controller, 24_999)
+    == "valve: shut; token: turn 1, held by block-1; pump: not promised"
+  expect summary(controller, 25_000)
+    == "valve: shut; token: turn 1, overdue from block-1; pump: not promised"
+
+  controller.receive(0, :token(2), 25_000)
+  expect summary(controller, 25_000)
+    == "valve: shut, until a quorum promises the pump; "
+      + "token: turn 2, claimed by block-2; pump: not promised"
+
+  ask = Ticket { place: 1, run: 22, time: 25_000 }
+  controller.receive(1, :request(2, ask), 25_000)
+  for voter in 0..2 { controller.receive(voter, :promise(ask), 25_000) }
+  expect summary(controller, 25_301)
+    == "valve: open for 6.699s more; "
+      + "token: turn 2, held by block-2; pump: promised to block-2 for up to 10s more"
+
+  // The valve has shut by itself, though the controller hasn't noticed yet.
+  expect summary(controller, 32_000).starts_with("valve: shut;")
+  controller.tick(32_000)
+  expect summary(controller, 32_000).contains("token: turn 3, passed to block-3")
+}
+
+test "the longest report is no longer than a request" {
+  blocks = List.filled(max_blocks, Block { name: "n".repeat(64), lease: max_span - 1 })
+  var controller = Controller(Ring { blocks, margin: max_span, timeout: max_span }, 255, 1)
+  now = 4 * max_span
+  ask = Ticket { place: 255, run: 1, time: now }
+  controller.receive(0, :token(1 << 53), now)
+  controller.receive(255, :request(1 << 53, ask), now)
+  most = Ignored { unsigned: Int.max_value(), other_ring: Int.max_value() }
+  longest = report(controller, most, now)
+  expect longest.count("n".repeat(64)) == 3 and longest.size <= request_size
+}
