@@ -1,6 +1,8 @@
 // RING_KEY=SECRET pump-ring --ring FILE --block NAME
+// pump-ring --ring FILE --block NAME --status
 import cli
 import settings
+import ./client
 import ./config
 import ./server
 
@@ -8,6 +10,7 @@ import ./server
 data Options is cli.Cli {
   ring: cli.File,  // the ring file, which is the same on every controller
   block: Text,     // the block's name in that file
+  status: Bool,    // print that controller's status instead
 }
 
 // The exit code is 2 for a bad option, key or ring file, and 1 for any other failure.
@@ -16,5 +19,10 @@ fn main() {
   loaded = settings.load(() => config.read(cli.given<Options>().ring.path()))
   place = loaded.ring.place_of(options.block)
     else fail settings.invalid("--block", "the ring has no block named {options.block}")
-  server.run(loaded, place, config.read_key())
+  if options.status {
+    timeout = Duration.from_ms(loaded.ring.timeout)
+    client.print_status(loaded.addresses[place], timeout)
+  } else {
+    server.run(loaded, place, config.read_key())
+  }
 }

@@ -1,7 +1,8 @@
 // These tests run the real main on simulated machines, with a simulated network and clocks.
+import tasks
 import server/scenarios {
-  Checkpoint, becomes_true, checkpoint, host, run_command, send_sigterm, udp_connect_to, wait,
-  write_bytes,
+  Checkpoint, CommandResult, becomes_true, checkpoint, heal_network, host, partition, run_command,
+  send_sigterm, udp_connect_to, wait, write_bytes,
 }
 import ./status
 
@@ -192,5 +193,41 @@ test "a controller with the wrong key or another ring file gets no water, and is
     start_controller("south")
     wait(60s)
     expect openings(since).size > 20 and not openings(since).has("east")
+  })
+}
+
+fn ask_status(name: Str) -> CommandResult {
+  host("office").write_file("ring.json", trio_ring)
+  host("office").run_command("--ring ring.json --block {name} --status")
+}
+
+test "the grower can ask any controller for its status, and is told if it's dead" {
+  with_trio(_ => {
+    _ = wait_for_opening("east")
+    for name in names {
+      outcome = ask_status(name)
+      expect outcome.exit_code == 0 and outcome.stdout.starts_with("block: {name} ")
+      expect outcome.stdout.contains("\ntoken: turn 2, held by east\n")
+      expect outcome.stdout.contains("\nvalve: open") == (name == "east")
+    }
+
+    host("south").power_loss()
+    outcome = ask_status("south")
+    expect outcome.exit_code == 1 and outcome.stderr.contains("the controller didn't answer")
+  })
+}
+
+test "a status request that's lost is sent again" {
+  with_trio(_ => {
+    partition([host("office")])
+    (outcome, _) = tasks.all(
+      () => ask_status("north"),
+      () => {
+        wait(1200ms)
+        heal_network()
+      },
+    )
+
+    expect outcome.exit_code == 0
   })
 }
