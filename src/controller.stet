@@ -81,6 +81,12 @@ pub fn Controller.receive(edit self, sender: Place, message: Message, now: Time)
   @tick(now)
 }
 
+// The sender has this ring's key but another ring file, as when the grower is partway through
+// changing it. Its promises don't count here, but its valve draws on the same pump.
+pub fn Controller.receive_from_other_ring(edit self, message: Message, now: Time) {
+  if message is :watering(_, left) { @voter.wait_out(@ring, left, now) }
+}
+
 // Shuts the valve before the program ends, so that the ring needn't wait out the lease.
 pub fn Controller.stop(edit self, now: Time) {
   match @activity {

@@ -231,3 +231,22 @@ test "a status request that's lost is sent again" {
     expect outcome.exit_code == 0
   })
 }
+
+test "controllers restarted with shorter leases wait for a valve that's open under the old file" {
+  scenarios.run(main, autostart: false, () => {
+    for name in names {
+      start_controller(name, ring_file: trio_ring.replace(": 2", ": 20"))
+    }
+
+    since = wait_for_opening("north")
+    for name in names[1..] {
+      host(name).kill()
+      host(name).write_file("ring.json", trio_ring)
+      host(name).start()
+    }
+
+    expect becomes_true(30s, () => not openings(since).is_empty())
+    expect valve_events(since)[0] == "north: valve shut, turn 1"
+    expect not ask_status("east").stdout.contains(" 0 from another ring file")
+  })
+}

@@ -4,7 +4,7 @@
 // happen to it, at any moment and in any order, so the proof doesn't depend on the token, or on
 // when a controller chooses to ask. A message stays in the network forever, and may arrive any
 // number of times or never.
-import ./ring { Place, Ring }
+import ./ring { Place, Ring, Span }
 import ./ticket { Ticket, Time }
 import ./valve { Valve, has_quorum }
 import ./voter { Voter }
@@ -199,6 +199,12 @@ pub fn Vineyard.deliver_release(edit self, index: Size, voter: Place) {
   require index < @releases.size and voter < @voters.size
 
   @voters[voter].hear_release(@releases[index], reading(@voter_clocks[voter]))
+}
+
+pub fn Vineyard.hear_other_ring(edit self, voter: Place, left: Span) {
+  require voter < @voters.size
+
+  @voters[voter].wait_out(@ring, left, reading(@voter_clocks[voter]))
 }
 
 // This run has a lease that it hasn't given back, and that isn't yet a margin past its end.

@@ -80,6 +80,7 @@ fn Server.handle_datagram(edit self, datagram: [u8], peer: net.Peer) {
   if fingerprint == @config.fingerprint and sender < ring.size() and message.fits(ring) {
     @controller.receive(sender, message, @now())
   } else {
+    @controller.receive_from_other_ring(message, @now())
     @ignored.other_ring += 1
   }
 }

@@ -1,6 +1,6 @@
 // Each controller promises the pump to one holder at a time. A valve opens only with promises from
 // a quorum, so this is half of what keeps two from being open at once. valve.stet is the other.
-import ./ring { Ring }
+import ./ring { Ring, Span }
 import ./ticket { Ticket, Time }
 
 pub type Voter {
@@ -39,4 +39,11 @@ pub fn Voter.hear_release(edit self, release: Ticket, now: Time) {
     @promised = none
     @bound_until = now
   }
+}
+
+// Promises nothing more until a lease that someone outside the ring has, with this long left, must
+// be over.
+pub fn Voter.wait_out(edit self, ring: Ring, left: Span, now: Time) {
+  @promised = none
+  @bound_until = max(@bound_until, now + ring.time_to_outlast(left))
 }
