@@ -15,8 +15,8 @@ pub type Activity = waiting | asking(Turn) | watering(Turn)
 pub type Action =
   | send(to: Place, message: Message)
   | broadcast(Message)  // to the whole ring, including this controller
-  | valve_opened(Turn)
-  | valve_shut(Turn)
+  | valve_opened(turn: Turn, at: Time)
+  | valve_shut(turn: Turn, at: Time)
 
 pub type Controller {
   pub readonly ring: Ring,
@@ -44,7 +44,7 @@ pub fn Controller.wake_at(self) -> Time {
   match @activity {
     :waiting => min(@resend_at, @token.next_claim(@ring, @place).1)
     :asking(_) => @resend_at
-    :watering(_) => min(@resend_at, @valve.lease_end else panic("watering needs a lease"))
+    :watering(_) => min(@resend_at, @lease_end())
   }
 }
 
@@ -120,7 +120,7 @@ fn Controller.hear_promise(edit self, voter: Place, request: Ticket, now: Time) 
       if @valve.try_open(@ring, now) {
         @activity = :watering(turn)
         @token.hear_watering(@ring, turn, @ring.blocks[@place].lease, now)
-        @actions.push(:valve_opened(turn))
+        @actions.push(:valve_opened(turn, now))
         @resend_at = now
       }
     }
@@ -139,14 +139,13 @@ fn Controller.resend(edit self, now: Time) {
       )
     }
     :asking(turn) => @actions.push(:broadcast(:request(turn, @valve.request(now))))
-    :watering(turn) => if @valve.lease_end is some(end) {
-      @actions.push(:broadcast(:watering(turn, end - now)))
-    }
+    :watering(turn) => @actions.push(:broadcast(:watering(turn, @lease_end() - now)))
   }
 }
 
 fn Controller.pass_token(edit self, turn: Turn, now: Time) {
-  @actions.push(:valve_shut(turn))
+  // If the controller was held up, the valve's own timer has already shut it.
+  @actions.push(:valve_shut(turn, min(now, @lease_end())))
   @release(now)
   @token.hear_passed(turn + 1, now)
   @actions.push(:broadcast(:token(turn + 1)))
@@ -156,3 +155,5 @@ fn Controller.release(edit self, now: Time) {
   @activity = :waiting
   @actions.push(:broadcast(:release(@valve.release(now))))
 }
+
+fn Controller.lease_end(self) -> Time { @valve.lease_end else panic("watering needs a lease") }

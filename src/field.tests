@@ -117,8 +117,8 @@ fn Field.drive(edit self, place: Place, call: fn(edit Controller, Int)) {
     match action {
       :send(to, message) => @post(place, to, message)
       :broadcast(message) => for to in 0..@ring.size() { @post(place, to, message) }
-      :valve_opened(turn) => @record_opening(place, turn)
-      :valve_shut(_) => @record_shutting(place)
+      :valve_opened(turn, _) => @record_opening(place, turn)
+      :valve_shut(_, _) => @record_shutting(place)
     }
   }
 }

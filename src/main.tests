@@ -1,5 +1,6 @@
 // These tests run the real main on simulated machines, with a simulated network and clocks.
 import tasks
+import time
 import server/scenarios {
   Checkpoint, CommandResult, becomes_true, checkpoint, heal_network, host, partition, run_command,
   send_sigterm, udp_connect_to, wait, write_bytes,
@@ -248,5 +249,53 @@ test "controllers restarted with shorter leases wait for a valve that's open und
     expect becomes_true(30s, () => not openings(since).is_empty())
     expect valve_events(since)[0] == "north: valve shut, turn 1"
     expect not ask_status("east").stdout.contains(" 0 from another ring file")
+  })
+}
+
+// Expects the valves' lines, in order of their dates, to show no two open at once. A valve that
+// lost power printed nothing, so it counts as open for its whole lease.
+fn expect_no_overlap(since: Checkpoint) {
+  var spans = List<(Moment, Moment, Text)>()
+  for line in since.output().lines() {
+    [date, name, "valve", change, ..] = line.words().list()[..] else continue
+    at = time.parse(date) else panic("a line begins with its time")
+    if change == "open," {
+      lease = match name {
+        "north:" => 2s
+        "east:" => 3s
+        else => 1s
+      }
+
+      spans.push((at, at + lease, name))
+    } else {
+      edit span = spans.last_where(each => each.2 == name) else panic("it shut before it opened")
+      expect at <= span.1
+      span.1 = at
+    }
+  }
+
+  spans.sort_by(span => span.0)
+  for at in 1..spans.size { expect spans[at - 1].1 <= spans[at].0 }
+}
+
+test "a frozen holder's valve shuts on time, and its old token starts nothing when it thaws" {
+  with_trio(start => {
+    since = wait_for_opening("east")
+    host("east").pause(8s)
+    wait(12s)
+    expect openings(since) == ["south", "north", "east", "south"]
+    expect_no_overlap(start)
+  })
+}
+
+test "whatever fails, no two valves are open at once, and then every block gets water" {
+  set_time_limit(120s)
+  with_trio(start => {
+    _ = wait_for_opening("north")
+
+    // The check reads dates from the output. Another test moves the date.
+    simulate(except: [:clock_jump], () => wait(6s))
+    for name in names { _ = wait_for_opening(name) }
+    expect_no_overlap(start)
   })
 }

@@ -35,7 +35,7 @@ pub fn run(take config: Config, place: Place, take key: settings.Secret) {
   run_id = Random.bytes(8).be64(0) else panic("there are 8 bytes")
   controller = Controller(config.ring, place, run_id)
   var server = Server { config, key, socket, started: Clock.monotonic(), controller }
-  server.print("listening")
+  server.print(0, "listening")
   tasks.cancel_when(() => server.serve(), () => { _ = Signal.wait_for_term() })
   server.controller.stop(server.now())
   server.perform_actions()
@@ -93,8 +93,9 @@ fn Server.perform_actions(edit self) {
         datagram = @seal(message)
         for to in 0..@config.ring.size() { @send(to, datagram) }
       }
-      :valve_opened(turn) => @print("valve open, turn {turn}")
-      :valve_shut(turn) => @print("valve shut, turn {turn}")
+      // A Time is rounded down, which could date an opening before the last holder's shutting.
+      :valve_opened(turn, at) => @print(at + 1, "valve open, turn {turn}")
+      :valve_shut(turn, at) => @print(at, "valve shut, turn {turn}")
     }
   }
 }
@@ -110,6 +111,8 @@ fn Server.send(self, to: Place, datagram: [u8]) {
   _ = tasks.limit_waits(send_limit, () => Udp.send(@socket, address.host, address.port, datagram))
 }
 
-fn Server.print(self, event: Str) {
-  Console.print("{Clock.now()} {@config.ring.blocks[@controller.place].name}: {event}")
+// A line is dated by when its event happened, which is earlier than now if the process was held up.
+fn Server.print(self, at: Time, event: Str) {
+  ago = Clock.monotonic() - (@started + Duration.from_ms(at))
+  Console.print("{Clock.now() - ago} {@config.ring.blocks[@controller.place].name}: {event}")
 }
