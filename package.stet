@@ -5,3 +5,5 @@ limits src/main.stet
   may read $--ring
   may listen on config
   may connect to config
+  only src/main, src/config, src/server, src/client may use ports
+  only src/config, src/server may use settings.Secret.expose

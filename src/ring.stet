@@ -32,8 +32,7 @@ pub fn Ring.time_to_outlast(self, lease: Span) -> Int {
 
 pub fn Ring.longest_lease(self) -> Span {
   claim every block in @blocks { block.lease <= result }
+  claim any block in @blocks { block.lease == result }
 
-  var longest: Span = 1
-  for block in @blocks { longest = max(longest, block.lease) }
-  longest
+  @blocks.map(block => block.lease).max() else panic("a ring isn't empty")
 }

@@ -21,7 +21,11 @@ pub fn Valve.new(ring: Ring, place: Place, run: u64) -> Valve {
   Valve { place, run, covered_until: List.filled(ring.size(), 0) }
 }
 
-pub fn Valve.is_open(self, now: Time) -> Bool { @lease_end is some(end) and now < end }
+pub fn Valve.is_open(self, now: Time) -> Bool {
+  claim result == (now < (@lease_end else now))
+
+  @lease_end is some(end) and now < end
+}
 
 pub fn Valve.request(self, now: Time) -> Ticket { Ticket { place: @place, run: @run, time: now } }
 
@@ -43,6 +47,9 @@ pub fn has_quorum(covered_until: [Time], end: Time) -> Bool {
 
 // Opens the valve if a quorum's promises cover a whole lease from now, and returns whether it did.
 pub fn Valve.try_open(edit self, ring: Ring, now: Time) -> Bool {
+  claim result
+    == (old @lease_end is none and has_quorum(@covered_until, now + ring.blocks[@place].lease))
+
   // A lease is exactly as long as the ring says, and is never extended.
   claim if result {
     old @lease_end is none and @lease_end == now + ring.blocks[@place].lease
