@@ -218,3 +218,31 @@ test "no storm opens two valves, and afterward the ring recovers" (seed: Int) {
   field.run_for(max_lateness + 30_000)
   field.expect_rounds(List.filled_by(size, i => i))
 }
+
+test "no message that fits the ring makes a controller panic" (steps: List<(u8, Message, u16)>) {
+  var controller = Controller(ring_of([5000, 8000, 3000]), 1, 0), now = 0
+  for (sender, heard, delay) in steps {
+    now += delay
+    if heard.fits(controller.ring) { controller.receive(sender % 3, heard, now) }
+    controller.receive_from_other_ring(heard, now)
+    controller.tick(now)
+    expect controller.wake_at() > now
+  }
+}
+
+test "a message about a block or a turn that can't exist doesn't fit the ring" {
+  trio = ring_of([5000, 8000, 3000])
+  last = Ticket { place: 2, run: 1, time: 1 }
+  beyond = Ticket { ..last, place: 3 }
+  expect Message.request(1 << 53, last).fits(trio)
+  misfits: List<Message> = [
+    :request(1, beyond),
+    :promise(beyond),
+    :release(beyond),
+    :request((1 << 53) + 1, last),
+    :token((1 << 53) + 1),
+    :watering((1 << 53) + 1, 1),
+  ]
+
+  expect misfits.all(misfit => not misfit.fits(trio))
+}
