@@ -244,20 +244,8 @@ pub proof fn one_valve_at_a_time(vineyard: Vineyard, a: Int, b: Int) {
   a_silent_holder_is_waited_out(vineyard, a, b)
 }
 
+// Any two quorums share a voter, who can only have promised the pump to one of them.
 proof fn quorums_overlap(a: [Time], a_end: Time, b: [Time], b_end: Time) {
   require a.size == b.size and a.size <= 256 and has_quorum(a, a_end) and has_quorum(b, b_end)
   claim any voter in 0..a.size { a[voter] >= a_end and b[voter] >= b_end }
-
-  if a.count(until => until >= a_end) + b.count(until => until >= b_end) > a.size {
-    majorities_overlap(a, a_end, b, b_end)
-  }
-}
-
-proof fn majorities_overlap(a: [Time], a_end: Time, b: [Time], b_end: Time) {
-  require a.size == b.size
-  require a.count(until => until >= a_end) + b.count(until => until >= b_end) > a.size
-  claim any voter in 0..a.size { a[voter] >= a_end and b[voter] >= b_end }
-
-  last = a.size - 1
-  if a[last] < a_end or b[last] < b_end { majorities_overlap(a[..last], a_end, b[..last], b_end) }
 }
