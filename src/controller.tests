@@ -59,15 +59,6 @@ test "a holder that's stopped hands the token on at once" {
 
 fn five_blocks(seed: Int = 0) -> Field { Field(ring_of([5000, 8000, 3000, 6000, 4000]), seed) }
 
-// Cuts these blocks off from the rest, in both directions.
-fn Field.partition(edit self, side: [Place]) {
-  for inside in side {
-    for outside in 0..@ring.size() {
-      if not side.has(outside) { @cut_links.extend([(inside, outside), (outside, inside)]) }
-    }
-  }
-}
-
 // Expects just these blocks to water, in this order, for three rounds.
 fn Field.expect_rounds(edit self, round: List<Place>) {
   @run_until_opens(round[0])

@@ -64,6 +64,15 @@ pub fn Field.stop(edit self, place: Place) {
   @power_off(place)
 }
 
+// Cuts these blocks off from the rest, in both directions.
+pub fn Field.partition(edit self, side: [Place]) {
+  for inside in side {
+    for outside in 0..@ring.size() {
+      if not side.has(outside) { @cut_links.extend([(inside, outside), (outside, inside)]) }
+    }
+  }
+}
+
 pub fn Field.run_for(edit self, time: Int) {
   end = @now + time
   while @step(end) {}
