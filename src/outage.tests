@@ -1,7 +1,8 @@
 // Whose turn it is after the ring has been without a quorum.
+import random
 import ./examples { ring_of }
 import ./field { Field, Weather }
-import ./ring { Place, Ring }
+import ./ring { Place, Ring, Span }
 
 const blackout: Weather = Weather { loss: 1.0 }
 
@@ -19,12 +20,17 @@ fn Field.lose_everything_for(edit self, time: Int) {
   @weather = weather
 }
 
+fn Field.run_until_count(edit self, count: Int) {
+  end = @now + 600_000
+  while @waterings.size < count {
+    expect @now < end
+    @run_for(@ring.timeout)
+  }
+}
+
 // Runs until there have been this many waterings, and returns their blocks as letters.
 fn Field.first_blocks(edit self, count: Int) -> Text {
-  for _ in 0..600 {
-    if @waterings.size < count { @run_for(@ring.timeout) }
-  }
-
+  @run_until_count(count)
   @order_since(0).first_items(count).map(place => "{Char(u8('A' + place))}").join("")
 }
 
@@ -77,4 +83,129 @@ test "in a ring of two, the first block waters alone if the second is dead" {
   var field = Field(Ring { ..ring_of([10_000; 2]), margin: 5000 })
   field.power_off(1)
   expect field.first_blocks(3) == "AAA"
+}
+
+// Returns a ring with drifting clocks, on a network whose round trip is up to 2/3 of the timeout.
+fn draw_field(edit rng: random.Rng) -> Field {
+  timeout = [50, 333, 1000][rng.below(3)]
+  leases: List<Span> = List.filled_by(2 + rng.below(8), _ => 2 * timeout + rng.below(6 * timeout))
+  ring = Ring { ..ring_of(leases), margin: 1 + rng.below(5 * timeout), timeout }
+  var field = Field(ring, rng.below(1 << 32))
+  field.weather.max_delay = 1 + rng.below(timeout / 3)
+  for place in 0..ring.size() { field.power_on(place, clock_percent: 99 + rng.below(3)) }
+  field
+}
+
+// Returns every place, in the order of their turns after this one's.
+fn Field.places_after(self, last: Place) -> List<Place> {
+  List.filled_by(@ring.size(), i => (last + 1 + i) % @ring.size())
+}
+
+fn Field.is_quorum(self, places: [Place]) -> Bool {
+  2 * places.size > @ring.size() or (2 * places.size == @ring.size() and places.has(0))
+}
+
+// What an outage does to a controller. Only the first two are in touch afterward.
+type Fate = unharmed | restarted | dead | deaf | mute
+
+fn in_touch(fates: [Fate]) -> List<Place> {
+  places: List<Place> = List.filled_by(fates.size, i => i)
+  places.filter(place => fates[place] is :unharmed | :restarted)
+}
+
+// A quorum is in touch afterward, and one of them remembers the turn.
+fn Field.draw_fates(self, edit rng: random.Rng) -> List<Fate> {
+  loop {
+    fates = List.filled_by(@ring.size(), _ => Fate.all[max(rng.below(7) - 2, 0)])
+    if fates.has(:unharmed) and @is_quorum(in_touch(fates)) { return fates }
+  }
+}
+
+// Leaves no quorum in touch for this long. Each controller is alone, or in one group that's too
+// small, or has no power.
+fn Field.suffer_outage(edit self, edit rng: random.Rng, fates: [Fate], length: Int) {
+  var group = List<Place>()
+  for place, fate in fates {
+    if fate is :restarted | :dead { @power_off(place) }
+    if rng.chance(0.7) and not @is_quorum(group + [place]) { group.push(place) }
+  }
+
+  @partition(group)
+  for place in 0..fates.size {
+    if not group.has(place) {
+      for other in 0..fates.size { @cut_links.extend([(place, other), (other, place)]) }
+    }
+  }
+
+  lasting = @cut_one_way(fates)
+  until_power = rng.below(length + 1)
+  @run_for(until_power)
+  for place, fate in fates {
+    if fate is :restarted { @power_on(place, clock_percent: 99 + rng.below(3)) }
+  }
+
+  @run_for(length - until_power)
+  @cut_links = lasting
+}
+
+// Cuts the links of the deaf and the mute, and returns them.
+fn Field.cut_one_way(edit self, fates: [Fate]) -> Set<(Place, Place)> {
+  var links = Set<(Place, Place)>()
+  for place, fate in fates {
+    for other in 0..fates.size {
+      if other != place and fate is :deaf { links.add((other, place)) }
+      if other != place and fate is :mute { links.add((place, other)) }
+    }
+  }
+
+  @cut_links.add_all(links)
+  links
+}
+
+// Returns when a quorum can promise the pump, going by README.md and not by the controllers' state.
+fn Field.promisable_at(self, fates: [Fate]) -> Int {
+  last = @waterings[@waterings.size - 1]
+  lease = @ring.blocks[last.place].lease
+  busy_for = if fates[last.place] is :unharmed { lease } else { @ring.time_to_outlast(lease) }
+  free_at = List.filled_by(fates.size, place => {
+    if fates[place] is :restarted {
+      @machines[place].started_at
+        + (100 * @ring.time_to_outlast(@ring.longest_lease())).ceil_div(99)
+    } else {
+      last.opened_at + (100 * busy_for).ceil_div(99)
+    }
+  })
+
+  times =
+    free_at.filter(time => @is_quorum(in_touch(fates).filter(place => free_at[place] <= time)))
+  max(@now, times.min() else panic("a quorum is in touch"))
+}
+
+// Expects the blocks that are in touch to water in order for a round, from the last that did.
+fn Field.expect_order_goes_on(edit self, live: [Place]) {
+  count = @waterings.size
+  round = @places_after(@waterings[count - 1].place).filter(place => live.has(place))
+  @run_until_count(count + round.size + 1)
+  expect @order_since(0)[count..].first_items(round.size + 1) == round + [round[0]]
+}
+
+test "after any outage, the order goes on from the last to water, and promptly" (seed: Int) {
+  var rng = random.new(seed)
+  for _ in 0..10 {
+    var field = draw_field(edit rng)
+    timeout = field.ring.timeout
+    holder = rng.below(field.ring.size())
+    field.run_until_opens(holder)
+    field.run_for(rng.below(field.ring.blocks[holder].lease - timeout) + timeout / 2)
+
+    fates = field.draw_fates(edit rng)
+    field.suffer_outage(edit rng, fates, rng.below([10, 40][rng.below(2)] * timeout))
+    count = field.waterings.size
+    promisable_at = field.promisable_at(fates)
+    field.expect_order_goes_on(in_touch(fates))
+
+    next = field.waterings[count]
+    skipped = field.places_after(holder).find(next.place) else panic("it's in the ring")
+    expect next.opened_at - promisable_at <= (3 + skipped) * timeout
+  }
 }
