@@ -1,16 +1,7 @@
 # Notes
 
 ## Open questions about the spec
-1. **How many controllers may be dead?** A controller can't tell a dead neighbor from one that is
-   cut off and still watering, so "never two valves" and "skip the dead" conflict when most of the
-   ring is silent. Safety wins: a valve opens only if a quorum agrees. That's more than half of the
-   ring, or exactly half if the first block is among them. With fewer, nobody waters. So a ring of
-   two survives the loss of its second controller, but not of its first.
-2. **Is a controller that never answered its token a "possible holder"?** Taken as no. It can't open
-   its valve without asking a quorum, so it's skipped after the timeout and not after a whole lease.
-   One that did ask is a possible holder, and its lease and the margin are waited out.
-3. **May a stranger talk to the ring?** The spec doesn't say. A forged promise could open a second
-   valve, so messages are signed with a shared key, which is required. Anyone may ask for a status.
+None.
 
 ## Rules that must always hold
 1. Two valves are never open at once, whatever is lost, repeated or late, and whoever loses power.
@@ -18,11 +9,18 @@
    run out.
 3. A block is never watered for longer than its lease in one turn.
 4. A late or repeated token never gives a running controller a turn that it has already had.
-5. While a quorum is alive and in touch, every live block gets water, in the ring's order. A dead
-   one is skipped.
-6. Nobody without the ring's key can make up a message that a controller acts on.
+5. Nobody waters without a quorum: more than half of the ring, or exactly half with the first block.
+   So a ring of two survives the loss of its second controller, but not of its first.
+6. While a quorum is alive and in touch, every live block gets water, in the ring's order. A
+   controller that's dead, can't hear or can't be heard is skipped, and never stops the others.
+7. While the turn is remembered, no block waters twice while another that's alive and in touch gets
+   nothing.
+8. The ring's key is required, and nobody without it can make up a message that a controller acts
+   on. Anyone may ask for a status.
 
 ## Other rules
+- A controller that never asked for the pump is skipped after the timeout, and not after a whole
+  lease. One that did ask is a possible holder, and its lease and the margin are waited out.
 - A block that's skipped, or that loses power during its lease, doesn't get that water back. It waits
   for its next turn.
 - After the whole ring has lost power, the turn is forgotten. If the power comes back everywhere at
