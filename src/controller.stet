@@ -7,9 +7,6 @@ import ./token { Token, owner }
 import ./valve { Valve }
 import ./voter { Voter }
 
-// A message that may have been lost is sent this many times before a timeout is up.
-const sends_per_timeout = 5
-
 pub type Activity = waiting | asking(Turn) | watering(Turn)
 
 pub type Action =
@@ -60,7 +57,7 @@ pub fn Controller.tick(edit self, now: Time) {
 
   if now >= @resend_at {
     @resend(now)
-    @resend_at = now + @ring.timeout / sends_per_timeout
+    @resend_at = now + @ring.resend_interval()
   }
 }
 

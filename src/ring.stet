@@ -4,6 +4,9 @@ pub const max_blocks = 256
 pub const max_span: Int = 30 * 24 * 60 * 60 * 1000
 pub const min_timeout = 50
 
+// A message that may have been lost is sent this many times before a timeout is up.
+const sends_per_timeout = 5
+
 // A length of time that the grower chose, in milliseconds.
 pub type Span = Int where 1 <= it <= max_span
 
@@ -21,6 +24,8 @@ pub data Ring {
 pub fn Ring.size(self) -> Int { @blocks.size }
 
 pub fn Ring.place_of(self, name: Str) -> Place? { @blocks.find_where(block => block.name == name) }
+
+pub fn Ring.resend_interval(self) -> Int { @timeout / sends_per_timeout }
 
 // How long to wait, by this controller's clock, to be sure that a lease of this length is over by
 // its holder's. A lease may begin as late as a timeout after it was asked for. The 3% covers two
