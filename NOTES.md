@@ -21,10 +21,10 @@ None.
 ## Other rules
 - A controller that never asked for the pump is skipped after the timeout, and not after a whole
   lease. One that did ask is a possible holder, and its lease and the margin are waited out.
-- A block that's skipped, or that loses power during its lease, doesn't get that water back. It waits
-  for its next turn.
-- After the whole ring has lost power, the turn is forgotten. If the power comes back everywhere at
-  once, watering starts again from the first block.
+- A block that's skipped, that a quorum went on without, or that loses power during its lease doesn't
+  get that water back. It waits for its next turn.
+- If nobody in touch remembers the turn, as after a total power cut, it's forgotten, and watering
+  starts again from the first live block.
 - A controller that has just started can water on the others' promises, but doesn't count toward a
   quorum until the longest lease must be over.
 - SIGTERM or Ctrl-C shuts the valve and hands the token on at once, with no wait for the lease.

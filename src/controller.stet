@@ -2,12 +2,17 @@
 // the network or a clock itself.
 import ./message { Message, Turn }
 import ./ring { Place, Ring }
+import ./roll_call { RollCall }
 import ./ticket { Ticket, Time }
 import ./token { Token, owner }
 import ./valve { Valve }
 import ./voter { Voter }
 
-pub type Activity = waiting | asking(Turn) | watering(Turn)
+pub type Activity =
+  | waiting
+  | calling(RollCall)  // The token is overdue, and this block is waiting for its place in line.
+  | asking(turn: Turn, until: Time)
+  | watering(Turn)
 
 pub type Action =
   | send(to: Place, message: Message)
@@ -22,6 +27,7 @@ pub type Controller {
   pub readonly valve: Valve,
   pub readonly token: Token,
   pub readonly activity: Activity = :waiting,
+  deferred_until: Time = 0,  // A block that's ahead of this one has until then to take the pump.
   resend_at: Time = 0,
   actions: List<Action> = [],
 }
@@ -39,8 +45,8 @@ pub fn Controller.take_actions(edit self) -> List<Action> { replace(edit @action
 // Returns when `tick` is next needed, unless a message comes first.
 pub fn Controller.wake_at(self) -> Time {
   match @activity {
-    :waiting => min(@resend_at, @token.next_claim(@ring, @place).1)
-    :asking(_) => @resend_at
+    :waiting => min(@resend_at, @call_at())
+    :calling(_) | :asking(_, _) => @resend_at
     :watering(_) => min(@resend_at, @lease_end())
   }
 }
@@ -49,11 +55,15 @@ pub fn Controller.wake_at(self) -> Time {
 pub fn Controller.tick(edit self, now: Time) {
   if @activity is :watering(ended) and not @valve.is_open(now) { @pass_token(ended, now) }
 
-  (turn, due) = @token.next_claim(@ring, @place)
-  if @activity is :waiting and now >= due and @token.hear_claim(@ring, turn, 0, now) {
-    @activity = :asking(turn)
-    @resend_at = now
+  // Without a quorum, the promises that it has would only hold up the others.
+  if @activity is :asking(_, until) and now >= until {
+    @release(now)
+    @start_calling(now)
   }
+
+  has_token = @token.stage is :passed and owner(@ring, @token.turn) == @place
+  if has_token and @activity is :waiting | :calling(_) { @start_asking(now) }
+  if @activity is :waiting and now >= @call_at() { @start_calling(now) }
 
   if now >= @resend_at {
     @resend(now)
@@ -62,17 +72,25 @@ pub fn Controller.tick(edit self, now: Time) {
 }
 
 pub fn Controller.receive(edit self, sender: Place, message: Message, now: Time) {
+  last_watered = @token.last_watered
   match message {
     :token(turn) => @token.hear_passed(turn, now)
     :request(turn, request) => @hear_request(turn, request, now)
     :promise(request) => @hear_promise(sender, request, now)
     :watering(turn, left) => @token.hear_watering(@ring, turn, left, now)
-    :release(release) => @voter.hear_release(release, now)
+    :release(release) => @hear_release(release, now)
+    :call(turn, call, is_backed) => @hear_call(turn, call, is_backed, now)
+    :answer(turn, call) => @hear_answer(sender, turn, call, now)
   }
 
-  // The ring has moved on, so give way before the promises to this controller hold it up.
-  if @activity is :asking(turn) and not (@token.turn == turn and @token.stage is :claimed) {
-    @release(now)
+  // The ring has moved on, so other blocks are ahead of this one now.
+  if @token.last_watered != last_watered {
+    @deferred_until = now
+    match @activity {
+      :calling(_) => @activity = :waiting
+      :asking(_, _) => @release(now)
+      :waiting | :watering(_) => {}
+    }
   }
 
   @tick(now)
@@ -87,32 +105,97 @@ pub fn Controller.receive_from_other_ring(edit self, message: Message, now: Time
 // Shuts the valve before the program ends, so that the ring needn't wait out the lease.
 pub fn Controller.stop(edit self, now: Time) {
   match @activity {
-    :waiting => {}
-    :asking(_) => @release(now)
+    :waiting | :calling(_) => {}
+    :asking(_, _) => @release(now)
     :watering(turn) => @pass_token(turn, now)
   }
 }
 
+fn Controller.call_at(self) -> Time { max(@token.call_at(@ring, @place), @deferred_until) }
+
+fn Controller.start_calling(edit self, now: Time) {
+  @activity = :calling(RollCall(@ring, now))
+  @resend_at = now
+}
+
+fn Controller.start_asking(edit self, now: Time) {
+  turn = @token.next_turn(@ring, @place)
+  if @token.hear_claim(turn, now) {
+    @activity = :asking(turn, now + @ring.timeout)
+    @resend_at = now
+  }
+}
+
+// Lets another block go first, if its turn comes before this one's.
+fn Controller.defer_to(edit self, turn: Turn, now: Time) {
+  if turn >= @token.next_turn(@ring, @place) { return }
+  @deferred_until = now + @ring.timeout
+  if @activity is :asking(_, _) { @release(now) }
+}
+
+fn Controller.hear_call(edit self, last_watered: Turn, call: Ticket, is_backed: Bool, now: Time) {
+  @token.hear_used(last_watered, now)
+  if @token.time_left(now) is some(left) {
+    @actions.push(:send(call.place, :watering(@token.turn, left)))
+    return
+  }
+
+  is_behind = last_watered < @token.last_watered
+  if is_behind or not @voter.is_bound(now) {
+    @actions.push(:send(call.place, :answer(@token.last_watered, call)))
+  }
+
+  @remind_holder()
+  if is_behind { return }
+
+  // The caller won't wait for this block for long. Only one that's backed is waited for in turn,
+  // since one that can't hear goes on calling forever.
+  @token.stop_waiting(now)
+  if is_backed { @defer_to(@token.next_turn(@ring, call.place), now) }
+}
+
+fn Controller.hear_answer(edit self, voter: Place, last_watered: Turn, call: Ticket, now: Time) {
+  if last_watered != @token.last_watered {
+    @token.hear_used(last_watered, now)
+    return
+  }
+
+  :calling(roll) = edit @activity else return
+  if call.run != @valve.run or not roll.hear_answer(@ring, voter, call.time) { return }
+  if now >= @deferred_until and @token.has_waited(@ring, @place, roll) { @start_asking(now) }
+}
+
 fn Controller.hear_request(edit self, turn: Turn, request: Ticket, now: Time) {
-  if not @token.hear_claim(@ring, turn, @voter.bound_until, now) {
+  if not @token.hear_claim(turn, now) {
     // The requester may be out of the holder's reach, so tell it that the pump is in use.
     if @token.time_left(now) is some(left) {
       @actions.push(:send(request.place, :watering(@token.turn, left)))
     }
-  } else if @voter.promise(@ring, request, now) {
-    @actions.push(:send(request.place, :promise(request)))
-  } else if @voter.promised is some(earlier) {
-    // The release may have been lost. A controller answers an unwanted promise with another.
-    @actions.push(:send(earlier.place, :promise(earlier)))
+
+    return
   }
+
+  if @voter.promise(@ring, request, now) {
+    @actions.push(:send(request.place, :promise(request)))
+  } else {
+    @remind_holder()
+  }
+
+  @token.wait_until(@voter.bound_until)
+  @defer_to(turn, now)
+}
+
+// The release may have been lost. A controller answers an unwanted promise with another.
+fn Controller.remind_holder(edit self) {
+  if @voter.promised is some(earlier) { @actions.push(:send(earlier.place, :promise(earlier))) }
 }
 
 fn Controller.hear_promise(edit self, voter: Place, request: Ticket, now: Time) {
   match @activity {
-    :waiting => if request.run == @valve.run {
+    :waiting | :calling(_) => if request.run == @valve.run {
       @actions.push(:send(voter, :release(@valve.release(now))))
     }
-    :asking(turn) => {
+    :asking(turn, _) => {
       @valve.hear_promise(@ring, voter, request)
       if @valve.try_open(@ring, now) {
         @activity = :watering(turn)
@@ -125,17 +208,28 @@ fn Controller.hear_promise(edit self, voter: Place, request: Ticket, now: Time) 
   }
 }
 
+fn Controller.hear_release(edit self, release: Ticket, now: Time) {
+  @voter.hear_release(release, now)
+  if @token.stage is :claimed and not @voter.is_bound(now) { @token.stop_waiting(now) }
+}
+
 fn Controller.resend(edit self, now: Time) {
-  match @activity {
-    :waiting => if @token.stage is :passed {
-      // The others pass it on too, in case its sender has died or can't reach its owner.
-      token = Message.token(@token.turn)
-      is_sender = owner(@ring, @token.turn - 1) == @place
-      @actions.push(
-        if is_sender { :broadcast(token) } else { :send(owner(@ring, @token.turn), token) }
-      )
+  if @token.is_worth_sending(@ring, now) {
+    // The others pass it on too, in case its sender has died or can't reach its owner.
+    token = Message.token(@token.turn)
+    is_sender = owner(@ring, @token.turn - 1) == @place
+    @actions.push(
+      if is_sender { :broadcast(token) } else { :send(owner(@ring, @token.turn), token) }
+    )
+  }
+
+  match edit @activity {
+    :waiting => {}
+    :calling(roll) => {
+      call = Message.call(@token.last_watered, @valve.request(now), roll.take_backing())
+      @actions.push(:broadcast(call))
     }
-    :asking(turn) => @actions.push(:broadcast(:request(turn, @valve.request(now))))
+    :asking(turn, _) => @actions.push(:broadcast(:request(turn, @valve.request(now))))
     :watering(turn) => @actions.push(:broadcast(:watering(turn, @lease_end() - now)))
   }
 }

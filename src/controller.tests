@@ -92,7 +92,7 @@ test "when all the others try to replace the token at once, one waters" (seed: I
   field.power_off(0)
   for place in 0..5 { field.partition([place]) }
   field.run_for(30_000)
-  expect field.machines[1..].all(machine => machine.controller?.activity is some(:asking(_)))
+  expect field.machines[1..].all(machine => machine.controller?.activity is some(:calling(_)))
 
   field.weather.max_delay = 300
   field.cut_links.clear()
@@ -230,7 +230,11 @@ test "a message about a block or a turn that can't exist doesn't fit the ring" {
     :request(1, beyond),
     :promise(beyond),
     :release(beyond),
+    :call(1, beyond, false),
+    :answer(1, beyond),
     :request((1 << 53) + 1, last),
+    :call((1 << 53) + 1, last, false),
+    :answer((1 << 53) + 1, last),
     :token((1 << 53) + 1),
     :watering((1 << 53) + 1, 1),
   ]

@@ -11,6 +11,11 @@ pub type Message =
   | promise(Ticket)                   // The sender has promised the pump for this request.
   | watering(turn: Turn, left: Span)  // The turn's valve is open, for this much longer.
   | release(Ticket)                   // The sender's valve is shut, and it gives its promises back.
+  // The sender has heard of no valve since this turn's, and asks who could promise it the pump.
+  // It's backed if a quorum has answered it since its last call.
+  | call(last_watered: Turn, ticket: Ticket, is_backed: Bool)
+  // The sender could promise the caller the pump, or else it knows of a later turn.
+  | answer(last_watered: Turn, ticket: Ticket)
 
 // No ring gets this far, and it leaves room to keep counting.
 const max_turn = 1 << 53
@@ -19,7 +24,8 @@ const max_turn = 1 << 53
 pub fn Message.fits(self, ring: Ring) -> Bool {
   match self {
     :token(turn) | :watering(turn, _) => turn <= max_turn
-    :request(turn, request) => turn <= max_turn and request.place < ring.size()
+    :request(turn, ticket) | :call(turn, ticket, _) | :answer(turn, ticket) =>
+      turn <= max_turn and ticket.place < ring.size()
     :promise(ticket) | :release(ticket) => ticket.place < ring.size()
   }
 }

@@ -14,6 +14,7 @@ pub type RollCall {
   confirmed: Time,       // when the latest call that a quorum answered was made
   pub readonly counted: Size = 0,
   pub readonly has_gap: Bool = false,  // whether any call has gone without a quorum
+  is_backed: Bool = false,
 }
 
 // The first call is made now, and each call stands for the interval before it.
@@ -21,6 +22,9 @@ pub fn RollCall.new(ring: Ring, now: Time) -> RollCall {
   confirmed = now - ring.resend_interval()
   RollCall { answered: List.filled(ring.size(), confirmed), confirmed }
 }
+
+// Returns whether a quorum has answered since this was last asked.
+pub fn RollCall.take_backing(edit self) -> Bool { replace(edit @is_backed, false) }
 
 // Returns whether this answer completed a quorum for a newer call.
 pub fn RollCall.hear_answer(edit self, ring: Ring, voter: Place, called_at: Time) -> Bool {
@@ -36,6 +40,7 @@ pub fn RollCall.hear_answer(edit self, ring: Ring, voter: Place, called_at: Time
     else return false
   gap = confirmed - @confirmed
   @confirmed = confirmed
+  @is_backed = true
   if 2 * gap <= 3 * ring.resend_interval() {
     @counted += gap
   } else {

@@ -19,7 +19,7 @@ test "time counts while a quorum answers every call" {
 test "too few answers count for nothing, however long they go on" {
   var roll = RollCall(five, 1000)
   roll.answer([0, 2], List.filled_by(100, i => 1000 + 200 * i))
-  expect roll.counted == 0
+  expect roll.counted == 0 and not roll.take_backing()
 }
 
 test "only the answer that completes a quorum counts, and not a repeat or an old one" {
@@ -29,6 +29,7 @@ test "only the answer that completes a quorum counts, and not a repeat or an old
   expect roll.counted == 0
   expect roll.hear_answer(five, 2, 1000)
   expect not roll.hear_answer(five, each(0..5), 1000) and roll.counted == 200
+  expect roll.take_backing() and not roll.take_backing()
 }
 
 test "an answer to a later call stands in for a lost one" {

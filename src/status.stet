@@ -33,7 +33,7 @@ pub fn report(controller: Controller, ignored: Ignored, now: Time) -> Text {
 fn describe_valve(controller: Controller, now: Time) -> Text {
   if controller.valve.lease_end is some(end) and controller.valve.is_open(now) {
     "open for {Duration.from_ms(end - now)} more"
-  } else if controller.activity is :asking(_) {
+  } else if controller.activity is :calling(_) | :asking(_, _) {
     "shut, until a quorum promises the pump"
   } else {
     "shut"

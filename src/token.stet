@@ -4,6 +4,7 @@
 // a turn, but the promises still keep a second valve from opening.
 import ./message { Turn }
 import ./ring { Place, Ring, Span }
+import ./roll_call { RollCall }
 import ./ticket { Time }
 
 pub type Stage =
@@ -45,36 +46,66 @@ pub fn Token.hear_watering(edit self, ring: Ring, turn: Turn, left: Span, now: T
   self = Token { turn, stage: :watering(now + left), last_watered: turn, overdue_at }
 }
 
-// Returns whether the claim is the one to support. Of two claims, the later turn wins, so that a
-// controller that can send but not hear doesn't hold up the ring.
-//
-// `free_at` is when this controller can next promise the pump, and the claimant's time starts then.
-pub fn Token.hear_claim(edit self, ring: Ring, turn: Turn, free_at: Time, now: Time) -> Bool {
+// Another controller says that this turn's valve has opened, and doesn't know it to be open still.
+pub fn Token.hear_used(edit self, turn: Turn, now: Time) {
+  if turn <= @last_watered { return }
+  self = Token { turn, stage: :watering(now), last_watered: turn, overdue_at: now }
+}
+
+// Returns whether the claim can be supported.
+pub fn Token.hear_claim(edit self, turn: Turn, now: Time) -> Bool {
   // No controller supports a turn that it knows has been used.
   claim if result { turn > @last_watered }
 
-  if turn <= @last_watered or turn < @turn or @time_left(now) is not none { return false }
-  if turn > @turn or @stage is :passed {
-    @turn = turn
-    @stage = :claimed
-    @overdue_at = max(now, free_at) + ring.time_to_outlast(ring.blocks[owner(ring, turn)].lease)
-  }
-
+  if turn <= @last_watered or @time_left(now) is not none { return false }
+  @turn = turn
+  @stage = :claimed
   true
 }
+
+pub fn Token.wait_until(edit self, time: Time) { @overdue_at = time }
+
+pub fn Token.stop_waiting(edit self, now: Time) { @overdue_at = min(@overdue_at, now) }
 
 // Returns how much longer the holder's valve is open, or none if it isn't known to be.
 pub fn Token.time_left(self, now: Time) -> Span? {
   if @stage is :watering(ends) and now < ends { ends - now } else { none }
 }
 
-// Returns this block's next turn, and when to claim it if nothing more is heard. Each block that
-// comes before it gets a timeout to go first, which is how a dead one is skipped.
-pub fn Token.next_claim(self, ring: Ring, place: Place) -> (Turn, Time) {
-  claim result.0 > @last_watered
+// A token lets its owner ask without a roll call, so it's only sent on for a timeout. After that,
+// the ring may have gone on without the sender.
+pub fn Token.is_worth_sending(self, ring: Ring, now: Time) -> Bool {
+  @stage is :passed and now < @overdue_at + ring.timeout
+}
 
-  steps = (place - owner(ring, @turn)).floor_mod(ring.size())
-  is_turn_taken = steps == 0 and @stage is not :passed
-  distance = if is_turn_taken { ring.size() } else { steps }
-  (@turn + distance, @overdue_at + distance * ring.timeout)
+// Returns how many blocks come between the last that watered and this one.
+pub fn Token.blocks_ahead(self, ring: Ring, place: Place) -> Size {
+  (place - @last_watered).floor_mod(ring.size())
+}
+
+pub fn Token.next_turn(self, ring: Ring, place: Place) -> Turn {
+  require place < ring.size()
+
+  // It's the block's first turn after the last that watered, whatever has been claimed since.
+  claim @last_watered < result <= @last_watered + ring.size() and owner(ring, result) == place
+
+  @last_watered + 1 + @blocks_ahead(ring, place)
+}
+
+// Returns when this block starts a roll call if nothing more is heard. Those further back start a
+// little later, so that most of a large ring hears a nearer block's call first, and keeps quiet.
+pub fn Token.call_at(self, ring: Ring, place: Place) -> Time {
+  @overdue_at + ring.resend_interval() + @stagger(ring, place)
+}
+
+// Returns whether this block's roll call has gone on for long enough. Each block ahead gets a
+// timeout to go first, which is how a dead one is skipped. There's one more for a controller that
+// knows of a later turn to say so, unless the token was passed and nothing has gone wrong since.
+pub fn Token.has_waited(self, ring: Ring, place: Place, roll: RollCall) -> Bool {
+  extra = if @stage is :passed and not roll.has_gap { 0 } else { 1 }
+  @stagger(ring, place) + roll.counted >= (@blocks_ahead(ring, place) + extra) * ring.timeout
+}
+
+fn Token.stagger(self, ring: Ring, place: Place) -> Int {
+  (@blocks_ahead(ring, place) / 2).bit_width() * ring.resend_interval()
 }

@@ -14,6 +14,8 @@ table Kind | code: u8 {
   promise  | 3
   watering | 4
   release  | 5
+  call     | 6
+  answer   | 7
 }
 
 pub data Envelope {
@@ -69,6 +71,17 @@ fn encode(envelope: Envelope) -> List<u8> {
       bytes.push(Kind.release.code)
       put_ticket(edit bytes, release)
     }
+    :call(last_watered, call, is_backed) => {
+      bytes.push(Kind.call.code)
+      bytes.put_be64(u64(last_watered))
+      put_ticket(edit bytes, call)
+      bytes.push(if is_backed { 1 } else { 0 })
+    }
+    :answer(last_watered, call) => {
+      bytes.push(Kind.answer.code)
+      bytes.put_be64(u64(last_watered))
+      put_ticket(edit bytes, call)
+    }
   }
 
   bytes
@@ -93,6 +106,8 @@ fn decode(bytes: [u8]) -> Envelope {
     :promise => :promise(read_ticket(edit input))
     :watering => :watering(read_count(edit input), read_span(edit input))
     :release => :release(read_ticket(edit input))
+    :call => :call(read_count(edit input), read_ticket(edit input), input.u8() != 0)
+    :answer => :answer(read_count(edit input), read_ticket(edit input))
   }
 
   if not input.is_at_end() { fail Rejection.malformed }

@@ -85,15 +85,20 @@ class Ring:
 
 
 def check_layout():
-    """Listens in a block's place, and reads a request as README.md lays it out."""
+    """Listens in a block's place, and reads a call and a request as README.md lays them out."""
     with Ring("layout", 2, 0.1, 0.5) as ring, socket.socket(type=socket.SOCK_DGRAM) as listener:
         listener.bind((ring.hosts[1], PORT))
         listener.settimeout(30)
         ring.start(0)
-        datagram = listener.recv(1024)
-        body, signature = datagram[:-32], datagram[-32:]
-        assert signature == hmac.digest(KEY.encode(), body, "sha256")
-        version, _, sender, kind, turn, place, _, _ = struct.unpack(">BQBBQBQQ", body)
+        bodies = {}
+        while 2 not in bodies:
+            datagram = listener.recv(1024)
+            body, signature = datagram[:-32], datagram[-32:]
+            assert signature == hmac.digest(KEY.encode(), body, "sha256")
+            bodies.setdefault(body[10], body)
+        version, _, sender, kind, turn, place, _, _, backed = struct.unpack(">BQBBQBQQB", bodies[6])
+        assert (version, sender, kind, turn, place, backed) == (1, 0, 6, 0, 0, 0)
+        version, _, sender, kind, turn, place, _, _ = struct.unpack(">BQBBQBQQ", bodies[2])
         assert (version, sender, kind, turn, place) == (1, 0, 2, 1, 0)
 
 
