@@ -209,3 +209,56 @@ test "after any outage, the order goes on from the last to water, and promptly" 
     expect next.opened_at - promisable_at <= (3 + skipped) * timeout
   }
 }
+
+test "a block that's back within a timeout of the others keeps its turn" (seed: Int) {
+  var rng = random.new(seed), field = near_end_of_b(seed)
+  is_c_dead = rng.chance(0.5)
+  if is_c_dead { field.power_off(2) }
+  field.partition([if is_c_dead { 3 } else { 2 }])
+  field.lose_everything_for(1000 + rng.below([1000, 4000, 30_000][rng.below(3)]))
+
+  // The rest of the timeout is for its answer to arrive.
+  field.run_for(each(500, 980))
+  field.cut_links.clear()
+  expect field.first_blocks(4) == if is_c_dead { "ABDE" } else { "ABCD" }
+}
+
+test "one broken link costs no block its turn after an outage" {
+  var field = near_end_of_b(0)
+  link: (Place, Place) = (each(0..5), each(0..5))
+  field.cut_links.extend([link, (link.1, link.0)])
+  field.lose_everything_for(each(1300, 2500, 30_000))
+  expect field.first_blocks(7) == "ABCDEAB"
+}
+
+test "an outage at any moment of a handover or a skip leaves the order as it was" (seed: Int) {
+  var rng = random.new(seed), field = near_end_of_b(seed)
+  is_c_dead = rng.chance(0.5)
+  if is_c_dead { field.power_off(2) }
+  field.run_for(995 + [0, 1000][rng.below(2)] + rng.below(35))
+  field.lose_everything_for(rng.below([1500, 40_000][rng.below(2)]))
+  expect field.first_blocks(6) == if is_c_dead { "ABDEAB" } else { "ABCDEA" }
+}
+
+test "a block that goes deaf as it's handed the token gives its promises back" {
+  var field = near_end_of_b(0)
+  while field.machines[2].controller?.activity is not some(:asking(_, _)) { field.run_for(1) }
+  for other in 0..5 { field.cut_links.add((other, 2)) }
+  deaf_at = field.now
+  expect field.first_blocks(6) == "ABDEAB"
+  expect field.waterings[2].opened_at - deaf_at <= 4000
+}
+
+test "a next block whose link keeps dropping out doesn't stop the others" {
+  var field = near_end_of_b(0)
+  field.lose_everything_for(30_000)
+  down_for = each(500, 1100, 1700, 1900, 2100, 3000)
+  for _ in 0..10 {
+    field.cut_links.clear()
+    field.run_for(450)
+    field.partition([2])
+    field.run_for(down_for)
+  }
+
+  expect field.waterings.size > 2
+}

@@ -72,10 +72,10 @@ pub fn Token.time_left(self, now: Time) -> Span? {
   if @stage is :watering(ends) and now < ends { ends - now } else { none }
 }
 
-// A token lets its owner ask without a roll call, so it's only sent on for a timeout. After that,
-// the ring may have gone on without the sender.
+// A token lets its owner ask without a roll call, so it's only sent for a timeout, and once more at
+// the end of it. After that, the ring may have gone on without the sender.
 pub fn Token.is_worth_sending(self, ring: Ring, now: Time) -> Bool {
-  @stage is :passed and now < @overdue_at + ring.timeout
+  @stage is :passed and now < @overdue_at + ring.timeout + ring.resend_interval()
 }
 
 // Returns how many blocks come between the last that watered and this one.

@@ -31,10 +31,10 @@ test "the first block makes the first token, once any earlier lease must be over
   expect claims(Token(9000)) == [(1, 10_000), (2, 11_000), (3, 12_000)]
 }
 
-test "the others give a token's owner a timeout each, and send it on for one" {
+test "the others give a token's owner a timeout each, and send it on to the end of the first" {
   token = passed_to_second()
   expect claims(token)[2] == (6, 1500) and claims(token)[0] == (7, 2500)
-  expect token.is_worth_sending(trio, 1499) and not token.is_worth_sending(trio, 1500)
+  expect token.is_worth_sending(trio, 1699) and not token.is_worth_sending(trio, 1700)
 }
 
 test "in the largest ring too, each block ahead gets a timeout" {
