@@ -262,3 +262,33 @@ test "a next block whose link keeps dropping out doesn't stop the others" {
 
   expect field.waterings.size > 2
 }
+
+// Runs until a block opens its valve, in an outage that begins just too late to stop it.
+fn Field.open_unheard(edit self, place: Place) {
+  @run_until_opens(place)
+  @in_flight.retain(packet => packet.message is not :watering(_, _))
+  @lose_everything_for(30_000)
+}
+
+test "a block that watered unheard doesn't water again, even if it has forgotten" {
+  var field = near_end_of_b(each(0..4))
+  field.open_unheard(2)
+  if each(false, true) { field.power_on(2) }
+  expect field.first_blocks(6) == "ABCDEA"
+}
+
+test "nor does the order go back to a block that it had skipped" {
+  var field = near_end_of_b(each(0..4))
+  field.partition([2])
+  field.open_unheard(3)
+  field.cut_links.clear()
+  match each(Fate.unharmed, :restarted, :dead) {
+    :restarted => field.power_on(3)
+    :dead => field.power_off(3)
+    else => {}
+  }
+
+  back_at = field.now
+  expect field.first_blocks(7) == "ABDEABC"
+  expect field.waterings[3].opened_at - back_at <= 3000
+}
