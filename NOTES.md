@@ -23,6 +23,8 @@ None.
   lease. One that did ask is a possible holder, and its lease and the margin are waited out.
 - A block that's skipped, that a quorum went on without, or that loses power during its lease doesn't
   get that water back. It waits for its next turn.
+- A block that was promised the pump, and then died or restarted without giving it back, is taken to
+  have had its turn, since it may have watered unheard.
 - If nobody in touch remembers the turn, as after a total power cut, it's forgotten, and watering
   starts again from the first live block.
 - A controller that has just started can water on the others' promises, but doesn't count toward a

@@ -28,6 +28,7 @@ pub type Controller {
   pub readonly token: Token,
   pub readonly activity: Activity = :waiting,
   deferred_until: Time = 0,  // A block that's ahead of this one has until then to take the pump.
+  promised_turn: Turn = 0,   // what the voter's latest promise was for
   resend_at: Time = 0,
   actions: List<Action> = [],
 }
@@ -135,18 +136,16 @@ fn Controller.defer_to(edit self, turn: Turn, now: Time) {
 
 fn Controller.hear_call(edit self, last_watered: Turn, call: Ticket, is_backed: Bool, now: Time) {
   @token.hear_used(last_watered, now)
-  if @token.time_left(now) is some(left) {
-    @actions.push(:send(call.place, :watering(@token.turn, left)))
+  if last_watered < @token.last_watered or @token.time_left(now) is not none {
+    @bring_up_to_date(call, now)
     return
   }
 
-  is_behind = last_watered < @token.last_watered
-  if is_behind or not @voter.is_bound(now) {
-    @actions.push(:send(call.place, :answer(@token.last_watered, call)))
+  if not @voter.is_bound(now) {
+    @actions.push(:send(call.place, :answer(last_watered, call)))
   }
 
   @remind_holder()
-  if is_behind { return }
 
   // The caller won't wait for this block for long. Only one that's backed is waited for in turn,
   // since one that can't hear goes on calling forever.
@@ -166,16 +165,18 @@ fn Controller.hear_answer(edit self, voter: Place, last_watered: Turn, call: Tic
 }
 
 fn Controller.hear_request(edit self, turn: Turn, request: Ticket, now: Time) {
-  if not @token.hear_claim(turn, now) {
-    // The requester may be out of the holder's reach, so tell it that the pump is in use.
-    if @token.time_left(now) is some(left) {
-      @actions.push(:send(request.place, :watering(@token.turn, left)))
-    }
+  // A holder that never gave its promise back, despite a roll call, may have watered unheard.
+  has_lapsed =
+    @voter.promised is some(earlier) and earlier.run != request.run and not @voter.is_bound(now)
+  if has_lapsed and turn <= @promised_turn { @token.hear_used(@promised_turn, now) }
 
+  if not @token.hear_claim(turn, now) {
+    @bring_up_to_date(request, now)
     return
   }
 
   if @voter.promise(@ring, request, now) {
+    @promised_turn = turn
     @actions.push(:send(request.place, :promise(request)))
   } else {
     @remind_holder()
@@ -183,6 +184,17 @@ fn Controller.hear_request(edit self, turn: Turn, request: Ticket, now: Time) {
 
   @token.wait_until(@voter.bound_until)
   @defer_to(turn, now)
+}
+
+// The ticket's sender may be out of the holder's reach, so tell it who is watering, or last did.
+fn Controller.bring_up_to_date(edit self, ticket: Ticket, now: Time) {
+  news: Message = if @token.time_left(now) is some(left) {
+    :watering(@token.turn, left)
+  } else {
+    :answer(@token.last_watered, ticket)
+  }
+
+  @actions.push(:send(ticket.place, news))
 }
 
 // The release may have been lost. A controller answers an unwanted promise with another.
