@@ -292,3 +292,28 @@ test "nor does the order go back to a block that it had skipped" {
   expect field.first_blocks(7) == "ABDEABC"
   expect field.waterings[3].opened_at - back_at <= 3000
 }
+
+// Cuts E off in the second round, and restarts the others, who begin again from A.
+fn forgotten_by_all_but_e(seed: Int) -> Field {
+  var field = near_end_of_b(seed)
+  field.run_until_opens(1)
+  field.run_for(1000)
+  field.partition([4])
+  for place in 0..4 { field.power_on(place) }
+  field.run_until_opens(0)
+  expect field.first_blocks(8) == "ABCDEABA"
+  field
+}
+
+test "a block that remembers a turn from before a power cut doesn't set the order back" (
+  seed: Int,
+) {
+  var rng = random.new(seed), field = forgotten_by_all_but_e(seed)
+
+  // It's back during a lease, or while it's being skipped, or along with everyone else.
+  field.run_until_opens(1 + rng.below(3))
+  field.run_for([100 + rng.below(9000), 10_000 + rng.below(500)][rng.below(2)])
+  if rng.chance(0.5) { field.lose_everything_for(rng.below(60_000)) }
+  field.cut_links.clear()
+  field.expect_order_goes_on([0, 1, 2, 3, 4])
+}
