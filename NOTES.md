@@ -26,7 +26,8 @@ None.
 - A block that was promised the pump, and then died or restarted without giving it back, is taken to
   have had its turn, since it may have watered unheard.
 - If nobody in touch remembers the turn, as after a total power cut, it's forgotten, and watering
-  starts again from the first live block.
+  starts again from the first live block. A controller that turns up later with the old turn makes
+  the turn numbers jump, but not the order.
 - A controller that has just started can water on the others' promises, but doesn't count toward a
   quorum until the longest lease must be over.
 - SIGTERM or Ctrl-C shuts the valve and hands the token on at once, with no wait for the lease.

@@ -1,7 +1,7 @@
 // One block's controller. It's given each message and the time, and says what to do, without using
 // the network or a clock itself.
-import ./message { Message, Turn }
-import ./ring { Place, Ring }
+import ./message { Memory, Message, Turn }
+import ./ring { Place, Ring, with_drift }
 import ./roll_call { RollCall }
 import ./ticket { Ticket, Time }
 import ./token { Token, owner }
@@ -29,6 +29,7 @@ pub type Controller {
   pub readonly activity: Activity = :waiting,
   deferred_until: Time = 0,  // A block that's ahead of this one has until then to take the pump.
   promised_turn: Turn = 0,   // what the voter's latest promise was for
+  own_turn: Turn? = none,    // this block's latest turn to water, as the ring now numbers it
   resend_at: Time = 0,
   actions: List<Action> = [],
 }
@@ -80,8 +81,8 @@ pub fn Controller.receive(edit self, sender: Place, message: Message, now: Time)
     :promise(request) => @hear_promise(sender, request, now)
     :watering(turn, left) => @token.hear_watering(@ring, turn, left, now)
     :release(release) => @hear_release(release, now)
-    :call(turn, call, is_backed) => @hear_call(turn, call, is_backed, now)
-    :answer(turn, call) => @hear_answer(sender, turn, call, now)
+    :call(memory, call, is_backed) => @hear_call(memory, call, is_backed, now)
+    :answer(memory, call) => @hear_answer(sender, memory, call, now)
   }
 
   // The ring has moved on, so other blocks are ahead of this one now.
@@ -134,15 +135,35 @@ fn Controller.defer_to(edit self, turn: Turn, now: Time) {
   if @activity is :asking(_, _) { @release(now) }
 }
 
-fn Controller.hear_call(edit self, last_watered: Turn, call: Ticket, is_backed: Bool, now: Time) {
-  @token.hear_used(last_watered, now)
-  if last_watered < @token.last_watered or @token.time_left(now) is not none {
+// A higher turn usually watered later. But if a quorum forgot the turn and began again from 1, the
+// higher number is the stale one. The block that watered last can tell, from the age, and it then
+// gives its own turn a number that's higher still.
+fn Controller.hear_memory(edit self, memory: Memory, now: Time) {
+  if memory.turn <= @token.last_watered { return }
+  own = @token.memory(now)
+  is_stale = @valve.is_open(now)
+    or (@own_turn == own.turn and memory.age > with_drift(own.age + @ring.timeout))
+  @token.hear_used(memory, now)
+  if not is_stale { return }
+
+  turn = @token.next_turn(@ring, @place)
+  @own_turn = turn
+  if @valve.is_open(now) {
+    @token.hear_watering(@ring, turn, @lease_end() - now, now)
+  } else {
+    @token.hear_used(Memory { turn, age: own.age }, now)
+  }
+}
+
+fn Controller.hear_call(edit self, memory: Memory, call: Ticket, is_backed: Bool, now: Time) {
+  @hear_memory(memory, now)
+  if memory.turn < @token.last_watered or @token.time_left(now) is not none {
     @bring_up_to_date(call, now)
     return
   }
 
   if not @voter.is_bound(now) {
-    @actions.push(:send(call.place, :answer(last_watered, call)))
+    @actions.push(:send(call.place, :answer(@token.memory(now), call)))
   }
 
   @remind_holder()
@@ -153,9 +174,9 @@ fn Controller.hear_call(edit self, last_watered: Turn, call: Ticket, is_backed: 
   if is_backed { @defer_to(@token.next_turn(@ring, call.place), now) }
 }
 
-fn Controller.hear_answer(edit self, voter: Place, last_watered: Turn, call: Ticket, now: Time) {
-  if last_watered != @token.last_watered {
-    @token.hear_used(last_watered, now)
+fn Controller.hear_answer(edit self, voter: Place, memory: Memory, call: Ticket, now: Time) {
+  if memory.turn != @token.last_watered {
+    @hear_memory(memory, now)
     return
   }
 
@@ -168,7 +189,9 @@ fn Controller.hear_request(edit self, turn: Turn, request: Ticket, now: Time) {
   // A holder that never gave its promise back, despite a roll call, may have watered unheard.
   has_lapsed =
     @voter.promised is some(earlier) and earlier.run != request.run and not @voter.is_bound(now)
-  if has_lapsed and turn <= @promised_turn { @token.hear_used(@promised_turn, now) }
+  if has_lapsed and turn <= @promised_turn {
+    @token.hear_used(Memory { turn: @promised_turn, age: 0 }, now)
+  }
 
   if not @token.hear_claim(turn, now) {
     @bring_up_to_date(request, now)
@@ -191,7 +214,7 @@ fn Controller.bring_up_to_date(edit self, ticket: Ticket, now: Time) {
   news: Message = if @token.time_left(now) is some(left) {
     :watering(@token.turn, left)
   } else {
-    :answer(@token.last_watered, ticket)
+    :answer(@token.memory(now), ticket)
   }
 
   @actions.push(:send(ticket.place, news))
@@ -211,6 +234,7 @@ fn Controller.hear_promise(edit self, voter: Place, request: Ticket, now: Time) 
       @valve.hear_promise(@ring, voter, request)
       if @valve.try_open(@ring, now) {
         @activity = :watering(turn)
+        @own_turn = turn
         @token.hear_watering(@ring, turn, @ring.blocks[@place].lease, now)
         @actions.push(:valve_opened(turn, now))
         @resend_at = now
@@ -238,11 +262,11 @@ fn Controller.resend(edit self, now: Time) {
   match edit @activity {
     :waiting => {}
     :calling(roll) => {
-      call = Message.call(@token.last_watered, @valve.request(now), roll.take_backing())
+      call = Message.call(@token.memory(now), @valve.request(now), roll.take_backing())
       @actions.push(:broadcast(call))
     }
     :asking(turn, _) => @actions.push(:broadcast(:request(turn, @valve.request(now))))
-    :watering(turn) => @actions.push(:broadcast(:watering(turn, @lease_end() - now)))
+    :watering(_) => @actions.push(:broadcast(:watering(@held_turn(), @lease_end() - now)))
   }
 }
 
@@ -250,13 +274,16 @@ fn Controller.pass_token(edit self, turn: Turn, now: Time) {
   // If the controller was held up, the valve's own timer has already shut it.
   @actions.push(:valve_shut(turn, min(now, @lease_end())))
   @release(now)
-  @token.hear_passed(turn + 1, now)
-  @actions.push(:broadcast(:token(turn + 1)))
+  next = @held_turn() + 1
+  @token.hear_passed(next, now)
+  @actions.push(:broadcast(:token(next)))
 }
 
 fn Controller.release(edit self, now: Time) {
   @activity = :waiting
   @actions.push(:broadcast(:release(@valve.release(now))))
 }
+
+fn Controller.held_turn(self) -> Turn { @own_turn else panic("watering needs a turn") }
 
 fn Controller.lease_end(self) -> Time { @valve.lease_end else panic("watering needs a lease") }

@@ -225,16 +225,17 @@ test "a message about a block or a turn that can't exist doesn't fit the ring" {
   trio = ring_of([5000, 8000, 3000])
   last = Ticket { place: 2, run: 1, time: 1 }
   beyond = Ticket { ..last, place: 3 }
-  expect Message.request(1 << 53, last).fits(trio)
+  furthest = Memory { turn: 1 << 53, age: 1 << 53 }
+  expect Message.request(1 << 53, last).fits(trio) and Message.answer(furthest, last).fits(trio)
   misfits: List<Message> = [
     :request(1, beyond),
     :promise(beyond),
     :release(beyond),
-    :call(1, beyond, false),
-    :answer(1, beyond),
+    :call(furthest, beyond, false),
+    :answer(furthest, beyond),
     :request((1 << 53) + 1, last),
-    :call((1 << 53) + 1, last, false),
-    :answer((1 << 53) + 1, last),
+    :call(Memory { ..furthest, turn: (1 << 53) + 1 }, last, false),
+    :answer(Memory { ..furthest, age: (1 << 53) + 1 }, last),
     :token((1 << 53) + 1),
     :watering((1 << 53) + 1, 1),
   ]

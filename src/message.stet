@@ -5,27 +5,32 @@ import ./ticket { Ticket }
 // Turns are numbered from 1, and go around the ring, so each belongs to just one block.
 pub type Turn = Size
 
+// The latest turn that a controller knows to have watered, and how long ago it opened, at least.
+pub data Memory { turn: Turn, age: Size }
+
 pub type Message =
   | token(Turn)                       // The turn before this one is over, and its valve is shut.
   | request(Turn, Ticket)             // The turn's owner asks for the pump.
   | promise(Ticket)                   // The sender has promised the pump for this request.
   | watering(turn: Turn, left: Span)  // The turn's valve is open, for this much longer.
   | release(Ticket)                   // The sender's valve is shut, and it gives its promises back.
-  // The sender has heard of no valve since this turn's, and asks who could promise it the pump.
+  // The sender has heard of no valve since this one, and asks who could promise it the pump.
   // It's backed if a quorum has answered it since its last call.
-  | call(last_watered: Turn, ticket: Ticket, is_backed: Bool)
+  | call(memory: Memory, ticket: Ticket, is_backed: Bool)
   // The sender could promise the caller the pump, or else it knows of a later turn.
-  | answer(last_watered: Turn, ticket: Ticket)
+  | answer(memory: Memory, ticket: Ticket)
 
-// No ring gets this far, and it leaves room to keep counting.
+// No ring gets this far, and they leave room to keep counting.
 const max_turn = 1 << 53
+const max_age = 1 << 53
 
 // Returns whether a controller of this ring could have sent the message.
 pub fn Message.fits(self, ring: Ring) -> Bool {
   match self {
     :token(turn) | :watering(turn, _) => turn <= max_turn
-    :request(turn, ticket) | :call(turn, ticket, _) | :answer(turn, ticket) =>
-      turn <= max_turn and ticket.place < ring.size()
+    :request(turn, request) => turn <= max_turn and request.place < ring.size()
+    :call(memory, call, _) | :answer(memory, call) =>
+      memory.turn <= max_turn and memory.age <= max_age and call.place < ring.size()
     :promise(ticket) | :release(ticket) => ticket.place < ring.size()
   }
 }

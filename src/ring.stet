@@ -28,12 +28,12 @@ pub fn Ring.place_of(self, name: Str) -> Place? { @blocks.find_where(block => bl
 pub fn Ring.resend_interval(self) -> Int { @timeout / sends_per_timeout }
 
 // How long to wait, by this controller's clock, to be sure that a lease of this length is over by
-// its holder's. A lease may begin as late as a timeout after it was asked for. The 3% covers two
-// clocks that are each 1% off, in opposite directions, and the last millisecond covers rounding.
-pub fn Ring.time_to_outlast(self, lease: Span) -> Int {
-  nominal = @timeout + lease + @margin
-  nominal + (nominal * 3).ceil_div(100) + 1
-}
+// its holder's. A lease may begin as late as a timeout after it was asked for.
+pub fn Ring.time_to_outlast(self, lease: Span) -> Int { with_drift(@timeout + lease + @margin) }
+
+// The most that a length of time by one clock can be by another. The 3% covers two clocks that are
+// each 1% off, in opposite directions, and the last millisecond covers rounding.
+pub fn with_drift(nominal: Size) -> Int { nominal + (nominal * 3).ceil_div(100) + 1 }
 
 pub fn Ring.longest_lease(self) -> Span {
   claim every block in @blocks { block.lease <= result }

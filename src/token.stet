@@ -2,7 +2,7 @@
 //
 // This only decides who asks for the pump next. If controllers disagree about it, a block may miss
 // a turn, but the promises still keep a second valve from opening.
-import ./message { Turn }
+import ./message { Memory, Turn }
 import ./ring { Place, Ring, Span }
 import ./roll_call { RollCall }
 import ./ticket { Time }
@@ -17,6 +17,7 @@ pub type Token {
   pub readonly turn: Turn = 0,
   pub readonly stage: Stage = :unknown,
   pub readonly last_watered: Turn = 0,  // the latest turn whose valve is known to have opened
+  pub readonly opened_at: Time = 0,     // It had opened by then.
   overdue_at: Time,                     // when the token is taken to be lost, unless more is heard
 }
   claim @last_watered <= @turn
@@ -35,7 +36,8 @@ pub fn Token.hear_passed(edit self, turn: Turn, now: Time) {
 
   previous = turn - 1
   if previous > @last_watered or (previous == @last_watered and @stage is :watering(_)) {
-    self = Token { turn, stage: :passed, last_watered: previous, overdue_at: now }
+    opened_at = if previous == @last_watered { @opened_at } else { now }
+    self = Token { turn, stage: :passed, last_watered: previous, opened_at, overdue_at: now }
   }
 }
 
@@ -43,13 +45,25 @@ pub fn Token.hear_passed(edit self, turn: Turn, now: Time) {
 pub fn Token.hear_watering(edit self, ring: Ring, turn: Turn, left: Span, now: Time) {
   if turn <= @last_watered { return }
   overdue_at = now + ring.time_to_outlast(left)
-  self = Token { turn, stage: :watering(now + left), last_watered: turn, overdue_at }
+  self = Token {
+    turn,
+    stage: :watering(now + left),
+    last_watered: turn,
+    opened_at: now,
+    overdue_at,
+  }
 }
 
-// Another controller says that this turn's valve has opened, and doesn't know it to be open still.
-pub fn Token.hear_used(edit self, turn: Turn, now: Time) {
+// This turn's valve has opened, and isn't known to be open still.
+pub fn Token.hear_used(edit self, memory: Memory, now: Time) {
+  turn = memory.turn
   if turn <= @last_watered { return }
-  self = Token { turn, stage: :watering(now), last_watered: turn, overdue_at: now }
+  opened_at = now - memory.age
+  self = Token { turn, stage: :watering(now), last_watered: turn, opened_at, overdue_at: now }
+}
+
+pub fn Token.memory(self, now: Time) -> Memory {
+  Memory { turn: @last_watered, age: now - @opened_at }
 }
 
 // Returns whether the claim can be supported.

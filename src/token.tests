@@ -62,7 +62,7 @@ test "repeats and old messages don't put off a replacement" {
   before = copy token
   token.hear_passed(each(0..=5), 900)
   token.hear_watering(trio, 4, 7000, 900)
-  token.hear_used(4, 900)
+  token.hear_used(Memory { turn: 4, age: 0 }, 900)
   token.stop_waiting(900)
   expect not token.hear_claim(4, 900)
   expect token.hear_claim(5, 900)

@@ -1,7 +1,7 @@
 // A message as a signed datagram. README.md has the layout.
 import cursor
 import sha256
-import ./message { Message, Turn }
+import ./message { Memory, Message, Turn }
 import ./ring { Place, Span }
 import ./ticket { Ticket }
 
@@ -71,15 +71,15 @@ fn encode(envelope: Envelope) -> List<u8> {
       bytes.push(Kind.release.code)
       put_ticket(edit bytes, release)
     }
-    :call(last_watered, call, is_backed) => {
+    :call(memory, call, is_backed) => {
       bytes.push(Kind.call.code)
-      bytes.put_be64(u64(last_watered))
+      put_memory(edit bytes, memory)
       put_ticket(edit bytes, call)
       bytes.push(if is_backed { 1 } else { 0 })
     }
-    :answer(last_watered, call) => {
+    :answer(memory, call) => {
       bytes.push(Kind.answer.code)
-      bytes.put_be64(u64(last_watered))
+      put_memory(edit bytes, memory)
       put_ticket(edit bytes, call)
     }
   }
@@ -91,6 +91,11 @@ fn put_ticket(edit bytes: List<u8>, ticket: Ticket) {
   bytes.push(u8(ticket.place))
   bytes.put_be64(ticket.run)
   bytes.put_be64(u64(ticket.time))
+}
+
+fn put_memory(edit bytes: List<u8>, memory: Memory) {
+  bytes.put_be64(u64(memory.turn))
+  bytes.put_be64(u64(memory.age))
 }
 
 fn decode(bytes: [u8]) -> Envelope {
@@ -106,8 +111,8 @@ fn decode(bytes: [u8]) -> Envelope {
     :promise => :promise(read_ticket(edit input))
     :watering => :watering(read_count(edit input), read_span(edit input))
     :release => :release(read_ticket(edit input))
-    :call => :call(read_count(edit input), read_ticket(edit input), input.u8() != 0)
-    :answer => :answer(read_count(edit input), read_ticket(edit input))
+    :call => :call(read_memory(edit input), read_ticket(edit input), input.u8() != 0)
+    :answer => :answer(read_memory(edit input), read_ticket(edit input))
   }
 
   if not input.is_at_end() { fail Rejection.malformed }
@@ -124,4 +129,8 @@ fn read_span(edit input: cursor.Cursor) -> Span {
 
 fn read_ticket(edit input: cursor.Cursor) -> Ticket {
   Ticket { place: input.u8(), run: input.be64(), time: read_count(edit input) }
+}
+
+fn read_memory(edit input: cursor.Cursor) -> Memory {
+  Memory { turn: read_count(edit input), age: read_count(edit input) }
 }

@@ -96,8 +96,8 @@ def check_layout():
             body, signature = datagram[:-32], datagram[-32:]
             assert signature == hmac.digest(KEY.encode(), body, "sha256")
             bodies.setdefault(body[10], body)
-        version, _, sender, kind, turn, place, _, _, backed = struct.unpack(">BQBBQBQQB", bodies[6])
-        assert (version, sender, kind, turn, place, backed) == (1, 0, 6, 0, 0, 0)
+        _, _, sender, kind, turn, _, place, _, _, backed = struct.unpack(">BQBBQQBQQB", bodies[6])
+        assert (sender, kind, turn, place, backed) == (0, 6, 0, 0, 0)
         version, _, sender, kind, turn, place, _, _ = struct.unpack(">BQBBQBQQ", bodies[2])
         assert (version, sender, kind, turn, place) == (1, 0, 2, 1, 0)
 
