@@ -27,7 +27,13 @@ pub fn RollCall.new(ring: Ring, now: Time) -> RollCall {
 pub fn RollCall.take_backing(edit self) -> Bool { replace(edit @is_backed, false) }
 
 // Returns whether this answer completed a quorum for a newer call.
-pub fn RollCall.hear_answer(edit self, ring: Ring, voter: Place, called_at: Time) -> Bool {
+pub fn RollCall.hear_answer(
+  edit self,
+  ring: Ring,
+  voter: Place,
+  called_at: Time,
+  now: Time,
+) -> Bool {
   // Time counts only when a quorum has answered, and never more of it than has gone by.
   claim if result {
     has_quorum(@answered, @confirmed) and @counted - old @counted <= @confirmed - old @confirmed
@@ -36,7 +42,10 @@ pub fn RollCall.hear_answer(edit self, ring: Ring, voter: Place, called_at: Time
   }
 
   @answered[voter] = max(@answered[voter], called_at)
-  confirmed = @answered.filter(time => time > @confirmed and has_quorum(@answered, time)).max()
+
+  // An older call says nothing about who is in touch now.
+  earliest = max(@confirmed + 1, now - ring.timeout)
+  confirmed = @answered.filter(time => time >= earliest and has_quorum(@answered, time)).max()
     else return false
   gap = confirmed - @confirmed
   @confirmed = confirmed

@@ -6,7 +6,7 @@ const five: Ring = ring_of([7000; 5])
 // Has these controllers answer the calls that were made at these times.
 fn RollCall.answer(edit self, voters: [Place], times: [Time]) {
   for time in times {
-    for voter in voters { _ = @hear_answer(five, voter, time) }
+    for voter in voters { _ = @hear_answer(five, voter, time, time + 10) }
   }
 }
 
@@ -27,8 +27,8 @@ test "only the answer that completes a quorum counts, and not a repeat or an old
   roll.answer([0, 1, 2, 3, 4], [800])
   roll.answer([0, 0, 1], [1000])
   expect roll.counted == 0
-  expect roll.hear_answer(five, 2, 1000)
-  expect not roll.hear_answer(five, each(0..5), 1000) and roll.counted == 200
+  expect roll.hear_answer(five, 2, 1000, 1010)
+  expect not roll.hear_answer(five, each(0..5), 1000, 1010) and roll.counted == 200
   expect roll.take_backing() and not roll.take_backing()
 }
 
@@ -37,6 +37,13 @@ test "an answer to a later call stands in for a lost one" {
   roll.answer([0, 1], [1000])
   roll.answer([2], [1200])
   expect roll.counted == 200 and not roll.has_gap
+}
+
+test "answers from before an outage and after it don't add up to a quorum" {
+  var roll = RollCall(five, 1000)
+  roll.answer([0, 1], [1000])
+  roll.answer([2], [2000])
+  expect roll.counted == 0
 }
 
 test "a missed first call is a gap" {
