@@ -11,7 +11,7 @@ import ./voter { Voter }
 pub type Activity =
   | waiting
   | calling(RollCall)  // The token is overdue, and this block is waiting for its place in line.
-  | asking(turn: Turn, until: Time)
+  | asking(turn: Turn, since: Time)
   | watering(Turn)
 
 pub type Action =
@@ -58,7 +58,7 @@ pub fn Controller.tick(edit self, now: Time) {
   if @activity is :watering(ended) and not @valve.is_open(now) { @pass_token(ended, now) }
 
   // Without a quorum, the promises that it has would only hold up the others.
-  if @activity is :asking(_, until) and now >= until {
+  if @activity is :asking(_, since) and now >= since + @ring.timeout {
     @release(now)
     @start_calling(now)
   }
@@ -83,6 +83,7 @@ pub fn Controller.receive(edit self, sender: Place, message: Message, now: Time)
     :release(release) => @hear_release(release, now)
     :call(memory, call, is_backed) => @hear_call(memory, call, is_backed, now)
     :answer(memory, call) => @hear_answer(sender, memory, call, now)
+    :lapsed(turn, request) => @hear_lapsed(turn, request, now)
   }
 
   // The ring has moved on, so other blocks are ahead of this one now.
@@ -123,7 +124,7 @@ fn Controller.start_calling(edit self, now: Time) {
 fn Controller.start_asking(edit self, now: Time) {
   turn = @token.next_turn(@ring, @place)
   if @token.hear_claim(turn, now) {
-    @activity = :asking(turn, now + @ring.timeout)
+    @activity = :asking(turn, now)
     @resend_at = now
   }
 }
@@ -186,19 +187,16 @@ fn Controller.hear_answer(edit self, voter: Place, memory: Memory, call: Ticket,
 }
 
 fn Controller.hear_request(edit self, turn: Turn, request: Ticket, now: Time) {
-  // A holder that never gave its promise back, despite a roll call, may have watered unheard.
-  has_lapsed =
-    @voter.promised is some(earlier) and earlier.run != request.run and not @voter.is_bound(now)
-  if has_lapsed and turn <= @promised_turn {
-    @token.hear_used(Memory { turn: @promised_turn, age: 0 }, now)
-  }
-
   if not @token.hear_claim(turn, now) {
     @bring_up_to_date(request, now)
     return
   }
 
-  if @voter.promise(@ring, request, now) {
+  has_lapsed =
+    @voter.promised is some(earlier) and earlier.run != request.run and not @voter.is_bound(now)
+  if has_lapsed and turn <= @promised_turn {
+    @actions.push(:send(request.place, :lapsed(@promised_turn, request)))
+  } else if @voter.promise(@ring, request, now) {
     @promised_turn = turn
     @actions.push(:send(request.place, :promise(request)))
   } else {
@@ -207,6 +205,15 @@ fn Controller.hear_request(edit self, turn: Turn, request: Ticket, now: Time) {
 
   @token.wait_until(@voter.bound_until)
   @defer_to(turn, now)
+}
+
+// A holder that didn't give its promise back during this block's roll call may have watered
+// unheard, so its turn counts as used. The voter can't judge that, since the request may be old.
+fn Controller.hear_lapsed(edit self, turn: Turn, request: Ticket, now: Time) {
+  :asking(_, since) = @activity else return
+  if request.run == @valve.run and request.time >= since {
+    @token.hear_used(Memory { turn, age: 0 }, now)
+  }
 }
 
 // The ticket's sender may be out of the holder's reach, so tell it who is watering, or last did.

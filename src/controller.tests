@@ -231,6 +231,7 @@ test "a message about a block or a turn that can't exist doesn't fit the ring" {
     :request(1, beyond),
     :promise(beyond),
     :release(beyond),
+    :lapsed(1, beyond),
     :call(furthest, beyond, false),
     :answer(furthest, beyond),
     :request((1 << 53) + 1, last),

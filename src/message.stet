@@ -19,6 +19,8 @@ pub type Message =
   | call(memory: Memory, ticket: Ticket, is_backed: Bool)
   // The sender could promise the caller the pump, or else it knows of a later turn.
   | answer(memory: Memory, ticket: Ticket)
+  // The request is refused, because this turn's promise was never given back.
+  | lapsed(Turn, Ticket)
 
 // No ring gets this far, and they leave room to keep counting.
 const max_turn = 1 << 53
@@ -28,7 +30,8 @@ const max_age = 1 << 53
 pub fn Message.fits(self, ring: Ring) -> Bool {
   match self {
     :token(turn) | :watering(turn, _) => turn <= max_turn
-    :request(turn, request) => turn <= max_turn and request.place < ring.size()
+    :request(turn, request) | :lapsed(turn, request) =>
+      turn <= max_turn and request.place < ring.size()
     :call(memory, call, _) | :answer(memory, call) =>
       memory.turn <= max_turn and memory.age <= max_age and call.place < ring.size()
     :promise(ticket) | :release(ticket) => ticket.place < ring.size()

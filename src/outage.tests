@@ -1,7 +1,7 @@
 // Whose turn it is after the ring has been without a quorum.
 import random
 import ./examples { ring_of }
-import ./field { Field, Weather }
+import ./field { Field, Weather, max_lateness }
 import ./ring { Place, Ring, Span }
 
 const blackout: Weather = Weather { loss: 1.0 }
@@ -316,4 +316,36 @@ test "a block that remembers a turn from before a power cut doesn't set the orde
   if rng.chance(0.5) { field.lose_everything_for(rng.below(60_000)) }
   field.cut_links.clear()
   field.expect_order_goes_on([0, 1, 2, 3, 4])
+}
+
+test "whatever storm came before an outage, the order goes on after it" (seed: Int) {
+  var rng = random.new(seed)
+  size = 2 + rng.below(6)
+  leases: List<Span> = List.filled_by(size, _ => 1 + rng.below(8000))
+  var field = Field(Ring { ..ring_of(leases), margin: 1 + rng.below(1000) }, seed)
+  field.run_until_opens(0)
+  for _ in 0..15 {
+    place = rng.below(size)
+    match rng.below(6) {
+      0 => field.cut_links.add((place, rng.below(size)))
+      1 => field.partition([place, rng.below(size)])
+      2 | 3 => field.cut_links.clear()
+      else => field.weather = Weather {
+        loss: rng.float() / 2.0,
+        repeats: rng.float() / 2.0,
+        lateness: rng.float() / 4.0,
+        max_delay: 1 + rng.below(1000),
+      }
+    }
+
+    field.run_for(rng.below(15_000))
+  }
+
+  field.lose_everything_for(max_lateness + 15_000)
+  field.weather = Weather { max_delay: 1 + rng.below(480) }
+  field.cut_links.clear()
+  count = field.waterings.size
+  back_at = field.now
+  field.expect_order_goes_on(field.places_after(0))
+  expect field.waterings[count].opened_at - back_at <= 3000
 }

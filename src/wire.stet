@@ -16,6 +16,7 @@ table Kind | code: u8 {
   release  | 5
   call     | 6
   answer   | 7
+  lapsed   | 8
 }
 
 pub data Envelope {
@@ -82,6 +83,11 @@ fn encode(envelope: Envelope) -> List<u8> {
       put_memory(edit bytes, memory)
       put_ticket(edit bytes, call)
     }
+    :lapsed(turn, request) => {
+      bytes.push(Kind.lapsed.code)
+      bytes.put_be64(u64(turn))
+      put_ticket(edit bytes, request)
+    }
   }
 
   bytes
@@ -113,6 +119,7 @@ fn decode(bytes: [u8]) -> Envelope {
     :release => :release(read_ticket(edit input))
     :call => :call(read_memory(edit input), read_ticket(edit input), input.u8() != 0)
     :answer => :answer(read_memory(edit input), read_ticket(edit input))
+    :lapsed => :lapsed(read_count(edit input), read_ticket(edit input))
   }
 
   if not input.is_at_end() { fail Rejection.malformed }
