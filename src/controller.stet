@@ -183,7 +183,7 @@ fn Controller.hear_answer(edit self, voter: Place, memory: Memory, call: Ticket,
 
   :calling(roll) = edit @activity else return
   if call.run != @valve.run or not roll.hear_answer(@ring, voter, call.time, now) { return }
-  if now >= @deferred_until and @token.has_waited(@ring, @place, roll) { @start_asking(now) }
+  if now >= @deferred_until and @token.has_waited(@ring, @place, roll, now) { @start_asking(now) }
 }
 
 fn Controller.hear_request(edit self, turn: Turn, request: Ticket, now: Time) {

@@ -24,7 +24,13 @@ pub data Watering {
   reserved_until: Int,
 }
 
-pub data Weather { loss: F64 = 0.0, repeats: F64 = 0.0, lateness: F64 = 0.0, max_delay: Int = 5 }
+pub data Weather {
+  loss: F64 = 0.0,
+  repeats: F64 = 0.0,
+  lateness: F64 = 0.0,
+  min_delay: Int = 1,
+  max_delay: Int = 5,
+}
 
 pub data Field {
   ring: Ring,
@@ -136,7 +142,7 @@ fn Field.post(edit self, from: Place, to: Place, message: Message) {
   if @cut_links.has((from, to)) or @rng.chance(@weather.loss) { return }
   loop {
     max_delay = if @rng.chance(@weather.lateness) { max_lateness } else { @weather.max_delay }
-    arrives_at = @now + 1 + @rng.below(max_delay)
+    arrives_at = @now + @weather.min_delay + @rng.below(max_delay - @weather.min_delay + 1)
 
     // The next to arrive is last.
     at = @in_flight.partition_point(packet => packet.arrives_at > arrives_at)

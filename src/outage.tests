@@ -349,3 +349,16 @@ test "whatever storm came before an outage, the order goes on after it" (seed: I
   field.expect_order_goes_on(field.places_after(0))
   expect field.waterings[count].opened_at - back_at <= 3000
 }
+
+test "watering resumes in time even if a round trip takes nearly the whole timeout" {
+  var field = near_end_of_b(0)
+  skipped = each(0, 1)
+  if skipped == 1 { field.power_off(2) }
+  field.lose_everything_for(each(30_000, 30_050, 30_100, 30_150))
+  for place in [2 + skipped, 4] { field.power_on(place) }
+  field.lose_everything_for(30_000)
+  field.weather = Weather { min_delay: 490, max_delay: 499 }
+  back_at = field.now
+  expect field.first_blocks(4) == ["ABCD", "ABDE"][skipped]
+  expect field.waterings[2].opened_at - back_at <= 3000 + 1000 * skipped
+}

@@ -11,7 +11,7 @@ const timeouts_until_restart = 2
 
 pub type RollCall {
   answered: List<Time>,  // for each controller, when the latest call that it answered was made
-  confirmed: Time,       // when the latest call that a quorum answered was made
+  pub readonly confirmed: Time,  // when the latest call that a quorum answered was made
   pub readonly counted: Size = 0,
   pub readonly has_gap: Bool = false,  // whether any call has gone without a quorum
   is_backed: Bool = false,

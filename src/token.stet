@@ -115,9 +115,11 @@ pub fn Token.call_at(self, ring: Ring, place: Place) -> Time {
 // Returns whether this block's roll call has gone on for long enough. Each block ahead gets a
 // timeout to go first, which is how a dead one is skipped. There's one more for a controller that
 // knows of a later turn to say so, unless the token was passed and nothing has gone wrong since.
-pub fn Token.has_waited(self, ring: Ring, place: Place, roll: RollCall) -> Bool {
-  extra = if @stage is :passed and not roll.has_gap { 0 } else { 1 }
-  @stagger(ring, place) + roll.counted >= (@blocks_ahead(ring, place) + extra) * ring.timeout
+// That one includes the time that the answers took.
+pub fn Token.has_waited(self, ring: Ring, place: Place, roll: RollCall, now: Time) -> Bool {
+  is_undisturbed = @stage is :passed and not roll.has_gap
+  extra = if is_undisturbed { 0 } else { ring.timeout - (now - roll.confirmed) }
+  @stagger(ring, place) + roll.counted >= @blocks_ahead(ring, place) * ring.timeout + extra
 }
 
 fn Token.stagger(self, ring: Ring, place: Place) -> Int {

@@ -9,7 +9,7 @@ fn Token.next_claim(self, ring: Ring, place: Place, first_answer: Time = 0) -> (
   loop {
     if now >= first_answer {
       for voter in 0..ring.size() { _ = roll.hear_answer(ring, voter, now, now) }
-      if @has_waited(ring, place, roll) { return (@next_turn(ring, place), now) }
+      if @has_waited(ring, place, roll, now) { return (@next_turn(ring, place), now) }
     }
 
     now += ring.resend_interval()
