@@ -362,3 +362,24 @@ test "watering resumes in time even if a round trip takes nearly the whole timeo
   expect field.first_blocks(4) == ["ABCD", "ABDE"][skipped]
   expect field.waterings[2].opened_at - back_at <= 3000 + 1000 * skipped
 }
+
+test "a block that's back at the end of its timeout doesn't have to race the next one" {
+  var field = near_end_of_b(0)
+  field.partition([2])
+  field.run_for(1990)
+  field.cut_links.clear()
+
+  // Only its own messages are slow.
+  for _ in 0..300 {
+    field.run_for(1)
+    for edit packet in field.in_flight {
+      if packet.from == 2 and packet.arrives_at < field.waterings[1].reserved_until + 1100 {
+        packet.arrives_at += 100
+      }
+    }
+
+    field.in_flight.sort_by(packet => -packet.arrives_at)
+  }
+
+  expect field.first_blocks(4) == "ABCD"
+}

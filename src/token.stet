@@ -113,13 +113,17 @@ pub fn Token.call_at(self, ring: Ring, place: Place) -> Time {
 }
 
 // Returns whether this block's roll call has gone on for long enough. Each block ahead gets a
-// timeout to go first, which is how a dead one is skipped. There's one more for a controller that
-// knows of a later turn to say so, unless the token was passed and nothing has gone wrong since.
-// That one includes the time that the answers took.
+// timeout to go first, which is how a dead one is skipped.
 pub fn Token.has_waited(self, ring: Ring, place: Place, roll: RollCall, now: Time) -> Bool {
-  is_undisturbed = @stage is :passed and not roll.has_gap
-  extra = if is_undisturbed { 0 } else { ring.timeout - (now - roll.confirmed) }
-  @stagger(ring, place) + roll.counted >= @blocks_ahead(ring, place) * ring.timeout + extra
+  grace = if @stage is :passed and not roll.has_gap {
+    // A block that's sent the token at the very end of its timeout needs time to answer.
+    ring.resend_interval()
+  } else {
+    // Someone may know of a later turn, and gets a timeout from the first call to say so.
+    ring.timeout - (now - roll.confirmed)
+  }
+
+  @stagger(ring, place) + roll.counted >= @blocks_ahead(ring, place) * ring.timeout + grace
 }
 
 fn Token.stagger(self, ring: Ring, place: Place) -> Int {

@@ -33,7 +33,7 @@ test "the first block makes the first token, once any earlier lease must be over
 
 test "the others give a token's owner a timeout each, and send it on to the end of the first" {
   token = passed_to_second()
-  expect claims(token)[2] == (6, 1500) and claims(token)[0] == (7, 2500)
+  expect claims(token)[2] == (6, 1700) and claims(token)[0] == (7, 2700)
   expect token.is_worth_sending(trio, 1699) and not token.is_worth_sending(trio, 1700)
 }
 
