@@ -171,6 +171,19 @@ test "after a holder loses power, its lease and the margin are waited out, whate
   })
 }
 
+test "after the network has been down, the next block waters within three timeouts" {
+  with_trio(_ => {
+    since = wait_for_opening("east")
+    wait(1s)
+    for name in names[1..] { partition([host(name)]) }
+    wait(each(3s, 60s))
+    expect openings(since).is_empty()
+    heal_network()
+    wait(1500ms)
+    expect openings(since).first() == "south"
+  })
+}
+
 test "SIGTERM shuts the valve and hands the token on" {
   with_trio(_ => {
     since = wait_for_opening("east")

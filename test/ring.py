@@ -1,6 +1,7 @@
 #!/usr/bin/env python3
-"""Runs the built program on real sockets: a small ring through faults and a flood, and then the
-largest ring. It starts in an empty folder, with PROGRAM and a free PORT in the environment."""
+"""Runs the built program on real sockets: small rings through faults, a flood and an outage, and
+then the largest ring. It starts in an empty folder, with PROGRAM and a free PORT in the environment.
+"""
 import hmac
 import json
 import os
@@ -150,6 +151,25 @@ def check_largest_ring():
         ring.check_no_overlap()
 
 
+def check_outage():
+    """Most of the ring loses power during a lease, and the order goes on when it's back."""
+    with Ring("outage", 5, 1, 0.5) as ring:
+        for place in range(5):
+            ring.start(place)
+        ring.wait_for_opening(1)
+        for place in [0, 3, 4]:
+            ring.processes[place].kill()
+            ring.processes[place].wait()
+        time.sleep(4)
+        for place in [0, 3, 4]:
+            ring.start(place)
+        ring.wait_for_opening(4)
+        assert [watering[2] for watering in ring.waterings()][:5] == [0, 1, 2, 3, 4]
+        ring.stop()
+        ring.check_no_overlap()
+
+
 check_layout()
 check_faults()
+check_outage()
 check_largest_ring()
