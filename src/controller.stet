@@ -129,9 +129,11 @@ fn Controller.start_asking(edit self, now: Time) {
   }
 }
 
+fn Controller.is_ahead(self, turn: Turn) -> Bool { turn < @token.next_turn(@ring, @place) }
+
 // Lets another block go first, if its turn comes before this one's.
 fn Controller.defer_to(edit self, turn: Turn, now: Time) {
-  if turn >= @token.next_turn(@ring, @place) { return }
+  if not @is_ahead(turn) { return }
   @deferred_until = now + @ring.timeout
   if @activity is :asking(_, _) { @release(now) }
 }
@@ -172,7 +174,9 @@ fn Controller.hear_call(edit self, memory: Memory, call: Ticket, is_backed: Bool
   // The caller won't wait for this block for long. Only one that's backed is waited for in turn,
   // since one that can't hear goes on calling forever.
   @token.stop_waiting(now)
-  if is_backed { @defer_to(@token.next_turn(@ring, call.place), now) }
+  turn = @token.next_turn(@ring, call.place)
+  if is_backed { @defer_to(turn, now) }
+  if @is_ahead(turn) and edit @activity is :calling(roll) { roll.hear_block_ahead() }
 }
 
 fn Controller.hear_answer(edit self, voter: Place, memory: Memory, call: Ticket, now: Time) {
@@ -268,7 +272,9 @@ fn Controller.resend(edit self, now: Time) {
 
   match edit @activity {
     :waiting => {}
-    :calling(roll) => {
+    :calling(roll) => if now < @deferred_until {
+      roll.pause(now)
+    } else if roll.try_call(@ring, now) {
       call = Message.call(@token.memory(now), @valve.request(now), roll.take_backing())
       @actions.push(:broadcast(call))
     }

@@ -41,6 +41,7 @@ pub data Field {
   cut_links: Set<(Place, Place)> = Set(),
   in_flight: List<Packet> = [],
   waterings: List<Watering> = [],
+  sent: Int = 0,  // datagrams, including those that are lost
 }
 
 // How late a late packet may be.
@@ -139,6 +140,7 @@ fn Field.drive(edit self, place: Place, call: fn(edit Controller, Int)) {
 }
 
 fn Field.post(edit self, from: Place, to: Place, message: Message) {
+  @sent += 1
   if @cut_links.has((from, to)) or @rng.chance(@weather.loss) { return }
   loop {
     max_delay = if @rng.chance(@weather.lateness) { max_lateness } else { @weather.max_delay }

@@ -383,3 +383,39 @@ test "a block that's back at the end of its timeout doesn't have to race the nex
 
   expect field.first_blocks(4) == "ABCD"
 }
+
+test "a large ring doesn't swamp itself, with a quorum or without one" {
+  var field = Field(ring_of([1000; 40]))
+  field.run_until_opens(1)
+  for place in 2..22 { field.power_off(place) }
+  field.power_off(0)
+  field.run_for(10_000)
+
+  // Calling in every interval, the 19 would send 19 * (40 + 19) * 5 = 5605 a second. Only
+  // the first 8 do, and the rest call once, which makes 3009.
+  field.sent = 0
+  field.run_for(10_000)
+  expect field.sent < 10 * 3100
+
+  // One caller and its 20 answers take 300 a second.
+  field.power_on(0)
+  field.run_for(10_000)
+  field.sent = 0
+  field.run_for(10_000)
+  expect field.sent < 10 * 400
+  expect field.first_blocks(4) == "ABWX"
+}
+
+test "a crowd of blocks that can't hear takes no longer to skip than dead ones" {
+  var field = Field(ring_of([1000; 24]))
+  field.run_until_opens(1)
+  field.run_for(500)
+  skipped = each(1, 7, 8, 10)
+  fates = List.filled_by(24, place => if 2 <= place < 2 + skipped { Fate.deaf } else { :unharmed })
+  _ = field.cut_one_way(fates)
+  field.lose_everything_for(20_000 + 200 * each(0..5))
+  back_at = field.now
+  field.run_until_count(3)
+  expect field.waterings[2].place == 2 + skipped
+  expect field.waterings[2].opened_at - back_at <= (3 + skipped) * 1000
+}

@@ -9,18 +9,42 @@ import ./valve { has_quorum }
 // or it might never finish on a network that loses many messages.
 const timeouts_until_restart = 2
 
+// So many calls are a crowd. A few could be from blocks that can't hear, and mustn't slow the rest.
+const crowd = 8
+
 pub type RollCall {
   answered: List<Time>,  // for each controller, when the latest call that it answered was made
   pub readonly confirmed: Time,  // when the latest call that a quorum answered was made
   pub readonly counted: Size = 0,
   pub readonly has_gap: Bool = false,  // whether any call has gone without a quorum
   is_backed: Bool = false,
+  called_at: Time,
+  calls_ahead: Size = 0,  // heard from blocks ahead of this one, since it last called
 }
 
 // The first call is made now, and each call stands for the interval before it.
 pub fn RollCall.new(ring: Ring, now: Time) -> RollCall {
   confirmed = now - ring.resend_interval()
-  RollCall { answered: List.filled(ring.size(), confirmed), confirmed }
+  RollCall { answered: List.filled(ring.size(), confirmed), confirmed, called_at: confirmed }
+}
+
+pub fn RollCall.hear_block_ahead(edit self) { @calls_ahead += 1 }
+
+// Returns whether to call in this interval. A large ring would swamp itself if everyone always did,
+// so a block with no quorum calls just once in a timeout while a crowd ahead of it is calling.
+pub fn RollCall.try_call(edit self, ring: Ring, now: Time) -> Bool {
+  has_no_quorum = @counted == 0 or now > @confirmed + timeouts_until_restart * ring.timeout
+  is_crowded = has_no_quorum and @calls_ahead >= crowd
+  if is_crowded and now < @called_at + ring.timeout { return false }
+  @called_at = now
+  @calls_ahead = 0
+  true
+}
+
+// Leaves out a call. The time neither counts nor starts the count again.
+pub fn RollCall.pause(edit self, now: Time) {
+  @confirmed = now
+  @has_gap = true
 }
 
 // Returns whether a quorum has answered since this was last asked.

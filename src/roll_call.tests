@@ -59,3 +59,11 @@ test "a gap of up to two timeouts pauses the count, and a longer one starts it a
   roll.answer([0, 1, 2], [5201])
   expect roll.counted == 200
 }
+
+test "a pause keeps what has been counted, and adds nothing" {
+  var roll = RollCall(five, 1000)
+  roll.answer([0, 1, 2], [1000, 1200])
+  roll.pause(9000)
+  roll.answer([0, 1, 2], [9200])
+  expect roll.counted == 600 and roll.has_gap
+}
