@@ -1,7 +1,10 @@
 # Notes
 
 ## Open questions about the spec
-None.
+1. **Did a block water, if nobody heard?** A block may be promised the pump just as an outage
+   begins, and then die or restart without giving the promise back. Nobody can tell whether its
+   valve opened. It's taken to have had its turn, so that it can't water twice (rule 7). If it
+   hadn't, it and any blocks that it had skipped wait for the next round.
 
 ## Rules that must always hold
 1. Two valves are never open at once, whatever is lost, repeated or late, and whoever loses power.
@@ -21,13 +24,11 @@ None.
 ## Other rules
 - A controller that never asked for the pump is skipped after the timeout, and not after a whole
   lease. One that did ask is a possible holder, and its lease and the margin are waited out.
-- A block that's skipped, that a quorum went on without, or that loses power during its lease doesn't
-  get that water back. It waits for its next turn.
-- A block that was promised the pump, and then died or restarted without giving it back, is taken to
-  have had its turn, since it may have watered unheard.
+- A block that's skipped, that a quorum went on without, or that loses power during its lease
+  doesn't get that water back. It waits for its next turn.
 - If nobody in touch remembers the turn, as after a total power cut, it's forgotten, and watering
   starts again from the first live block. A controller that turns up later with the old turn makes
-  the turn numbers jump, but not the order.
+  the turn numbers jump, and the order goes on from the last block that watered.
 - A controller that has just started can water on the others' promises, but doesn't count toward a
   quorum until the longest lease must be over.
 - SIGTERM or Ctrl-C shuts the valve and hands the token on at once, with no wait for the lease.

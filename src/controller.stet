@@ -171,7 +171,7 @@ fn Controller.hear_call(edit self, memory: Memory, call: Ticket, is_backed: Bool
 
   @remind_holder()
 
-  // The caller won't wait for this block for long. Only one that's backed is waited for in turn,
+  // This block has to join in, or the caller may skip it. It only lets a backed caller go first,
   // since one that can't hear goes on calling forever.
   @token.stop_waiting(now)
   turn = @token.next_turn(@ring, call.place)

@@ -16,7 +16,7 @@ pub type Stage =
 pub type Token {
   pub readonly turn: Turn = 0,
   pub readonly stage: Stage = :unknown,
-  pub readonly last_watered: Turn = 0,  // the latest turn whose valve is known to have opened
+  pub readonly last_watered: Turn = 0,  // the latest turn that's known to have been used
   pub readonly opened_at: Time = 0,     // It had opened by then.
   overdue_at: Time,                     // when the token is taken to be lost, unless more is heard
 }
