@@ -17,7 +17,7 @@ pub type Token {
   pub readonly turn: Turn = 0,
   pub readonly stage: Stage = :unknown,
   pub readonly last_watered: Turn = 0,  // the latest turn that's known to have been used
-  pub readonly opened_at: Time = 0,     // It had opened by then.
+  opened_at: Time = 0,                  // It had opened by then.
   overdue_at: Time,                     // when the token is taken to be lost, unless more is heard
 }
   claim @last_watered <= @turn
