@@ -29,6 +29,11 @@ type Server {
 
 // Serves until SIGTERM or Ctrl-C.
 pub fn run(take config: Config, place: Place, take key: settings.Secret) {
+  // The safety proof needs each start to have its own run number, so all 64 bits are drawn afresh.
+  claim before Controller.new(_, _, run_id) {
+    last Random.bytes(8) returned drawn and drawn.be64(0) == run_id
+  }
+
   address = config.addresses[place]
   _serving = serving.begin()
   socket = net.listen_udp(address.host, address.port)

@@ -103,6 +103,24 @@ def check_layout():
         assert (version, sender, kind, turn, place) == (1, 0, 2, 1, 0)
 
 
+def check_starts():
+    """The safety proof assumes a new run number at each start, and one controller for a block."""
+    runs = set()
+    for _ in range(3):
+        with Ring("starts", 2, 0.1, 0.05) as ring, socket.socket(type=socket.SOCK_DGRAM) as listener:
+            listener.bind((ring.hosts[1], PORT))
+            listener.settimeout(30)
+            ring.start(0)
+            kind, _, _, _, run = struct.unpack_from(">BQQBQ", listener.recv(1024), 10)
+            assert kind == 6
+            runs.add(run)
+
+            environment = {**os.environ, "RING_KEY": KEY}
+            twin = subprocess.run(ring.command(0), env=environment, capture_output=True, timeout=30)
+            assert (twin.returncode, twin.stdout) == (1, b""), twin
+    assert len(runs) == 3
+
+
 def check_faults():
     with Ring("small", 3, 1, 0.5) as ring:
         for place in range(3):
@@ -170,6 +188,7 @@ def check_outage():
 
 
 check_layout()
+check_starts()
 check_faults()
 check_outage()
 check_largest_ring()
