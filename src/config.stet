@@ -72,9 +72,15 @@ pub fn read(path: Path) -> Config {
   Config { ring, addresses, fingerprint: fingerprint_of(ring, endpoints) }
 }
 
+// The records are taken apart, so that this won't compile if a new field is left out.
 fn fingerprint_of(ring: Ring, endpoints: [addr.Endpoint]) -> u64 {
-  var text = "{ring.margin} {ring.timeout}\n"
-  for place, block in ring.blocks { text.add("{block.name} {endpoints[place]} {block.lease}\n") }
+  Ring { blocks, margin, timeout } = ring
+  var text = "{margin} {timeout}\n"
+  for place, block in blocks {
+    Block { name, lease } = block
+    text.add("{name} {endpoints[place]} {lease}\n")
+  }
+
   sha256.sha256(text).be64(0) else panic("a hash has 32 bytes")
 }
 

@@ -198,10 +198,18 @@ test "a controller with the wrong key or another ring file gets no water, and is
   scenarios.run(main, autostart: false, () => {
     since = checkpoint()
     start_controller("north")
-    if each(false, true) {
-      start_controller("east", ring_key: "not-the-key-of-this-ring")
+    other_files = [
+      trio_ring.replace(": 3", ": 30"),
+      trio_ring.replace(`"margin_seconds": 1`, `"margin_seconds": 0.1`),
+      trio_ring.replace(`"timeout_seconds": 0.5`, `"timeout_seconds": 0.6`),
+      trio_ring.replace("south", "west"),
+      trio_ring.replace("10.0.0.4", "10.0.0.9"),
+    ]
+
+    if other_files.get(each(0..=other_files.size)) is some(ring_file) {
+      start_controller("east", ring_file: ring_file)
     } else {
-      start_controller("east", ring_file: trio_ring.replace(": 3", ": 30"))
+      start_controller("east", ring_key: "not-the-key-of-this-ring")
     }
 
     start_controller("south")

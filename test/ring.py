@@ -2,6 +2,7 @@
 """Runs the built program on real sockets: small rings through faults, a flood and an outage, and
 then the largest ring. It starts in an empty folder, with PROGRAM and a free PORT in the environment.
 """
+import hashlib
 import hmac
 import json
 import os
@@ -101,6 +102,8 @@ def check_layout():
         assert (sender, kind, turn, place, backed) == (0, 6, 0, 0, 0)
         version, _, sender, kind, turn, place, _, _ = struct.unpack(">BQBBQBQQ", bodies[2])
         assert (version, sender, kind, turn, place) == (1, 0, 2, 1, 0)
+        text = f"300 500\nb0 {ring.hosts[0]}:{PORT} 100\nb1 {ring.hosts[1]}:{PORT} 100\n"
+        assert bodies[2][1:9] == hashlib.sha256(text.encode()).digest()[:8]
 
 
 def check_starts():
