@@ -9,24 +9,24 @@ import ./ticket { Ticket, Time }
 import ./valve { Valve, has_quorum }
 import ./voter { Voter }
 
-data Promise { voter: Place, request: Ticket }
+pub data Promise { voter: Place, request: Ticket }
 
 pub type Vineyard {
   ring: Ring,
   voters: List<Voter>,  // by place
   // By run. The valve of a run that lost power stays here, so its lease is still waited out.
-  valves: List<Valve> = [],
+  valves: Map<u64, Valve> = Map(),
   // Clocks are in microseconds, so that the proof covers their rounding to milliseconds.
   voter_clocks: List<Size>,
-  valve_clocks: List<Size> = [],
+  valve_clocks: Map<u64, Size> = Map(),
   requests: List<Ticket> = [],
   promises: List<Promise> = [],
   releases: List<Ticket> = [],
 }
   claim @voters.size == @ring.blocks.size and @voter_clocks.size == @voters.size
-  claim @valve_clocks.size == @valves.size
   claim every run, valve in @valves {
     valve.run == run
+      and @valve_clocks.has(run)
       and valve.place < @voters.size
       and valve.covered_until.size == @voters.size
       and valve.released_before <= reading(@valve_clocks[run])
@@ -38,7 +38,7 @@ pub type Vineyard {
     promise.voter < @voters.size and was_issued(@valves, @valve_clocks, promise.request)
   }
   claim every release in @releases {
-    release.run < @valves.size and release.time <= @valves[Int(release.run)].released_before
+    @valves.get(release.run) is some(valve) and release.time <= valve.released_before
   }
 
   // The request that a voter remembers is one that it answered.
@@ -70,25 +70,24 @@ pub type Vineyard {
   }
 
   // A valve only counts promises that were made, and only has a lease that a quorum covers.
-  claim every valve in @valves {
+  claim every _, valve in @valves {
     every voter, until in valve.covered_until {
       if until > 0 {
         any promise in @promises { backs(@ring, promise, voter, valve) }
       }
     }
   }
-  claim every valve in @valves {
+  claim every _, valve in @valves {
     if valve.lease_end is some(end) { end > 0 and has_quorum(valve.covered_until, end) }
   }
 
 fn reading(clock: Size) -> Time { clock / 1000 }
 
-spec fn was_issued(valves: [Valve], clocks: [Size], request: Ticket) -> Bool {
-  run = Int(request.run)
-  run < valves.size
-    and run < clocks.size
-    and request.place == valves[run].place
-    and request.time <= reading(clocks[run])
+spec fn was_issued(valves: Map<u64, Valve>, clocks: Map<u64, Size>, request: Ticket) -> Bool {
+  valves.get(request.run) is some(valve)
+    and clocks.get(request.run) is some(clock)
+    and request.place == valve.place
+    and request.time <= reading(clock)
 }
 
 // The latest that a lease can end, if it rests on this request.
@@ -97,14 +96,18 @@ spec fn latest_end(ring: Ring, request: Ticket) -> Int {
 }
 
 // How long the requester's clock has to go until that lease and the margin are over.
-spec fn micros_left(ring: Ring, clocks: [Size], request: Ticket) -> Int {
-  1000 * (latest_end(ring, request) + ring.margin) - (clocks.get(Int(request.run)) else 0)
+spec fn micros_left(ring: Ring, clocks: Map<u64, Size>, request: Ticket) -> Int {
+  1000 * (latest_end(ring, request) + ring.margin) - (clocks.get(request.run) else 0)
 }
 
-spec fn matters(ring: Ring, valves: [Valve], clocks: [Size], request: Ticket) -> Bool {
-  run = Int(request.run)
-  run < valves.size
-    and request.time >= valves[run].released_before
+spec fn matters(
+  ring: Ring,
+  valves: Map<u64, Valve>,
+  clocks: Map<u64, Size>,
+  request: Ticket,
+) -> Bool {
+  valves.get(request.run) is some(valve)
+    and request.time >= valve.released_before
     and micros_left(ring, clocks, request) > 0
 }
 
@@ -130,99 +133,101 @@ pub fn Vineyard.new(ring: Ring) -> Vineyard {
   Vineyard { ring, voters, voter_clocks: List.filled(ring.size(), 0) }
 }
 
-spec fn keeps_time(before: [Size], after: [Size], elapsed: Int) -> Bool {
-  after.size == before.size and every i in 0..before.size {
-    99 * elapsed <= 100 * (after[i] - before[i]) <= 101 * elapsed
-  }
+// A clock is within 1% of the true time that has elapsed.
+pub spec fn keeps_time(before: Int, after: Int, elapsed: Int) -> Bool {
+  99 * elapsed <= 100 * (after - before) <= 101 * elapsed
 }
 
-// Each clock is within 1% of the true time that has elapsed.
 pub fn Vineyard.pass_time(
   edit self,
   elapsed: Size,
   take voter_clocks: List<Size>,
-  take valve_clocks: List<Size>,
+  take valve_clocks: Map<u64, Size>,
 ) {
-  proved require keeps_time(@voter_clocks, voter_clocks, elapsed)
-  proved require keeps_time(@valve_clocks, valve_clocks, elapsed)
+  proved require voter_clocks.size == @voter_clocks.size
+  proved require every place, before in @voter_clocks {
+    keeps_time(before, voter_clocks[place], elapsed)
+  }
+
+  proved require every run, before in @valve_clocks {
+    valve_clocks.get(run) is some(after) and keeps_time(before, after, elapsed)
+  }
 
   @voter_clocks = voter_clocks
   @valve_clocks = valve_clocks
 }
 
 // A controller starts, with its clock at 0, a run that's new, and no memory of its promises.
-pub fn Vineyard.start(edit self, place: Place) {
-  require place < @voters.size
+pub fn Vineyard.start(edit self, place: Place, run: u64) {
+  proved require place < @voters.size and not @valves.has(run)
 
   @voters[place] = Voter(@ring, 0)
   @voter_clocks[place] = 0
-  @valves.push(Valve(@ring, place, u64(@valves.size)))
-  @valve_clocks.push(0)
+  @valves[run] = Valve(@ring, place, run)
+  @valve_clocks[run] = 0
 }
 
-pub fn Vineyard.send_request(edit self, run: Size) {
-  require run < @valves.size
+pub fn Vineyard.send_request(edit self, run: u64) {
+  proved require @valves.has(run)
 
   @requests.push(@valves[run].request(reading(@valve_clocks[run])))
 }
 
-pub fn Vineyard.deliver_request(edit self, index: Size, voter: Place) {
-  require index < @requests.size and voter < @voters.size
+pub fn Vineyard.deliver_request(edit self, request: Ticket, voter: Place) {
+  proved require @requests.has(request) and voter < @voters.size
 
-  request = @requests[index]
   if @voters[voter].promise(@ring, request, reading(@voter_clocks[voter])) {
     @promises.push(Promise { voter, request })
   }
 }
 
-pub fn Vineyard.deliver_promise(edit self, index: Size, run: Size) {
-  require index < @promises.size and run < @valves.size
+pub fn Vineyard.deliver_promise(edit self, promise: Promise, run: u64) {
+  proved require @promises.has(promise) and @valves.has(run)
 
-  promise = @promises[index]
   @valves[run].hear_promise(@ring, promise.voter, promise.request)
 }
 
-pub fn Vineyard.try_open(edit self, run: Size) {
-  require run < @valves.size
+pub fn Vineyard.try_open(edit self, run: u64) {
+  proved require @valves.has(run)
 
   _ = @valves[run].try_open(@ring, reading(@valve_clocks[run]))
 }
 
-pub fn Vineyard.send_release(edit self, run: Size) {
-  require run < @valves.size
+pub fn Vineyard.send_release(edit self, run: u64) {
+  proved require @valves.has(run)
 
   release = @valves[run].release(reading(@valve_clocks[run]))
   @releases.push(release)
 }
 
-pub fn Vineyard.deliver_release(edit self, index: Size, voter: Place) {
-  require index < @releases.size and voter < @voters.size
+pub fn Vineyard.deliver_release(edit self, release: Ticket, voter: Place) {
+  proved require @releases.has(release) and voter < @voters.size
 
-  @voters[voter].hear_release(@releases[index], reading(@voter_clocks[voter]))
+  @voters[voter].hear_release(release, reading(@voter_clocks[voter]))
 }
 
 pub fn Vineyard.hear_other_ring(edit self, voter: Place, left: Span) {
-  require voter < @voters.size
+  proved require voter < @voters.size
 
   @voters[voter].wait_out(@ring, left, reading(@voter_clocks[voter]))
 }
 
 // This run has a lease that it hasn't given back, and that isn't yet a margin past its end.
-pub spec fn Vineyard.holds_pump(self, run: Int) -> Bool {
-  0 <= run < @valves.size
-    and run < @valve_clocks.size
-    and @valves[run].lease_end is some(end)
-    and reading(@valve_clocks[run]) < end + @ring.margin
+pub spec fn Vineyard.holds_pump(self, run: u64) -> Bool {
+  @valves.get(run) is some(valve)
+    and @valve_clocks.get(run) is some(clock)
+    and valve.lease_end is some(end)
+    and reading(clock) < end + @ring.margin
 }
 
-pub spec fn Vineyard.is_watering(self, run: Int) -> Bool {
-  0 <= run < @valves.size
-    and run < @valve_clocks.size
-    and @valves[run].is_open(reading(@valve_clocks[run]))
+pub spec fn Vineyard.is_watering(self, run: u64) -> Bool {
+  @valves.get(run) is some(valve)
+    and @valve_clocks.get(run) is some(clock)
+    and valve.is_open(reading(clock))
 }
 
 // Nobody else gets a lease until a silent holder's lease and the safety margin have run out.
-pub proof fn a_silent_holder_is_waited_out(vineyard: Vineyard, a: Int, b: Int) {
+pub proof fn a_silent_holder_is_waited_out(vineyard: Vineyard, a: u64, b: u64) {
   require vineyard.holds_pump(a) and vineyard.holds_pump(b)
   claim a == b
 
@@ -237,7 +242,7 @@ pub proof fn a_silent_holder_is_waited_out(vineyard: Vineyard, a: Int, b: Int) {
 }
 
 // Two valves are never open at once.
-pub proof fn one_valve_at_a_time(vineyard: Vineyard, a: Int, b: Int) {
+pub proof fn one_valve_at_a_time(vineyard: Vineyard, a: u64, b: u64) {
   require vineyard.is_watering(a) and vineyard.is_watering(b)
   claim a == b
 
