@@ -1,5 +1,6 @@
 // One block's controller. It's given each message and the time, and says what to do, without using
 // the network or a clock itself.
+import ./conduct { reports_its_valve }
 import ./message { Memory, Message, Turn }
 import ./ring { Place, Ring, with_drift }
 import ./roll_call { RollCall }
@@ -31,8 +32,13 @@ pub type Controller {
   promised_turn: Turn = 0,   // what the voter's latest promise was for
   own_turn: Turn? = none,    // this block's latest turn to water, as the ring now numbers it
   resend_at: Time = 0,
-  actions: List<Action> = [],
+  pub readonly actions: List<Action> = [],
+  pub readonly last_opened: ProofOnly<Turn> = proof_only(0),  // as it was numbered at the time
 }
+  claim @valve.place == @place
+  claim (@activity is :watering(_)) == (@valve.lease_end is not none)
+  claim @last_opened <= @token.last_watered
+  claim if @activity is :asking(turn, _) { turn > @last_opened and owner(@ring, turn) == @place }
 
 // Its clock starts at 0. `run` has to differ from that of every other start, on any controller.
 pub fn Controller.new(take ring: Ring, place: Place, run: u64) -> Controller {
@@ -55,6 +61,8 @@ pub fn Controller.wake_at(self) -> Time {
 
 // Does whatever is due.
 pub fn Controller.tick(edit self, now: Time) {
+  claim reports_its_valve(old self, self, now)
+
   if @activity is :watering(ended) and not @valve.is_open(now) { @pass_token(ended, now) }
 
   // Without a quorum, the promises that it has would only hold up the others.
@@ -74,6 +82,8 @@ pub fn Controller.tick(edit self, now: Time) {
 }
 
 pub fn Controller.receive(edit self, sender: Place, message: Message, now: Time) {
+  claim reports_its_valve(old self, self, now)
+
   last_watered = @token.last_watered
   match message {
     :token(turn) => @token.hear_passed(turn, now)
@@ -102,11 +112,15 @@ pub fn Controller.receive(edit self, sender: Place, message: Message, now: Time)
 // The sender has this ring's key but another ring file, as when the grower is partway through
 // changing it. Its promises don't count here, but its valve draws on the same pump.
 pub fn Controller.receive_from_other_ring(edit self, message: Message, now: Time) {
+  claim reports_its_valve(old self, self, now)
+
   if message is :watering(_, left) { @voter.wait_out(@ring, left, now) }
 }
 
 // Shuts the valve before the program ends, so that the ring needn't wait out the lease.
 pub fn Controller.stop(edit self, now: Time) {
+  claim reports_its_valve(old self, self, now)
+
   match @activity {
     :waiting | :calling(_) => {}
     :asking(_, _) => @release(now)
@@ -117,11 +131,15 @@ pub fn Controller.stop(edit self, now: Time) {
 fn Controller.call_at(self) -> Time { max(@token.call_at(@ring, @place), @deferred_until) }
 
 fn Controller.start_calling(edit self, now: Time) {
+  proved require @activity is not :watering(_)
+
   @activity = :calling(RollCall(@ring, now))
   @resend_at = now
 }
 
 fn Controller.start_asking(edit self, now: Time) {
+  proved require @activity is not :watering(_)
+
   turn = @token.next_turn(@ring, @place)
   if @token.hear_claim(turn, now) {
     @activity = :asking(turn, now)
@@ -246,6 +264,7 @@ fn Controller.hear_promise(edit self, voter: Place, request: Ticket, now: Time) 
       if @valve.try_open(@ring, now) {
         @activity = :watering(turn)
         @own_turn = turn
+        @last_opened = proof_only(turn)
         @token.hear_watering(@ring, turn, @ring.blocks[@place].lease, now)
         @actions.push(:valve_opened(turn, now))
         @resend_at = now
