@@ -1,32 +1,117 @@
 // What one call of a controller may do, for the claims in controller.stet. Nothing here runs in the
 // program.
 import ./controller { Action, Controller }
-import ./ticket { Time }
+import ./message { Message }
+import ./ring { Place }
+import ./ticket { Ticket }
 import ./token { owner }
+import ./valve { Valve }
+import ./voter { Voter }
 
-spec fn valve_reports(actions: [Action]) -> [Action] {
-  actions.filter(action => action is :valve_opened(_, _) | :valve_shut(_, _))
+spec fn count_reports(actions: [Action]) -> Int {
+  actions.count(action => action is :valve_opened(_, _) | :valve_shut(_, _))
 }
 
 // The valve opens or shuts exactly when the controller reports that it does. It opens for one
 // lease, in a turn that's this block's and later than any that it has had.
-pub spec fn reports_its_valve(before: Controller, after: Controller, now: Time) -> Bool {
-  earlier = valve_reports(before.actions)
-  reports = valve_reports(after.actions)
-  is_one_more = reports.size == earlier.size + 1 and reports[..earlier.size] == earlier
-  match (before.valve.lease_end, after.valve.lease_end) {
-    (none, some(end)) => is_one_more
-      and reports.last() is some(:valve_opened(turn, at))
-      and at == now
-      and end == now + (before.ring.blocks.get(before.place)?.lease else 0)
-      and owner(before.ring, turn) == before.place
-      and turn > before.last_opened
-      and after.last_opened == turn
-    (some(end), none) => is_one_more
-      and reports.last() is some(:valve_shut(_, at))
-      and at == min(now, end)
-      and after.last_opened == before.last_opened
-    (was, is_now) =>
-      is_now == was and reports == earlier and after.last_opened == before.last_opened
+pub spec fn reports_its_valve(before: Controller, after: Controller, now: Size) -> Bool {
+  was = before.valve.lease_end
+  end = after.valve.lease_end
+  opens = was is none and end is not none
+  (was is none or end is none or end == was)
+    and (opens or after.last_opened == before.last_opened)
+    and before.actions.is_prefix_of(after.actions)
+    and count_reports(after.actions)
+      == count_reports(before.actions) + if end == was { 0 } else { 1 }
+    and every i in before.actions.size..after.actions.size {
+      match after.actions[i] {
+        :valve_opened(turn, at) => opens
+          and at == now
+          and end is some(time)
+          and time == now + before.ring.blocks[before.place].lease
+          and owner(before.ring, turn) == before.place
+          and before.last_opened < turn == after.last_opened
+        :valve_shut(_, at) => end is none and was is some(time) and at == min(now, time)
+        :send(_, _) | :broadcast(_) => true
+      }
+    }
+}
+
+// What a controller is given, besides the time.
+pub type Input = nothing | from_ring(sender: Place, message: Message) | from_other_ring(Message)
+
+// The voter and the valve change only by their own methods, given just what was heard and the time.
+// Each request, promise and release that's sent comes from them. So a call is a few of the steps
+// that safety.stet allows.
+pub spec fn follows_protocol(
+  before: Controller,
+  after: Controller,
+  input: Input,
+  now: Size,
+) -> Bool {
+  voter = voter_after(before, input, now)
+  valve = valve_after(before, input, now)
+  released = valve_released(before, now)
+  after.ring == before.ring
+    and (after.voter == before.voter or after.voter == voter)
+    and (after.valve == before.valve or after.valve == valve or after.valve == released)
+    and every action in after.actions {
+      before.actions.has(action) or match action.message() {
+        some(:request(_, request)) => request == before.valve.request(now)
+        some(:release(release)) => release == before.valve.request(now) and after.valve == released
+        // It's either a reminder of the latest promise, or one that the voter has just made.
+        some(:promise(request)) => before.voter.promised == request
+          or (granted(before, input, now) == request and after.voter == voter)
+        else => true
+      }
+    }
+}
+
+// Returns the voter as it would be, if it were told of the input.
+pub fn voter_after(controller: Controller, input: Input, now: Size) -> Voter {
+  claim never panics
+
+  ring = controller.ring
+  var voter = controller.voter
+  match input {
+    :from_ring(_, :request(_, request)) if request.place < ring.size() =>
+      _ = voter.promise(ring, request, now)
+    :from_ring(_, :release(release)) => voter.hear_release(release, now)
+    :from_other_ring(:watering(_, left)) => voter.wait_out(ring, left, now)
+    else => {}
   }
+
+  voter
+}
+
+// Returns the request, if the input is one that the voter would promise the pump for.
+fn granted(controller: Controller, input: Input, now: Size) -> Ticket? {
+  claim never panics
+
+  :from_ring(_, :request(_, request)) = input else return none
+  ring = controller.ring
+  var voter = controller.voter
+  if request.place < ring.size() and voter.promise(ring, request, now) { request } else { none }
+}
+
+// Returns the valve as it would be, if it were told of the input and then tried to open.
+pub fn valve_after(controller: Controller, input: Input, now: Size) -> Valve {
+  claim never panics
+
+  ring = controller.ring
+  var valve = copy controller.valve
+  if input is :from_ring(sender, :promise(request)) and sender < ring.size() {
+    valve.hear_promise(ring, sender, request)
+    _ = valve.try_open(ring, now)
+  }
+
+  valve
+}
+
+pub fn valve_released(controller: Controller, now: Size) -> Valve {
+  claim never panics
+
+  var valve = copy controller.valve
+  _ = valve.release(now)
+  valve
 }

@@ -1,6 +1,6 @@
 // One block's controller. It's given each message and the time, and says what to do, without using
 // the network or a clock itself.
-import ./conduct { reports_its_valve }
+import ./conduct { follows_protocol, reports_its_valve }
 import ./message { Memory, Message, Turn }
 import ./ring { Place, Ring, with_drift }
 import ./roll_call { RollCall }
@@ -21,6 +21,13 @@ pub type Action =
   | valve_opened(turn: Turn, at: Time)
   | valve_shut(turn: Turn, at: Time)
 
+pub fn Action.message(self) -> Message? {
+  match self {
+    :send(_, message) | :broadcast(message) => message
+    :valve_opened(_, _) | :valve_shut(_, _) => none
+  }
+}
+
 pub type Controller {
   pub readonly ring: Ring,
   pub readonly place: Place,
@@ -35,13 +42,23 @@ pub type Controller {
   pub readonly actions: List<Action> = [],
   pub readonly last_opened: ProofOnly<Turn> = proof_only(0),  // as it was numbered at the time
 }
-  claim @valve.place == @place
+  claim @valve.place == @place < @ring.blocks.size
+    and @valve.covered_until.size == @ring.blocks.size
   claim (@activity is :watering(_)) == (@valve.lease_end is not none)
   claim @last_opened <= @token.last_watered
   claim if @activity is :asking(turn, _) { turn > @last_opened and owner(@ring, turn) == @place }
+  // Any other method has to leave these alone, or else have claims like those that are listed.
+  claim every pub method except [tick, receive, receive_from_other_ring, stop] {
+    @ring == old @ring
+      and @voter == old @voter
+      and @valve == old @valve
+      and (@actions == old @actions or @actions.is_empty())
+  }
 
 // Its clock starts at 0. `run` has to differ from that of every other start, on any controller.
 pub fn Controller.new(take ring: Ring, place: Place, run: u64) -> Controller {
+  require place < ring.size()
+
   voter = Voter(ring, 0)
   valve = Valve(ring, place, run)
   Controller { ring, place, voter, valve, token: Token(voter.bound_until) }
@@ -60,7 +77,8 @@ pub fn Controller.wake_at(self) -> Time {
 }
 
 // Does whatever is due.
-pub fn Controller.tick(edit self, now: Time) {
+pub fn Controller.tick(edit self, now: Size) {
+  claim follows_protocol(old self, self, :nothing, now)
   claim reports_its_valve(old self, self, now)
 
   if @activity is :watering(ended) and not @valve.is_open(now) { @pass_token(ended, now) }
@@ -81,7 +99,10 @@ pub fn Controller.tick(edit self, now: Time) {
   }
 }
 
-pub fn Controller.receive(edit self, sender: Place, message: Message, now: Time) {
+pub fn Controller.receive(edit self, sender: Place, message: Message, now: Size) {
+  proved require sender < @ring.size() and message.fits(@ring)
+
+  claim follows_protocol(old self, self, :from_ring(sender, message), now)
   claim reports_its_valve(old self, self, now)
 
   last_watered = @token.last_watered
@@ -96,6 +117,9 @@ pub fn Controller.receive(edit self, sender: Place, message: Message, now: Time)
     :lapsed(turn, request) => @hear_lapsed(turn, request, now)
   }
 
+  prove follows_protocol(old self, self, :from_ring(sender, message), now) by { cases message }
+  prove reports_its_valve(old self, self, now) by { cases message }
+
   // The ring has moved on, so other blocks are ahead of this one now.
   if @token.last_watered != last_watered {
     @deferred_until = now
@@ -106,19 +130,23 @@ pub fn Controller.receive(edit self, sender: Place, message: Message, now: Time)
     }
   }
 
+  prove follows_protocol(old self, self, :from_ring(sender, message), now)
+  prove reports_its_valve(old self, self, now)
   @tick(now)
 }
 
 // The sender has this ring's key but another ring file, as when the grower is partway through
 // changing it. Its promises don't count here, but its valve draws on the same pump.
-pub fn Controller.receive_from_other_ring(edit self, message: Message, now: Time) {
+pub fn Controller.receive_from_other_ring(edit self, message: Message, now: Size) {
+  claim follows_protocol(old self, self, :from_other_ring(message), now)
   claim reports_its_valve(old self, self, now)
 
   if message is :watering(_, left) { @voter.wait_out(@ring, left, now) }
 }
 
 // Shuts the valve before the program ends, so that the ring needn't wait out the lease.
-pub fn Controller.stop(edit self, now: Time) {
+pub fn Controller.stop(edit self, now: Size) {
+  claim follows_protocol(old self, self, :nothing, now)
   claim reports_its_valve(old self, self, now)
 
   match @activity {

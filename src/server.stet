@@ -81,7 +81,7 @@ fn Server.handle_datagram(edit self, datagram: [u8], peer: net.Peer) {
     return
   }
 
-  ring = @config.ring
+  ring = @controller.ring
   if fingerprint == @config.fingerprint and sender < ring.size() and message.fits(ring) {
     @controller.receive(sender, message, @now())
   } else {
