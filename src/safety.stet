@@ -3,7 +3,7 @@
 // A Vineyard is a whole ring, made of the real Voters and Valves. Each method is something that can
 // happen to it, at any moment and in any order, so the proof doesn't depend on the token, or on
 // when a controller chooses to ask. A message stays in the network forever, and may arrive any
-// number of times or never.
+// number of times or never. installation.stet carries the proof over to whole controllers.
 import ./ring { Place, Ring, Span }
 import ./ticket { Ticket, Time }
 import ./valve { Valve, has_quorum }
@@ -12,16 +12,16 @@ import ./voter { Voter }
 pub data Promise { voter: Place, request: Ticket }
 
 pub type Vineyard {
-  ring: Ring,
-  voters: List<Voter>,  // by place
+  pub readonly ring: Ring,
+  pub readonly voters: List<Voter>,  // by place
   // By run. The valve of a run that lost power stays here, so its lease is still waited out.
-  valves: Map<u64, Valve> = Map(),
+  pub readonly valves: Map<u64, Valve> = Map(),
   // Clocks are in microseconds, so that the proof covers their rounding to milliseconds.
-  voter_clocks: List<Size>,
-  valve_clocks: Map<u64, Size> = Map(),
-  requests: List<Ticket> = [],
-  promises: List<Promise> = [],
-  releases: List<Ticket> = [],
+  pub readonly voter_clocks: List<Size>,
+  pub readonly valve_clocks: Map<u64, Size> = Map(),
+  pub readonly requests: List<Ticket> = [],
+  pub readonly promises: List<Promise> = [],
+  pub readonly releases: List<Ticket> = [],
 }
   claim @voters.size == @ring.blocks.size and @voter_clocks.size == @voters.size
   claim every run, valve in @valves {
@@ -81,7 +81,7 @@ pub type Vineyard {
     if valve.lease_end is some(end) { end > 0 and has_quorum(valve.covered_until, end) }
   }
 
-fn reading(clock: Size) -> Time { clock / 1000 }
+pub fn reading(clock: Size) -> Time { clock / 1000 }
 
 spec fn was_issued(valves: Map<u64, Valve>, clocks: Map<u64, Size>, request: Ticket) -> Bool {
   valves.get(request.run) is some(valve)
