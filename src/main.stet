@@ -4,7 +4,14 @@ import cli
 import settings
 import ./client
 import ./config
+import ./controller
 import ./server
+import ./wire
+
+// The claims on `server.run` cover every message that's sent, and the program's one controller.
+claim never uses wire.seal except [server.run]
+claim never uses controller.Controller.new except [server.run]
+claim before server.run(_, _, _) { not server.run called }
 
 // Runs the valve controller of one block of vines.
 data Options is cli.Cli {

@@ -26,12 +26,42 @@ type Server {
   controller: Controller,
   ignored: status.Ignored = status.Ignored {},
 }
+  claim every method { @started == old @started }
 
 // Serves until SIGTERM or Ctrl-C.
 pub fn run(take config: Config, place: Place, take key: settings.Secret) {
-  // The safety proof needs each start to have its own run number, so all 64 bits are drawn afresh.
+  // These claims say that the controller is used as installation.stet uses one.
+  //
+  // Each start needs its own run number, so all 64 bits are drawn afresh.
   claim before Controller.new(_, _, run_id) {
     last Random.bytes(8) returned drawn and drawn.be64(0) == run_id
+  }
+
+  claim before Controller.new(ring, own_place, _) {
+    ring == config.ring and own_place == place and not Controller.new called
+  }
+
+  // It hears only what was signed with the key, and as its own ring's only if the files match.
+  claim before wire.open(used_key, _) { used_key == key.expose().bytes }
+  claim before Controller.receive(_, sender, message, now) {
+    is_current(now)
+      and last wire.open returned heard
+      and heard == Envelope { fingerprint: config.fingerprint, sender, message }
+  }
+
+  claim before Controller.receive_from_other_ring(_, message, now) {
+    is_current(now) and last wire.open returned heard and heard.message == message
+  }
+
+  claim before Controller.tick(_, now) { is_current(now) }
+  claim before Controller.stop(_, now) { is_current(now) }
+
+  // Nothing is signed but what the controller said, under its own place.
+  claim before wire.seal(_, envelope) {
+    envelope.fingerprint == config.fingerprint
+      and envelope.sender == place
+      and last Controller.take_actions returned actions
+      and any action in actions { action.message() == envelope.message }
   }
 
   address = config.addresses[place]
@@ -46,8 +76,18 @@ pub fn run(take config: Config, place: Place, take key: settings.Secret) {
   server.perform_actions()
 }
 
+// The clock was read after the last datagram came. A promise that was timed from an earlier reading
+// could run out before the lease does.
+spec fn is_current(now: Time) -> Bool {
+  last Server.now returned now and after Udp.receive returned _ { Server.now called }
+}
+
 // Leases are timed by the monotonic clock, so setting the date can't affect them.
-fn Server.now(self) -> Time { (Clock.monotonic() - @started).ms() }
+fn Server.now(self) -> Time {
+  claim last Clock.monotonic returned reading and result == (reading - @started).ms()
+
+  (Clock.monotonic() - @started).ms()
+}
 
 fn Server.serve(edit self) {
   while not tasks.is_canceled() {
