@@ -1,6 +1,7 @@
 // A message as a signed datagram. README.md has the layout.
 import cursor
 import sha256
+import ./layout { count_bytes, envelope_bytes, memory_bytes, ticket_bytes }
 import ./message { Memory, Message, Turn }
 import ./ring { Place, Span }
 import ./ticket { Ticket }
@@ -28,12 +29,18 @@ pub data Envelope {
 pub type Rejection = bad_signature | malformed
 
 pub fn seal(key: [u8], envelope: Envelope) -> List<u8> {
+  require key.size > 0
+  claim never panics
+
   var bytes = encode(envelope)
   bytes.extend(sha256.hmac(key, bytes).to_send())
   bytes
 }
 
 pub fn open(key: [u8], datagram: [u8]) -> Envelope fails Rejection {
+  // Anyone can send a datagram.
+  claim never panics
+
   // Nothing is accepted unless it's signed with the ring's key.
   claim if succeeds {
     size = datagram.size - signature_size
@@ -45,7 +52,15 @@ pub fn open(key: [u8], datagram: [u8]) -> Envelope fails Rejection {
   decode(datagram[..size]) catch _ { fail :malformed }
 }
 
+// The safety proof takes it that a message arrives as it was sent.
+pub proof fn reads_back(key: [u8], envelope: Envelope) {
+  require key.size > 0
+  claim open(key, seal(key, envelope)) == envelope
+}
+
 fn encode(envelope: Envelope) -> List<u8> {
+  claim result == envelope_bytes(envelope)
+
   var bytes: List<u8> = [version]
   bytes.put_be64(envelope.fingerprint)
   bytes.push(u8(envelope.sender))
@@ -94,17 +109,25 @@ fn encode(envelope: Envelope) -> List<u8> {
 }
 
 fn put_ticket(edit bytes: List<u8>, ticket: Ticket) {
+  claim bytes == old bytes + ticket_bytes(ticket)
+
   bytes.push(u8(ticket.place))
   bytes.put_be64(ticket.run)
   bytes.put_be64(u64(ticket.time))
 }
 
 fn put_memory(edit bytes: List<u8>, memory: Memory) {
+  claim bytes == old bytes + memory_bytes(memory)
+
   bytes.put_be64(u64(memory.turn))
   bytes.put_be64(u64(memory.age))
 }
 
 fn decode(bytes: [u8]) -> Envelope {
+  claim every sent: Envelope {
+    if bytes == envelope_bytes(sent) { succeeds and result == sent }
+  }
+
   var input = cursor.new(bytes)
   if input.u8() != version { fail Rejection.malformed }
   fingerprint = input.be64()
@@ -127,6 +150,12 @@ fn decode(bytes: [u8]) -> Envelope {
 }
 
 fn read_count(edit input: cursor.Cursor) -> Size {
+  claim every sent: Size {
+    if (old input.rest).starts_with(count_bytes(sent)) {
+      succeeds and result == sent and old input.rest == count_bytes(sent) + input.rest
+    }
+  }
+
   Size.of(input.be64()) else fail Rejection.malformed
 }
 
@@ -135,9 +164,21 @@ fn read_span(edit input: cursor.Cursor) -> Span {
 }
 
 fn read_ticket(edit input: cursor.Cursor) -> Ticket {
+  claim every sent: Ticket {
+    if (old input.rest).starts_with(ticket_bytes(sent)) {
+      succeeds and result == sent and old input.rest == ticket_bytes(sent) + input.rest
+    }
+  }
+
   Ticket { place: input.u8(), run: input.be64(), time: read_count(edit input) }
 }
 
 fn read_memory(edit input: cursor.Cursor) -> Memory {
+  claim every sent: Memory {
+    if (old input.rest).starts_with(memory_bytes(sent)) {
+      succeeds and result == sent and old input.rest == memory_bytes(sent) + input.rest
+    }
+  }
+
   Memory { turn: read_count(edit input), age: read_count(edit input) }
 }

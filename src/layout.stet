@@ -1,0 +1,36 @@
+// The bytes of each message, as README.md lays them out, for the claims in wire.stet. Nothing here
+// runs in the program.
+import ./message { Memory, Message }
+import ./ticket { Ticket }
+import ./wire { Envelope }
+
+pub spec fn envelope_bytes(envelope: Envelope) -> List<u8> {
+  [1]
+    + big_endian_bytes(envelope.fingerprint, 8)
+    + [u8(envelope.sender)]
+    + message_bytes(envelope.message)
+}
+
+pub spec fn message_bytes(message: Message) -> List<u8> {
+  match message {
+    :token(turn) => [1] + count_bytes(turn)
+    :request(turn, request) => [2] + count_bytes(turn) + ticket_bytes(request)
+    :promise(request) => [3] + ticket_bytes(request)
+    :watering(turn, left) => [4] + count_bytes(turn) + big_endian_bytes(left, 4)
+    :release(release) => [5] + ticket_bytes(release)
+    :call(memory, call, is_backed) =>
+      [6] + memory_bytes(memory) + ticket_bytes(call) + [if is_backed { 1 } else { 0 }]
+    :answer(memory, call) => [7] + memory_bytes(memory) + ticket_bytes(call)
+    :lapsed(turn, request) => [8] + count_bytes(turn) + ticket_bytes(request)
+  }
+}
+
+pub spec fn count_bytes(count: Int) -> List<u8> { big_endian_bytes(count, 8) }
+
+pub spec fn ticket_bytes(ticket: Ticket) -> List<u8> {
+  [u8(ticket.place)] + big_endian_bytes(ticket.run, 8) + count_bytes(ticket.time)
+}
+
+pub spec fn memory_bytes(memory: Memory) -> List<u8> {
+  count_bytes(memory.turn) + count_bytes(memory.age)
+}
