@@ -82,3 +82,27 @@ test "how the file is laid out doesn't" {
   expect config_of(long_file(2).replace("fd00::", "FD00:0::")).fingerprint
     == config_of(long_file(2)).fingerprint
 }
+
+test "a ring file gives its blocks in order, with times in milliseconds" {
+  timed = config_of(trio.replace(": 5,", ": 7.5,").replace(": 1,", ": 0.25,"))
+  blocks: List<Block> = [
+    Block { name: "north", lease: 2000 },
+    Block { name: "east", lease: 3000 },
+    Block { name: "south", lease: 4000 },
+  ]
+
+  expect timed.ring == Ring { blocks, margin: 7500, timeout: 250 }
+  expect timed.addresses.map(address => address.port) == [7400, 7401, 7402]
+}
+
+test "a ring file may reach each limit" {
+  name = "azAZ09-_".repeat(8)
+  file = trio.replace("north", name).replace("east", "e").replace(": 5,", ": 0.001,")
+  widest = config_of(
+    file.replace(": 1,", ": 0.05,").replace(": 2}", ": 2592000}").replace(": 3}", ": 0.001}")
+  ).ring
+
+  expect widest.blocks[0] == Block { name, lease: 2_592_000_000 }
+  expect widest.blocks[1] == Block { name: "e", lease: 1 }
+  expect widest.margin == 1 and widest.timeout == 50
+}

@@ -3,13 +3,13 @@ import tasks
 import time
 import server/scenarios {
   Checkpoint, CommandResult, becomes_true, checkpoint, heal_network, host, partition, run_command,
-  send_sigterm, udp_connect_to, wait, write_bytes,
+  send_sigterm, udp_connect_to, udp_listen_at, wait, write_bytes,
 }
 import ./status
 
 with scenarios
 
-const key = "a-key-for-the-tests"
+const key = "just-long-enough"
 
 const lone_ring =
   `{"blocks": [{"name": "north", "address": "127.0.0.1:8090", "lease_seconds": 10}]}`
@@ -45,6 +45,7 @@ test "a controller answers a status request" {
 test "a short status request, or anything else, gets no reply" {
   with_lone_controller(() => {
     expect send("status") == ""
+    expect send("status".pad_end(511)) == ""
     expect send("water".pad_end(512)) == ""
     expect send([0]) == ""
   })
@@ -74,11 +75,23 @@ fn with_second_block(name: Str, address: Str) -> Text {
   )
 }
 
+fn with_more_blocks(count: Size) -> Text {
+  blocks = List.filled_by(count, i => {
+    `, {"name": "b` + "{i}" + `", "address": "127.0.0.1:` + "{9000 + i}" + `", "lease_seconds": 1}`
+  })
+
+  lone_ring.replace("]}", blocks.join("") + "]}")
+}
+
 test "a bad ring file is refused, with the reason" {
   cases: List<(Text, Text)> = [
     (`{"blocks": []}`, "there must be 1 to 256"),
+    (with_more_blocks(256), "there must be 1 to 256"),
     (lone_ring.replace("north", "south"), "no block named north"),
     (lone_ring.replace("north", "far north"), "must be 1 to 64 letters"),
+    (lone_ring.replace("north", ""), "must be 1 to 64 letters"),
+    (lone_ring.replace("north", "n".repeat(65)), "must be 1 to 64 letters"),
+    (lone_ring.replace("127.0.0.1", "224.0.0.1"), "needs an IP address"),
     (lone_ring.replace("127.0.0.1", "localhost"), "needs an IP address"),
     (lone_ring.replace("127.0.0.1", "0.0.0.0"), "needs an IP address"),
     (lone_ring.replace("8090", "0"), "needs an IP address"),
@@ -236,6 +249,26 @@ test "the grower can ask any controller for its status, and is told if it's dead
     host("south").power_loss()
     outcome = ask_status("south")
     expect outcome.exit_code == 1 and outcome.stderr.contains("the controller didn't answer")
+  })
+}
+
+test "a status is asked for five times, and a reply can't control the terminal" {
+  scenarios.run(main, autostart: false, files: [("ring.json", lone_ring)], () => {
+    udp_listen_at("impostor", 8090)
+    requests = each(5, 6)
+    (outcome, heard) = tasks.all(
+      () => run_command("--ring ring.json --block north --status"),
+      () => {
+        replies = List.filled_by(requests, _ => write_bytes("impostor", [], 2s).bytes())
+        _ = write_bytes("impostor", "valve: \u{1b}[2Jshut", 1ms)
+        replies.count(reply => status.is_request(reply))
+      },
+    )
+
+    // Waiting for a sixth request makes the reply too late.
+    expect heard == 5 and outcome.exit_code == if requests == 5 { 0 } else { 1 }
+    expect outcome.stdout.contains("shut") == (requests == 5)
+    expect not outcome.stdout.contains("\u{1b}")
   })
 }
 

@@ -10,6 +10,9 @@ pub const request_size = 512
 pub fn request() -> Text { "status".pad_end(request_size) }
 
 pub fn is_request(datagram: [u8]) -> Bool {
+  claim never panics
+  claim if result { datagram.size >= request_size }
+
   datagram.size >= request_size and datagram.trim() == "status"
 }
 

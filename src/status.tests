@@ -1,4 +1,5 @@
 import ./examples { ring_of }
+import ./message { Message }
 import ./ring { Block, Ring, max_blocks, max_span }
 import ./ticket { Ticket }
 
@@ -47,4 +48,15 @@ test "the longest report is no longer than a request" {
   most = Ignored { unsigned: Int.max_value(), other_ring: Int.max_value() }
   longest = report(controller, most, now)
   expect longest.count("n".repeat(64)) == 3 and longest.size <= request_size
+}
+
+// Anyone may ask, so a report that panicked would let anyone stop a controller.
+test "whatever a controller has heard, it can report" (steps: List<(u8, Message, u16)>) {
+  var controller = Controller(ring_of([5000, 8000, 3000]), 1, 0), now = 0
+  for (sender, heard, delay) in steps {
+    now += delay
+    if heard.fits(controller.ring) { controller.receive(sender % 3, heard, now) }
+    reported = report(controller, Ignored {}, now)
+    expect reported.lines().size == 6 and reported.size <= request_size
+  }
 }
