@@ -1,8 +1,10 @@
 // These tests run the real main as north, in a ring of three. The test plays east, datagram by
 // datagram, and south is dead. So north can only water with east's promise.
+import sha256
+import time
 import server/scenarios {
-  Checkpoint, checkpoint, kill, power_loss, send_sigterm, start, udp_connect_to, udp_listen_at,
-  wait, write_bytes, write_bytes_until,
+  Checkpoint, checkpoint, main_host, power_loss, run_command, send_sigterm, start, udp_connect_to,
+  udp_listen_at, wait, write_bytes,
 }
 import ./main as program
 import ./ticket { Ticket }
@@ -75,5 +77,66 @@ test "a promise from before a restart doesn't open the valve, and a new one does
     expect request.time < earlier.time
     expect not opens_valve(east.seal(:promise(earlier)))
     expect opens_valve(east.seal(:promise(request)))
+  })
+}
+
+test "only a promise with the ring's key and file, from one of its blocks, opens the valve" {
+  with_north(east => {
+    promise = Message.promise(east.wait_for_request())
+    genuine = Envelope { fingerprint: east.fingerprint, sender: 1, message: promise }
+    unsigned = east.seal(promise)[..28]
+    var next_version = copy unsigned
+    next_version[0] = 2
+    next_version.extend(sha256.hmac(key, next_version).to_send())
+    impostors: List<List<u8>> = [
+      copy unsigned,
+      wire.seal("not-the-key-of-this-ring", genuine),
+      wire.seal(key, Envelope { ..genuine, fingerprint: east.fingerprint ^ 1 }),
+      wire.seal(key, Envelope { ..genuine, sender: 3 }),
+      next_version,
+    ]
+
+    for impostor in impostors { expect not opens_valve(impostor) }
+    expect opens_valve(wire.seal(key, genuine))
+    expect run_command("--ring ring.json --block north --status").stdout
+      .ends_with("ignored: 2 without the key, 3 from another ring file\n")
+  })
+}
+
+// In whole milliseconds, since a scene's dates have made-up microseconds.
+fn date_of(since: Checkpoint, event: Str) -> Int {
+  output = since.output()
+  line = output.lines().first_where(each => each.contains(event)) else panic("it wasn't printed")
+  (time.parse(line.cut(' ').0) else panic("a line begins with its time")).ms()
+}
+
+test "the valve's lines have their true dates, and its controller notices when the lease ends" {
+  with_north(east => {
+    promise = east.seal(:promise(east.wait_for_request()))
+    wait(130ms)
+    since = checkpoint()
+    promised_at = Clock.now().ms()
+    expect opens_valve(promise)
+    expect date_of(since, "valve open") == promised_at + 1  // It's rounded up.
+
+    // A steady stream of junk mustn't keep the controller from its timers.
+    is_flooded = each(false, true)
+    while not since.output().contains("valve shut") {
+      expect Clock.now().ms() <= promised_at + 2001
+      if is_flooded { send_datagram("junk") }
+      wait(1ms)
+    }
+
+    expect date_of(since, "valve shut") == promised_at + 2000
+  })
+}
+
+test "a line that's printed late, after a freeze, has its true date" {
+  with_north(east => {
+    since = checkpoint()
+    expect opens_valve(east.seal(:promise(east.wait_for_request())))
+    main_host().pause(10s)
+    wait(11s)
+    expect date_of(since, "valve shut") == date_of(since, "valve open") - 1 + 2000
   })
 }
