@@ -141,6 +141,11 @@ pub fn Controller.receive_from_other_ring(edit self, message: Message, now: Size
   claim follows_protocol(old self, self, :from_other_ring(message), now)
   claim reports_its_valve(old self, self, now)
 
+  // That lease and the margin are waited out, even if this clock is 1% fast and that one 1% slow.
+  claim if message is :watering(_, left) {
+    @voter.promised is none and 99 * (@voter.bound_until - now) >= 101 * (left + @ring.margin)
+  }
+
   if message is :watering(_, left) { @voter.wait_out(@ring, left, now) }
 }
 

@@ -34,6 +34,9 @@ pub fn Token.hear_passed(edit self, turn: Turn, now: Time) {
   // A token for a turn that has been used changes nothing.
   claim if turn <= old @last_watered { identical(self, old self) }
 
+  // One for a turn beyond the next is always news.
+  claim if turn > old @last_watered + 1 { @turn == turn and @stage is :passed }
+
   previous = turn - 1
   if previous > @last_watered or (previous == @last_watered and @stage is :watering(_)) {
     opened_at = if previous == @last_watered { @opened_at } else { now }
@@ -70,6 +73,9 @@ pub fn Token.memory(self, now: Time) -> Memory {
 pub fn Token.hear_claim(edit self, turn: Turn, now: Time) -> Bool {
   // No controller supports a turn that it knows has been used.
   claim if result { turn > @last_watered }
+
+  // It supports any other, unless it knows of an open valve.
+  claim if turn > @last_watered and old @stage is not :watering(_) { result }
 
   if turn <= @last_watered or @time_left(now) is not none { return false }
   @turn = turn

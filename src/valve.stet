@@ -33,6 +33,11 @@ pub fn Valve.request(self, now: Time) -> Ticket { Ticket { place: @place, run: @
 pub fn Valve.hear_promise(edit self, ring: Ring, voter: Place, request: Ticket) {
   claim @lease_end == old @lease_end
 
+  // A promise counts for its own voter alone, so one controller can't make up a quorum.
+  claim every other, until in @covered_until {
+    other == voter or until == (old @covered_until)[other]
+  }
+
   if request.run != @run or request.time < @released_before { return }
   end = request.time + ring.timeout + ring.blocks[@place].lease
   @covered_until[voter] = max(@covered_until[voter], end)
@@ -40,6 +45,12 @@ pub fn Valve.hear_promise(edit self, ring: Ring, voter: Place, request: Ticket) 
 
 // A quorum is more than half of the ring, or exactly half with the first block, so any two overlap.
 pub fn has_quorum(covered_until: [Time], end: Time) -> Bool {
+  claim result == {
+    twice = 2 * covered_until.count(until => until >= end)
+    twice > covered_until.size
+      or (twice == covered_until.size and (covered_until.first() is some(first) and first >= end))
+  }
+
   in_favor = covered_until.count(until => until >= end)
   against = covered_until.size - in_favor
   in_favor > against or (in_favor == against and in_favor > 0 and covered_until[0] >= end)

@@ -20,6 +20,10 @@ pub fn Voter.is_bound(self, now: Time) -> Bool { now < @bound_until }
 // Returns whether the pump is now promised for this request. The holder that already has the
 // promise can renew it, since it has only one valve.
 pub fn Voter.promise(edit self, ring: Ring, request: Ticket, now: Time) -> Bool {
+  // A voter that's free always promises, and one that's waiting out an unknown holder never does.
+  claim if now >= old @bound_until { result } else if old @promised is none { not result }
+  claim if not result { self == old self }
+
   if @is_bound(now) {
     latest = @promised else return false
     if latest.run != request.run { return false }
@@ -35,6 +39,9 @@ pub fn Voter.promise(edit self, ring: Ring, request: Ticket, now: Time) -> Bool 
 
 // A release only covers the requests that its holder made before it, since it may arrive late.
 pub fn Voter.hear_release(edit self, release: Ticket, now: Time) {
+  // Nobody can release the pump for an unknown holder.
+  claim if old @promised is none { self == old self }
+
   if @promised is some(latest) and latest.run == release.run and latest.time < release.time {
     @promised = none
     @bound_until = now

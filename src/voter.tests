@@ -50,3 +50,11 @@ test "a late release doesn't, even after a late request, and nor does someone el
   voter.hear_release([north(20), north(50), south(99)][each(0..3)], later)
   expect not voter.promise(pair, south(1), later)
 }
+
+test "a valve under another ring file is waited out, even by a voter that has promised" {
+  var voter = promised_to_north()
+  voter.wait_out(pair, 27_000, later)
+  voter.hear_release(north(51), later)
+  expect not voter.promise(pair, north(52), later + 30_900)
+  expect voter.promise(pair, south(1), later + 30_901)
+}
