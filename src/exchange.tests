@@ -1,0 +1,160 @@
+// What one controller says in reply to each message. The ring has several ways to recover from most
+// faults, so a simulated one still waters in order if just one of these is broken.
+import ./controller { Action, Controller }
+import ./examples { ring_of }
+import ./message { Memory, Message }
+import ./ring { Place }
+import ./ticket { Ticket, Time }
+
+// By this time, a controller that started at 0 is free to promise the pump.
+const later = 100_000
+
+fn ticket_of(place: Place, time: Time = later) -> Ticket { Ticket { place, run: u64(place), time } }
+
+fn Controller.hear(edit self, sender: Place, message: Message, now: Time = later) -> List<Action> {
+  @receive(sender, message, now)
+  @take_actions()
+}
+
+// Returns the third of five blocks, which has just heard the token go to the second.
+fn waiting() -> Controller {
+  var controller = Controller(ring_of([7000; 5]), 2, 2)
+  _ = controller.hear(0, :token(2))
+  controller
+}
+
+fn asking() -> Controller {
+  var controller = waiting()
+  expect controller.hear(1, :token(3)).has(:broadcast(:request(3, ticket_of(2))))
+  controller
+}
+
+// Gives it a quorum's promises, and returns whether its valve is then open.
+fn Controller.opens(edit self) -> Bool {
+  for voter in 0..3 { _ = @hear(voter, :promise(ticket_of(2))) }
+  @valve.is_open(later)
+}
+
+// Runs it with a quorum that answers every call, and returns when it first sends such a message.
+fn Controller.time_of_first(edit self, from: Time, is_wanted: fn(Message) -> Bool) -> Time {
+  for now in from..from + 30_000 by 10 {
+    @tick(now)
+    var actions = @take_actions()
+    while actions.pop() is some(action) {
+      :broadcast(message) = action else continue
+      if is_wanted(message) { return now }
+      :call(memory, call, _) = message else continue
+      for voter in 0..3 { actions.extend(@hear(voter, :answer(memory, call), now)) }
+    }
+  }
+
+  panic("it was never sent")
+}
+
+fn is_call(message: Message) -> Bool { message is :call(_, _, _) }
+
+fn is_request(message: Message) -> Bool { message is :request(_, _) }
+
+test "a block that's stopped while it asks gives its promises back" {
+  var controller = asking()
+  controller.stop(later + 1)
+  expect controller.take_actions() == [:broadcast(:release(ticket_of(2, later + 1)))]
+}
+
+test "a block that's asking gives way to a block ahead of it, but not to one behind" {
+  var controller = waiting()
+  asked_at = controller.time_of_first(later, is_request)
+  release = Action.broadcast(:release(ticket_of(2, asked_at)))
+  expect not controller.hear(3, :request(4, ticket_of(3)), asked_at).has(release)
+  expect controller.hear(1, :request(2, ticket_of(1)), asked_at).has(release)
+}
+
+test "a block that hears that its turn has been used stops asking, and doesn't water" {
+  var unaware = asking(), told = asking()
+  expect told.hear(3, :watering(4, 1)).has(:broadcast(:release(ticket_of(2))))
+  expect unaware.opens() and not told.opens()
+}
+
+test "only a refusal of its present request makes a block take a turn as used" {
+  var controller = asking()
+  for stale in [ticket_of(2, later - 1), Ticket { ..ticket_of(2), run: 99 }] {
+    _ = controller.hear(0, :lapsed(4, stale))
+    expect controller.token.last_watered == 2
+  }
+
+  _ = controller.hear(0, :lapsed(4, ticket_of(2)))
+  expect controller.token.last_watered == 4
+}
+
+test "a block that has promised the pump answers no call, and reminds the holder instead" {
+  var controller = waiting()
+  memory = Memory { turn: 1, age: 0 }
+  call = Message.call(memory, ticket_of(3), false)
+  expect controller.hear(3, call) == [:send(3, :answer(memory, ticket_of(3)))]
+
+  promise = Action.send(1, :promise(ticket_of(1)))
+  expect controller.hear(1, :request(2, ticket_of(1))) == [promise]
+  expect controller.hear(3, :request(4, ticket_of(3))) == [promise]
+  expect controller.hear(3, call) == [promise]
+}
+
+test "it calls the ring only once that promise has run out, or been given back" {
+  var silent = waiting()
+  _ = silent.hear(1, :request(2, ticket_of(1)))
+  var released = copy silent
+  _ = released.hear(1, :release(ticket_of(1, later + 1)), later + 2000)
+  expect silent.time_of_first(later, is_call) == later + 10_510
+  expect released.time_of_first(later + 2000, is_call) == later + 2200
+}
+
+test "a caller or a requester that's out of date is told who is watering, or last did" {
+  var controller = waiting()
+  _ = controller.hear(1, :watering(2, 7000))
+  stale: Message =
+    each(:request(1, ticket_of(0)), :call(Memory { turn: 0, age: 0 }, ticket_of(0), false))
+  expect controller.hear(0, stale, later + 1000) == [:send(0, :watering(2, 6000))]
+
+  // The age goes by when that valve opened, and not by when the token came.
+  _ = controller.hear(1, :token(3), later + 7000)
+  expect controller.hear(0, stale, later + 7000)
+    == [:send(0, :answer(Memory { turn: 2, age: 7000 }, ticket_of(0)))]
+}
+
+test "a holder says how long it has left" {
+  var controller = asking()
+  expect controller.opens()
+  controller.tick(later + 500)
+  expect controller.take_actions() == [:broadcast(:watering(3, 6500))]
+}
+
+test "a holder that hears of a forgotten turn still hands the token to the next block" {
+  var controller = asking()
+  expect controller.opens()
+  _ = controller.hear(4, :call(Memory { turn: 50, age: 0 }, ticket_of(4), false))
+  controller.tick(later + 7000)
+  expect controller.take_actions().has(:broadcast(:token(54)))
+}
+
+test "a block doesn't ask while a backed block ahead has its timeout, even on a late answer" {
+  var controller = waiting(), undisturbed = waiting()
+  due = undisturbed.time_of_first(later, is_request)
+  last_call = controller.time_of_first(later, message => {
+    message is :call(_, call, _) and call.time == due
+  })
+
+  memory = Memory { turn: 1, age: 0 }
+  _ = controller.hear(1, :call(memory, ticket_of(1), true), last_call)
+  for voter in 0..3 {
+    _ = controller.hear(voter, :answer(memory, ticket_of(2, due)), last_call)
+  }
+
+  // The pause is a gap in its roll call, which can cost it one more timeout.
+  expect 1000 <= controller.time_of_first(last_call, is_request) - last_call <= 2000
+}
+
+test "it stops holding back for a block ahead once that block has watered" {
+  var controller = Controller(ring_of([7000; 5]), 2, 2)
+  _ = controller.hear(0, :call(Memory { turn: 0, age: 0 }, ticket_of(0), true))
+  _ = controller.hear(0, :token(2))
+  expect controller.time_of_first(later, is_call) == later + 200
+}
