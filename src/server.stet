@@ -90,6 +90,11 @@ fn Server.now(self) -> Time {
 }
 
 fn Server.serve(edit self) {
+  // A flood can't keep the controller from ending its lease, or from saying so.
+  claim before Udp.receive(_, _, _) {
+    after Udp.receive returned _ { Controller.tick called and Server.perform_actions called }
+  }
+
   while not tasks.is_canceled() {
     wait = Duration.from_ms(max(@controller.wake_at() - @now(), 1))
     var datagram = List<u8>()

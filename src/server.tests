@@ -13,8 +13,9 @@ with scenarios
 
 const key = "a-key-for-the-tests"
 
+// North's lease ends just after a resend, so a controller that oversleeps is noticed.
 const ring_file = `{"margin_seconds": 1, "timeout_seconds": 2, "blocks": [`
-  + `{"name": "north", "address": "127.0.0.1:8090", "lease_seconds": 2},`
+  + `{"name": "north", "address": "127.0.0.1:8090", "lease_seconds": 2.01},`
   + `{"name": "east", "address": "127.0.0.1:8091", "lease_seconds": 3},`
   + `{"name": "south", "address": "127.0.0.1:8092", "lease_seconds": 1}]}`
 
@@ -122,12 +123,12 @@ test "the valve's lines have their true dates, and its controller notices when t
     // A steady stream of junk mustn't keep the controller from its timers.
     is_flooded = each(false, true)
     while not since.output().contains("valve shut") {
-      expect Clock.now().ms() <= promised_at + 2001
+      expect Clock.now().ms() <= promised_at + 2011
       if is_flooded { send_datagram("junk") }
       wait(1ms)
     }
 
-    expect date_of(since, "valve shut") == promised_at + 2000
+    expect date_of(since, "valve shut") == promised_at + 2010
   })
 }
 
@@ -137,6 +138,6 @@ test "a line that's printed late, after a freeze, has its true date" {
     expect opens_valve(east.seal(:promise(east.wait_for_request())))
     main_host().pause(10s)
     wait(11s)
-    expect date_of(since, "valve shut") == date_of(since, "valve open") - 1 + 2000
+    expect date_of(since, "valve shut") == date_of(since, "valve open") - 1 + 2010
   })
 }
