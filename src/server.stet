@@ -41,6 +41,13 @@ pub fn run(take config: Config, place: Place, take key: settings.Secret) {
     ring == config.ring and own_place == place and not Controller.new called
   }
 
+  // Its clock starts once it has the address, which the block's last controller must have given up.
+  claim before Server.now(server) {
+    net.listen_udp returned _ and after net.listen_udp returned _ {
+      any Clock.monotonic returned reading { reading == server.started }
+    }
+  }
+
   // It hears only what was signed with the key, and as its own ring's only if the files match.
   claim before wire.open(used_key, _) { used_key == key.expose().bytes }
   claim before Controller.receive(_, sender, message, now) {
