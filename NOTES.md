@@ -39,6 +39,7 @@
   status. If it has the key and says that its valve is open, those who hear it promise nothing until
   that lease must be over. That's a fallback for a ring file that's changed while controllers run,
   and doesn't help if they can't hear it.
+- A second controller for a block can't take its address, and exits without watering.
 - Names are 1 to 64 letters, digits, hyphens or underscores. Names and addresses are unique, addresses
   are all IPv4 or all IPv6, and times are whole milliseconds.
 - The exit code is 2 for a bad option, key or ring file, and 1 for any other failure, such as a
