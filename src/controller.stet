@@ -117,8 +117,8 @@ pub fn Controller.receive(edit self, sender: Place, message: Message, now: Size)
     :lapsed(turn, request) => @hear_lapsed(turn, request, now)
   }
 
-  prove follows_protocol(old self, self, :from_ring(sender, message), now) by { cases message }
-  prove reports_its_valve(old self, self, now) by { cases message }
+  prove follows_protocol(old self, self, :from_ring(sender, message), now)
+  prove reports_its_valve(old self, self, now)
 
   // The ring has moved on, so other blocks are ahead of this one now.
   if @token.last_watered != last_watered {
@@ -130,7 +130,6 @@ pub fn Controller.receive(edit self, sender: Place, message: Message, now: Size)
     }
   }
 
-  prove follows_protocol(old self, self, :from_ring(sender, message), now)
   prove reports_its_valve(old self, self, now)
   @tick(now)
 }
