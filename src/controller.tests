@@ -57,6 +57,22 @@ test "a holder that's stopped hands the token on at once" {
   expect field.now - stopped_at < 250
 }
 
+test "when the next block is stopped just as it asks, its lease isn't waited out" {
+  var field = Field(ring_of([5000, 60_000, 5000, 5000, 5000]))
+  field.weather.max_delay = 1
+  field.run_until_opens(0)
+  field.run_for(100)
+  field.stop(0)
+  while field.machines[1].controller?.activity is not some(:asking(_, _)) {
+    expect field.step(field.now + 1000)
+  }
+
+  field.stop(1)
+  stopped_at = field.now
+  field.run_until_opens(2)
+  expect field.now - stopped_at < 3000
+}
+
 fn five_blocks(seed: Int = 0) -> Field { Field(ring_of([5000, 8000, 3000, 6000, 4000]), seed) }
 
 // Expects just these blocks to water, in this order, for three rounds.

@@ -98,7 +98,7 @@ pub fn Field.order_since(self, time: Int) -> List<Place> {
 }
 
 // Takes the next event, or returns false if there's none before `end`.
-fn Field.step(edit self, end: Int) -> Bool {
+pub fn Field.step(edit self, end: Int) -> Bool {
   wakes = @machines.map(machine => machine.wake_at() else end)
   sleeper = wakes.find_min_by(time => time) else panic("a ring isn't empty")
   arrival = @in_flight.last()?.arrives_at else end
