@@ -67,6 +67,23 @@ pub spec fn follows_protocol(
     }
 }
 
+// Whoever has promised the pump for any request that this valve has made is free on hearing this.
+pub spec fn frees_every_voter(valve: Valve, release: Ticket, now: Size) -> Bool {
+  every voter: Voter, asked_at: Size, heard_at: Size {
+    if asked_at <= now and voter.promised == valve.request(asked_at) {
+      is_freed(voter, release, heard_at)
+    }
+  }
+}
+
+fn is_freed(voter: Voter, release: Ticket, now: Size) -> Bool {
+  claim never panics
+
+  var told = voter
+  told.hear_release(release, now)
+  not told.is_bound(now)
+}
+
 // Returns the voter as it would be, if it were told of the input.
 pub fn voter_after(controller: Controller, input: Input, now: Size) -> Voter {
   claim never panics

@@ -1,6 +1,6 @@
 // One block's controller. It's given each message and the time, and says what to do, without using
 // the network or a clock itself.
-import ./conduct { follows_protocol, reports_its_valve }
+import ./conduct { follows_protocol, frees_every_voter, reports_its_valve }
 import ./message { Memory, Message, Turn }
 import ./ring { Place, Ring, with_drift }
 import ./roll_call { RollCall }
@@ -152,6 +152,13 @@ pub fn Controller.receive_from_other_ring(edit self, message: Message, now: Size
 pub fn Controller.stop(edit self, now: Size) {
   claim follows_protocol(old self, self, :nothing, now)
   claim reports_its_valve(old self, self, now)
+
+  // It gives back every promise, however recently it asked. It won't be there to be reminded.
+  claim if old @activity is :asking(_, _) | :watering(_) {
+    any action in @actions {
+      action is :broadcast(:release(release)) and frees_every_voter(old @valve, release, now)
+    }
+  }
 
   match @activity {
     :waiting | :calling(_) => {}
