@@ -3,7 +3,7 @@
 import ./controller { Action, Controller }
 import ./message { Message }
 import ./ring { Place }
-import ./ticket { Ticket }
+import ./ticket { Ticket, Uptime }
 import ./token { owner }
 import ./valve { Valve }
 import ./voter { Voter }
@@ -14,7 +14,7 @@ spec fn count_reports(actions: [Action]) -> Int {
 
 // The valve opens or shuts exactly when the controller reports that it does. It opens for one
 // lease, in a turn that's this block's and later than any that it has had.
-pub spec fn reports_its_valve(before: Controller, after: Controller, now: Size) -> Bool {
+pub spec fn reports_its_valve(before: Controller, after: Controller, now: Uptime) -> Bool {
   was = before.valve.lease_end
   end = after.valve.lease_end
   opens = was is none and end is not none
@@ -47,7 +47,7 @@ pub spec fn follows_protocol(
   before: Controller,
   after: Controller,
   input: Input,
-  now: Size,
+  now: Uptime,
 ) -> Bool {
   voter = voter_after(before, input, now)
   valve = valve_after(before, input, now)
@@ -58,7 +58,8 @@ pub spec fn follows_protocol(
     and every action in after.actions {
       before.actions.has(action) or match action.message() {
         some(:request(_, request)) => request == before.valve.request(now)
-        some(:release(release)) => release == before.valve.request(now) and after.valve == released
+        some(:release(release)) =>
+          release == before.valve.request(released.released_before) and after.valve == released
         // It's either a reminder of the latest promise, or one that the voter has just made.
         some(:promise(request)) => before.voter.promised == request
           or (granted(before, input, now) == request and after.voter == voter)
@@ -68,7 +69,7 @@ pub spec fn follows_protocol(
 }
 
 // Whoever has promised the pump for any request that this valve has made is free on hearing this.
-pub spec fn frees_every_voter(valve: Valve, release: Ticket, now: Size) -> Bool {
+pub spec fn frees_every_voter(valve: Valve, release: Ticket, now: Uptime) -> Bool {
   every voter: Voter, asked_at: Size, heard_at: Size {
     if asked_at <= now and voter.promised == valve.request(asked_at) {
       is_freed(voter, release, heard_at)
@@ -85,7 +86,7 @@ fn is_freed(voter: Voter, release: Ticket, now: Size) -> Bool {
 }
 
 // Returns the voter as it would be, if it were told of the input.
-pub fn voter_after(controller: Controller, input: Input, now: Size) -> Voter {
+pub fn voter_after(controller: Controller, input: Input, now: Uptime) -> Voter {
   claim never panics
 
   ring = controller.ring
@@ -102,7 +103,7 @@ pub fn voter_after(controller: Controller, input: Input, now: Size) -> Voter {
 }
 
 // Returns the request, if the input is one that the voter would promise the pump for.
-fn granted(controller: Controller, input: Input, now: Size) -> Ticket? {
+fn granted(controller: Controller, input: Input, now: Uptime) -> Ticket? {
   claim never panics
 
   :from_ring(_, :request(_, request)) = input else return none
@@ -112,7 +113,7 @@ fn granted(controller: Controller, input: Input, now: Size) -> Ticket? {
 }
 
 // Returns the valve as it would be, if it were told of the input and then tried to open.
-pub fn valve_after(controller: Controller, input: Input, now: Size) -> Valve {
+pub fn valve_after(controller: Controller, input: Input, now: Uptime) -> Valve {
   claim never panics
 
   ring = controller.ring
@@ -125,7 +126,7 @@ pub fn valve_after(controller: Controller, input: Input, now: Size) -> Valve {
   valve
 }
 
-pub fn valve_released(controller: Controller, now: Size) -> Valve {
+pub fn valve_released(controller: Controller, now: Uptime) -> Valve {
   claim never panics
 
   var valve = copy controller.valve

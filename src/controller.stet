@@ -4,7 +4,7 @@ import ./conduct { follows_protocol, frees_every_voter, reports_its_valve }
 import ./message { Memory, Message, Turn }
 import ./ring { Place, Ring, with_drift }
 import ./roll_call { RollCall }
-import ./ticket { Ticket, Time }
+import ./ticket { Ticket, Time, Uptime }
 import ./token { Token, owner }
 import ./valve { Valve }
 import ./voter { Voter }
@@ -77,7 +77,7 @@ pub fn Controller.wake_at(self) -> Time {
 }
 
 // Does whatever is due.
-pub fn Controller.tick(edit self, now: Size) {
+pub fn Controller.tick(edit self, now: Uptime) {
   claim follows_protocol(old self, self, :nothing, now)
   claim reports_its_valve(old self, self, now)
 
@@ -99,7 +99,7 @@ pub fn Controller.tick(edit self, now: Size) {
   }
 }
 
-pub fn Controller.receive(edit self, sender: Place, message: Message, now: Size) {
+pub fn Controller.receive(edit self, sender: Place, message: Message, now: Uptime) {
   proved require sender < @ring.size() and message.fits(@ring)
 
   claim follows_protocol(old self, self, :from_ring(sender, message), now)
@@ -136,7 +136,7 @@ pub fn Controller.receive(edit self, sender: Place, message: Message, now: Size)
 
 // The sender has this ring's key but another ring file, as when the grower is partway through
 // changing it. Its promises don't count here, but its valve draws on the same pump.
-pub fn Controller.receive_from_other_ring(edit self, message: Message, now: Size) {
+pub fn Controller.receive_from_other_ring(edit self, message: Message, now: Uptime) {
   claim follows_protocol(old self, self, :from_other_ring(message), now)
   claim reports_its_valve(old self, self, now)
 
@@ -149,7 +149,7 @@ pub fn Controller.receive_from_other_ring(edit self, message: Message, now: Size
 }
 
 // Shuts the valve before the program ends, so that the ring needn't wait out the lease.
-pub fn Controller.stop(edit self, now: Size) {
+pub fn Controller.stop(edit self, now: Uptime) {
   claim follows_protocol(old self, self, :nothing, now)
   claim reports_its_valve(old self, self, now)
 
@@ -181,8 +181,9 @@ fn Controller.start_asking(edit self, now: Time) {
 
   turn = @token.next_turn(@ring, @place)
   if @token.hear_claim(turn, now) {
-    @activity = :asking(turn, now)
-    @resend_at = now
+    since = max(now, @valve.released_before)
+    @activity = :asking(turn, since)
+    @resend_at = since
   }
 }
 

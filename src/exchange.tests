@@ -57,21 +57,31 @@ fn is_request(message: Message) -> Bool { message is :request(_, _) }
 
 test "a block that's stopped while it asks gives its promises back" {
   var controller = asking()
-  controller.stop(later + 1)
-  expect controller.take_actions() == [:broadcast(:release(ticket_of(2, later + 1)))]
+  stopped_at = later + each(0, 1)
+  controller.stop(stopped_at)
+  expect controller.take_actions() == [:broadcast(:release(ticket_of(2, stopped_at + 1)))]
+}
+
+test "a block that has just given promises back asks as soon as a request can count" {
+  var controller = waiting()
+  expect controller.hear(0, :promise(ticket_of(2, 0)))
+    == [:send(0, :release(ticket_of(2, later + 1)))]
+  expect controller.hear(1, :token(3)).is_empty() and controller.wake_at() == later + 1
+  controller.tick(later + 1)
+  expect controller.take_actions() == [:broadcast(:request(3, ticket_of(2, later + 1)))]
 }
 
 test "a block that's asking gives way to a block ahead of it, but not to one behind" {
   var controller = waiting()
   asked_at = controller.time_of_first(later, is_request)
-  release = Action.broadcast(:release(ticket_of(2, asked_at)))
+  release = Action.broadcast(:release(ticket_of(2, asked_at + 1)))
   expect not controller.hear(3, :request(4, ticket_of(3)), asked_at).has(release)
   expect controller.hear(1, :request(2, ticket_of(1)), asked_at).has(release)
 }
 
 test "a block that hears that its turn has been used stops asking, and doesn't water" {
   var unaware = asking(), told = asking()
-  expect told.hear(3, :watering(4, 1)).has(:broadcast(:release(ticket_of(2))))
+  expect told.hear(3, :watering(4, 1)).has(:broadcast(:release(ticket_of(2, later + 1))))
   expect unaware.opens() and not told.opens()
 }
 

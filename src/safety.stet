@@ -29,10 +29,10 @@ pub type Vineyard {
       and @valve_clocks.has(run)
       and valve.place < @voters.size
       and valve.covered_until.size == @voters.size
-      and valve.released_before <= reading(@valve_clocks[run])
+      and valve.released_before <= reading(@valve_clocks[run]) + 1
   }
 
-  // No message comes from its sender's future.
+  // No request comes from its sender's future, and no release covers one that still counts.
   claim every request in @requests { was_issued(@valves, @valve_clocks, request) }
   claim every promise in @promises {
     promise.voter < @voters.size and was_issued(@valves, @valve_clocks, promise.request)

@@ -4,6 +4,9 @@ import ./ring { Place }
 // different controllers are never compared.
 pub type Time = Int
 
+// A Time that a clock can really show. The limit is 285,000 years, and leaves room to add to it.
+pub type Uptime = Int where 0 <= it <= 1 << 53
+
 // Names one request for the pump, or one release of it.
 pub data Ticket {
   place: Place,

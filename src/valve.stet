@@ -74,12 +74,14 @@ pub fn Valve.try_open(edit self, ring: Ring, now: Time) -> Bool {
   true
 }
 
-// Shuts the valve, and gives back every promise. The ticket tells the voters so.
+// Shuts the valve, and gives back every promise. The ticket tells the voters so. It's dated a
+// millisecond ahead, to cover a request that was made in this one, and so no request counts until
+// then.
 pub fn Valve.release(edit self, now: Time) -> Ticket {
   claim @lease_end is none
 
   @lease_end = none
-  @released_before = now
+  @released_before = now + 1
   @covered_until = List.filled(@covered_until.size, 0)
-  @request(now)
+  @request(@released_before)
 }
