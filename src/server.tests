@@ -141,3 +141,24 @@ test "a line that's printed late, after a freeze, has its true date" {
     expect date_of(since, "valve shut") == date_of(since, "valve open") - 1 + 2010
   })
 }
+
+// Returns what north has sent that east hasn't read yet.
+fn unread_messages() -> List<Message> {
+  var messages = List<Message>()
+  loop {
+    datagram = write_bytes("east", [], 100ms).bytes()
+    if datagram.is_empty() { return messages }
+    messages.push(wire.open(key, datagram).message)
+  }
+}
+
+test "SIGTERM hands the token on, even if it comes just as the lease ends" {
+  with_north(east => {
+    expect opens_valve(east.seal(:promise(east.wait_for_request())))
+
+    // The signal is waiting when north next runs, before the lease's end or after it.
+    main_host().pause(each(1s, 1999ms, 2s, 2001ms, 3s))
+    send_sigterm()
+    expect unread_messages().last_items(2) is [:release(_), :token(2)]
+  })
+}
