@@ -162,10 +162,11 @@ fn Server.seal(self, message: Message) -> List<u8> {
   wire.seal(@key.expose(), envelope)
 }
 
-// A send that fails is one more lost message, which the protocol allows for.
+// A send that fails is one more lost message, which the protocol allows for. But SIGTERM mustn't
+// cancel one, since the controller won't be there to say it again.
 fn Server.send(self, to: Place, datagram: [u8]) {
   address = @config.addresses[to]
-  _ = tasks.limit_waits(send_limit, () => Udp.send(@socket, address.host, address.port, datagram))
+  _ = tasks.uncanceled(send_limit, () => Udp.send(@socket, address.host, address.port, datagram))
 }
 
 // A line is dated by when its event happened, which is earlier than now if the process was held up.

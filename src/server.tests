@@ -159,6 +159,8 @@ test "SIGTERM hands the token on, even if it comes just as the lease ends" {
     // The signal is waiting when north next runs, before the lease's end or after it.
     main_host().pause(each(1s, 1999ms, 2s, 2001ms, 3s))
     send_sigterm()
-    expect unread_messages().last_items(2) is [:release(_), :token(2)]
+    var sent = unread_messages()
+    sent.dedup()  // A resend of the token may fall due too.
+    expect sent.last_items(2) is [:release(_), :token(2)]
   })
 }
