@@ -179,6 +179,13 @@ test "one broken link costs no block its turn" {
   field.expect_rounds([0, 1, 2, 3, 4])
 }
 
+// The blocks are linked in a line: 0, 1, 3, 2. All but block 2 can reach a quorum.
+test "a block that can reach a quorum gets water, though the block after it can't hear it" {
+  var field = four_blocks()
+  field.cut_links.extend([(0, 2), (2, 0), (0, 3), (3, 0), (1, 2), (2, 1)])
+  field.expect_rounds([0, 1, 3])
+}
+
 test "with a third of the messages lost, every block gets nearly all its turns" (seed: Int) {
   var field = five_blocks(seed)
   field.weather = Weather { loss: 0.33, repeats: 0.2, max_delay: 100 }
