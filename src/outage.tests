@@ -419,3 +419,35 @@ test "a crowd of blocks that can't hear takes no longer to skip than dead ones" 
   expect field.waterings[2].place == 2 + skipped
   expect field.waterings[2].opened_at - back_at <= (3 + skipped) * 1000
 }
+
+// Returns the blocks that can hear a quorum, and be heard by it.
+fn Field.reaching_a_quorum(self) -> List<Place> {
+  everyone = @places_after(0)
+  everyone.filter(place => @is_quorum(everyone.filter(other => {
+    not @cut_links.has((place, other)) and not @cut_links.has((other, place))
+  })))
+}
+
+// README.md says how a block of a larger ring can still miss a turn.
+test "whichever links are broken, every block that can reach a quorum waters in order" (seed: Int) {
+  var rng = random.new(seed)
+  for _ in 0..10 {
+    size = 4 + rng.below(2)
+    leases: List<Span> = List.filled_by(size, _ => 1 + rng.below(2000))
+    var field = Field(Ring { ..ring_of(leases), margin: 1 + rng.below(5000) }, rng.below(1 << 32))
+    field.weather.max_delay = 1 + rng.below(100)
+    for place in 0..size {
+      for other in 0..place {
+        if rng.chance(0.3) { field.cut_links.extend([(place, other), (other, place)]) }
+        if rng.chance(0.1) {
+          field.cut_links.add([(place, other), (other, place)][rng.below(2)])
+        }
+      }
+    }
+
+    live = field.reaching_a_quorum()
+    if live.is_empty() { continue }
+    field.run_until_count(1)
+    field.expect_order_goes_on(live)
+  }
+}
