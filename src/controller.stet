@@ -28,6 +28,9 @@ pub fn Action.message(self) -> Message? {
   }
 }
 
+// The first in line of the callers that have a quorum. It's forgotten soon after its last call.
+data FrontRunner { turn: Turn = 0, until: Time = 0 }
+
 pub type Controller {
   pub readonly ring: Ring,
   pub readonly place: Place,
@@ -38,6 +41,7 @@ pub type Controller {
   deferred_until: Time = 0,  // A block that's ahead of this one has until then to take the pump.
   promised_turn: Turn = 0,   // what the voter's latest promise was for
   own_turn: Turn? = none,    // this block's latest turn to water, as the ring now numbers it
+  front_runner: FrontRunner = FrontRunner {},
   resend_at: Time = 0,
   pub readonly actions: List<Action> = [],
   pub readonly last_opened: ProofOnly<Turn> = proof_only(0),  // as it was numbered at the time
@@ -115,6 +119,7 @@ pub fn Controller.receive(edit self, sender: Place, message: Message, now: Uptim
     :call(memory, call, is_backed) => @hear_call(memory, call, is_backed, now)
     :answer(memory, call) => @hear_answer(sender, memory, call, now)
     :lapsed(turn, request) => @hear_lapsed(turn, request, now)
+    :hold(turn) => if turn > @token.last_watered { @defer_to(turn, now) }
   }
 
   prove follows_protocol(old self, self, :from_ring(sender, message), now)
@@ -223,8 +228,19 @@ fn Controller.hear_call(edit self, memory: Memory, call: Ticket, is_backed: Bool
     return
   }
 
-  if not @voter.is_bound(now) {
-    @actions.push(:send(call.place, :answer(@token.memory(now), call)))
+  // The caller may not hear the front runner, but any two quorums share a controller that hears
+  // both.
+  turn = @token.next_turn(@ring, call.place)
+  if now < @front_runner.until and @token.last_watered < @front_runner.turn < turn {
+    @actions.push(:send(call.place, :hold(@front_runner.turn)))
+  } else {
+    if is_backed {
+      @front_runner = FrontRunner { turn, until: now + @ring.timeout / 2 }
+    }
+
+    if not @voter.is_bound(now) {
+      @actions.push(:send(call.place, :answer(@token.memory(now), call)))
+    }
   }
 
   @remind_holder()
@@ -232,7 +248,6 @@ fn Controller.hear_call(edit self, memory: Memory, call: Ticket, is_backed: Bool
   // This block has to join in, or the caller may skip it. It only lets a backed caller go first,
   // since one that can't hear goes on calling forever.
   @token.stop_waiting(now)
-  turn = @token.next_turn(@ring, call.place)
   if is_backed { @defer_to(turn, now) }
   if @is_ahead(turn) and edit @activity is :calling(roll) { roll.hear_block_ahead() }
 }
@@ -316,7 +331,12 @@ fn Controller.hear_promise(edit self, voter: Place, request: Ticket, now: Time) 
 
 fn Controller.hear_release(edit self, release: Ticket, now: Time) {
   @voter.hear_release(release, now)
-  if @token.stage is :claimed and not @voter.is_bound(now) { @token.stop_waiting(now) }
+
+  // The block that asked has given up. Those that never heard it haven't been waiting for it.
+  if @token.stage is :claimed and not @voter.is_bound(now) {
+    @token.stop_waiting(now)
+    @deferred_until = now
+  }
 }
 
 fn Controller.resend(edit self, now: Time) {

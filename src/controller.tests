@@ -261,6 +261,7 @@ test "a message about a block or a turn that can't exist doesn't fit the ring" {
     :call(Memory { ..furthest, turn: (1 << 53) + 1 }, last, false),
     :answer(Memory { ..furthest, age: (1 << 53) + 1 }, last),
     :token((1 << 53) + 1),
+    :hold((1 << 53) + 1),
     :watering((1 << 53) + 1, 1),
   ]
 

@@ -112,9 +112,10 @@ test "it calls the ring only once that promise has run out, or been given back" 
   var silent = waiting()
   _ = silent.hear(1, :request(2, ticket_of(1)))
   var released = copy silent
-  _ = released.hear(1, :release(ticket_of(1, later + 1)), later + 2000)
+  released_at = later + each(100, 2000)
+  _ = released.hear(1, :release(ticket_of(1, later + 1)), released_at)
   expect silent.time_of_first(later, is_call) == later + 10_510
-  expect released.time_of_first(later + 2000, is_call) == later + 2200
+  expect released.time_of_first(released_at, is_call) == released_at + 200
 }
 
 test "a caller or a requester that's out of date is told who is watering, or last did" {
@@ -160,6 +161,26 @@ test "a block doesn't ask while a backed block ahead has its timeout, even on a 
 
   // The pause is a gap in its roll call, which can cost it one more timeout.
   expect 1000 <= controller.time_of_first(last_call, is_request) - last_call <= 2000
+}
+
+test "a caller is told to hold back while a block ahead of it keeps calling with a quorum" {
+  var controller = waiting()
+  memory = Memory { turn: 1, age: 0 }
+  _ = controller.hear(3, :call(memory, ticket_of(3), true))
+  behind = Message.call(memory, ticket_of(4), true)
+  expect controller.hear(4, behind) == [:send(4, :hold(4))]
+  expect controller.hear(1, :call(memory, ticket_of(1), false))
+    == [:send(1, :answer(memory, ticket_of(1)))]
+  expect controller.hear(4, behind, later + 499).has(:send(4, :hold(4)))
+  expect controller.hear(4, behind, later + 500)
+    .has(:send(4, :answer(Memory { turn: 1, age: 500 }, ticket_of(4))))
+}
+
+test "a block that's told to hold back does, unless that turn is over or isn't ahead of its own" {
+  var controller = waiting()
+  turn = each(1, 2, 3)
+  _ = controller.hear(0, :hold(turn))
+  expect controller.time_of_first(later, is_call) == later + if turn == 2 { 1000 } else { 200 }
 }
 
 test "it stops holding back for a block ahead once that block has watered" {

@@ -22,6 +22,7 @@ pub spec fn message_bytes(message: Message) -> List<u8> {
       [6] + memory_bytes(memory) + ticket_bytes(call) + [if is_backed { 1 } else { 0 }]
     :answer(memory, call) => [7] + memory_bytes(memory) + ticket_bytes(call)
     :lapsed(turn, request) => [8] + count_bytes(turn) + ticket_bytes(request)
+    :hold(turn) => [9] + count_bytes(turn)
   }
 }
 

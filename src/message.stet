@@ -21,6 +21,8 @@ pub type Message =
   | answer(memory: Memory, ticket: Ticket)
   // The request is refused, because this turn's promise was never given back.
   | lapsed(Turn, Ticket)
+  // The caller has to hold back, because this earlier turn's owner has a quorum.
+  | hold(Turn)
 
 // No ring gets this far, and they leave room to keep counting.
 const max_turn = 1 << 53
@@ -29,7 +31,7 @@ const max_age = 1 << 53
 // Returns whether a controller of this ring could have sent the message.
 pub fn Message.fits(self, ring: Ring) -> Bool {
   match self {
-    :token(turn) | :watering(turn, _) => turn <= max_turn
+    :token(turn) | :watering(turn, _) | :hold(turn) => turn <= max_turn
     :request(turn, request) | :lapsed(turn, request) =>
       turn <= max_turn and request.place < ring.size()
     :call(memory, call, _) | :answer(memory, call) =>

@@ -263,6 +263,23 @@ test "a next block whose link keeps dropping out doesn't stop the others" {
   expect field.waterings.size > 2
 }
 
+test "nor does it stop a block behind it that can't hear it" {
+  var field = Field(ring_of([3000; 11]))
+  field.run_until_opens(0)
+  for place in 1..4 { field.power_off(place) }
+  field.run_for(each(0, 1500))
+  up_for = each(1600, 1900, 2500)
+  down_for = each(2650, 3550)
+  for _ in 0..5 {
+    field.cut_links = Set.of([(4, 5), (5, 4)])
+    field.run_for(up_for)
+    field.partition([4])
+    field.run_for(down_for)
+  }
+
+  expect field.order_since(0).get(1) is some(4 | 5)
+}
+
 // Runs until a block opens its valve, in an outage that begins just too late to stop it.
 fn Field.open_unheard(edit self, place: Place) {
   @run_until_opens(place)

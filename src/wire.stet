@@ -18,6 +18,7 @@ table Kind | code: u8 {
   call     | 6
   answer   | 7
   lapsed   | 8
+  hold     | 9
 }
 
 pub data Envelope {
@@ -103,6 +104,10 @@ fn encode(envelope: Envelope) -> List<u8> {
       bytes.put_be64(u64(turn))
       put_ticket(edit bytes, request)
     }
+    :hold(turn) => {
+      bytes.push(Kind.hold.code)
+      bytes.put_be64(u64(turn))
+    }
   }
 
   bytes
@@ -143,6 +148,7 @@ fn decode(bytes: [u8]) -> Envelope {
     :call => :call(read_memory(edit input), read_ticket(edit input), input.u8() != 0)
     :answer => :answer(read_memory(edit input), read_ticket(edit input))
     :lapsed => :lapsed(read_count(edit input), read_ticket(edit input))
+    :hold => :hold(read_count(edit input))
   }
 
   if not input.is_at_end() { fail Rejection.malformed }
