@@ -10,6 +10,7 @@ pub data Machine {
   controller: Controller? = none,  // none while it has no power
   started_at: Int = 0,
   clock_percent: Int = 100,
+  thaws_at: Int = 0,  // It does nothing until then, though its clock and its valve's timer run.
 }
 
 pub data Packet { arrives_at: Int, from: Place, to: Place, message: Message }
@@ -71,6 +72,9 @@ pub fn Field.stop(edit self, place: Place) {
   @power_off(place)
 }
 
+// Holds a controller up for this long. What's sent to it meanwhile waits, as in a socket.
+pub fn Field.freeze(edit self, place: Place, time: Int) { @machines[place].thaws_at = @now + time }
+
 // Cuts these blocks off from the rest, in both directions.
 pub fn Field.partition(edit self, side: [Place]) {
   for inside in side {
@@ -106,10 +110,7 @@ pub fn Field.step(edit self, end: Int) -> Bool {
   if @now == end { return false }
 
   if arrival < wakes[sleeper] and @in_flight.pop() is some(packet) {
-    @drive(
-      packet.to,
-      (edit controller, now) => controller.receive(packet.from, packet.message, now),
-    )
+    @deliver(packet)
   } else {
     @drive(sleeper, (edit controller, now) => controller.tick(now))
   }
@@ -117,10 +118,21 @@ pub fn Field.step(edit self, end: Int) -> Bool {
   true
 }
 
+fn Field.deliver(edit self, packet: Packet) {
+  thaws_at = @machines[packet.to].thaws_at
+  if @now < thaws_at {
+    @schedule(Packet { ..packet, arrives_at: thaws_at })
+    return
+  }
+
+  @drive(packet.to, (edit controller, now) => controller.receive(packet.from, packet.message, now))
+}
+
 fn Machine.clock(self, now: Int) -> Int { (now - @started_at) * @clock_percent / 100 }
 
 fn Machine.wake_at(self) -> Int? {
-  @started_at + ((try @controller?.wake_at()) * 100).ceil_div(@clock_percent)
+  due = @started_at + ((try @controller?.wake_at()) * 100).ceil_div(@clock_percent)
+  max(due, @thaws_at)
 }
 
 // Calls a controller that has power, and carries out its actions.
@@ -145,17 +157,27 @@ fn Field.post(edit self, from: Place, to: Place, message: Message) {
   loop {
     max_delay = if @rng.chance(@weather.lateness) { max_lateness } else { @weather.max_delay }
     arrives_at = @now + @weather.min_delay + @rng.below(max_delay - @weather.min_delay + 1)
-
-    // The next to arrive is last.
-    at = @in_flight.partition_point(packet => packet.arrives_at > arrives_at)
-    @in_flight.insert(at, Packet { arrives_at, from, to, message })
+    @schedule(Packet { arrives_at, from, to, message })
     if not @rng.chance(@weather.repeats) { return }
   }
 }
 
+// The next to arrive is last.
+fn Field.schedule(edit self, packet: Packet) {
+  at = @in_flight.partition_point(other => other.arrives_at > packet.arrives_at)
+  @in_flight.insert(at, packet)
+}
+
+// Returns whether the valve's own timer has shut it, while its controller was frozen.
+fn Field.shut_while_frozen(self, watering: Watering) -> Bool {
+  machine = @machines[watering.place]
+  lease_end = machine.clock(watering.opened_at) + @ring.blocks[watering.place].lease
+  @now <= machine.thaws_at and machine.clock(@now) >= lease_end
+}
+
 fn Field.record_opening(edit self, place: Place, turn: Turn) {
   if @waterings.last() is some(previous) {
-    expect previous.shut_at is not none
+    expect previous.shut_at is not none or @shut_while_frozen(previous)
     expect @now >= previous.reserved_until
   }
 
@@ -170,12 +192,16 @@ fn Field.record_opening(edit self, place: Place, turn: Turn) {
 }
 
 fn Field.record_shutting(edit self, place: Place) {
-  edit watering = @waterings[@waterings.size - 1]
-  expect watering.place == place and watering.shut_at is none
+  at = @waterings.find_last_where(each => each.place == place) else panic("it never opened")
+  is_reported_late = @shut_while_frozen(@waterings[at])
+  edit watering = @waterings[at]
+  expect watering.shut_at is none
   watering.shut_at = @now
   watering.reserved_until = @now
+  if is_reported_late { return }
 
   // It shut at the first step at which its own clock showed that the lease was over, or sooner.
   machine = @machines[place]
+  expect at == @waterings.size - 1
   expect machine.clock(@now - 1) < machine.clock(watering.opened_at) + @ring.blocks[place].lease
 }

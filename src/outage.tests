@@ -335,6 +335,22 @@ test "a block that remembers a turn from before a power cut doesn't set the orde
   field.expect_order_goes_on([0, 1, 2, 3, 4])
 }
 
+// Freezes E during its lease, and restarts the others, who begin again from A.
+fn forgotten_while_e_is_frozen(seed: Int, frozen_for: Int) -> Field {
+  var field = near_end_of_b(seed)
+  field.run_until_opens(4)
+  field.run_for(1000)
+  field.freeze(4, frozen_for)
+  for place in 0..4 { field.power_on(place) }
+  field
+}
+
+test "a holder that was frozen through a power cut doesn't set the order back when it thaws" {
+  // It thaws halfway through B's lease.
+  var field = forgotten_while_e_is_frozen(0, 32_000)
+  expect field.first_blocks(11) == "ABCDEABCDEA"
+}
+
 test "whatever storm came before an outage, the order goes on after it" (seed: Int) {
   var rng = random.new(seed)
   size = 2 + rng.below(6)
