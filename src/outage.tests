@@ -1,7 +1,8 @@
 // Whose turn it is after the ring has been without a quorum.
 import random
 import ./examples { ring_of }
-import ./field { Field, Weather, max_lateness }
+import ./field { Field, Packet, Weather, max_lateness }
+import ./message { Message }
 import ./ring { Place, Ring, Span }
 
 const blackout: Weather = Weather { loss: 1.0 }
@@ -349,6 +350,45 @@ test "a holder that was frozen through a power cut doesn't set the order back wh
   // It thaws halfway through B's lease.
   var field = forgotten_while_e_is_frozen(0, 32_000)
   expect field.first_blocks(11) == "ABCDEABCDEA"
+}
+
+test "nor does one that thaws at any other moment" (seed: Int) {
+  var rng = random.new(seed)
+
+  // The others start watering after 17.3 s. Half the draws are near a handover, or E's skipping.
+  near_handover = 17_000 + 10_000 * rng.below(5) + rng.below(1500)
+  frozen_for = [near_handover, rng.below(70_000)][rng.below(2)]
+  var field = forgotten_while_e_is_frozen(seed, frozen_for)
+  field.run_for(frozen_for)
+  field.expect_order_goes_on([0, 1, 2, 3, 4])
+}
+
+test "no message from before a power cut changes the order while a valve is open" (seed: Int) {
+  var rng = random.new(seed), field = Field(ring_of([1000; 4]), seed)
+
+  // Record some rounds in which C is skipped.
+  var recorded = Map<Message, Packet>()
+  field.power_off(2)
+  field.weather.min_delay = 5
+  field.run_until_opens(3)
+  while field.waterings.size < 8 {
+    field.run_for(5)
+    for packet in field.in_flight { recorded[packet.message] = packet }
+  }
+
+  field.in_flight.clear()
+  for place in 0..4 { field.power_on(place) }
+  field.run_until_opens(rng.below(4))
+  expect field.waterings[8].turn == 1
+  field.run_for(rng.below(1000))
+  for _, late in recorded {
+    var replayed = copy field
+    for to in 0..4 {
+      replayed.in_flight.push(Packet { ..late, to, arrives_at: field.now })
+    }
+
+    replayed.expect_order_goes_on([0, 1, 2, 3])
+  }
 }
 
 test "whatever storm came before an outage, the order goes on after it" (seed: Int) {
