@@ -122,6 +122,7 @@ pub fn Controller.receive(edit self, sender: Place, message: Message, now: Uptim
     :hold(turn) => if turn > @token.last_watered { @defer_to(turn, now) }
   }
 
+  @renumber_open_valve(now)
   prove follows_protocol(old self, self, :from_ring(sender, message), now)
   prove reports_its_valve(old self, self, now)
 
@@ -207,18 +208,22 @@ fn Controller.defer_to(edit self, turn: Turn, now: Time) {
 fn Controller.hear_memory(edit self, memory: Memory, now: Time) {
   if memory.turn <= @token.last_watered { return }
   own = @token.memory(now)
-  is_stale = @valve.is_open(now)
-    or (@own_turn == own.turn and memory.age > with_drift(own.age + @ring.timeout))
   @token.hear_used(memory, now)
-  if not is_stale { return }
-
-  turn = @token.next_turn(@ring, @place)
-  @own_turn = turn
   if @valve.is_open(now) {
-    @token.hear_watering(@ring, turn, @lease_end() - now, now)
-  } else {
+    @renumber_open_valve(now)
+  } else if @own_turn == own.turn and memory.age > with_drift(own.age + @ring.timeout) {
+    turn = @token.next_turn(@ring, @place)
+    @own_turn = turn
     @token.hear_used(Memory { turn, age: own.age }, now)
   }
+}
+
+// An open valve is the latest to water, so a higher turn is stale, whichever message brought it.
+fn Controller.renumber_open_valve(edit self, now: Time) {
+  if not @valve.is_open(now) or @token.last_watered <= @held_turn() { return }
+  turn = @token.next_turn(@ring, @place)
+  @own_turn = turn
+  @token.hear_watering(@ring, turn, @lease_end() - now, now)
 }
 
 fn Controller.hear_call(edit self, memory: Memory, call: Ticket, is_backed: Bool, now: Time) {
@@ -364,8 +369,13 @@ fn Controller.resend(edit self, now: Time) {
 
 fn Controller.pass_token(edit self, turn: Turn, now: Time) {
   // If the controller was held up, the valve's own timer has already shut it.
-  @actions.push(:valve_shut(turn, min(now, @lease_end())))
+  lease_end = @lease_end()
+  @actions.push(:valve_shut(turn, min(now, lease_end)))
   @release(now)
+
+  // The ring may have gone on without it, and even begun again. So it waits and calls, since a call
+  // says how old its turn is, and a token doesn't.
+  if now >= lease_end + @ring.margin + @ring.timeout { return }
   next = @held_turn() + 1
   @token.hear_passed(next, now)
   @actions.push(:broadcast(:token(next)))

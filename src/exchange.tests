@@ -146,6 +146,14 @@ test "a holder that hears of a forgotten turn still hands the token to the next 
   expect controller.take_actions().has(:broadcast(:token(54)))
 }
 
+test "a holder that was held up hands the token on, unless the ring may have gone on" {
+  var controller = asking()
+  expect controller.opens()
+  late_by = each(2999, 3000)
+  controller.tick(later + 7000 + late_by)
+  expect controller.take_actions().has(:broadcast(:token(4))) == (late_by == 2999)
+}
+
 test "a block doesn't ask while a backed block ahead has its timeout, even on a late answer" {
   var controller = waiting(), undisturbed = waiting()
   due = undisturbed.time_of_first(later, is_request)
