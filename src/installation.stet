@@ -128,12 +128,19 @@ pub fn Installation.deliver_from_other_ring(edit self, message: Message, run: u6
 // Takes the steps in the model that a call of a controller amounted to.
 fn follow(edit model: Vineyard, run: u64, before: Controller, after: Controller, input: Input) {
   proved require before.ring == model.ring and model.valves.get(run) == before.valve
+  proved require model.voters.get(before.place) == before.voter
+    and model.voter_clocks.get(before.place) == model.valve_clocks.get(run)
   proved require follows_protocol(before, after, input, reading(model.valve_clocks[run]))
   proved require if input is :from_ring(sender, message) { was_sent(model, sender, message) }
 
   // Otherwise the proof would leave out a call that the real controller could make.
   claim never panics
   claim model.valves.get(run) is some(valve) and identical(valve, after.valve)
+  claim model.voters.get(before.place) == after.voter
+  claim every place, voter in (old model).voters {
+    place == before.place or model.voters.get(place) == voter
+  }
+
   claim every other: u64 {
     other == run or identical(model.valves.get(other), (old model).valves.get(other))
   }
