@@ -5,6 +5,21 @@
    begins, and then die or restart without giving the promise back. Nobody can tell whether its
    valve opened. It's taken to have had its turn, so that it can't water twice (rule 7). If it
    hadn't, it and any blocks that it had skipped wait for the next round.
+2. **Must a ring file be safe to change while controllers run?** It isn't today, so README.md says
+   to stop them all first. If a ring of two grows to five and the first is left running, the new
+   ones are a quorum that can't hear it, and two valves open at once. The alternative is for a new
+   file to name the old ring and wait for a quorum of that too.
+3. **Can a controller's machine be suspended?** It's assumed not. Its clock would stop, so one that
+   slept with its valve open, or just after asking for the pump, could water beside another. The
+   alternative is a clock that runs through sleep, or a valve with a timer in hardware.
+4. **Is the network trusted not to replay?** It's assumed so. Recorded datagrams can't open a second
+   valve, but can hold up watering for as long as they're replayed, and can cost blocks their turns
+   once the ring has forgotten the turn. The alternative is a challenge in every exchange.
+5. **May a block miss a turn because of a broken link?** It may today, in two cases, which are
+   exceptions to rules 6 and 7. If it stops hearing the holder during a lease, its own promise stays
+   with the holder, and without that it may have no quorum. Or the block before it is dead, and it
+   can hear neither the last holder nor the blocks just behind it, so it doesn't learn in time that
+   the token has moved. The alternative is to relay releases and tokens, at the cost of more traffic.
 
 ## Rules that must always hold
 1. Two valves are never open at once, whatever is lost, repeated or late, and whoever loses power.
@@ -14,8 +29,8 @@
 4. A late or repeated token never gives a running controller a turn that it has already had.
 5. Nobody waters without a quorum: more than half of the ring, or exactly half with the first block.
    So a ring of two survives the loss of its second controller, but not of its first.
-6. While a quorum is alive and in touch, every live block gets water, in the ring's order. A
-   controller that's dead, can't hear or can't be heard is skipped, and never stops the others.
+6. Every live block that's in touch with a quorum gets water, in the ring's order. A controller
+   that's dead, can't hear or can't be heard is skipped, and never stops the others.
 7. While the turn is remembered, no block waters twice while another that's alive and in touch gets
    nothing.
 8. The ring's key is required, and nobody without it can make up a message that a controller acts
@@ -31,9 +46,11 @@
   the turn numbers jump, and the order goes on from the last block that watered.
 - A controller that has just started can water on the others' promises, but doesn't count toward a
   quorum until the longest lease must be over.
-- SIGTERM or Ctrl-C shuts the valve and hands the token on at once, with no wait for the lease.
+- SIGTERM or Ctrl-C shuts the valve and hands the token on at once, with no wait for the lease. Those
+  last messages are sent once, so if they're lost or overtaken, the lease is waited out.
 - The valve has its own timer. If its controller freezes, it still shuts on time, and the line that
-  says so is printed late but has the true date.
+  says so is printed late but has the true date. If it thaws more than the margin and the timeout
+  after that, it passes no token on.
 - Setting the date has no effect on a lease.
 - A controller with another key or ring file is treated as dead, and its datagrams are counted in the
   status. If it has the key and says that its valve is open, those who hear it promise nothing until

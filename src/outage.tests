@@ -501,7 +501,7 @@ fn Field.reaching_a_quorum(self) -> List<Place> {
   })))
 }
 
-// README.md says how a block of a larger ring can still miss a turn.
+// In a larger ring, a block can still miss a turn. See question 5 in NOTES.md.
 test "whichever links are broken, every block that can reach a quorum waters in order" (seed: Int) {
   var rng = random.new(seed)
   for _ in 0..10 {
