@@ -1,28 +1,14 @@
 # Notes
 
 ## Open questions about the spec
-1. **Did a block water, if nobody heard?** A block may be promised the pump just as an outage
-   begins, and then die or restart without giving the promise back. Nobody can tell whether its
-   valve opened. It's taken to have had its turn, so that it can't water twice (rule 7). If it
-   hadn't, it and any blocks that it had skipped wait for the next round.
-2. **Must a ring file be safe to change while controllers run?** It isn't today, so README.md says
+1. **Must a ring file be safe to change while controllers run?** It isn't today, so README.md says
    to stop them all first. If a ring of two grows to five and the first is left running, the new
    ones are a quorum that can't hear it, and two valves open at once. The alternative is for a new
    file to name the old ring and wait for a quorum of that too.
-3. **Can a controller's machine be suspended?** It's assumed not. Its clock would stop, so one that
-   slept with its valve open, or just after asking for the pump, could water beside another. The
-   alternative is a clock that runs through sleep, or a valve with a timer in hardware.
-4. **Is the network trusted not to replay?** It's assumed so. Recorded datagrams can't open a second
-   valve, but can hold up watering for as long as they're replayed, and can cost blocks their turns
-   once the ring has forgotten the turn. The alternative is a challenge in every exchange.
-5. **May a block miss a turn because of a broken link?** It may today, in two cases, which are
-   exceptions to rules 6 and 7. If it stops hearing the holder during a lease, its own promise stays
-   with the holder, and without that it may have no quorum. Or the block before it is dead, and it
-   can hear neither the last holder nor the blocks just behind it, so it doesn't learn in time that
-   the token has moved. The alternative is to relay releases and tokens, at the cost of more traffic.
 
 ## Rules that must always hold
-1. Two valves are never open at once, whatever is lost, repeated or late, and whoever loses power.
+1. Two valves are never open at once, whatever is lost, repeated, replayed or late, and whoever loses
+   power. A controller's machine is never suspended, since its clock would stop.
 2. If a holder goes silent, no other block gets water until its lease and the safety margin have
    run out.
 3. A block is never watered for longer than its lease in one turn.
@@ -30,9 +16,14 @@
 5. Nobody waters without a quorum: more than half of the ring, or exactly half with the first block.
    So a ring of two survives the loss of its second controller, but not of its first.
 6. Every live block that's in touch with a quorum gets water, in the ring's order. A controller
-   that's dead, can't hear or can't be heard is skipped, and never stops the others.
+   that's dead, can't hear or can't be heard is skipped, and never stops the others. A broken link
+   may cost a block a turn in these two cases, and in no others:
+   - It stops hearing the holder during a lease, so its own promise stays with the holder, and
+     without that it has no quorum.
+   - The block before it is dead, and it can hear neither the last holder nor the blocks just behind
+     it, so it doesn't learn in time that the token has moved.
 7. While the turn is remembered, no block waters twice while another that's alive and in touch gets
-   nothing.
+   nothing, except in rule 6's two cases.
 8. The ring's key is required, and nobody without it can make up a message that a controller acts
    on. Anyone may ask for a status.
 
@@ -41,6 +32,9 @@
   lease. One that did ask is a possible holder, and its lease and the margin are waited out.
 - A block that's skipped, that a quorum went on without, or that loses power during its lease
   doesn't get that water back. It waits for its next turn.
+- A block that was promised the pump, and then died or restarted unheard, has had its turn, since
+  nobody can tell whether its valve opened. Any blocks that it had skipped wait for the next round.
+- Replayed datagrams may hold up watering, or cost blocks their turns.
 - If nobody in touch remembers the turn, as after a total power cut, it's forgotten, and watering
   starts again from the first live block. A controller that turns up later with the old turn makes
   the turn numbers jump, and the order goes on from the last block that watered.

@@ -501,7 +501,7 @@ fn Field.reaching_a_quorum(self) -> List<Place> {
   })))
 }
 
-// In a larger ring, a block can still miss a turn. See question 5 in NOTES.md.
+// In a larger ring, a block can still miss a turn. See rule 6 in NOTES.md.
 test "whichever links are broken, every block that can reach a quorum waters in order" (seed: Int) {
   var rng = random.new(seed)
   for _ in 0..10 {
