@@ -1,0 +1,166 @@
+// The real main, while the grower is partway through changing the ring file.
+import time
+import server/scenarios { Checkpoint, becomes_true, checkpoint, host, wait }
+import ./main as program
+
+with scenarios
+
+// Each block is named by a letter. The machines get their addresses in the order that they're first
+// named.
+fn address_of(block: Char) -> Text { "10.0.0.{2 + Int(block) - Int('a')}:7400" }
+
+fn file_of(blocks: Str, lease: Str = "1") -> Text {
+  entries = blocks.char_list().map(block => {
+    `{"name": "`
+      + "{block}"
+      + `", "address": "`
+      + address_of(block)
+      + `", "lease_seconds": `
+      + "{lease}}"
+  })
+
+  `{"margin_seconds": 0.2, "timeout_seconds": 0.1, "blocks": [` + entries.join(", ") + "]}"
+}
+
+fn start(blocks: Str, ring_file: Str) {
+  for block in blocks.chars {
+    host("{block}").write_file("ring.json", ring_file)
+    host("{block}").start_service("RING_KEY=a-key-for-the-tests --ring ring.json --block {block}")
+  }
+}
+
+fn stop(blocks: Str) {
+  for block in blocks.chars { host("{block}").send_sigterm() }
+}
+
+fn restart(blocks: Str, ring_file: Str) {
+  for block in blocks.chars {
+    stop("{block}")
+    host("{block}").write_file("ring.json", ring_file)
+    host("{block}").start()
+  }
+}
+
+// Runs a scene on five machines, and expects no two valves to be open at once in it.
+fn with_vineyard(scene: fn()) {
+  scenarios.run(program.main, autostart: false, () => {
+    since = checkpoint()
+    for block in "abcde".chars { host("{block}").write_file("ring.json", "") }
+    scene()
+    var open: Text? = none
+    for change in valve_changes(since) {
+      expect open == if change.opens { none } else { change.block }
+      open = if change.opens { change.block } else { none }
+    }
+  })
+}
+
+data ValveChange { at: Moment, block: Text, opens: Bool }
+
+// In order of their dates.
+fn valve_changes(since: Checkpoint) -> List<ValveChange> {
+  var changes = List<ValveChange>()
+  for line in since.output().lines() {
+    [date, name, "valve", change, ..] = line.words().list()[..] else continue
+    at = time.parse(date) else panic("a line begins with its time")
+    changes.push(ValveChange { at, block: name.trim_suffix(":"), opens: change == "open," })
+  }
+
+  changes.sorted_by(change => change.at)
+}
+
+// Returns the blocks that have opened their valves, in order.
+fn openings(since: Checkpoint) -> Text {
+  valve_changes(since).filter(change => change.opens).map(change => change.block).join("")
+}
+
+fn opens_within(limit: Duration) -> Bool {
+  since = checkpoint()
+  becomes_true(limit, () => not openings(since).is_empty())
+}
+
+// Expects just these blocks to water, in this order, for at least two rounds of this long.
+fn expect_rounds(round: Str, length: Duration, since: Checkpoint) {
+  wait(length * 3)
+  order = openings(since)
+  expect order.size >= 2 * round.size and round.repeat(order.size).contains(order)
+}
+
+test "new blocks don't water beside the old ones, and all water once those are updated" {
+  with_vineyard(() => {
+    start("ab", file_of("ab"))
+    expect opens_within(3s)
+    start("cde", file_of("abcde"))
+    wait(5s)
+
+    restart(each("ab", "ba"), file_of("abcde"))
+    since = checkpoint()
+    expect opens_within(3s)
+    expect_rounds("abcde", 5s, since)
+  })
+}
+
+test "new blocks with short leases wait for a long one under the old file" {
+  with_vineyard(() => {
+    start("ab", file_of("ab", lease: "3"))
+    expect opens_within(5s)
+    since = checkpoint()
+    start("cde", file_of("abcde", lease: "0.3"))
+    wait(4s)
+    expect valve_changes(since).first()?.block == "a"
+  })
+}
+
+test "old blocks with short leases wait for a long one under the new file" {
+  with_vineyard(() => {
+    start("cde", file_of("abcde", lease: "2"))
+    expect opens_within(5s)
+    start("ab", file_of("ab", lease: "0.3"))
+    wait(each(1s, 2500ms, 5s))
+
+    stop("ab")
+    since = checkpoint()
+    expect opens_within(4s)
+    expect_rounds("cde", 6s, since)
+  })
+}
+
+test "old and new blocks that start together don't water together" {
+  with_vineyard(() => {
+    start("ab", file_of("ab"))
+    start("cde", file_of("cdeab"))
+    wait(6s)
+  })
+}
+
+test "nor do two halves of a ring that disagree on the order" {
+  with_vineyard(() => {
+    start("ab", file_of("abcd"))
+    start("cd", file_of("cdab"))
+
+    // A scene's messages take no time, so this is what makes the two sides call at the same moment.
+    wait(1300ms)
+    for block in ["a", "c"] { host(block).pause(each(100ms, 101ms)) }
+    wait(6s)
+  })
+}
+
+test "one block that's left on another file never stops the rest" {
+  with_vineyard(() => {
+    since = checkpoint()
+    start("ab", file_of("abc"))
+    start("c", file_of("abc").replace(": 1}]", ": 2}]"))
+    expect opens_within(2s)
+    expect_rounds("ab", 3s, since)
+  })
+}
+
+test "nor do new blocks that are too few for a quorum" {
+  with_vineyard(() => {
+    since = checkpoint()
+    start("ab", file_of("ab"))
+    start("cd", file_of("abcde"))
+    expect opens_within(2s)
+    expect_rounds("ab", 3s, since)
+  })
+}
