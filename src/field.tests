@@ -3,25 +3,36 @@
 import random
 import ./controller { Controller }
 import ./message { Message, Turn }
-import ./ring { Place, Ring }
+import ./ring { Place, Ring, Span }
+
+// A machine is known by its place in the field's first file, which lists them all.
+pub data RingFile {
+  ring: Ring,
+  machines: List<Place>,  // of each block
+  // For what's sent to a machine that isn't running this file, if the field's weather isn't.
+  weather_abroad: Weather? = none,
+}
 
 // Times here are true ones, in milliseconds.
 pub data Machine {
   controller: Controller? = none,  // none while it has no power
+  file: Size = 0,
   started_at: Int = 0,
   clock_percent: Int = 100,
   thaws_at: Int = 0,  // It does nothing until then, though its clock and its valve's timer run.
 }
 
-pub data Packet { arrives_at: Int, from: Place, to: Place, message: Message }
+pub data Packet { arrives_at: Int, from: Place, to: Place, file: Size, message: Message }
 
 pub data Watering {
   place: Place,
+  file: Size,
+  lease: Span,
   turn: Turn,
   opened_at: Int,
   shut_at: Int? = none,
-  // No other valve may open before this. It's past the lease and the margin, unless the holder
-  // shuts its valve itself.
+  // No other valve of its ring may open before this. It's past the lease and the margin, unless the
+  // holder shuts its valve itself.
   reserved_until: Int,
 }
 
@@ -34,7 +45,8 @@ pub data Weather {
 }
 
 pub data Field {
-  ring: Ring,
+  ring: Ring,  // of the first file
+  files: List<RingFile>,
   machines: List<Machine>,
   rng: random.Rng,
   now: Int = 0,
@@ -49,15 +61,21 @@ pub data Field {
 pub const max_lateness = 60_000
 
 pub fn Field.new(ring: Ring, seed: Int = 0) -> Field {
-  var field = Field { ring, machines: List.filled(ring.size(), Machine {}), rng: random.new(seed) }
+  file = RingFile { ring, machines: List.filled_by(ring.size(), i => i) }
+  machines = List.filled(ring.size(), Machine {})
+  var field = Field { ring, files: [file], machines, rng: random.new(seed) }
   for place in 0..ring.size() { field.power_on(place) }
   field
 }
 
-pub fn Field.power_on(edit self, place: Place, clock_percent: Int = 100) {
+pub fn Field.power_on(edit self, place: Place, clock_percent: Int = 100, file: Size = 0) {
   @power_off(place)
-  controller = Controller(@ring, place, @rng.next())
-  @machines[place] = Machine { controller, started_at: @now, clock_percent }
+  controller = Controller(@files[file].ring, @files[file].place_of(place), @rng.next())
+  @machines[place] = Machine { controller, file, started_at: @now, clock_percent }
+}
+
+fn RingFile.place_of(self, machine: Place) -> Place {
+  @machines.find(machine) else panic("the file lists the machine")
 }
 
 pub fn Field.power_off(edit self, place: Place) {
@@ -125,7 +143,13 @@ fn Field.deliver(edit self, packet: Packet) {
     return
   }
 
-  @drive(packet.to, (edit controller, now) => controller.receive(packet.from, packet.message, now))
+  Packet { from, to, file, message, .. } = packet
+  if file == @machines[to].file {
+    sender = @files[file].place_of(from)
+    @drive(to, (edit controller, now) => controller.receive(sender, message, now))
+  } else {
+    @drive(to, (edit controller, now) => controller.receive_from_other_ring(message, now))
+  }
 }
 
 fn Machine.clock(self, now: Int) -> Int { (now - @started_at) * @clock_percent / 100 }
@@ -137,14 +161,15 @@ fn Machine.wake_at(self) -> Int? {
 
 // Calls a controller that has power, and carries out its actions.
 fn Field.drive(edit self, place: Place, call: fn(edit Controller, Int)) {
+  listed = copy @files[@machines[place].file].machines
   edit machine = @machines[place]
   clock = machine.clock(@now)
   edit controller = machine.controller else return
   call(edit controller, clock)
   for action in controller.take_actions() {
     match action {
-      :send(to, message) => @post(place, to, message)
-      :broadcast(message) => for to in 0..@ring.size() { @post(place, to, message) }
+      :send(to, message) => @post(place, listed[to], message)
+      :broadcast(message) => for to in listed { @post(place, to, message) }
       :valve_opened(turn, _) => @record_opening(place, turn)
       :valve_shut(_, _) => @record_shutting(place)
     }
@@ -153,12 +178,15 @@ fn Field.drive(edit self, place: Place, call: fn(edit Controller, Int)) {
 
 fn Field.post(edit self, from: Place, to: Place, message: Message) {
   @sent += 1
-  if @cut_links.has((from, to)) or @rng.chance(@weather.loss) { return }
+  file = @machines[from].file
+  is_abroad = @machines[to].controller is none or @machines[to].file != file
+  weather = if is_abroad { @files[file].weather_abroad else @weather } else { @weather }
+  if @cut_links.has((from, to)) or @rng.chance(weather.loss) { return }
   loop {
-    max_delay = if @rng.chance(@weather.lateness) { max_lateness } else { @weather.max_delay }
-    arrives_at = @now + @weather.min_delay + @rng.below(max_delay - @weather.min_delay + 1)
-    @schedule(Packet { arrives_at, from, to, message })
-    if not @rng.chance(@weather.repeats) { return }
+    max_delay = if @rng.chance(weather.lateness) { max_lateness } else { weather.max_delay }
+    arrives_at = @now + weather.min_delay + @rng.below(max_delay - weather.min_delay + 1)
+    @schedule(Packet { arrives_at, from, to, file, message })
+    if not @rng.chance(weather.repeats) { return }
   }
 }
 
@@ -171,13 +199,17 @@ fn Field.schedule(edit self, packet: Packet) {
 // Returns whether the valve's own timer has shut it, while its controller was frozen.
 fn Field.shut_while_frozen(self, watering: Watering) -> Bool {
   machine = @machines[watering.place]
-  lease_end = machine.clock(watering.opened_at) + @ring.blocks[watering.place].lease
+  lease_end = machine.clock(watering.opened_at) + watering.lease
   @now <= machine.thaws_at and machine.clock(@now) >= lease_end
 }
 
 fn Field.record_opening(edit self, place: Place, turn: Turn) {
   if @waterings.last() is some(previous) {
     expect previous.shut_at is not none or @shut_while_frozen(previous)
+  }
+
+  file = @machines[place].file
+  if @waterings.last_where(each => each.file == file) is some(previous) {
     expect @now >= previous.reserved_until
   }
 
@@ -187,8 +219,10 @@ fn Field.record_opening(edit self, place: Place, turn: Turn) {
     earlier.place != place or earlier.opened_at <= started_at or earlier.turn < turn
   })
 
-  reserved_until = @now + @ring.blocks[place].lease + @ring.margin
-  @waterings.push(Watering { place, turn, opened_at: @now, reserved_until })
+  ring = @files[file].ring
+  lease = ring.blocks[@files[file].place_of(place)].lease
+  reserved_until = @now + lease + ring.margin
+  @waterings.push(Watering { place, file, lease, turn, opened_at: @now, reserved_until })
 }
 
 fn Field.record_shutting(edit self, place: Place) {
@@ -203,5 +237,5 @@ fn Field.record_shutting(edit self, place: Place) {
   // It shut at the first step at which its own clock showed that the lease was over, or sooner.
   machine = @machines[place]
   expect at == @waterings.size - 1
-  expect machine.clock(@now - 1) < machine.clock(watering.opened_at) + @ring.blocks[place].lease
+  expect machine.clock(@now - 1) < machine.clock(watering.opened_at) + watering.lease
 }
