@@ -2,10 +2,11 @@
 // the network or a clock itself.
 import ./conduct { follows_protocol, frees_every_voter, reports_its_valve }
 import ./message { Memory, Message, Turn }
-import ./ring { Place, Ring, with_drift }
+import ./ring { Place, Ring, Span, with_drift }
 import ./roll_call { RollCall }
 import ./ticket { Ticket, Time, Uptime }
 import ./token { Token, owner }
+import ./truce { Truce }
 import ./valve { Valve }
 import ./voter { Voter }
 
@@ -37,6 +38,7 @@ pub type Controller {
   pub readonly voter: Voter,
   pub readonly valve: Valve,
   pub readonly token: Token,
+  pub readonly truce: Truce = Truce(),
   pub readonly activity: Activity = :waiting,
   deferred_until: Time = 0,  // A block that's ahead of this one has until then to take the pump.
   promised_turn: Turn = 0,   // what the voter's latest promise was for
@@ -86,15 +88,17 @@ pub fn Controller.tick(edit self, now: Uptime) {
   claim reports_its_valve(old self, self, now)
 
   if @activity is :watering(ended) and not @valve.is_open(now) { @pass_token(ended, now) }
+  @truce.note_lease(@lease_left(now), now)
 
-  // Without a quorum, the promises that it has would only hold up the others.
-  if @activity is :asking(_, since) and now >= since + @ring.timeout {
+  has_token = @token.stage is :passed and owner(@ring, @token.turn) == @place
+  if has_token and @activity is :waiting | :calling(_) { @start_asking(now) }
+
+  // If it can't water, the promises that it has would only hold up the others.
+  if @activity is :asking(_, since) and (now >= since + @ring.timeout or @truce.is_held(now)) {
     @release(now)
     @start_calling(now)
   }
 
-  has_token = @token.stage is :passed and owner(@ring, @token.turn) == @place
-  if has_token and @activity is :waiting | :calling(_) { @start_asking(now) }
   if @activity is :waiting and now >= @call_at() { @start_calling(now) }
 
   if now >= @resend_at {
@@ -141,8 +145,9 @@ pub fn Controller.receive(edit self, sender: Place, message: Message, now: Uptim
 }
 
 // The sender has this ring's key but another ring file, as when the grower is partway through
-// changing it. Its promises don't count here, but its valve draws on the same pump.
-pub fn Controller.receive_from_other_ring(edit self, message: Message, now: Uptime) {
+// changing it. Its promises don't count here, but its valve draws on the same pump. Returns
+// a reply for the sender, whose address may not be in this ring's file.
+pub fn Controller.receive_from_other_ring(edit self, message: Message, now: Uptime) -> Message? {
   claim follows_protocol(old self, self, :from_other_ring(message), now)
   claim reports_its_valve(old self, self, now)
 
@@ -151,7 +156,17 @@ pub fn Controller.receive_from_other_ring(edit self, message: Message, now: Upti
     @voter.promised is none and 99 * (@voter.bound_until - now) >= 101 * (left + @ring.margin)
   }
 
-  if message is :watering(_, left) { @voter.wait_out(@ring, left, now) }
+  // A reply is never replied to, so two rings can't keep each other talking.
+  claim if result is some(reply) { reply is :watering(_, _) and message is not :watering(_, _) }
+
+  if message is :watering(_, left) {
+    @voter.wait_out(@ring, left, now)
+    @hold_off(now + @ring.time_to_outlast(left))
+  } else if @truce.has_pump(@ring, now) {
+    return :watering(@token.last_watered, @lease_left(now) else 1)
+  }
+
+  none
 }
 
 // Shuts the valve before the program ends, so that the ring needn't wait out the lease.
@@ -174,6 +189,17 @@ pub fn Controller.stop(edit self, now: Uptime) {
 }
 
 fn Controller.call_at(self) -> Time { max(@token.call_at(@ring, @place), @deferred_until) }
+
+// Returns how much longer a valve of this ring is open, or none if none is known to be.
+fn Controller.lease_left(self, now: Time) -> Span? {
+  if @valve.is_open(now) { @lease_end() - now } else { @token.time_left(now) }
+}
+
+// It goes on calling, which is how it hears whether the other ring still has the pump.
+fn Controller.hold_off(edit self, until: Time) {
+  @truce.hold_off(until)
+  if edit @activity is :calling(roll) { _ = roll.take_backing() }
+}
 
 fn Controller.start_calling(edit self, now: Time) {
   proved require @activity is not :watering(_)
@@ -263,6 +289,7 @@ fn Controller.hear_answer(edit self, voter: Place, memory: Memory, call: Ticket,
     return
   }
 
+  if @truce.is_held(now) { return }
   :calling(roll) = edit @activity else return
   if call.run != @valve.run or not roll.hear_answer(@ring, voter, call.time, now) { return }
   if now >= @deferred_until and @token.has_waited(@ring, @place, roll, now) { @start_asking(now) }
@@ -319,7 +346,7 @@ fn Controller.hear_promise(edit self, voter: Place, request: Ticket, now: Time) 
     :waiting | :calling(_) => if request.run == @valve.run {
       @actions.push(:send(voter, :release(@valve.release(now))))
     }
-    :asking(turn, _) => {
+    :asking(turn, _) => if not @truce.is_held(now) {
       @valve.hear_promise(@ring, voter, request)
       if @valve.try_open(@ring, now) {
         @activity = :watering(turn)

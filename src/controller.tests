@@ -238,7 +238,7 @@ test "no message that fits the ring makes a controller panic" (steps: List<(u8, 
   for (sender, heard, delay) in steps {
     now += delay
     if heard.fits(controller.ring) { controller.receive(sender % 3, heard, now) }
-    controller.receive_from_other_ring(heard, now)
+    _ = controller.receive_from_other_ring(heard, now)
     controller.tick(now)
     expect controller.wake_at() > now
   }

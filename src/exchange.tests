@@ -197,3 +197,26 @@ test "it stops holding back for a block ahead once that block has watered" {
   _ = controller.hear(0, :token(2))
   expect controller.time_of_first(later, is_call) == later + 200
 }
+
+const foreign_call: Message = :call(Memory { turn: 0, age: 0 }, ticket_of(9), false)
+
+test "another ring is told of an open valve, until a timeout after it has shut" {
+  var controller = waiting()
+  expect controller.receive_from_other_ring(foreign_call, later) is none
+  _ = controller.hear(1, :watering(2, 7000))
+  expect controller.receive_from_other_ring(foreign_call, later + 500) == :watering(2, 6500)
+
+  // The holder is stopped early.
+  _ = controller.hear(1, :token(3), later + 600)
+  expect controller.receive_from_other_ring(foreign_call, later + 1599) == :watering(2, 1)
+  expect controller.receive_from_other_ring(foreign_call, later + 1600) is none
+}
+
+test "a block that's told of another ring's open valve doesn't water, and gives its promises back" {
+  var controller = asking()
+  for voter in 0..2 { _ = controller.hear(voter, :promise(ticket_of(2))) }
+  expect controller.receive_from_other_ring(:watering(9, 1), later) is none
+  expect controller.hear(2, :promise(ticket_of(2)))
+    .has(:broadcast(:release(ticket_of(2, later + 1))))
+  expect controller.valve.lease_end is none and controller.activity is :calling(_)
+}

@@ -148,7 +148,12 @@ fn Field.deliver(edit self, packet: Packet) {
     sender = @files[file].place_of(from)
     @drive(to, (edit controller, now) => controller.receive(sender, message, now))
   } else {
-    @drive(to, (edit controller, now) => controller.receive_from_other_ring(message, now))
+    var reply: Message? = none
+    @drive(to, (edit controller, now) => {
+      reply = controller.receive_from_other_ring(message, now)
+    })
+
+    if reply is some(sent) { @post(to, from, sent) }
   }
 }
 

@@ -116,13 +116,17 @@ pub fn Installation.deliver(edit self, datagram: Datagram, run: u64) {
   follow(edit @model, run, before, @controllers[run], :from_ring(sender, message))
 }
 
-// This can be any message at all.
+// This can be any message at all. The reply may reach this ring too, if its sender has since been
+// given this file.
 pub fn Installation.deliver_from_other_ring(edit self, message: Message, run: u64) {
   proved require @has_power(run)
 
   before = @controllers[run]
-  @controllers[run].receive_from_other_ring(message, reading(@model.valve_clocks[run]))
+  reply = @controllers[run].receive_from_other_ring(message, reading(@model.valve_clocks[run]))
   follow(edit @model, run, before, @controllers[run], :from_other_ring(message))
+  if reply is some(sent) {
+    @network.push(Datagram { sender: before.place, message: sent })
+  }
 }
 
 // Takes the steps in the model that a call of a controller amounted to.

@@ -67,8 +67,7 @@ pub fn run(take config: Config, place: Place, take key: settings.Secret) {
   claim before wire.seal(_, envelope) {
     envelope.fingerprint == config.fingerprint
       and envelope.sender == place
-      and last Controller.take_actions returned actions
-      and any action in actions { action.message() == envelope.message }
+      and (is_action(envelope.message) or is_reply(envelope.message))
   }
 
   address = config.addresses[place]
@@ -87,6 +86,15 @@ pub fn run(take config: Config, place: Place, take key: settings.Secret) {
 // could run out before the lease does.
 spec fn is_current(now: Time) -> Bool {
   last Server.now returned now and after Udp.receive returned _ { Server.now called }
+}
+
+spec fn is_action(message: Message) -> Bool {
+  last Controller.take_actions returned actions
+    and any action in actions { action.message() == message }
+}
+
+spec fn is_reply(message: Message) -> Bool {
+  last Controller.receive_from_other_ring returned reply and reply == message
 }
 
 // Leases are timed by the monotonic clock, so setting the date can't affect them.
@@ -119,8 +127,7 @@ fn Server.serve(edit self) {
 
 fn Server.handle_datagram(edit self, datagram: [u8], peer: net.Peer) {
   if status.is_request(datagram) {
-    report = status.report(@controller, @ignored, @now())
-    _ = tasks.limit_waits(send_limit, () => Udp.reply(@socket, peer, report))
+    @reply(peer, status.report(@controller, @ignored, @now()))
     return
   }
 
@@ -137,8 +144,10 @@ fn Server.handle_datagram(edit self, datagram: [u8], peer: net.Peer) {
   if fingerprint == @config.fingerprint and sender < ring.size() and message.fits(ring) {
     @controller.receive(sender, message, @now())
   } else {
-    @controller.receive_from_other_ring(message, @now())
     @ignored.other_ring += 1
+    if @controller.receive_from_other_ring(message, @now()) is some(reply) {
+      @reply(peer, @seal(reply))
+    }
   }
 }
 
@@ -167,6 +176,10 @@ fn Server.seal(self, message: Message) -> List<u8> {
 fn Server.send(self, to: Place, datagram: [u8]) {
   address = @config.addresses[to]
   _ = tasks.uncanceled(send_limit, () => Udp.send(@socket, address.host, address.port, datagram))
+}
+
+fn Server.reply(self, peer: net.Peer, datagram: [u8]) {
+  _ = tasks.uncanceled(send_limit, () => Udp.reply(@socket, peer, datagram))
 }
 
 // A line is dated by when its event happened, which is earlier than now if the process was held up.
