@@ -125,6 +125,17 @@ test "old blocks with short leases wait for a long one under the new file" {
   })
 }
 
+test "so do old blocks that are ready to water in less than the new file's timeout" {
+  with_vineyard(() => {
+    start("cde", file_of("abcde", lease: "20").replace(": 0.1,", ": 10,"))
+    expect opens_within(100s)
+    since = checkpoint()
+    start("ab", file_of("ab", lease: "0.001").replace(": 0.2,", ": 0.001,"))
+    wait(30s)
+    expect openings(since) == "d"
+  })
+}
+
 test "old and new blocks that start together don't water together" {
   with_vineyard(() => {
     start("ab", file_of("ab"))

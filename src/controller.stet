@@ -2,7 +2,7 @@
 // the network or a clock itself.
 import ./conduct { follows_protocol, frees_every_voter, reports_its_valve }
 import ./message { Memory, Message, Turn }
-import ./ring { Place, Ring, Span, with_drift }
+import ./ring { Place, Ring, Span, notice_interval, with_drift }
 import ./roll_call { RollCall }
 import ./ticket { Ticket, Time, Uptime }
 import ./token { Token, owner }
@@ -41,10 +41,12 @@ pub type Controller {
   pub readonly truce: Truce = Truce(),
   pub readonly activity: Activity = :waiting,
   deferred_until: Time = 0,  // A block that's ahead of this one has until then to take the pump.
+  backed_until: Time = 0,    // a timeout after a quorum last answered its call
   promised_turn: Turn = 0,   // what the voter's latest promise was for
   own_turn: Turn? = none,    // this block's latest turn to water, as the ring now numbers it
   front_runner: FrontRunner = FrontRunner {},
   resend_at: Time = 0,
+  notice_at: Time? = none,  // when its next notice is due, if it's giving notice
   pub readonly actions: List<Action> = [],
   pub readonly last_opened: ProofOnly<Turn> = proof_only(0),  // as it was numbered at the time
 }
@@ -75,10 +77,11 @@ pub fn Controller.take_actions(edit self) -> List<Action> { replace(edit @action
 
 // Returns when `tick` is next needed, unless a message comes first.
 pub fn Controller.wake_at(self) -> Time {
+  send_at = min(@resend_at, @notice_at else @resend_at)
   match @activity {
-    :waiting => min(@resend_at, @call_at())
-    :calling(_) | :asking(_, _) => @resend_at
-    :watering(_) => min(@resend_at, @lease_end())
+    :waiting => min(send_at, @call_at())
+    :calling(_) | :asking(_, _) => send_at
+    :watering(_) => min(send_at, @lease_end())
   }
 }
 
@@ -105,6 +108,8 @@ pub fn Controller.tick(edit self, now: Uptime) {
     @resend(now)
     @resend_at = now + @ring.resend_interval()
   }
+
+  @give_notice(now)
 }
 
 pub fn Controller.receive(edit self, sender: Place, message: Message, now: Uptime) {
@@ -124,6 +129,7 @@ pub fn Controller.receive(edit self, sender: Place, message: Message, now: Uptim
     :answer(memory, call) => @hear_answer(sender, memory, call, now)
     :lapsed(turn, request) => @hear_lapsed(turn, request, now)
     :hold(turn) => if turn > @token.last_watered { @defer_to(turn, now) }
+    :notice => {}
   }
 
   @renumber_open_valve(now)
@@ -164,6 +170,8 @@ pub fn Controller.receive_from_other_ring(edit self, message: Message, now: Upti
     @hold_off(now + @ring.time_to_outlast(left))
   } else if @truce.has_pump(@ring, now) {
     return :watering(@token.last_watered, @lease_left(now) else 1)
+  } else if message.is_notice() {
+    @hold_off(now + @ring.time_to_hear())
   }
 
   none
@@ -190,6 +198,32 @@ pub fn Controller.stop(edit self, now: Uptime) {
 
 fn Controller.call_at(self) -> Time { max(@token.call_at(@ring, @place), @deferred_until) }
 
+fn Controller.sent_token(self) -> Bool {
+  @token.stage is :passed and owner(@ring, @token.turn - 1) == @place
+}
+
+// Returns whether it's this controller's job to give notice to rings with other files.
+fn Controller.expects_water(self, now: Time) -> Bool {
+  is_handing_over = @sent_token() and @token.is_worth_sending(@ring, now)
+  is_next = @activity is :calling(_) and @deferred_until <= now < @backed_until
+  @activity is :asking(_, _) | :watering(_)
+    or ((is_handing_over or is_next) and not @truce.is_held(now))
+}
+
+// What it sends anyway is notice enough, unless its timeout is long or its calls go unanswered.
+fn Controller.give_notice(edit self, now: Time) {
+  if not @expects_water(now) {
+    @notice_at = none
+    return
+  }
+
+  due = @notice_at else (now + notice_interval)
+  @notice_at = due
+  if now >= due {
+    @broadcast(if @activity is :watering(_) { @news_of_valve(now) } else { :notice }, now)
+  }
+}
+
 // Returns how much longer a valve of this ring is open, or none if none is known to be.
 fn Controller.lease_left(self, now: Time) -> Span? {
   if @valve.is_open(now) { @lease_end() - now } else { @token.time_left(now) }
@@ -198,6 +232,7 @@ fn Controller.lease_left(self, now: Time) -> Span? {
 // It goes on calling, which is how it hears whether the other ring still has the pump.
 fn Controller.hold_off(edit self, until: Time) {
   @truce.hold_off(until)
+  @backed_until = 0
   if edit @activity is :calling(roll) { _ = roll.take_backing() }
 }
 
@@ -269,7 +304,7 @@ fn Controller.hear_call(edit self, memory: Memory, call: Ticket, is_backed: Bool
       @front_runner = FrontRunner { turn, until: now + @ring.timeout / 2 }
     }
 
-    if not @voter.is_bound(now) {
+    if not @voter.is_bound(now) and not @truce.is_held(now) {
       @actions.push(:send(call.place, :answer(@token.memory(now), call)))
     }
   }
@@ -292,6 +327,7 @@ fn Controller.hear_answer(edit self, voter: Place, memory: Memory, call: Ticket,
   if @truce.is_held(now) { return }
   :calling(roll) = edit @activity else return
   if call.run != @valve.run or not roll.hear_answer(@ring, voter, call.time, now) { return }
+  @backed_until = now + @ring.timeout
   if now >= @deferred_until and @token.has_waited(@ring, @place, roll, now) { @start_asking(now) }
 }
 
@@ -305,7 +341,7 @@ fn Controller.hear_request(edit self, turn: Turn, request: Ticket, now: Time) {
     @voter.promised is some(earlier) and earlier.run != request.run and not @voter.is_bound(now)
   if has_lapsed and turn <= @promised_turn {
     @actions.push(:send(request.place, :lapsed(@promised_turn, request)))
-  } else if @voter.promise(@ring, request, now) {
+  } else if not @truce.is_held(now) and @voter.promise(@ring, request, now) {
     @promised_turn = turn
     @actions.push(:send(request.place, :promise(request)))
   } else {
@@ -375,10 +411,11 @@ fn Controller.resend(edit self, now: Time) {
   if @token.is_worth_sending(@ring, now) {
     // The others pass it on too, in case its sender has died or can't reach its owner.
     token = Message.token(@token.turn)
-    is_sender = owner(@ring, @token.turn - 1) == @place
-    @actions.push(
-      if is_sender { :broadcast(token) } else { :send(owner(@ring, @token.turn), token) }
-    )
+    if @sent_token() {
+      @broadcast(token, now)
+    } else {
+      @actions.push(:send(owner(@ring, @token.turn), token))
+    }
   }
 
   match edit @activity {
@@ -387,11 +424,20 @@ fn Controller.resend(edit self, now: Time) {
       roll.pause(now)
     } else if roll.try_call(@ring, now) {
       call = Message.call(@token.memory(now), @valve.request(now), roll.take_backing())
-      @actions.push(:broadcast(call))
+      @broadcast(call, now)
     }
-    :asking(turn, _) => @actions.push(:broadcast(:request(turn, @valve.request(now))))
-    :watering(_) => @actions.push(:broadcast(:watering(@held_turn(), @lease_end() - now)))
+    :asking(turn, _) => @broadcast(:request(turn, @valve.request(now)), now)
+    :watering(_) => @broadcast(@news_of_valve(now), now)
   }
+}
+
+fn Controller.news_of_valve(self, now: Time) -> Message {
+  :watering(@held_turn(), @lease_end() - now)
+}
+
+fn Controller.broadcast(edit self, message: Message, now: Time) {
+  if message.is_notice() { @notice_at = now + notice_interval }
+  @actions.push(:broadcast(message))
 }
 
 fn Controller.pass_token(edit self, turn: Turn, now: Time) {

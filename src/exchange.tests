@@ -3,7 +3,7 @@
 import ./controller { Action, Controller }
 import ./examples { ring_of }
 import ./message { Memory, Message }
-import ./ring { Place }
+import ./ring { Place, Ring }
 import ./ticket { Ticket, Time }
 
 // By this time, a controller that started at 0 is free to promise the pump.
@@ -219,4 +219,27 @@ test "a block that's told of another ring's open valve doesn't water, and gives 
   expect controller.hear(2, :promise(ticket_of(2)))
     .has(:broadcast(:release(ticket_of(2, later + 1))))
   expect controller.valve.lease_end is none and controller.activity is :calling(_)
+}
+
+test "a block that hears that another ring is about to water answers no call and promises nothing" {
+  var controller = waiting()
+  _ = controller.receive_from_other_ring(:notice, later)
+  now = later + each(1236, 1237)
+  is_free = now == later + 1237
+  call = Message.call(Memory { turn: 1, age: 0 }, ticket_of(3), false)
+  expect controller.hear(3, call, now).any(action => action is :send(3, :answer(_, _))) == is_free
+  expect controller.hear(1, :request(2, ticket_of(1)), now).has(:send(1, :promise(ticket_of(1))))
+    == is_free
+}
+
+test "however long its timeout, a holder speaks five times a second" {
+  var controller = Controller(Ring { ..ring_of([7000; 5]), timeout: 10_000 }, 2, 2)
+  _ = controller.hear(1, :token(3))
+  expect controller.opens()
+  for elapsed in 200..7000 by 200 {
+    _ = controller.take_actions()
+    expect controller.wake_at() == later + elapsed
+    controller.tick(later + elapsed)
+    expect controller.take_actions() == [:broadcast(:watering(3, 7000 - elapsed))]
+  }
 }

@@ -23,6 +23,7 @@ pub spec fn message_bytes(message: Message) -> List<u8> {
     :answer(memory, call) => [7] + memory_bytes(memory) + ticket_bytes(call)
     :lapsed(turn, request) => [8] + count_bytes(turn) + ticket_bytes(request)
     :hold(turn) => [9] + count_bytes(turn)
+    :notice => [10]
   }
 }
 

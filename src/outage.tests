@@ -170,8 +170,8 @@ fn Field.promisable_at(self, fates: [Fate]) -> Int {
   busy_for = if fates[last.place] is :unharmed { lease } else { @ring.time_to_outlast(lease) }
   free_at = List.filled_by(fates.size, place => {
     if fates[place] is :restarted {
-      @machines[place].started_at
-        + (100 * @ring.time_to_outlast(@ring.longest_lease())).ceil_div(99)
+      wait = @ring.time_to_outlast(max(@ring.longest_lease(), 200 - @ring.margin))
+      @machines[place].started_at + (100 * wait).ceil_div(99)
     } else {
       last.opened_at + (100 * busy_for).ceil_div(99)
     }

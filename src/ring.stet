@@ -7,6 +7,10 @@ pub const min_timeout = 50
 // A message that may have been lost is sent this many times before a timeout is up.
 const sends_per_timeout = 5
 
+// The longest that a ring keeps silent while it waters, or is about to. It can't come from the ring
+// file, since it's for controllers that have another.
+pub const notice_interval = 200
+
 // A length of time that the grower chose, in milliseconds.
 pub type Span = Int where 1 <= it <= max_span
 
@@ -30,6 +34,9 @@ pub fn Ring.resend_interval(self) -> Int { @timeout / sends_per_timeout }
 // How long to wait, by this controller's clock, to be sure that a lease of this length is over by
 // its holder's. A lease may begin as late as a timeout after it was asked for.
 pub fn Ring.time_to_outlast(self, lease: Span) -> Int { with_drift(@timeout + lease + @margin) }
+
+// In this long, a controller is sure to hear from any ring that's giving it notice.
+pub fn Ring.time_to_hear(self) -> Int { with_drift(notice_interval + @timeout) }
 
 // The most that a length of time by one clock can be by another. The 3% covers two clocks that are
 // each 1% off, in opposite directions, and the last millisecond covers rounding.

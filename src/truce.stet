@@ -1,5 +1,9 @@
 // What keeps a controller from watering beside a ring that has the same key but another file. The
 // two rings' quorums needn't overlap, so promises can't do that.
+//
+// From when a ring has a quorum until its last valve shuts, it gives notice to every address in its
+// file, without a break. A controller with another file that hears this either replies that its own
+// ring has the pump, or holds off. So only one of the files need list the other's addresses.
 import ./ring { Ring, Span }
 import ./ticket { Time }
 
@@ -17,10 +21,10 @@ pub fn Truce.hold_off(edit self, until: Time) { @held_until = max(@held_until, u
 
 // `left` is how much longer a valve of this ring is open, or none if none is known to be.
 pub fn Truce.note_lease(edit self, left: Span?, now: Time) {
-  @watered_until = if left is some(time) {
-    now + time
-  } else {
-    @watered_until.map(end => min(end, now))
+  if left is some(time) {
+    @watered_until = now + time
+  } else if edit @watered_until is some(end) {
+    end = min(end, now)
   }
 }
 

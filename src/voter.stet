@@ -10,9 +10,10 @@ pub type Voter {
 }
 
 // Nothing is saved, so a controller that starts has to assume that it has just promised the
-// longest lease to someone.
+// longest lease to someone. It also has to have heard any ring that's watering under another file.
 pub fn Voter.new(ring: Ring, now: Time) -> Voter {
-  Voter { promised: none, bound_until: now + ring.time_to_outlast(ring.longest_lease()) }
+  wait = max(ring.time_to_outlast(ring.longest_lease()), ring.time_to_hear())
+  Voter { promised: none, bound_until: now + wait }
 }
 
 pub fn Voter.is_bound(self, now: Time) -> Bool { now < @bound_until }

@@ -58,3 +58,10 @@ test "a valve under another ring file is waited out, even by a voter that has pr
   expect not voter.promise(pair, north(52), later + 30_900)
   expect voter.promise(pair, south(1), later + 30_901)
 }
+
+test "however short the leases, a voter that starts listens for a timeout and a fifth of a second" {
+  brief = Ring { ..ring_of([1, 1]), margin: 1 }
+  var voter = Voter(brief, 0)
+  expect not voter.promise(brief, north(1), 1236)
+  expect voter.promise(brief, north(1), 1237)
+}

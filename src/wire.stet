@@ -19,6 +19,7 @@ table Kind | code: u8 {
   answer   | 7
   lapsed   | 8
   hold     | 9
+  notice   | 10
 }
 
 pub data Envelope {
@@ -108,6 +109,7 @@ fn encode(envelope: Envelope) -> List<u8> {
       bytes.push(Kind.hold.code)
       bytes.put_be64(u64(turn))
     }
+    :notice => bytes.push(Kind.notice.code)
   }
 
   bytes
@@ -149,6 +151,7 @@ fn decode(bytes: [u8]) -> Envelope {
     :answer => :answer(read_memory(edit input), read_ticket(edit input))
     :lapsed => :lapsed(read_count(edit input), read_ticket(edit input))
     :hold => :hold(read_count(edit input))
+    :notice => :notice
   }
 
   if not input.is_at_end() { fail Rejection.malformed }
