@@ -42,11 +42,13 @@ pub type Controller {
   pub readonly activity: Activity = :waiting,
   deferred_until: Time = 0,  // A block that's ahead of this one has until then to take the pump.
   backed_until: Time = 0,    // a timeout after a quorum last answered its call
+  opens_from: Time = 0,      // Promises that come sooner are ignored.
   promised_turn: Turn = 0,   // what the voter's latest promise was for
   own_turn: Turn? = none,    // this block's latest turn to water, as the ring now numbers it
   front_runner: FrontRunner = FrontRunner {},
   resend_at: Time = 0,
-  notice_at: Time? = none,  // when its next notice is due, if it's giving notice
+  spoke_at: Time = -notice_interval,  // when rings with other files last heard from it
+  speak_at: Time? = none,             // when they next have to
   pub readonly actions: List<Action> = [],
   pub readonly last_opened: ProofOnly<Turn> = proof_only(0),  // as it was numbered at the time
 }
@@ -77,7 +79,7 @@ pub fn Controller.take_actions(edit self) -> List<Action> { replace(edit @action
 
 // Returns when `tick` is next needed, unless a message comes first.
 pub fn Controller.wake_at(self) -> Time {
-  send_at = min(@resend_at, @notice_at else @resend_at)
+  send_at = min(@resend_at, @speak_at else @resend_at)
   match @activity {
     :waiting => min(send_at, @call_at())
     :calling(_) | :asking(_, _) => send_at
@@ -97,7 +99,8 @@ pub fn Controller.tick(edit self, now: Uptime) {
   if has_token and @activity is :waiting | :calling(_) { @start_asking(now) }
 
   // If it can't water, the promises that it has would only hold up the others.
-  if @activity is :asking(_, since) and (now >= since + @ring.timeout or @truce.is_held(now)) {
+  if @activity is :asking(_, since)
+      and (now >= max(since, @opens_from) + @ring.timeout or @truce.is_held(now)) {
     @release(now)
     @start_calling(now)
   }
@@ -109,7 +112,7 @@ pub fn Controller.tick(edit self, now: Uptime) {
     @resend_at = now + @ring.resend_interval()
   }
 
-  @give_notice(now)
+  @keep_speaking(now)
 }
 
 pub fn Controller.receive(edit self, sender: Place, message: Message, now: Uptime) {
@@ -120,7 +123,7 @@ pub fn Controller.receive(edit self, sender: Place, message: Message, now: Uptim
 
   last_watered = @token.last_watered
   match message {
-    :token(turn) => @token.hear_passed(turn, now)
+    :token(turn) => @hear_token(sender, turn, now)
     :request(turn, request) => @hear_request(turn, request, now)
     :promise(request) => @hear_promise(sender, request, now)
     :watering(turn, left) => @token.hear_watering(@ring, turn, left, now)
@@ -129,7 +132,7 @@ pub fn Controller.receive(edit self, sender: Place, message: Message, now: Uptim
     :answer(memory, call) => @hear_answer(sender, memory, call, now)
     :lapsed(turn, request) => @hear_lapsed(turn, request, now)
     :hold(turn) => if turn > @token.last_watered { @defer_to(turn, now) }
-    :notice => {}
+    :notice | :hello | :present => {}
   }
 
   @renumber_open_valve(now)
@@ -163,18 +166,23 @@ pub fn Controller.receive_from_other_ring(edit self, message: Message, now: Upti
   }
 
   // A reply is never replied to, so two rings can't keep each other talking.
-  claim if result is some(reply) { reply is :watering(_, _) and message is not :watering(_, _) }
+  claim if result is some(reply) {
+    reply is :watering(_, _) | :present and message is not :watering(_, _) | :present
+  }
 
+  @truce.hear_other_file(@ring, now)
   if message is :watering(_, left) {
     @voter.wait_out(@ring, left, now)
     @hold_off(now + @ring.time_to_outlast(left))
-  } else if @truce.has_pump(@ring, now) {
-    return :watering(@token.last_watered, @lease_left(now) else 1)
-  } else if message.is_notice() {
-    @hold_off(now + @ring.time_to_hear())
   }
 
-  none
+  if message is :watering(_, _) | :present { return none }
+  if @truce.has_pump(@ring, now) {
+    return :watering(@token.last_watered, @lease_left(now) else 1)
+  }
+
+  if message.is_notice() { @hold_off(now + @ring.time_to_hear()) }
+  :present
 }
 
 // Shuts the valve before the program ends, so that the ring needn't wait out the lease.
@@ -210,18 +218,32 @@ fn Controller.expects_water(self, now: Time) -> Bool {
     or ((is_handing_over or is_next) and not @truce.is_held(now))
 }
 
-// What it sends anyway is notice enough, unless its timeout is long or its calls go unanswered.
-fn Controller.give_notice(edit self, now: Time) {
-  if not @expects_water(now) {
-    @notice_at = none
-    return
+// Returns from when rings with other files have to keep hearing from this controller, if they do.
+fn Controller.speaks_from(self, now: Time) -> Time? {
+  match @activity {
+    :asking(_, since) => since
+    _ if @expects_water(now) => now
+    :waiting if @token.is_nearly_due(@ring, @place, 0) => @token.overdue_at
+    :calling(roll) if @token.is_nearly_due(@ring, @place, roll.counted) => now
+    else => none
+  }
+}
+
+// Fills any gap in what it sends anyway.
+fn Controller.keep_speaking(edit self, now: Time) {
+  is_giving_notice = @expects_water(now)
+  if not is_giving_notice { @truce.end_notice() }
+  from = @speaks_from(now)
+  if from is some(time) and now >= max(time, @spoke_at + notice_interval) {
+    message: Message = match @activity {
+      :watering(_) => @news_of_valve(now)
+      else => if is_giving_notice { :notice } else { :hello }
+    }
+
+    @broadcast(message, now)
   }
 
-  due = @notice_at else (now + notice_interval)
-  @notice_at = due
-  if now >= due {
-    @broadcast(if @activity is :watering(_) { @news_of_valve(now) } else { :notice }, now)
-  }
+  @speak_at = from.map(time => max(time, @spoke_at + notice_interval))
 }
 
 // Returns how much longer a valve of this ring is open, or none if none is known to be.
@@ -287,6 +309,18 @@ fn Controller.renumber_open_valve(edit self, now: Time) {
   @token.hear_watering(@ring, turn, @lease_end() - now, now)
 }
 
+// A token that's relayed to a controller that has just started may be from a holder that was
+// stopped a while ago, and whose notice ended then. So its own requests have to be a timeout's
+// notice.
+fn Controller.hear_token(edit self, sender: Place, turn: Turn, now: Time) {
+  is_relayed = owner(@ring, turn) != (sender + 1) % @ring.size()
+  if is_relayed and now < @ring.timeout and @activity is not :asking(_, _) {
+    @opens_from = now + @ring.timeout
+  }
+
+  @token.hear_passed(turn, now)
+}
+
 fn Controller.hear_call(edit self, memory: Memory, call: Ticket, is_backed: Bool, now: Time) {
   @hear_memory(memory, now)
   if memory.turn < @token.last_watered or @token.time_left(now) is not none {
@@ -328,7 +362,8 @@ fn Controller.hear_answer(edit self, voter: Place, memory: Memory, call: Ticket,
   :calling(roll) = edit @activity else return
   if call.run != @valve.run or not roll.hear_answer(@ring, voter, call.time, now) { return }
   @backed_until = now + @ring.timeout
-  if now >= @deferred_until and @token.has_waited(@ring, @place, roll, now) { @start_asking(now) }
+  is_due = now >= @deferred_until and @token.has_waited(@ring, @place, roll, now)
+  if is_due and @truce.may_ask(@ring, now) { @start_asking(now) }
 }
 
 fn Controller.hear_request(edit self, turn: Turn, request: Ticket, now: Time) {
@@ -382,7 +417,7 @@ fn Controller.hear_promise(edit self, voter: Place, request: Ticket, now: Time) 
     :waiting | :calling(_) => if request.run == @valve.run {
       @actions.push(:send(voter, :release(@valve.release(now))))
     }
-    :asking(turn, _) => if not @truce.is_held(now) {
+    :asking(turn, _) => if now >= @opens_from and not @truce.is_held(now) {
       @valve.hear_promise(@ring, voter, request)
       if @valve.try_open(@ring, now) {
         @activity = :watering(turn)
@@ -436,7 +471,8 @@ fn Controller.news_of_valve(self, now: Time) -> Message {
 }
 
 fn Controller.broadcast(edit self, message: Message, now: Time) {
-  if message.is_notice() { @notice_at = now + notice_interval }
+  if message.is_notice() { @truce.note_notice(now) }
+  if message.is_notice() or not @expects_water(now) { @spoke_at = now }
   @actions.push(:broadcast(message))
 }
 

@@ -202,14 +202,14 @@ const foreign_call: Message = :call(Memory { turn: 0, age: 0 }, ticket_of(9), fa
 
 test "another ring is told of an open valve, until a timeout after it has shut" {
   var controller = waiting()
-  expect controller.receive_from_other_ring(foreign_call, later) is none
+  expect controller.receive_from_other_ring(foreign_call, later) == :present
   _ = controller.hear(1, :watering(2, 7000))
   expect controller.receive_from_other_ring(foreign_call, later + 500) == :watering(2, 6500)
 
   // The holder is stopped early.
   _ = controller.hear(1, :token(3), later + 600)
   expect controller.receive_from_other_ring(foreign_call, later + 1599) == :watering(2, 1)
-  expect controller.receive_from_other_ring(foreign_call, later + 1600) is none
+  expect controller.receive_from_other_ring(foreign_call, later + 1600) == :present
 }
 
 test "a block that's told of another ring's open valve doesn't water, and gives its promises back" {
@@ -242,4 +242,46 @@ test "however long its timeout, a holder speaks five times a second" {
     controller.tick(later + elapsed)
     expect controller.take_actions() == [:broadcast(:watering(3, 7000 - elapsed))]
   }
+}
+
+test "the block that's first in line says hello a timeout before it asks" {
+  var controller = waiting()
+  expect controller.hear(0, :answer(Memory { turn: 2, age: 0 }, ticket_of(2)))
+    == [:broadcast(:hello)]
+  expect controller.time_of_first(later, is_request) == later + 1000
+}
+
+test "a block that has nearly waited its turn goes on saying hello while it holds back" {
+  var controller = waiting()
+  paused_at = controller.time_of_first(later, message => {
+    message is :call(_, call, _) and call.time == later + 1200
+  })
+
+  _ = controller.hear(0, :hold(2), paused_at)
+  for elapsed in 200..1000 by 200 {
+    expect controller.time_of_first(paused_at + elapsed - 200, message => message is :hello)
+      == paused_at + elapsed
+  }
+}
+
+test "a block that has heard of another ring file asks only after a timeout's notice" {
+  var controller = waiting()
+  _ = controller.hear(0, :answer(Memory { turn: 2, age: 0 }, ticket_of(2)))
+  expect controller.receive_from_other_ring(:present, later) is none
+  backed_at = controller.time_of_first(later, message => message.is_notice())
+  expect controller.time_of_first(backed_at, is_request) == backed_at + 1000
+}
+
+test "a block that has just started waits a timeout on a relayed token, but keeps its turn" {
+  var controller = Controller(ring_of([7000; 5]), 2, 2)
+  (sender, heard_at, delay) = each((4, 999, 1000), (4, 1000, 0), (1, 999, 0))
+  _ = controller.hear(sender, :token(3), heard_at)
+  var now = heard_at
+  loop {
+    for voter in 0..3 { _ = controller.hear(voter, :promise(ticket_of(2, now)), now) }
+    if controller.valve.is_open(now) { break }
+    now = controller.time_of_first(now, is_request)
+  }
+
+  expect now == heard_at + delay
 }

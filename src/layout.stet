@@ -24,6 +24,8 @@ pub spec fn message_bytes(message: Message) -> List<u8> {
     :lapsed(turn, request) => [8] + count_bytes(turn) + ticket_bytes(request)
     :hold(turn) => [9] + count_bytes(turn)
     :notice => [10]
+    :hello => [11]
+    :present => [12]
   }
 }
 

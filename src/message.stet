@@ -23,8 +23,10 @@ pub type Message =
   | lapsed(Turn, Ticket)
   // The caller has to hold back, because this earlier turn's owner has a quorum.
   | hold(Turn)
-  // The sender's ring is about to water. This is for controllers with another ring file.
-  | notice
+  // The rest are for controllers with another ring file.
+  | notice   // The sender's ring is about to water.
+  | hello    // The sender may ask for the pump in a timeout, if it gets a quorum.
+  | present  // The sender has another ring file than the message that it's replying to.
 
 // Returns whether the message shows that the sender's ring is watering, or is about to. A ring that
 // has no quorum sends none of these, once its last token has gone unanswered.
@@ -32,7 +34,8 @@ pub fn Message.is_notice(self) -> Bool {
   match self {
     :token(_) | :request(_, _) | :watering(_, _) | :notice => true
     :call(_, _, is_backed) => is_backed
-    :promise(_) | :release(_) | :answer(_, _) | :lapsed(_, _) | :hold(_) => false
+    :promise(_) | :release(_) | :answer(_, _) | :lapsed(_, _) | :hold(_) | :hello | :present =>
+      false
   }
 }
 
@@ -49,6 +52,6 @@ pub fn Message.fits(self, ring: Ring) -> Bool {
     :call(memory, call, _) | :answer(memory, call) =>
       memory.turn <= max_turn and memory.age <= max_age and call.place < ring.size()
     :promise(ticket) | :release(ticket) => ticket.place < ring.size()
-    :notice => true
+    :notice | :hello | :present => true
   }
 }

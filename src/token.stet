@@ -18,7 +18,7 @@ pub type Token {
   pub readonly stage: Stage = :unknown,
   pub readonly last_watered: Turn = 0,  // the latest turn that's known to have been used
   opened_at: Time = 0,                  // It had opened by then.
-  overdue_at: Time,                     // when the token is taken to be lost, unless more is heard
+  pub readonly overdue_at: Time,        // when the token is taken to be lost, unless more is heard
 }
   claim @last_watered <= @turn
   claim if @stage is :passed { @last_watered < @turn }
@@ -130,6 +130,12 @@ pub fn Token.has_waited(self, ring: Ring, place: Place, roll: RollCall, now: Tim
   }
 
   @stagger(ring, place) + roll.counted >= @blocks_ahead(ring, place) * ring.timeout + grace
+}
+
+// Returns whether a roll call that has counted this much may have only a timeout to go.
+pub fn Token.is_nearly_due(self, ring: Ring, place: Place, counted: Size) -> Bool {
+  @stagger(ring, place) + counted + ring.resend_interval()
+    > @blocks_ahead(ring, place) * ring.timeout
 }
 
 fn Token.stagger(self, ring: Ring, place: Place) -> Int {

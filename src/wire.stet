@@ -20,6 +20,8 @@ table Kind | code: u8 {
   lapsed   | 8
   hold     | 9
   notice   | 10
+  hello    | 11
+  present  | 12
 }
 
 pub data Envelope {
@@ -110,6 +112,8 @@ fn encode(envelope: Envelope) -> List<u8> {
       bytes.put_be64(u64(turn))
     }
     :notice => bytes.push(Kind.notice.code)
+    :hello => bytes.push(Kind.hello.code)
+    :present => bytes.push(Kind.present.code)
   }
 
   bytes
@@ -152,6 +156,8 @@ fn decode(bytes: [u8]) -> Envelope {
     :lapsed => :lapsed(read_count(edit input), read_ticket(edit input))
     :hold => :hold(read_count(edit input))
     :notice => :notice
+    :hello => :hello
+    :present => :present
   }
 
   if not input.is_at_end() { fail Rejection.malformed }
