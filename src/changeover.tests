@@ -86,17 +86,36 @@ fn expect_rounds(round: Str, length: Duration, since: Checkpoint) {
   expect order.size >= 2 * round.size and round.repeat(order.size).contains(order)
 }
 
+// Expects each of these blocks to say that it's holding off for one of the others, or if there are
+// none, not to.
+fn expect_held_by(blocks: Str, others: Str) {
+  host("office").write_file("ring.json", file_of("abcde"))
+  for block in blocks.chars {
+    report = host("office").run_command("--ring ring.json --block {block} --status").stdout
+    expect report.starts_with("block: {block} ")
+    expect report.contains("holding off") == not others.is_empty()
+    expect others.is_empty() or others.char_list().any(other => {
+      report.contains("\nvalve: shut, holding off for another ring file at {address_of(other)}\n")
+    })
+  }
+}
+
 test "new blocks don't water beside the old ones, and all water once those are updated" {
   with_vineyard(() => {
     start("ab", file_of("ab"))
     expect opens_within(3s)
+    arrival = checkpoint()
     start("cde", file_of("abcde"))
     wait(5s)
+    expect openings(arrival) == "babab"
+    expect_held_by("cde", "ab")
+    expect_held_by("ab", "")
 
     restart(each("ab", "ba"), file_of("abcde"))
     since = checkpoint()
     expect opens_within(3s)
     expect_rounds("abcde", 5s, since)
+    expect_held_by("abcde", "")
   })
 }
 
@@ -117,6 +136,7 @@ test "old blocks with short leases wait for a long one under the new file" {
     expect opens_within(5s)
     start("ab", file_of("ab", lease: "0.3"))
     wait(each(1s, 2500ms, 5s))
+    expect_held_by("ab", "cde")
 
     stop("ab")
     since = checkpoint()

@@ -1,4 +1,5 @@
 // Connects a controller to its UDP socket, its clock and its output.
+import addr
 import error
 import net
 import serving
@@ -25,6 +26,7 @@ type Server {
   started: MonotonicTime,
   controller: Controller,
   ignored: status.Ignored = status.Ignored {},
+  rival: addr.Endpoint? = none,  // whose message last made the controller hold off
 }
   claim every method { @started == old @started }
 
@@ -127,7 +129,7 @@ fn Server.serve(edit self) {
 
 fn Server.handle_datagram(edit self, datagram: [u8], peer: net.Peer) {
   if status.is_request(datagram) {
-    @reply(peer, status.report(@controller, @ignored, @now()))
+    @reply(peer, status.report(@controller, @ignored, @rival, @now()))
     return
   }
 
@@ -145,9 +147,10 @@ fn Server.handle_datagram(edit self, datagram: [u8], peer: net.Peer) {
     @controller.receive(sender, message, @now())
   } else {
     @ignored.other_ring += 1
-    if @controller.receive_from_other_ring(message, @now()) is some(reply) {
-      @reply(peer, @seal(reply))
-    }
+    held_until = @controller.truce.held_until
+    reply = @controller.receive_from_other_ring(message, @now())
+    if @controller.truce.held_until > held_until { @rival = peer.endpoint() }
+    if reply is some(news) { @reply(peer, @seal(news)) }
   }
 }
 

@@ -1,4 +1,5 @@
 // The grower's status request, and its reply. Both are plain text.
+import addr
 import ./controller { Controller }
 import ./ticket { Time }
 import ./token { owner }
@@ -20,12 +21,13 @@ pub fn is_request(datagram: [u8]) -> Bool {
 // differs.
 pub data Ignored { unsigned: Int = 0, other_ring: Int = 0 }
 
-pub fn report(controller: Controller, ignored: Ignored, now: Time) -> Text {
+// `rival` is the controller with another ring file that last made this one hold off.
+pub fn report(controller: Controller, ignored: Ignored, rival: addr.Endpoint?, now: Time) -> Text {
   block = controller.ring.blocks[controller.place]
   """
     block: {block.name} ({controller.place + 1} of {controller.ring.size()})
     lease: {Duration.from_ms(block.lease)}
-    valve: {describe_valve(controller, now)}
+    valve: {describe_valve(controller, rival, now)}
     token: {describe_token(controller, now)}
     pump: {describe_promise(controller, now)}
     ignored: {ignored.unsigned} without the key, {ignored.other_ring} from another ring file
@@ -33,9 +35,11 @@ pub fn report(controller: Controller, ignored: Ignored, now: Time) -> Text {
     """
 }
 
-fn describe_valve(controller: Controller, now: Time) -> Text {
+fn describe_valve(controller: Controller, rival: addr.Endpoint?, now: Time) -> Text {
   if controller.valve.lease_end is some(end) and controller.valve.is_open(now) {
     "open for {Duration.from_ms(end - now)} more"
+  } else if controller.truce.is_held(now) and rival is some(address) {
+    "shut, holding off for another ring file at {address}"
   } else if controller.activity is :calling(_) | :asking(_, _) {
     "shut, until a quorum promises the pump"
   } else {

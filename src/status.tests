@@ -3,9 +3,15 @@ import ./message { Message }
 import ./ring { Block, Ring, max_blocks, max_span }
 import ./ticket { Ticket }
 
+// No address is longer.
+const rival: addr.Endpoint = addr.Endpoint {
+  address: :v6(0xfd00_ffff_ffff_ffff, 0xffff_ffff_ffff_ffff),
+  port: 65535,
+}
+
 // Returns the lines about the valve, the token and the pump.
 fn summary(controller: Controller, now: Time) -> Text {
-  report(controller, Ignored {}, now).lines()[2..5].join("; ")
+  report(controller, Ignored {}, rival, now).lines()[2..5].join("; ")
 }
 
 test "a report follows the token through a turn" {
@@ -38,6 +44,16 @@ test "a report follows the token through a turn" {
   expect summary(controller, 32_000).contains("token: turn 3, passed to block-3")
 }
 
+test "a report names another ring file's controller for just as long as this one holds off" {
+  var controller = Controller(ring_of([7000, 7000, 7000]), 1, 22)
+  _ = controller.receive_from_other_ring(:hello, 20_000)
+  expect summary(controller, 20_000).starts_with("valve: shut;")
+  _ = controller.receive_from_other_ring(:watering(1, 7000), 20_000)
+  expect summary(controller, 30_300)
+    .starts_with("valve: shut, holding off for another ring file at {rival};")
+  expect summary(controller, 30_301).starts_with("valve: shut;")
+}
+
 test "the longest report is no longer than a request" {
   blocks = List.filled(max_blocks, Block { name: "n".repeat(64), lease: max_span - 1 })
   var controller = Controller(Ring { blocks, margin: max_span, timeout: max_span }, 255, 1)
@@ -46,8 +62,12 @@ test "the longest report is no longer than a request" {
   controller.receive(0, :token(1 << 53), now)
   controller.receive(255, :request(1 << 53, ask), now)
   most = Ignored { unsigned: Int.max_value(), other_ring: Int.max_value() }
-  longest = report(controller, most, now)
+  longest = report(controller, most, rival, now)
   expect longest.count("n".repeat(64)) == 3 and longest.size <= request_size
+
+  _ = controller.receive_from_other_ring(:notice, now)
+  held = report(controller, most, rival, now)
+  expect held.contains("{rival}") and held.count("n".repeat(64)) == 3 and held.size <= request_size
 }
 
 // Anyone may ask, so a report that panicked would let anyone stop a controller.
@@ -56,7 +76,7 @@ test "whatever a controller has heard, it can report" (steps: List<(u8, Message,
   for (sender, heard, delay) in steps {
     now += delay
     if heard.fits(controller.ring) { controller.receive(sender % 3, heard, now) }
-    reported = report(controller, Ignored {}, now)
+    reported = report(controller, Ignored {}, rival, now)
     expect reported.lines().size == 6 and reported.size <= request_size
   }
 }
