@@ -119,6 +119,11 @@ pub fn Field.order_since(self, time: Int) -> List<Place> {
   @waterings.filter(watering => watering.opened_at >= time).map(watering => watering.place)
 }
 
+pub fn Field.is_holding_off(self, place: Place) -> Bool {
+  machine = @machines[place]
+  machine.controller is some(controller) and controller.truce.is_held(machine.clock(@now))
+}
+
 // Takes the next event, or returns false if there's none before `end`.
 pub fn Field.step(edit self, end: Int) -> Bool {
   wakes = @machines.map(machine => machine.wake_at() else end)

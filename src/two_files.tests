@@ -33,7 +33,10 @@ fn draw_field(edit rng: random.Rng) -> Field {
   back = [1, round_trip - there][rng.below(2)]
   field.files[0].weather_abroad = draw_weather(edit rng, there)
   field.files[1].weather_abroad = draw_weather(edit rng, back)
-  field.weather = draw_weather(edit rng, [1, round_trip / 2][rng.below(2)])
+
+  // A block is skipped unless its own ring replies within the timeout by its clock, which may be
+  // fast.
+  field.weather = draw_weather(edit rng, [1, round_trip * 49 / 100][rng.below(2)])
   field
 }
 
@@ -121,4 +124,85 @@ test "nor are they if both sides are ready to water at about the same moment" (s
     for machine in sides[1 - slower] { field.power_on(machine, file: 1 - slower) }
     field.run_for(2 * field.files[1 - slower].ring.time_to_start())
   }
+}
+
+// Runs until there have been this many more waterings, and returns their machines.
+fn Field.next_to_water(edit self, count: Size) -> List<Place> {
+  seen = @waterings.size
+  end = @now + 600_000
+  while @waterings.size < seen + count { expect @step(end) }
+  @order_since(0)[seen..].first_items(count)
+}
+
+// Expects just these machines to water, in the file's order, for two rounds.
+fn Field.expect_rounds(edit self, file: Size, side: [Place]) {
+  round = @files[file].machines.filter(machine => side.has(machine))
+  order = @next_to_water(2 * round.size)
+  first = round.find(order[0]) else panic("another side watered")
+  expect order == (round + round + round)[first..].first_items(order.size)
+}
+
+test "once one file's controllers are updated or stopped, the rest water, and promptly" (
+  seed: Int,
+) {
+  var rng = random.new(seed)
+  for _ in 0..3 {
+    var (field, sides) = draw_two_quorums(edit rng)
+    field.start_in_turn(edit rng, sides)
+    kept = rng.below(2)
+    for machine in copy sides[1 - kept] {
+      field.run_for(rng.below(1000))
+      if rng.chance(0.5) { field.stop(machine) } else { field.power_off(machine) }
+      if field.files[kept].machines.has(machine) and rng.chance(0.5) {
+        field.start(machine, kept)
+        sides[kept].push(machine)
+      }
+    }
+
+    // A lease is waited out, and a roll call takes three timeouts and one for each block it skips.
+    ring = copy field.files[kept].ring
+    lease = max(max(ring.longest_lease(), field.files[1 - kept].ring.longest_lease()), 200)
+    skipped = ring.size() - sides[kept].size
+    limit = field.now + (ring.time_to_outlast(lease) + (3 + skipped) * ring.timeout) * 100 / 99
+    _ = field.next_to_water(1)
+    expect field.now <= limit
+
+    field.run_for(max(limit - field.now, 0))
+    field.expect_rounds(kept, sides[kept])
+  }
+}
+
+test "controllers that are too few for a quorum never hold the others off" (seed: Int) {
+  var rng = random.new(seed)
+  for _ in 0..3 {
+    var (field, sides) = draw_two_quorums(edit rng)
+    few = rng.below(2)
+    rng.shuffle(edit sides[few])
+    while field.files[few].is_quorum(sides[few]) { _ = sides[few].pop() }
+    field.start_in_turn(edit rng, sides)
+    field.expect_rounds(1 - few, sides[1 - few])
+    expect field.waterings.all(watering => watering.file != few)
+    expect sides[1 - few].all(machine => field.machines[machine].controller?.truce.held_until == 0)
+  }
+}
+
+test "a side that's watering keeps the pump, and all of the other side holds off" (seed: Int) {
+  var rng = random.new(seed), field = Field(ring_of([3000, 500, 2000, 1, 1000]), seed)
+  field.files.push(RingFile { ring: ring_of([1000]), machines: [3] })
+  sides: List<List<Place>> = [[0, 1, 2, 4], [3]]
+  for machine in 0..5 { field.power_off(machine) }
+  first = rng.below(2)
+  for machine in sides[first] { field.start(machine, first) }
+  _ = field.next_to_water(1)
+  field.run_for(rng.below(10_000))
+  for machine in sides[1 - first] { field.start(machine, 1 - first) }
+
+  field.run_for(10_000)
+  for _ in 0..200 {
+    field.run_for(100)
+    expect sides[1 - first].all(machine => field.is_holding_off(machine))
+  }
+
+  field.expect_rounds(first, sides[first])
+  expect field.waterings.all(watering => watering.file == first)
 }
