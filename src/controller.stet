@@ -42,7 +42,7 @@ pub type Controller {
   pub readonly activity: Activity = :waiting,
   deferred_until: Time = 0,  // A block that's ahead of this one has until then to take the pump.
   backed_until: Time = 0,    // a timeout after a quorum last answered its call
-  opens_from: Time = 0,      // Promises that come sooner are ignored.
+  opens_from: Time = 0,      // It ignores promises until then, and then asks again.
   promised_turn: Turn = 0,   // what the voter's latest promise was for
   own_turn: Turn? = none,    // this block's latest turn to water, as the ring now numbers it
   front_runner: FrontRunner = FrontRunner {},
@@ -110,6 +110,9 @@ pub fn Controller.tick(edit self, now: Uptime) {
   if now >= @resend_at {
     @resend(now)
     @resend_at = now + @ring.resend_interval()
+    if @activity is :asking(_, _) and now < @opens_from {
+      @resend_at = min(@resend_at, @opens_from)
+    }
   }
 
   @keep_speaking(now)
@@ -171,6 +174,10 @@ pub fn Controller.receive_from_other_ring(edit self, message: Message, now: Upti
   }
 
   @truce.hear_other_file(@ring, now)
+  if @activity is :asking(_, _) and now <= @opens_from {
+    @opens_from = max(@opens_from, @truce.clear_at(@ring, now))
+  }
+
   if message is :watering(_, left) {
     @voter.wait_out(@ring, left, now)
     @hold_off(now + @ring.time_to_outlast(left))
@@ -315,7 +322,7 @@ fn Controller.renumber_open_valve(edit self, now: Time) {
 fn Controller.hear_token(edit self, sender: Place, turn: Turn, now: Time) {
   is_relayed = owner(@ring, turn) != (sender + 1) % @ring.size()
   if is_relayed and now < @ring.timeout and @activity is not :asking(_, _) {
-    @opens_from = now + @ring.timeout
+    @opens_from = now + @ring.time_to_reply()
   }
 
   @token.hear_passed(turn, now)
@@ -362,8 +369,11 @@ fn Controller.hear_answer(edit self, voter: Place, memory: Memory, call: Ticket,
   :calling(roll) = edit @activity else return
   if call.run != @valve.run or not roll.hear_answer(@ring, voter, call.time, now) { return }
   @backed_until = now + @ring.timeout
-  is_due = now >= @deferred_until and @token.has_waited(@ring, @place, roll, now)
-  if is_due and @truce.may_ask(@ring, now) { @start_asking(now) }
+  if now < @deferred_until or not @token.has_waited(@ring, @place, roll, now) { return }
+
+  // It has been speaking for a timeout, which leaves only a fast clock to allow for.
+  @opens_from = max(now + @ring.time_to_reply() - @ring.timeout, @truce.clear_at(@ring, now))
+  @start_asking(now)
 }
 
 fn Controller.hear_request(edit self, turn: Turn, request: Ticket, now: Time) {

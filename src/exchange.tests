@@ -264,24 +264,33 @@ test "a block that has nearly waited its turn goes on saying hello while it hold
   }
 }
 
-test "a block that has heard of another ring file asks only after a timeout's notice" {
+// Gives it a quorum's promises for each request from this one on, and returns when its valve opens.
+fn Controller.time_of_opening(edit self, asked_at: Time) -> Time {
+  for voter in 0..3 { _ = @hear(voter, :promise(ticket_of(2, asked_at)), asked_at) }
+  if @valve.is_open(asked_at) { return asked_at }
+  expect @activity is :asking(_, _)
+  now = @wake_at()
+  @tick(now)
+  expect @take_actions() == [:broadcast(:request(3, ticket_of(2, now)))]
+  @time_of_opening(now)
+}
+
+test "a block that hears of another ring file before it opens first gives a timeout's notice" {
   var controller = waiting()
   _ = controller.hear(0, :answer(Memory { turn: 2, age: 0 }, ticket_of(2)))
-  expect controller.receive_from_other_ring(:present, later) is none
-  backed_at = controller.time_of_first(later, message => message.is_notice())
-  expect controller.time_of_first(backed_at, is_request) == backed_at + 1000
+  (hears_early, hears_late) = each((false, false), (true, false), (false, true))
+  if hears_early { _ = controller.receive_from_other_ring(:present, later) }
+  asked_at = controller.time_of_first(later, is_request)
+  if hears_late { _ = controller.receive_from_other_ring(:present, asked_at) }
+
+  // It said hello at first, and its first backed call came 400 ms later.
+  expect controller.time_of_opening(asked_at)
+    == later + if hears_early or hears_late { 1411 } else { 1011 }
 }
 
 test "a block that has just started waits a timeout on a relayed token, but keeps its turn" {
   var controller = Controller(ring_of([7000; 5]), 2, 2)
-  (sender, heard_at, delay) = each((4, 999, 1000), (4, 1000, 0), (1, 999, 0))
+  (sender, heard_at, delay) = each((4, 999, 1011), (4, 1000, 0), (1, 999, 0))
   _ = controller.hear(sender, :token(3), heard_at)
-  var now = heard_at
-  loop {
-    for voter in 0..3 { _ = controller.hear(voter, :promise(ticket_of(2, now)), now) }
-    if controller.valve.is_open(now) { break }
-    now = controller.time_of_first(now, is_request)
-  }
-
-  expect now == heard_at + delay
+  expect controller.time_of_opening(heard_at) == heard_at + delay
 }

@@ -35,6 +35,9 @@ pub fn Ring.resend_interval(self) -> Int { @timeout / sends_per_timeout }
 // its holder's. A lease may begin as late as a timeout after it was asked for.
 pub fn Ring.time_to_outlast(self, lease: Span) -> Int { with_drift(@timeout + lease + @margin) }
 
+// In this long, a reply is sure to have come, even by a clock that's 1% fast and rounded down.
+pub fn Ring.time_to_reply(self) -> Int { @timeout + @timeout.ceil_div(100) + 1 }
+
 // In this long, a controller is sure to hear from any ring that's giving it notice.
 pub fn Ring.time_to_hear(self) -> Int { with_drift(notice_interval + @timeout) }
 

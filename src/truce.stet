@@ -8,7 +8,7 @@
 // A reply takes up to a timeout, and a ring may water sooner than that after it gets its quorum. So
 // a block says hello a timeout before it could ask for the pump. If no other file replies, any
 // controller that has one is too newly started to matter. If one does, the block is wary, and
-// doesn't ask until its notice has had a timeout too. A handover needs no wait, since the last
+// doesn't water until its notice has had a timeout too. A handover needs no wait, since the last
 // holder's notice runs on into the next one's.
 import ./ring { Ring, Span }
 import ./ticket { Time }
@@ -40,9 +40,10 @@ pub fn Truce.note_notice(edit self, now: Time) { @notice_since = @notice_since e
 
 pub fn Truce.end_notice(edit self) { @notice_since = none }
 
-// Returns whether a block that wasn't handed the token may ask for the pump.
-pub fn Truce.may_ask(self, ring: Ring, now: Time) -> Bool {
-  now >= @wary_until or (@notice_since is some(since) and now >= since + ring.timeout)
+// Returns when a block that wasn't handed the token may open its valve, for all it has heard so
+// far.
+pub fn Truce.clear_at(self, ring: Ring, now: Time) -> Time {
+  if now < @wary_until { (@notice_since else now) + ring.time_to_reply() } else { now }
 }
 
 // `left` is how much longer a valve of this ring is open, or none if none is known to be.

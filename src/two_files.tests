@@ -126,6 +126,19 @@ test "nor are they if both sides are ready to water at about the same moment" (s
   }
 }
 
+test "nor if a fast clock waits for a reply that takes the whole timeout" {
+  var field = Field(ring_of([1000; 3]))
+  field.weather.max_delay = 1
+  field.files[0].weather_abroad = Weather { min_delay: 998, max_delay: 998 }
+  field.files.push(RingFile { ring: ring_of([1000]), machines: [2] })
+  for machine in 0..2 { field.power_off(machine) }
+  field.power_on(2, file: 1)
+  field.run_for(each(0, 5, 10, 1500))
+  for machine in 0..2 { field.power_on(machine, clock_percent: 101) }
+  field.run_for(20_000)
+  expect not field.waterings.is_empty()
+}
+
 // Runs until there have been this many more waterings, and returns their machines.
 fn Field.next_to_water(edit self, count: Size) -> List<Place> {
   seen = @waterings.size
