@@ -161,8 +161,13 @@ test "once one file's controllers are updated or stopped, the rest water, and pr
   var rng = random.new(seed)
   for _ in 0..3 {
     var (field, sides) = draw_two_quorums(edit rng)
-    field.start_in_turn(edit rng, sides)
     kept = rng.below(2)
+
+    // As in outage.tests. With slower round trips, a block that has just started can ask at the
+    // same time as the one behind it, and the roll call is then held twice.
+    max_delay = min(field.weather.max_delay, field.files[kept].ring.timeout / 3)
+    field.weather = draw_weather(edit rng, max_delay)
+    field.start_in_turn(edit rng, sides)
     for machine in copy sides[1 - kept] {
       field.run_for(rng.below(1000))
       if rng.chance(0.5) { field.stop(machine) } else { field.power_off(machine) }
