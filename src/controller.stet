@@ -57,6 +57,8 @@ pub type Controller {
   claim (@activity is :watering(_)) == (@valve.lease_end is not none)
   claim @last_opened <= @token.last_watered
   claim if @activity is :asking(turn, _) { turn > @last_opened and owner(@ring, turn) == @place }
+  // Nothing cuts short the time for which it holds off.
+  claim every method { @truce.held_until >= old @truce.held_until }
   // Any other method has to leave these alone, or else have claims like those that are listed.
   claim every pub method except [tick, receive, receive_from_other_ring, stop] {
     @ring == old @ring
@@ -107,6 +109,7 @@ pub fn Controller.tick(edit self, now: Uptime) {
 
   if @activity is :waiting and now >= @call_at() { @start_calling(now) }
 
+  prove reports_its_valve(old self, self, now)
   if now >= @resend_at {
     @resend(now)
     @resend_at = now + @ring.resend_interval()
@@ -115,6 +118,7 @@ pub fn Controller.tick(edit self, now: Uptime) {
     }
   }
 
+  prove reports_its_valve(old self, self, now)
   @keep_speaking(now)
 }
 
@@ -123,6 +127,12 @@ pub fn Controller.receive(edit self, sender: Place, message: Message, now: Uptim
 
   claim follows_protocol(old self, self, :from_ring(sender, message), now)
   claim reports_its_valve(old self, self, now)
+
+  // While it's holding off, it doesn't open its valve, or promise the pump.
+  claim if (old @truce).is_held(now) {
+    (@valve.lease_end is none or @valve.lease_end == old @valve.lease_end)
+      and (@voter.promised is none or @voter == old @voter)
+  }
 
   last_watered = @token.last_watered
   match message {
@@ -157,8 +167,8 @@ pub fn Controller.receive(edit self, sender: Place, message: Message, now: Uptim
 }
 
 // The sender has this ring's key but another ring file, as when the grower is partway through
-// changing it. Its promises don't count here, but its valve draws on the same pump. Returns
-// a reply for the sender, whose address may not be in this ring's file.
+// changing it. Its promises don't count here, but its valve draws on the same pump.
+// Returns a reply for the sender, whose address may not be in this ring's file.
 pub fn Controller.receive_from_other_ring(edit self, message: Message, now: Uptime) -> Message? {
   claim follows_protocol(old self, self, :from_other_ring(message), now)
   claim reports_its_valve(old self, self, now)
@@ -166,6 +176,20 @@ pub fn Controller.receive_from_other_ring(edit self, message: Message, now: Upti
   // That lease and the margin are waited out, even if this clock is 1% fast and that one 1% slow.
   claim if message is :watering(_, left) {
     @voter.promised is none and 99 * (@voter.bound_until - now) >= 101 * (left + @ring.margin)
+  }
+
+  // A notice is either told that this ring has the pump, or heeded until the next is due.
+  claim if message.is_notice() and result is not some(:watering(_, _)) {
+    99 * (@truce.held_until - now)
+      >= 101 * match message {
+        :watering(_, left) => left + @ring.margin
+        else => notice_interval + @ring.timeout
+      }
+  }
+
+  // What a controller without a quorum sends holds nobody off.
+  claim if message is :call(_, _, false) | :answer(_, _) | :hello | :present {
+    @truce.held_until == old @truce.held_until and @voter == old @voter
   }
 
   // A reply is never replied to, so two rings can't keep each other talking.
