@@ -98,7 +98,10 @@ pub fn Controller.tick(edit self, now: Uptime) {
   @truce.note_lease(@lease_left(now), now)
 
   has_token = @token.stage is :passed and owner(@ring, @token.turn) == @place
-  if has_token and @activity is :waiting | :calling(_) { @start_asking(now) }
+  if has_token and @activity is :waiting | :calling(_) {
+    if @truce.doubts_token { @opens_from = now + @ring.time_to_reply() }
+    @start_asking(now)
+  }
 
   // If it can't water, the promises that it has would only hold up the others.
   if @activity is :asking(_, since)
@@ -341,14 +344,10 @@ fn Controller.renumber_open_valve(edit self, now: Time) {
 }
 
 // A token that's relayed to a controller that has just started may be from a holder that was
-// stopped a while ago, and whose notice ended then. So its own requests have to be a timeout's
-// notice.
+// stopped a while ago, and whose notice ended then.
 fn Controller.hear_token(edit self, sender: Place, turn: Turn, now: Time) {
   is_relayed = owner(@ring, turn) != (sender + 1) % @ring.size()
-  if is_relayed and now < @ring.timeout and @activity is not :asking(_, _) {
-    @opens_from = now + @ring.time_to_reply()
-  }
-
+  if is_relayed and now < @ring.timeout { @truce.doubt_token() }
   @token.hear_passed(turn, now)
 }
 
@@ -457,6 +456,7 @@ fn Controller.hear_promise(edit self, voter: Place, request: Ticket, now: Time) 
         @activity = :watering(turn)
         @own_turn = turn
         @last_opened = proof_only(turn)
+        @truce.note_opening()
         @token.hear_watering(@ring, turn, @ring.blocks[@place].lease, now)
         @actions.push(:valve_opened(turn, now))
         @resend_at = now

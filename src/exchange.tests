@@ -294,3 +294,14 @@ test "a block that has just started waits a timeout on a relayed token, but keep
   _ = controller.hear(sender, :token(3), heard_at)
   expect controller.time_of_opening(heard_at) == heard_at + delay
 }
+
+test "so does one that has held off, but only until it has watered" {
+  var controller = waiting()
+  _ = controller.receive_from_other_ring(:notice, later)
+  _ = controller.hear(1, :token(3), later + 2000)
+  expect controller.time_of_opening(later + 2000) == later + 3011
+
+  controller.tick(later + 20_000)
+  _ = controller.hear(1, :token(8), later + 30_000)
+  expect controller.time_of_opening(later + 30_000) == later + 30_000
+}

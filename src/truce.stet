@@ -19,17 +19,25 @@ pub type Truce {
   watered_until: Time? = none,
   wary_until: Time = 0,        // It has lately heard from a controller with another file.
   notice_since: Time? = none,  // none unless this controller is giving notice
+  // A token is no sign that notice has been given, until this controller has next watered.
+  pub readonly doubts_token: Bool = false,
 }
 
 pub fn Truce.new() -> Truce { Truce {} }
 
 pub fn Truce.is_held(self, now: Time) -> Bool { now < @held_until }
 
-// The other ring may not have heeded this one's notice, so that has to begin again.
+// The other ring may not have heeded this one's notice, so that has to begin again. Nor has this
+// ring been giving notice, whatever a late or replayed token may suggest.
 pub fn Truce.hold_off(edit self, until: Time) {
   @held_until = max(@held_until, until)
   @end_notice()
+  @doubt_token()
 }
+
+pub fn Truce.doubt_token(edit self) { @doubts_token = true }
+
+pub fn Truce.note_opening(edit self) { @doubts_token = false }
 
 // It stays wary until well after the next reply is due.
 pub fn Truce.hear_other_file(edit self, ring: Ring, now: Time) {

@@ -2,7 +2,7 @@
 // at every opening that no other valve is open.
 import random
 import ./examples { ring_of }
-import ./field { Field, RingFile, Weather }
+import ./field { Field, Packet, RingFile, Weather }
 import ./ring { Place, Ring, Span }
 
 // Its times are from the least that a file may have to a hundred times as much.
@@ -137,6 +137,32 @@ test "nor if a fast clock waits for a reply that takes the whole timeout" {
   for machine in 0..2 { field.power_on(machine, clock_percent: 101) }
   field.run_for(20_000)
   expect not field.waterings.is_empty()
+}
+
+test "nor if a side that's holding off is played a recording of itself watering" (seed: Int) {
+  var rng = random.new(seed), field = Field(ring_of([5000; 4]), seed), recorded = List<Packet>()
+  field.files.push(RingFile { ring: ring_of([500]), machines: [3] })
+  field.power_off(3)
+  while field.step(30_000) {
+    if field.in_flight.last() is some(next) and next.message is :watering(_, _) | :token(_) {
+      if next.to != 3 { recorded.push(next) }
+    }
+  }
+
+  for machine in 0..3 { field.power_off(machine) }
+  field.power_on(3, file: 1)
+  field.run_for(10_000)
+  for machine in 0..3 { field.power_on(machine) }
+  field.run_for(10_000 + rng.below(1000))
+  expect field.is_holding_off(1)
+
+  // The news of an open valve keeps them from calling, and so from hearing the other ring's
+  // replies.
+  start = field.now - recorded[0].arrives_at
+  for packet in recorded {
+    field.run_for(max(start + packet.arrives_at - field.now, 0))
+    field.in_flight.push(Packet { ..packet, arrives_at: field.now })
+  }
 }
 
 // Runs until there have been this many more waterings, and returns their machines.
