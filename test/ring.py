@@ -114,6 +114,8 @@ def check_starts():
             listener.bind((ring.hosts[1], PORT))
             listener.settimeout(30)
             ring.start(0)
+            hello = listener.recv(1024)
+            assert (hello[10], len(hello)) == (11, 11 + 32)
             kind, _, _, _, run = struct.unpack_from(">BQQBQ", listener.recv(1024), 10)
             assert kind == 6
             runs.add(run)
