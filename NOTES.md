@@ -1,23 +1,31 @@
 # Notes
 
 ## Open questions about the spec
-1. **Must a ring file be safe to change while controllers run?** It isn't today, so README.md says
-   to stop them all first. If a ring of two grows to five and the first is left running, the new
-   ones are a quorum that can't hear it, and two valves open at once. The alternative is for a new
-   file to name the old ring and wait for a quorum of that too.
+1. **May a ring whose files all match pay this much for rule 9?** It has to behave as before, but it
+   can't know that the files match, so rule 9 was put first in these small ways:
+   - A block says hello before a roll call, and a ring whose timeout is over 1 s still speaks every
+     0.2 s while it waters. Old blocks can't ask new ones, and may be ready to water that soon.
+   - A valve opens up to 1% of a timeout and 2 ms later after a roll call.
+   - If the longest lease and the margin come to under 0.2 s, a start waits as if they came to that.
+   - A block that's relayed the token in its first timeout after starting opens a timeout later.
+2. **Must a replay be harmless during a change of file, even to a controller that hasn't yet held
+   off?** It isn't: a replayed token can let that one water beside the other side, so rule 9 counts
+   it as a late message. The alternative is a timeout's wait at every handover, in every ring.
 
 ## Rules that must always hold
-1. Two valves are never open at once, whatever is lost, repeated, replayed or late, and whoever loses
-   power. A controller's machine is never suspended, since its clock would stop.
+1. Under one ring file, two valves are never open at once, whatever is lost, repeated, replayed or
+   late, and whoever loses power. A controller's machine is never suspended, since its clock would
+   stop.
 2. If a holder goes silent, no other block gets water until its lease and the safety margin have
    run out.
 3. A block is never watered for longer than its lease in one turn.
 4. A late or repeated token never gives a running controller a turn that it has already had.
 5. Nobody waters without a quorum: more than half of the ring, or exactly half with the first block.
    So a ring of two survives the loss of its second controller, but not of its first.
-6. Every live block that's in touch with a quorum gets water, in the ring's order. A controller
-   that's dead, can't hear or can't be heard is skipped, and never stops the others. A broken link
-   may cost a block a turn in these two cases, and in no others:
+6. Every live block that's in touch with a quorum gets water, in the ring's order, unless it's
+   holding off for another ring file. A controller that's dead, can't hear or can't be heard is
+   skipped, and never stops the others. A broken link may cost a block a turn in these two cases, and
+   in no others:
    - It stops hearing the holder during a lease, so its own promise stays with the holder, and
      without that it has no quorum.
    - The block before it is dead, and it can hear neither the last holder nor the blocks just behind
@@ -26,6 +34,9 @@
    nothing, except in rule 6's two cases.
 8. The ring's key is required, and nobody without it can make up a message that a controller acts
    on. Anyone may ask for a status.
+9. Changing the ring file one controller at a time never opens two valves at once, if one file lists
+   every address in the other, and messages make the round trip within the shorter timeout.
+10. Controllers with the wrong file and no quorum of their own never stop the rest from watering.
 
 ## Other rules
 - A controller that never asked for the pump is skipped after the timeout, and not after a whole
@@ -46,10 +57,11 @@
   says so is printed late but has the true date. If it thaws more than the margin and the timeout
   after that, it passes no token on.
 - Setting the date has no effect on a lease.
-- A controller with another key or ring file is treated as dead, and its datagrams are counted in the
-  status. If it has the key and says that its valve is open, those who hear it promise nothing until
-  that lease must be over. That's a fallback for a ring file that's changed while controllers run,
-  and doesn't help if they can't hear it.
+- A controller with another key or ring file is skipped like a dead one, and its datagrams are counted
+  in the status. While another file is being heard, a roll call takes up to a timeout longer.
+- A side that loses its quorum still holds the other off until its last lease has been waited out, and
+  its last token or request has gone unanswered for a timeout.
+- A block that has held off opens a timeout late the next time that it's handed the token.
 - A second controller for a block can't take its address, and exits without watering.
 - Names are 1 to 64 letters, digits, hyphens or underscores. Names and addresses are unique, addresses
   are all IPv4 or all IPv6, and times are whole milliseconds.
