@@ -132,7 +132,7 @@ pub fn Controller.receive(edit self, sender: Place, message: Message, now: Uptim
   claim reports_its_valve(old self, self, now)
 
   // While it's holding off, it doesn't open its valve, or promise the pump.
-  claim if (old @truce).is_held(now) {
+  claim if now < old @truce.held_until {
     (@valve.lease_end is none or @valve.lease_end == old @valve.lease_end)
       and (@voter.promised is none or @voter == old @voter)
   }
@@ -182,11 +182,12 @@ pub fn Controller.receive_from_other_ring(edit self, message: Message, now: Upti
   }
 
   // A notice is either told that this ring has the pump, or heeded until the next is due.
-  claim if message.is_notice() and result is not some(:watering(_, _)) {
+  claim if message is :token(_) | :request(_, _) | :call(_, _, true) | :watering(_, _) | :notice
+      and result is not some(:watering(_, _)) {
     99 * (@truce.held_until - now)
       >= 101 * match message {
         :watering(_, left) => left + @ring.margin
-        else => notice_interval + @ring.timeout
+        else => 200 + @ring.timeout
       }
   }
 

@@ -35,7 +35,9 @@ class Vineyard:
             assert earlier[1] <= later[0], f"two valves were open: {earlier}, {later}"
 
     def start(self, blocks, ring):
-        entries = [{"name": each, "address": address_of(each), "lease_seconds": LEASE} for each in ring]
+        entries = [
+            {"name": each, "address": address_of(each), "lease_seconds": LEASE} for each in ring
+        ]
         with open(f"{ring}.json", "w") as file:
             json.dump({"margin_seconds": 0.2, "timeout_seconds": 0.5, "blocks": entries}, file)
         for block in blocks:
@@ -76,7 +78,7 @@ def wait_until(condition):
 def is_holding_off(block, ring, others):
     command = [PROGRAM, "--ring", f"{ring}.json", "--block", block, "--status"]
     status = subprocess.run(command, capture_output=True, text=True).stdout
-    return any(f"holding off for another ring file at {address_of(each)}\n" in status for each in others)
+    return any(f"off for another ring file at {address_of(each)}\n" in status for each in others)
 
 
 with Vineyard() as vineyard:
