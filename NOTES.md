@@ -1,16 +1,7 @@
 # Notes
 
 ## Open questions about the spec
-1. **May a ring whose files all match pay this much for rule 9?** It has to behave as before, but it
-   can't know that the files match, so rule 9 was put first in these small ways:
-   - A block says hello before a roll call, and a ring whose timeout is over 1 s still speaks every
-     0.2 s while it waters. Old blocks can't ask new ones, and may be ready to water that soon.
-   - A valve opens up to 1% of a timeout and 2 ms later after a roll call.
-   - If the longest lease and the margin come to under 0.2 s, a start waits as if they came to that.
-   - A block that's relayed the token in its first timeout after starting opens a timeout later.
-2. **Must a replay be harmless during a change of file, even to a controller that hasn't yet held
-   off?** It isn't: a replayed token can let that one water beside the other side, so rule 9 counts
-   it as a late message. The alternative is a timeout's wait at every handover, in every ring.
+None.
 
 ## Rules that must always hold
 1. Under one ring file, two valves are never open at once, whatever is lost, repeated, replayed or
@@ -22,21 +13,27 @@
 4. A late or repeated token never gives a running controller a turn that it has already had.
 5. Nobody waters without a quorum: more than half of the ring, or exactly half with the first block.
    So a ring of two survives the loss of its second controller, but not of its first.
-6. Every live block that's in touch with a quorum gets water, in the ring's order, unless it's
-   holding off for another ring file. A controller that's dead, can't hear or can't be heard is
+6. Every live, unpaused block that's in touch with a quorum gets water, in the ring's order, unless
+   it's holding off for another ring file. A controller that's dead, can't hear or can't be heard is
    skipped, and never stops the others. A broken link may cost a block a turn in these two cases, and
    in no others:
    - It stops hearing the holder during a lease, so its own promise stays with the holder, and
      without that it has no quorum.
    - The block before it is dead, and it can hear neither the last holder nor the blocks just behind
      it, so it doesn't learn in time that the token has moved.
-7. While the turn is remembered, no block waters twice while another that's alive and in touch gets
-   nothing, except in rule 6's two cases.
+7. While the turn is remembered, no block waters twice while another that's alive, unpaused and in
+   touch gets nothing, except in rule 6's two cases.
 8. The ring's key is required, and nobody without it can make up a message that a controller acts
-   on. Anyone may ask for a status.
+   on, or pause or resume anything. Anyone may ask for a status.
 9. Changing the ring file one controller at a time never opens two valves at once, if one file lists
-   every address in the other, and messages make the round trip within the shorter timeout.
+   every address in the other, and messages make the round trip within the shorter timeout. A
+   replayed token counts as a late message, unless its controller has already had to hold off.
 10. Controllers with the wrong file and no quorum of their own never stop the rest from watering.
+11. Once the command has confirmed a pause, no valve that it covers opens until it's resumed, whatever
+    is lost, late or replayed, and whoever loses power. That assumes one ring file, and that state
+    files are kept.
+12. An order overrides those confirmed before it, and a confirmed pause overrides every earlier order.
+13. No order or state file ever lets two valves be open at once.
 
 ## Other rules
 - A controller that never asked for the pump is skipped after the timeout, and not after a whole
@@ -46,9 +43,9 @@
 - A block that was promised the pump, and then died or restarted unheard, has had its turn, since
   nobody can tell whether its valve opened. Any blocks that it had skipped wait for the next round.
 - Replayed datagrams may hold up watering, or cost blocks their turns.
-- If nobody in touch remembers the turn, as after a total power cut, it's forgotten, and watering
-  starts again from the first live block. A controller that turns up later with the old turn makes
-  the turn numbers jump, and the order goes on from the last block that watered.
+- If nobody in touch remembers the turn, as after a total power cut with no state files, it's
+  forgotten, and watering starts again from the first live block. A controller that turns up later
+  with the old turn makes the turn numbers jump, and the order goes on from the last block that watered.
 - A controller that has just started can water on the others' promises, but doesn't count toward a
   quorum until the longest lease must be over.
 - SIGTERM or Ctrl-C shuts the valve and hands the token on at once, with no wait for the lease. Those
@@ -62,8 +59,20 @@
 - A side that loses its quorum still holds the other off until its last lease has been waited out, and
   its last token or request has gone unanswered for a timeout.
 - A block that has held off opens a timeout late the next time that it's handed the token.
+- A ring can't know that its files all match, so every ring pays for rule 9 in these ways:
+  - A block says hello before a roll call, and a ring speaks every 0.2 s while it waters, however long
+    its timeout is.
+  - A valve opens up to 1% of a timeout and 2 ms later after a roll call.
+  - If the longest lease and the margin come to under 0.2 s, a start waits as if they came to that.
+  - A block that's relayed the token in its first timeout after starting opens a timeout later.
+- A paused block takes a timeout to skip, like a dead one, and its controller counts toward the quorum.
+- A valve that a pause shuts has had its turn, and a resumed block waits for its place in the order.
+- After a total power cut, state files keep the pauses, and the order goes on after the block that
+  last watered.
+- A controller that has no state file, or whose last save failed, waters and obeys orders, but doesn't
+  count toward confirming one.
 - A second controller for a block can't take its address, and exits without watering.
 - Names are 1 to 64 letters, digits, hyphens or underscores. Names and addresses are unique, addresses
   are all IPv4 or all IPv6, and times are whole milliseconds.
-- The exit code is 2 for a bad option, key or ring file, and 1 for any other failure, such as a
-  `--status` that got no answer in five tries.
+- The exit code is 2 for a bad option, key, ring file or state file, and 1 for any other failure, such
+  as an order that isn't confirmed, or a `--status` that got no answer in five tries.
