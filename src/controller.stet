@@ -1,7 +1,8 @@
 // One block's controller. It's given each message and the time, and says what to do, without using
 // the network or a clock itself.
 import ./conduct { follows_protocol, frees_every_voter, reports_its_valve }
-import ./message { Memory, Message, Turn }
+import ./message { Memory, Message, Order, Turn }
+import ./pauses { Pauses, is_pause }
 import ./ring { Place, Ring, Span, notice_interval, with_drift }
 import ./roll_call { RollCall }
 import ./ticket { Ticket, Time, Uptime }
@@ -32,12 +33,16 @@ pub fn Action.message(self) -> Message? {
 // The first in line of the callers that have a quorum. It's forgotten soon after its last call.
 data FrontRunner { turn: Turn = 0, until: Time = 0 }
 
+// A turn whose valve a pause has shut, and until when the others would wait for it.
+data ShortTurn { turn: Turn = 0, until: Time = 0 }
+
 pub type Controller {
   pub readonly ring: Ring,
   pub readonly place: Place,
   pub readonly voter: Voter,
   pub readonly valve: Valve,
   pub readonly token: Token,
+  pub readonly pauses: Pauses,
   pub readonly truce: Truce = Truce(),
   pub readonly activity: Activity = :waiting,
   deferred_until: Time = 0,  // A block that's ahead of this one has until then to take the pump.
@@ -46,6 +51,8 @@ pub type Controller {
   promised_turn: Turn = 0,   // what the voter's latest promise was for
   own_turn: Turn? = none,    // this block's latest turn to water, as the ring now numbers it
   front_runner: FrontRunner = FrontRunner {},
+  short_turn: ShortTurn = ShortTurn {},
+  resumed_at: Time = 0,
   resend_at: Time = 0,
   spoke_at: Time = -notice_interval,  // when rings with other files last heard from it
   speak_at: Time? = none,             // when they next have to
@@ -54,6 +61,7 @@ pub type Controller {
 }
   claim @valve.place == @place < @ring.blocks.size
     and @valve.covered_until.size == @ring.blocks.size
+    and @pauses.blocks.size == @ring.blocks.size
   claim (@activity is :watering(_)) == (@valve.lease_end is not none)
   claim @last_opened <= @token.last_watered
   claim if @activity is :asking(turn, _) { turn > @last_opened and owner(@ring, turn) == @place }
@@ -73,7 +81,7 @@ pub fn Controller.new(take ring: Ring, place: Place, run: u64) -> Controller {
 
   voter = Voter(ring, 0)
   valve = Valve(ring, place, run)
-  Controller { ring, place, voter, valve, token: Token(voter.bound_until) }
+  Controller { ring, place, voter, valve, token: Token(voter.bound_until), pauses: Pauses(ring) }
 }
 
 // Returns what has to be done, in order, since the last call.
@@ -83,7 +91,7 @@ pub fn Controller.take_actions(edit self) -> List<Action> { replace(edit @action
 pub fn Controller.wake_at(self) -> Time {
   send_at = min(@resend_at, @speak_at else @resend_at)
   match @activity {
-    :waiting => min(send_at, @call_at())
+    :waiting => if @is_paused() { send_at } else { min(send_at, @call_at()) }
     :calling(_) | :asking(_, _) => send_at
     :watering(_) => min(send_at, @lease_end())
   }
@@ -94,11 +102,11 @@ pub fn Controller.tick(edit self, now: Uptime) {
   claim follows_protocol(old self, self, :nothing, now)
   claim reports_its_valve(old self, self, now)
 
+  if @is_paused() { @stand_down(now) }
   if @activity is :watering(ended) and not @valve.is_open(now) { @pass_token(ended, now) }
   @truce.note_lease(@lease_left(now), now)
 
-  has_token = @token.stage is :passed and owner(@ring, @token.turn) == @place
-  if has_token and @activity is :waiting | :calling(_) {
+  if @has_token() and not @is_paused() and @activity is :waiting | :calling(_) {
     if @truce.doubts_token { @opens_from = now + @ring.time_to_reply() }
     @start_asking(now)
   }
@@ -110,7 +118,7 @@ pub fn Controller.tick(edit self, now: Uptime) {
     @start_calling(now)
   }
 
-  if @activity is :waiting and now >= @call_at() { @start_calling(now) }
+  if @activity is :waiting and not @is_paused() and now >= @call_at() { @start_calling(now) }
 
   prove reports_its_valve(old self, self, now)
   if now >= @resend_at {
@@ -138,6 +146,7 @@ pub fn Controller.receive(edit self, sender: Place, message: Message, now: Uptim
   }
 
   last_watered = @token.last_watered
+  was_paused = @is_paused()
   match message {
     :token(turn) => @hear_token(sender, turn, now)
     :request(turn, request) => @hear_request(turn, request, now)
@@ -148,9 +157,12 @@ pub fn Controller.receive(edit self, sender: Place, message: Message, now: Uptim
     :answer(memory, call) => @hear_answer(sender, memory, call, now)
     :lapsed(turn, request) => @hear_lapsed(turn, request, now)
     :hold(turn) => if turn > @token.last_watered { @defer_to(turn, now) }
+    :shut(turn) => @token.hear_shut(turn, now)
+    :order(order) => if order.run == @valve.run { @pauses.raise(order.scope, order.level) }
     :notice | :hello | :present => {}
   }
 
+  if was_paused and not @is_paused() { @resume(now) }
   @renumber_open_valve(now)
   prove follows_protocol(old self, self, :from_ring(sender, message), now)
   prove reports_its_valve(old self, self, now)
@@ -239,7 +251,40 @@ pub fn Controller.stop(edit self, now: Uptime) {
   }
 }
 
-fn Controller.call_at(self) -> Time { max(@token.call_at(@ring, @place), @deferred_until) }
+// A paused block neither calls nor asks, so the others skip it as they would a dead one.
+fn Controller.is_paused(self) -> Bool { @pauses.covers(@place) }
+
+fn Controller.stand_down(edit self, now: Time) {
+  match @activity {
+    :waiting | :calling(_) => @activity = :waiting
+    :asking(_, _) => @release(now)
+    :watering(turn) => {
+      @short_turn = ShortTurn {
+        turn: @held_turn(),
+        until: @lease_end() + @ring.margin + @ring.timeout,
+      }
+
+      @token.hear_shut(@held_turn(), now)
+      @pass_token(turn, now)
+      @resend_at = now
+    }
+  }
+}
+
+fn Controller.resume(edit self, now: Time) {
+  @resumed_at = now
+
+  // The token has lain here through the pause, and its sender's notice may have ended long ago.
+  if @has_token() { @truce.doubt_token() }
+}
+
+fn Controller.call_at(self) -> Time {
+  max(@token.call_at(@ring, @place, @resumed_at), @deferred_until)
+}
+
+fn Controller.has_token(self) -> Bool {
+  @token.stage is :passed and owner(@ring, @token.turn) == @place
+}
 
 fn Controller.sent_token(self) -> Bool {
   @token.stage is :passed and owner(@ring, @token.turn - 1) == @place
@@ -359,6 +404,8 @@ fn Controller.hear_call(edit self, memory: Memory, call: Ticket, is_backed: Bool
     return
   }
 
+  if @pauses.covers(call.place) { return }
+
   // The caller may not hear the front runner, but any two quorums share a controller that hears
   // both.
   turn = @token.next_turn(@ring, call.place)
@@ -401,6 +448,9 @@ fn Controller.hear_answer(edit self, voter: Place, memory: Memory, call: Ticket,
 }
 
 fn Controller.hear_request(edit self, turn: Turn, request: Ticket, now: Time) {
+  // This is what keeps a paused valve shut if its own controller hasn't heard the order.
+  if @pauses.covers(request.place) { return }
+
   if not @token.hear_claim(turn, now) {
     @bring_up_to_date(request, now)
     return
@@ -488,6 +538,11 @@ fn Controller.resend(edit self, now: Time) {
     }
   }
 
+  // Whoever hasn't heard this is still waiting out the lease.
+  if now < @short_turn.until and @short_turn.turn == @token.last_watered {
+    @actions.push(:broadcast(:shut(@short_turn.turn)))
+  }
+
   match edit @activity {
     :waiting => {}
     :calling(roll) => if now < @deferred_until {
@@ -520,6 +575,11 @@ fn Controller.pass_token(edit self, turn: Turn, now: Time) {
   // The ring may have gone on without it, and even begun again. So it waits and calls, since a call
   // says how old its turn is, and a token doesn't.
   if now >= lease_end + @ring.margin + @ring.timeout { return }
+
+  // The next block may not have heard of the ring's pause yet, and would spend its turn in a
+  // moment.
+  if is_pause(@pauses.ring) { return }
+
   next = @held_turn() + 1
   @token.hear_passed(next, now)
   @actions.push(:broadcast(:token(next)))

@@ -2,7 +2,8 @@
 // faults, so a simulated one still waters in order if just one of these is broken.
 import ./controller { Action, Controller }
 import ./examples { ring_of }
-import ./message { Memory, Message }
+import ./message { Memory, Message, Order }
+import ./pauses { Level, Scope }
 import ./ring { Place, Ring }
 import ./ticket { Ticket, Time }
 
@@ -304,4 +305,38 @@ test "so does one that has held off, but only until it has watered" {
   controller.tick(later + 20_000)
   _ = controller.hear(1, :token(8), later + 30_000)
   expect controller.time_of_opening(later + 30_000) == later + 30_000
+}
+
+fn order_of(scope: Scope, level: Level, run: u64 = 2) -> Message {
+  :order(Order { command: 7, run, scope, level })
+}
+
+test "a paused block's calls and requests get no answer, and those of the others do" {
+  var controller = waiting()
+  _ = controller.hear(0, order_of(:block(1), 1))
+  place = each(1, 3)
+  call = Message.call(Memory { turn: 1, age: 0 }, ticket_of(place), true)
+  expect controller.hear(place, call).is_empty() == (place == 1)
+  expect controller.hear(place, :request(place + 1, ticket_of(place))).is_empty() == (place == 1)
+}
+
+test "a block that's paused while it asks gives its promises back, and doesn't water" {
+  var controller = asking()
+  expect controller.hear(0, order_of(each(Scope.ring, :block(2)), 1))
+    == [:broadcast(:release(ticket_of(2, later + 1)))]
+  expect not controller.opens()
+}
+
+test "an order for another run of the controller isn't obeyed" {
+  var controller = asking()
+  _ = controller.hear(0, order_of(:ring, 1, run: 99))
+  expect controller.opens()
+}
+
+test "a block that was handed the token during a pause gives a timeout's notice once it's resumed" {
+  var controller = waiting()
+  _ = controller.hear(0, order_of(:ring, 1))
+  _ = controller.hear(1, :token(3))
+  _ = controller.hear(0, order_of(:ring, 2))
+  expect controller.activity is :asking(3, _) and not controller.opens()
 }

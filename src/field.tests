@@ -2,7 +2,8 @@
 // rules at every opening, from what the valves do and not from what the controllers believe.
 import random
 import ./controller { Controller }
-import ./message { Message, Turn }
+import ./message { Message, Order, Turn }
+import ./pauses { Level, Scope }
 import ./ring { Place, Ring, Span }
 
 // A machine is known by its place in the field's first file, which lists them all.
@@ -93,6 +94,21 @@ pub fn Field.stop(edit self, place: Place) {
 // Holds a controller up for this long. What's sent to it meanwhile waits, as in a socket.
 pub fn Field.freeze(edit self, place: Place, time: Int) { @machines[place].thaws_at = @now + time }
 
+// Hands an order straight to a controller, if it has power.
+pub fn Field.tell(edit self, place: Place, scope: Scope, level: Level) {
+  @drive(place, (edit controller, now) => {
+    controller.receive(
+      0,
+      :order(Order { command: 0, run: controller.valve.run, scope, level }),
+      now,
+    )
+  })
+}
+
+pub fn Field.tell_all(edit self, scope: Scope, level: Level) {
+  for place in 0..@ring.size() { @tell(place, scope, level) }
+}
+
 // Cuts these blocks off from the rest, in both directions.
 pub fn Field.partition(edit self, side: [Place]) {
   for inside in side {
@@ -112,6 +128,14 @@ pub fn Field.run_until_opens(edit self, place: Place) {
   end = @now + 600_000
   count = @waterings.size
   while not @waterings[count..].any(watering => watering.place == place) { expect @step(end) }
+}
+
+// Runs until there have been this many more waterings, and returns their machines.
+pub fn Field.next_to_water(edit self, count: Size) -> List<Place> {
+  seen = @waterings.size
+  end = @now + 600_000
+  while @waterings.size < seen + count { expect @step(end) }
+  @order_since(0)[seen..].first_items(count)
 }
 
 // Returns the blocks that have opened their valves since then, in order.

@@ -1,6 +1,6 @@
 // The bytes of each message, as README.md lays them out, for the claims in wire.stet. Nothing here
 // runs in the program.
-import ./message { Memory, Message }
+import ./message { Memory, Message, Order }
 import ./ticket { Ticket }
 import ./wire { Envelope }
 
@@ -26,6 +26,8 @@ pub spec fn message_bytes(message: Message) -> List<u8> {
     :notice => [10]
     :hello => [11]
     :present => [12]
+    :shut(turn) => [13] + count_bytes(turn)
+    :order(order) => [14] + order_bytes(order)
   }
 }
 
@@ -37,4 +39,11 @@ pub spec fn ticket_bytes(ticket: Ticket) -> List<u8> {
 
 pub spec fn memory_bytes(memory: Memory) -> List<u8> {
   count_bytes(memory.turn) + count_bytes(memory.age)
+}
+
+pub spec fn order_bytes(order: Order) -> List<u8> {
+  big_endian_bytes(order.command, 8)
+    + big_endian_bytes(order.run, 8)
+    + big_endian_bytes(if order.scope is :block(place) { place + 1 } else { 0 }, 2)
+    + big_endian_bytes(order.level, 4)
 }

@@ -1,4 +1,5 @@
-// What controllers say to each other.
+// What controllers say to each other, and to the grower's command.
+import ./pauses { Level, Scope }
 import ./ring { Ring, Span }
 import ./ticket { Ticket }
 
@@ -7,6 +8,14 @@ pub type Turn = Size
 
 // The latest turn that a controller knows to have watered, and how long ago it opened, at least.
 pub data Memory { turn: Turn, age: Size }
+
+pub data Order {
+  command: u64,  // drawn at random each time that the grower gives an order
+  // The controller's run. No other obeys it, so a recording is no use once that run has ended.
+  run: u64,
+  scope: Scope,
+  level: Level,
+}
 
 pub type Message =
   | token(Turn)                       // The turn before this one is over, and its valve is shut.
@@ -23,10 +32,12 @@ pub type Message =
   | lapsed(Turn, Ticket)
   // The caller has to hold back, because this earlier turn's owner has a quorum.
   | hold(Turn)
+  | shut(Turn)    // A pause has shut this turn's valve.
+  | order(Order)  // from the grower's command
   // The rest are for controllers with another ring file.
-  | notice   // The sender's ring is about to water.
-  | hello    // The sender may ask for the pump in a timeout, if it gets a quorum.
-  | present  // The sender has another ring file than the message that it's replying to.
+  | notice        // The sender's ring is about to water.
+  | hello         // The sender may ask for the pump in a timeout, if it gets a quorum.
+  | present       // The sender has another ring file than the message that it's replying to.
 
 // Returns whether the message shows that the sender's ring is watering, or is about to. A ring that
 // has no quorum sends none of these, once its last token has gone unanswered.
@@ -36,6 +47,7 @@ pub fn Message.is_notice(self) -> Bool {
     :call(_, _, is_backed) => is_backed
     :promise(_) | :release(_) | :answer(_, _) | :lapsed(_, _) | :hold(_) | :hello | :present =>
       false
+    :shut(_) | :order(_) => false
   }
 }
 
@@ -46,12 +58,13 @@ const max_age = 1 << 53
 // Returns whether a controller of this ring could have sent the message.
 pub fn Message.fits(self, ring: Ring) -> Bool {
   match self {
-    :token(turn) | :watering(turn, _) | :hold(turn) => turn <= max_turn
+    :token(turn) | :watering(turn, _) | :hold(turn) | :shut(turn) => turn <= max_turn
     :request(turn, request) | :lapsed(turn, request) =>
       turn <= max_turn and request.place < ring.size()
     :call(memory, call, _) | :answer(memory, call) =>
       memory.turn <= max_turn and memory.age <= max_age and call.place < ring.size()
     :promise(ticket) | :release(ticket) => ticket.place < ring.size()
+    :order(order) => if order.scope is :block(place) { place < ring.size() } else { true }
     :notice | :hello | :present => true
   }
 }

@@ -65,6 +65,15 @@ pub fn Token.hear_used(edit self, memory: Memory, now: Time) {
   self = Token { turn, stage: :watering(now), last_watered: turn, opened_at, overdue_at: now }
 }
 
+// This turn's valve has been shut by a pause, so its lease and the margin needn't be waited for.
+pub fn Token.hear_shut(edit self, turn: Turn, now: Time) {
+  @hear_used(Memory { turn, age: 0 }, now)
+  if turn == @last_watered and @stage is :watering(_) {
+    @stage = :watering(now)
+    @stop_waiting(now)
+  }
+}
+
 pub fn Token.memory(self, now: Time) -> Memory {
   Memory { turn: @last_watered, age: now - @opened_at }
 }
@@ -114,8 +123,9 @@ pub fn Token.next_turn(self, ring: Ring, place: Place) -> Turn {
 
 // Returns when this block starts a roll call if nothing more is heard. Those further back start a
 // little later, so that most of a large ring hears a nearer block's call first, and keeps quiet.
-pub fn Token.call_at(self, ring: Ring, place: Place) -> Time {
-  @overdue_at + ring.resend_interval() + @stagger(ring, place)
+// A token that fell due during a pause is overdue from the end of it.
+pub fn Token.call_at(self, ring: Ring, place: Place, resumed_at: Time = 0) -> Time {
+  max(@overdue_at, resumed_at) + ring.resend_interval() + @stagger(ring, place)
 }
 
 // Returns whether this block's roll call has gone on for long enough. Each block ahead gets a

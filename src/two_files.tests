@@ -165,14 +165,6 @@ test "nor if a side that's holding off is played a recording of itself watering"
   }
 }
 
-// Runs until there have been this many more waterings, and returns their machines.
-fn Field.next_to_water(edit self, count: Size) -> List<Place> {
-  seen = @waterings.size
-  end = @now + 600_000
-  while @waterings.size < seen + count { expect @step(end) }
-  @order_since(0)[seen..].first_items(count)
-}
-
 // Expects just these machines to water, in the file's order, for two rounds.
 fn Field.expect_rounds(edit self, file: Size, side: [Place]) {
   round = @files[file].machines.filter(machine => side.has(machine))

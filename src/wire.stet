@@ -1,8 +1,9 @@
 // A message as a signed datagram. README.md has the layout.
 import cursor
 import sha256
-import ./layout { count_bytes, envelope_bytes, memory_bytes, ticket_bytes }
-import ./message { Memory, Message, Turn }
+import ./layout { count_bytes, envelope_bytes, memory_bytes, order_bytes, ticket_bytes }
+import ./message { Memory, Message, Order, Turn }
+import ./pauses { Scope }
 import ./ring { Place, Span }
 import ./ticket { Ticket }
 
@@ -22,6 +23,8 @@ table Kind | code: u8 {
   notice   | 10
   hello    | 11
   present  | 12
+  shut     | 13
+  order    | 14
 }
 
 pub data Envelope {
@@ -114,6 +117,14 @@ fn encode(envelope: Envelope) -> List<u8> {
     :notice => bytes.push(Kind.notice.code)
     :hello => bytes.push(Kind.hello.code)
     :present => bytes.push(Kind.present.code)
+    :shut(turn) => {
+      bytes.push(Kind.shut.code)
+      bytes.put_be64(u64(turn))
+    }
+    :order(order) => {
+      bytes.push(Kind.order.code)
+      put_order(edit bytes, order)
+    }
   }
 
   bytes
@@ -132,6 +143,15 @@ fn put_memory(edit bytes: List<u8>, memory: Memory) {
 
   bytes.put_be64(u64(memory.turn))
   bytes.put_be64(u64(memory.age))
+}
+
+fn put_order(edit bytes: List<u8>, order: Order) {
+  claim bytes == old bytes + order_bytes(order)
+
+  bytes.put_be64(order.command)
+  bytes.put_be64(order.run)
+  bytes.put_be16(if order.scope is :block(place) { u16(place + 1) } else { 0 })
+  bytes.put_be32(order.level)
 }
 
 fn decode(bytes: [u8]) -> Envelope {
@@ -158,6 +178,8 @@ fn decode(bytes: [u8]) -> Envelope {
     :notice => :notice
     :hello => :hello
     :present => :present
+    :shut => :shut(read_count(edit input))
+    :order => :order(read_order(edit input))
   }
 
   if not input.is_at_end() { fail Rejection.malformed }
@@ -196,4 +218,24 @@ fn read_memory(edit input: cursor.Cursor) -> Memory {
   }
 
   Memory { turn: read_count(edit input), age: read_count(edit input) }
+}
+
+fn read_order(edit input: cursor.Cursor) -> Order {
+  claim every sent: Order {
+    if (old input.rest).starts_with(order_bytes(sent)) {
+      succeeds and result == sent and old input.rest == order_bytes(sent) + input.rest
+    }
+  }
+
+  Order {
+    command: input.be64(),
+    run: input.be64(),
+    scope: read_scope(edit input),
+    level: input.be32(),
+  }
+}
+
+fn read_scope(edit input: cursor.Cursor) -> Scope {
+  number = input.be16()
+  if number == 0 { :ring } else { :block(Place.of(number - 1) else fail Rejection.malformed) }
 }

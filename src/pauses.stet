@@ -1,0 +1,34 @@
+// What the grower has paused, as far as one controller knows.
+import ./ring { Place, Ring, max_blocks }
+
+// What an order applies to.
+pub type Scope = ring | block(Place)
+
+// The orders for one scope are numbered, and the highest stands. An odd level is a pause, an even
+// one is a resume, and 0 means that there has been no order.
+pub type Level = u32
+
+pub fn is_pause(level: Level) -> Bool { level % 2 == 1 }
+
+pub type Levels = List<Level> where it.size <= max_blocks
+
+pub data Pauses { ring: Level, blocks: Levels }
+
+pub fn Pauses.new(ring: Ring) -> Pauses { Pauses { ring: 0, blocks: List.filled(ring.size(), 0) } }
+
+pub fn Pauses.level(self, scope: Scope) -> Level {
+  match scope {
+    :ring => @ring
+    :block(place) => @blocks[place]
+  }
+}
+
+// Returns whether this block's valve has to stay shut.
+pub fn Pauses.covers(self, place: Place) -> Bool { is_pause(@ring) or is_pause(@blocks[place]) }
+
+pub fn Pauses.raise(edit self, scope: Scope, level: Level) {
+  match scope {
+    :ring => @ring = max(@ring, level)
+    :block(place) => @blocks[place] = max(@blocks[place], level)
+  }
+}
