@@ -33,12 +33,14 @@ test "a controller answers a status request" {
   with_lone_controller(() => {
     wait(20s)
     expect send([1; 100]) == ""
-    [block, lease, valve, token, pump, ignored] =
-      send(status.request()).lines()[..] else panic("a report has six lines")
+    [block, lease, valve, token, pump, ignored, paused] =
+      send(status.request()).lines()[..] else panic("a report has seven lines")
     expect block == "block: north (1 of 1)" and lease == "lease: 10s"
     expect valve.starts_with("valve: open for 7.") and token == "token: turn 1, held by north"
     expect pump.starts_with("pump: promised to north for up to 13.")
     expect ignored == "ignored: 1 without the key, 0 from another ring file"
+    expect paused == "paused: ring no, this block no, other blocks 0"
+    expect send("status".pad_end(512)).lines().last() == paused
   })
 }
 

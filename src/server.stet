@@ -129,7 +129,8 @@ fn Server.serve(edit self) {
 
 fn Server.handle_datagram(edit self, datagram: [u8], peer: net.Peer) {
   if status.is_request(datagram) {
-    @reply(peer, status.report(@controller, @ignored, @rival, @now()))
+    report = status.report(@controller, @ignored, @rival, @now())
+    @reply(peer, report.first_bytes(datagram.size))
     return
   }
 

@@ -100,7 +100,7 @@ test "only a promise with the ring's key and file, from one of its blocks, opens
     for impostor in impostors { expect not opens_valve(impostor) }
     expect opens_valve(wire.seal(key, genuine))
     expect run_command("--ring ring.json --block north --status").stdout
-      .ends_with("ignored: 2 without the key, 3 from another ring file\n")
+      .contains("\nignored: 2 without the key, 3 from another ring file\n")
   })
 }
 

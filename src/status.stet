@@ -1,20 +1,24 @@
 // The grower's status request, and its reply. Both are plain text.
 import addr
 import ./controller { Controller }
+import ./pauses { is_pause }
 import ./ticket { Time }
 import ./token { owner }
 
-// A request is padded with spaces to this size, and no reply is longer. Otherwise a forged sender
-// could use the controllers to flood someone else.
-pub const request_size = 512
+// A request is padded with spaces, and its reply is no longer. Otherwise a forged sender could use
+// the controllers to flood someone else.
+const min_request_size = 512
+
+// This is enough for the longest report.
+pub const request_size = 576
 
 pub fn request() -> Text { "status".pad_end(request_size) }
 
 pub fn is_request(datagram: [u8]) -> Bool {
   claim never panics
-  claim if result { datagram.size >= request_size }
+  claim if result { datagram.size >= min_request_size }
 
-  datagram.size >= request_size and datagram.trim() == "status"
+  datagram.size >= min_request_size and datagram.trim() == "status"
 }
 
 // Counts of the datagrams that were ignored since the start. They show a grower which setting
@@ -31,6 +35,7 @@ pub fn report(controller: Controller, ignored: Ignored, rival: addr.Endpoint?, n
     token: {describe_token(controller, now)}
     pump: {describe_promise(controller, now)}
     ignored: {ignored.unsigned} without the key, {ignored.other_ring} from another ring file
+    paused: {describe_pauses(controller)}
 
     """
 }
@@ -55,6 +60,7 @@ fn describe_token(controller: Controller, now: Time) -> Text {
     :passed => "turn {token.turn}, passed to {name}"
     :claimed => "turn {token.turn}, claimed by {name}"
     :watering(ends) if now < ends => "turn {token.turn}, held by {name}"
+    :watering(_) if is_pause(controller.pauses.ring) => "turn {token.turn}, last held by {name}"
     :watering(_) => "turn {token.turn}, overdue from {name}"
   }
 }
@@ -65,4 +71,15 @@ fn describe_promise(controller: Controller, now: Time) -> Text {
   left = Duration.from_ms(voter.bound_until - now)
   request = voter.promised else return "may be in use by an unknown holder for {left} more"
   "promised to {controller.ring.blocks[request.place].name} for up to {left} more"
+}
+
+fn describe_pauses(controller: Controller) -> Text {
+  pauses = controller.pauses
+  is_own = is_pause(pauses.blocks[controller.place])
+  others = pauses.blocks.count(is_pause) - if is_own { 1 } else { 0 }
+  "ring {yes_or_no(is_pause(pauses.ring))}, this block {yes_or_no(is_own)}, other blocks {others}"
+}
+
+fn yes_or_no(answer: Bool) -> Str {
+  if answer { "yes" } else { "no" }
 }

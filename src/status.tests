@@ -1,5 +1,6 @@
 import ./examples { ring_of }
-import ./message { Message }
+import ./message { Message, Order }
+import ./pauses { Level, Scope }
 import ./ring { Block, Ring, max_blocks, max_span }
 import ./ticket { Ticket }
 
@@ -54,6 +55,24 @@ test "a report names another ring file's controller for just as long as this one
   expect summary(controller, 30_301).starts_with("valve: shut;")
 }
 
+fn Controller.obey(edit self, scope: Scope, level: Level, now: Time = 0) {
+  @receive(0, :order(Order { command: 0, run: @valve.run, scope, level }), now)
+}
+
+fn last_line(controller: Controller) -> Text { report(controller, Ignored {}, none, 0).lines()[6] }
+
+test "a report tells the ring's pause from this block's and the others'" {
+  var controller = Controller(ring_of([7000, 7000, 7000]), 1, 22)
+  expect last_line(controller) == "paused: ring no, this block no, other blocks 0"
+  controller.obey(:ring, 1)
+  expect last_line(controller) == "paused: ring yes, this block no, other blocks 0"
+  for place in 0..3 { controller.obey(:block(place), 1) }
+  controller.obey(:ring, 2)
+  expect last_line(controller) == "paused: ring no, this block yes, other blocks 2"
+  controller.obey(:block(1), 2)
+  expect last_line(controller) == "paused: ring no, this block no, other blocks 2"
+}
+
 test "the longest report is no longer than a request" {
   blocks = List.filled(max_blocks, Block { name: "n".repeat(64), lease: max_span - 1 })
   var controller = Controller(Ring { blocks, margin: max_span, timeout: max_span }, 255, 1)
@@ -61,11 +80,13 @@ test "the longest report is no longer than a request" {
   ask = Ticket { place: 255, run: 1, time: now }
   controller.receive(0, :token(1 << 53), now)
   controller.receive(255, :request(1 << 53, ask), now)
+  for place in 0..255 { controller.obey(:block(place), 1, now) }
   most = Ignored { unsigned: Int.max_value(), other_ring: Int.max_value() }
   longest = report(controller, most, rival, now)
   expect longest.count("n".repeat(64)) == 3 and longest.size <= request_size
 
   _ = controller.receive_from_other_ring(:notice, now)
+  for scope in [Scope.ring, :block(255)] { controller.obey(scope, 1, now) }
   held = report(controller, most, rival, now)
   expect held.contains("{rival}") and held.count("n".repeat(64)) == 3 and held.size <= request_size
 }
@@ -77,6 +98,6 @@ test "whatever a controller has heard, it can report" (steps: List<(u8, Message,
     now += delay
     if heard.fits(controller.ring) { controller.receive(sender % 3, heard, now) }
     reported = report(controller, Ignored {}, rival, now)
-    expect reported.lines().size == 6 and reported.size <= request_size
+    expect reported.lines().size == 7 and reported.size <= request_size
   }
 }
