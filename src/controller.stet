@@ -1,7 +1,7 @@
 // One block's controller. It's given each message and the time, and says what to do, without using
 // the network or a clock itself.
 import ./conduct { follows_protocol, frees_every_voter, reports_its_valve }
-import ./message { Memory, Message, Order, Turn }
+import ./message { Gossip, Memory, Message, Turn }
 import ./pauses { Pauses, is_pause }
 import ./ring { Place, Ring, Span, notice_interval, with_drift }
 import ./roll_call { RollCall }
@@ -53,6 +53,7 @@ pub type Controller {
   front_runner: FrontRunner = FrontRunner {},
   short_turn: ShortTurn = ShortTurn {},
   resumed_at: Time = 0,
+  gossip_to: Place,  // who is next to be sent its pauses
   resend_at: Time = 0,
   spoke_at: Time = -notice_interval,  // when rings with other files last heard from it
   speak_at: Time? = none,             // when they next have to
@@ -81,7 +82,18 @@ pub fn Controller.new(take ring: Ring, place: Place, run: u64) -> Controller {
 
   voter = Voter(ring, 0)
   valve = Valve(ring, place, run)
-  Controller { ring, place, voter, valve, token: Token(voter.bound_until), pauses: Pauses(ring) }
+
+  // Each starts at a random place, so that no controller goes long without hearing from one.
+  gossip_to = Int(run % u64(ring.size()))
+  Controller {
+    ring,
+    place,
+    voter,
+    valve,
+    token: Token(voter.bound_until),
+    pauses: Pauses(ring),
+    gossip_to,
+  }
 }
 
 // Returns what has to be done, in order, since the last call.
@@ -159,6 +171,7 @@ pub fn Controller.receive(edit self, sender: Place, message: Message, now: Uptim
     :hold(turn) => if turn > @token.last_watered { @defer_to(turn, now) }
     :shut(turn) => @token.hear_shut(turn, now)
     :order(order) => if order.run == @valve.run { @pauses.raise(order.scope, order.level) }
+    :gossip(gossip) => @hear_gossip(sender, gossip)
     :notice | :hello | :present => {}
   }
 
@@ -527,7 +540,22 @@ fn Controller.hear_release(edit self, release: Ticket, now: Time) {
   }
 }
 
+fn Controller.hear_gossip(edit self, sender: Place, gossip: Gossip) {
+  if gossip.for_run == @valve.run { @pauses.merge(gossip.pauses) }
+  if gossip.pauses != @pauses { @send_gossip(sender, gossip.from_run) }
+}
+
+fn Controller.send_gossip(edit self, to: Place, for_run: u64) {
+  @actions.push(:send(to, :gossip(Gossip { from_run: @valve.run, for_run, pauses: @pauses })))
+}
+
 fn Controller.resend(edit self, now: Time) {
+  if @pauses.has_orders() {
+    // It doesn't know the other's run, so it gives its own.
+    @send_gossip(@gossip_to, @valve.run)
+    @gossip_to = (@gossip_to + 1) % @ring.size()
+  }
+
   if @token.is_worth_sending(@ring, now) {
     // The others pass it on too, in case its sender has died or can't reach its owner.
     token = Message.token(@token.turn)

@@ -1,5 +1,6 @@
 import random
 import ./examples { ring_of }
+import ./message { Order }
 import ./ring { Span }
 import ./field { Field, Packet, Weather, max_lateness }
 
@@ -263,6 +264,9 @@ test "a message about a block or a turn that can't exist doesn't fit the ring" {
     :token((1 << 53) + 1),
     :hold((1 << 53) + 1),
     :watering((1 << 53) + 1, 1),
+    :shut((1 << 53) + 1),
+    :order(Order { command: 1, run: 1, scope: :block(3), level: 1 }),
+    :gossip(Gossip { from_run: 1, for_run: 1, pauses: Pauses { ring: 1, blocks: [0, 0] } }),
   ]
 
   expect misfits.all(misfit => not misfit.fits(trio))

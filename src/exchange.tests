@@ -2,8 +2,8 @@
 // faults, so a simulated one still waters in order if just one of these is broken.
 import ./controller { Action, Controller }
 import ./examples { ring_of }
-import ./message { Memory, Message, Order }
-import ./pauses { Level, Scope }
+import ./message { Gossip, Memory, Message, Order }
+import ./pauses { Level, Pauses, Scope }
 import ./ring { Place, Ring }
 import ./ticket { Ticket, Time }
 
@@ -339,4 +339,14 @@ test "a block that was handed the token during a pause gives a timeout's notice 
   _ = controller.hear(1, :token(3))
   _ = controller.hear(0, order_of(:ring, 2))
   expect controller.activity is :asking(3, _) and not controller.opens()
+}
+
+test "gossip is obeyed only by the run that it's for, and answered only if the two then differ" {
+  var controller = waiting()
+  none_yet = copy controller.pauses
+  gossip = Gossip { from_run: 4, for_run: 99, pauses: Pauses { ..none_yet, ring: 2 } }
+  expect controller.hear(4, :gossip(gossip))
+    == [:send(4, :gossip(Gossip { from_run: 2, for_run: 4, pauses: none_yet }))]
+  expect controller.hear(4, :gossip(Gossip { ..gossip, for_run: 2 })).is_empty()
+  expect controller.pauses == gossip.pauses
 }

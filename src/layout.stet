@@ -1,6 +1,7 @@
 // The bytes of each message, as README.md lays them out, for the claims in wire.stet. Nothing here
 // runs in the program.
-import ./message { Memory, Message, Order }
+import ./message { Gossip, Memory, Message, Order }
+import ./pauses { Level }
 import ./ticket { Ticket }
 import ./wire { Envelope }
 
@@ -28,6 +29,7 @@ pub spec fn message_bytes(message: Message) -> List<u8> {
     :present => [12]
     :shut(turn) => [13] + count_bytes(turn)
     :order(order) => [14] + order_bytes(order)
+    :gossip(gossip) => [15] + gossip_bytes(gossip)
   }
 }
 
@@ -46,4 +48,15 @@ pub spec fn order_bytes(order: Order) -> List<u8> {
     + big_endian_bytes(order.run, 8)
     + big_endian_bytes(if order.scope is :block(place) { place + 1 } else { 0 }, 2)
     + big_endian_bytes(order.level, 4)
+}
+
+pub spec fn gossip_bytes(gossip: Gossip) -> List<u8> {
+  big_endian_bytes(gossip.from_run, 8)
+    + big_endian_bytes(gossip.for_run, 8)
+    + big_endian_bytes(gossip.pauses.ring, 4)
+    + levels_bytes(gossip.pauses.blocks)
+}
+
+pub spec fn levels_bytes(levels: [Level]) -> List<u8> {
+  levels.flat_map(level => big_endian_bytes(level, 4))
 }

@@ -1,5 +1,5 @@
 // What controllers say to each other, and to the grower's command.
-import ./pauses { Level, Scope }
+import ./pauses { Level, Pauses, Scope }
 import ./ring { Ring, Span }
 import ./ticket { Ticket }
 
@@ -16,6 +16,10 @@ pub data Order {
   scope: Scope,
   level: Level,
 }
+
+// All the orders that the sender knows of. As with an order, only the run that it's for obeys it.
+// Whoever knows otherwise replies with its own, so three of these bring two controllers to agree.
+pub data Gossip { from_run: u64, for_run: u64, pauses: Pauses }
 
 pub type Message =
   | token(Turn)                       // The turn before this one is over, and its valve is shut.
@@ -34,10 +38,11 @@ pub type Message =
   | hold(Turn)
   | shut(Turn)    // A pause has shut this turn's valve.
   | order(Order)  // from the grower's command
+  | gossip(Gossip)
   // The rest are for controllers with another ring file.
-  | notice        // The sender's ring is about to water.
-  | hello         // The sender may ask for the pump in a timeout, if it gets a quorum.
-  | present       // The sender has another ring file than the message that it's replying to.
+  | notice   // The sender's ring is about to water.
+  | hello    // The sender may ask for the pump in a timeout, if it gets a quorum.
+  | present  // The sender has another ring file than the message that it's replying to.
 
 // Returns whether the message shows that the sender's ring is watering, or is about to. A ring that
 // has no quorum sends none of these, once its last token has gone unanswered.
@@ -47,7 +52,7 @@ pub fn Message.is_notice(self) -> Bool {
     :call(_, _, is_backed) => is_backed
     :promise(_) | :release(_) | :answer(_, _) | :lapsed(_, _) | :hold(_) | :hello | :present =>
       false
-    :shut(_) | :order(_) => false
+    :shut(_) | :order(_) | :gossip(_) => false
   }
 }
 
@@ -65,6 +70,7 @@ pub fn Message.fits(self, ring: Ring) -> Bool {
       memory.turn <= max_turn and memory.age <= max_age and call.place < ring.size()
     :promise(ticket) | :release(ticket) => ticket.place < ring.size()
     :order(order) => if order.scope is :block(place) { place < ring.size() } else { true }
+    :gossip(gossip) => gossip.pauses.blocks.size == ring.size()
     :notice | :hello | :present => true
   }
 }

@@ -32,3 +32,12 @@ pub fn Pauses.raise(edit self, scope: Scope, level: Level) {
     :block(place) => @blocks[place] = max(@blocks[place], level)
   }
 }
+
+pub fn Pauses.merge(edit self, other: Pauses) {
+  require other.blocks.size == @blocks.size
+
+  @ring = max(@ring, other.ring)
+  @blocks = List.filled_by(@blocks.size, place => max(@blocks[place], other.blocks[place]))
+}
+
+pub fn Pauses.has_orders(self) -> Bool { @ring > 0 or @blocks.any(level => level > 0) }

@@ -2,7 +2,7 @@
 import random
 import ./examples { ring_of }
 import ./field { Field, Weather }
-import ./pauses { Scope }
+import ./pauses { Pauses, Scope }
 
 // Returns five blocks with long leases, 1 s after the second has opened.
 fn early_in_second_lease(seed: Int = 0) -> Field {
@@ -107,4 +107,37 @@ test "or if the pause came in the very millisecond that the lease ended" {
   field.tell_all(:ring, 2)
   resumed_at = field.now
   expect field.next_to_water(1) == [2] and field.now - resumed_at <= 3000
+}
+
+fn Field.agrees_on(self, pauses: Pauses) -> Bool {
+  @machines.all(machine => machine.controller?.pauses == pauses)
+}
+
+test "controllers that heard different orders come to agree, even along a line" (seed: Int) {
+  var field = early_in_second_lease(seed)
+  for place in 0..5 {
+    for other in place + 2..5 { field.cut_links.extend([(place, other), (other, place)]) }
+  }
+
+  field.tell(0, :block(4), 1)
+  field.tell(0, :block(2), 1)
+  field.tell(4, :block(2), 2)
+  field.run_for(5000)
+  expect field.agrees_on(Pauses { ring: 0, blocks: [0, 0, 2, 0, 1] })
+}
+
+test "a block that missed its pause never waters, and catches up within a timeout or two" (
+  seed: Int,
+) {
+  var field = early_in_second_lease(seed)
+  field.power_off(2)
+  field.tell_all(:block(2), 1)
+
+  // It starts just in time for the token.
+  field.run_for(19_000)
+  field.power_on(2)
+  field.run_for(1100)
+  expect field.agrees_on(Pauses { ring: 0, blocks: [0, 0, 1, 0, 0] })
+  field.run_until_opens(4)
+  expect field.order_since(0) == [0, 1, 3, 4]
 }

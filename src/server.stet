@@ -13,7 +13,8 @@ import ./status
 import ./ticket { Time }
 import ./wire { Envelope }
 
-const max_datagram_size = 1024
+// The gossip of the largest ring takes 1087 bytes.
+const max_datagram_size = 1200
 
 // A send only waits if the system's buffer is full. Losing the message is better than falling
 // behind.

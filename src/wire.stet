@@ -1,10 +1,12 @@
 // A message as a signed datagram. README.md has the layout.
 import cursor
 import sha256
-import ./layout { count_bytes, envelope_bytes, memory_bytes, order_bytes, ticket_bytes }
-import ./message { Memory, Message, Order, Turn }
-import ./pauses { Scope }
-import ./ring { Place, Span }
+import ./layout {
+  count_bytes, envelope_bytes, gossip_bytes, levels_bytes, memory_bytes, order_bytes, ticket_bytes,
+}
+import ./message { Gossip, Memory, Message, Order, Turn }
+import ./pauses { Level, Levels, Pauses, Scope }
+import ./ring { Place, Span, max_blocks }
 import ./ticket { Ticket }
 
 const version: u8 = 1
@@ -25,6 +27,7 @@ table Kind | code: u8 {
   present  | 12
   shut     | 13
   order    | 14
+  gossip   | 15
 }
 
 pub data Envelope {
@@ -125,6 +128,10 @@ fn encode(envelope: Envelope) -> List<u8> {
       bytes.push(Kind.order.code)
       put_order(edit bytes, order)
     }
+    :gossip(gossip) => {
+      bytes.push(Kind.gossip.code)
+      put_gossip(edit bytes, gossip)
+    }
   }
 
   bytes
@@ -154,6 +161,15 @@ fn put_order(edit bytes: List<u8>, order: Order) {
   bytes.put_be32(order.level)
 }
 
+fn put_gossip(edit bytes: List<u8>, gossip: Gossip) {
+  claim bytes == old bytes + gossip_bytes(gossip)
+
+  bytes.put_be64(gossip.from_run)
+  bytes.put_be64(gossip.for_run)
+  bytes.put_be32(gossip.pauses.ring)
+  for level in gossip.pauses.blocks { bytes.put_be32(level) }
+}
+
 fn decode(bytes: [u8]) -> Envelope {
   claim every sent: Envelope {
     if bytes == envelope_bytes(sent) { succeeds and result == sent }
@@ -180,6 +196,7 @@ fn decode(bytes: [u8]) -> Envelope {
     :present => :present
     :shut => :shut(read_count(edit input))
     :order => :order(read_order(edit input))
+    :gossip => :gossip(read_gossip(edit input))
   }
 
   if not input.is_at_end() { fail Rejection.malformed }
@@ -238,4 +255,33 @@ fn read_order(edit input: cursor.Cursor) -> Order {
 fn read_scope(edit input: cursor.Cursor) -> Scope {
   number = input.be16()
   if number == 0 { :ring } else { :block(Place.of(number - 1) else fail Rejection.malformed) }
+}
+
+fn read_gossip(edit input: cursor.Cursor) -> Gossip {
+  claim every sent: Gossip {
+    if old input.rest == gossip_bytes(sent) {
+      succeeds and result == sent and input.rest.is_empty()
+    }
+  }
+
+  from_run = input.be64()
+  for_run = input.be64()
+  Gossip {
+    from_run,
+    for_run,
+    pauses: Pauses { ring: input.be32(), blocks: read_levels(edit input) },
+  }
+}
+
+// They fill the rest of the message.
+fn read_levels(edit input: cursor.Cursor) -> Levels {
+  claim every sent: Levels {
+    if old input.rest == levels_bytes(sent) {
+      succeeds and result == sent and input.rest.is_empty()
+    }
+  }
+
+  var levels = List<Level>()
+  while not input.is_at_end() and levels.size < max_blocks { levels.push(input.be32()) }
+  levels
 }
