@@ -1,6 +1,7 @@
 // One block's controller. It's given each message and the time, and says what to do, without using
 // the network or a clock itself.
 import ./conduct { follows_protocol, frees_every_voter, reports_its_valve }
+import ./keeper { Keeper, State }
 import ./message { Gossip, Memory, Message, Turn }
 import ./pauses { Pauses, is_pause }
 import ./ring { Place, Ring, Span, notice_interval, with_drift }
@@ -43,6 +44,7 @@ pub type Controller {
   pub readonly valve: Valve,
   pub readonly token: Token,
   pub readonly pauses: Pauses,
+  pub readonly keeper: Keeper,
   pub readonly truce: Truce = Truce(),
   pub readonly activity: Activity = :waiting,
   deferred_until: Time = 0,  // A block that's ahead of this one has until then to take the pump.
@@ -77,9 +79,12 @@ pub type Controller {
   }
 
 // Its clock starts at 0. `run` has to differ from that of every other start, on any controller.
-pub fn Controller.new(take ring: Ring, place: Place, run: u64) -> Controller {
+// `saved` is what its state file holds, if it has one.
+pub fn Controller.new(take ring: Ring, place: Place, run: u64, saved: State? = none) -> Controller {
   require place < ring.size()
+  require if saved is some(state) { state.pauses.blocks.size == ring.size() }
 
+  start = saved else State { pauses: Pauses(ring), last_watered: 0 }
   voter = Voter(ring, 0)
   valve = Valve(ring, place, run)
 
@@ -90,14 +95,24 @@ pub fn Controller.new(take ring: Ring, place: Place, run: u64) -> Controller {
     place,
     voter,
     valve,
-    token: Token(voter.bound_until),
-    pauses: Pauses(ring),
+    token: Token(voter.bound_until, start.last_watered),
+    pauses: start.pauses,
+    keeper: Keeper(saved is not none),
     gossip_to,
   }
 }
 
 // Returns what has to be done, in order, since the last call.
 pub fn Controller.take_actions(edit self) -> List<Action> { replace(edit @actions, []) }
+
+// Returns what to put in the state file, if a save is due. `end_save` has to be told how it went.
+pub fn Controller.begin_save(edit self, now: Uptime) -> State? {
+  @keeper.begin_save(@pauses, @token.last_watered, now)
+}
+
+pub fn Controller.end_save(edit self, is_saved: Bool, now: Uptime) {
+  @keeper.end_save(@ring, is_saved, now)
+}
 
 // Returns when `tick` is next needed, unless a message comes first.
 pub fn Controller.wake_at(self) -> Time {
@@ -163,7 +178,7 @@ pub fn Controller.receive(edit self, sender: Place, message: Message, now: Uptim
     :token(turn) => @hear_token(sender, turn, now)
     :request(turn, request) => @hear_request(turn, request, now)
     :promise(request) => @hear_promise(sender, request, now)
-    :watering(turn, left) => @token.hear_watering(@ring, turn, left, now)
+    :watering(turn, left) => @hear_watering(sender, turn, left, now)
     :release(release) => @hear_release(release, now)
     :call(memory, call, is_backed) => @hear_call(memory, call, is_backed, now)
     :answer(memory, call) => @hear_answer(sender, memory, call, now)
@@ -408,6 +423,16 @@ fn Controller.hear_token(edit self, sender: Place, turn: Turn, now: Time) {
   is_relayed = owner(@ring, turn) != (sender + 1) % @ring.size()
   if is_relayed and now < @ring.timeout { @truce.doubt_token() }
   @token.hear_passed(turn, now)
+}
+
+// If the ring forgot the turn that's in this state file, the holder has to hear of it while its
+// valve is open. At the handover, it would pass for the last to water.
+fn Controller.hear_watering(edit self, sender: Place, turn: Turn, left: Span, now: Time) {
+  if @token.stage is :remembered and turn < @token.last_watered {
+    @actions.push(:send(sender, :answer(@token.memory(now), @valve.request(now))))
+  }
+
+  @token.hear_watering(@ring, turn, left, now)
 }
 
 fn Controller.hear_call(edit self, memory: Memory, call: Ticket, is_backed: Bool, now: Time) {

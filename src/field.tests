@@ -2,8 +2,9 @@
 // rules at every opening, from what the valves do and not from what the controllers believe.
 import random
 import ./controller { Controller }
+import ./keeper { State }
 import ./message { Message, Order, Turn }
-import ./pauses { Level, Scope }
+import ./pauses { Level, Pauses, Scope }
 import ./ring { Place, Ring, Span }
 
 // A machine is known by its place in the field's first file, which lists them all.
@@ -14,10 +15,18 @@ pub data RingFile {
   weather_abroad: Weather? = none,
 }
 
+pub data Disk {
+  state: State? = none,  // none if there's no state file
+  delay: Int = 10,       // how long a save takes
+  is_broken: Bool = false,
+  done_at: Int? = none,  // when the save that's under way ends
+}
+
 // Times here are true ones, in milliseconds.
 pub data Machine {
   controller: Controller? = none,  // none while it has no power
   file: Size = 0,
+  disk: Disk = Disk {},
   started_at: Int = 0,
   clock_percent: Int = 100,
   thaws_at: Int = 0,  // It does nothing until then, though its clock and its valve's timer run.
@@ -71,8 +80,16 @@ pub fn Field.new(ring: Ring, seed: Int = 0) -> Field {
 
 pub fn Field.power_on(edit self, place: Place, clock_percent: Int = 100, file: Size = 0) {
   @power_off(place)
-  controller = Controller(@files[file].ring, @files[file].place_of(place), @rng.next())
-  @machines[place] = Machine { controller, file, started_at: @now, clock_percent }
+  disk = copy @machines[place].disk
+  controller = Controller(@files[file].ring, @files[file].place_of(place), @rng.next(), disk.state)
+  @machines[place] = Machine { controller, file, disk, started_at: @now, clock_percent }
+}
+
+// Starts a controller again, with a new state file.
+pub fn Field.give_state_file(edit self, place: Place, file: Size = 0) {
+  @power_off(place)
+  @machines[place].disk.state = State { pauses: Pauses(@files[file].ring), last_watered: 0 }
+  @power_on(place, file: file)
 }
 
 fn RingFile.place_of(self, machine: Place) -> Place {
@@ -80,7 +97,10 @@ fn RingFile.place_of(self, machine: Place) -> Place {
 }
 
 pub fn Field.power_off(edit self, place: Place) {
-  @machines[place].controller = none
+  // A save that's cut short may or may not have reached the disk.
+  edit machine = @machines[place]
+  if machine.disk.done_at.take() is not none and @rng.chance(0.5) { machine.write_state() }
+  machine.controller = none
   for edit watering in @waterings {
     if watering.place == place and watering.shut_at is none { watering.shut_at = @now }
   }
@@ -159,6 +179,7 @@ pub fn Field.step(edit self, end: Int) -> Bool {
   if arrival < wakes[sleeper] and @in_flight.pop() is some(packet) {
     @deliver(packet)
   } else {
+    @machines[sleeper].finish_save(@now)
     @drive(sleeper, (edit controller, now) => controller.tick(now))
   }
 
@@ -190,7 +211,22 @@ fn Machine.clock(self, now: Int) -> Int { (now - @started_at) * @clock_percent /
 
 fn Machine.wake_at(self) -> Int? {
   due = @started_at + ((try @controller?.wake_at()) * 100).ceil_div(@clock_percent)
-  max(due, @thaws_at)
+  max(min(due, @disk.done_at else due), @thaws_at)
+}
+
+fn Machine.write_state(edit self) {
+  if not @disk.is_broken and @controller is some(controller) {
+    @disk.state = controller.keeper.saving
+  }
+}
+
+fn Machine.finish_save(edit self, now: Int) {
+  done_at = @disk.done_at else return
+  if now < done_at { return }
+  @disk.done_at = none
+  @write_state()
+  clock = @clock(now)
+  if edit @controller is some(controller) { controller.end_save(not @disk.is_broken, clock) }
 }
 
 // Calls a controller that has power, and carries out its actions.
@@ -200,6 +236,7 @@ fn Field.drive(edit self, place: Place, call: fn(edit Controller, Int)) {
   clock = machine.clock(@now)
   edit controller = machine.controller else return
   call(edit controller, clock)
+  if controller.begin_save(clock) is not none { machine.disk.done_at = @now + machine.disk.delay }
   for action in controller.take_actions() {
     match action {
       :send(to, message) => @post(place, listed[to], message)

@@ -57,6 +57,7 @@ fn describe_token(controller: Controller, now: Time) -> Text {
   name = controller.ring.blocks[owner(controller.ring, token.turn)].name
   match token.stage {
     :unknown => "not seen since this controller started"
+    :remembered => "turn {token.turn}, last held by {name}"
     :passed => "turn {token.turn}, passed to {name}"
     :claimed => "turn {token.turn}, claimed by {name}"
     :watering(ends) if now < ends => "turn {token.turn}, held by {name}"

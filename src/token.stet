@@ -8,9 +8,10 @@ import ./roll_call { RollCall }
 import ./ticket { Time }
 
 pub type Stage =
-  | unknown  // Nothing has been heard since this controller started.
-  | passed   // The token was sent to the turn's owner, which hasn't answered.
-  | claimed  // The owner has asked for the pump, so it may have it.
+  | unknown     // Nothing has been heard since this controller started.
+  | remembered  // Nor has it, but its state file says that this turn was the last to water.
+  | passed      // The token was sent to the turn's owner, which hasn't answered.
+  | claimed     // The owner has asked for the pump, so it may have it.
   | watering(ends: Time)
 
 pub type Token {
@@ -28,7 +29,10 @@ pub type Token {
 pub fn owner(ring: Ring, turn: Turn) -> Place { (turn - 1).floor_mod(ring.size()) }
 
 // `free_at` is when any lease from before this controller started must be over.
-pub fn Token.new(free_at: Time) -> Token { Token { overdue_at: free_at } }
+pub fn Token.new(free_at: Time, last_watered: Turn = 0) -> Token {
+  stage: Stage = if last_watered == 0 { :unknown } else { :remembered }
+  Token { turn: last_watered, stage, last_watered, overdue_at: free_at }
+}
 
 pub fn Token.hear_passed(edit self, turn: Turn, now: Time) {
   // A token for a turn that has been used changes nothing.
@@ -38,7 +42,8 @@ pub fn Token.hear_passed(edit self, turn: Turn, now: Time) {
   claim if turn > old @last_watered + 1 { @turn == turn and @stage is :passed }
 
   previous = turn - 1
-  if previous > @last_watered or (previous == @last_watered and @stage is :watering(_)) {
+  if previous > @last_watered
+      or (previous == @last_watered and @stage is :watering(_) | :remembered) {
     opened_at = if previous == @last_watered { @opened_at } else { now }
     self = Token { turn, stage: :passed, last_watered: previous, opened_at, overdue_at: now }
   }
@@ -46,7 +51,7 @@ pub fn Token.hear_passed(edit self, turn: Turn, now: Time) {
 
 // An open valve overrules a claim to a later turn, which was made without knowing of it.
 pub fn Token.hear_watering(edit self, ring: Ring, turn: Turn, left: Span, now: Time) {
-  if turn <= @last_watered { return }
+  if turn < @last_watered or (turn == @last_watered and @stage is not :remembered) { return }
   overdue_at = now + ring.time_to_outlast(left)
   self = Token {
     turn,
