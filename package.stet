@@ -3,7 +3,8 @@ stet 55 sha384:26ddffcae810c9e652173bd82c143449b901fbec22662ef3d37be99e9c436ea6b
 // All that this program may access. If its code needs more, stet check says what to add.
 limits src/main.stet
   may read $--ring
+  may edit $--state
   may listen on config
   may connect to config
-  only src/main, src/config, src/server, src/client may use ports
+  only src/main, src/config, src/server, src/client, src/saver, src/state_file may use ports
   only src/config, src/server may use settings.Secret.expose

@@ -1,36 +1,15 @@
 // The real main, while the grower is partway through changing the ring file.
-import time
-import server/scenarios { Checkpoint, becomes_true, checkpoint, host, wait }
+import server/scenarios { Checkpoint, checkpoint, host, wait }
+import ./machines { address_of, file_of, openings, opens_within, stop, valve_changes }
 import ./main as program
 
 with scenarios
-
-// Each block is named by a letter. The machines get their addresses in the order that they're first
-// named.
-fn address_of(block: Char) -> Text { "10.0.0.{2 + Int(block) - Int('a')}:7400" }
-
-fn file_of(blocks: Str, lease: Str = "1") -> Text {
-  entries = blocks.char_list().map(block => {
-    `{"name": "`
-      + "{block}"
-      + `", "address": "`
-      + address_of(block)
-      + `", "lease_seconds": `
-      + "{lease}}"
-  })
-
-  `{"margin_seconds": 0.2, "timeout_seconds": 0.1, "blocks": [` + entries.join(", ") + "]}"
-}
 
 fn start(blocks: Str, ring_file: Str) {
   for block in blocks.chars {
     host("{block}").write_file("ring.json", ring_file)
     host("{block}").start_service("RING_KEY=a-key-for-the-tests --ring ring.json --block {block}")
   }
-}
-
-fn stop(blocks: Str) {
-  for block in blocks.chars { host("{block}").send_sigterm() }
 }
 
 fn restart(blocks: Str, ring_file: Str) {
@@ -53,30 +32,6 @@ fn with_vineyard(scene: fn()) {
       open = if change.opens { change.block } else { none }
     }
   })
-}
-
-data ValveChange { at: Moment, block: Text, opens: Bool }
-
-// In order of their dates.
-fn valve_changes(since: Checkpoint) -> List<ValveChange> {
-  var changes = List<ValveChange>()
-  for line in since.output().lines() {
-    [date, name, "valve", change, ..] = line.words().list()[..] else continue
-    at = time.parse(date) else panic("a line begins with its time")
-    changes.push(ValveChange { at, block: name.trim_suffix(":"), opens: change == "open," })
-  }
-
-  changes.sorted_by(change => change.at)
-}
-
-// Returns the blocks that have opened their valves, in order.
-fn openings(since: Checkpoint) -> Text {
-  valve_changes(since).filter(change => change.opens).map(change => change.block).join("")
-}
-
-fn opens_within(limit: Duration) -> Bool {
-  since = checkpoint()
-  becomes_true(limit, () => not openings(since).is_empty())
 }
 
 // Expects just these blocks to water, in this order, for at least two rounds of this long.

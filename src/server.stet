@@ -1,4 +1,4 @@
-// Connects a controller to its UDP socket, its clock and its output.
+// Connects a controller to its UDP socket, its clock, its state file and its output.
 import addr
 import error
 import net
@@ -9,6 +9,8 @@ import ./config { Config }
 import ./controller { Controller }
 import ./message { Message }
 import ./ring { Place }
+import ./saver { Saves }
+import ./state_file
 import ./status
 import ./ticket { Time }
 import ./wire { Envelope }
@@ -19,6 +21,9 @@ const max_datagram_size = 1200
 // A send only waits if the system's buffer is full. Losing the message is better than falling
 // behind.
 const send_limit = 20ms
+
+// How long a controller that's stopped waits for its state file.
+const last_save_limit = 2s
 
 type Server {
   config: Config,
@@ -32,15 +37,15 @@ type Server {
   claim every method { @started == old @started }
 
 // Serves until SIGTERM or Ctrl-C.
-pub fn run(take config: Config, place: Place, take key: settings.Secret) {
+pub fn run(take config: Config, place: Place, take key: settings.Secret, state_path: Path?) {
   // These claims say that the controller is used as installation.stet uses one.
   //
   // Each start needs its own run number, so all 64 bits are drawn afresh.
-  claim before Controller.new(_, _, run_id) {
+  claim before Controller.new(_, _, run_id, _) {
     last Random.bytes(8) returned drawn and drawn.be64(0) == run_id
   }
 
-  claim before Controller.new(ring, own_place, _) {
+  claim before Controller.new(ring, own_place, _, _) {
     ring == config.ring and own_place == place and not Controller.new called
   }
 
@@ -73,16 +78,27 @@ pub fn run(take config: Config, place: Place, take key: settings.Secret) {
       and (is_action(envelope.message) or is_reply(envelope.message))
   }
 
+  // A bad state file is refused even if the address is taken.
+  if state_path is some(path) { _ = state_file.open(path, config, place) }
+
   address = config.addresses[place]
   _serving = serving.begin()
   socket = net.listen_udp(address.host, address.port)
+
+  // Only now has the block's last controller certainly finished with the file.
+  file: state_file.StateFile? = if state_path is some(path) {
+    state_file.open(path, config, place)
+  } else {
+    none
+  }
+
   run_id = Random.bytes(8).be64(0) else panic("there are 8 bytes")
-  controller = Controller(config.ring, place, run_id)
+  controller = Controller(config.ring, place, run_id, file?.state())
   var server = Server { config, key, socket, started: Clock.monotonic(), controller }
   server.print(0, "listening")
-  tasks.cancel_when(() => server.serve(), () => { _ = Signal.wait_for_term() })
-  server.controller.stop(server.now())
-  server.perform_actions()
+  with Saves = saver.Tray() {
+    tasks.cancel_when(() => server.serve_until_stopped(), () => saver.run(file))
+  }
 }
 
 // The clock was read after the last datagram came. A promise that was timed from an earlier reading
@@ -107,6 +123,16 @@ fn Server.now(self) -> Time {
   (Clock.monotonic() - @started).ms()
 }
 
+fn Server.serve_until_stopped(edit self) {
+  tasks.cancel_when(() => @serve(), () => { _ = Signal.wait_for_term() })
+  @controller.stop(@now())
+  @perform_actions()
+  tasks.limit_waits(last_save_limit, () => {
+    @keep_saving()
+    while @is_saving() and saver.wait_for_end() { @keep_saving() }
+  })
+}
+
 fn Server.serve(edit self) {
   // A flood can't keep the controller from ending its lease, or from saying so.
   claim before Udp.receive(_, _, _) {
@@ -114,9 +140,10 @@ fn Server.serve(edit self) {
   }
 
   while not tasks.is_canceled() {
+    @keep_saving()
     wait = Duration.from_ms(max(@controller.wake_at() - @now(), 1))
     var datagram = List<u8>()
-    received = tasks.limit_waits(wait, () => Udp.receive(@socket, edit datagram, max_datagram_size))
+    received = tasks.limit_waits(wait, () => @receive(edit datagram))
     @controller.tick(@now())
     match received {
       :ok(_, sender) => @handle_datagram(datagram, sender)
@@ -126,6 +153,26 @@ fn Server.serve(edit self) {
 
     @perform_actions()
   }
+}
+
+// The end of a save cancels the wait.
+fn Server.receive(self, edit datagram: List<u8>) -> Udp.receive {
+  if not @is_saving() {
+    return Udp.receive(@socket, edit datagram, max_datagram_size)
+  }
+
+  tasks.cancel_when(
+    () => Udp.receive(@socket, edit datagram, max_datagram_size),
+    () => { _ = saver.wait_for_end() },
+  )
+}
+
+fn Server.is_saving(self) -> Bool { @controller.keeper.saving is not none }
+
+fn Server.keep_saving(edit self) {
+  if not @controller.keeper.has_file { return }
+  if Saves.take_outcome() is some(is_saved) { @controller.end_save(is_saved, @now()) }
+  if @controller.begin_save(@now()) is some(state) { Saves.begin(state) }
 }
 
 fn Server.handle_datagram(edit self, datagram: [u8], peer: net.Peer) {

@@ -1,0 +1,78 @@
+// The real main, with state files.
+import server/scenarios { DiskFault, checkpoint, host, wait }
+import ./machines {
+  cut_power, file_of, openings, opens_within, run_at, start_with_state, stop, wait_for_opening,
+  next_openings, with_machines,
+}
+
+with scenarios
+
+test "after a total power cut, the order goes on from the block that was watering" {
+  with_machines("abcdefgh", () => {
+    start_with_state("abcdefgh", file_of("abcdefgh"))
+    wait_for_opening("d")
+    wait(500ms)
+    cut_power("abcdefgh")
+    start_with_state("abcdefgh", file_of("abcdefgh"))
+    expect not opens_within(1200ms)
+    expect next_openings(5) == "efgha"
+  })
+}
+
+test "a controller that's stopped finishes saving first" {
+  with_machines("ab", () => {
+    start_with_state("ab", file_of("ab"))
+    wait_for_opening("a")
+    host("a").set_disk_fault(:slow(100ms))
+    wait_for_opening("b")
+    before = host("a").read_file_bytes("state")
+    stop("a")
+    expect host("a").read_file_bytes("state") != before
+  })
+}
+
+test "one whose disk is full or hangs goes on watering, and still stops" {
+  with_machines("ab", () => {
+    start_with_state("ab", file_of("ab"))
+    wait_for_opening("a")
+    since = checkpoint()
+    fault = each(DiskFault.full, :slow(1h), :stalled("state"))
+    host("a").set_disk_fault(fault)
+    expect next_openings(4) == "baba"
+    if fault is :full {
+      expect since.log_lines().count(line => line.contains("can't save")) == 1
+    }
+
+    stop("a")
+    expect since.exit_codes() == [0]
+  })
+}
+
+// Expects b to refuse its state file for this reason, and to leave it as it was.
+fn expect_refused(contents: [u8], reason: Str) {
+  host("b").write_file("other", contents)
+  outcome = run_at("b", "--block b --state other")
+  expect outcome.exit_code == 2 and outcome.stderr.contains(reason)
+  expect host("b").read_file_bytes("other") is some(left) and left == contents
+}
+
+test "a state file that's another block's, is damaged or can't be created is refused" {
+  with_machines("ab", () => {
+    start_with_state("ab", file_of("ab"))
+    wait_for_opening("b")
+    if each(false, true) { stop("b") }
+    expect_refused(host("a").read_file_bytes("state") else panic("a has one"), "the block a")
+    expect_refused("junk", "damaged")
+
+    good = host("b").read_file_bytes("state") else panic("b has one")
+    for at in 0..good.size {
+      var changed = copy good
+      changed[at] ^= 1
+      expect_refused(changed, "damaged")
+      expect_refused(good[..at], "damaged")
+    }
+
+    expect run_at("b", "--block b --state no-such-folder/state").exit_code == 2
+    expect run_at("b", "--block b --state state --status").exit_code == 2
+  })
+}
