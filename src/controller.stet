@@ -48,10 +48,11 @@ pub type Controller {
   pub readonly truce: Truce = Truce(),
   pub readonly activity: Activity = :waiting,
   deferred_until: Time = 0,  // A block that's ahead of this one has until then to take the pump.
-  backed_until: Time = 0,    // a timeout after a quorum last answered its call
-  opens_from: Time = 0,      // It ignores promises until then, and then asks again.
-  promised_turn: Turn = 0,   // what the voter's latest promise was for
-  own_turn: Turn? = none,    // this block's latest turn to water, as the ring now numbers it
+  backed_until: Time = 0,  // a timeout after a quorum last answered its call
+  opens_from: Time = 0,  // It ignores promises until then, and then asks again.
+  is_saving_turn: Bool = false,  // It's asking, and could have opened but for its state file.
+  promised_turn: Turn = 0,  // what the voter's latest promise was for
+  own_turn: Turn? = none,  // this block's latest turn to water, as the ring now numbers it
   front_runner: FrontRunner = FrontRunner {},
   short_turn: ShortTurn = ShortTurn {},
   resumed_at: Time = 0,
@@ -107,11 +108,15 @@ pub fn Controller.take_actions(edit self) -> List<Action> { replace(edit @action
 
 // Returns what to put in the state file, if a save is due. `end_save` has to be told how it went.
 pub fn Controller.begin_save(edit self, now: Uptime) -> State? {
-  @keeper.begin_save(@pauses, @token.last_watered, now)
+  @keeper.begin_save(@pauses, @turn_to_open() else @token.last_watered, now)
 }
 
 pub fn Controller.end_save(edit self, is_saved: Bool, now: Uptime) {
   @keeper.end_save(@ring, is_saved, now)
+  if @turn_to_open() is some(turn) and not @keeper.has_yet_to_save(turn) and now < @opens_from {
+    @opens_from = now
+    @resend_at = now
+  }
 }
 
 // Returns when `tick` is next needed, unless a message comes first.
@@ -380,8 +385,13 @@ fn Controller.start_asking(edit self, now: Time) {
   if @token.hear_claim(turn, now) {
     since = max(now, @valve.released_before)
     @activity = :asking(turn, since)
+    @is_saving_turn = false
     @resend_at = since
   }
+}
+
+fn Controller.turn_to_open(self) -> Turn? {
+  if @activity is :asking(turn, _) and @is_saving_turn { turn } else { none }
 }
 
 fn Controller.is_ahead(self, turn: Turn) -> Bool { turn < @token.next_turn(@ring, @place) }
@@ -541,7 +551,14 @@ fn Controller.hear_promise(edit self, voter: Place, request: Ticket, now: Time) 
     }
     :asking(turn, _) => if now >= @opens_from and not @truce.is_held(now) {
       @valve.hear_promise(@ring, voter, request)
-      if @valve.try_open(@ring, now) {
+      if @keeper.has_yet_to_save(turn) and not @is_saving_turn {
+        // The turn is saved first, or a power cut as the valve opens would have it water twice. But
+        // the disk gets only a timeout.
+        if @valve.could_open(@ring, now) {
+          @is_saving_turn = true
+          @opens_from = now + @ring.timeout
+        }
+      } else if @valve.try_open(@ring, now) {
         @activity = :watering(turn)
         @own_turn = turn
         @last_opened = proof_only(turn)

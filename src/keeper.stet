@@ -35,3 +35,8 @@ pub fn Keeper.end_save(edit self, ring: Ring, is_saved: Bool, now: Time) {
   @saved = if is_saved { state } else { none }
   @retry_at = if is_saved { none } else { now + ring.timeout }
 }
+
+// Returns whether this turn isn't in the file yet, and a save is worth waiting for.
+pub fn Keeper.has_yet_to_save(self, turn: Turn) -> Bool {
+  @has_file and @retry_at is none and @saved?.last_watered != turn
+}

@@ -20,7 +20,7 @@ test "after a total power cut, the order goes on, and the wait is as long as eve
   var rng = random.new(seed), field = five_with_files(seed)
   holder = rng.below(5)
   field.run_until_opens(holder)
-  field.run_for(100 + rng.below(4900))
+  field.run_for(rng.below([1, 20, 5000][rng.below(3)]))
   field.restart_all()
   free_at = field.now + field.ring.time_to_outlast(5000)
   expect field.next_to_water(1) == [(holder + 1) % 5]
@@ -64,4 +64,36 @@ test "blocks whose disks fail or hang still water in order" {
   }
 
   expect field.next_to_water(6) == [0, 1, 2, 3, 4, 0]
+}
+
+test "a handover waits for one save, for no more than a timeout, and not for a broken disk" {
+  var field = five_with_files()
+  (delay, is_broken, wait) = each((300, false, 300), (1_000_000, false, 1000), (300, true, 0))
+  field.machines[1].disk.delay = delay
+  field.machines[1].disk.is_broken = is_broken
+  field.run_until_opens(1)
+  expect wait <= field.now - field.waterings[0].reserved_until < wait + 250
+}
+
+test "a block that asked without getting a quorum hasn't had its turn" {
+  var field = five_with_files()
+  field.run_until_opens(0)
+  field.run_for(100)
+  for place in 2..5 { field.power_off(place) }
+  field.run_for(5400)
+  expect field.machines[1].controller?.activity is some(:asking(_, _))
+  field.restart_all()
+  expect field.next_to_water(1) == [1]
+}
+
+test "nor has one that's paused while it saves its turn" {
+  var field = five_with_files()
+  field.machines[1].disk.delay = 500
+  field.run_until_opens(0)
+  field.run_for(5400)
+  field.tell_all(:ring, 1)
+  field.run_for(2000)
+  field.restart_all()
+  field.tell_all(:ring, 2)
+  expect field.waterings.size == 1 and field.next_to_water(1) == [1]
 }

@@ -56,6 +56,10 @@ pub fn has_quorum(covered_until: [Time], end: Time) -> Bool {
   in_favor > against or (in_favor == against and in_favor > 0 and covered_until[0] >= end)
 }
 
+pub fn Valve.could_open(self, ring: Ring, now: Time) -> Bool {
+  has_quorum(@covered_until, now + ring.blocks[@place].lease)
+}
+
 // Opens the valve if a quorum's promises cover a whole lease from now, and returns whether it did.
 pub fn Valve.try_open(edit self, ring: Ring, now: Time) -> Bool {
   claim result
