@@ -2,7 +2,7 @@
 // the network or a clock itself.
 import ./conduct { follows_protocol, frees_every_voter, reports_its_valve }
 import ./keeper { Keeper, State }
-import ./message { Gossip, Memory, Message, Turn }
+import ./message { Gossip, Memory, Message, Order, Receipt, Turn }
 import ./pauses { Pauses, is_pause }
 import ./ring { Place, Ring, Span, notice_interval, with_drift }
 import ./roll_call { RollCall }
@@ -119,6 +119,17 @@ pub fn Controller.end_save(edit self, is_saved: Bool, now: Uptime) {
   }
 }
 
+// Returns the reply to an order that it has been given by `receive`.
+pub fn Controller.receipt(self, order: Order) -> Receipt {
+  level = @pauses.level(order.scope)
+  Receipt {
+    command: order.command,
+    run: @valve.run,
+    level,
+    storage: @keeper.storage(order.scope, level),
+  }
+}
+
 // Returns when `tick` is next needed, unless a message comes first.
 pub fn Controller.wake_at(self) -> Time {
   send_at = min(@resend_at, @speak_at else @resend_at)
@@ -192,7 +203,7 @@ pub fn Controller.receive(edit self, sender: Place, message: Message, now: Uptim
     :shut(turn) => @token.hear_shut(turn, now)
     :order(order) => if order.run == @valve.run { @pauses.raise(order.scope, order.level) }
     :gossip(gossip) => @hear_gossip(sender, gossip)
-    :notice | :hello | :present => {}
+    :receipt(_) | :notice | :hello | :present => {}
   }
 
   if was_paused and not @is_paused() { @resume(now) }

@@ -1,6 +1,7 @@
 // A ring of controllers on a simulated network, which runs hours in a moment. It checks the safety
 // rules at every opening, from what the valves do and not from what the controllers believe.
 import random
+import ./command { Command, Outcome, Wish }
 import ./controller { Controller }
 import ./keeper { State }
 import ./message { Message, Order, Turn }
@@ -54,6 +55,9 @@ pub data Weather {
   max_delay: Int = 5,
 }
 
+// A run of the grower's command. They have the places after the machines', in the order they began.
+pub data Errand { command: Command, began_at: Int, outcome: Outcome? = none, ended_at: Int? = none }
+
 pub data Field {
   ring: Ring,  // of the first file
   files: List<RingFile>,
@@ -64,6 +68,7 @@ pub data Field {
   cut_links: Set<(Place, Place)> = Set(),
   in_flight: List<Packet> = [],
   waterings: List<Watering> = [],
+  errands: List<Errand> = [],
   sent: Int = 0,  // datagrams, including those that are lost
 }
 
@@ -129,6 +134,40 @@ pub fn Field.tell_all(edit self, scope: Scope, level: Level) {
   for place in 0..@ring.size() { @tell(place, scope, level) }
 }
 
+pub fn Field.begin_order(edit self, scope: Scope, wish: Wish) {
+  @errands.push(Errand { command: Command(@ring, @rng.next(), scope, wish), began_at: @now })
+}
+
+// Runs the command to its end.
+pub fn Field.give_order(edit self, scope: Scope, wish: Wish) -> Outcome {
+  @begin_order(scope, wish)
+  loop {
+    if @errands.last()?.outcome is some(outcome) { return outcome }
+    _ = @step(@now + @ring.timeout)
+  }
+}
+
+// Gives a command that's running a packet, or just the time, and sends its orders.
+fn Field.run_errand(edit self, number: Size, packet: Packet?) {
+  edit errand = @errands[number]
+  if errand.ended_at is not none { return }
+  clock = @now - errand.began_at
+  expect clock <= 20 * @ring.timeout
+  if packet is some(heard) and heard.message is :receipt(receipt) {
+    errand.command.hear(heard.from, receipt, clock)
+  }
+
+  errand.outcome = errand.command.outcome(clock)
+  if errand.outcome is not none {
+    errand.ended_at = @now
+    return
+  }
+
+  for (to, order) in errand.command.take_orders(clock) {
+    @transmit(@machines.size + number, to, 0, :order(order), @weather)
+  }
+}
+
 // Cuts these blocks off from the rest, in both directions.
 pub fn Field.partition(edit self, side: [Place]) {
   for inside in side {
@@ -173,10 +212,18 @@ pub fn Field.step(edit self, end: Int) -> Bool {
   wakes = @machines.map(machine => machine.wake_at() else end)
   sleeper = wakes.find_min_by(time => time) else panic("a ring isn't empty")
   arrival = @in_flight.last()?.arrives_at else end
-  @now = max(@now, min(end, min(arrival, wakes[sleeper])))
+  dues = @errands.map(errand => if errand.ended_at is none {
+    errand.began_at + errand.command.wake_at()
+  } else {
+    end
+  })
+
+  @now = max(@now, min(min(end, dues.min() else end), min(arrival, wakes[sleeper])))
   if @now == end { return false }
 
-  if arrival < wakes[sleeper] and @in_flight.pop() is some(packet) {
+  if dues.find_where(due => due <= @now) is some(number) {
+    @run_errand(number, none)
+  } else if arrival < wakes[sleeper] and @in_flight.pop() is some(packet) {
     @deliver(packet)
   } else {
     @machines[sleeper].finish_save(@now)
@@ -187,6 +234,7 @@ pub fn Field.step(edit self, end: Int) -> Bool {
 }
 
 fn Field.deliver(edit self, packet: Packet) {
+  if packet.to >= @machines.size { return @run_errand(packet.to - @machines.size, packet) }
   thaws_at = @machines[packet.to].thaws_at
   if @now < thaws_at {
     @schedule(Packet { ..packet, arrives_at: thaws_at })
@@ -194,7 +242,12 @@ fn Field.deliver(edit self, packet: Packet) {
   }
 
   Packet { from, to, file, message, .. } = packet
-  if file == @machines[to].file {
+  if file == @machines[to].file and message is :order(order) {
+    @drive(to, (edit controller, now) => controller.receive(0, message, now))
+    if @machines[to].controller?.receipt(order) is some(receipt) {
+      @transmit(to, from, file, :receipt(receipt), @weather)
+    }
+  } else if file == @machines[to].file {
     sender = @files[file].place_of(from)
     @drive(to, (edit controller, now) => controller.receive(sender, message, now))
   } else {
@@ -248,10 +301,21 @@ fn Field.drive(edit self, place: Place, call: fn(edit Controller, Int)) {
 }
 
 fn Field.post(edit self, from: Place, to: Place, message: Message) {
-  @sent += 1
   file = @machines[from].file
   is_abroad = @machines[to].controller is none or @machines[to].file != file
   weather = if is_abroad { @files[file].weather_abroad else @weather } else { @weather }
+  @transmit(from, to, file, message, weather)
+}
+
+fn Field.transmit(
+  edit self,
+  from: Place,
+  to: Place,
+  file: Size,
+  message: Message,
+  weather: Weather,
+) {
+  @sent += 1
   if @cut_links.has((from, to)) or @rng.chance(weather.loss) { return }
   loop {
     max_delay = if @rng.chance(weather.lateness) { max_lateness } else { weather.max_delay }

@@ -1,7 +1,7 @@
 // What a controller knows of its state file: what's safely in it, and when to save it again. A save
 // runs beside the controller, so that a slow or broken disk can't keep it from watering.
-import ./message { Turn }
-import ./pauses { Pauses }
+import ./message { Storage, Turn }
+import ./pauses { Level, Pauses, Scope }
 import ./ring { Ring }
 import ./ticket { Time }
 
@@ -39,4 +39,9 @@ pub fn Keeper.end_save(edit self, ring: Ring, is_saved: Bool, now: Time) {
 // Returns whether this turn isn't in the file yet, and a save is worth waiting for.
 pub fn Keeper.has_yet_to_save(self, turn: Turn) -> Bool {
   @has_file and @retry_at is none and @saved?.last_watered != turn
+}
+
+pub fn Keeper.storage(self, scope: Scope, level: Level) -> Storage {
+  if not @has_file { return :no_file }
+  if @saved is some(state) and state.pauses.level(scope) == level { :saved } else { :unsaved }
 }

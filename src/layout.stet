@@ -1,6 +1,6 @@
 // The bytes of each message, as README.md lays them out, for the claims in wire.stet. Nothing here
 // runs in the program.
-import ./message { Gossip, Memory, Message, Order }
+import ./message { Gossip, Memory, Message, Order, Receipt }
 import ./pauses { Level }
 import ./ticket { Ticket }
 import ./wire { Envelope }
@@ -30,6 +30,7 @@ pub spec fn message_bytes(message: Message) -> List<u8> {
     :shut(turn) => [13] + count_bytes(turn)
     :order(order) => [14] + order_bytes(order)
     :gossip(gossip) => [15] + gossip_bytes(gossip)
+    :receipt(receipt) => [16] + receipt_bytes(receipt)
   }
 }
 
@@ -59,4 +60,17 @@ pub spec fn gossip_bytes(gossip: Gossip) -> List<u8> {
 
 pub spec fn levels_bytes(levels: [Level]) -> List<u8> {
   levels.flat_map(level => big_endian_bytes(level, 4))
+}
+
+pub spec fn receipt_bytes(receipt: Receipt) -> List<u8> {
+  storage: u8 = match receipt.storage {
+    :no_file => 0
+    :unsaved => 1
+    :saved => 2
+  }
+
+  big_endian_bytes(receipt.command, 8)
+    + big_endian_bytes(receipt.run, 8)
+    + big_endian_bytes(receipt.level, 4)
+    + [storage]
 }

@@ -17,6 +17,11 @@ pub data Order {
   level: Level,
 }
 
+pub type Storage = no_file | unsaved | saved
+
+// A controller's reply to an order: the level that it's now obeying, and whether that's saved.
+pub data Receipt { command: u64, run: u64, level: Level, storage: Storage }
+
 // All the orders that the sender knows of. As with an order, only the run that it's for obeys it.
 // Whoever knows otherwise replies with its own, so three of these bring two controllers to agree.
 pub data Gossip { from_run: u64, for_run: u64, pauses: Pauses }
@@ -39,6 +44,7 @@ pub type Message =
   | shut(Turn)    // A pause has shut this turn's valve.
   | order(Order)  // from the grower's command
   | gossip(Gossip)
+  | receipt(Receipt)
   // The rest are for controllers with another ring file.
   | notice   // The sender's ring is about to water.
   | hello    // The sender may ask for the pump in a timeout, if it gets a quorum.
@@ -52,7 +58,7 @@ pub fn Message.is_notice(self) -> Bool {
     :call(_, _, is_backed) => is_backed
     :promise(_) | :release(_) | :answer(_, _) | :lapsed(_, _) | :hold(_) | :hello | :present =>
       false
-    :shut(_) | :order(_) | :gossip(_) => false
+    :shut(_) | :order(_) | :gossip(_) | :receipt(_) => false
   }
 }
 
@@ -71,6 +77,6 @@ pub fn Message.fits(self, ring: Ring) -> Bool {
     :promise(ticket) | :release(ticket) => ticket.place < ring.size()
     :order(order) => if order.scope is :block(place) { place < ring.size() } else { true }
     :gossip(gossip) => gossip.pauses.blocks.size == ring.size()
-    :notice | :hello | :present => true
+    :receipt(_) | :notice | :hello | :present => true
   }
 }

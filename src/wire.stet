@@ -2,9 +2,10 @@
 import cursor
 import sha256
 import ./layout {
-  count_bytes, envelope_bytes, gossip_bytes, levels_bytes, memory_bytes, order_bytes, ticket_bytes,
+  count_bytes, envelope_bytes, gossip_bytes, levels_bytes, memory_bytes, order_bytes, receipt_bytes,
+  ticket_bytes,
 }
-import ./message { Gossip, Memory, Message, Order, Turn }
+import ./message { Gossip, Memory, Message, Order, Receipt, Storage, Turn }
 import ./pauses { Level, Levels, Pauses, Scope }
 import ./ring { Place, Span, max_blocks }
 import ./ticket { Ticket }
@@ -28,6 +29,7 @@ table Kind | code: u8 {
   shut     | 13
   order    | 14
   gossip   | 15
+  receipt  | 16
 }
 
 pub data Envelope {
@@ -132,6 +134,10 @@ fn encode(envelope: Envelope) -> List<u8> {
       bytes.push(Kind.gossip.code)
       put_gossip(edit bytes, gossip)
     }
+    :receipt(receipt) => {
+      bytes.push(Kind.receipt.code)
+      put_receipt(edit bytes, receipt)
+    }
   }
 
   bytes
@@ -170,6 +176,15 @@ fn put_gossip(edit bytes: List<u8>, gossip: Gossip) {
   for level in gossip.pauses.blocks { bytes.put_be32(level) }
 }
 
+fn put_receipt(edit bytes: List<u8>, receipt: Receipt) {
+  claim bytes == old bytes + receipt_bytes(receipt)
+
+  bytes.put_be64(receipt.command)
+  bytes.put_be64(receipt.run)
+  bytes.put_be32(receipt.level)
+  bytes.push(u8(Int(receipt.storage)))
+}
+
 fn decode(bytes: [u8]) -> Envelope {
   claim every sent: Envelope {
     if bytes == envelope_bytes(sent) { succeeds and result == sent }
@@ -197,6 +212,7 @@ fn decode(bytes: [u8]) -> Envelope {
     :shut => :shut(read_count(edit input))
     :order => :order(read_order(edit input))
     :gossip => :gossip(read_gossip(edit input))
+    :receipt => :receipt(read_receipt(edit input))
   }
 
   if not input.is_at_end() { fail Rejection.malformed }
@@ -284,4 +300,18 @@ fn read_levels(edit input: cursor.Cursor) -> Levels {
   var levels = List<Level>()
   while not input.is_at_end() and levels.size < max_blocks { levels.push(input.be32()) }
   levels
+}
+
+fn read_receipt(edit input: cursor.Cursor) -> Receipt {
+  claim every sent: Receipt {
+    if (old input.rest).starts_with(receipt_bytes(sent)) {
+      succeeds and result == sent and old input.rest == receipt_bytes(sent) + input.rest
+    }
+  }
+
+  command = input.be64()
+  run = input.be64()
+  level = input.be32()
+  storage = Storage.all.get(input.u8()) else fail Rejection.malformed
+  Receipt { command, run, level, storage }
 }

@@ -1,0 +1,127 @@
+// The grower's side of one order. Like a controller, it's given each reply and the time, and says
+// what to send.
+//
+// It first sends level 0, which changes nothing, to learn each controller's run and level. Once a
+// quorum with state files has answered, it picks the order's level, and sends that until it's
+// saved.
+import ./message { Order, Receipt }
+import ./pauses { Level, Scope, is_pause }
+import ./ring { Place, Ring, with_drift }
+import ./ticket { Time, Uptime }
+import ./valve { has_quorum }
+
+// This leaves time for the last wait, and to start and end, within twenty.
+const timeouts_until_giving_up = 15
+
+pub type Wish = pause | resume
+
+pub type Outcome = confirmed(unanswered: List<Place>) | unconfirmed
+
+pub type Command {
+  pub readonly ring: Ring,
+  id: u64,
+  pub readonly scope: Scope,
+  pub readonly wish: Wish,
+  runs: List<u64>,  // by place, as are the other lists
+  // The highest level that each controller has reported, or -1. The second leaves out the reports
+  // of those with no state file, and the third those of a level that wasn't saved yet.
+  pub readonly obeyed: List<Int>,
+  pub readonly obeyed_with_file: List<Int>,
+  pub readonly saved: List<Int>,
+  pub readonly goal: Level? = none,
+  pub readonly saved_at: Time? = none,  // when a quorum was known to have saved the goal
+  sent: List<Order?>,
+  resend_at: Time = 0,
+}
+
+// Its clock starts at 0. `id` has to differ from that of every other command.
+pub fn Command.new(ring: Ring, id: u64, scope: Scope, wish: Wish) -> Command {
+  unheard = List.filled(ring.size(), -1)
+  Command {
+    ring,
+    id,
+    scope,
+    wish,
+    runs: List.filled(ring.size(), 0),
+    obeyed: unheard,
+    obeyed_with_file: unheard,
+    saved: unheard,
+    sent: List.filled(ring.size(), none),
+  }
+}
+
+pub fn Command.hear(edit self, place: Place, receipt: Receipt, now: Uptime) {
+  if receipt.command != @id { return }
+  level = Int(receipt.level)
+  @runs[place] = receipt.run
+  @obeyed[place] = max(@obeyed[place], level)
+  if receipt.storage is not :no_file {
+    @obeyed_with_file[place] = max(@obeyed_with_file[place], level)
+  }
+
+  if receipt.storage is :saved { @saved[place] = max(@saved[place], level) }
+
+  if @goal is none and has_quorum(@obeyed_with_file, 0) {
+    @goal = level_for(@wish, u32(@obeyed.max() else panic("a ring isn't empty")))
+  }
+
+  if @saved_at is none and @goal is some(goal) and has_quorum(@saved, goal) { @saved_at = now }
+}
+
+// A pause always takes a new level, to get above any resume that went unconfirmed.
+fn level_for(wish: Wish, highest: Level) -> Level {
+  resumed = if is_pause(highest) { highest + 1 } else { highest }
+  if wish is :pause { resumed + 1 } else { resumed }
+}
+
+// A new resume isn't sent until a quorum has saved the pause that it ends. So any later command
+// hears of that pause, even if it misses the resume, and can get above them both.
+fn Command.level_to_send(self) -> Level {
+  goal = @goal else return 0
+  if @wish is :pause or @obeyed.has(goal) or has_quorum(@saved, Int(goal) - 1) {
+    goal
+  } else {
+    goal - 1
+  }
+}
+
+// Returns what's due to be sent, and to whom. An order is repeated until its receipt says that it's
+// saved.
+pub fn Command.take_orders(edit self, now: Uptime) -> List<(Place, Order)> {
+  is_resending = now >= @resend_at
+  if is_resending { @resend_at = now + @ring.resend_interval() }
+  level = @level_to_send()
+  var orders = List<(Place, Order)>()
+  for place in 0..@ring.size() {
+    order = Order { command: @id, run: @runs[place], scope: @scope, level }
+    is_done = @goal is some(goal) and @saved[place] >= goal
+    if not is_done and (is_resending or @sent[place] != order) {
+      @sent[place] = order
+      orders.push((place, order))
+    }
+  }
+
+  orders
+}
+
+// Returns when there's next something to do, unless a receipt comes first.
+pub fn Command.wake_at(self) -> Time { min(@resend_at, @ends_at()) }
+
+// Returns none until the command is over.
+pub fn Command.outcome(self, now: Uptime) -> Outcome? {
+  if @goal is some(goal) and @saved.all(level => level >= goal) { return :confirmed([]) }
+  if now < @ends_at() { return none }
+  (some(level), some(_)) = (@goal, @saved_at) else return :unconfirmed
+  places: List<Place> = List.filled_by(@ring.size(), place => place)
+  :confirmed(places.filter(place => @obeyed[place] < level))
+}
+
+// A block that hasn't saved the pause could open on promises from before the quorum did, for up to
+// a timeout. The second timeout is because a slow controller needs two round trips.
+fn Command.ends_at(self) -> Time {
+  if @saved_at is some(time) {
+    time + with_drift(2 * @ring.timeout)
+  } else {
+    timeouts_until_giving_up * @ring.timeout
+  }
+}
