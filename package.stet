@@ -7,4 +7,4 @@ limits src/main.stet
   may listen on config
   may connect to config
   only src/main, src/config, src/server, src/client, src/saver, src/state_file may use ports
-  only src/config, src/server may use settings.Secret.expose
+  only src/config, src/server, src/client may use settings.Secret.expose

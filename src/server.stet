@@ -75,7 +75,9 @@ pub fn run(take config: Config, place: Place, take key: settings.Secret, state_p
   claim before wire.seal(_, envelope) {
     envelope.fingerprint == config.fingerprint
       and envelope.sender == place
-      and (is_action(envelope.message) or is_reply(envelope.message))
+      and (is_action(envelope.message)
+        or is_reply(envelope.message)
+        or is_receipt(envelope.message))
   }
 
   // A bad state file is refused even if the address is taken.
@@ -114,6 +116,10 @@ spec fn is_action(message: Message) -> Bool {
 
 spec fn is_reply(message: Message) -> Bool {
   last Controller.receive_from_other_ring returned reply and reply == message
+}
+
+spec fn is_receipt(message: Message) -> Bool {
+  last Controller.receipt returned receipt and message == :receipt(receipt)
 }
 
 // Leases are timed by the monotonic clock, so setting the date can't affect them.
@@ -194,6 +200,11 @@ fn Server.handle_datagram(edit self, datagram: [u8], peer: net.Peer) {
   ring = @controller.ring
   if fingerprint == @config.fingerprint and sender < ring.size() and message.fits(ring) {
     @controller.receive(sender, message, @now())
+    if message is :order(order) {
+      // A paused valve's line is printed before the command hears back.
+      @perform_actions()
+      @reply(peer, @seal(:receipt(@controller.receipt(order))))
+    }
   } else {
     @ignored.other_ring += 1
     held_until = @controller.truce.held_until

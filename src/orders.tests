@@ -1,0 +1,177 @@
+// The real main, as the grower pauses and resumes a ring of four from the office.
+import tasks
+import server/scenarios { CommandResult, checkpoint, heal_network, host, partition, wait }
+import ./machines {
+  cut_power, file_of, key, next_openings, openings, opens_within, run_at, start_with_state, stop,
+  valve_changes, wait_for_opening, with_machines,
+}
+
+with scenarios
+
+fn with_ring(lease: Str = "1", running: Str = "abcd", scene: fn()) {
+  with_machines("abcd", () => {
+    host("office").write_file("ring.json", file_of("abcd", lease))
+    start_with_state(running, file_of("abcd", lease))
+    scene()
+  })
+}
+
+fn expect_confirmed(options: Str, printed: Str) {
+  expect run_at("office", options) == CommandResult { stdout: "{printed}\n" }
+}
+
+// Returns the last line of the block's status.
+fn pauses_at(block: Str) -> Text {
+  run_at("office", "--block {block} --status").stdout.lines().last() else panic("it didn't answer")
+}
+
+const nothing_paused = "paused: ring no, this block no, other blocks 0"
+
+test "a paused block is skipped, and once it's resumed, waits for its place" {
+  with_ring(() => {
+    wait_for_opening("a")
+    expect_confirmed("--pause --block c", "paused c")
+    expect pauses_at("c") == "paused: ring no, this block yes, other blocks 0"
+    expect pauses_at("a") == "paused: ring no, this block no, other blocks 1"
+    expect next_openings(5) == "bdabd"
+    expect_confirmed("--resume --block c", "resumed c")
+    expect next_openings(4) == "abcd"
+  })
+}
+
+test "a paused valve has shut when the command ends, and one block can water alone" {
+  with_ring(lease: "5", () => {
+    wait_for_opening("b")
+    wait(1s)
+    since = checkpoint()
+    expect_confirmed("--pause --block b", "paused b")
+    expect since.output().contains("b: valve shut")
+    expect next_openings(1, since) == "c"
+    changes = valve_changes(since)
+    expect changes[1].at - changes[0].at <= 500ms
+
+    for block in ["a", "d"] {
+      expect_confirmed("--pause --block {block}", "paused {block}")
+    }
+
+    expect next_openings(3) == "ccc"
+  })
+}
+
+test "a paused ring stays paused through a total power cut, and then goes on where it left off" {
+  with_ring(() => {
+    expect_confirmed("--pause --block c", "paused c")
+    wait_for_opening("b")
+    since = checkpoint()
+    expect_confirmed("--pause", "paused the ring")
+    wait(5s)
+    cut_power("abcd")
+    start_with_state("abcd", file_of("abcd"))
+    wait(5s)
+    expect openings(since) == ""
+    expect pauses_at("a") == "paused: ring yes, this block no, other blocks 1"
+
+    expect_confirmed("--resume", "resumed the ring")
+    wait(400ms)
+    expect openings(since) == "d"
+    expect next_openings(3) == "abd"
+  })
+}
+
+test "a dead block can be paused and resumed, and catches up when it starts" {
+  with_ring(() => {
+    since = checkpoint()
+    cut_power("d")
+    expect_confirmed("--pause --block d", "paused d\nno answer: d")
+    start_with_state("d", file_of("abcd"))
+    wait(300ms)
+    expect pauses_at("d") == "paused: ring no, this block yes, other blocks 0"
+    expect next_openings(5, since) == "abcab"
+
+    cut_power("d")
+    expect_confirmed("--resume --block d", "resumed d\nno answer: d")
+    start_with_state("d", file_of("abcd"))
+    expect next_openings(2) == "cd"
+  })
+}
+
+test "a paused valve that's out of reach is waited out, and doesn't open again" {
+  with_ring(lease: "5", () => {
+    wait_for_opening("a")
+    since = checkpoint()
+    wait_for_opening("b")
+    partition([host("b")])
+    expect_confirmed("--pause --block b", "paused b\nno answer: b")
+    expect next_openings(1) == "c"
+    opened = valve_changes(since).filter(change => change.opens)
+    expect opened[1].at - opened[0].at >= 5200ms
+    heal_network()
+    expect next_openings(3) == "dac"
+  })
+}
+
+test "with no quorum, another key or no state files, a pause isn't confirmed and changes nothing" {
+  with_ring(running: "", () => {
+    (running, their_key, options) = each(
+      ("cd", key, "--state state"),
+      ("abcd", "not-the-key-of-the-office", "--state state"),
+      ("abcd", key, ""),
+    )
+    for block in running.chars {
+      host("{block}").write_file("ring.json", file_of("abcd"))
+      host("{block}")
+        .start_service("RING_KEY={their_key} --ring ring.json --block {block} {options}")
+    }
+
+    since = checkpoint()
+    expect run_at("office", "--pause") == CommandResult { exit_code: 1, stderr: "not confirmed\n" }
+    expect checkpoint().at - since.at < 2000
+    for block in running.chars { expect pauses_at("{block}") == nothing_paused }
+  })
+}
+
+test "an unknown block, a missing key or two jobs at once are refused" {
+  with_ring(() => {
+    jobs = ["--pause", "--resume", "--status", "--state state"]
+    for at, job in jobs {
+      expect run_at("office", "{job} --block z").exit_code == 2
+      for other in jobs[..at] {
+        expect run_at("office", "{job} {other} --block a").exit_code == 2
+      }
+    }
+
+    for job in jobs[..2] {
+      expect host("office").run_command("--ring ring.json {job}").exit_code == 2
+    }
+
+    for job in ["", "--status", "--state state"] { expect run_at("office", job).exit_code == 2 }
+    expect pauses_at("a") == nothing_paused and host("office").read_file_bytes("state") is none
+  })
+}
+
+test "orders that are given at once are all confirmed, and the controllers agree" {
+  with_ring(() => {
+    if each(false, true) { expect_confirmed("--pause", "paused the ring") }
+    orders = ["--pause", "--resume", "--pause --block b", "--pause --block c"]
+    expect tasks.map(orders, options => run_at("office", options).exit_code) == [0, 0, 0, 0]
+    wait(300ms)
+    expect pauses_at("a") == pauses_at("d") and pauses_at("a").ends_with("other blocks 2")
+  })
+}
+
+test "pauses go by name through a change of ring file, even for a block that leaves and returns" {
+  with_ring(() => {
+    for block in ["a", "d"] {
+      expect_confirmed("--pause --block {block}", "paused {block}")
+    }
+
+    wait_for_opening("b")
+    stop("abcd")
+    start_with_state("abc", file_of("cab"))
+    expect next_openings(4) == "cbcb"
+
+    stop("abc")
+    start_with_state("abc", file_of("abcd"))
+    expect pauses_at("b") == "paused: ring no, this block no, other blocks 2"
+  })
+}
