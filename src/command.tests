@@ -3,8 +3,7 @@ import ./field { Field }
 import ./message { Storage }
 
 fn five_with_files() -> Field {
-  var field = Field(ring_of([5000; 5]))
-  for place in 0..5 { field.give_state_file(place) }
+  var field = Field.with_state_files(ring_of([5000; 5]))
   field.run_until_opens(0)
   field
 }

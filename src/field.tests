@@ -69,7 +69,8 @@ pub data Field {
   in_flight: List<Packet> = [],
   waterings: List<Watering> = [],
   errands: List<Errand> = [],
-  sent: Int = 0,  // datagrams, including those that are lost
+  recording: List<Packet>? = none,  // all that's sent, unless it's none
+  sent: Int = 0,                    // datagrams, including those that are lost
 }
 
 // How late a late packet may be.
@@ -88,6 +89,16 @@ pub fn Field.power_on(edit self, place: Place, clock_percent: Int = 100, file: S
   disk = copy @machines[place].disk
   controller = Controller(@files[file].ring, @files[file].place_of(place), @rng.next(), disk.state)
   @machines[place] = Machine { controller, file, disk, started_at: @now, clock_percent }
+}
+
+pub fn Field.restart_all(edit self) {
+  for place in 0..@ring.size() { @power_on(place) }
+}
+
+pub fn Field.with_state_files(ring: Ring, seed: Int = 0) -> Field {
+  var field = Field(ring, seed)
+  for place in 0..ring.size() { field.give_state_file(place) }
+  field
 }
 
 // Starts a controller again, with a new state file.
@@ -316,12 +327,23 @@ fn Field.transmit(
   weather: Weather,
 ) {
   @sent += 1
+  if edit @recording is some(recorded) {
+    recorded.push(Packet { arrives_at: @now, from, to, file, message })
+  }
+
   if @cut_links.has((from, to)) or @rng.chance(weather.loss) { return }
   loop {
     max_delay = if @rng.chance(weather.lateness) { max_lateness } else { weather.max_delay }
     arrives_at = @now + weather.min_delay + @rng.below(max_delay - weather.min_delay + 1)
     @schedule(Packet { arrives_at, from, to, file, message })
     if not @rng.chance(weather.repeats) { return }
+  }
+}
+
+// Has these packets arrive again, in order, spread over this much time.
+pub fn Field.replay(edit self, packets: [Packet], time: Int) {
+  for at, packet in packets {
+    @schedule(Packet { ..packet, arrives_at: @now + time * at / packets.size })
   }
 }
 

@@ -175,3 +175,19 @@ test "pauses go by name through a change of ring file, even for a block that lea
     expect pauses_at("b") == "paused: ring no, this block no, other blocks 2"
   })
 }
+
+test "whatever fails during a save, the state files stay usable, and a confirmed pause stands" {
+  set_time_limit(120s)
+  with_machines("ab", () => {
+    ring_file = file_of("ab").replace(": 0.1,", ": 0.5,")
+    host("office").write_file("ring.json", ring_file)
+    start_with_state("ab", ring_file)
+    outcome = simulate(except: [:clock_jump], () => run_at("office", "--pause --block b"))
+    since = checkpoint()
+    cut_power("ab")
+    start_with_state("ab", ring_file)
+    order = next_openings(2, since)
+    if outcome.exit_code == 0 { expect order == "aa" }
+    for block in ["a", "b"] { expect pauses_at(block).starts_with("paused: ring no") }
+  })
+}

@@ -5,22 +5,14 @@ import ./field { Field }
 import ./keeper { State }
 import ./pauses { Pauses }
 
-fn five_with_files(seed: Int = 0) -> Field {
-  var field = Field(ring_of([5000; 5]), seed)
-  for place in 0..5 { field.give_state_file(place) }
-  field
-}
-
-fn Field.restart_all(edit self) {
-  @in_flight.clear()
-  for place in 0..@ring.size() { @power_on(place) }
-}
+fn five_with_files(seed: Int = 0) -> Field { Field.with_state_files(ring_of([5000; 5]), seed) }
 
 test "after a total power cut, the order goes on, and the wait is as long as ever" (seed: Int) {
   var rng = random.new(seed), field = five_with_files(seed)
   holder = rng.below(5)
   field.run_until_opens(holder)
   field.run_for(rng.below([1, 20, 5000][rng.below(3)]))
+  field.in_flight.clear()
   field.restart_all()
   free_at = field.now + field.ring.time_to_outlast(5000)
   expect field.next_to_water(1) == [(holder + 1) % 5]

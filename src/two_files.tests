@@ -3,6 +3,7 @@
 import random
 import ./examples { ring_of }
 import ./field { Field, Packet, RingFile, Weather }
+import ./pauses { Scope }
 import ./ring { Place, Ring, Span }
 
 // Its times are from the least that a file may have to a hundred times as much.
@@ -123,6 +124,36 @@ test "nor are they if both sides are ready to water at about the same moment" (s
     field.run_for(max(times[slower] - times[1 - slower] + rng.below(2 * spread) - spread, 0))
     for machine in sides[1 - slower] { field.power_on(machine, file: 1 - slower) }
     field.run_for(2 * field.files[1 - slower].ring.time_to_start())
+  }
+}
+
+test "nor if either side is paused and resumed, in whole or in part" (seed: Int) {
+  var rng = random.new(seed)
+  var (field, sides) = draw_two_quorums(edit rng)
+  for file, side in sides {
+    for machine in side {
+      field.machines[machine].disk.delay = 1 + rng.below(2 * field.files[file].ring.timeout)
+      if rng.chance(0.5) { field.give_state_file(machine, file) }
+      field.power_off(machine)
+    }
+  }
+
+  field.start_in_turn(edit rng, sides)
+  for number in 1..=16 {
+    file = rng.below(2)
+    scope: Scope = if rng.chance(0.7) {
+      :ring
+    } else {
+      :block(rng.below(field.files[file].ring.size()))
+    }
+
+    level = u32(2 * number + rng.below(2))
+    for machine in sides[file] {
+      if rng.chance(0.8) { field.tell(machine, scope, level) }
+    }
+
+    ring = copy field.files[rng.below(2)].ring
+    field.run_for(rng.below(2 * [ring.timeout, ring.time_to_start()][rng.below(2)]))
   }
 }
 

@@ -1,0 +1,128 @@
+// Orders that are given through faults, and played back afterward.
+import random
+import ./command { Wish }
+import ./examples { ring_of }
+import ./field { Field, Weather, max_lateness }
+import ./pauses { Scope }
+import ./ring { Place, Ring, Span }
+
+// Goes by what the commands said and the valves did, and not by any level.
+fn Field.expect_pauses_held(self) {
+  for pause in @errands {
+    if pause.command.wish is :resume or pause.outcome is not some(:confirmed(_)) { continue }
+    scope = pause.command.scope
+    confirmed_at = pause.ended_at else panic("it has an outcome")
+    resume = @errands.first_where(errand => {
+      errand.command.wish is :resume
+        and errand.command.scope == scope
+        and (errand.ended_at else @now) > pause.began_at
+    })
+
+    for watering in @waterings {
+      if scope is :ring or scope == :block(watering.place) {
+        expect not (confirmed_at <= watering.opened_at <= (resume?.began_at else @now))
+      }
+    }
+  }
+}
+
+test "a recording neither resumes a block nor pauses it" (seed: Int) {
+  var field = Field.with_state_files(Ring { ..ring_of([1000; 4]), margin: 200, timeout: 100 }, seed)
+  field.recording = []
+  for wish in Wish.all {
+    expect field.give_order(:block(2), wish) == :confirmed([])
+    field.run_for(3000)
+  }
+
+  recorded = field.recording.take() else panic("it was recording")
+  expect field.give_order(:block(2), :pause) == :confirmed([])
+  field.restart_all()
+  field.replay(recorded, 5000)
+  field.run_for(15_000)
+  field.expect_pauses_held()
+
+  // That's so even if the state files have been deleted.
+  expect field.give_order(:block(2), :resume) == :confirmed([])
+  if seed % 2 == 0 {
+    for place in 0..4 { field.give_state_file(place) }
+  }
+
+  field.replay(recorded, 5000)
+  field.run_for(7000)
+  expect field.next_to_water(4).sorted() == [0, 1, 2, 3]
+}
+
+fn Field.suffer_one(edit self, edit rng: random.Rng, scopes: [Scope]) {
+  size = @ring.size()
+  place = rng.below(size)
+  match rng.below(14) {
+    0 => if rng.chance(0.5) { @power_off(place) } else { @stop(place) }
+    1 | 2 => @power_on(place, clock_percent: 99 + rng.below(3))
+    3 => if rng.chance(0.3) { @restart_all() } else { @freeze(place, rng.below(3000)) }
+    4 => @partition([place, rng.below(size)])
+    5 => @cut_links.clear()
+    6 => {
+      @machines[place].disk.is_broken = rng.chance(0.3)
+      @machines[place].disk.delay = 1 + rng.below(2000)
+    }
+    7 => {
+      recorded = @recording else panic("it's recording")
+      @replay(recorded.filter(_ => rng.below(recorded.size) < 100), 2000)
+    }
+    8 => @weather = Weather {
+      loss: rng.float() / 3.0,
+      repeats: rng.float() / 4.0,
+      lateness: rng.float() / 4.0,
+      max_delay: 1 + rng.below(600),
+    }
+    else => {
+      // The command may lose touch with some controllers partway, or with all but one.
+      sender = size + @errands.size
+      @begin_order(scopes[rng.below(scopes.size)], if rng.chance(0.4) { :pause } else { :resume })
+      @run_for(rng.below(2 * @weather.max_delay))
+      chance = rng.float()
+      for other in 0..size {
+        if other != place and rng.chance(chance) { @cut_links.add((sender, other)) }
+      }
+    }
+  }
+}
+
+// The field checks that two valves are never open.
+test "no storm undoes a confirmed pause, and afterward the unpaused blocks water in order" (
+  seed: Int,
+) {
+  var rng = random.new(seed)
+  size = 2 + rng.below(4)
+  leases: List<Span> = List.filled_by(size, _ => 1 + rng.below([50, 3000][rng.below(2)]))
+  var field = Field.with_state_files(Ring { ..ring_of(leases), margin: 1 + rng.below(1000) }, seed)
+  field.recording = []
+  field.power_off(size - 1)
+  if rng.chance(0.3) { field.machines[size - 1].disk.state = none }
+  field.power_on(size - 1)
+
+  paused = rng.below(size)
+  for _ in 0..40 {
+    field.suffer_one(edit rng, [:ring, :block(paused), :block(paused)])
+    field.run_for(rng.below([100, 8000][rng.below(2)]))
+  }
+
+  field.recording = none
+  field.weather = Weather {}
+  field.cut_links.clear()
+  for place in 0..size {
+    field.machines[place].disk.is_broken = false
+    if field.machines[place].controller is none { field.power_on(place) }
+  }
+
+  field.run_for(max_lateness + 10_000)
+  expect field.machines.all(
+    machine => machine.controller?.pauses == field.machines[0].controller?.pauses
+  )
+  expect field.give_order(:block(paused), :pause) == :confirmed([])
+  expect field.give_order(:ring, :resume) == :confirmed([])
+  round: List<Place> = List.filled_by(size - 1, i => (paused + 1 + i) % size)
+  field.run_until_opens(round[size - 2])
+  expect field.next_to_water(2 * round.size) == round + round
+  field.expect_pauses_held()
+}
