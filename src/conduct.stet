@@ -2,6 +2,7 @@
 // program.
 import ./controller { Action, Controller }
 import ./message { Message }
+import ./pauses { Pauses }
 import ./ring { Place }
 import ./ticket { Ticket, Uptime }
 import ./token { owner }
@@ -37,6 +38,10 @@ pub spec fn reports_its_valve(before: Controller, after: Controller, now: Uptime
     }
 }
 
+pub spec fn is_paused_in(pauses: Pauses, place: Place) -> Bool {
+  pauses.ring % 2 == 1 or (pauses.blocks.get(place) is some(level) and level % 2 == 1)
+}
+
 // What a controller is given, besides the time.
 pub type Input = nothing | from_ring(sender: Place, message: Message) | from_other_ring(Message)
 
@@ -50,11 +55,15 @@ pub spec fn follows_protocol(
   now: Uptime,
 ) -> Bool {
   voter = voter_after(before, input, now)
+  told = valve_told(before, input)
   valve = valve_after(before, input, now)
   released = valve_released(before, now)
   after.ring == before.ring
     and (after.voter == before.voter or after.voter == voter)
-    and (after.valve == before.valve or after.valve == valve or after.valve == released)
+    and (after.valve == before.valve
+      or after.valve == told
+      or after.valve == valve
+      or after.valve == released)
     and every action in after.actions {
       before.actions.has(action) or match action.message() {
         some(:request(_, request)) => request == before.valve.request(now)
@@ -110,6 +119,19 @@ fn granted(controller: Controller, input: Input, now: Uptime) -> Ticket? {
   ring = controller.ring
   var voter = controller.voter
   if request.place < ring.size() and voter.promise(ring, request, now) { request } else { none }
+}
+
+// Returns the valve as it would be, if it were told of the input.
+pub fn valve_told(controller: Controller, input: Input) -> Valve {
+  claim never panics
+
+  ring = controller.ring
+  var valve = copy controller.valve
+  if input is :from_ring(sender, :promise(request)) and sender < ring.size() {
+    valve.hear_promise(ring, sender, request)
+  }
+
+  valve
 }
 
 // Returns the valve as it would be, if it were told of the input and then tried to open.

@@ -1,6 +1,6 @@
 // One block's controller. It's given each message and the time, and says what to do, without using
 // the network or a clock itself.
-import ./conduct { follows_protocol, frees_every_voter, reports_its_valve }
+import ./conduct { follows_protocol, frees_every_voter, is_paused_in, reports_its_valve }
 import ./keeper { Keeper, State }
 import ./message { Gossip, Memory, Message, Order, Receipt, Turn }
 import ./pauses { Pauses, is_pause }
@@ -69,6 +69,8 @@ pub type Controller {
   claim (@activity is :watering(_)) == (@valve.lease_end is not none)
   claim @last_opened <= @token.last_watered
   claim if @activity is :asking(turn, _) { turn > @last_opened and owner(@ring, turn) == @place }
+  // A block that knows that it's paused doesn't water, or try to.
+  claim if is_paused_in(@pauses, @place) { @activity is :waiting }
   // Nothing cuts short the time for which it holds off.
   claim every method { @truce.held_until >= old @truce.held_until }
   // Any other method has to leave these alone, or else have claims like those that are listed.
@@ -145,7 +147,6 @@ pub fn Controller.tick(edit self, now: Uptime) {
   claim follows_protocol(old self, self, :nothing, now)
   claim reports_its_valve(old self, self, now)
 
-  if @is_paused() { @stand_down(now) }
   if @activity is :watering(ended) and not @valve.is_open(now) { @pass_token(ended, now) }
   @truce.note_lease(@lease_left(now), now)
 
@@ -189,7 +190,6 @@ pub fn Controller.receive(edit self, sender: Place, message: Message, now: Uptim
   }
 
   last_watered = @token.last_watered
-  was_paused = @is_paused()
   match message {
     :token(turn) => @hear_token(sender, turn, now)
     :request(turn, request) => @hear_request(turn, request, now)
@@ -201,12 +201,13 @@ pub fn Controller.receive(edit self, sender: Place, message: Message, now: Uptim
     :lapsed(turn, request) => @hear_lapsed(turn, request, now)
     :hold(turn) => if turn > @token.last_watered { @defer_to(turn, now) }
     :shut(turn) => @token.hear_shut(turn, now)
-    :order(order) => if order.run == @valve.run { @pauses.raise(order.scope, order.level) }
-    :gossip(gossip) => @hear_gossip(sender, gossip)
+    :order(order) => if order.run == @valve.run {
+      @obey(@pauses.raised(order.scope, order.level), now)
+    }
+    :gossip(gossip) => @hear_gossip(sender, gossip, now)
     :receipt(_) | :notice | :hello | :present => {}
   }
 
-  if was_paused and not @is_paused() { @resume(now) }
   @renumber_open_valve(now)
   prove follows_protocol(old self, self, :from_ring(sender, message), now)
   prove reports_its_valve(old self, self, now)
@@ -298,28 +299,36 @@ pub fn Controller.stop(edit self, now: Uptime) {
 // A paused block neither calls nor asks, so the others skip it as they would a dead one.
 fn Controller.is_paused(self) -> Bool { @pauses.covers(@place) }
 
-fn Controller.stand_down(edit self, now: Time) {
+fn Controller.obey(edit self, take pauses: Pauses, now: Time) {
+  proved require pauses.blocks.size == @ring.size()
+
+  if pauses.covers(@place) {
+    @stand_down(is_pause(pauses.ring), now)
+  } else if @is_paused() {
+    @resumed_at = now
+
+    // The token has lain here through the pause, and its sender's notice may have ended long ago.
+    if @has_token() { @truce.doubt_token() }
+  }
+
+  @pauses = pauses
+}
+
+fn Controller.stand_down(edit self, is_ring_paused: Bool, now: Time) {
   match @activity {
     :waiting | :calling(_) => @activity = :waiting
     :asking(_, _) => @release(now)
     :watering(turn) => {
-      @short_turn = ShortTurn {
-        turn: @held_turn(),
-        until: @lease_end() + @ring.margin + @ring.timeout,
-      }
-
+      until = @lease_end() + @ring.margin + @ring.timeout
+      @short_turn = ShortTurn { turn: @held_turn(), until }
       @token.hear_shut(@held_turn(), now)
-      @pass_token(turn, now)
       @resend_at = now
+
+      // The next block may not have heard of the ring's pause yet. Given the token, it would spend
+      // its turn in a moment.
+      if is_ring_paused { @shut_valve(turn, now) } else { @pass_token(turn, now) }
     }
   }
-}
-
-fn Controller.resume(edit self, now: Time) {
-  @resumed_at = now
-
-  // The token has lain here through the pause, and its sender's notice may have ended long ago.
-  if @has_token() { @truce.doubt_token() }
 }
 
 fn Controller.call_at(self) -> Time {
@@ -383,14 +392,14 @@ fn Controller.hold_off(edit self, until: Time) {
 }
 
 fn Controller.start_calling(edit self, now: Time) {
-  proved require @activity is not :watering(_)
+  proved require @activity is not :watering(_) and not @is_paused()
 
   @activity = :calling(RollCall(@ring, now))
   @resend_at = now
 }
 
 fn Controller.start_asking(edit self, now: Time) {
-  proved require @activity is not :watering(_)
+  proved require @activity is not :watering(_) and not @is_paused()
 
   turn = @token.next_turn(@ring, @place)
   if @token.hear_claim(turn, now) {
@@ -593,8 +602,8 @@ fn Controller.hear_release(edit self, release: Ticket, now: Time) {
   }
 }
 
-fn Controller.hear_gossip(edit self, sender: Place, gossip: Gossip) {
-  if gossip.for_run == @valve.run { @pauses.merge(gossip.pauses) }
+fn Controller.hear_gossip(edit self, sender: Place, gossip: Gossip, now: Time) {
+  if gossip.for_run == @valve.run { @obey(@pauses.merged(gossip.pauses), now) }
   if gossip.pauses != @pauses { @send_gossip(sender, gossip.from_run) }
 }
 
@@ -647,20 +656,19 @@ fn Controller.broadcast(edit self, message: Message, now: Time) {
   @actions.push(:broadcast(message))
 }
 
-fn Controller.pass_token(edit self, turn: Turn, now: Time) {
+fn Controller.shut_valve(edit self, turn: Turn, now: Time) {
   // If the controller was held up, the valve's own timer has already shut it.
-  lease_end = @lease_end()
-  @actions.push(:valve_shut(turn, min(now, lease_end)))
+  @actions.push(:valve_shut(turn, min(now, @lease_end())))
   @release(now)
+}
+
+fn Controller.pass_token(edit self, turn: Turn, now: Time) {
+  lease_end = @lease_end()
+  @shut_valve(turn, now)
 
   // The ring may have gone on without it, and even begun again. So it waits and calls, since a call
   // says how old its turn is, and a token doesn't.
   if now >= lease_end + @ring.margin + @ring.timeout { return }
-
-  // The next block may not have heard of the ring's pause yet, and would spend its turn in a
-  // moment.
-  if is_pause(@pauses.ring) { return }
-
   next = @held_turn() + 1
   @token.hear_passed(next, now)
   @actions.push(:broadcast(:token(next)))

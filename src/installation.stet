@@ -4,8 +4,9 @@
 // and in any order. A message stays in the network forever, and may arrive at any controller, any
 // number of times or never. After each call, a Vineyard takes the steps that keep its voters and
 // valves equal to the controllers'. So what safety.stet proves of it is true of them.
-import ./conduct { Input, follows_protocol, valve_released, voter_after }
+import ./conduct { Input, follows_protocol, valve_released, valve_told, voter_after }
 import ./controller { Controller }
+import ./keeper { State }
 import ./message { Message }
 import ./ring { Place, Ring }
 import ./safety { Promise, Vineyard, a_silent_holder_is_waited_out, keeps_time, reading }
@@ -72,11 +73,11 @@ pub fn Installation.pass_time(edit self, elapsed: Size, clocks: Map<u64, Size>) 
   @model.pass_time(elapsed, voter_clocks, clocks)
 }
 
-// A controller starts, with a run number that hasn't been used.
-pub fn Installation.start(edit self, place: Place, run: u64) {
+// A controller starts, with a run number that hasn't been used, and any state file or none.
+pub fn Installation.start(edit self, place: Place, run: u64, saved: State? = none) {
   proved require place < @latest.size and not @controllers.has(run)
 
-  @controllers[run] = Controller(@model.ring, place, run)
+  @controllers[run] = Controller(@model.ring, place, run, saved)
   @latest[place] = run
   @model.start(place, run)
 }
@@ -104,6 +105,25 @@ pub fn Installation.stop(edit self, run: u64) {
   before = @controllers[run]
   @controllers[run].stop(reading(@model.valve_clocks[run]))
   follow(edit @model, run, before, @controllers[run], :nothing)
+}
+
+pub fn Installation.begin_save(edit self, run: u64) {
+  proved require @has_power(run)
+
+  _ = @controllers[run].begin_save(reading(@model.valve_clocks[run]))
+}
+
+pub fn Installation.end_save(edit self, run: u64, is_saved: Bool) {
+  proved require @has_power(run)
+
+  @controllers[run].end_save(is_saved, reading(@model.valve_clocks[run]))
+}
+
+// The grower's command may send any order at all, and get any receipt.
+pub fn Installation.give_order(edit self, sender: Place, message: Message) {
+  proved require sender < @latest.size and message is :order(_) | :receipt(_)
+
+  @network.push(Datagram { sender, message })
 }
 
 pub fn Installation.deliver(edit self, datagram: Datagram, run: u64) {
@@ -165,7 +185,7 @@ fn follow(edit model: Vineyard, run: u64, before: Controller, after: Controller,
     model.send_release(run)
   } else if after.valve != before.valve and input is :from_ring(voter, :promise(request)) {
     model.deliver_promise(Promise { voter, request }, run)
-    model.try_open(run)
+    if after.valve != valve_told(before, input) { model.try_open(run) }
   }
 }
 

@@ -59,7 +59,10 @@ pub spec fn gossip_bytes(gossip: Gossip) -> List<u8> {
 }
 
 pub spec fn levels_bytes(levels: [Level]) -> List<u8> {
-  levels.flat_map(level => big_endian_bytes(level, 4))
+  claim result.size == 4 * levels.size
+
+  first = levels.first() else return []
+  big_endian_bytes(first, 4) + levels_bytes(levels[1..])
 }
 
 pub spec fn receipt_bytes(receipt: Receipt) -> List<u8> {

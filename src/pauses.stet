@@ -26,18 +26,21 @@ pub fn Pauses.level(self, scope: Scope) -> Level {
 // Returns whether this block's valve has to stay shut.
 pub fn Pauses.covers(self, place: Place) -> Bool { is_pause(@ring) or is_pause(@blocks[place]) }
 
-pub fn Pauses.raise(edit self, scope: Scope, level: Level) {
+pub fn Pauses.raised(self, scope: Scope, level: Level) -> Pauses {
+  var raised = copy self
   match scope {
-    :ring => @ring = max(@ring, level)
-    :block(place) => @blocks[place] = max(@blocks[place], level)
+    :ring => raised.ring = max(@ring, level)
+    :block(place) => raised.blocks[place] = max(@blocks[place], level)
   }
+
+  raised
 }
 
-pub fn Pauses.merge(edit self, other: Pauses) {
+pub fn Pauses.merged(self, other: Pauses) -> Pauses {
   require other.blocks.size == @blocks.size
 
-  @ring = max(@ring, other.ring)
-  @blocks = List.filled_by(@blocks.size, place => max(@blocks[place], other.blocks[place]))
+  blocks = List.filled_by(@blocks.size, place => max(@blocks[place], other.blocks[place]))
+  Pauses { ring: max(@ring, other.ring), blocks }
 }
 
 pub fn Pauses.has_orders(self) -> Bool { @ring > 0 or @blocks.any(level => level > 0) }

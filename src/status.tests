@@ -55,7 +55,7 @@ test "a report names another ring file's controller for just as long as this one
   expect summary(controller, 30_301).starts_with("valve: shut;")
 }
 
-fn Controller.obey(edit self, scope: Scope, level: Level, now: Time = 0) {
+fn Controller.hear_level(edit self, scope: Scope, level: Level, now: Time = 0) {
   @receive(0, :order(Order { command: 0, run: @valve.run, scope, level }), now)
 }
 
@@ -64,12 +64,12 @@ fn last_line(controller: Controller) -> Text { report(controller, Ignored {}, no
 test "a report tells the ring's pause from this block's and the others'" {
   var controller = Controller(ring_of([7000, 7000, 7000]), 1, 22)
   expect last_line(controller) == "paused: ring no, this block no, other blocks 0"
-  controller.obey(:ring, 1)
+  controller.hear_level(:ring, 1)
   expect last_line(controller) == "paused: ring yes, this block no, other blocks 0"
-  for place in 0..3 { controller.obey(:block(place), 1) }
-  controller.obey(:ring, 2)
+  for place in 0..3 { controller.hear_level(:block(place), 1) }
+  controller.hear_level(:ring, 2)
   expect last_line(controller) == "paused: ring no, this block yes, other blocks 2"
-  controller.obey(:block(1), 2)
+  controller.hear_level(:block(1), 2)
   expect last_line(controller) == "paused: ring no, this block no, other blocks 2"
 }
 
@@ -80,13 +80,13 @@ test "the longest report is no longer than a request" {
   ask = Ticket { place: 255, run: 1, time: now }
   controller.receive(0, :token(1 << 53), now)
   controller.receive(255, :request(1 << 53, ask), now)
-  for place in 0..255 { controller.obey(:block(place), 1, now) }
+  for place in 0..255 { controller.hear_level(:block(place), 1, now) }
   most = Ignored { unsigned: Int.max_value(), other_ring: Int.max_value() }
   longest = report(controller, most, rival, now)
   expect longest.count("n".repeat(64)) == 3 and longest.size <= request_size
 
   _ = controller.receive_from_other_ring(:notice, now)
-  for scope in [Scope.ring, :block(255)] { controller.obey(scope, 1, now) }
+  for scope in [Scope.ring, :block(255)] { controller.hear_level(scope, 1, now) }
   held = report(controller, most, rival, now)
   expect held.contains("{rival}") and held.count("n".repeat(64)) == 3 and held.size <= request_size
 }

@@ -173,7 +173,17 @@ fn put_gossip(edit bytes: List<u8>, gossip: Gossip) {
   bytes.put_be64(gossip.from_run)
   bytes.put_be64(gossip.for_run)
   bytes.put_be32(gossip.pauses.ring)
-  for level in gossip.pauses.blocks { bytes.put_be32(level) }
+  put_levels(edit bytes, gossip.pauses.blocks)
+}
+
+fn put_levels(edit bytes: List<u8>, levels: Levels) {
+  claim bytes == old bytes + levels_bytes(levels)
+
+  for at, level in levels {
+    invariant bytes + levels_bytes(levels[at..]) == old bytes + levels_bytes(levels)
+
+    bytes.put_be32(level)
+  }
 }
 
 fn put_receipt(edit bytes: List<u8>, receipt: Receipt) {
@@ -298,7 +308,16 @@ fn read_levels(edit input: cursor.Cursor) -> Levels {
   }
 
   var levels = List<Level>()
-  while not input.is_at_end() and levels.size < max_blocks { levels.push(input.be32()) }
+  while not input.is_at_end() and levels.size < max_blocks {
+    invariant every sent: Levels {
+      if old input.rest == levels_bytes(sent) {
+        levels.is_prefix_of(sent) and input.rest == levels_bytes(sent[levels.size..])
+      }
+    }
+
+    levels.push(input.be32())
+  }
+
   levels
 }
 
