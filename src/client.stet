@@ -36,6 +36,9 @@ pub fn print_status(address: settings.Peer, timeout: Duration) {
 }
 
 pub fn give_order(config: Config, key: settings.Secret, scope: Scope, wish: Wish) -> Outcome {
+  // So it can't pass for a controller in the safety proof.
+  claim before wire.seal(_, envelope) { envelope.message is :order(_) }
+
   var sockets = List<net.Socket?>()
   for address in config.addresses { sockets.push(connect(address)) }
   id = Random.bytes(8).be64(0) else panic("there are 8 bytes")

@@ -33,6 +33,11 @@ pub type Command {
   sent: List<Order?>,
   resend_at: Time = 0,
 }
+  claim @obeyed.size == @obeyed_with_file.size == @saved.size == @ring.blocks.size
+  claim if @goal is some(goal) {
+    (goal % 2 == 1) == (@wish is :pause) and has_quorum(@obeyed_with_file, 0)
+  }
+  claim if @saved_at is not none { @goal is some(goal) and has_quorum(@saved, goal) }
 
 // Its clock starts at 0. `id` has to differ from that of every other command.
 pub fn Command.new(ring: Ring, id: u64, scope: Scope, wish: Wish) -> Command {
@@ -51,6 +56,24 @@ pub fn Command.new(ring: Ring, id: u64, scope: Scope, wish: Wish) -> Command {
 }
 
 pub fn Command.hear(edit self, place: Place, receipt: Receipt, now: Uptime) {
+  // Only a controller's own receipt for this command counts, and only if it says that it has saved.
+  claim every other, level in @saved {
+    level == (old @saved)[other]
+      or (other == place
+        and receipt.command == @id
+        and receipt.storage is :saved
+        and level == receipt.level)
+  }
+
+  // An order is below none that it has heard of. A pause is also above the resume of any of them.
+  claim if old @goal is none and @goal is some(goal) {
+    every level in @obeyed {
+      if @wish is :pause { goal > level + level % 2 } else { goal >= level }
+    }
+  }
+
+  claim @saved_at == old @saved_at or @saved_at == now
+
   if receipt.command != @id { return }
   level = Int(receipt.level)
   @runs[place] = receipt.run
@@ -88,6 +111,11 @@ fn Command.level_to_send(self) -> Level {
 // Returns what's due to be sent, and to whom. An order is repeated until its receipt says that it's
 // saved.
 pub fn Command.take_orders(edit self, now: Uptime) -> List<(Place, Order)> {
+  // It changes nothing until a quorum with state files has answered.
+  claim every sent in result {
+    sent.1.scope == @scope and (sent.1.level == 0 or has_quorum(@obeyed_with_file, 0))
+  }
+
   is_resending = now >= @resend_at
   if is_resending { @resend_at = now + @ring.resend_interval() }
   level = @level_to_send()
@@ -109,6 +137,15 @@ pub fn Command.wake_at(self) -> Time { min(@resend_at, @ends_at()) }
 
 // Returns none until the command is over.
 pub fn Command.outcome(self, now: Uptime) -> Outcome? {
+  // An order is confirmed only if everyone has saved it, or a quorum had two timeouts ago.
+  claim if result is some(:confirmed(_)) {
+    @goal is some(goal)
+      and (@saved.all(level => level >= goal)
+        or (has_quorum(@saved, goal)
+          and @saved_at is some(time)
+          and now > time + 2 * @ring.timeout))
+  }
+
   if @goal is some(goal) and @saved.all(level => level >= goal) { return :confirmed([]) }
   if now < @ends_at() { return none }
   (some(level), some(_)) = (@goal, @saved_at) else return :unconfirmed

@@ -42,6 +42,12 @@ pub spec fn is_paused_in(pauses: Pauses, place: Place) -> Bool {
   pauses.ring % 2 == 1 or (pauses.blocks.get(place) is some(level) and level % 2 == 1)
 }
 
+pub spec fn forgets_no_order(before: Pauses, after: Pauses) -> Bool {
+  after.ring >= before.ring and every place, level in before.blocks {
+    after.blocks.get(place) is some(later) and later >= level
+  }
+}
+
 // What a controller is given, besides the time.
 pub type Input = nothing | from_ring(sender: Place, message: Message) | from_other_ring(Message)
 

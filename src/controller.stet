@@ -1,6 +1,8 @@
 // One block's controller. It's given each message and the time, and says what to do, without using
 // the network or a clock itself.
-import ./conduct { follows_protocol, frees_every_voter, is_paused_in, reports_its_valve }
+import ./conduct {
+  follows_protocol, forgets_no_order, frees_every_voter, is_paused_in, reports_its_valve,
+}
 import ./keeper { Keeper, State }
 import ./message { Gossip, Memory, Message, Order, Receipt, Turn }
 import ./pauses { Pauses, is_pause }
@@ -73,6 +75,7 @@ pub type Controller {
   claim if is_paused_in(@pauses, @place) { @activity is :waiting }
   // Nothing cuts short the time for which it holds off.
   claim every method { @truce.held_until >= old @truce.held_until }
+  claim every pub method except [receive] { @pauses == old @pauses }
   // Any other method has to leave these alone, or else have claims like those that are listed.
   claim every pub method except [tick, receive, receive_from_other_ring, stop] {
     @ring == old @ring
@@ -86,6 +89,8 @@ pub type Controller {
 pub fn Controller.new(take ring: Ring, place: Place, run: u64, saved: State? = none) -> Controller {
   require place < ring.size()
   require if saved is some(state) { state.pauses.blocks.size == ring.size() }
+
+  claim if saved is some(state) { result.pauses == state.pauses }
 
   start = saved else State { pauses: Pauses(ring), last_watered: 0 }
   voter = Voter(ring, 0)
@@ -123,6 +128,11 @@ pub fn Controller.end_save(edit self, is_saved: Bool, now: Uptime) {
 
 // Returns the reply to an order that it has been given by `receive`.
 pub fn Controller.receipt(self, order: Order) -> Receipt {
+  // It says that a level is saved only if the last save to end succeeded, and had that level.
+  claim if result.storage is :saved {
+    @keeper.saved is some(state) and state.pauses.level(order.scope) == result.level
+  }
+
   level = @pauses.level(order.scope)
   Receipt {
     command: order.command,
@@ -187,6 +197,20 @@ pub fn Controller.receive(edit self, sender: Place, message: Message, now: Uptim
   claim if now < old @truce.held_until {
     (@valve.lease_end is none or @valve.lease_end == old @valve.lease_end)
       and (@voter.promised is none or @voter == old @voter)
+  }
+
+  // It promises nothing to a block that it knows is paused.
+  claim if message is :request(_, request) and is_paused_in(old @pauses, request.place) {
+    @voter == old @voter
+  }
+
+  // It obeys just the orders and gossip that are for this run, and never goes back to an earlier
+  // order.
+  claim forgets_no_order(old @pauses, @pauses)
+  claim match message {
+    :order(order) if order.run == old @valve.run => @pauses.level(order.scope) >= order.level
+    :gossip(gossip) if gossip.for_run == old @valve.run => forgets_no_order(gossip.pauses, @pauses)
+    else => @pauses == old @pauses
   }
 
   last_watered = @token.last_watered

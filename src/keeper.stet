@@ -16,6 +16,7 @@ pub type Keeper {
   pub readonly saving: State? = none,
   retry_at: Time? = none,  // none unless the last save failed
 }
+  claim every method except [end_save] { @saved == old @saved }
 
 pub fn Keeper.new(has_file: Bool) -> Keeper { Keeper { has_file } }
 
@@ -31,6 +32,8 @@ pub fn Keeper.begin_save(edit self, pauses: Pauses, last_watered: Turn, now: Tim
 }
 
 pub fn Keeper.end_save(edit self, ring: Ring, is_saved: Bool, now: Time) {
+  claim @saved == if is_saved { old @saving } else { none }
+
   state = @saving.take()
   @saved = if is_saved { state } else { none }
   @retry_at = if is_saved { none } else { now + ring.timeout }
