@@ -70,7 +70,20 @@ None.
 - After a total power cut, state files keep the pauses, and the order goes on after the block that
   last watered.
 - A controller that has no state file, or whose last save failed, waters and obeys orders, but doesn't
-  count toward confirming one.
+  count toward confirming one. It logs the first failure, and tries again in every timeout.
+- A block saves its turn before it opens its valve, and waits up to a timeout for that. If the power
+  goes between the two, it has had its turn.
+- An order is given up after fifteen timeouts without a quorum. Unless every controller saves it, the
+  command takes two timeouts more once a quorum has.
+- `no answer` names the controllers that never said that they had the order, even if they answered the
+  command's first question.
+- A pause that wasn't confirmed may take effect even after a later resume, or for a moment during one.
+- A block that was handed the token while paused, and is resumed before it's skipped, opens a timeout
+  later.
+- If the holder loses power just after a pause has shut its valve, whoever missed that news waits out
+  its lease.
+- A block that's taken out of the ring file while paused is still paused if it's put back.
+- A state file still opens after a change of key. An empty file counts as damaged.
 - A second controller for a block can't take its address, and exits without watering.
 - Names are 1 to 64 letters, digits, hyphens or underscores. Names and addresses are unique, addresses
   are all IPv4 or all IPv6, and times are whole milliseconds.
