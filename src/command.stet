@@ -38,9 +38,14 @@ pub type Command {
     (goal % 2 == 1) == (@wish is :pause) and has_quorum(@obeyed_with_file, 0)
   }
   claim if @saved_at is not none { @goal is some(goal) and has_quorum(@saved, goal) }
+  claim every method except [hear] {
+    identical(self, Command { ..old self, sent: @sent, resend_at: @resend_at })
+  }
 
 // Its clock starts at 0. `id` has to differ from that of every other command.
 pub fn Command.new(ring: Ring, id: u64, scope: Scope, wish: Wish) -> Command {
+  claim result.goal is none and every level in result.obeyed_with_file + result.saved { level < 0 }
+
   unheard = List.filled(ring.size(), -1)
   Command {
     ring,
@@ -64,6 +69,14 @@ pub fn Command.hear(edit self, place: Place, receipt: Receipt, now: Uptime) {
         and receipt.storage is :saved
         and level == receipt.level)
   }
+
+  claim every other, level in @obeyed_with_file {
+    level == (old @obeyed_with_file)[other]
+      or (other == place and receipt.command == @id and receipt.storage is not :no_file)
+  }
+
+  claim if receipt.command == @id { @obeyed[place] >= receipt.level }
+  claim if old @goal is not none { @goal == old @goal }
 
   // An order is below none that it has heard of. A pause is also above the resume of any of them.
   claim if old @goal is none and @goal is some(goal) {

@@ -179,11 +179,7 @@ fn put_gossip(edit bytes: List<u8>, gossip: Gossip) {
 fn put_levels(edit bytes: List<u8>, levels: Levels) {
   claim bytes == old bytes + levels_bytes(levels)
 
-  for at, level in levels {
-    invariant bytes + levels_bytes(levels[at..]) == old bytes + levels_bytes(levels)
-
-    bytes.put_be32(level)
-  }
+  for level in levels { bytes.put_be32(level) }
 }
 
 fn put_receipt(edit bytes: List<u8>, receipt: Receipt) {
