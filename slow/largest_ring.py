@@ -1,6 +1,6 @@
 #!/usr/bin/env python3
 """Pauses the largest ring while it waters, and all but one of its blocks, and cuts the power. It takes
-over a minute, so the gate doesn't run it. Start it in an empty folder, with PROGRAM and a free PORT in
+about a minute, so the gate doesn't run it. Start it in an empty folder, with PROGRAM and a free PORT in
 the environment.
 """
 import os
