@@ -29,7 +29,7 @@ pub spec fn reports_its_valve(before: Controller, after: Controller, now: Uptime
         :valve_opened(turn, at) => opens
           and at == now
           and end is some(time)
-          and time == now + before.ring.blocks[before.place].lease
+          and time == now + (before.valve.own_lease else before.ring.blocks[before.place].lease)
           and owner(before.ring, turn) == before.place
           and before.last_opened < turn == after.last_opened
         :valve_shut(_, at) => end is none and was is some(time) and at == min(now, time)

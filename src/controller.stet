@@ -73,6 +73,7 @@ pub type Controller {
   claim if @activity is :asking(turn, _) { turn > @last_opened and owner(@ring, turn) == @place }
   // A block that knows that it's paused doesn't water, or try to.
   claim if is_paused_in(@pauses, @place) { @activity is :waiting }
+  claim every method { @valve.own_lease == old @valve.own_lease }
   // Nothing cuts short the time for which it holds off.
   claim every method { @truce.held_until >= old @truce.held_until }
   claim every pub method except [receive] { @pauses == old @pauses }
@@ -85,16 +86,24 @@ pub type Controller {
   }
 
 // Its clock starts at 0. `run` has to differ from that of every other start, on any controller.
-// `saved` is what its state file holds, if it has one.
-pub fn Controller.new(take ring: Ring, place: Place, run: u64, saved: State? = none) -> Controller {
+// `saved` is what its state file holds, if it has one, and `own_lease` replaces the ring file's.
+pub fn Controller.new(
+  take ring: Ring,
+  place: Place,
+  run: u64,
+  saved: State? = none,
+  own_lease: Span? = none,
+) -> Controller {
   require place < ring.size()
   require if saved is some(state) { state.pauses.blocks.size == ring.size() }
+  require if own_lease is some(lease) { lease <= ring.blocks[place].lease }
 
   claim if saved is some(state) { result.pauses == state.pauses }
+  claim result.valve.own_lease == own_lease
 
   start = saved else State { pauses: Pauses(ring), last_watered: 0 }
   voter = Voter(ring, 0)
-  valve = Valve(ring, place, run)
+  valve = Valve(ring, place, run, own_lease)
 
   // Each starts at a random place, so that no controller goes long without hearing from one.
   gossip_to = Int(run % u64(ring.size()))
@@ -607,7 +616,7 @@ fn Controller.hear_promise(edit self, voter: Place, request: Ticket, now: Time) 
         @own_turn = turn
         @last_opened = proof_only(turn)
         @truce.note_opening()
-        @token.hear_watering(@ring, turn, @ring.blocks[@place].lease, now)
+        @token.hear_watering(@ring, turn, @valve.lease(@ring), now)
         @actions.push(:valve_opened(turn, now))
         @resend_at = now
       }

@@ -27,6 +27,7 @@ pub data Disk {
 pub data Machine {
   controller: Controller? = none,  // none while it has no power
   file: Size = 0,
+  own_lease: Span? = none,
   disk: Disk = Disk {},
   started_at: Int = 0,
   clock_percent: Int = 100,
@@ -84,11 +85,18 @@ pub fn Field.new(ring: Ring, seed: Int = 0) -> Field {
   field
 }
 
-pub fn Field.power_on(edit self, place: Place, clock_percent: Int = 100, file: Size = 0) {
+pub fn Field.power_on(
+  edit self,
+  place: Place,
+  clock_percent: Int = 100,
+  file: Size = 0,
+  own_lease: Span? = none,
+) {
   @power_off(place)
   disk = copy @machines[place].disk
-  controller = Controller(@files[file].ring, @files[file].place_of(place), @rng.next(), disk.state)
-  @machines[place] = Machine { controller, file, disk, started_at: @now, clock_percent }
+  given = @files[file]
+  controller = Controller(given.ring, given.place_of(place), @rng.next(), disk.state, own_lease)
+  @machines[place] = Machine { controller, file, own_lease, disk, started_at: @now, clock_percent }
 }
 
 pub fn Field.restart_all(edit self) {
@@ -377,7 +385,7 @@ fn Field.record_opening(edit self, place: Place, turn: Turn) {
   })
 
   ring = @files[file].ring
-  lease = ring.blocks[@files[file].place_of(place)].lease
+  lease = @machines[place].own_lease else ring.blocks[@files[file].place_of(place)].lease
   reserved_until = @now + lease + ring.margin
   @waterings.push(Watering { place, file, lease, turn, opened_at: @now, reserved_until })
 }

@@ -41,11 +41,11 @@ pub fn run(take config: Config, place: Place, take key: settings.Secret, state_p
   // These claims say that the controller is used as installation.stet uses one.
   //
   // Each start needs its own run number, so all 64 bits are drawn afresh.
-  claim before Controller.new(_, _, run_id, _) {
+  claim before Controller.new(_, _, run_id, _, _) {
     last Random.bytes(8) returned drawn and drawn.be64(0) == run_id
   }
 
-  claim before Controller.new(ring, own_place, _, _) {
+  claim before Controller.new(ring, own_place, _, _, _) {
     ring == config.ring and own_place == place and not Controller.new called
   }
 

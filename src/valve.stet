@@ -1,11 +1,12 @@
 // The simulated valve, and its interlock. It opens only with promises from a quorum, and shuts by
 // its own timer, so it's shut on time even if the controller is held up.
-import ./ring { Place, Ring }
+import ./ring { Place, Ring, Span }
 import ./ticket { Ticket, Time }
 
 pub type Valve {
   pub readonly place: Place,
   pub readonly run: u64,
+  pub readonly own_lease: Span?,  // from --lease, in place of the ring file's
   // For each controller, the time until which its promise lets this valve be open.
   pub readonly covered_until: List<Time>,
   // Promises for requests from before this time were given back.
@@ -13,12 +14,20 @@ pub type Valve {
   // When the lease ends or ended. It's none if there has been no lease since the last release.
   pub readonly lease_end: Time? = none,
 }
+  claim every method { @own_lease == old @own_lease }
 
 // A valve is shut when its controller starts.
-pub fn Valve.new(ring: Ring, place: Place, run: u64) -> Valve {
+pub fn Valve.new(ring: Ring, place: Place, run: u64, own_lease: Span? = none) -> Valve {
   claim result.lease_end is none
 
-  Valve { place, run, covered_until: List.filled(ring.size(), 0) }
+  Valve { place, run, own_lease, covered_until: List.filled(ring.size(), 0) }
+}
+
+// Returns how long it's open for in each turn.
+pub fn Valve.lease(self, ring: Ring) -> Span {
+  claim if @own_lease is some(own) { result == own } else { result == ring.blocks[@place].lease }
+
+  @own_lease else ring.blocks[@place].lease
 }
 
 pub fn Valve.is_open(self, now: Time) -> Bool {
@@ -39,7 +48,7 @@ pub fn Valve.hear_promise(edit self, ring: Ring, voter: Place, request: Ticket) 
   }
 
   if request.run != @run or request.time < @released_before { return }
-  end = request.time + ring.timeout + ring.blocks[@place].lease
+  end = request.time + ring.timeout + @lease(ring)
   @covered_until[voter] = max(@covered_until[voter], end)
 }
 
@@ -57,22 +66,19 @@ pub fn has_quorum(covered_until: [Time], end: Time) -> Bool {
 }
 
 pub fn Valve.could_open(self, ring: Ring, now: Time) -> Bool {
-  has_quorum(@covered_until, now + ring.blocks[@place].lease)
+  has_quorum(@covered_until, now + @lease(ring))
 }
 
 // Opens the valve if a quorum's promises cover a whole lease from now, and returns whether it did.
 pub fn Valve.try_open(edit self, ring: Ring, now: Time) -> Bool {
-  claim result
-    == (old @lease_end is none and has_quorum(@covered_until, now + ring.blocks[@place].lease))
+  claim result == (old @lease_end is none and has_quorum(@covered_until, now + @lease(ring)))
 
-  // A lease is exactly as long as the ring says, and is never extended.
-  claim if result {
-    old @lease_end is none and @lease_end == now + ring.blocks[@place].lease
-  }
+  // A lease is exactly as long as the grower set, and is never extended.
+  claim if result { old @lease_end is none and @lease_end == now + @lease(ring) }
 
   claim if not result { @lease_end == old @lease_end }
 
-  end = now + ring.blocks[@place].lease
+  end = now + @lease(ring)
   if @lease_end is not none or not has_quorum(@covered_until, end) { return false }
   @lease_end = end
   true

@@ -54,3 +54,12 @@ test "promises that were given back don't count, even if they arrive again" {
   for voter in 0..3 { valve.hear_promise(trio, voter, valve.request(100)) }
   expect not valve.try_open(trio, 170)
 }
+
+// A confirmed pause counts on this, so a short lease can't use the time that it has to spare.
+test "a valve with its own lease opens for that long, and only within the same timeout" {
+  var valve = Valve(trio, 1, 22, own_lease: 500)
+  for voter in [0, 2] { valve.hear_promise(trio, voter, valve.request(100)) }
+  expect not valve.could_open(trio, 1101) and not valve.try_open(trio, 1101)
+  expect valve.could_open(trio, 1100) and valve.try_open(trio, 1100)
+  expect valve.is_open(1599) and not valve.is_open(1600)
+}
