@@ -81,7 +81,7 @@ test "a pause isn't confirmed while promises that are on their way could open th
   field.power_off(1)
   field.machines[1].disk.state = none
   field.power_on(1)
-  while not field.in_flight.any(packet => packet.message is :request(2, _)) { field.run_for(1) }
+  while not field.in_flight.any(packet => packet.message is :request(2, _, _)) { field.run_for(1) }
 
   // Only the promises get through to it, at the last moment.
   arrives_at = field.now + 990

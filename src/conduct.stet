@@ -72,7 +72,8 @@ pub spec fn follows_protocol(
       or after.valve == released)
     and every action in after.actions {
       before.actions.has(action) or match action.message() {
-        some(:request(_, request)) => request == before.valve.request(now)
+        some(:request(_, request, longer_lease)) => request == before.valve.request(now)
+          and longer_lease == before.valve.longer_lease(before.ring)
         some(:release(release)) =>
           release == before.valve.request(released.released_before) and after.valve == released
         // It's either a reminder of the latest promise, or one that the voter has just made.
@@ -107,8 +108,8 @@ pub fn voter_after(controller: Controller, input: Input, now: Uptime) -> Voter {
   ring = controller.ring
   var voter = controller.voter
   match input {
-    :from_ring(_, :request(_, request)) if request.place < ring.size() =>
-      _ = voter.promise(ring, request, now)
+    :from_ring(_, :request(_, request, longer_lease)) if request.place < ring.size() =>
+      _ = voter.promise(ring, request, now, longer_lease)
     :from_ring(_, :release(release)) => voter.hear_release(release, now)
     :from_other_ring(:watering(_, left)) => voter.wait_out(ring, left, now)
     else => {}
@@ -121,10 +122,14 @@ pub fn voter_after(controller: Controller, input: Input, now: Uptime) -> Voter {
 fn granted(controller: Controller, input: Input, now: Uptime) -> Ticket? {
   claim never panics
 
-  :from_ring(_, :request(_, request)) = input else return none
+  :from_ring(_, :request(_, request, longer_lease)) = input else return none
   ring = controller.ring
   var voter = controller.voter
-  if request.place < ring.size() and voter.promise(ring, request, now) { request } else { none }
+  if request.place < ring.size() and voter.promise(ring, request, now, longer_lease) {
+    request
+  } else {
+    none
+  }
 }
 
 // Returns the valve as it would be, if it were told of the input.

@@ -96,7 +96,9 @@ pub fn Controller.new(
 ) -> Controller {
   require place < ring.size()
   require if saved is some(state) { state.pauses.blocks.size == ring.size() }
-  require if own_lease is some(lease) { lease <= ring.blocks[place].lease }
+
+  // A voter that has restarted waits out no longer lease than that.
+  require if own_lease is some(lease) { lease <= ring.longest_lease() }
 
   claim if saved is some(state) { result.pauses == state.pauses }
   claim result.valve.own_lease == own_lease
@@ -209,7 +211,7 @@ pub fn Controller.receive(edit self, sender: Place, message: Message, now: Uptim
   }
 
   // It promises nothing to a block that it knows is paused.
-  claim if message is :request(_, request) and is_paused_in(old @pauses, request.place) {
+  claim if message is :request(_, request, _) and is_paused_in(old @pauses, request.place) {
     @voter == old @voter
   }
 
@@ -225,7 +227,7 @@ pub fn Controller.receive(edit self, sender: Place, message: Message, now: Uptim
   last_watered = @token.last_watered
   match message {
     :token(turn) => @hear_token(sender, turn, now)
-    :request(turn, request) => @hear_request(turn, request, now)
+    :request(turn, request, longer_lease) => @hear_request(turn, request, longer_lease, now)
     :promise(request) => @hear_promise(sender, request, now)
     :watering(turn, left) => @hear_watering(sender, turn, left, now)
     :release(release) => @hear_release(release, now)
@@ -272,7 +274,7 @@ pub fn Controller.receive_from_other_ring(edit self, message: Message, now: Upti
   }
 
   // A notice is either told that this ring has the pump, or heeded until the next is due.
-  claim if message is :token(_) | :request(_, _) | :call(_, _, true) | :watering(_, _) | :notice
+  claim if message is :token(_) | :request(_, _, _) | :call(_, _, true) | :watering(_, _) | :notice
       and result is not some(:watering(_, _)) {
     99 * (@truce.held_until - now)
       >= 101 * match message {
@@ -548,7 +550,7 @@ fn Controller.hear_answer(edit self, voter: Place, memory: Memory, call: Ticket,
   @start_asking(now)
 }
 
-fn Controller.hear_request(edit self, turn: Turn, request: Ticket, now: Time) {
+fn Controller.hear_request(edit self, turn: Turn, request: Ticket, longer_lease: Span?, now: Time) {
   // This is what keeps a paused valve shut if its own controller hasn't heard the order.
   if @pauses.covers(request.place) { return }
 
@@ -561,7 +563,7 @@ fn Controller.hear_request(edit self, turn: Turn, request: Ticket, now: Time) {
     @voter.promised is some(earlier) and earlier.run != request.run and not @voter.is_bound(now)
   if has_lapsed and turn <= @promised_turn {
     @actions.push(:send(request.place, :lapsed(@promised_turn, request)))
-  } else if not @truce.is_held(now) and @voter.promise(@ring, request, now) {
+  } else if not @truce.is_held(now) and @voter.promise(@ring, request, now, longer_lease) {
     @promised_turn = turn
     @actions.push(:send(request.place, :promise(request)))
   } else {
@@ -674,7 +676,8 @@ fn Controller.resend(edit self, now: Time) {
       call = Message.call(@token.memory(now), @valve.request(now), roll.take_backing())
       @broadcast(call, now)
     }
-    :asking(turn, _) => @broadcast(:request(turn, @valve.request(now)), now)
+    :asking(turn, _) =>
+      @broadcast(:request(turn, @valve.request(now), @valve.longer_lease(@ring)), now)
     :watering(_) => @broadcast(@news_of_valve(now), now)
   }
 }

@@ -245,20 +245,24 @@ test "no message that fits the ring makes a controller panic" (steps: List<(u8, 
   }
 }
 
-test "a message about a block or a turn that can't exist doesn't fit the ring" {
+test "a message about a block, a turn or a lease that can't exist doesn't fit the ring" {
   trio = ring_of([5000, 8000, 3000])
   last = Ticket { place: 2, run: 1, time: 1 }
   beyond = Ticket { ..last, place: 3 }
   furthest = Memory { turn: 1 << 53, age: 1 << 53 }
-  expect Message.request(1 << 53, last).fits(trio) and Message.answer(furthest, last).fits(trio)
+  expect Message.request(1 << 53, last, none).fits(trio)
+    and Message.answer(furthest, last).fits(trio)
+  expect Message.request(1, last, 8000).fits(trio)
   misfits: List<Message> = [
-    :request(1, beyond),
+    :request(1, last, 8001),
+    :request(1, beyond, 8000),
+    :request(1, beyond, none),
     :promise(beyond),
     :release(beyond),
     :lapsed(1, beyond),
     :call(furthest, beyond, false),
     :answer(furthest, beyond),
-    :request((1 << 53) + 1, last),
+    :request((1 << 53) + 1, last, none),
     :call(Memory { ..furthest, turn: (1 << 53) + 1 }, last, false),
     :answer(Memory { ..furthest, age: (1 << 53) + 1 }, last),
     :token((1 << 53) + 1),

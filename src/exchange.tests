@@ -26,7 +26,7 @@ fn waiting() -> Controller {
 
 fn asking() -> Controller {
   var controller = waiting()
-  expect controller.hear(1, :token(3)).has(:broadcast(:request(3, ticket_of(2))))
+  expect controller.hear(1, :token(3)).has(:broadcast(:request(3, ticket_of(2), none)))
   controller
 }
 
@@ -54,7 +54,7 @@ fn Controller.time_of_first(edit self, from: Time, is_wanted: fn(Message) -> Boo
 
 fn is_call(message: Message) -> Bool { message is :call(_, _, _) }
 
-fn is_request(message: Message) -> Bool { message is :request(_, _) }
+fn is_request(message: Message) -> Bool { message is :request(_, _, _) }
 
 test "a block that's stopped while it asks gives its promises back" {
   var controller = asking()
@@ -63,21 +63,28 @@ test "a block that's stopped while it asks gives its promises back" {
   expect controller.take_actions() == [:broadcast(:release(ticket_of(2, stopped_at + 1)))]
 }
 
+test "a request gives the block's own lease only if that's longer than in the ring file" {
+  lease = each(6999, 7000, 7001)
+  var controller = Controller(ring_of([9000, 7000, 7000]), 2, 2, own_lease: lease)
+  expect controller.hear(1, :token(3))
+    .has(:broadcast(:request(3, ticket_of(2), if lease == 7001 { 7001 } else { none })))
+}
+
 test "a block that has just given promises back asks as soon as a request can count" {
   var controller = waiting()
   expect controller.hear(0, :promise(ticket_of(2, 0)))
     == [:send(0, :release(ticket_of(2, later + 1)))]
   expect controller.hear(1, :token(3)).is_empty() and controller.wake_at() == later + 1
   controller.tick(later + 1)
-  expect controller.take_actions() == [:broadcast(:request(3, ticket_of(2, later + 1)))]
+  expect controller.take_actions() == [:broadcast(:request(3, ticket_of(2, later + 1), none))]
 }
 
 test "a block that's asking gives way to a block ahead of it, but not to one behind" {
   var controller = waiting()
   asked_at = controller.time_of_first(later, is_request)
   release = Action.broadcast(:release(ticket_of(2, asked_at + 1)))
-  expect not controller.hear(3, :request(4, ticket_of(3)), asked_at).has(release)
-  expect controller.hear(1, :request(2, ticket_of(1)), asked_at).has(release)
+  expect not controller.hear(3, :request(4, ticket_of(3), none), asked_at).has(release)
+  expect controller.hear(1, :request(2, ticket_of(1), none), asked_at).has(release)
 }
 
 test "a block that hears that its turn has been used stops asking, and doesn't water" {
@@ -104,14 +111,14 @@ test "a block that has promised the pump answers no call, and reminds the holder
   expect controller.hear(3, call) == [:send(3, :answer(memory, ticket_of(3)))]
 
   promise = Action.send(1, :promise(ticket_of(1)))
-  expect controller.hear(1, :request(2, ticket_of(1))) == [promise]
-  expect controller.hear(3, :request(4, ticket_of(3))) == [promise]
+  expect controller.hear(1, :request(2, ticket_of(1), none)) == [promise]
+  expect controller.hear(3, :request(4, ticket_of(3), none)) == [promise]
   expect controller.hear(3, call) == [promise]
 }
 
 test "it calls the ring only once that promise has run out, or been given back" {
   var silent = waiting()
-  _ = silent.hear(1, :request(2, ticket_of(1)))
+  _ = silent.hear(1, :request(2, ticket_of(1), none))
   var released = copy silent
   released_at = later + each(100, 2000)
   _ = released.hear(1, :release(ticket_of(1, later + 1)), released_at)
@@ -123,7 +130,7 @@ test "a caller or a requester that's out of date is told who is watering, or las
   var controller = waiting()
   _ = controller.hear(1, :watering(2, 7000))
   stale: Message =
-    each(:request(1, ticket_of(0)), :call(Memory { turn: 0, age: 0 }, ticket_of(0), false))
+    each(:request(1, ticket_of(0), none), :call(Memory { turn: 0, age: 0 }, ticket_of(0), false))
   expect controller.hear(0, stale, later + 1000) == [:send(0, :watering(2, 6000))]
 
   // The age goes by when that valve opened, and not by when the token came.
@@ -229,7 +236,8 @@ test "a block that hears that another ring is about to water answers no call and
   is_free = now == later + 1237
   call = Message.call(Memory { turn: 1, age: 0 }, ticket_of(3), false)
   expect controller.hear(3, call, now).any(action => action is :send(3, :answer(_, _))) == is_free
-  expect controller.hear(1, :request(2, ticket_of(1)), now).has(:send(1, :promise(ticket_of(1))))
+  expect controller.hear(1, :request(2, ticket_of(1), none), now)
+      .has(:send(1, :promise(ticket_of(1))))
     == is_free
 }
 
@@ -272,7 +280,7 @@ fn Controller.time_of_opening(edit self, asked_at: Time) -> Time {
   expect @activity is :asking(_, _)
   now = @wake_at()
   @tick(now)
-  expect @take_actions() == [:broadcast(:request(3, ticket_of(2, now)))]
+  expect @take_actions() == [:broadcast(:request(3, ticket_of(2, now), none))]
   @time_of_opening(now)
 }
 
@@ -317,7 +325,8 @@ test "a paused block's calls and requests get no answer, and those of the others
   place = each(1, 3)
   call = Message.call(Memory { turn: 1, age: 0 }, ticket_of(place), true)
   expect controller.hear(place, call).is_empty() == (place == 1)
-  expect controller.hear(place, :request(place + 1, ticket_of(place))).is_empty() == (place == 1)
+  expect controller.hear(place, :request(place + 1, ticket_of(place), none)).is_empty()
+    == (place == 1)
 }
 
 test "a block that's paused while it asks gives its promises back, and doesn't water" {

@@ -47,7 +47,7 @@ pub type Installation {
 
 spec fn was_sent(model: Vineyard, sender: Place, message: Message) -> Bool {
   sender < model.voters.size and match message {
-    :request(_, request) => model.requests.has(request)
+    :request(_, request, _) => model.requests.has(request)
     :promise(request) => model.promises.has(Promise { voter: sender, request })
     :release(release) => model.releases.has(release)
     else => true
@@ -174,7 +174,7 @@ fn follow(edit model: Vineyard, run: u64, before: Controller, after: Controller,
   model.send_request(run)
   if after.voter == voter_after(before, input, now) {
     match input {
-      :from_ring(_, :request(_, request)) => model.deliver_request(request, place)
+      :from_ring(_, :request(_, request, _)) => model.deliver_request(request, place)
       :from_ring(_, :release(release)) => model.deliver_release(release, place)
       :from_other_ring(:watering(_, left)) => model.hear_other_ring(place, left)
       else => {}

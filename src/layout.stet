@@ -15,7 +15,9 @@ pub spec fn envelope_bytes(envelope: Envelope) -> List<u8> {
 pub spec fn message_bytes(message: Message) -> List<u8> {
   match message {
     :token(turn) => [1] + count_bytes(turn)
-    :request(turn, request) => [2] + count_bytes(turn) + ticket_bytes(request)
+    :request(turn, request, none) => [2] + count_bytes(turn) + ticket_bytes(request)
+    :request(turn, request, some(lease)) =>
+      [17] + count_bytes(turn) + ticket_bytes(request) + big_endian_bytes(lease, 4)
     :promise(request) => [3] + ticket_bytes(request)
     :watering(turn, left) => [4] + count_bytes(turn) + big_endian_bytes(left, 4)
     :release(release) => [5] + ticket_bytes(release)

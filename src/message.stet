@@ -27,8 +27,9 @@ pub data Receipt { command: u64, run: u64, level: Level, storage: Storage }
 pub data Gossip { from_run: u64, for_run: u64, pauses: Pauses }
 
 pub type Message =
-  | token(Turn)                       // The turn before this one is over, and its valve is shut.
-  | request(Turn, Ticket)             // The turn's owner asks for the pump.
+  | token(Turn)  // The turn before this one is over, and its valve is shut.
+  // The turn's owner asks for the pump. It gives its lease if that's longer than in the ring file.
+  | request(turn: Turn, ticket: Ticket, longer_lease: Span?)
   | promise(Ticket)                   // The sender has promised the pump for this request.
   | watering(turn: Turn, left: Span)  // The turn's valve is open, for this much longer.
   | release(Ticket)                   // The sender's valve is shut, and it gives its promises back.
@@ -54,7 +55,7 @@ pub type Message =
 // has no quorum sends none of these, once its last token has gone unanswered.
 pub fn Message.is_notice(self) -> Bool {
   match self {
-    :token(_) | :request(_, _) | :watering(_, _) | :notice => true
+    :token(_) | :request(_, _, _) | :watering(_, _) | :notice => true
     :call(_, _, is_backed) => is_backed
     :promise(_) | :release(_) | :answer(_, _) | :lapsed(_, _) | :hold(_) | :hello | :present =>
       false
@@ -70,7 +71,8 @@ const max_age = 1 << 53
 pub fn Message.fits(self, ring: Ring) -> Bool {
   match self {
     :token(turn) | :watering(turn, _) | :hold(turn) | :shut(turn) => turn <= max_turn
-    :request(turn, request) | :lapsed(turn, request) =>
+    :request(_, _, some(lease)) if lease > ring.longest_lease() => false
+    :request(turn, request, _) | :lapsed(turn, request) =>
       turn <= max_turn and request.place < ring.size()
     :call(memory, call, _) | :answer(memory, call) =>
       memory.turn <= max_turn and memory.age <= max_age and call.place < ring.size()

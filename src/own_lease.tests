@@ -2,7 +2,11 @@
 import random
 import ./examples { ring_of }
 import ./field { Field }
-import ./ring { Span }
+import ./ring { Ring, Span }
+
+fn draw_lease(edit rng: random.Rng, ring: Ring) -> Span {
+  [1, 1 + rng.below(ring.longest_lease()), ring.longest_lease()][rng.below(3)]
+}
 
 // Expects two rounds in order, with the pump hardly idle and each valve open for just this long.
 fn Field.expect_rounds_of(edit self, leases: [Span]) {
@@ -28,10 +32,33 @@ test "each block waters for its own lease if it has one, and otherwise for the f
 
   for place, edit lease in leases {
     if rng.chance(0.3) { continue }
-    most = lease
-    lease = [1, 1 + rng.below(most), most][rng.below(3)]
+    lease = draw_lease(edit rng, field.ring)
     field.power_on(place, own_lease: lease)
   }
 
   field.expect_rounds_of(leases)
+}
+
+// The field checks that the margin is waited out too.
+test "a longer lease is waited out, even by voters that restart or never hear that it has begun" {
+  var field = Field(ring_of([1000, 1000, 60_000]))
+  field.power_on(0, clock_percent: 99, own_lease: 60_000)
+  field.run_until_opens(0)
+  field.run_for(each(0, 500))
+  field.in_flight.clear()
+  if each(false, true) { field.partition([0]) } else { field.power_off(0) }
+  for place in 1..3 {
+    if each(false, true) { field.power_on(place, clock_percent: 101) }
+  }
+
+  expect field.next_to_water(1) == [1] and field.now - field.waterings[0].opened_at >= 62_000
+}
+
+test "a holder that's cut off still waters for the whole of its longer lease" {
+  var field = Field(ring_of([1000, 1000, 60_000]))
+  field.power_on(0, own_lease: 30_000)
+  field.run_until_opens(0)
+  field.partition([0])
+  expect field.next_to_water(2) == [1, 2]
+  expect field.waterings[0].shut_at == field.waterings[0].opened_at + 30_000
 }

@@ -50,7 +50,7 @@ fn East.wait_for_request(self) -> Ticket {
   for _ in 0..1000 {
     match next_envelope().message {
       :call(memory, call, _) => @send(:answer(memory, call))
-      :request(_, request) => return request
+      :request(_, request, _) => return request
       else => {}
     }
   }

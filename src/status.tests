@@ -33,7 +33,7 @@ test "a report follows the token through a turn" {
       + "token: turn 2, claimed by block-2; pump: not promised"
 
   ask = Ticket { place: 1, run: 22, time: 25_000 }
-  controller.receive(1, :request(2, ask), 25_000)
+  controller.receive(1, :request(2, ask, none), 25_000)
   for voter in 0..2 { controller.receive(voter, :promise(ask), 25_000) }
   expect summary(controller, 25_301)
     == "valve: open for 6.699s more; "
@@ -79,7 +79,7 @@ test "the longest report is no longer than a request" {
   now = 4 * max_span
   ask = Ticket { place: 255, run: 1, time: now }
   controller.receive(0, :token(1 << 53), now)
-  controller.receive(255, :request(1 << 53, ask), now)
+  controller.receive(255, :request(1 << 53, ask, none), now)
   for place in 0..255 { controller.hear_level(:block(place), 1, now) }
   most = Ignored { unsigned: Int.max_value(), other_ring: Int.max_value() }
   longest = report(controller, most, rival, now)

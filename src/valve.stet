@@ -30,6 +30,11 @@ pub fn Valve.lease(self, ring: Ring) -> Span {
   @own_lease else ring.blocks[@place].lease
 }
 
+// Returns its lease if the voters have to be told it, since the ring file's wouldn't cover it.
+pub fn Valve.longer_lease(self, ring: Ring) -> Span? {
+  if @lease(ring) > ring.blocks[@place].lease { @lease(ring) } else { none }
+}
+
 pub fn Valve.is_open(self, now: Time) -> Bool {
   claim result == (now < (@lease_end else now))
 

@@ -20,7 +20,13 @@ pub fn Voter.is_bound(self, now: Time) -> Bool { now < @bound_until }
 
 // Returns whether the pump is now promised for this request. The holder that already has the
 // promise can renew it, since it has only one valve.
-pub fn Voter.promise(edit self, ring: Ring, request: Ticket, now: Time) -> Bool {
+pub fn Voter.promise(
+  edit self,
+  ring: Ring,
+  request: Ticket,
+  now: Time,
+  longer_lease: Span? = none,
+) -> Bool {
   // A voter that's free always promises, and one that's waiting out an unknown holder never does.
   claim if now >= old @bound_until { result } else if old @promised is none { not result }
   claim if not result { self == old self }
@@ -34,7 +40,8 @@ pub fn Voter.promise(edit self, ring: Ring, request: Ticket, now: Time) -> Bool 
   }
 
   @promised = request
-  @bound_until = max(@bound_until, now + ring.time_to_outlast(ring.blocks[request.place].lease))
+  lease = longer_lease else ring.blocks[request.place].lease
+  @bound_until = max(@bound_until, now + ring.time_to_outlast(lease))
   true
 }
 

@@ -27,6 +27,13 @@ test "a promise outlasts the timeout, the lease and the margin by 3%" {
   expect voter.promise(pair, south(1), later + 10_301)
 }
 
+test "if the request gives a longer lease, the promise outlasts that" {
+  var voter = Voter(pair, 0)
+  expect voter.promise(pair, north(50), later, longer_lease: 17_000)
+  expect not voter.promise(pair, south(1), later + 20_600)
+  expect voter.promise(pair, south(1), later + 20_601)
+}
+
 test "a newer request renews a promise, and a repeat doesn't" {
   var voter = promised_to_north()
   expect voter.promise(pair, north(50), later + 500) and voter.bound_until == later + 10_301

@@ -13,23 +13,24 @@ import ./ticket { Ticket }
 const version: u8 = 1
 const signature_size = 32
 
-table Kind | code: u8 {
-  token    | 1
-  request  | 2
-  promise  | 3
-  watering | 4
-  release  | 5
-  call     | 6
-  answer   | 7
-  lapsed   | 8
-  hold     | 9
-  notice   | 10
-  hello    | 11
-  present  | 12
-  shut     | 13
-  order    | 14
-  gossip   | 15
-  receipt  | 16
+table Kind     | code: u8 {
+  token        | 1
+  request      | 2
+  promise      | 3
+  watering     | 4
+  release      | 5
+  call         | 6
+  answer       | 7
+  lapsed       | 8
+  hold         | 9
+  notice       | 10
+  hello        | 11
+  present      | 12
+  shut         | 13
+  order        | 14
+  gossip       | 15
+  receipt      | 16
+  long_request | 17
 }
 
 pub data Envelope {
@@ -81,10 +82,16 @@ fn encode(envelope: Envelope) -> List<u8> {
       bytes.push(Kind.token.code)
       bytes.put_be64(u64(turn))
     }
-    :request(turn, request) => {
+    :request(turn, request, none) => {
       bytes.push(Kind.request.code)
       bytes.put_be64(u64(turn))
       put_ticket(edit bytes, request)
+    }
+    :request(turn, request, some(lease)) => {
+      bytes.push(Kind.long_request.code)
+      bytes.put_be64(u64(turn))
+      put_ticket(edit bytes, request)
+      bytes.put_be32(u32(lease))
     }
     :promise(request) => {
       bytes.push(Kind.promise.code)
@@ -204,7 +211,9 @@ fn decode(bytes: [u8]) -> Envelope {
   kind = Kind.all.first_where(each => each.code == code) else fail Rejection.malformed
   message: Message = match kind {
     :token => :token(read_count(edit input))
-    :request => :request(read_count(edit input), read_ticket(edit input))
+    :request => :request(read_count(edit input), read_ticket(edit input), none)
+    :long_request =>
+      :request(read_count(edit input), read_ticket(edit input), read_span(edit input))
     :promise => :promise(read_ticket(edit input))
     :watering => :watering(read_count(edit input), read_span(edit input))
     :release => :release(read_ticket(edit input))

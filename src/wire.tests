@@ -5,7 +5,7 @@ const key = "a key for the tests"
 const sample: Envelope = Envelope {
   fingerprint: 0x0102030405060708,
   sender: 2,
-  message: :request(9, Ticket { place: 2, run: 0xaabb, time: 0x1234 }),
+  message: :request(9, Ticket { place: 2, run: 0xaabb, time: 0x1234 }, none),
 }
 
 fn signed(bytes: [u8]) -> List<u8> { concat([bytes, sha256.hmac(key, bytes).to_send()]) }
@@ -18,6 +18,14 @@ test "the layout is the one in README.md" {
   fields = ["01", "0102030405060708", "02", "02", "0000000000000009"]
   ticket_fields = ["02", "000000000000aabb", "0000000000001234"]
   expect codec.hex(encode(sample)) == fields.join("") + ticket_fields.join("")
+
+  long = Envelope {
+    ..sample,
+    message: :request(9, Ticket { place: 2, run: 0xaabb, time: 0x1234 }, 0x5678),
+  }
+
+  expect codec.hex(encode(long))
+    == fields[..3].join("") + "11" + fields[4] + ticket_fields.join("") + "00005678"
 }
 
 test "another key, a changed bit or a missing end is rejected" {
