@@ -1,4 +1,4 @@
-// Reads and checks the grower's ring file.
+// Reads and checks the grower's ring file, key and --lease.
 import addr
 import json { Json }
 import settings
@@ -14,6 +14,8 @@ const name_bytes = ascii_set_where(c => c is 'a'..='z' | 'A'..='Z' | '0'..='9' |
 type Name = Text
   where 1 <= it.size <= max_name_size and it.bytes.all(c => name_bytes.has(c)),
     "must be 1 to 64 letters, digits, hyphens or underscores"
+
+type ExactSeconds = Decimal(3)
 
 data BlockEntry is Json { name: Name, address: system.Setting, lease_seconds: time.Seconds }
 
@@ -36,6 +38,25 @@ pub fn read_key() -> settings.Secret {
   }
 
   key
+}
+
+// A controller that restarts waits out only the ring file's longest lease, so with a longer one,
+// two valves could be open at once.
+pub fn parse_lease(seconds: Str, ring: Ring) -> Span {
+  claim if succeeds {
+    any block in ring.blocks { result <= block.lease }
+  }
+
+  longest = ring.longest_lease()
+  if ExactSeconds.read(seconds) is some(lease) and 1 <= lease.units <= longest {
+    return lease.units
+  }
+
+  most = ExactSeconds.units(longest).text().without_trailing_zeros()
+  fail settings.invalid(
+    "--lease",
+    "must be from 0.001 to {most} seconds (the ring file's longest lease), in whole milliseconds",
+  )
 }
 
 // Call this inside `settings.load`, which lets the file name addresses.

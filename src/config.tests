@@ -106,3 +106,10 @@ test "a ring file may reach each limit" {
   expect widest.blocks[1] == Block { name: "e", lease: 1 }
   expect widest.margin == 1 and widest.timeout == 50
 }
+
+test "--lease may reach each limit of lease_seconds, if the ring file does" {
+  widest = config_of(trio.replace(": 3}", ": 2592000}")).ring
+  expect ["0.001", "0.25", "1800", "2592000"].map(seconds => parse_lease(seconds, widest))
+    == [1, 250, 1_800_000, 2_592_000_000]
+  expect parse_lease(each("", "0.0009", "2592000.001"), widest) fails settings.Invalid { .. }
+}

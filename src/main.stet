@@ -1,4 +1,4 @@
-// RING_KEY=SECRET pump-ring --ring FILE --block NAME [--state FILE]
+// RING_KEY=SECRET pump-ring --ring FILE --block NAME [--state FILE] [--lease SECONDS]
 // RING_KEY=SECRET pump-ring --ring FILE [--block NAME] (--pause | --resume)
 // pump-ring --ring FILE --block NAME --status
 import cli
@@ -15,19 +15,24 @@ import ./wire
 // The claims on these two cover every message that's sent, and the program's one controller.
 claim never uses wire.seal except [server.run, client.give_order]
 claim never uses controller.Controller.new except [server.run]
-claim before server.run(_, _, _, _) { not server.run called }
+claim before server.run(_, _, _, _, _) { not server.run called }
 
 // Runs the valve controller of one block of vines.
-data Options is cli.Cli {
+data Options {
   ring: cli.File,    // the ring file, which is the same on every controller
   block: Text?,      // the block's name in that file
   state: cli.File?,  // where the controller keeps the pauses and the turn
+  lease: Text?,      // how long it waters in each turn, in place of the ring file's lease_seconds
   status: Bool,      // print that controller's status instead
   pause: Bool,       // pause that block instead, or with no --block, the ring
   resume: Bool,      // resume that block instead, or with no --block, the ring
 }
   where [pause, resume, status, state is not none].count(is_given => is_given) <= 1,
-    "give only one of --pause, --resume, --status and --state"
+    "give only one of --pause, --resume, --status and --state",
+    lease is none or not (pause or resume or status),
+    "--lease can't be given with --pause, --resume or --status"
+
+Options is cli.Cli { lease as "--lease SECONDS" }
 
 // The exit code is 2 for a bad option, key, ring file or state file, and 1 for any other failure.
 fn main() -> u8 {
@@ -42,7 +47,8 @@ fn main() -> u8 {
     timeout = Duration.from_ms(loaded.ring.timeout)
     client.print_status(loaded.addresses[place], timeout)
   } else {
-    server.run(loaded, place, config.read_key(), options.state?.path())
+    own_lease = options.lease.map(seconds => config.parse_lease(seconds, loaded.ring))
+    server.run(loaded, place, config.read_key(), options.state?.path(), own_lease)
   }
 
   0

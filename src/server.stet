@@ -8,7 +8,7 @@ import tasks
 import ./config { Config }
 import ./controller { Controller }
 import ./message { Message }
-import ./ring { Place }
+import ./ring { Place, Span }
 import ./saver { Saves }
 import ./state_file
 import ./status
@@ -37,7 +37,13 @@ type Server {
   claim every method { @started == old @started }
 
 // Serves until SIGTERM or Ctrl-C.
-pub fn run(take config: Config, place: Place, take key: settings.Secret, state_path: Path?) {
+pub fn run(
+  take config: Config,
+  place: Place,
+  take key: settings.Secret,
+  state_path: Path?,
+  own_lease: Span?,
+) {
   // These claims say that the controller is used as installation.stet uses one.
   //
   // Each start needs its own run number, so all 64 bits are drawn afresh.
@@ -45,8 +51,8 @@ pub fn run(take config: Config, place: Place, take key: settings.Secret, state_p
     last Random.bytes(8) returned drawn and drawn.be64(0) == run_id
   }
 
-  claim before Controller.new(ring, own_place, _, _, _) {
-    ring == config.ring and own_place == place and not Controller.new called
+  claim before Controller.new(ring, own_place, _, _, lease) {
+    ring == config.ring and own_place == place and lease == own_lease and not Controller.new called
   }
 
   // Its clock starts once it has the address, which the block's last controller must have given up.
@@ -95,7 +101,7 @@ pub fn run(take config: Config, place: Place, take key: settings.Secret, state_p
   }
 
   run_id = Random.bytes(8).be64(0) else panic("there are 8 bytes")
-  controller = Controller(config.ring, place, run_id, file?.state())
+  controller = Controller(config.ring, place, run_id, file?.state(), own_lease)
   var server = Server { config, key, socket, started: Clock.monotonic(), controller }
   server.print(0, "listening")
   with Saves = saver.Tray() {

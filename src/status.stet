@@ -10,7 +10,7 @@ import ./token { owner }
 const min_request_size = 512
 
 // This is enough for the longest report.
-pub const request_size = 576
+pub const request_size = 640
 
 pub fn request() -> Text { "status".pad_end(request_size) }
 
@@ -30,7 +30,7 @@ pub fn report(controller: Controller, ignored: Ignored, rival: addr.Endpoint?, n
   block = controller.ring.blocks[controller.place]
   """
     block: {block.name} ({controller.place + 1} of {controller.ring.size()})
-    lease: {Duration.from_ms(block.lease)}
+    lease: {describe_lease(controller)}
     valve: {describe_valve(controller, rival, now)}
     token: {describe_token(controller, now)}
     pump: {describe_promise(controller, now)}
@@ -38,6 +38,12 @@ pub fn report(controller: Controller, ignored: Ignored, rival: addr.Endpoint?, n
     paused: {describe_pauses(controller)}
 
     """
+}
+
+fn describe_lease(controller: Controller) -> Text {
+  in_file = Duration.from_ms(controller.ring.blocks[controller.place].lease)
+  own = controller.valve.own_lease else return "{in_file}"
+  "{Duration.from_ms(own)} (ring file {in_file})"
 }
 
 fn describe_valve(controller: Controller, rival: addr.Endpoint?, now: Time) -> Text {

@@ -75,7 +75,12 @@ test "a report tells the ring's pause from this block's and the others'" {
 
 test "the longest report is no longer than a request" {
   blocks = List.filled(max_blocks, Block { name: "n".repeat(64), lease: max_span - 1 })
-  var controller = Controller(Ring { blocks, margin: max_span, timeout: max_span }, 255, 1)
+  var controller = Controller(
+    Ring { blocks, margin: max_span, timeout: max_span },
+    255,
+    1,
+    own_lease: max_span - 1,
+  )
   now = 4 * max_span
   ask = Ticket { place: 255, run: 1, time: now }
   controller.receive(0, :token(1 << 53), now)
