@@ -204,6 +204,7 @@ test "no storm opens two valves, and afterward the ring recovers" (seed: Int) {
   size = 1 + rng.below(6)
   leases: List<Span> = List.filled_by(size, _ => 1 + rng.below(8000))
   var field = Field(Ring { ..ring_of(leases), margin: 1 + rng.below(1000) }, seed)
+  field.draws_leases = each(false, true)
   for _ in 0..60 {
     place = rng.below(size)
     match rng.below(10) {

@@ -65,6 +65,7 @@ pub data Field {
   machines: List<Machine>,
   rng: random.Rng,
   now: Int = 0,
+  draws_leases: Bool = false,  // whether a controller that starts may get a lease of its own
   weather: Weather = Weather {},
   cut_links: Set<(Place, Place)> = Set(),
   in_flight: List<Packet> = [],
@@ -95,8 +96,25 @@ pub fn Field.power_on(
   @power_off(place)
   disk = copy @machines[place].disk
   given = @files[file]
-  controller = Controller(given.ring, given.place_of(place), @rng.next(), disk.state, own_lease)
-  @machines[place] = Machine { controller, file, own_lease, disk, started_at: @now, clock_percent }
+  lease: Span? = if @draws_leases and @rng.chance(0.7) {
+    draw_lease(edit @rng, given.ring)
+  } else {
+    own_lease
+  }
+
+  controller = Controller(given.ring, given.place_of(place), @rng.next(), disk.state, lease)
+  @machines[place] = Machine {
+    controller,
+    file,
+    own_lease: lease,
+    disk,
+    started_at: @now,
+    clock_percent,
+  }
+}
+
+pub fn draw_lease(edit rng: random.Rng, ring: Ring) -> Span {
+  [1, 1 + rng.below(ring.longest_lease()), ring.longest_lease()][rng.below(3)]
 }
 
 pub fn Field.restart_all(edit self) {

@@ -97,6 +97,7 @@ test "no storm undoes a confirmed pause, and afterward the unpaused blocks water
   leases: List<Span> = List.filled_by(size, _ => 1 + rng.below([50, 3000][rng.below(2)]))
   var field = Field.with_state_files(Ring { ..ring_of(leases), margin: 1 + rng.below(1000) }, seed)
   field.recording = []
+  field.draws_leases = each(false, true)
   field.power_off(size - 1)
   if rng.chance(0.3) { field.machines[size - 1].disk.state = none }
   field.power_on(size - 1)

@@ -87,13 +87,22 @@ test "in a ring of two, the first block waters alone if the second is dead" {
 }
 
 // Returns a ring with drifting clocks, on a network whose round trip is up to 2/3 of the timeout.
-fn draw_field(edit rng: random.Rng) -> Field {
+fn draw_field(edit rng: random.Rng, has_own_leases: Bool) -> Field {
   timeout = [50, 333, 1000][rng.below(3)]
   leases: List<Span> = List.filled_by(2 + rng.below(8), _ => 2 * timeout + rng.below(6 * timeout))
   ring = Ring { ..ring_of(leases), margin: 1 + rng.below(5 * timeout), timeout }
   var field = Field(ring, rng.below(1 << 32))
   field.weather.max_delay = 1 + rng.below(timeout / 3)
-  for place in 0..ring.size() { field.power_on(place, clock_percent: 99 + rng.below(3)) }
+  for place in 0..ring.size() {
+    own_lease: Span? = if has_own_leases {
+      2 * timeout + rng.below(ring.longest_lease() - 2 * timeout + 1)
+    } else {
+      none
+    }
+
+    field.power_on(place, clock_percent: 99 + rng.below(3), own_lease: own_lease)
+  }
+
   field
 }
 
@@ -166,8 +175,13 @@ fn Field.cut_one_way(edit self, fates: [Fate]) -> Set<(Place, Place)> {
 // Returns when a quorum can promise the pump, going by README.md and not by the controllers' state.
 fn Field.promisable_at(self, fates: [Fate]) -> Int {
   last = @waterings[@waterings.size - 1]
-  lease = @ring.blocks[last.place].lease
-  busy_for = if fates[last.place] is :unharmed { lease } else { @ring.time_to_outlast(lease) }
+  promised = max(last.lease, @ring.blocks[last.place].lease)
+  busy_for = if fates[last.place] is :unharmed {
+    last.lease
+  } else {
+    @ring.time_to_outlast(promised)
+  }
+
   free_at = List.filled_by(fates.size, place => {
     if fates[place] is :restarted {
       wait = @ring.time_to_outlast(max(@ring.longest_lease(), 200 - @ring.margin))
@@ -192,12 +206,14 @@ fn Field.expect_order_goes_on(edit self, live: [Place]) {
 
 test "after any outage, the order goes on from the last to water, and promptly" (seed: Int) {
   var rng = random.new(seed)
+  has_own_leases = each(false, true)
   for _ in 0..10 {
-    var field = draw_field(edit rng)
+    var field = draw_field(edit rng, has_own_leases)
     timeout = field.ring.timeout
     holder = rng.below(field.ring.size())
     field.run_until_opens(holder)
-    field.run_for(rng.below(field.ring.blocks[holder].lease - timeout) + timeout / 2)
+    lease = field.waterings[field.waterings.size - 1].lease
+    field.run_for(rng.below(lease - timeout) + timeout / 2)
 
     fates = field.draw_fates(edit rng)
     field.suffer_outage(edit rng, fates, rng.below([10, 40][rng.below(2)] * timeout))
@@ -504,11 +520,14 @@ fn Field.reaching_a_quorum(self) -> List<Place> {
 // In a larger ring, a block can still miss a turn. See rule 6 in NOTES.md.
 test "whichever links are broken, every block that can reach a quorum waters in order" (seed: Int) {
   var rng = random.new(seed)
+  draws_leases = each(false, true)
   for _ in 0..10 {
     size = 4 + rng.below(2)
     leases: List<Span> = List.filled_by(size, _ => 1 + rng.below(2000))
     var field = Field(Ring { ..ring_of(leases), margin: 1 + rng.below(5000) }, rng.below(1 << 32))
     field.weather.max_delay = 1 + rng.below(100)
+    field.draws_leases = draws_leases
+    if draws_leases { field.restart_all() }
     for place in 0..size {
       for other in 0..place {
         if rng.chance(0.3) { field.cut_links.extend([(place, other), (other, place)]) }

@@ -1,12 +1,8 @@
 // Rings in which controllers have leases of their own.
 import random
 import ./examples { ring_of }
-import ./field { Field }
-import ./ring { Ring, Span }
-
-fn draw_lease(edit rng: random.Rng, ring: Ring) -> Span {
-  [1, 1 + rng.below(ring.longest_lease()), ring.longest_lease()][rng.below(3)]
-}
+import ./field { Field, draw_lease }
+import ./ring { Span }
 
 // Expects two rounds in order, with the pump hardly idle and each valve open for just this long.
 fn Field.expect_rounds_of(edit self, leases: [Span]) {
@@ -61,4 +57,25 @@ test "a holder that's cut off still waters for the whole of its longer lease" {
   field.partition([0])
   expect field.next_to_water(2) == [1, 2]
   expect field.waterings[0].shut_at == field.waterings[0].opened_at + 30_000
+}
+
+test "changing one block's lease leaves the others' leases and the order as they were" (seed: Int) {
+  var rng = random.new(seed)
+  var field = Field.with_state_files(ring_of([3000, 8000, 1000, 5000, 2000]), seed)
+  changed = rng.below(5)
+  for _ in 0..6 {
+    // It's stopped at any moment, which may be in its own turn.
+    field.run_until_opens(rng.below(5))
+    field.run_for(rng.below(8000))
+    field.stop(changed)
+    field.power_on(changed, own_lease: draw_lease(edit rng, field.ring))
+  }
+
+  field.run_until_opens(changed)
+  for at, watering in field.waterings {
+    expect watering.place == at % 5
+    if watering.place != changed {
+      expect watering.shut_at == watering.opened_at + field.ring.blocks[watering.place].lease
+    }
+  }
 }

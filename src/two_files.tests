@@ -98,8 +98,10 @@ fn Field.walk_about(edit self, edit rng: random.Rng) {
 
 test "however the grower goes from one file to the other, two valves are never open" (seed: Int) {
   var rng = random.new(seed)
+  draws_leases = each(false, true)
   for _ in 0..3 {
     var (field, sides) = draw_two_quorums(edit rng)
+    field.draws_leases = draws_leases
     field.start_in_turn(edit rng, sides)
     field.walk_about(edit rng)
   }
