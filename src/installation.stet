@@ -8,7 +8,7 @@ import ./conduct { Input, follows_protocol, valve_released, valve_told, voter_af
 import ./controller { Controller }
 import ./keeper { State }
 import ./message { Message }
-import ./ring { Place, Ring }
+import ./ring { Place, Ring, Span }
 import ./safety { Promise, Vineyard, a_silent_holder_is_waited_out, keeps_time, reading }
 
 pub data Datagram { sender: Place, message: Message }
@@ -47,7 +47,9 @@ pub type Installation {
 
 spec fn was_sent(model: Vineyard, sender: Place, message: Message) -> Bool {
   sender < model.voters.size and match message {
-    :request(_, request, _) => model.requests.has(request)
+    :request(_, request, longer_lease) => model.requests.has(request)
+      and model.valves.get(request.run) is some(valve)
+      and longer_lease == valve.longer_lease(model.ring)
     :promise(request) => model.promises.has(Promise { voter: sender, request })
     :release(release) => model.releases.has(release)
     else => true
@@ -73,13 +75,20 @@ pub fn Installation.pass_time(edit self, elapsed: Size, clocks: Map<u64, Size>) 
   @model.pass_time(elapsed, voter_clocks, clocks)
 }
 
-// A controller starts, with a run number that hasn't been used, and any state file or none.
-pub fn Installation.start(edit self, place: Place, run: u64, saved: State? = none) {
+// A controller starts, with a run number that hasn't been used, any state file or none, and any
+// lease of its own that it accepts.
+pub fn Installation.start(
+  edit self,
+  place: Place,
+  run: u64,
+  saved: State? = none,
+  own_lease: Span? = none,
+) {
   proved require place < @latest.size and not @controllers.has(run)
 
-  @controllers[run] = Controller(@model.ring, place, run, saved)
+  @controllers[run] = Controller(@model.ring, place, run, saved, own_lease)
   @latest[place] = run
-  @model.start(place, run)
+  @model.start(place, run, own_lease)
 }
 
 pub fn Installation.send(edit self, run: u64) {

@@ -28,6 +28,7 @@ pub type Vineyard {
     valve.run == run
       and @valve_clocks.has(run)
       and valve.place < @voters.size
+      and (if valve.own_lease is some(lease) { lease <= @ring.longest_lease() })
       and valve.covered_until.size == @voters.size
       and valve.released_before <= reading(@valve_clocks[run]) + 1
   }
@@ -54,7 +55,7 @@ pub type Vineyard {
       outlasts(
         @voters[promise.voter],
         @voter_clocks[promise.voter],
-        micros_left(@ring, @valve_clocks, promise.request),
+        micros_left(@ring, @valves, @valve_clocks, promise.request),
         promise.request,
       )
     }
@@ -91,13 +92,19 @@ spec fn was_issued(valves: Map<u64, Valve>, clocks: Map<u64, Size>, request: Tic
 }
 
 // The latest that a lease can end, if it rests on this request.
-spec fn latest_end(ring: Ring, request: Ticket) -> Int {
-  request.time + ring.timeout + (ring.blocks.get(request.place)?.lease else 0)
+spec fn latest_end(ring: Ring, own_lease: Span?, request: Ticket) -> Int {
+  request.time + ring.timeout + (own_lease else ring.blocks.get(request.place)?.lease else 0)
 }
 
 // How long the requester's clock has to go until that lease and the margin are over.
-spec fn micros_left(ring: Ring, clocks: Map<u64, Size>, request: Ticket) -> Int {
-  1000 * (latest_end(ring, request) + ring.margin) - (clocks.get(request.run) else 0)
+spec fn micros_left(
+  ring: Ring,
+  valves: Map<u64, Valve>,
+  clocks: Map<u64, Size>,
+  request: Ticket,
+) -> Int {
+  own_lease: Span? = if valves.get(request.run) is some(valve) { valve.own_lease } else { none }
+  1000 * (latest_end(ring, own_lease, request) + ring.margin) - (clocks.get(request.run) else 0)
 }
 
 spec fn matters(
@@ -108,7 +115,7 @@ spec fn matters(
 ) -> Bool {
   valves.get(request.run) is some(valve)
     and request.time >= valve.released_before
-    and micros_left(ring, clocks, request) > 0
+    and micros_left(ring, valves, clocks, request) > 0
 }
 
 // The voter stays bound even if its clock is 1% fast and the requester's is 1% slow, and no release
@@ -125,7 +132,7 @@ spec fn backs(ring: Ring, promise: Promise, voter: Int, valve: Valve) -> Bool {
     and promise.request.run == valve.run
     and promise.request.time >= valve.released_before
     and valve.covered_until.get(voter) is some(until)
-    and until <= latest_end(ring, promise.request)
+    and until <= latest_end(ring, valve.own_lease, promise.request)
 }
 
 pub fn Vineyard.new(ring: Ring) -> Vineyard {
@@ -158,12 +165,13 @@ pub fn Vineyard.pass_time(
 }
 
 // A controller starts, with its clock at 0, a run that's new, and no memory of its promises.
-pub fn Vineyard.start(edit self, place: Place, run: u64) {
+pub fn Vineyard.start(edit self, place: Place, run: u64, own_lease: Span? = none) {
   proved require place < @voters.size and not @valves.has(run)
+  proved require if own_lease is some(lease) { lease <= @ring.longest_lease() }
 
   @voters[place] = Voter(@ring, 0)
   @voter_clocks[place] = 0
-  @valves[run] = Valve(@ring, place, run)
+  @valves[run] = Valve(@ring, place, run, own_lease)
   @valve_clocks[run] = 0
 }
 
@@ -173,10 +181,12 @@ pub fn Vineyard.send_request(edit self, run: u64) {
   @requests.push(@valves[run].request(reading(@valve_clocks[run])))
 }
 
+// A run always asks for the same lease.
 pub fn Vineyard.deliver_request(edit self, request: Ticket, voter: Place) {
   proved require @requests.has(request) and voter < @voters.size
 
-  if @voters[voter].promise(@ring, request, reading(@voter_clocks[voter])) {
+  longer_lease = @valves[request.run].longer_lease(@ring)
+  if @voters[voter].promise(@ring, request, reading(@voter_clocks[voter]), longer_lease) {
     @promises.push(Promise { voter, request })
   }
 }

@@ -33,3 +33,15 @@ test "valves in the model open, after a release and after a silent holder" {
   vineyard.wait(2_000_000)
   expect vineyard.ask(2)
 }
+
+test "so does one with a longer lease of its own, which is then waited out" {
+  var vineyard = Vineyard(ring_of([1000, 1000, 7000]))
+  vineyard.start(0, 0, own_lease: 7000)
+  vineyard.start(1, 1)
+  vineyard.wait(11_000_000)
+  expect vineyard.ask(0)
+  vineyard.wait(9_000_000)
+  expect not vineyard.ask(1)
+  vineyard.wait(2_000_000)
+  expect vineyard.ask(1)
+}
