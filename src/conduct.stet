@@ -38,6 +38,15 @@ pub spec fn reports_its_valve(before: Controller, after: Controller, now: Uptime
     }
 }
 
+// An open valve stays open for its whole lease, unless its block is paused.
+pub spec fn keeps_watering(before: Controller, after: Controller, now: Uptime) -> Bool {
+  if before.valve.lease_end is some(end)
+      and now < end
+      and not is_paused_in(after.pauses, after.place) {
+    after.valve.lease_end == end
+  }
+}
+
 pub spec fn is_paused_in(pauses: Pauses, place: Place) -> Bool {
   pauses.ring % 2 == 1 or (pauses.blocks.get(place) is some(level) and level % 2 == 1)
 }

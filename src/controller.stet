@@ -1,7 +1,8 @@
 // One block's controller. It's given each message and the time, and says what to do, without using
 // the network or a clock itself.
 import ./conduct {
-  follows_protocol, forgets_no_order, frees_every_voter, is_paused_in, reports_its_valve,
+  follows_protocol, forgets_no_order, frees_every_voter, is_paused_in, keeps_watering,
+  reports_its_valve,
 }
 import ./keeper { Keeper, State }
 import ./message { Gossip, Memory, Message, Order, Receipt, Turn }
@@ -167,6 +168,7 @@ pub fn Controller.wake_at(self) -> Time {
 pub fn Controller.tick(edit self, now: Uptime) {
   claim follows_protocol(old self, self, :nothing, now)
   claim reports_its_valve(old self, self, now)
+  claim keeps_watering(old self, self, now)
 
   if @activity is :watering(ended) and not @valve.is_open(now) { @pass_token(ended, now) }
   @truce.note_lease(@lease_left(now), now)
@@ -203,6 +205,7 @@ pub fn Controller.receive(edit self, sender: Place, message: Message, now: Uptim
 
   claim follows_protocol(old self, self, :from_ring(sender, message), now)
   claim reports_its_valve(old self, self, now)
+  claim keeps_watering(old self, self, now)
 
   // While it's holding off, it doesn't open its valve, or promise the pump.
   claim if now < old @truce.held_until {
@@ -267,6 +270,7 @@ pub fn Controller.receive(edit self, sender: Place, message: Message, now: Uptim
 pub fn Controller.receive_from_other_ring(edit self, message: Message, now: Uptime) -> Message? {
   claim follows_protocol(old self, self, :from_other_ring(message), now)
   claim reports_its_valve(old self, self, now)
+  claim keeps_watering(old self, self, now)
 
   // That lease and the margin are waited out, even if this clock is 1% fast and that one 1% slow.
   claim if message is :watering(_, left) {
