@@ -59,23 +59,47 @@ test "a holder that's cut off still waters for the whole of its longer lease" {
   expect field.waterings[0].shut_at == field.waterings[0].opened_at + 30_000
 }
 
-test "changing one block's lease leaves the others' leases and the order as they were" (seed: Int) {
+// Restarts one block with a new lease now and then, at any moment. Returns how many turns it
+// missed.
+fn check_changes_of_lease(seed: Int) -> Int {
   var rng = random.new(seed)
   var field = Field.with_state_files(ring_of([3000, 8000, 1000, 5000, 2000]), seed)
   changed = rng.below(5)
+  var stops = List<Int>()
   for _ in 0..6 {
-    // It's stopped at any moment, which may be in its own turn.
     field.run_until_opens(rng.below(5))
     field.run_for(rng.below(8000))
+    stops.push(field.now)
     field.stop(changed)
     field.power_on(changed, own_lease: draw_lease(edit rng, field.ring))
   }
 
   field.run_until_opens(changed)
-  for at, watering in field.waterings {
-    expect watering.place == at % 5
-    if watering.place != changed {
-      expect watering.shut_at == watering.opened_at + field.ring.blocks[watering.place].lease
+  var due = 0, shut_at = 0, missed = 0
+  for watering in field.waterings {
+    // As without --lease, it can miss a turn by being stopped once it has been handed the token.
+    if due == changed and watering.place != changed {
+      expect stops.any(time => shut_at <= time <= watering.opened_at)
+      due = (due + 1) % 5
+      missed += 1
     }
+
+    expect watering.place == due
+    if watering.place != changed {
+      expect watering.shut_at == watering.opened_at + field.ring.blocks[due].lease
+    }
+
+    due = (due + 1) % 5
+    shut_at = watering.shut_at else field.now
   }
+
+  missed
+}
+
+test "changing one block's lease leaves the others' leases and the order as they were" (seed: Int) {
+  _ = check_changes_of_lease(seed)
+}
+
+test "so it does if that block is stopped as it saves its turn, which it then misses" {
+  expect check_changes_of_lease(133) == 1
 }
