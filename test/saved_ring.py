@@ -1,8 +1,9 @@
-"""A ring of the built program with state files, for the scripts that give it orders."""
+"""A ring of the built program with state files, for the scripts that give it orders or leases."""
 import json
 import os
 import subprocess
 import time
+from datetime import datetime
 
 PROGRAM = os.environ["PROGRAM"]
 PORT = int(os.environ["PORT"])
@@ -10,16 +11,17 @@ ENVIRONMENT = {**os.environ, "RING_KEY": os.urandom(16).hex()}
 
 
 class Ring:
-    def __init__(self, title, names, lease, timeout):
+    def __init__(self, title, names, lease, timeout, last_lease=None, running=None):
         self.title, self.processes = title, {}
         blocks = [
             {"name": name, "address": f"127.0.{4 + at // 200}.{1 + at % 200}:{PORT}", "lease_seconds": lease}
             for at, name in enumerate(names)
         ]
+        blocks[-1]["lease_seconds"] = last_lease or lease
         with open(f"{title}.json", "w") as file:
             json.dump({"margin_seconds": 0.2, "timeout_seconds": timeout, "blocks": blocks}, file)
         self.command = [PROGRAM, "--ring", f"{title}.json"]
-        self.start(names)
+        self.start(names if running is None else running)
 
     def __enter__(self):
         return self
@@ -27,10 +29,10 @@ class Ring:
     def __exit__(self, *_):
         self.kill(self.processes)
 
-    def start(self, names):
+    def start(self, names, *options):
         with open(f"{self.title}.log", "a") as log:
             for name in names:
-                command = self.command + ["--block", name, "--state", f"{name}.state"]
+                command = self.command + ["--block", name, "--state", f"{name}.state", *options]
                 self.processes[name] = subprocess.Popen(command, stdout=log, env=ENVIRONMENT)
 
     def kill(self, names):
@@ -53,6 +55,11 @@ class Ring:
     def changes(self, change):
         with open(f"{self.title}.log") as log:
             return [line.split()[1][:-1] for line in log if f" valve {change}," in line]
+
+    def dates(self, change):
+        with open(f"{self.title}.log") as log:
+            dates = [line.split()[0] for line in log if f" valve {change}," in line]
+        return [datetime.fromisoformat(date.replace("Z", "+00:00")).timestamp() for date in dates]
 
     def openings(self):
         return self.changes("open")
