@@ -56,6 +56,7 @@ pub type Controller {
   is_saving_turn: Bool = false,  // It's asking, and could have opened but for its state file.
   promised_turn: Turn = 0,  // what the voter's latest promise was for
   own_turn: Turn? = none,  // this block's latest turn to water, as the ring now numbers it
+  releases: Map<Place, Ticket> = Map(),  // the last to arrive from each block
   front_runner: FrontRunner = FrontRunner {},
   short_turn: ShortTurn = ShortTurn {},
   resumed_at: Time = 0,
@@ -558,6 +559,14 @@ fn Controller.hear_request(edit self, turn: Turn, request: Ticket, longer_lease:
   // This is what keeps a paused valve shut if its own controller hasn't heard the order.
   if @pauses.covers(request.place) { return }
 
+  // After a very short lease, the release can overtake the request. A promise made then would hold
+  // up the next block, unless the last holder could be reminded of it.
+  if @releases.get(request.place) is some(release)
+      and release.run == request.run
+      and request.time < release.time {
+    return
+  }
+
   if not @token.hear_claim(turn, now) {
     @bring_up_to_date(request, now)
     return
@@ -633,6 +642,7 @@ fn Controller.hear_promise(edit self, voter: Place, request: Ticket, now: Time) 
 
 fn Controller.hear_release(edit self, release: Ticket, now: Time) {
   @voter.hear_release(release, now)
+  @releases[release.place] = release
 
   // The block that asked has given up. Those that never heard it haven't been waiting for it.
   if @token.stage is :claimed and not @voter.is_bound(now) {

@@ -116,6 +116,14 @@ test "a block that has promised the pump answers no call, and reminds the holder
   expect controller.hear(3, call) == [promise]
 }
 
+test "a request that its own release has overtaken gets no promise, and any other does" {
+  var controller = waiting()
+  _ = controller.hear(1, :release(ticket_of(1, later + 1)))
+  expect controller.hear(1, :request(2, ticket_of(1), none)).is_empty()
+  other = each(ticket_of(1, later + 1), Ticket { ..ticket_of(1), run: 99 })
+  expect controller.hear(1, :request(2, other, none)) == [:send(1, :promise(other))]
+}
+
 test "it calls the ring only once that promise has run out, or been given back" {
   var silent = waiting()
   _ = silent.hear(1, :request(2, ticket_of(1), none))

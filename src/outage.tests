@@ -517,10 +517,8 @@ fn Field.reaching_a_quorum(self) -> List<Place> {
   })))
 }
 
-// In a larger ring, a block can still miss a turn. See rule 6 in NOTES.md.
-test "whichever links are broken, every block that can reach a quorum waters in order" (seed: Int) {
+fn check_broken_links(seed: Int, draws_leases: Bool) {
   var rng = random.new(seed)
-  draws_leases = each(false, true)
   for _ in 0..10 {
     size = 4 + rng.below(2)
     leases: List<Span> = List.filled_by(size, _ => 1 + rng.below(2000))
@@ -542,4 +540,13 @@ test "whichever links are broken, every block that can reach a quorum waters in 
     field.run_until_count(1)
     field.expect_order_goes_on(live)
   }
+}
+
+// In a larger ring, a block can still miss a turn. See rule 6 in NOTES.md.
+test "whichever links are broken, every block that can reach a quorum waters in order" (seed: Int) {
+  check_broken_links(seed, each(false, true))
+}
+
+test "so it does if a lease is so short that its release overtakes its request" {
+  check_broken_links(573, true)
 }
