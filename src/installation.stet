@@ -178,6 +178,11 @@ fn follow(edit model: Vineyard, run: u64, before: Controller, after: Controller,
     other == run or identical(model.valves.get(other), (old model).valves.get(other))
   }
 
+  claim every action in after.actions {
+    before.actions.has(action)
+      or if action.message() is some(message) { was_sent(model, before.place, message) }
+  }
+
   place = before.place
   now = reading(model.valve_clocks[run])
   model.send_request(run)
