@@ -72,3 +72,63 @@ README.md or NOTES.md names each of these gaps. I tried them, and they could hur
 
 A valve that's shut within a millisecond of opening can have its `shut` line dated just before its `open`
 line. I didn't run a ring of 256 or a lossy network, which the project's own tests do.
+
+## 2027-01-07, at 0f3b39e
+
+Two more bugs, both seen in the built program, and numbered on from those above. The ring is a, b, c, d, e,
+with the same times as above unless said. Links were broken, and datagrams lost, by a filter on each
+controller's socket.
+
+### Bug 3: pausing and resuming a block that's out of touch leaves the next block dry, round after round
+
+1. Break the links b–c, b–d, b–e and c–e, both ways. So b reaches only a, and has no quorum, while c has
+   one in a, c and d. They water a, c, d, e in every round, as they should.
+2. While a waters, give `--block b --pause`. When d opens, give `--block b --resume`. Both are confirmed.
+
+**Right:** a, c, d, e, as before. c is alive, unpaused and in touch with a quorum (rules 6 and 7 in
+NOTES.md). Neither of rule 6's cases applies, since c hears both the last holder and the block behind it.
+
+**Seen:** a, d, e, a, d, e, for the minute that I watched. c got no water in 11 rounds with the default
+timeout of 1 s, and none in 14 with 0.5 s. With 0.1 s, it got 0, 1 and 3 turns in three runs of about 18
+rounds. c's status had `paused: ring no, this block no, other blocks 0`. c got its turns again once b was
+restarted. With the link c–e whole, it missed none.
+
+### Bug 4: a block that read its messages late loses its turn, long after it has caught up
+
+1. Give b a lease of 6 s. Freeze c with SIGSTOP 0.3 s before b opens, and thaw it 2 s after b opens.
+2. A second later, kill b with SIGKILL.
+
+**Right:** c is next, once b's lease has been waited out, as it is without the freeze. By then it has been
+running and in touch for over 4 s. SPEC.md allows for late messages, and README.md says that the next to
+water is the first live block after the one that last watered. Rule 6's cases don't apply: c heard all that
+b sent, and a, d and e were a quorum that was free to promise it the pump.
+
+**Seen:** d was next, and c waited a whole round, in each of three runs. After b's lease had ended, c's
+status still had `token: turn 2, held by b`. It's the same if c thaws 1 s after b opens, but not at 0.5 s.
+
+### For the owner to decide
+
+README.md or NOTES.md allows or leaves open each of these. I tried them, and they could hurt a grower.
+- **If a quorum can't save, a pause takes effect and no resume ends it.** I removed the folder with the
+  state files of a, b, c, which went on watering. `--pause` said `not confirmed`, but stopped the ring.
+  Three `--resume`s said the same, and changed nothing. Nor did restarting each in turn without `--state`.
+- **A pause can be confirmed while its valve is open.** With a deaf during a lease of 8 s, `--block a --pause`
+  printed `paused a` and `no answer: a`, and exited 0. a watered for 7.8 s more.
+- **`--pause --block a --block b` pauses only b.** It prints `paused b`, exits 0, and says nothing of a.
+- **Replacing two controllers in one change opens two valves.** With b stopped, a and c ran on the file
+  a, b, c, and x and y on x, b, y. Both sides watered at once, turn after turn.
+
+### Also tried, with no bug found
+
+- 60 runs of 40 s, on rings of 2 to 7, with up to 30% loss or with broken links, most of them with orders.
+  No two valves overlapped, no confirmed pause was broken, and loss alone skipped no block. One of them
+  showed bug 3.
+- 194 layouts of broken links, one-way and two-way, with no orders. Every block with a quorum got its share.
+  Rule 6's second case, set up on rings of 9 and 11, cost its block about one turn in nine.
+- A ring of 256 with names of 64 letters, through a killed holder, a pause, a total power cut, half of it
+  dead, a lost quorum, and 20% loss. The order held throughout, and no two valves overlapped.
+- 40 runs of 40 s on two ring files at once, with orders, `--lease`, kills and stops. No two valves overlapped.
+- Disks whose syncs take 30 ms to 3 s, or fail, on one controller and on all.
+- Output to a full disk, and to a pipe that nobody reads. Devices, a folder and the ring file as `--state`.
+
+`--state` with a named pipe hangs at the start, and says nothing. I didn't try clock drift or setting the date.
