@@ -1,16 +1,7 @@
 # Notes
 
 ## Open questions about the spec
-**Should `--lease` be able to exceed the longest lease in the ring file?** Its ticket gives it the limits
-of `lease_seconds`, up to 30 days, but that clashes with rules 1 and 2, so such a value is refused. A
-controller that starts has forgotten its promises, and waits out only the file's longest lease. If a
-quorum restarted while a longer one was running out of their reach, they would open a second valve.
-State files can't prevent that, since they're optional and can be lost. Allowing it takes one of these:
-- A field in the ring file for the most that any `--lease` may be, which every start then waits out.
-- A valve that shuts early if it loses touch with a quorum. It then wouldn't always water for exactly
-  its `--lease`, and rule 2 would cover only the part of a lease that had been promised.
-
-Until then, the ring file has to give some block the longest time that any will need.
+None.
 
 ## Rules that must always hold
 1. Under one ring file, two valves are never open at once, whatever is lost, repeated, replayed or
@@ -96,7 +87,8 @@ Until then, the ring file has to give some block the longest time that any will 
   its lease.
 - A block that's taken out of the ring file while paused is still paused if it's put back.
 - A state file still opens after a change of key. An empty file counts as damaged.
-- `--lease` may be longer than the block's own `lease_seconds`, up to the longest in the ring file.
+- `--lease` may be longer than the block's own `lease_seconds`, up to the longest in the ring file. A
+  longer one is refused, since a controller that starts waits out only that long.
 - A silent holder with a shorter `--lease` may be waited out for its whole `lease_seconds`.
 - A second controller for a block can't take its address, and exits without watering.
 - Names are 1 to 64 letters, digits, hyphens or underscores. Names and addresses are unique, addresses
