@@ -191,3 +191,68 @@ test "whatever fails during a save, the state files stay usable, and a confirmed
     for block in ["a", "b"] { expect pauses_at(block).starts_with("paused: ring no") }
   })
 }
+
+// Gives this many pauses and resumes, a moment apart.
+fn pause_and_resume(times: Int, scope: Str = "") {
+  for _ in 0..times {
+    for job in ["--pause", "--resume"] { expect run_at("office", "{job} {scope}").exit_code == 0 }
+  }
+}
+
+// Pauses c, d and e on a file of five. Then a and b join them, with the state files from a ring of
+// two in which they were paused and resumed.
+fn with_blocks_added(scope: Str, printed: Str, scene: fn()) {
+  with_machines("abcde", () => {
+    host("office").write_file("ring.json", file_of("ab"))
+    start_with_state("ab", file_of("ab"))
+    pause_and_resume(each(1, 5), scope)
+    stop("ab")
+
+    host("office").write_file("ring.json", file_of("abcde"))
+    start_with_state("cde", file_of("abcde"))
+    wait(2s)
+    expect_confirmed("--pause {scope}", "{printed}\nno answer: a, b")
+    start_with_state("ab", file_of("abcde"))
+    scene()
+  })
+}
+
+test "a resume from before blocks were added doesn't end the ring's pause" {
+  with_blocks_added("", "paused the ring", () => {
+    expect not opens_within(7s)
+    for block in "abcde".chars { expect pauses_at("{block}").starts_with("paused: ring yes") }
+    expect_confirmed("--resume", "resumed the ring")
+    expect opens_within(400ms)
+  })
+}
+
+test "nor does it end one block's" {
+  with_blocks_added("--block b", "paused b", () => {
+    wait_for_opening("e")
+    expect next_openings(8) == "acdeacde"
+    expect_confirmed("--resume --block b", "resumed b")
+    expect next_openings(5) == "abcde"
+  })
+}
+
+fn lose_state_files(blocks: Str) {
+  for block in blocks.chars {
+    host("{block}").edit_disk((edit disk) => { _ = disk.files.swap_remove("state") })
+  }
+}
+
+test "nor does one that outlived the other state files" {
+  with_machines("abc", () => {
+    host("office").write_file("ring.json", file_of("abc"))
+    start_with_state("abc", file_of("abc"))
+    pause_and_resume(1)
+    stop("abc")
+    lose_state_files("ab")
+    for block in ["a", "b"] { host(block).start() }
+    wait(2s)
+    expect_confirmed("--pause", "paused the ring\nno answer: c")
+    host("c").start()
+    expect not opens_within(4s)
+    for block in ["a", "b", "c"] { expect pauses_at(block).starts_with("paused: ring yes") }
+  })
+}
