@@ -3,6 +3,7 @@ import random
 import ./command { Wish }
 import ./examples { ring_of }
 import ./field { Field, Weather, max_lateness }
+import ./keeper { State }
 import ./pauses { Scope }
 import ./ring { Place, Ring, Span }
 
@@ -126,4 +127,51 @@ test "no storm undoes a confirmed pause, and afterward the unpaused blocks water
   field.run_until_opens(round[size - 2])
   expect field.next_to_water(2 * round.size) == round + round
   field.expect_pauses_held()
+}
+
+// Cuts the power, and starts a quorum. Each state file is kept, lost, or put back from a backup. A
+// block that has just been added is like one whose file was lost.
+fn Field.restart_some_with_any_files(edit self, edit rng: random.Rng, edit backups: List<State?>) {
+  var places: List<Place> = List.filled_by(@ring.size(), place => place)
+  for place in places {
+    @power_off(place)
+    match rng.below(4) {
+      0 => @give_state_file(place)
+      1 => swap(edit @machines[place].disk.state, edit backups[place])
+      else => {}
+    }
+
+    @power_off(place)
+  }
+
+  rng.shuffle(edit places)
+  for place in places.first_items(places.size / 2 + 1) { @power_on(place) }
+}
+
+// Gives a pause, and then has every controller join in.
+fn Field.expect_a_pause_stands(edit self, scope: Scope) {
+  expect @give_order(scope, :pause) is :confirmed(_)
+  paused_at = @now
+  @restart_all()
+  @run_for(4000)
+  expect @order_since(paused_at).all(place => scope is :block(paused) and place != paused)
+  expect @give_order(scope, :resume) == :confirmed([])
+  @run_until_opens(1)
+}
+
+test "whatever became of the state files before it, a pause stands until it's resumed" (seed: Int) {
+  var rng = random.new(seed)
+  ring = Ring { ..ring_of(List.filled(3 + rng.below(3), 500)), margin: 200, timeout: 100 }
+  var field = Field.with_state_files(ring, seed)
+  var backups = field.machines.map(machine => machine.disk.state)
+  scope = each(Scope.ring, :block(1))
+  for _ in 0..10 {
+    for _ in 0..rng.below(10) {
+      expect field.give_order(scope, Wish.all[rng.below(2)]) is :confirmed(_)
+    }
+
+    field.restart_some_with_any_files(edit rng, edit backups)
+    var branch = copy field
+    branch.expect_a_pause_stands(scope)
+  }
 }
