@@ -32,7 +32,10 @@ None.
 11. Once the command has confirmed a pause, no valve that it covers opens until it's resumed, whatever
     is lost, late or replayed, and whoever loses power. That assumes one ring file, and that state
     files are kept.
-12. An order overrides those confirmed before it, and a confirmed pause overrides every earlier order.
+12. No resume ends a confirmed pause that was given after it. With one ring file and the state files
+    kept, that assumes nothing about dates: an order overrides those confirmed before it, and a
+    confirmed pause overrides every earlier order. Otherwise it assumes that each pause is dated later
+    than those before it, and a pause that a resume never heard of may stand until that's repeated.
 13. No order or state file ever lets two valves be open at once.
 14. A controller that's running with `--lease` waters for exactly that long in each turn, unless it's
     paused, stopped or loses power. That's then its lease in all of these rules.

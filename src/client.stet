@@ -13,7 +13,7 @@ import ./status
 import ./wire { Envelope }
 
 const attempts = 5
-const receipt_size = 64
+const receipt_size = 68
 
 // A write only waits if the system's buffer is full, and the order is sent again anyway.
 const write_limit = 1ms
@@ -42,7 +42,7 @@ pub fn give_order(config: Config, key: settings.Secret, scope: Scope, wish: Wish
   var sockets = List<net.Socket?>()
   for address in config.addresses { sockets.push(connect(address)) }
   id = Random.bytes(8).be64(0) else panic("there are 8 bytes")
-  var command = Command(config.ring, id, scope, wish)
+  var command = Command(config.ring, id, scope, wish, Clock.now())
   queue.Queue<(Place, List<u8>)>.new(sockets.size).with_handle(
     inbox => tasks.cancel_when(
       () => exchange(edit command, config, key, sockets, () => queue.pop(inbox)),

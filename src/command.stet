@@ -4,6 +4,10 @@
 // It first sends level 0, which changes nothing, to learn each controller's run and level. Once a
 // quorum with state files has answered, it picks the order's level, and sends that until it's
 // saved.
+//
+// A quorum knows of the last order only if the ring file and the state files have been kept. So a
+// pause's level also goes by its date, which puts it above older orders that nobody in touch has
+// heard of. A resume's doesn't, so it ends no pause that's newer than one it was told of.
 import ./message { Order, Receipt }
 import ./pauses { Level, Scope, is_pause }
 import ./ring { Place, Ring, with_drift }
@@ -22,7 +26,8 @@ pub type Command {
   id: u64,
   pub readonly scope: Scope,
   pub readonly wish: Wish,
-  runs: List<u64>,  // by place, as are the other lists
+  pub readonly date: Moment,  // when it was given, by the grower's machine
+  runs: List<u64>,            // by place, as are the other lists
   // The highest level that each controller has reported, or -1. The second leaves out the reports
   // of those with no state file, and the third those of a level that wasn't saved yet.
   pub readonly obeyed: List<Int>,
@@ -43,7 +48,8 @@ pub type Command {
   }
 
 // Its clock starts at 0. `id` has to differ from that of every other command.
-pub fn Command.new(ring: Ring, id: u64, scope: Scope, wish: Wish) -> Command {
+pub fn Command.new(ring: Ring, id: u64, scope: Scope, wish: Wish, date: Moment) -> Command {
+  claim result.date == date
   claim result.goal is none and every level in result.obeyed_with_file + result.saved { level < 0 }
 
   unheard = List.filled(ring.size(), -1)
@@ -52,6 +58,7 @@ pub fn Command.new(ring: Ring, id: u64, scope: Scope, wish: Wish) -> Command {
     id,
     scope,
     wish,
+    date,
     runs: List.filled(ring.size(), 0),
     obeyed: unheard,
     obeyed_with_file: unheard,
@@ -85,10 +92,17 @@ pub fn Command.hear(edit self, place: Place, receipt: Receipt, now: Uptime) {
     }
   }
 
+  // A pause is above any order that's older than its date, heard of or not. And if those that it
+  // has heard of are older, so is this one, a millisecond later.
+  claim if old @goal is none and @goal is some(goal) {
+    (if @wish is :pause { not is_older(goal, @date.ms()) })
+      and if @obeyed.all(level => is_older(level, @date.ms())) { is_older(goal, @date.ms() + 1) }
+  }
+
   claim @saved_at == old @saved_at or @saved_at == now
 
   if receipt.command != @id { return }
-  level = Int(receipt.level)
+  level = receipt.level
   @runs[place] = receipt.run
   @obeyed[place] = max(@obeyed[place], level)
   if receipt.storage is not :no_file {
@@ -98,27 +112,27 @@ pub fn Command.hear(edit self, place: Place, receipt: Receipt, now: Uptime) {
   if receipt.storage is :saved { @saved[place] = max(@saved[place], level) }
 
   if @goal is none and has_quorum(@obeyed_with_file, 0) {
-    @goal = level_for(@wish, u32(@obeyed.max() else panic("a ring isn't empty")))
+    @goal = level_for(@wish, @obeyed.max() else panic("a ring isn't empty"), @date)
   }
 
   if @saved_at is none and @goal is some(goal) and has_quorum(@saved, goal) { @saved_at = now }
 }
 
-// A pause always takes a new level, to get above any resume that went unconfirmed.
-fn level_for(wish: Wish, highest: Level) -> Level {
+// Each millisecond since 1970 has a level for a pause, and then one for the resume that ends it.
+spec fn is_older(level: Int, date_ms: Int) -> Bool { level <= 2 * date_ms }
+
+// A pause always takes a new level, whatever its date, to get above any resume that went
+// unconfirmed.
+fn level_for(wish: Wish, highest: Level, date: Moment) -> Level {
   resumed = if is_pause(highest) { highest + 1 } else { highest }
-  if wish is :pause { resumed + 1 } else { resumed }
+  if wish is :pause { max(resumed, 2 * date.ms()) + 1 } else { resumed }
 }
 
 // A new resume isn't sent until a quorum has saved the pause that it ends. So any later command
 // hears of that pause, even if it misses the resume, and can get above them both.
 fn Command.level_to_send(self) -> Level {
   goal = @goal else return 0
-  if @wish is :pause or @obeyed.has(goal) or has_quorum(@saved, Int(goal) - 1) {
-    goal
-  } else {
-    goal - 1
-  }
+  if @wish is :pause or @obeyed.has(goal) or has_quorum(@saved, goal - 1) { goal } else { goal - 1 }
 }
 
 // Returns what's due to be sent, and to whom. An order is repeated until its receipt says that it's

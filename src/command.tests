@@ -43,9 +43,10 @@ test "without a quorum of state files, nothing changes" {
 test "controllers that fail to save obey an order, but don't confirm it until they can" {
   var field = five_with_files()
   for place in 0..3 { field.machines[place].disk.is_broken = true }
-  expect field.give_order(:ring, :pause) == :unconfirmed and field.levels() == [1, 1, 1, 1, 1]
+  paused = 2 * (field.date_at_start.ms() + field.now) + 1
+  expect field.give_order(:ring, :pause) == :unconfirmed and field.levels() == [paused; 5]
   field.machines[0].disk.is_broken = false
-  expect field.give_order(:ring, :resume) == :confirmed([]) and field.levels() == [2, 2, 2, 2, 2]
+  expect field.give_order(:ring, :resume) == :confirmed([]) and field.levels() == [paused + 1; 5]
 }
 
 // Gives it the same receipt from the first two of three controllers, and returns the level that it
@@ -58,7 +59,15 @@ fn Command.level_after(edit self, level: Level, storage: Storage, id: u64 = 7) -
   @take_orders(@wake_at()).last().map(sent => sent.1.level)
 }
 
-fn command_to(wish: Wish) -> Command { Command(ring_of([5000; 3]), 7, :ring, wish) }
+fn command_to(wish: Wish, date_ms: Int = 0) -> Command {
+  Command(ring_of([5000; 3]), 7, :ring, wish, Moment.from_ms(date_ms))
+}
+
+test "a pause's level goes by its date, unless that's too low, and a resume's never does" {
+  (date_ms, level) = each((1000, 2001), (4, 9), (3, 7), (2, 7), (-1000, 7))
+  var pause = command_to(:pause, date_ms), resume = command_to(:resume, date_ms)
+  expect pause.level_after(6, :saved) == level and resume.level_after(5, :saved) == 6
+}
 
 test "a pause gets above a resume that only the controllers it didn't hear may have" {
   var command = command_to(:pause)

@@ -65,6 +65,7 @@ pub data Field {
   machines: List<Machine>,
   rng: random.Rng,
   now: Int = 0,
+  date_at_start: Moment = Moment.from_seconds(1_800_000_000),  // on the grower's machine
   draws_leases: Bool = false,  // whether a controller that starts may get a lease of its own
   weather: Weather = Weather {},
   cut_links: Set<(Place, Place)> = Set(),
@@ -172,7 +173,8 @@ pub fn Field.tell_all(edit self, scope: Scope, level: Level) {
 }
 
 pub fn Field.begin_order(edit self, scope: Scope, wish: Wish) {
-  @errands.push(Errand { command: Command(@ring, @rng.next(), scope, wish), began_at: @now })
+  command = Command(@ring, @rng.next(), scope, wish, @date_at_start + Duration.from_ms(@now))
+  @errands.push(Errand { command, began_at: @now })
 }
 
 // Runs the command to its end.

@@ -50,21 +50,21 @@ pub spec fn order_bytes(order: Order) -> List<u8> {
   big_endian_bytes(order.command, 8)
     + big_endian_bytes(order.run, 8)
     + big_endian_bytes(if order.scope is :block(place) { place + 1 } else { 0 }, 2)
-    + big_endian_bytes(order.level, 4)
+    + count_bytes(order.level)
 }
 
 pub spec fn gossip_bytes(gossip: Gossip) -> List<u8> {
   big_endian_bytes(gossip.from_run, 8)
     + big_endian_bytes(gossip.for_run, 8)
-    + big_endian_bytes(gossip.pauses.ring, 4)
+    + count_bytes(gossip.pauses.ring)
     + levels_bytes(gossip.pauses.blocks)
 }
 
 pub spec fn levels_bytes(levels: [Level]) -> List<u8> {
-  claim result.size == 4 * levels.size
+  claim result.size == 8 * levels.size
 
   first = levels.first() else return []
-  big_endian_bytes(first, 4) + levels_bytes(levels[1..])
+  count_bytes(first) + levels_bytes(levels[1..])
 }
 
 pub spec fn receipt_bytes(receipt: Receipt) -> List<u8> {
@@ -76,6 +76,6 @@ pub spec fn receipt_bytes(receipt: Receipt) -> List<u8> {
 
   big_endian_bytes(receipt.command, 8)
     + big_endian_bytes(receipt.run, 8)
-    + big_endian_bytes(receipt.level, 4)
+    + count_bytes(receipt.level)
     + [storage]
 }

@@ -79,6 +79,9 @@ fn Field.suffer_one(edit self, edit rng: random.Rng, scopes: [Scope]) {
     else => {
       // The command may lose touch with some controllers partway, or with all but one.
       sender = size + @errands.size
+
+      // With one ring file and the state files kept, its date doesn't have to be right.
+      @date_at_start = Moment.from_seconds([-1000, 1_800_000_000, 500_000_000_000][rng.below(3)])
       @begin_order(scopes[rng.below(scopes.size)], if rng.chance(0.4) { :pause } else { :resume })
       @run_for(rng.below(2 * @weather.max_delay))
       chance = rng.float()

@@ -256,3 +256,19 @@ test "nor does one that outlived the other state files" {
     for block in ["a", "b", "c"] { expect pauses_at(block).starts_with("paused: ring yes") }
   })
 }
+
+test "a pause that a resume never heard of stands, until the resume is repeated" {
+  with_machines("abc", () => {
+    host("office").write_file("ring.json", file_of("abc"))
+    start_with_state("abc", file_of("abc"))
+    expect_confirmed("--pause", "paused the ring")
+    stop("abc")
+    lose_state_files("ab")
+    for block in ["a", "b"] { host(block).start() }
+    expect_confirmed("--resume", "resumed the ring\nno answer: c")
+    host("c").start()
+    expect not opens_within(4s)
+    expect_confirmed("--resume", "resumed the ring")
+    expect opens_within(400ms)
+  })
+}

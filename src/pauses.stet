@@ -6,7 +6,7 @@ pub type Scope = ring | block(Place)
 
 // The orders for one scope are numbered, and the highest stands. An odd level is a pause, an even
 // one is a resume, and 0 means that there has been no order.
-pub type Level = u32
+pub type Level = Size
 
 pub fn is_pause(level: Level) -> Bool { level % 2 == 1 }
 
@@ -39,7 +39,8 @@ pub fn Pauses.raised(self, scope: Scope, level: Level) -> Pauses {
 pub fn Pauses.merged(self, other: Pauses) -> Pauses {
   require other.blocks.size == @blocks.size
 
-  blocks = List.filled_by(@blocks.size, place => max(@blocks[place], other.blocks[place]))
+  blocks: List<Level> =
+    List.filled_by(@blocks.size, place => max(@blocks[place], other.blocks[place]))
   Pauses { ring: max(@ring, other.ring), blocks }
 }
 

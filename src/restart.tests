@@ -1,4 +1,5 @@
 // The real main, with state files.
+import codec
 import server/scenarios { DiskFault, checkpoint, host, wait }
 import ./machines {
   cut_power, file_of, openings, opens_within, run_at, start_with_state, stop, wait_for_opening,
@@ -74,5 +75,22 @@ test "a state file that's another block's, is damaged or can't be created is ref
 
     expect run_at("b", "--block b --state no-such-folder/state").exit_code == 2
     expect run_at("b", "--block b --state state --status").exit_code == 2
+  })
+}
+
+// As a wrote it when levels had 32 bits, after b had watered, with c and the ring paused.
+const older_file = "856e56cb86a6c360f1f7fe41610203624163011f4fbdbedf4cba72303f18ab6d2d2843b3b662"
+  + "9f0d3c80b4ae0e7e9894613e5105a71dfb982cad7bcf"
+
+test "a state file from before pauses were dated keeps its pauses and its turn" {
+  with_machines("abcd", () => {
+    host("office").write_file("ring.json", file_of("abcd"))
+    start_with_state("a", file_of("abcd"))
+    stop("a")
+    host("a").write_file("state", codec.from_hex(older_file) else panic("it's hex"))
+    start_with_state("abcd", file_of("abcd"))
+    expect not opens_within(3s)
+    expect run_at("office", "--resume").exit_code == 0
+    expect next_openings(4) == "dabd"
   })
 }

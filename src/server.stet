@@ -15,8 +15,8 @@ import ./status
 import ./ticket { Time }
 import ./wire { Envelope }
 
-// The gossip of the largest ring takes 1087 bytes.
-const max_datagram_size = 1200
+// The gossip of the largest ring takes 2115 bytes.
+const max_datagram_size = 2200
 
 // A send only waits if the system's buffer is full. Losing the message is better than falling
 // behind.

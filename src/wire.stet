@@ -171,7 +171,7 @@ fn put_order(edit bytes: List<u8>, order: Order) {
   bytes.put_be64(order.command)
   bytes.put_be64(order.run)
   bytes.put_be16(if order.scope is :block(place) { u16(place + 1) } else { 0 })
-  bytes.put_be32(order.level)
+  bytes.put_be64(u64(order.level))
 }
 
 fn put_gossip(edit bytes: List<u8>, gossip: Gossip) {
@@ -179,14 +179,14 @@ fn put_gossip(edit bytes: List<u8>, gossip: Gossip) {
 
   bytes.put_be64(gossip.from_run)
   bytes.put_be64(gossip.for_run)
-  bytes.put_be32(gossip.pauses.ring)
+  bytes.put_be64(u64(gossip.pauses.ring))
   put_levels(edit bytes, gossip.pauses.blocks)
 }
 
 fn put_levels(edit bytes: List<u8>, levels: Levels) {
   claim bytes == old bytes + levels_bytes(levels)
 
-  for level in levels { bytes.put_be32(level) }
+  for level in levels { bytes.put_be64(u64(level)) }
 }
 
 fn put_receipt(edit bytes: List<u8>, receipt: Receipt) {
@@ -194,7 +194,7 @@ fn put_receipt(edit bytes: List<u8>, receipt: Receipt) {
 
   bytes.put_be64(receipt.command)
   bytes.put_be64(receipt.run)
-  bytes.put_be32(receipt.level)
+  bytes.put_be64(u64(receipt.level))
   bytes.push(u8(Int(receipt.storage)))
 }
 
@@ -279,7 +279,7 @@ fn read_order(edit input: cursor.Cursor) -> Order {
     command: input.be64(),
     run: input.be64(),
     scope: read_scope(edit input),
-    level: input.be32(),
+    level: read_count(edit input),
   }
 }
 
@@ -300,7 +300,7 @@ fn read_gossip(edit input: cursor.Cursor) -> Gossip {
   Gossip {
     from_run,
     for_run,
-    pauses: Pauses { ring: input.be32(), blocks: read_levels(edit input) },
+    pauses: Pauses { ring: read_count(edit input), blocks: read_levels(edit input) },
   }
 }
 
@@ -320,7 +320,7 @@ fn read_levels(edit input: cursor.Cursor) -> Levels {
       }
     }
 
-    levels.push(input.be32())
+    levels.push(read_count(edit input))
   }
 
   levels
@@ -335,7 +335,7 @@ fn read_receipt(edit input: cursor.Cursor) -> Receipt {
 
   command = input.be64()
   run = input.be64()
-  level = input.be32()
+  level = read_count(edit input)
   storage = Storage.all.get(input.u8()) else fail Rejection.malformed
   Receipt { command, run, level, storage }
 }
