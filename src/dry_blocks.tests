@@ -1,7 +1,9 @@
 // That what befell a block earlier costs no live, unpaused block its turn.
+import random
 import ./examples { ring_of }
-import ./field { Field }
-import ./ring { Place, Ring }
+import ./field { Field, Packet }
+import ./pauses { Scope }
+import ./ring { Place, Ring, Span }
 
 const a = 0
 const b = 1
@@ -23,4 +25,64 @@ test "pausing and resuming a block that has no quorum leaves the next its turn i
   expect field.give_order(:block(b), :resume) == :confirmed([])
   field.run_until_opens(e)
   for _ in 0..10 { expect field.next_to_water(4) == [a, c, d, e] }
+}
+
+// Returns a ring of four or five that has begun to water, with any links broken. In a larger one, a
+// block can miss a turn by rule 6's second case in NOTES.md.
+fn draw_field(edit rng: random.Rng) -> Field {
+  loop {
+    timeout = [100, 500, 1000][rng.below(3)]
+    leases: List<Span> = List.filled_by(4 + rng.below(2), _ => (2 + rng.below(6)) * timeout)
+    ring = Ring { ..ring_of(leases), margin: 1 + rng.below(2 * timeout), timeout }
+    var field = Field.with_state_files(ring, rng.below(1 << 32))
+    field.weather.max_delay = 1 + rng.below(timeout / 10)
+    for place in 0..ring.size() {
+      for other in 0..place {
+        if rng.chance(0.4) { field.break_links([(place, other)]) }
+      }
+    }
+
+    if field.reaching_a_quorum().size >= 2 {
+      field.run_until_count(1)
+      return field
+    }
+  }
+}
+
+type Upset = paused | ring_paused | restarted | frozen | held_off
+
+// Upsets a block for this long.
+fn Field.upset(edit self, upset: Upset, place: Place, time: Int) {
+  scope: Scope = if upset is :paused { :block(place) } else { :ring }
+  match upset {
+    :paused | :ring_paused => expect @give_order(scope, :pause) is :confirmed(_)
+    :restarted => @power_off(place)
+    :frozen => @freeze(place, time)
+    :held_off =>
+      @replay([Packet { arrives_at: 0, from: place, to: place, file: 1, message: :notice }], 0)
+  }
+
+  @run_for(time)
+  match upset {
+    :paused | :ring_paused => expect @give_order(scope, :resume) is :confirmed(_)
+    :restarted => @power_on(place)
+    :frozen | :held_off => {}
+  }
+}
+
+test "whoever was upset earlier, every block that can reach a quorum waters in order" (seed: Int) {
+  var rng = random.new(seed)
+  for _ in 0..10 {
+    var field = draw_field(edit rng)
+    timeout = field.ring.timeout
+    for place in 0..field.ring.size() {
+      field.run_for(rng.below(5 * timeout))
+      field.upset(Upset.all[rng.below(Upset.all.size)], place, rng.below(20 * timeout))
+    }
+
+    // Until then, a block may be without a quorum that it has afterward.
+    field.run_for(field.ring.time_to_outlast(field.ring.longest_lease()))
+    field.run_until_count(field.waterings.size + 1)
+    for _ in 0..2 { field.expect_order_goes_on(field.reaching_a_quorum()) }
+  }
 }

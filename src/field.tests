@@ -241,6 +241,39 @@ pub fn Field.order_since(self, time: Int) -> List<Place> {
   @waterings.filter(watering => watering.opened_at >= time).map(watering => watering.place)
 }
 
+pub fn Field.run_until_count(edit self, count: Int) {
+  end = @now + 600_000
+  while @waterings.size < count {
+    expect @now < end
+    @run_for(@ring.timeout)
+  }
+}
+
+// Returns every place, in the order of their turns after this one's.
+pub fn Field.places_after(self, last: Place) -> List<Place> {
+  List.filled_by(@ring.size(), i => (last + 1 + i) % @ring.size())
+}
+
+pub fn Field.is_quorum(self, places: [Place]) -> Bool {
+  2 * places.size > @ring.size() or (2 * places.size == @ring.size() and places.has(0))
+}
+
+// Expects the blocks that are in touch to water in order for a round, from the last that did.
+pub fn Field.expect_order_goes_on(edit self, live: [Place]) {
+  count = @waterings.size
+  round = @places_after(@waterings[count - 1].place).filter(place => live.has(place))
+  @run_until_count(count + round.size + 1)
+  expect @order_since(0)[count..].first_items(round.size + 1) == round + [round[0]]
+}
+
+// Returns the blocks that can hear a quorum, and be heard by it.
+pub fn Field.reaching_a_quorum(self) -> List<Place> {
+  everyone = @places_after(0)
+  everyone.filter(place => @is_quorum(everyone.filter(other => {
+    not @cut_links.has((place, other)) and not @cut_links.has((other, place))
+  })))
+}
+
 pub fn Field.is_holding_off(self, place: Place) -> Bool {
   machine = @machines[place]
   machine.controller is some(controller) and controller.truce.is_held(machine.clock(@now))

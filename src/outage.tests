@@ -21,14 +21,6 @@ fn Field.lose_everything_for(edit self, time: Int) {
   @weather = weather
 }
 
-fn Field.run_until_count(edit self, count: Int) {
-  end = @now + 600_000
-  while @waterings.size < count {
-    expect @now < end
-    @run_for(@ring.timeout)
-  }
-}
-
 // Runs until there have been this many waterings, and returns their blocks as letters.
 fn Field.first_blocks(edit self, count: Int) -> Text {
   @run_until_count(count)
@@ -104,15 +96,6 @@ fn draw_field(edit rng: random.Rng, has_own_leases: Bool) -> Field {
   }
 
   field
-}
-
-// Returns every place, in the order of their turns after this one's.
-fn Field.places_after(self, last: Place) -> List<Place> {
-  List.filled_by(@ring.size(), i => (last + 1 + i) % @ring.size())
-}
-
-fn Field.is_quorum(self, places: [Place]) -> Bool {
-  2 * places.size > @ring.size() or (2 * places.size == @ring.size() and places.has(0))
 }
 
 // What an outage does to a controller. Only the first two are in touch afterward.
@@ -194,14 +177,6 @@ fn Field.promisable_at(self, fates: [Fate]) -> Int {
   times =
     free_at.filter(time => @is_quorum(in_touch(fates).filter(place => free_at[place] <= time)))
   max(@now, times.min() else panic("a quorum is in touch"))
-}
-
-// Expects the blocks that are in touch to water in order for a round, from the last that did.
-fn Field.expect_order_goes_on(edit self, live: [Place]) {
-  count = @waterings.size
-  round = @places_after(@waterings[count - 1].place).filter(place => live.has(place))
-  @run_until_count(count + round.size + 1)
-  expect @order_since(0)[count..].first_items(round.size + 1) == round + [round[0]]
 }
 
 test "after any outage, the order goes on from the last to water, and promptly" (seed: Int) {
@@ -507,14 +482,6 @@ test "a crowd of blocks that can't hear takes no longer to skip than dead ones" 
   field.run_until_count(3)
   expect field.waterings[2].place == 2 + skipped
   expect field.waterings[2].opened_at - back_at <= (3 + skipped) * 1000
-}
-
-// Returns the blocks that can hear a quorum, and be heard by it.
-fn Field.reaching_a_quorum(self) -> List<Place> {
-  everyone = @places_after(0)
-  everyone.filter(place => @is_quorum(everyone.filter(other => {
-    not @cut_links.has((place, other)) and not @cut_links.has((other, place))
-  })))
 }
 
 fn check_broken_links(seed: Int, draws_leases: Bool) {
