@@ -12,7 +12,7 @@ import ./roll_call { RollCall }
 import ./ticket { Ticket, Time, Uptime }
 import ./token { Token, owner }
 import ./truce { Truce }
-import ./valve { Valve }
+import ./valve { Valve, has_quorum }
 import ./voter { Voter }
 
 pub type Activity =
@@ -52,7 +52,8 @@ pub type Controller {
   pub readonly activity: Activity = :waiting,
   deferred_until: Time = 0,  // A block that's ahead of this one has until then to take the pump.
   backed_until: Time = 0,  // a timeout after a quorum last answered its call
-  opens_from: Time = 0,  // It ignores promises until then, and then asks again.
+  opens_from: Time = 0,  // No promise counts until then, when it asks again.
+  granted: List<Time>,  // for each controller, the latest request that it has promised the pump for
   is_saving_turn: Bool = false,  // It's asking, and could have opened but for its state file.
   promised_turn: Turn = 0,  // what the voter's latest promise was for
   own_turn: Turn? = none,  // this block's latest turn to water, as the ring now numbers it
@@ -119,6 +120,7 @@ pub fn Controller.new(
     token: Token(voter.bound_until, start.last_watered),
     pauses: start.pauses,
     keeper: Keeper(saved is not none),
+    granted: List.filled(ring.size(), -1),
     gossip_to,
   }
 }
@@ -180,8 +182,7 @@ pub fn Controller.tick(edit self, now: Uptime) {
   }
 
   // If it can't water, the promises that it has would only hold up the others.
-  if @activity is :asking(_, since)
-      and (now >= max(since, @opens_from) + @ring.timeout or @truce.is_held(now)) {
+  if @activity is :asking(_, since) and (now >= @gives_up_at(since) or @truce.is_held(now)) {
     @release(now)
     @start_calling(now)
   }
@@ -450,6 +451,12 @@ fn Controller.start_asking(edit self, now: Time) {
   }
 }
 
+// Only a block that has a quorum's promises may keep them while it waits to open. The next block
+// may need one of them, and has just its own timeout before it's skipped.
+fn Controller.gives_up_at(self, since: Time) -> Time {
+  @ring.timeout + if has_quorum(@granted, since) { max(since, @opens_from) } else { since }
+}
+
 fn Controller.turn_to_open(self) -> Turn? {
   if @activity is :asking(turn, _) and @is_saving_turn { turn } else { none }
 }
@@ -613,6 +620,7 @@ fn Controller.remind_holder(edit self) {
 }
 
 fn Controller.hear_promise(edit self, voter: Place, request: Ticket, now: Time) {
+  if request.run == @valve.run { @granted[voter] = max(@granted[voter], request.time) }
   match @activity {
     :waiting | :calling(_) => if request.run == @valve.run {
       @actions.push(:send(voter, :release(@valve.release(now))))

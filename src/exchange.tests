@@ -367,3 +367,13 @@ test "gossip is obeyed only by the run that it's for, and answered only if the t
   expect controller.hear(4, :gossip(Gossip { ..gossip, for_run: 2 })).is_empty()
   expect controller.pauses == gossip.pauses
 }
+
+test "a block that has to wait before it opens keeps its promises past a timeout only with a quorum" {
+  var controller = waiting()
+  _ = controller.receive_from_other_ring(:notice, later - 2000)
+  _ = controller.hear(1, :token(3))
+  voters = each(2, 3)
+  for voter in 0..voters { _ = controller.hear(voter, :promise(ticket_of(2))) }
+  expect controller.time_of_first(later, message => message is :release(_))
+    == later + if voters == 3 { 2020 } else { 1000 }
+}
