@@ -1,8 +1,8 @@
 // The real main, with --lease. Unless a test says otherwise, the ring file's leases are 2 s.
 import server/scenarios { Checkpoint, CommandResult, checkpoint, host, wait }
 import ./machines {
-  cut_power, file_of, key, next_openings, openings, run_at, stop, valve_changes, wait_for_opening,
-  with_machines,
+  cut_power, file_of, key, next_openings, openings, opens_within, run_at, stop, valve_changes,
+  wait_for_opening, with_machines,
 }
 
 with scenarios
@@ -151,5 +151,24 @@ test "a lease is refused with an order or a status, and pauses or resumes nothin
       expect outcome.exit_code == 2 and outcome.stdout == "" and outcome.stderr.contains("--lease")
       expect status_of("c").contains("this block yes") == is_paused
     }
+  })
+}
+
+test "the only unpaused block waters again soon after a restart, with a lease or without" {
+  with_ring(file_of("abcd").replace(": 1}]", ": 8}]"), _ => {
+    start("abcd")
+    wait_for_opening("a")
+    for block in ["a", "b", "d"] {
+      expect run_at("office", "--pause --block {block}").exit_code == 0
+    }
+
+    wait_for_opening("c")
+    stop("c")
+    wait(each(0s, 1s))
+    (options, lease) = each(("--lease 0.5", 500), ("", 1000))
+    since = checkpoint()
+    start("c", options)
+    expect opens_within(600ms)
+    expect_turns(since, [("c", lease), ("c", lease), ("c", lease)], max_gap: 600ms)
   })
 }
