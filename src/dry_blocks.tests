@@ -86,3 +86,55 @@ test "whoever was upset earlier, every block that can reach a quorum waters in o
     for _ in 0..2 { field.expect_order_goes_on(field.reaching_a_quorum()) }
   }
 }
+
+// Expects a round of just these blocks, with the pump never idle for longer than README.md says. A
+// quorum is free from `free_at`, unless it has promised the pump since.
+fn Field.expect_prompt_round(edit self, live: [Place], free_at: Int) {
+  count = @waterings.size
+  @expect_order_goes_on(live)
+  for at in count..@waterings.size {
+    (last, next) = (@waterings[at - 1], @waterings[at])
+    skipped = (next.place - last.place - 1).floor_mod(@ring.size())
+    expect next.opened_at - max(free_at, last.reserved_until) <= (3 + skipped) * @ring.timeout
+  }
+}
+
+test "whoever is paused, blocks that restart water as soon as the others can promise" (seed: Int) {
+  var rng = random.new(seed)
+  for _ in 0..10 {
+    size = 3 + rng.below(5)
+    var places: List<Place> = List.filled_by(size, place => place)
+    rng.shuffle(edit places)
+    restarted = places.split_off(size / 2 + 1)
+    paused = places.filter(_ => rng.chance(0.8))
+    leases: List<Span> = List.filled_by(size, place => if paused.has(place) { 20_000 } else { 500 })
+    var field = Field.with_state_files(Ring { ..ring_of(leases), margin: 200, timeout: 100 }, seed)
+    for place in paused { field.tell_all(:block(place), 1) }
+    field.run_until_opens(restarted[0])
+    field.run_for(10 + rng.below(480))
+
+    is_power_cut = rng.chance(0.5)
+    free_at = field.now + if is_power_cut { field.ring.time_to_outlast(500) } else { 0 }
+    for place in reverse restarted {
+      if is_power_cut { field.power_off(place) } else { field.stop(place) }
+      if rng.chance(0.3) { field.machines[place].disk.state = none }
+    }
+
+    field.run_for(rng.below([1, 2000][rng.below(2)]))
+    for place in restarted { field.power_on(place) }
+    live = (places + restarted).filter(place => not paused.has(place))
+    field.expect_prompt_round(live, max(free_at, field.now))
+  }
+}
+
+test "so does one that has heard another ask for the pump, which was then paused" {
+  var field = Field.with_state_files(Ring { ..ring_of([1000, 1000, 1000, 60_000]), timeout: 100 })
+  field.machines[b].disk.delay = 50
+  field.run_until_opens(a)
+  field.run_for(999)
+  field.power_on(c)
+  field.run_for(30)
+  expect field.machines[b].controller?.activity is some(:asking(_, _))
+  for place in [a, b, d] { field.tell_all(:block(place), 1) }
+  field.expect_prompt_round([c], field.now)
+}
