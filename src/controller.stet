@@ -187,6 +187,7 @@ pub fn Controller.tick(edit self, now: Uptime) {
     @start_calling(now)
   }
 
+  if @waits_in_vain(now) { @token.stop_waiting(now) }
   if @activity is :waiting and not @is_paused() and now >= @call_at() { @start_calling(now) }
 
   prove reports_its_valve(old self, self, now)
@@ -370,6 +371,16 @@ fn Controller.stand_down(edit self, is_ring_paused: Bool, now: Time) {
       if is_ring_paused { @shut_valve(turn, now) } else { @pass_token(turn, now) }
     }
   }
+}
+
+// A controller that has just started knows of no holder, and counts on the others' calls to tell it
+// that the pump is free. But paused blocks don't call, so if they make a quorum, it has to.
+fn Controller.waits_in_vain(self, now: Time) -> Bool {
+  knows_no_holder = @voter.promised is none and @token.stage is not :watering(_)
+  now < @token.overdue_at
+    and knows_no_holder
+    and not @is_paused()
+    and has_quorum(@pauses.blocks.map(level => if is_pause(level) { 1 } else { 0 }), 1)
 }
 
 fn Controller.call_at(self) -> Time {
