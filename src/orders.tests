@@ -272,3 +272,28 @@ test "a pause that a resume never heard of stands, until the resume is repeated"
     expect opens_within(400ms)
   })
 }
+
+test "an option with a value is refused if it's given twice, and nothing is done" {
+  with_ring(running: "abc", () => {
+    host("d").write_file("ring.json", file_of("abcd"))
+    repeats: List<(Text, Text)> = [
+      ("--block", "--pause --block a --block b"),
+      ("--block", "--status --block a --block a"),
+      ("--block", "--resume --pause --block=a --block a"),
+      ("--block", "--block d --block d"),
+      ("--ring", "--pause --ring ring.json"),
+      ("--lease", "--block d --lease 0.5 --lease 0.25"),
+      ("--state", "--block d --state one --state two"),
+    ]
+
+    for (option, options) in repeats {
+      outcome = run_at("d", options)
+      expect outcome.exit_code == 2 and outcome.stdout == "" and outcome.stderr.contains(option)
+    }
+
+    for file in ["one", "two"] { expect host("d").read_file_bytes(file) is none }
+    for block in ["a", "b", "c"] { expect pauses_at(block) == nothing_paused }
+    expect next_openings(3) == "abc"
+    expect_confirmed("--pause --pause", "paused the ring\nno answer: d")
+  })
+}
