@@ -36,7 +36,7 @@ Options is cli.Cli { lease as "--lease SECONDS" }
 
 // The exit code is 2 for a bad option, key, ring file or state file, and 1 for any other failure.
 fn main() -> u8 {
-  options = cli.read<Options>("pump-ring")
+  options = cli.read<Options>("pump-ring", reject_repeats: true)
   loaded = settings.load(() => config.read(cli.given<Options>().ring.path()))
   scope = scope_of(loaded, options.block)
   if options.pause { return give_order(loaded, scope, :pause) }
