@@ -139,3 +139,17 @@ test "so does one that has heard another ask for the pump, which was then paused
   for place in [a, b, d] { field.tell_all(:block(place), 1) }
   field.expect_prompt_round([c], field.now)
 }
+
+test "a block that read the holder's messages late is still next when the holder loses power" {
+  ring = Ring { ..ring_of([1000, 6000, 1000, 1000, 1000]), margin: 200, timeout: 100 }
+  var field = Field.with_state_files(ring)
+  field.run_until_opens(a)
+  field.run_for(700)
+  thaws_after = each(2000, 1000)
+  field.freeze(c, 300 + thaws_after)
+  field.run_until_opens(b)
+  field.run_for(thaws_after + 1000)
+  field.power_off(b)
+  expect field.next_to_water(5) == [c, d, e, a, c]
+  expect field.waterings[2].opened_at - field.waterings[1].opened_at >= 6200
+}
