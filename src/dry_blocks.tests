@@ -2,7 +2,6 @@
 import random
 import ./examples { ring_of }
 import ./field { Field, Packet }
-import ./pauses { Scope }
 import ./ring { Place, Ring, Span }
 
 const a = 0
@@ -27,18 +26,17 @@ test "pausing and resuming a block that has no quorum leaves the next its turn i
   for _ in 0..10 { expect field.next_to_water(4) == [a, c, d, e] }
 }
 
-// Returns a ring of four or five that has begun to water, with any links broken. In a larger one, a
-// block can miss a turn by rule 6's second case in NOTES.md.
-fn draw_field(edit rng: random.Rng) -> Field {
+// Returns a ring that has begun to water, with about this share of its links broken.
+fn draw_field(edit rng: random.Rng, size: Size, share_broken: F64) -> Field {
   loop {
     timeout = [100, 500, 1000][rng.below(3)]
-    leases: List<Span> = List.filled_by(4 + rng.below(2), _ => (2 + rng.below(6)) * timeout)
+    leases: List<Span> = List.filled_by(size, _ => (2 + rng.below(10)) * timeout)
     ring = Ring { ..ring_of(leases), margin: 1 + rng.below(2 * timeout), timeout }
     var field = Field.with_state_files(ring, rng.below(1 << 32))
     field.weather.max_delay = 1 + rng.below(timeout / 10)
     for place in 0..ring.size() {
       for other in 0..place {
-        if rng.chance(0.4) { field.break_links([(place, other)]) }
+        if rng.chance(share_broken) { field.break_links([(place, other)]) }
       }
     }
 
@@ -49,35 +47,41 @@ fn draw_field(edit rng: random.Rng) -> Field {
   }
 }
 
-type Upset = paused | ring_paused | restarted | frozen | held_off
+type Upset = frozen | delayed | restarted | paused | ring_paused | held_off
 
-// Upsets a block for this long.
-fn Field.upset(edit self, upset: Upset, place: Place, time: Int) {
-  scope: Scope = if upset is :paused { :block(place) } else { :ring }
+fn Field.begin_upset(edit self, upset: Upset, place: Place, time: Int) {
   match upset {
-    :paused | :ring_paused => expect @give_order(scope, :pause) is :confirmed(_)
-    :restarted => @power_off(place)
     :frozen => @freeze(place, time)
+    :delayed => @machines[place].delayed_until = @now + time
+    :restarted => @power_off(place)
+    :paused => expect @give_order(:block(place), :pause) is :confirmed(_)
+    :ring_paused => expect @give_order(:ring, :pause) is :confirmed(_)
     :held_off =>
       @replay([Packet { arrives_at: 0, from: place, to: place, file: 1, message: :notice }], 0)
   }
+}
 
-  @run_for(time)
+fn Field.end_upset(edit self, upset: Upset, place: Place) {
   match upset {
-    :paused | :ring_paused => expect @give_order(scope, :resume) is :confirmed(_)
     :restarted => @power_on(place)
-    :frozen | :held_off => {}
+    :paused => expect @give_order(:block(place), :resume) is :confirmed(_)
+    :ring_paused => expect @give_order(:ring, :resume) is :confirmed(_)
+    :frozen | :delayed | :held_off => {}
   }
 }
 
 test "whoever was upset earlier, every block that can reach a quorum waters in order" (seed: Int) {
   var rng = random.new(seed)
   for _ in 0..10 {
-    var field = draw_field(edit rng)
+    // In a larger ring, a block can miss a turn by rule 6's second case in NOTES.md.
+    var field = draw_field(edit rng, 4 + rng.below(2), 0.4)
     timeout = field.ring.timeout
     for place in 0..field.ring.size() {
       field.run_for(rng.below(5 * timeout))
-      field.upset(Upset.all[rng.below(Upset.all.size)], place, rng.below(20 * timeout))
+      (upset, time) = (Upset.all[rng.below(Upset.all.size)], rng.below(20 * timeout))
+      field.begin_upset(upset, place, time)
+      field.run_for(time)
+      field.end_upset(upset, place)
     }
 
     // Until then, a block may be without a quorum that it has afterward.
@@ -152,4 +156,53 @@ test "a block that read the holder's messages late is still next when the holder
   field.power_off(b)
   expect field.next_to_water(5) == [c, d, e, a, c]
   expect field.waterings[2].opened_at - field.waterings[1].opened_at >= 6200
+}
+
+// Returns whether this block can reach a quorum that has none of those.
+fn Field.has_quorum_without(self, place: Place, absent: [Place]) -> Bool {
+  @is_quorum(@places_after(0)
+    .filter(other => { not absent.has(other) and not @cut_links.has((place, other)) }))
+}
+
+// Runs to the end of a turn in which the holder loses power, and returns who waters next. From now
+// until some moment of that lease, one block is upset.
+fn Field.next_after_upset(edit self, holder: Place, upset: Upset, place: Place) -> Place {
+  lease = @ring.blocks[holder].lease
+  back_at = @now + @rng.below(lease)
+  @begin_upset(upset, place, back_at - @now)
+  if @waterings.last()?.place != holder { @run_until_opens(holder) }
+  dies_at = @now + @rng.below(lease)
+  for time in [back_at, dies_at].sorted() {
+    @run_for(max(time - @now, 0))
+    if time == dies_at { @power_off(holder) }
+    if time == back_at { @end_upset(upset, place) }
+  }
+
+  @next_to_water(1)[0]
+}
+
+test "whoever was upset during a lease, the token that dies with it goes to the next in line" (
+  seed: Int,
+) {
+  var rng = random.new(seed)
+  for _ in 0..10 {
+    var field = draw_field(edit rng, 4 + rng.below(4), [0.0, 0.2][rng.below(2)])
+    holder = rng.choice(field.reaching_a_quorum()) else panic("two can")
+    line = field.places_after(holder).filter(place => place != holder)
+    next = line.first_where(place => field.has_quorum_without(place, [holder])) else continue
+    (upset, place) = ([Upset.frozen, :delayed, :restarted][rng.below(3)], line[rng.below(2)])
+
+    // The upset comes as the holder asks for the pump, or as it opens.
+    field.run_until_opens(holder)
+    is_early = rng.chance(0.5) and field.has_quorum_without(holder, [place])
+    while is_early and field.machines[holder].controller?.activity is not some(:asking(_, _)) {
+      expect field.step(field.now + 600_000)
+    }
+
+    // A promise for a request that came late runs out late, and a new controller makes none. A
+    // block that needs that promise has no quorum yet.
+    if upset is :frozen or field.has_quorum_without(next, [holder, place]) {
+      expect field.next_after_upset(holder, upset, place) == next
+    }
+  }
 }

@@ -31,6 +31,7 @@ pub data Machine {
   disk: Disk = Disk {},
   started_at: Int = 0,
   clock_percent: Int = 100,
+  delayed_until: Int = 0,  // Nothing that's sent to it arrives before then.
   thaws_at: Int = 0,  // It does nothing until then, though its clock and its valve's timer run.
 }
 
@@ -307,9 +308,9 @@ pub fn Field.step(edit self, end: Int) -> Bool {
 
 fn Field.deliver(edit self, packet: Packet) {
   if packet.to >= @machines.size { return @run_errand(packet.to - @machines.size, packet) }
-  thaws_at = @machines[packet.to].thaws_at
-  if @now < thaws_at {
-    @schedule(Packet { ..packet, arrives_at: thaws_at })
+  arrives_at = max(@machines[packet.to].thaws_at, @machines[packet.to].delayed_until)
+  if @now < arrives_at {
+    @schedule(Packet { ..packet, arrives_at })
     return
   }
 
