@@ -14,7 +14,8 @@ None.
 5. Nobody waters without a quorum: more than half of the ring, or exactly half with the first block.
    So a ring of two survives the loss of its second controller, but not of its first.
 6. Every live, unpaused block that's in touch with a quorum gets water, in the ring's order, unless
-   it's holding off for another ring file. A controller that's dead, can't hear or can't be heard is
+   it's holding off for another ring file. That's so whoever was paused, restarted or frozen earlier.
+   A controller that's dead, can't hear or can't be heard is
    skipped, and never stops the others. A broken link may cost a block a turn in these two cases, and
    in no others:
    - It stops hearing the holder during a lease, so its own promise stays with the holder, and
@@ -59,6 +60,10 @@ None.
 - The valve has its own timer. If its controller freezes, it still shuts on time, and the line that
   says so is printed late but has the true date. If it thaws more than the margin and the timeout
   after that, it passes no token on.
+- For a fifth of a timeout after it thaws, a controller that was frozen for over a timeout promises
+  nothing.
+- A request that the network delays is promised from when it comes. If its holder then loses power, that
+  controller is that much later in counting toward a quorum.
 - Setting the date has no effect on a lease.
 - A controller with another key or ring file is skipped like a dead one, and its datagrams are counted
   in the status. While another file is being heard, a roll call takes up to a timeout longer.

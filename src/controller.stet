@@ -237,7 +237,7 @@ pub fn Controller.receive(edit self, sender: Place, message: Message, now: Uptim
     :promise(request) => @hear_promise(sender, request, now)
     :watering(turn, left) => @hear_watering(sender, turn, left, now)
     :release(release) => @hear_release(release, now)
-    :call(memory, call, is_backed) => @hear_call(memory, call, is_backed, now)
+    :call(memory, call, is_backed) => @hear_call(sender, memory, call, is_backed, now)
     :answer(memory, call) => @hear_answer(sender, memory, call, now)
     :lapsed(turn, request) => @hear_lapsed(turn, request, now)
     :hold(turn) => if turn > @token.last_watered { @defer_to(turn, now) }
@@ -523,8 +523,18 @@ fn Controller.hear_watering(edit self, sender: Place, turn: Turn, left: Span, no
   @token.hear_watering(@ring, turn, left, now)
 }
 
-fn Controller.hear_call(edit self, memory: Memory, call: Ticket, is_backed: Bool, now: Time) {
+fn Controller.hear_call(
+  edit self,
+  sender: Place,
+  memory: Memory,
+  call: Ticket,
+  is_backed: Bool,
+  now: Time,
+) {
   @hear_memory(memory, now)
+
+  // A quorum was free after that valve opened, so it has shut, however late news of it was read.
+  if is_backed { @token.hear_shut(memory.turn, now) }
   if memory.turn < @token.last_watered or @token.time_left(now) is not none {
     @bring_up_to_date(call, now)
     return
@@ -539,6 +549,7 @@ fn Controller.hear_call(edit self, memory: Memory, call: Ticket, is_backed: Bool
     @actions.push(:send(call.place, :hold(@front_runner.turn)))
   } else {
     if is_backed {
+      if turn != @front_runner.turn and sender == call.place { @pass_call_on(memory, call) }
       @front_runner = FrontRunner { turn, until: now + @ring.timeout / 2 }
     }
 
@@ -554,6 +565,15 @@ fn Controller.hear_call(edit self, memory: Memory, call: Ticket, is_backed: Bool
   @token.stop_waiting(now)
   if is_backed { @defer_to(turn, now) }
   if @is_ahead(turn) and edit @activity is :calling(roll) { roll.hear_block_ahead() }
+}
+
+// The blocks that a new front runner would skip may not hear it. One that has restarted, or whose
+// news came late, has no other way to tell that the token is overdue.
+fn Controller.pass_call_on(edit self, memory: Memory, call: Ticket) {
+  for turn in memory.turn + 1..@token.next_turn(@ring, call.place) {
+    place = owner(@ring, turn)
+    if not @pauses.covers(place) { @actions.push(:send(place, :call(memory, call, true))) }
+  }
 }
 
 fn Controller.hear_answer(edit self, voter: Place, memory: Memory, call: Ticket, now: Time) {

@@ -377,3 +377,21 @@ test "a block that has to wait before it opens keeps its promises past a timeout
   expect controller.time_of_first(later, message => message is :release(_))
     == later + if voters == 3 { 2020 } else { 1000 }
 }
+
+test "a backed call is passed on once, to the unpaused blocks that its caller would skip" {
+  var controller = waiting()
+  _ = controller.hear(0, order_of(:block(3), 1))
+  call = Message.call(Memory { turn: 1, age: 0 }, ticket_of(4), true)
+  answer = Action.send(4, :answer(Memory { turn: 1, age: 0 }, ticket_of(4)))
+  var relayed_to = copy controller
+  expect controller.hear(4, call) == [:send(1, call), :send(2, call), answer]
+  expect controller.hear(4, call) == [answer] and relayed_to.hear(0, call) == [answer]
+}
+
+test "only a backed call that knows of an open valve shows that it has shut" {
+  var controller = waiting()
+  _ = controller.hear(1, :watering(2, 7000))
+  (turn, is_backed) = (each(1, 2), each(false, true))
+  _ = controller.hear(3, :call(Memory { turn, age: 0 }, ticket_of(3), is_backed))
+  expect (controller.token.time_left(later) is none) == (turn == 2 and is_backed)
+}

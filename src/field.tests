@@ -1,6 +1,7 @@
 // A ring of controllers on a simulated network, which runs hours in a moment. It checks the safety
 // rules at every opening, from what the valves do and not from what the controllers believe.
 import random
+import ./backlog { Backlog }
 import ./command { Command, Outcome, Wish }
 import ./controller { Controller }
 import ./keeper { State }
@@ -26,6 +27,7 @@ pub data Disk {
 // Times here are true ones, in milliseconds.
 pub data Machine {
   controller: Controller? = none,  // none while it has no power
+  backlog: Backlog = Backlog(),
   file: Size = 0,
   own_lease: Span? = none,
   disk: Disk = Disk {},
@@ -321,6 +323,7 @@ fn Field.deliver(edit self, packet: Packet) {
       @transmit(to, from, file, :receipt(receipt), @weather)
     }
   } else if file == @machines[to].file {
+    if @machines[to].backlog.is_stale(message, @machines[to].clock(@now)) { return }
     sender = @files[file].place_of(from)
     @drive(to, (edit controller, now) => controller.receive(sender, message, now))
   } else {
@@ -361,6 +364,7 @@ fn Field.drive(edit self, place: Place, call: fn(edit Controller, Int)) {
   edit machine = @machines[place]
   clock = machine.clock(@now)
   edit controller = machine.controller else return
+  machine.backlog.note_waking(controller.ring, clock)
   call(edit controller, clock)
   if controller.begin_save(clock) is not none { machine.disk.done_at = @now + machine.disk.delay }
   for action in controller.take_actions() {

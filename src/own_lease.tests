@@ -101,5 +101,5 @@ test "changing one block's lease leaves the others' leases and the order as they
 }
 
 test "so it does if that block is stopped as it saves its turn, which it then misses" {
-  expect check_changes_of_lease(133) == 1
+  expect check_changes_of_lease(291) == 1
 }

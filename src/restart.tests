@@ -94,3 +94,17 @@ test "a state file from before pauses were dated keeps its pauses and its turn" 
     expect next_openings(4) == "dabd"
   })
 }
+
+test "a block that was frozen as a lease began keeps its turn, even if it needs its own promise" {
+  with_machines("abcde", () => {
+    start_with_state("abcde", file_of("abcde", "6"))
+    wait_for_opening("a")
+    if each(false, true) { host("c").block_traffic_to(host("e")) }
+    wait(5700ms)
+    host("c").pause(each(2300ms, 1300ms))
+    wait_for_opening("b")
+    wait(each(3s, 0s))
+    cut_power("b")
+    expect next_openings(5) == "cdeac"
+  })
+}

@@ -5,6 +5,7 @@ import net
 import serving
 import settings
 import tasks
+import ./backlog { Backlog }
 import ./config { Config }
 import ./controller { Controller }
 import ./message { Message }
@@ -31,6 +32,7 @@ type Server {
   socket: net.Socket,
   started: MonotonicTime,
   controller: Controller,
+  backlog: Backlog = Backlog(),
   ignored: status.Ignored = status.Ignored {},
   rival: addr.Endpoint? = none,  // whose message last made the controller hold off
 }
@@ -157,6 +159,7 @@ fn Server.serve(edit self) {
     var datagram = List<u8>()
     received = tasks.limit_waits(wait, () => @receive(edit datagram))
     @controller.tick(@now())
+    @backlog.note_waking(@config.ring, @now())
     match received {
       :ok(_, sender) => @handle_datagram(datagram, sender)
       :refused | :timed_out | :canceled => {}
@@ -205,6 +208,7 @@ fn Server.handle_datagram(edit self, datagram: [u8], peer: net.Peer) {
 
   ring = @controller.ring
   if fingerprint == @config.fingerprint and sender < ring.size() and message.fits(ring) {
+    if @backlog.is_stale(message, @now()) { return }
     @controller.receive(sender, message, @now())
     if message is :order(order) {
       // A paused valve's line is printed before the command hears back.
