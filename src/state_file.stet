@@ -28,7 +28,10 @@ pub type StateFile { path: Path, names: List<Text>, contents: Contents }
 pub fn open(path: Path, config: Config, place: Place) -> StateFile {
   names: List<Text> = config.ring.blocks.map(block => block.name)
   fresh = Contents { block: names[place], fingerprint: config.fingerprint }
-  found = read_or_create(path, encode(fresh)) catch e { fail settings.invalid("--state", "{e}") }
+  found = read_or_create(path, encode(fresh)) catch io.Error(e) {
+    fail settings.invalid("--state", "{e}")
+  }
+
   var contents = decode(found) else fail settings.invalid("--state", "the file is damaged")
   if contents.block != fresh.block {
     fail settings.invalid("--state", "the file belongs to the block {contents.block}")
@@ -67,6 +70,11 @@ pub fn StateFile.save(self, state: State) {
 }
 
 fn read_or_create(path: Path, fresh: [u8]) -> List<u8> {
+  // Reading a named pipe would wait for a writer.
+  if io.stat(path) is some(stat) and stat.kind is not :file {
+    fail settings.invalid("--state", "it isn't a regular file")
+  }
+
   io.read(path) catch io.Error { reason: :missing, .. } {
     io.save_new(path, fresh)
     copy fresh
