@@ -3,10 +3,11 @@
 import sha256
 import time
 import server/scenarios {
-  Checkpoint, checkpoint, main_host, power_loss, run_command, send_sigterm, start, udp_connect_to,
-  udp_listen_at, wait, write_bytes,
+  Checkpoint, checkpoint, main_host, move_clock, power_loss, run_command, send_sigterm, start,
+  udp_connect_to, udp_listen_at, wait, write_bytes,
 }
 import ./main as program
+import ./message { Order }
 import ./ticket { Ticket }
 
 with scenarios
@@ -104,12 +105,14 @@ test "only a promise with the ring's key and file, from one of its blocks, opens
   })
 }
 
-// In whole milliseconds, since a scene's dates have made-up microseconds.
-fn date_of(since: Checkpoint, event: Str) -> Int {
+fn exact_date_of(since: Checkpoint, event: Str) -> Moment {
   output = since.output()
   line = output.lines().first_where(each => each.contains(event)) else panic("it wasn't printed")
-  (time.parse(line.cut(' ').0) else panic("a line begins with its time")).ms()
+  time.parse(line.cut(' ').0) else panic("a line begins with its time")
 }
+
+// In whole milliseconds, since a scene's dates have made-up microseconds.
+fn date_of(since: Checkpoint, event: Str) -> Int { exact_date_of(since, event).ms() }
 
 test "the valve's lines have their true dates, and its controller notices when the lease ends" {
   with_north(east => {
@@ -139,6 +142,37 @@ test "a line that's printed late, after a freeze, has its true date" {
     main_host().pause(10s)
     wait(11s)
     expect date_of(since, "valve shut") == date_of(since, "valve open") - 1 + 2010
+  })
+}
+
+type Ending = lease | pause | stop
+
+// If a line were dated after it's printed, the next holder's opening could be dated before it.
+test "however and whenever a valve shuts, its lines are dated in order, and never ahead" {
+  with_north(east => {
+    request = east.wait_for_request()
+    since = checkpoint()
+    ending = each(Ending.all)
+    open_for = each(0ms, 1ms, 500ms)
+    set_back = if open_for == 0ms { 0s } else { each(0s, 1h) }
+
+    // What's sent while north is held up is all read in one millisecond.
+    main_host().pause(5ms)
+    east.send(:promise(request))
+    if open_for > 0ms { wait(4ms + open_for) }
+    move_clock(-set_back)
+    match ending {
+      :lease => wait(3s)
+      :pause => east.send(:order(Order { command: 1, run: request.run, scope: :ring, level: 1 }))
+      :stop => {
+        if open_for == 0ms { wait(4ms) }
+        send_sigterm()
+      }
+    }
+
+    while not since.output().contains("valve shut") { wait(1ms) }
+    expect exact_date_of(since, "valve open") <= exact_date_of(since, "valve shut")
+    expect date_of(since, "valve shut") <= (Clock.now() + set_back).ms()
   })
 }
 
