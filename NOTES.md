@@ -64,7 +64,8 @@ None.
   nothing.
 - A request that the network delays is promised from when it comes. If its holder then loses power, that
   controller is that much later in counting toward a quorum.
-- Setting the date has no effect on a lease.
+- Setting the date has no effect on a lease. A `shut` line is never dated before its `open` line, so if
+  the date was set back in between, it may have the same one.
 - A controller with another key or ring file is skipped like a dead one, and its datagrams are counted
   in the status. While another file is being heard, a roll call takes up to a timeout longer.
 - A side that loses its quorum still holds the other off until its last lease has been waited out, and

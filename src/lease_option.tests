@@ -33,9 +33,7 @@ fn expect_turns(since: Checkpoint, turns: [(Str, Int)], max_gap: Duration = 100m
   for at, (block, lease) in turns {
     [opened, shut, next, ..] = changes[first + 2 * at..] else panic("another has opened")
     expect opened.block == block and shut.block == block and not shut.opens
-
-    // An opening's date is rounded up.
-    expect shut.at.ms() - opened.at.ms() == lease - 1
+    expect shut.at.ms() - opened.at.ms() == lease
     expect next.opens and next.at - shut.at <= max_gap
   }
 }

@@ -34,7 +34,8 @@ type Server {
   controller: Controller,
   backlog: Backlog = Backlog(),
   ignored: status.Ignored = status.Ignored {},
-  rival: addr.Endpoint? = none,  // whose message last made the controller hold off
+  rival: addr.Endpoint? = none,        // whose message last made the controller hold off
+  opened_on: Moment = Moment.epoch(),  // the date of the valve's last `open` line
 }
   claim every method { @started == old @started }
 
@@ -105,7 +106,7 @@ pub fn run(
   run_id = Random.bytes(8).be64(0) else panic("there are 8 bytes")
   controller = Controller(config.ring, place, run_id, file?.state(), own_lease)
   var server = Server { config, key, socket, started: Clock.monotonic(), controller }
-  server.print(0, "listening")
+  server.print(server.date_of(0), "listening")
   with Saves = saver.Tray() {
     tasks.cancel_when(() => server.serve_until_stopped(), () => saver.run(file))
   }
@@ -233,8 +234,12 @@ fn Server.perform_actions(edit self) {
         for to in 0..@config.ring.size() { @send(to, datagram) }
       }
       // A Time is rounded down, which could date an opening before the last holder's shutting.
-      :valve_opened(turn, at) => @print(at + 1, "valve open, turn {turn}")
-      :valve_shut(turn, at) => @print(at, "valve shut, turn {turn}")
+      :valve_opened(turn, at) => {
+        @opened_on = @date_of(at + 1)
+        @print(@opened_on, "valve open, turn {turn}")
+      }
+      // It may have shut in the millisecond that it opened, or the date may have been set back.
+      :valve_shut(turn, at) => @print(max(@date_of(at), @opened_on), "valve shut, turn {turn}")
     }
   }
 }
@@ -256,7 +261,12 @@ fn Server.reply(self, peer: net.Peer, datagram: [u8]) {
 }
 
 // A line is dated by when its event happened, which is earlier than now if the process was held up.
-fn Server.print(self, at: Time, event: Str) {
+// It's never later than now, or a shutting could be dated after the next holder's opening.
+fn Server.date_of(self, at: Time) -> Moment {
   ago = Clock.monotonic() - (@started + Duration.from_ms(at))
-  Console.print("{Clock.now() - ago} {@config.ring.blocks[@controller.place].name}: {event}")
+  Clock.now() - max(ago, 0s)
+}
+
+fn Server.print(self, date: Moment, event: Str) {
+  Console.print("{date} {@config.ring.blocks[@controller.place].name}: {event}")
 }

@@ -121,7 +121,7 @@ test "the valve's lines have their true dates, and its controller notices when t
     since = checkpoint()
     promised_at = Clock.now().ms()
     expect opens_valve(promise)
-    expect date_of(since, "valve open") == promised_at + 1  // It's rounded up.
+    expect date_of(since, "valve open") == promised_at
 
     // A steady stream of junk mustn't keep the controller from its timers.
     is_flooded = each(false, true)
@@ -141,7 +141,7 @@ test "a line that's printed late, after a freeze, has its true date" {
     expect opens_valve(east.seal(:promise(east.wait_for_request())))
     main_host().pause(10s)
     wait(11s)
-    expect date_of(since, "valve shut") == date_of(since, "valve open") - 1 + 2010
+    expect date_of(since, "valve shut") == date_of(since, "valve open") + 2010
   })
 }
 
