@@ -132,3 +132,8 @@ README.md or NOTES.md allows or leaves open each of these. I tried them, and the
 - Output to a full disk, and to a pipe that nobody reads. Devices, a folder and the ring file as `--state`.
 
 `--state` with a named pipe hangs at the start, and says nothing. I didn't try clock drift or setting the date.
+
+## Since then
+
+Bugs 1 to 4 are mended, as are a repeated `--block`, `--state` with a named pipe, and a `shut` line that's
+dated before its `open` line. The limit on `--lease` is now a rule.
