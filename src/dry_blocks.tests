@@ -1,7 +1,9 @@
 // That what befell a block earlier costs no live, unpaused block its turn.
 import random
+import ./command { Wish }
 import ./examples { ring_of }
 import ./field { Field, Packet }
+import ./pauses { Scope }
 import ./ring { Place, Ring, Span }
 
 const a = 0
@@ -205,4 +207,18 @@ test "whoever was upset during a lease, the token that dies with it goes to the 
       expect field.next_after_upset(holder, upset, place) == next
     }
   }
+}
+
+// Only b tells d who is watering, so d never hears that a pause has shut a's valve.
+test "a pause that cuts a lease short leaves the next block its turn, though a voter missed it" {
+  var field = Field.with_state_files(ring_of([20_000; 4]))
+  field.break_links([(a, b), (a, d), (c, d)])
+  field.run_until_opens(b)
+  field.run_until_opens(a)
+  field.run_for(5000)
+  count = field.waterings.size
+  scope = each(Scope.ring, :block(a))
+  for wish in Wish.all { expect field.give_order(scope, wish) == :confirmed([]) }
+  field.run_until_count(count + 1)
+  expect field.waterings[count].place == b
 }
