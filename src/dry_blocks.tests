@@ -209,6 +209,32 @@ test "whoever was upset during a lease, the token that dies with it goes to the 
   }
 }
 
+test "no pause that's over before a block is due costs it even one turn" (seed: Int) {
+  var rng = random.new(seed)
+  for _ in 0..10 {
+    var field = draw_field(edit rng, 4 + rng.below(2), 0.4)
+    (live, timeout) = (field.reaching_a_quorum(), field.ring.timeout)
+    place = rng.below(field.ring.size())
+    upset = [Upset.ring_paused, :paused][rng.below(2)]
+
+    // A block that has a quorum is paused only for the rest of a turn.
+    is_brief = upset is :paused and live.has(place)
+    for _ in 0..3 {
+      if is_brief { field.run_until_opens(place) }
+      field.run_for(rng.below(if is_brief { timeout } else { 10 * timeout }))
+      field.begin_upset(upset, place, 0)
+      if not is_brief { field.run_for(rng.below(10 * timeout)) }
+      field.end_upset(upset, place)
+    }
+
+    field.run_until_count(field.waterings.size + live.size)
+    order = field.order_since(0)
+    for at in 1..order.size {
+      expect field.places_after(order[at - 1]).first_where(each => live.has(each)) == order[at]
+    }
+  }
+}
+
 // Only b tells d who is watering, so d never hears that a pause has shut a's valve.
 test "a pause that cuts a lease short leaves the next block its turn, though a voter missed it" {
   var field = Field.with_state_files(ring_of([20_000; 4]))
