@@ -521,6 +521,9 @@ fn Controller.hear_watering(edit self, sender: Place, turn: Turn, left: Span, no
   }
 
   @token.hear_watering(@ring, turn, left, now)
+
+  // Its calls would tell the others that the valve has shut.
+  if @activity is :calling(_) and @token.time_left(now) is not none { @activity = :waiting }
 }
 
 fn Controller.hear_call(
@@ -533,8 +536,10 @@ fn Controller.hear_call(
 ) {
   @hear_memory(memory, now)
 
-  // A quorum was free after that valve opened, so it has shut, however late news of it was read.
-  if is_backed { @token.hear_shut(memory.turn, now) }
+  // The lease may be over sooner than this block was told. A backed call settles that, since a
+  // quorum was free after the valve opened. A voter that has made no promise takes any caller's
+  // word.
+  if is_backed or not @voter.is_bound(now) { @token.hear_shut(memory.turn, now) }
   if memory.turn < @token.last_watered or @token.time_left(now) is not none {
     @bring_up_to_date(call, now)
     return

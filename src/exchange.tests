@@ -2,6 +2,7 @@
 // faults, so a simulated one still waters in order if just one of these is broken.
 import ./controller { Action, Controller }
 import ./examples { ring_of }
+import ./keeper { State }
 import ./message { Gossip, Memory, Message, Order }
 import ./pauses { Level, Pauses, Scope }
 import ./ring { Place, Ring }
@@ -388,10 +389,21 @@ test "a backed call is passed on once, to the unpaused blocks that its caller wo
   expect controller.hear(4, call) == [answer] and relayed_to.hear(0, call) == [answer]
 }
 
-test "only a backed call that knows of an open valve shows that it has shut" {
+test "a call that knows of an open valve shows that it has shut, if it's backed or the voter is free" {
   var controller = waiting()
+  (turn, is_backed, is_bound) = (each(1, 2), each(false, true), each(false, true))
+  if is_bound { _ = controller.hear(1, :request(2, ticket_of(1), none)) }
   _ = controller.hear(1, :watering(2, 7000))
-  (turn, is_backed) = (each(1, 2), each(false, true))
   _ = controller.hear(3, :call(Memory { turn, age: 0 }, ticket_of(3), is_backed))
-  expect (controller.token.time_left(later) is none) == (turn == 2 and is_backed)
+  expect (controller.token.time_left(later) is none) == (turn == 2 and (is_backed or not is_bound))
+}
+
+test "a new controller calls at once if the paused make a quorum, until it hears of an open valve" {
+  blocks: List<Level> = [1, 0, 0, 1, each(1, 2)]
+  saved = State { pauses: Pauses { ring: 0, blocks }, last_watered: 2 }
+  var controller = Controller(ring_of([7000; 5]), 2, 2, saved)
+  for now in [0, 200] { controller.tick(now) }
+  expect (controller.activity is :calling(_)) == (blocks[4] == 1)
+  _ = controller.hear(1, :watering(2, 7000), 300)
+  expect controller.activity is :waiting
 }
