@@ -15,9 +15,8 @@ None.
    So a ring of two survives the loss of its second controller, but not of its first.
 6. Every live, unpaused block that's in touch with a quorum gets water, in the ring's order, unless
    it's holding off for another ring file. That's so whoever was paused, restarted or frozen earlier.
-   A controller that's dead, can't hear or can't be heard is
-   skipped, and never stops the others. A broken link may cost a block a turn in these two cases, and
-   in no others:
+   A controller that's dead, can't hear or can't be heard is skipped, and never stops the others. A
+   broken link may cost a block a turn in these two cases, and in no others:
    - It stops hearing the holder during a lease, so its own promise stays with the holder, and
      without that it has no quorum.
    - The block before it is dead, and it can hear neither the last holder nor the blocks just behind
@@ -36,7 +35,8 @@ None.
 12. No resume ends a confirmed pause that was given after it. With one ring file and the state files
     kept, that assumes nothing about dates: an order overrides those confirmed before it, and a
     confirmed pause overrides every earlier order. Otherwise it assumes that each pause is dated later
-    than those before it, and a pause that a resume never heard of may stand until that's repeated.
+    than those before it, and a pause that a resume never heard of may stand until the resume is
+    repeated.
 13. No order or state file ever lets two valves be open at once.
 14. A controller that's running with `--lease` waters for exactly that long in each turn, unless it's
     paused, stopped or loses power. That's then its lease in all of these rules.
