@@ -5,42 +5,40 @@ None.
 
 ## Rules that must always hold
 1. Under one ring file, two valves are never open at once, whatever is lost, repeated, replayed or
-   late, and whoever loses power. A controller's machine is never suspended, since its clock would
-   stop.
+   late, whoever loses power, and whatever the orders and the state files say. A controller's machine
+   is never suspended, since its clock would stop.
 2. If a holder goes silent, no other block gets water until its lease and the safety margin have
    run out.
-3. A block is never watered for longer than its lease in one turn.
+3. In each turn, a block waters for exactly its lease, unless it's paused, is stopped or loses power
+   first. Its lease, in all of these rules, is its own `--lease` if it has one, and otherwise the ring
+   file's.
 4. A late or repeated token never gives a running controller a turn that it has already had.
 5. Nobody waters without a quorum: more than half of the ring, or exactly half with the first block.
-   So a ring of two survives the loss of its second controller, but not of its first.
 6. Every live, unpaused block that's in touch with a quorum gets water, in the ring's order, unless
-   it's holding off for another ring file. That's so whoever was paused, restarted or frozen earlier.
-   A controller that's dead, can't hear or can't be heard is skipped, and never stops the others. A
-   broken link may cost a block a turn in these two cases, and in no others:
+   it's holding off for another ring file. So while the turn is remembered, no block waters twice while
+   such a block gets nothing. That's so whoever was paused, restarted or frozen earlier, and whatever
+   the leases are. A controller that's dead, can't hear or can't be heard is skipped, and never stops
+   the others. Nor do controllers with the wrong file and no quorum of their own. A broken link may
+   cost a block a turn in these three cases, and in no others:
    - It stops hearing the holder during a lease, so its own promise stays with the holder, and
      without that it has no quorum.
    - The block before it is dead, and it can hear neither the last holder nor the blocks just behind
      it, so it doesn't learn in time that the token has moved.
-7. While the turn is remembered, no block waters twice while another that's alive, unpaused and in
-   touch gets nothing, except in rule 6's two cases.
-8. The ring's key is required, and nobody without it can make up a message that a controller acts
+   - The network delays a request, and that holder then dies. The promise for that request runs out
+     late, and without it the block has no quorum.
+7. The ring's key is required, and nobody without it can make up a message that a controller acts
    on, or pause or resume anything. Anyone may ask for a status.
-9. Changing the ring file one controller at a time never opens two valves at once, if one file lists
+8. Changing the ring file one controller at a time never opens two valves at once, if one file lists
    every address in the other, and messages make the round trip within the shorter timeout. A
    replayed token counts as a late message, unless its controller has already had to hold off.
-10. Controllers with the wrong file and no quorum of their own never stop the rest from watering.
-11. Once the command has confirmed a pause, no valve that it covers opens until it's resumed, whatever
-    is lost, late or replayed, and whoever loses power. That assumes one ring file, and that state
-    files are kept.
-12. No resume ends a confirmed pause that was given after it. With one ring file and the state files
+9. Once the command has confirmed a pause, no valve that it covers opens until it's resumed, whatever
+   is lost, late or replayed, and whoever loses power. That assumes one ring file, and that state
+   files are kept.
+10. No resume ends a confirmed pause that was given after it. With one ring file and the state files
     kept, that assumes nothing about dates: an order overrides those confirmed before it, and a
     confirmed pause overrides every earlier order. Otherwise it assumes that each pause is dated later
     than those before it, and a pause that a resume never heard of may stand until the resume is
     repeated.
-13. No order or state file ever lets two valves be open at once.
-14. A controller that's running with `--lease` waters for exactly that long in each turn, unless it's
-    paused, stopped or loses power. That's then its lease in all of these rules.
-15. One block's `--lease` never changes how long another waters, or the order in which they do.
 
 ## Other rules
 - A controller that never asked for the pump is skipped after the timeout, and not after a whole
@@ -71,7 +69,7 @@ None.
 - A side that loses its quorum still holds the other off until its last lease has been waited out, and
   its last token or request has gone unanswered for a timeout.
 - A block that has held off opens a timeout late the next time that it's handed the token.
-- A ring can't know that its files all match, so every ring pays for rule 9 in these ways:
+- A ring can't know that its files all match, so every ring pays for rule 8 in these ways:
   - A block says hello before a roll call, and a ring speaks every 0.2 s while it waters, however long
     its timeout is.
   - A valve opens up to 1% of a timeout and 2 ms later after a roll call.
