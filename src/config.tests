@@ -1,59 +1,57 @@
 import system { FakeDisk }
+import ./ring_json { Entry, RingJson }
 
 with Fs, Disk, FileInfo, FileControl = FakeDisk.new()
 
-fn config_of(ring_file: Str) -> Config {
-  Fs.files["ring.json"] = copy ring_file.bytes
+fn config_in(text: Str) -> Config {
+  Fs.files["ring.json"] = copy text.bytes
   settings.load(() => read("ring.json"))
 }
 
-const north = `{"name": "north", "address": "10.0.0.2:7400", "lease_seconds": 2}`
-const east = `{"name": "east", "address": "10.0.0.3:7401", "lease_seconds": 3}`
-const south = `{"name": "south", "address": "10.0.0.4:7402", "lease_seconds": 4}`
+fn config_of(file: RingJson) -> Config { config_in(file.json()) }
 
-fn file_of(blocks: [Text]) -> Text {
-  `{"margin_seconds": 5, "timeout_seconds": 1, "blocks": [` + blocks.join(", ") + "]}"
-}
-
-const trio: Text = file_of([north, east, south])
+const north: Entry = Entry { name: "north", address: "10.0.0.2:7400", lease: "2" }
+const east: Entry = Entry { name: "east", address: "10.0.0.3:7401", lease: "3" }
+const south: Entry = Entry { name: "south", address: "10.0.0.4:7402", lease: "4" }
+const trio: RingJson = RingJson { blocks: [north, east, south], margin: "5", timeout: "1" }
 
 // Returns a file with this many blocks, on IPv6.
-fn long_file(size: Size) -> Text {
-  file_of(List.filled_by(size, i => {
-    `{"name": "b` + "{i}" + `", "address": "[fd00::` + "{i + 1}" + `]:7400", "lease_seconds": 1}`
+fn long_file(size: Size, network: Str = "fd00") -> RingJson {
+  trio.with_blocks(List.filled_by(size, i => {
+    Entry { name: "b{i}", address: "[{network}::{i + 1}]:7400", lease: "1" }
   }))
 }
 
-fn expect_all_differ(files: [Text]) {
+fn expect_all_differ(files: [RingJson]) {
   expect Set.of(files.map(file => config_of(file).fingerprint)).size == files.size
 }
 
 test "any difference between two ring files changes the fingerprint" {
-  changes: List<(Text, Text)> = [
-    (`"margin_seconds": 5`, `"margin_seconds": 5.001`),
-    (`"timeout_seconds": 1`, `"timeout_seconds": 1.001`),
-    (`5, "timeout_seconds": 1`, `1, "timeout_seconds": 5`),
-    ("north", "North"),
-    ("east", "eas"),
-    ("south", "south-2"),
-    ("10.0.0.2", "10.0.1.2"),
-    ("10.0.0.3", "10.0.0.33"),
-    ("10.0.0.4", "11.0.0.4"),
-    ("7400", "7500"),
-    ("7401", "7501"),
-    ("7402", "7502"),
-    (": 2}", ": 2.001}"),
-    (": 3}", ": 3.001}"),
-    (": 4}", ": 4.001}"),
+  expect_all_differ([
+    trio,
+    trio.with_blocks([north, east]),
+    trio.with_blocks([north, south, east]),
+    trio.with_margin("5.001"),
+    trio.with_timeout("1.001"),
+    trio.with_margin("1").with_timeout("5"),
+    trio.with_name("north", "North"),
+    trio.with_name("east", "eas"),
+    trio.with_name("south", "south-2"),
+    trio.with_address("north", "10.0.1.2:7400"),
+    trio.with_address("east", "10.0.0.33:7401"),
+    trio.with_address("south", "11.0.0.4:7402"),
+    trio.with_address("north", "10.0.0.2:7500"),
+    trio.with_address("east", "10.0.0.3:7501"),
+    trio.with_address("south", "10.0.0.4:7502"),
+    trio.with_lease("north", "2.001"),
+    trio.with_lease("east", "3.001"),
+    trio.with_lease("south", "4.001"),
     // These pairs would read the same if the fields were run together.
-    (`5, "timeout_seconds": 1`, `5.001, "timeout_seconds": 0.1`),
-    (`5, "timeout_seconds": 1`, `0.5, "timeout_seconds": 1.1`),
-    (`7400", "lease_seconds": 2`, `7401", "lease_seconds": 2`),
-    (`7400", "lease_seconds": 2`, `740", "lease_seconds": 12`),
-  ]
-
-  rearranged = [trio, file_of([north, east]), file_of([north, south, east])]
-  expect_all_differ(changes.map(((from, to)) => trio.replace(from, to)) + rearranged)
+    trio.with_margin("5.001").with_timeout("0.1"),
+    trio.with_margin("0.5").with_timeout("1.1"),
+    trio.with_address("north", "10.0.0.2:7401"),
+    trio.with_address("north", "10.0.0.2:740").with_lease("north", "12"),
+  ])
 }
 
 test "so does one at the very end of the largest ring" {
@@ -61,30 +59,31 @@ test "so does one at the very end of the largest ring" {
   expect_all_differ([
     largest,
     long_file(255),
-    largest.replace("b255", "c255"),
-    largest.replace("::256", "::257"),
-    largest.replace(": 1}]", ": 2}]"),
+    largest.with_name("b255", "c255"),
+    largest.with_address("b255", "[fd00::257]:7400"),
+    largest.with_lease("b255", "2"),
   ])
 }
 
 test "how the file is laid out doesn't" {
+  usual = trio.json()
+  north_backward = `{"lease_seconds": 2, "address": "10.0.0.2:7400", "name": "north"}`
   same: List<Text> = [
-    trio.replace(" ", "\n  "),
-    trio.replace(": 2}", ": 2.000}"),
-    trio.replace(`"margin_seconds": 5, "timeout_seconds": 1, `, ""),
-    trio.replace(north, `{"lease_seconds": 2, "address": "10.0.0.2:7400", "name": "north"}`),
+    usual.replace(" ", "\n  "),
+    usual.replace(north.json(), north_backward),
+    trio.with_lease("north", "2.000").json(),
+    RingJson { ..trio, margin: none, timeout: none }.json(),
   ]
 
-  for file in same {
-    expect file != trio and config_of(file).fingerprint == config_of(trio).fingerprint
+  for text in same {
+    expect text != usual and config_in(text).fingerprint == config_of(trio).fingerprint
   }
 
-  expect config_of(long_file(2).replace("fd00::", "FD00:0::")).fingerprint
-    == config_of(long_file(2)).fingerprint
+  expect config_of(long_file(2, "FD00:0")).fingerprint == config_of(long_file(2)).fingerprint
 }
 
 test "a ring file gives its blocks in order, with times in milliseconds" {
-  timed = config_of(trio.replace(": 5,", ": 7.5,").replace(": 1,", ": 0.25,"))
+  timed = config_of(trio.with_margin("7.5").with_timeout("0.25"))
   blocks: List<Block> = [
     Block { name: "north", lease: 2000 },
     Block { name: "east", lease: 3000 },
@@ -97,18 +96,19 @@ test "a ring file gives its blocks in order, with times in milliseconds" {
 
 test "a ring file may reach each limit" {
   name = "azAZ09-_".repeat(8)
-  file = trio.replace("north", name).replace("east", "e").replace(": 5,", ": 0.001,")
-  widest = config_of(
-    file.replace(": 1,", ": 0.05,").replace(": 2}", ": 2592000}").replace(": 3}", ": 0.001}")
-  ).ring
-
+  blocks: List<Entry> = [
+    Entry { ..north, name, lease: "2592000" },
+    Entry { ..east, name: "e", lease: "0.001" },
+    south,
+  ]
+  widest = config_of(RingJson { blocks, margin: "0.001", timeout: "0.05" }).ring
   expect widest.blocks[0] == Block { name, lease: 2_592_000_000 }
   expect widest.blocks[1] == Block { name: "e", lease: 1 }
   expect widest.margin == 1 and widest.timeout == 50
 }
 
 test "--lease may reach each limit of lease_seconds, if the ring file does" {
-  widest = config_of(trio.replace(": 3}", ": 2592000}")).ring
+  widest = config_of(trio.with_lease("east", "2592000")).ring
   expect ["0.001", "0.25", "1800", "2592000"].map(seconds => parse_lease(seconds, widest))
     == [1, 250, 1_800_000, 2_592_000_000]
   expect parse_lease(each("", "0.0009", "2592000.001"), widest) fails settings.Invalid { .. }
