@@ -1,33 +1,16 @@
 // The real main, while the grower is partway through changing the ring file.
 import server/scenarios { Checkpoint, checkpoint, host, wait }
-import ./machines { address_of, file_of, openings, opens_within, stop, valve_changes }
-import ./main as program
+import ./machines { openings, opens_within, start, status_of, stop, valve_changes, with_ring }
+import ./ring_json { address_of, file_of }
 
 with scenarios
 
-fn start(blocks: Str, ring_file: Str) {
-  for block in blocks.chars {
-    host("{block}").write_file("ring.json", ring_file)
-    host("{block}").start_service("RING_KEY=a-key-for-the-tests --ring ring.json --block {block}")
-  }
-}
-
-fn restart(blocks: Str, ring_file: Str) {
-  for block in blocks.chars {
-    stop("{block}")
-    host("{block}").write_file("ring.json", ring_file)
-    host("{block}").start()
-  }
-}
-
 // Runs a scene on five machines, and expects no two valves to be open at once in it.
 fn with_vineyard(scene: fn()) {
-  scenarios.run(program.main, autostart: false, () => {
-    since = checkpoint()
-    for block in "abcde".chars { host("{block}").write_file("ring.json", "") }
+  with_ring(file_of("abcde"), since => {
     scene()
     var open: Text? = none
-    for change in valve_changes(since) {
+    for change in valve_changes(since).sorted_by(change => change.at) {
       expect open == if change.opens { none } else { change.block }
       open = if change.opens { change.block } else { none }
     }
@@ -44,9 +27,8 @@ fn expect_rounds(round: Str, length: Duration, since: Checkpoint) {
 // Expects each of these blocks to say that it's holding off for one of the others, or if there are
 // none, not to.
 fn expect_held_by(blocks: Str, others: Str) {
-  host("office").write_file("ring.json", file_of("abcde"))
   for block in blocks.chars {
-    report = host("office").run_command("--ring ring.json --block {block} --status").stdout
+    report = status_of("{block}")
     expect report.starts_with("block: {block} ")
     expect report.contains("holding off") == not others.is_empty()
     expect others.is_empty() or others.char_list().any(other => {
@@ -57,16 +39,20 @@ fn expect_held_by(blocks: Str, others: Str) {
 
 test "new blocks don't water beside the old ones, and all water once those are updated" {
   with_vineyard(() => {
-    start("ab", file_of("ab"))
+    start("ab", file_of("ab"), state: none)
     expect opens_within(3s)
     arrival = checkpoint()
-    start("cde", file_of("abcde"))
+    start("cde", file_of("abcde"), state: none)
     wait(5s)
     expect openings(arrival) == "babab"
     expect_held_by("cde", "ab")
     expect_held_by("ab", "")
 
-    restart(each("ab", "ba"), file_of("abcde"))
+    for block in each("ab", "ba").chars {
+      stop("{block}")
+      start("{block}", file_of("abcde"), state: none)
+    }
+
     since = checkpoint()
     expect opens_within(3s)
     expect_rounds("abcde", 5s, since)
@@ -76,10 +62,10 @@ test "new blocks don't water beside the old ones, and all water once those are u
 
 test "new blocks with short leases wait for a long one under the old file" {
   with_vineyard(() => {
-    start("ab", file_of("ab", lease: "3"))
+    start("ab", file_of("ab", lease: "3"), state: none)
     expect opens_within(5s)
     since = checkpoint()
-    start("cde", file_of("abcde", lease: "0.3"))
+    start("cde", file_of("abcde", lease: "0.3"), state: none)
     wait(4s)
     expect valve_changes(since).first()?.block == "a"
   })
@@ -87,9 +73,9 @@ test "new blocks with short leases wait for a long one under the old file" {
 
 test "old blocks with short leases wait for a long one under the new file" {
   with_vineyard(() => {
-    start("cde", file_of("abcde", lease: "2"))
+    start("cde", file_of("abcde", lease: "2"), state: none)
     expect opens_within(5s)
-    start("ab", file_of("ab", lease: "0.3"))
+    start("ab", file_of("ab", lease: "0.3"), state: none)
     wait(each(1s, 2500ms, 5s))
     expect_held_by("ab", "cde")
 
@@ -102,10 +88,10 @@ test "old blocks with short leases wait for a long one under the new file" {
 
 test "so do old blocks that are ready to water in less than the new file's timeout" {
   with_vineyard(() => {
-    start("cde", file_of("abcde", lease: "20").replace(": 0.1,", ": 10,"))
+    start("cde", file_of("abcde", lease: "20").with_timeout("10"), state: none)
     expect opens_within(100s)
     since = checkpoint()
-    start("ab", file_of("ab", lease: "0.001").replace(": 0.2,", ": 0.001,"))
+    start("ab", file_of("ab", lease: "0.001").with_margin("0.001"), state: none)
     wait(30s)
     expect openings(since) == "d"
   })
@@ -113,16 +99,16 @@ test "so do old blocks that are ready to water in less than the new file's timeo
 
 test "old and new blocks that start together don't water together" {
   with_vineyard(() => {
-    start("ab", file_of("ab"))
-    start("cde", file_of("cdeab"))
+    start("ab", file_of("ab"), state: none)
+    start("cde", file_of("cdeab"), state: none)
     wait(6s)
   })
 }
 
 test "nor do two halves of a ring that disagree on the order" {
   with_vineyard(() => {
-    start("ab", file_of("abcd"))
-    start("cd", file_of("cdab"))
+    start("ab", file_of("abcd"), state: none)
+    start("cd", file_of("cdab"), state: none)
 
     // A scene's messages take no time, so this is what makes the two sides call at the same moment.
     wait(1300ms)
@@ -134,8 +120,8 @@ test "nor do two halves of a ring that disagree on the order" {
 test "one block that's left on another file never stops the rest" {
   with_vineyard(() => {
     since = checkpoint()
-    start("ab", file_of("abc"))
-    start("c", file_of("abc").replace(": 1}]", ": 2}]"))
+    start("ab", file_of("abc"), state: none)
+    start("c", file_of("abc").with_lease("c", "2"), state: none)
     expect opens_within(2s)
     expect_rounds("ab", 3s, since)
   })
@@ -144,8 +130,8 @@ test "one block that's left on another file never stops the rest" {
 test "nor do new blocks that are too few for a quorum" {
   with_vineyard(() => {
     since = checkpoint()
-    start("ab", file_of("ab"))
-    start("cd", file_of("abcde"))
+    start("ab", file_of("ab"), state: none)
+    start("cd", file_of("abcde"), state: none)
     expect opens_within(2s)
     expect_rounds("ab", 3s, since)
   })

@@ -1,29 +1,15 @@
-// The real main, with --lease. Unless a test says otherwise, the ring file's leases are 2 s.
-import server/scenarios { Checkpoint, CommandResult, checkpoint, host, wait }
+// The real main, with --lease.
+import server/scenarios { Checkpoint, checkpoint, host, wait }
 import ./machines {
-  cut_power, file_of, key, next_openings, openings, opens_within, run_at, stop, valve_changes,
-  wait_for_opening, with_machines,
+  cut_power, expect_confirmed, next_openings, opens_within, run_at, start, status_of, stop,
+  valve_changes, wait_for_opening, with_ring,
 }
+import ./ring_json { RingJson, file_of }
 
 with scenarios
 
-fn with_ring(ring_file: Str = file_of("abcd", "2"), scene: fn(Checkpoint)) {
-  with_machines("abcd", () => {
-    for machine in ["a", "b", "c", "d", "office"] {
-      host(machine).write_file("ring.json", ring_file)
-    }
-
-    scene(checkpoint())
-  })
-}
-
-// They aren't services, since a machine would start those again with their old options.
-fn start(blocks: Str, options: Str = "", state: Str = "--state state") {
-  for block in blocks.chars {
-    _ = host("{block}")
-      .start_command("RING_KEY={key} --ring ring.json --block {block} {state} {options}")
-  }
-}
+const even_file: RingJson = file_of("abcd", lease: "2")
+const uneven_file: RingJson = even_file.with_lease("d", "6.5")
 
 // Expects these turns, each of so many milliseconds. The next has to open this soon after each.
 fn expect_turns(since: Checkpoint, turns: [(Str, Int)], max_gap: Duration = 100ms) {
@@ -34,27 +20,25 @@ fn expect_turns(since: Checkpoint, turns: [(Str, Int)], max_gap: Duration = 100m
     [opened, shut, next, ..] = changes[first + 2 * at..] else panic("another has opened")
     expect opened.block == block and shut.block == block and not shut.opens
     expect shut.at.ms() - opened.at.ms() == lease
-    expect next.opens and next.at - shut.at <= max_gap
+    expect next.opens and 0s <= next.at - shut.at <= max_gap
   }
 }
 
-fn status_of(block: Str) -> Text { run_at("office", "--block {block} --status").stdout }
-
 test "one block waters for its own lease, and the others for the file's" {
-  with_ring(since => {
+  with_ring(even_file, since => {
     start("abd")
-    start("c", "--lease 0.5")
+    start("c", lease: "0.5")
     round: List<(Str, Int)> = [("a", 2000), ("b", 2000), ("c", 500), ("d", 2000)]
     expect_turns(since, round + round)
   })
 }
 
 test "a controller is given a lease while the others go on running" {
-  with_ring(since => {
+  with_ring(even_file, since => {
     start("abcd")
     wait_for_opening("a")
     stop("c")
-    start("c", "--lease 1")
+    start("c", lease: "1")
     expect_turns(since, [("a", 2000), ("b", 2000), ("c", 1000), ("d", 2000), ("a", 2000)])
     expect status_of("c").contains("\nlease: 1s (ring file 2s)\n")
     expect status_of("a").contains("\nlease: 2s\n")
@@ -65,9 +49,9 @@ test "a controller is given a lease while the others go on running" {
 }
 
 test "its state file doesn't remember the lease" {
-  with_ring(since => {
+  with_ring(even_file, since => {
     start("abd")
-    start("c", "--lease 1")
+    start("c", lease: "1")
     wait_for_opening("d")
     stop("c")
     start("c")
@@ -78,35 +62,31 @@ test "its state file doesn't remember the lease" {
 }
 
 test "controllers with their own leases make a quorum, and obey orders" {
-  with_ring(since => {
-    start("a", "--lease 0.25")
-    start("b", "--lease 1")
+  with_ring(even_file, since => {
+    start("a", lease: "0.25")
+    start("b", lease: "1")
     expect_turns(since, [("a", 250), ("b", 1000), ("a", 250), ("b", 1000)], max_gap: 500ms)
     wait_for_opening("b")
     paused = checkpoint()
-    expect run_at("office", "--pause --block b")
-      == CommandResult { stdout: "paused b\nno answer: c, d\n" }
+    expect_confirmed("--pause --block b", "paused b\nno answer: c, d")
     expect paused.output().contains("b: valve shut")
     expect_turns(paused, [("a", 250), ("a", 250), ("a", 250)], max_gap: 600ms)
   })
 }
 
 test "a lone block with no state file may have the same lease as its ring file" {
-  with_ring(file_of("a", "2"), since => {
-    start("a", "--lease 2", state: "")
+  with_ring(file_of("a", lease: "2"), since => {
+    start("a", lease: "2", state: none)
     expect_turns(since, [("a", 2000), ("a", 2000), ("a", 2000)])
     expect status_of("a").contains("\nlease: 2s (ring file 2s)\n")
   })
 }
 
-// The last block has 6.5 s.
-const uneven_file: Text = file_of("abcd", "2").replace(": 2}]", ": 6.5}]")
-
 test "a block may water for longer than its ring file says, up to the file's longest lease" {
   with_ring(uneven_file, since => {
     start("ab")
-    start("c", "--lease 6.5")
-    start("d", "--lease 0.001")
+    start("c", lease: "6.5")
+    start("d", lease: "0.001")
     expect_turns(since, [("a", 2000), ("b", 2000), ("c", 6500), ("d", 1), ("a", 2000)])
     expect status_of("c").contains("\nlease: 6.5s (ring file 2s)\n")
   })
@@ -115,7 +95,7 @@ test "a block may water for longer than its ring file says, up to the file's lon
 test "if it then loses power, that lease and the margin are waited out" {
   with_ring(uneven_file, since => {
     start("abd")
-    start("c", "--lease 6.5")
+    start("c", lease: "6.5")
     wait_for_opening("c")
     restarted = each("", "c", "abcd")
     cut_power(if restarted == "" { "c" } else { restarted })
@@ -140,7 +120,7 @@ test "a bad lease is refused, with what's allowed" {
 }
 
 test "a lease is refused with an order or a status, and pauses or resumes nothing" {
-  with_ring(_ => {
+  with_ring(even_file, _ => {
     start("abcd")
     is_paused = each(false, true)
     if is_paused { expect run_at("office", "--block c --pause").exit_code == 0 }
@@ -153,7 +133,7 @@ test "a lease is refused with an order or a status, and pauses or resumes nothin
 }
 
 test "the only unpaused block waters again soon after a restart, with a lease or without" {
-  with_ring(file_of("abcd").replace(": 1}]", ": 8}]"), _ => {
+  with_ring(file_of("abcd").with_lease("d", "8"), _ => {
     start("abcd")
     wait_for_opening("a")
     for block in ["a", "b", "d"] {
@@ -163,9 +143,9 @@ test "the only unpaused block waters again soon after a restart, with a lease or
     wait_for_opening("c")
     stop("c")
     wait(each(0s, 1s))
-    (options, lease) = each(("--lease 0.5", 500), ("", 1000))
+    (own_lease, lease): (Str?, Int) = each(("0.5", 500), (none, 1000))
     since = checkpoint()
-    start("c", options)
+    start("c", lease: own_lease)
     expect opens_within(600ms)
     expect_turns(since, [("c", lease), ("c", lease), ("c", lease)], max_gap: 600ms)
   })

@@ -1,43 +1,107 @@
 // Helpers for scenes that run the real main on a machine for each block.
 import time
-import server/scenarios { Checkpoint, CommandResult, becomes_true, checkpoint, host, wait }
+import server/scenarios { Checkpoint, CommandResult, checkpoint, host, wait }
 import ./main as program
+import ./ring_json { RingJson }
 
-pub const key = "a-key-for-the-tests"
+// It's as short as a key may be.
+pub const key = "just-long-enough"
 
-// Each block is named by a letter. The machines get their addresses in the order that they're first
-// named.
-pub fn address_of(block: Char) -> Text { "10.0.0.{2 + Int(block) - Int('a')}:7400" }
-
-pub fn file_of(blocks: Str, lease: Str = "1") -> Text {
-  entries = blocks.char_list().map(block => {
-    `{"name": "`
-      + "{block}"
-      + `", "address": "`
-      + address_of(block)
-      + `", "lease_seconds": `
-      + "{lease}}"
+// Runs a scene from before any controller has started. The office and each block have a machine
+// with this file. The blocks have to be a, b, c and so on, since machines get their addresses in
+// the order that they're first named.
+pub fn with_ring(file: RingJson, scene: fn(Checkpoint)) {
+  scenarios.run(program.main, autostart: false, () => {
+    for block in file.blocks { give_file(block.name, file) }
+    give_file("office", file)
+    scene(checkpoint())
   })
+}
 
-  `{"margin_seconds": 0.2, "timeout_seconds": 0.1, "blocks": [` + entries.join(", ") + "]}"
+pub fn give_file(machine: Str, file: RingJson) {
+  host(machine).write_file("ring.json", file.json())
+}
+
+pub fn command_line(options: Str, ring_key: Str = key) -> Text {
+  "RING_KEY={ring_key} --ring ring.json {options}"
+}
+
+// Starts these blocks' controllers, or starts them again. If there's a file, they're given it
+// first.
+//
+// Each is its machine's service, which comes back if a simulation crashes it, and fails the test if
+// it fails. But a service keeps its first arguments, so one with its own lease is only a command.
+pub fn start(
+  blocks: Str,
+  file: RingJson? = none,
+  lease: Str? = none,
+  state: Str? = "state",
+  ring_key: Str = key,
+) {
+  state_option = if state is some(path) { "--state {path}" } else { "" }
+  for block in blocks.chars {
+    if file is some(given) { give_file("{block}", given) }
+    machine = host("{block}")
+    arguments = command_line("--block {block} {state_option}", ring_key)
+    if lease is some(seconds) {
+      _ = machine.start_command("{arguments} --lease {seconds}")
+    } else if machine.read_file("service") is some(first_arguments) {
+      expect arguments == first_arguments
+      machine.start()
+    } else {
+      machine.write_file("service", arguments)
+      machine.start_service(arguments)
+    }
+  }
 }
 
 pub fn stop(blocks: Str) {
   for block in blocks.chars { host("{block}").send_sigterm() }
 }
 
-pub data ValveChange { at: Moment, block: Text, opens: Bool }
+pub fn cut_power(blocks: Str) {
+  for block in blocks.chars { host("{block}").power_loss() }
+}
 
-// In order of their dates.
+pub fn run_at(machine: Str, options: Str) -> CommandResult {
+  host(machine).run_command(command_line(options))
+}
+
+pub fn expect_confirmed(options: Str, printed: Str) {
+  expect run_at("office", options) == CommandResult { stdout: "{printed}\n" }
+}
+
+// It asks without the key.
+pub fn ask_status(block: Str) -> CommandResult {
+  host("office").run_command("--ring ring.json --block {block} --status")
+}
+
+pub fn status_of(block: Str) -> Text { ask_status(block).stdout }
+
+// Returns the last line of the block's status.
+pub fn pauses_at(block: Str) -> Text {
+  status_of(block).lines().last() else panic("it didn't answer")
+}
+
+pub const nothing_paused = "paused: ring no, this block no, other blocks 0"
+
+// A line that a valve printed. `event` is all of it but the date.
+pub data ValveChange { at: Moment, block: Text, opens: Bool, event: Text }
+
+// In the order that they were printed.
 pub fn valve_changes(since: Checkpoint) -> List<ValveChange> {
   var changes = List<ValveChange>()
   for line in since.output().lines() {
     [date, name, "valve", change, ..] = line.words().list()[..] else continue
-    at = time.parse(date) else panic("a line begins with its time")
-    changes.push(ValveChange { at, block: name.trim_suffix(":"), opens: change == "open," })
+    changes.push(ValveChange {
+      at: time.parse(date) else panic("a line begins with its time"),
+      block: name.trim_suffix(":"),
+      opens: change == "open,",
+      event: line.trim_prefix("{date} "),
+    })
   }
 
-  changes.sorted_by(change => change.at)
+  changes
 }
 
 // Returns the blocks that have opened their valves, in order.
@@ -47,35 +111,7 @@ pub fn openings(since: Checkpoint) -> Text {
 
 pub fn opens_within(limit: Duration) -> Bool {
   since = checkpoint()
-  becomes_true(limit, () => not openings(since).is_empty())
-}
-
-pub fn with_machines(blocks: Str, scene: fn()) {
-  scenarios.run(program.main, autostart: false, () => {
-    for block in blocks.chars { host("{block}").write_file("ring.json", "") }
-    scene()
-  })
-}
-
-// Starts these blocks' controllers with state files, or starts them again.
-pub fn start_with_state(blocks: Str, ring_file: Str) {
-  for block in blocks.chars {
-    machine = host("{block}")
-    machine.write_file("ring.json", ring_file)
-    if machine.read_file_bytes("state") is none {
-      machine.start_service("RING_KEY={key} --ring ring.json --block {block} --state state")
-    } else {
-      machine.start()
-    }
-  }
-}
-
-pub fn cut_power(blocks: Str) {
-  for block in blocks.chars { host("{block}").power_loss() }
-}
-
-pub fn run_at(machine: Str, options: Str) -> CommandResult {
-  host(machine).run_command("RING_KEY={key} --ring ring.json {options}")
+  scenarios.becomes_true(limit, () => not openings(since).is_empty())
 }
 
 // Waits for this many valves to open, and returns their blocks.
@@ -89,10 +125,11 @@ pub fn next_openings(count: Size, since: Checkpoint? = none) -> Text {
   openings(from)[..count]
 }
 
+// The block has to be one of the next ten to open, within half a minute.
 pub fn wait_for_opening(block: Str) {
-  for _ in 0..10 {
-    if next_openings(1) == block { return }
+  since = checkpoint()
+  while not openings(since).contains(block) {
+    expect openings(since).size < 10 and checkpoint().at - since.at < 30_000
+    wait(50ms)
   }
-
-  panic("the block got no water")
 }

@@ -2,33 +2,16 @@
 import tasks
 import server/scenarios { CommandResult, checkpoint, heal_network, host, partition, wait }
 import ./machines {
-  cut_power, file_of, key, next_openings, openings, opens_within, run_at, start_with_state, stop,
-  valve_changes, wait_for_opening, with_machines,
+  cut_power, expect_confirmed, give_file, key, next_openings, nothing_paused, openings,
+  opens_within, pauses_at, run_at, start, stop, valve_changes, wait_for_opening, with_ring,
 }
+import ./ring_json { file_of }
 
 with scenarios
 
-fn with_ring(lease: Str = "1", running: Str = "abcd", scene: fn()) {
-  with_machines("abcd", () => {
-    host("office").write_file("ring.json", file_of("abcd", lease))
-    start_with_state(running, file_of("abcd", lease))
-    scene()
-  })
-}
-
-fn expect_confirmed(options: Str, printed: Str) {
-  expect run_at("office", options) == CommandResult { stdout: "{printed}\n" }
-}
-
-// Returns the last line of the block's status.
-fn pauses_at(block: Str) -> Text {
-  run_at("office", "--block {block} --status").stdout.lines().last() else panic("it didn't answer")
-}
-
-const nothing_paused = "paused: ring no, this block no, other blocks 0"
-
 test "a paused block is skipped, and once it's resumed, waits for its place" {
-  with_ring(() => {
+  with_ring(file_of("abcd"), _ => {
+    start("abcd")
     wait_for_opening("a")
     expect_confirmed("--pause --block c", "paused c")
     expect pauses_at("c") == "paused: ring no, this block yes, other blocks 0"
@@ -40,7 +23,8 @@ test "a paused block is skipped, and once it's resumed, waits for its place" {
 }
 
 test "a paused valve has shut when the command ends, and one block can water alone" {
-  with_ring(lease: "5", () => {
+  with_ring(file_of("abcd", lease: "5"), _ => {
+    start("abcd")
     wait_for_opening("b")
     wait(1s)
     since = checkpoint()
@@ -59,14 +43,15 @@ test "a paused valve has shut when the command ends, and one block can water alo
 }
 
 test "a paused ring stays paused through a total power cut, and then goes on where it left off" {
-  with_ring(() => {
+  with_ring(file_of("abcd"), _ => {
+    start("abcd")
     expect_confirmed("--pause --block c", "paused c")
     wait_for_opening("b")
     since = checkpoint()
     expect_confirmed("--pause", "paused the ring")
     wait(5s)
     cut_power("abcd")
-    start_with_state("abcd", file_of("abcd"))
+    start("abcd")
     wait(5s)
     expect openings(since) == ""
     expect pauses_at("a") == "paused: ring yes, this block no, other blocks 1"
@@ -79,24 +64,26 @@ test "a paused ring stays paused through a total power cut, and then goes on whe
 }
 
 test "a dead block can be paused and resumed, and catches up when it starts" {
-  with_ring(() => {
+  with_ring(file_of("abcd"), _ => {
+    start("abcd")
     since = checkpoint()
     cut_power("d")
     expect_confirmed("--pause --block d", "paused d\nno answer: d")
-    start_with_state("d", file_of("abcd"))
+    start("d")
     wait(300ms)
     expect pauses_at("d") == "paused: ring no, this block yes, other blocks 0"
     expect next_openings(5, since) == "abcab"
 
     cut_power("d")
     expect_confirmed("--resume --block d", "resumed d\nno answer: d")
-    start_with_state("d", file_of("abcd"))
+    start("d")
     expect next_openings(2) == "cd"
   })
 }
 
 test "a paused valve that's out of reach is waited out, and doesn't open again" {
-  with_ring(lease: "5", () => {
+  with_ring(file_of("abcd", lease: "5"), _ => {
+    start("abcd")
     wait_for_opening("a")
     since = checkpoint()
     wait_for_opening("b")
@@ -111,17 +98,13 @@ test "a paused valve that's out of reach is waited out, and doesn't open again" 
 }
 
 test "with no quorum, another key or no state files, a pause isn't confirmed and changes nothing" {
-  with_ring(running: "", () => {
-    (running, their_key, options) = each(
-      ("cd", key, "--state state"),
-      ("abcd", "not-the-key-of-the-office", "--state state"),
-      ("abcd", key, ""),
+  with_ring(file_of("abcd"), _ => {
+    (running, ring_key, state): (Str, Str, Str?) = each(
+      ("cd", key, "state"),
+      ("abcd", "not-the-key-of-the-office", "state"),
+      ("abcd", key, none),
     )
-    for block in running.chars {
-      host("{block}").write_file("ring.json", file_of("abcd"))
-      host("{block}")
-        .start_service("RING_KEY={their_key} --ring ring.json --block {block} {options}")
-    }
+    start(running, state: state, ring_key: ring_key)
 
     since = checkpoint()
     expect run_at("office", "--pause") == CommandResult { exit_code: 1, stderr: "not confirmed\n" }
@@ -131,7 +114,8 @@ test "with no quorum, another key or no state files, a pause isn't confirmed and
 }
 
 test "an unknown block, a missing key or two jobs at once are refused" {
-  with_ring(() => {
+  with_ring(file_of("abcd"), _ => {
+    start("abcd")
     jobs = ["--pause", "--resume", "--status", "--state state"]
     for at, job in jobs {
       expect run_at("office", "{job} --block z").exit_code == 2
@@ -150,7 +134,8 @@ test "an unknown block, a missing key or two jobs at once are refused" {
 }
 
 test "orders that are given at once are all confirmed, and the controllers agree" {
-  with_ring(() => {
+  with_ring(file_of("abcd"), _ => {
+    start("abcd")
     if each(false, true) { expect_confirmed("--pause", "paused the ring") }
     orders = ["--pause", "--resume", "--pause --block b", "--pause --block c"]
     expect tasks.map(orders, options => run_at("office", options).exit_code) == [0, 0, 0, 0]
@@ -160,32 +145,31 @@ test "orders that are given at once are all confirmed, and the controllers agree
 }
 
 test "pauses go by name through a change of ring file, even for a block that leaves and returns" {
-  with_ring(() => {
+  with_ring(file_of("abcd"), _ => {
+    start("abcd")
     for block in ["a", "d"] {
       expect_confirmed("--pause --block {block}", "paused {block}")
     }
 
     wait_for_opening("b")
     stop("abcd")
-    start_with_state("abc", file_of("cab"))
+    start("abc", file_of("cab"))
     expect next_openings(4) == "cbcb"
 
     stop("abc")
-    start_with_state("abc", file_of("abcd"))
+    start("abc", file_of("abcd"))
     expect pauses_at("b") == "paused: ring no, this block no, other blocks 2"
   })
 }
 
 test "whatever fails during a save, the state files stay usable, and a confirmed pause stands" {
   set_time_limit(120s)
-  with_machines("ab", () => {
-    ring_file = file_of("ab").replace(": 0.1,", ": 0.5,")
-    host("office").write_file("ring.json", ring_file)
-    start_with_state("ab", ring_file)
+  with_ring(file_of("ab").with_timeout("0.5"), _ => {
+    start("ab")
     outcome = simulate(except: [:clock_jump], () => run_at("office", "--pause --block b"))
     since = checkpoint()
     cut_power("ab")
-    start_with_state("ab", ring_file)
+    start("ab")
     order = next_openings(2, since)
     if outcome.exit_code == 0 { expect order == "aa" }
     for block in ["a", "b"] { expect pauses_at(block).starts_with("paused: ring no") }
@@ -202,17 +186,17 @@ fn pause_and_resume(times: Int, scope: Str = "") {
 // Pauses c, d and e on a file of five. Then a and b join them, with the state files from a ring of
 // two in which they were paused and resumed.
 fn with_blocks_added(scope: Str, printed: Str, scene: fn()) {
-  with_machines("abcde", () => {
-    host("office").write_file("ring.json", file_of("ab"))
-    start_with_state("ab", file_of("ab"))
+  with_ring(file_of("abcde"), _ => {
+    give_file("office", file_of("ab"))
+    start("ab", file_of("ab"))
     pause_and_resume(each(1, 5), scope)
     stop("ab")
 
-    host("office").write_file("ring.json", file_of("abcde"))
-    start_with_state("cde", file_of("abcde"))
+    give_file("office", file_of("abcde"))
+    start("cde")
     wait(2s)
     expect_confirmed("--pause {scope}", "{printed}\nno answer: a, b")
-    start_with_state("ab", file_of("abcde"))
+    start("ab", file_of("abcde"))
     scene()
   })
 }
@@ -242,31 +226,29 @@ fn lose_state_files(blocks: Str) {
 }
 
 test "nor does one that outlived the other state files" {
-  with_machines("abc", () => {
-    host("office").write_file("ring.json", file_of("abc"))
-    start_with_state("abc", file_of("abc"))
+  with_ring(file_of("abc"), _ => {
+    start("abc")
     pause_and_resume(1)
     stop("abc")
     lose_state_files("ab")
-    for block in ["a", "b"] { host(block).start() }
+    start("ab")
     wait(2s)
     expect_confirmed("--pause", "paused the ring\nno answer: c")
-    host("c").start()
+    start("c")
     expect not opens_within(4s)
     for block in ["a", "b", "c"] { expect pauses_at(block).starts_with("paused: ring yes") }
   })
 }
 
 test "a pause that a resume never heard of stands, until the resume is repeated" {
-  with_machines("abc", () => {
-    host("office").write_file("ring.json", file_of("abc"))
-    start_with_state("abc", file_of("abc"))
+  with_ring(file_of("abc"), _ => {
+    start("abc")
     expect_confirmed("--pause", "paused the ring")
     stop("abc")
     lose_state_files("ab")
-    for block in ["a", "b"] { host(block).start() }
+    start("ab")
     expect_confirmed("--resume", "resumed the ring\nno answer: c")
-    host("c").start()
+    start("c")
     expect not opens_within(4s)
     expect_confirmed("--resume", "resumed the ring")
     expect opens_within(400ms)
@@ -274,8 +256,8 @@ test "a pause that a resume never heard of stands, until the resume is repeated"
 }
 
 test "an option with a value is refused if it's given twice, and nothing is done" {
-  with_ring(running: "abc", () => {
-    host("d").write_file("ring.json", file_of("abcd"))
+  with_ring(file_of("abcd"), _ => {
+    start("abc")
     repeats: List<(Text, Text)> = [
       ("--block", "--pause --block a --block b"),
       ("--block", "--status --block a --block a"),

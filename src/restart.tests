@@ -2,27 +2,27 @@
 import codec
 import server/scenarios { DiskFault, checkpoint, host, wait }
 import ./machines {
-  cut_power, file_of, openings, opens_within, run_at, start_with_state, stop, wait_for_opening,
-  next_openings, with_machines,
+  cut_power, next_openings, opens_within, run_at, start, stop, wait_for_opening, with_ring,
 }
+import ./ring_json { file_of }
 
 with scenarios
 
 test "after a total power cut, the order goes on from the block that was watering" {
-  with_machines("abcdefgh", () => {
-    start_with_state("abcdefgh", file_of("abcdefgh"))
+  with_ring(file_of("abcdefgh"), _ => {
+    start("abcdefgh")
     wait_for_opening("d")
     wait(500ms)
     cut_power("abcdefgh")
-    start_with_state("abcdefgh", file_of("abcdefgh"))
+    start("abcdefgh")
     expect not opens_within(1200ms)
     expect next_openings(5) == "efgha"
   })
 }
 
 test "a controller that's stopped finishes saving first" {
-  with_machines("ab", () => {
-    start_with_state("ab", file_of("ab"))
+  with_ring(file_of("ab"), _ => {
+    start("ab")
     wait_for_opening("a")
     host("a").set_disk_fault(:slow(100ms))
     wait_for_opening("b")
@@ -33,8 +33,8 @@ test "a controller that's stopped finishes saving first" {
 }
 
 test "one whose disk is full or hangs goes on watering, and still stops" {
-  with_machines("ab", () => {
-    start_with_state("ab", file_of("ab"))
+  with_ring(file_of("ab"), _ => {
+    start("ab")
     wait_for_opening("a")
     since = checkpoint()
     fault = each(DiskFault.full, :slow(1h), :stalled("state"))
@@ -58,8 +58,8 @@ fn expect_refused(contents: [u8], reason: Str) {
 }
 
 test "a state file that's another block's, is damaged or can't be created is refused" {
-  with_machines("ab", () => {
-    start_with_state("ab", file_of("ab"))
+  with_ring(file_of("ab"), _ => {
+    start("ab")
     wait_for_opening("b")
     if each(false, true) { stop("b") }
     expect_refused(host("a").read_file_bytes("state") else panic("a has one"), "the block a")
@@ -83,12 +83,11 @@ const older_file = "856e56cb86a6c360f1f7fe41610203624163011f4fbdbedf4cba72303f18
   + "9f0d3c80b4ae0e7e9894613e5105a71dfb982cad7bcf"
 
 test "a state file from before pauses were dated keeps its pauses and its turn" {
-  with_machines("abcd", () => {
-    host("office").write_file("ring.json", file_of("abcd"))
-    start_with_state("a", file_of("abcd"))
+  with_ring(file_of("abcd"), _ => {
+    start("a")
     stop("a")
     host("a").write_file("state", codec.from_hex(older_file) else panic("it's hex"))
-    start_with_state("abcd", file_of("abcd"))
+    start("abcd")
     expect not opens_within(3s)
     expect run_at("office", "--resume").exit_code == 0
     expect next_openings(4) == "dabd"
@@ -96,8 +95,8 @@ test "a state file from before pauses were dated keeps its pauses and its turn" 
 }
 
 test "a block that was frozen as a lease began keeps its turn, even if it needs its own promise" {
-  with_machines("abcde", () => {
-    start_with_state("abcde", file_of("abcde", "6"))
+  with_ring(file_of("abcde", lease: "6"), _ => {
+    start("abcde")
     wait_for_opening("a")
     if each(false, true) { host("c").block_traffic_to(host("e")) }
     wait(5700ms)
