@@ -18,6 +18,17 @@ pub fn with_ring(file: RingJson, scene: fn(Checkpoint)) {
   })
 }
 
+// Runs a scene with just north's controller, on the test's own machine, where the test can send it
+// datagrams.
+pub fn with_north(file: RingJson, scene: fn()) {
+  scenarios.run(
+    program.main,
+    settings: ["RING_KEY={key}", "--ring", "ring.json", "--block", "north"],
+    files: [("ring.json", file.json())],
+    scene,
+  )
+}
+
 pub fn give_file(machine: Str, file: RingJson) {
   host(machine).write_file("ring.json", file.json())
 }
@@ -104,6 +115,10 @@ pub fn valve_changes(since: Checkpoint) -> List<ValveChange> {
   changes
 }
 
+pub fn valve_events(since: Checkpoint) -> List<Text> {
+  valve_changes(since).map(change => change.event)
+}
+
 // Returns the blocks that have opened their valves, in order.
 pub fn openings(since: Checkpoint) -> Text {
   valve_changes(since).filter(change => change.opens).map(change => change.block).join("")
@@ -132,4 +147,28 @@ pub fn wait_for_opening(block: Str) {
     expect openings(since).size < 10 and checkpoint().at - since.at < 30_000
     wait(50ms)
   }
+}
+
+data Watering { block: Text, from: Moment, until: Moment }
+
+// Expects the valves' lines, in order of their dates, to show no two open at once. A valve that
+// lost power printed nothing, so it counts as open for its whole lease.
+pub fn expect_no_overlap(since: Checkpoint, file: RingJson) {
+  var waterings = List<Watering>()
+  for change in valve_changes(since) {
+    if change.opens {
+      until = change.at + file.lease_of(change.block)
+      waterings.push(Watering { block: change.block, from: change.at, until })
+    } else {
+      edit watering = waterings.last_where(each => each.block == change.block)
+        else panic("it shut before it opened")
+
+      // A scene's dates have made-up microseconds, which go by when a line is printed.
+      expect change.at.ms() <= watering.until.ms()
+      watering.until = change.at
+    }
+  }
+
+  waterings.sort_by(watering => watering.from)
+  for at in 1..waterings.size { expect waterings[at - 1].until <= waterings[at].from }
 }

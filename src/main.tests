@@ -1,29 +1,23 @@
 // These tests run the real main on simulated machines, with a simulated network and clocks.
 import tasks
-import time
 import server/scenarios {
-  Checkpoint, CommandResult, becomes_true, checkpoint, heal_network, host, partition, run_command,
-  send_sigterm, udp_connect_to, udp_listen_at, wait, write_bytes,
+  checkpoint, heal_network, host, partition, run_command, send_sigterm, udp_connect_to,
+  udp_listen_at, wait, write_bytes,
 }
+import ./machines {
+  ask_status, cut_power, expect_no_overlap, give_file, openings, opens_within, start, status_of,
+  stop, valve_events, wait_for_opening, with_north, with_ring,
+}
+import ./ring_json { Entry, RingJson, file_of, lone_ring, trio }
 import ./status
 
 with scenarios
 
-const key = "just-long-enough"
-
-const lone_ring =
-  `{"blocks": [{"name": "north", "address": "127.0.0.1:8090", "lease_seconds": 10}]}`
-
 fn with_lone_controller(scene: fn()) {
-  scenarios.run(
-    main,
-    settings: ["RING_KEY={key}", "--ring", "ring.json", "--block", "north"],
-    files: [("ring.json", lone_ring)],
-    () => {
-      udp_connect_to("grower", 8090)
-      scene()
-    },
-  )
+  with_north(lone_ring, () => {
+    udp_connect_to("grower", 8090)
+    scene()
+  })
 }
 
 // Sends a datagram to the lone controller, and returns its reply, which is empty if none came.
@@ -61,201 +55,154 @@ test "SIGTERM stops a controller at once" {
   })
 }
 
-// Expects the controller to refuse to start with this ring file, and to give this reason.
-fn expect_refused(ring_file: Str, reason: Str) {
-  scenarios.run(main, autostart: false, files: [("ring.json", ring_file)], () => {
-    outcome = run_command("--ring ring.json --block north")
-    expect outcome.exit_code == 2
-    expect outcome.stderr.contains(reason)
-  })
-}
-
-fn with_second_block(name: Str, address: Str) -> Text {
-  lone_ring.replace(
-    "}]",
-    `}, {"name": "` + name + `", "address": "` + address + `", "lease_seconds": 1}]`,
-  )
-}
-
-fn with_more_blocks(count: Size) -> Text {
-  blocks = List.filled_by(count, i => {
-    `, {"name": "b` + "{i}" + `", "address": "127.0.0.1:` + "{9000 + i}" + `", "lease_seconds": 1}`
-  })
-
-  lone_ring.replace("]}", blocks.join("") + "]}")
+fn beside_north(others: List<Entry>) -> RingJson {
+  lone_ring.with_blocks(lone_ring.blocks + others)
 }
 
 test "a bad ring file is refused, with the reason" {
-  cases: List<(Text, Text)> = [
-    (`{"blocks": []}`, "there must be 1 to 256"),
-    (with_more_blocks(256), "there must be 1 to 256"),
-    (lone_ring.replace("north", "south"), "no block named north"),
-    (lone_ring.replace("north", "far north"), "must be 1 to 64 letters"),
-    (lone_ring.replace("north", ""), "must be 1 to 64 letters"),
-    (lone_ring.replace("north", "n".repeat(65)), "must be 1 to 64 letters"),
-    (lone_ring.replace("127.0.0.1", "224.0.0.1"), "needs an IP address"),
-    (lone_ring.replace("127.0.0.1", "localhost"), "needs an IP address"),
-    (lone_ring.replace("127.0.0.1", "0.0.0.0"), "needs an IP address"),
-    (lone_ring.replace("8090", "0"), "needs an IP address"),
-    (lone_ring.replace(": 10", ": 0"), "lease_seconds: must be from 1ms"),
-    (lone_ring.replace(": 10", ": 2592001"), "lease_seconds: must be from 1ms"),
-    (lone_ring.replace(": 10", ": 1.0005"), "whole milliseconds"),
-    (lone_ring.replace("]}", `], "margin_seconds": 0}`), "margin_seconds: must be from 1ms"),
-    (lone_ring.replace("]}", `], "timeout_seconds": 0.049}`), "timeout_seconds: must be from 50ms"),
-    (lone_ring.replace("]}", `], "margin": 60}`), "margin"),
-    (with_second_block("north", "127.0.0.1:8091"), "two blocks are named north"),
-    (with_second_block("south", "127.0.0.1:8090"), "two blocks are at"),
-    (with_second_block("south", "[::1]:8091"), "can't mix IPv4 and IPv6"),
+  south = Entry { name: "south", address: "127.0.0.1:8091", lease: "1" }
+  crowd =
+    List.filled_by(256, i => Entry { name: "b{i}", address: "127.0.0.1:{9000 + i}", lease: "1" })
+  cases: List<(RingJson, Text)> = [
+    (lone_ring.with_blocks([]), "there must be 1 to 256"),
+    (beside_north(crowd), "there must be 1 to 256"),
+    (lone_ring.with_name("north", "south"), "no block named north"),
+    (lone_ring.with_name("north", "far north"), "must be 1 to 64 letters"),
+    (lone_ring.with_name("north", ""), "must be 1 to 64 letters"),
+    (lone_ring.with_name("north", "n".repeat(65)), "must be 1 to 64 letters"),
+    (lone_ring.with_address("north", "224.0.0.1:8090"), "needs an IP address"),
+    (lone_ring.with_address("north", "localhost:8090"), "needs an IP address"),
+    (lone_ring.with_address("north", "0.0.0.0:8090"), "needs an IP address"),
+    (lone_ring.with_address("north", "127.0.0.1:0"), "needs an IP address"),
+    (lone_ring.with_lease("north", "0"), "lease_seconds: must be from 1ms"),
+    (lone_ring.with_lease("north", "2592001"), "lease_seconds: must be from 1ms"),
+    (lone_ring.with_lease("north", "1.0005"), "whole milliseconds"),
+    (lone_ring.with_margin("0"), "margin_seconds: must be from 1ms"),
+    (lone_ring.with_timeout("0.049"), "timeout_seconds: must be from 50ms"),
+    (beside_north([Entry { ..south, name: "north" }]), "two blocks are named north"),
+    (beside_north([Entry { ..south, address: "127.0.0.1:8090" }]), "two blocks are at"),
+    (beside_north([Entry { ..south, address: "[::1]:8091" }]), "can't mix IPv4 and IPv6"),
   ]
 
-  (ring_file, reason) = cases[each(0..cases.size)]
-  expect_refused(ring_file, reason)
+  (file, reason) = cases[each(0..cases.size)]
+  expect_refused(file.json(), reason)
+}
+
+test "so is one with a misspelled field" {
+  expect_refused(lone_ring.with_margin("60").json().replace("margin_seconds", "margin"), "margin")
 }
 
 test "a missing or short key is refused" {
-  scenarios.run(main, autostart: false, files: [("ring.json", lone_ring)], () => {
-    outcome = run_command(each("", "RING_KEY=fifteen-letters ") + "--ring ring.json --block north")
-    expect outcome.exit_code == 2 and outcome.stderr.contains("RING_KEY")
+  expect_refused(lone_ring.json(), "RING_KEY", each("", "RING_KEY=fifteen-letters"))
+}
+
+// Expects north's controller to refuse to start, and to give this reason.
+fn expect_refused(ring_file: Str, reason: Str, environment: Str = "") {
+  scenarios.run(main, autostart: false, files: [("ring.json", ring_file)], () => {
+    outcome = run_command("{environment} --ring ring.json --block north")
+    expect outcome.exit_code == 2 and outcome.stderr.contains(reason)
   })
-}
-
-const names: List<Text> = ["north", "east", "south"]
-
-// The machines get these addresses in the order that they're first named.
-const trio_ring = `{"margin_seconds": 1, "timeout_seconds": 0.5, "blocks": [`
-  + `{"name": "north", "address": "10.0.0.2:7400", "lease_seconds": 2},`
-  + `{"name": "east", "address": "10.0.0.3:7400", "lease_seconds": 3},`
-  + `{"name": "south", "address": "10.0.0.4:7400", "lease_seconds": 1}]}`
-
-fn start_controller(name: Str, ring_file: Str = trio_ring, ring_key: Str = key) {
-  host(name).write_file("ring.json", ring_file)
-  host(name).start_service("RING_KEY={ring_key} --ring ring.json --block {name}")
-}
-
-// Runs a scene with three controllers, and gives it the moment before they started.
-fn with_trio(scene: fn(Checkpoint)) {
-  scenarios.run(main, autostart: false, () => {
-    since = checkpoint()
-    for name in names { start_controller(name) }
-    scene(since)
-  })
-}
-
-// Returns the lines that the valves have printed, without their times.
-fn valve_events(since: Checkpoint) -> List<Text> {
-  lines = since.output().lines().filter(line => line.contains("valve"))
-  lines.map(line => copy (line.cut(' ').1 else panic("a line begins with its time")))
-}
-
-// Returns the blocks that have opened their valves, in order.
-fn openings(since: Checkpoint) -> List<Text> {
-  valve_events(since).filter(line => line.contains("open")).map(line => copy line.cut(':').0)
-}
-
-// Waits until a block opens its valve, and returns a checkpoint from just afterward.
-fn wait_for_opening(name: Str) -> Checkpoint {
-  since = checkpoint()
-  expect becomes_true(30s, () => openings(since).has(name))
-  checkpoint()
 }
 
 test "three controllers take turns" {
-  with_trio(since => {
+  with_ring(trio, since => {
+    start("abc", state: none)
     wait(12500ms)
     expect valve_events(since) == [
-      "north: valve open, turn 1",
-      "north: valve shut, turn 1",
-      "east: valve open, turn 2",
-      "east: valve shut, turn 2",
-      "south: valve open, turn 3",
-      "south: valve shut, turn 3",
-      "north: valve open, turn 4",
+      "a: valve open, turn 1",
+      "a: valve shut, turn 1",
+      "b: valve open, turn 2",
+      "b: valve shut, turn 2",
+      "c: valve open, turn 3",
+      "c: valve shut, turn 3",
+      "a: valve open, turn 4",
     ]
   })
 }
 
 test "after a holder loses power, its lease and the margin are waited out, whatever the date does" {
-  with_trio(_ => {
-    since = wait_for_opening("east")
-    host("east").power_loss()
-    host("south").move_clock(24h)
+  with_ring(trio, _ => {
+    start("abc", state: none)
+    wait_for_opening("b")
+    since = checkpoint()
+    cut_power("b")
+    host("c").move_clock(24h)
     wait(4s)
     expect openings(since).is_empty()
     wait(5s)
-    expect openings(since) == ["south", "north", "south"]
+    expect openings(since) == "cac"
   })
 }
 
 test "after the network has been down, the next block waters within three timeouts" {
-  with_trio(_ => {
-    since = wait_for_opening("east")
+  with_ring(trio, _ => {
+    start("abc", state: none)
+    wait_for_opening("b")
+    since = checkpoint()
     wait(1s)
-    for name in names[1..] { partition([host(name)]) }
+    for name in ["b", "c"] { partition([host(name)]) }
     wait(each(3s, 60s))
     expect openings(since).is_empty()
     heal_network()
     wait(1500ms)
-    expect openings(since).first() == "south"
+    expect openings(since).starts_with("c")
   })
 }
 
 test "SIGTERM shuts the valve and hands the token on" {
-  with_trio(_ => {
-    since = wait_for_opening("east")
-    host("east").send_sigterm()
+  with_ring(trio, _ => {
+    start("abc", state: none)
+    wait_for_opening("b")
+    since = checkpoint()
+    stop("b")
     wait(300ms)
-    expect valve_events(since) == ["east: valve shut, turn 2", "south: valve open, turn 3"]
+    expect valve_events(since) == ["b: valve shut, turn 2", "c: valve open, turn 3"]
     expect since.exit_codes() == [0]
   })
 }
 
 test "a controller with the wrong key or another ring file gets no water, and is skipped" {
-  scenarios.run(main, autostart: false, () => {
-    since = checkpoint()
-    start_controller("north")
+  with_ring(trio, since => {
+    start("a", state: none)
     other_files = [
-      trio_ring.replace(": 3", ": 30"),
-      trio_ring.replace(`"margin_seconds": 1`, `"margin_seconds": 0.1`),
-      trio_ring.replace(`"timeout_seconds": 0.5`, `"timeout_seconds": 0.6`),
-      trio_ring.replace("south", "west"),
-      trio_ring.replace("10.0.0.4", "10.0.0.9"),
+      trio.with_lease("b", "30"),
+      trio.with_margin("0.1"),
+      trio.with_timeout("0.6"),
+      trio.with_name("c", "x"),
+      trio.with_address("c", "10.0.0.9:7400"),
     ]
 
-    if other_files.get(each(0..=other_files.size)) is some(ring_file) {
-      start_controller("east", ring_file: ring_file)
+    if other_files.get(each(0..=other_files.size)) is some(file) {
+      start("b", file, state: none)
     } else {
-      start_controller("east", ring_key: "not-the-key-of-this-ring")
+      start("b", state: none, ring_key: "not-the-key-of-this-ring")
     }
 
-    start_controller("south")
+    start("c", state: none)
     wait(60s)
-    expect openings(since).size > 20 and not openings(since).has("east")
+    expect openings(since).size > 20 and not openings(since).contains("b")
   })
 }
 
-fn ask_status(name: Str) -> CommandResult {
-  host("office").write_file("ring.json", trio_ring)
-  host("office").run_command("--ring ring.json --block {name} --status")
-}
-
 test "the grower can ask any controller for its status, and is told if it's dead" {
-  with_trio(_ => {
-    _ = wait_for_opening("east")
-    for name in names {
+  with_ring(trio, _ => {
+    start("abc", state: none)
+    wait_for_opening("b")
+    for name in ["a", "b", "c"] {
       outcome = ask_status(name)
       expect outcome.exit_code == 0 and outcome.stdout.starts_with("block: {name} ")
-      expect outcome.stdout.contains("\ntoken: turn 2, held by east\n")
-      expect outcome.stdout.contains("\nvalve: open") == (name == "east")
+      expect outcome.stdout.contains("\ntoken: turn 2, held by b\n")
+      expect outcome.stdout.contains("\nvalve: open") == (name == "b")
     }
 
-    host("south").power_loss()
-    outcome = ask_status("south")
+    cut_power("c")
+    outcome = ask_status("c")
     expect outcome.exit_code == 1 and outcome.stderr.contains("the controller didn't answer")
   })
 }
 
 test "a status is asked for five times, and a reply can't control the terminal" {
-  scenarios.run(main, autostart: false, files: [("ring.json", lone_ring)], () => {
+  scenarios.run(main, autostart: false, files: [("ring.json", lone_ring.json())], () => {
     udp_listen_at("impostor", 8090)
     requests = each(5, 6)
     (outcome, heard) = tasks.all(
@@ -275,10 +222,11 @@ test "a status is asked for five times, and a reply can't control the terminal" 
 }
 
 test "a status request that's lost is sent again" {
-  with_trio(_ => {
+  with_ring(trio, _ => {
+    start("abc", state: none)
     partition([host("office")])
     (outcome, _) = tasks.all(
-      () => ask_status("north"),
+      () => ask_status("a"),
       () => {
         wait(1200ms)
         heal_network()
@@ -290,68 +238,42 @@ test "a status request that's lost is sent again" {
 }
 
 test "controllers restarted with shorter leases wait for a valve that's open under the old file" {
-  scenarios.run(main, autostart: false, () => {
-    for name in names {
-      start_controller(name, ring_file: trio_ring.replace(": 2", ": 20"))
+  with_ring(trio, _ => {
+    start("abc", trio.with_lease("a", "20"), state: none)
+    wait_for_opening("a")
+    since = checkpoint()
+    for block in ["b", "c"] {
+      host(block).kill()
+      start(block, trio, state: none)
     }
 
-    since = wait_for_opening("north")
-    for name in names[1..] {
-      host(name).kill()
-      host(name).write_file("ring.json", trio_ring)
-      host(name).start()
-    }
-
-    expect becomes_true(30s, () => not openings(since).is_empty())
-    expect valve_events(since)[0] == "north: valve shut, turn 1"
-    expect not ask_status("east").stdout.contains(" 0 from another ring file")
+    expect opens_within(30s)
+    expect valve_events(since)[0] == "a: valve shut, turn 1"
+    expect not status_of("b").contains(" 0 from another ring file")
   })
 }
 
-// Expects the valves' lines, in order of their dates, to show no two open at once. A valve that
-// lost power printed nothing, so it counts as open for its whole lease.
-fn expect_no_overlap(since: Checkpoint) {
-  var spans = List<(Moment, Moment, Text)>()
-  for line in since.output().lines() {
-    [date, name, "valve", change, ..] = line.words().list()[..] else continue
-    at = time.parse(date) else panic("a line begins with its time")
-    if change == "open," {
-      lease = match name {
-        "north:" => 2s
-        "east:" => 3s
-        else => 1s
-      }
-
-      spans.push((at, at + lease, name))
-    } else {
-      edit span = spans.last_where(each => each.2 == name) else panic("it shut before it opened")
-      expect at <= span.1
-      span.1 = at
-    }
-  }
-
-  spans.sort_by(span => span.0)
-  for at in 1..spans.size { expect spans[at - 1].1 <= spans[at].0 }
-}
-
 test "a frozen holder's valve shuts on time, and its old token starts nothing when it thaws" {
-  with_trio(start => {
-    since = wait_for_opening("east")
-    host("east").pause(8s)
+  with_ring(trio, began => {
+    start("abc", state: none)
+    wait_for_opening("b")
+    since = checkpoint()
+    host("b").pause(8s)
     wait(12s)
-    expect openings(since) == ["south", "north", "east", "south"]
-    expect_no_overlap(start)
+    expect openings(since) == "cabc"
+    expect_no_overlap(began, trio)
   })
 }
 
 test "whatever fails, no two valves are open at once, and then every block gets water" {
   set_time_limit(120s)
-  with_trio(start => {
-    _ = wait_for_opening("north")
+  with_ring(trio, began => {
+    start("abc", state: none)
+    wait_for_opening("a")
 
     // The check reads dates from the output. Another test moves the date.
     simulate(except: [:clock_jump], () => wait(6s))
-    for name in names { _ = wait_for_opening(name) }
-    expect_no_overlap(start)
+    for name in ["a", "b", "c"] { wait_for_opening(name) }
+    expect_no_overlap(began, trio)
   })
 }

@@ -15,6 +15,15 @@ pub fn file_of(blocks: Str, lease: Str = "1") -> RingJson {
   RingJson { blocks: entries, margin: "0.2", timeout: "0.1" }
 }
 
+// A slower ring, in which each block has a lease of its own length.
+pub const trio: RingJson =
+  file_of("abc").with_lease("a", "2").with_lease("b", "3").with_margin("1").with_timeout("0.5")
+
+// A ring of one, on the test's own machine.
+pub const lone_ring: RingJson = RingJson {
+  blocks: [Entry { name: "north", address: "127.0.0.1:8090", lease: "10" }],
+}
+
 pub fn RingJson.with_margin(self, seconds: Str) -> RingJson { RingJson { ..self, margin: seconds } }
 
 pub fn RingJson.with_timeout(self, seconds: Str) -> RingJson {
@@ -37,7 +46,12 @@ pub fn RingJson.with_lease(self, block: Str, seconds: Str) -> RingJson {
   @with_entry(block, Entry { ..@entry(block), lease: seconds })
 }
 
-pub fn RingJson.entry(self, block: Str) -> Entry {
+// It has to be in whole seconds.
+pub fn RingJson.lease_of(self, block: Str) -> Duration {
+  Duration.from_seconds(@entry(block).lease.to_int() else panic("it's a whole number"))
+}
+
+fn RingJson.entry(self, block: Str) -> Entry {
   @blocks.first_where(entry => entry.name == block) else panic("the file lists the block")
 }
 

@@ -1,39 +1,37 @@
 // These tests run the real main as north, in a ring of three. The test plays east, datagram by
 // datagram, and south is dead. So north can only water with east's promise.
 import sha256
-import time
 import server/scenarios {
   Checkpoint, checkpoint, main_host, move_clock, power_loss, run_command, send_sigterm, start,
   udp_connect_to, udp_listen_at, wait, write_bytes,
 }
-import ./main as program
+import ./machines { key, valve_changes, with_north }
 import ./message { Order }
+import ./ring_json { Entry, RingJson }
 import ./ticket { Ticket }
 
 with scenarios
 
-const key = "a-key-for-the-tests"
-
 // North's lease ends just after a resend, so a controller that oversleeps is noticed.
-const ring_file = `{"margin_seconds": 1, "timeout_seconds": 2, "blocks": [`
-  + `{"name": "north", "address": "127.0.0.1:8090", "lease_seconds": 2.01},`
-  + `{"name": "east", "address": "127.0.0.1:8091", "lease_seconds": 3},`
-  + `{"name": "south", "address": "127.0.0.1:8092", "lease_seconds": 1}]}`
+const ring_file: RingJson = RingJson {
+  blocks: [
+    Entry { name: "north", address: "127.0.0.1:8090", lease: "2.01" },
+    Entry { name: "east", address: "127.0.0.1:8091", lease: "3" },
+    Entry { name: "south", address: "127.0.0.1:8092", lease: "1" },
+  ],
+  margin: "1",
+  timeout: "2",
+}
 
 data East { fingerprint: u64 }
 
 // Runs a scene from when north first calls the ring.
-fn with_north(scene: fn(East)) {
-  scenarios.run(
-    program.main,
-    settings: ["RING_KEY={key}", "--ring", "ring.json", "--block", "north"],
-    files: [("ring.json", ring_file)],
-    () => {
-      udp_listen_at("east", 8091)
-      udp_connect_to("east", 8090)
-      scene(East { fingerprint: next_envelope().fingerprint })
-    },
-  )
+fn playing_east(scene: fn(East)) {
+  with_north(ring_file, () => {
+    udp_listen_at("east", 8091)
+    udp_connect_to("east", 8090)
+    scene(East { fingerprint: next_envelope().fingerprint })
+  })
 }
 
 fn next_envelope() -> Envelope { wire.open(key, write_bytes("east", [], 30s).bytes()) }
@@ -68,7 +66,7 @@ fn opens_valve(datagram: [u8]) -> Bool {
 }
 
 test "a promise from before a restart doesn't open the valve, and a new one does" {
-  with_north(east => {
+  playing_east(east => {
     // By the restarted clock, this request will seem to be new.
     wait(10s)
     earlier = east.wait_for_request()
@@ -83,7 +81,7 @@ test "a promise from before a restart doesn't open the valve, and a new one does
 }
 
 test "only a promise with the ring's key and file, from one of its blocks, opens the valve" {
-  with_north(east => {
+  playing_east(east => {
     promise = Message.promise(east.wait_for_request())
     genuine = Envelope { fingerprint: east.fingerprint, sender: 1, message: promise }
     unsigned = east.seal(promise)[..28]
@@ -106,16 +104,15 @@ test "only a promise with the ring's key and file, from one of its blocks, opens
 }
 
 fn exact_date_of(since: Checkpoint, event: Str) -> Moment {
-  output = since.output()
-  line = output.lines().first_where(each => each.contains(event)) else panic("it wasn't printed")
-  time.parse(line.cut(' ').0) else panic("a line begins with its time")
+  valve_changes(since).first_where(change => change.event.contains(event))?.at
+    else panic("it wasn't printed")
 }
 
 // In whole milliseconds, since a scene's dates have made-up microseconds.
 fn date_of(since: Checkpoint, event: Str) -> Int { exact_date_of(since, event).ms() }
 
 test "the valve's lines have their true dates, and its controller notices when the lease ends" {
-  with_north(east => {
+  playing_east(east => {
     promise = east.seal(:promise(east.wait_for_request()))
     wait(130ms)
     since = checkpoint()
@@ -136,7 +133,7 @@ test "the valve's lines have their true dates, and its controller notices when t
 }
 
 test "a line that's printed late, after a freeze, has its true date" {
-  with_north(east => {
+  playing_east(east => {
     since = checkpoint()
     expect opens_valve(east.seal(:promise(east.wait_for_request())))
     main_host().pause(10s)
@@ -149,7 +146,7 @@ type Ending = lease | pause | stop
 
 // If a line were dated after it's printed, the next holder's opening could be dated before it.
 test "however and whenever a valve shuts, its lines are dated in order, and never ahead" {
-  with_north(east => {
+  playing_east(east => {
     request = east.wait_for_request()
     since = checkpoint()
     ending = each(Ending.all)
@@ -187,7 +184,7 @@ fn unread_messages() -> List<Message> {
 }
 
 test "SIGTERM hands the token on, even if it comes just as the lease ends" {
-  with_north(east => {
+  playing_east(east => {
     expect opens_valve(east.seal(:promise(east.wait_for_request())))
 
     // The signal is waiting when north next runs, before the lease's end or after it.
