@@ -1,7 +1,10 @@
 // The real main, while the grower is partway through changing the ring file.
 import server/scenarios { Checkpoint, checkpoint, host, wait }
-import ./machines { openings, opens_within, start, status_of, stop, valve_changes, with_ring }
-import ./ring_json { address_of, file_of }
+import ./machines {
+  openings, opens_within, start, status_of, stop, valve_changes, valve_events, wait_for_opening,
+  with_ring,
+}
+import ./ring_json { address_of, file_of, trio }
 
 with scenarios
 
@@ -134,5 +137,21 @@ test "nor do new blocks that are too few for a quorum" {
     start("cd", file_of("abcde"), state: none)
     expect opens_within(2s)
     expect_rounds("ab", 3s, since)
+  })
+}
+
+test "controllers restarted with shorter leases wait for a valve that's open under the old file" {
+  with_ring(trio, _ => {
+    start("abc", trio.with_lease("a", "20"), state: none)
+    wait_for_opening("a")
+    since = checkpoint()
+    for block in ["b", "c"] {
+      host(block).kill()
+      start(block, trio, state: none)
+    }
+
+    expect opens_within(30s)
+    expect valve_events(since)[0] == "a: valve shut, turn 1"
+    expect not status_of("b").contains(" 0 from another ring file")
   })
 }

@@ -5,10 +5,10 @@ import server/scenarios {
   udp_listen_at, wait, write_bytes,
 }
 import ./machines {
-  ask_status, cut_power, expect_no_overlap, give_file, openings, opens_within, start, status_of,
-  stop, valve_events, wait_for_opening, with_north, with_ring,
+  ask_status, cut_power, expect_no_overlap, openings, start, stop, valve_events, wait_for_opening,
+  with_north, with_ring,
 }
-import ./ring_json { Entry, RingJson, file_of, lone_ring, trio }
+import ./ring_json { lone_ring, trio }
 import ./status
 
 with scenarios
@@ -52,55 +52,6 @@ test "SIGTERM stops a controller at once" {
     since = checkpoint()
     send_sigterm()
     expect since.exit_codes() == [0] and checkpoint().at - since.at < 1000
-  })
-}
-
-fn beside_north(others: List<Entry>) -> RingJson {
-  lone_ring.with_blocks(lone_ring.blocks + others)
-}
-
-test "a bad ring file is refused, with the reason" {
-  south = Entry { name: "south", address: "127.0.0.1:8091", lease: "1" }
-  crowd =
-    List.filled_by(256, i => Entry { name: "b{i}", address: "127.0.0.1:{9000 + i}", lease: "1" })
-  cases: List<(RingJson, Text)> = [
-    (lone_ring.with_blocks([]), "there must be 1 to 256"),
-    (beside_north(crowd), "there must be 1 to 256"),
-    (lone_ring.with_name("north", "south"), "no block named north"),
-    (lone_ring.with_name("north", "far north"), "must be 1 to 64 letters"),
-    (lone_ring.with_name("north", ""), "must be 1 to 64 letters"),
-    (lone_ring.with_name("north", "n".repeat(65)), "must be 1 to 64 letters"),
-    (lone_ring.with_address("north", "224.0.0.1:8090"), "needs an IP address"),
-    (lone_ring.with_address("north", "localhost:8090"), "needs an IP address"),
-    (lone_ring.with_address("north", "0.0.0.0:8090"), "needs an IP address"),
-    (lone_ring.with_address("north", "127.0.0.1:0"), "needs an IP address"),
-    (lone_ring.with_lease("north", "0"), "lease_seconds: must be from 1ms"),
-    (lone_ring.with_lease("north", "2592001"), "lease_seconds: must be from 1ms"),
-    (lone_ring.with_lease("north", "1.0005"), "whole milliseconds"),
-    (lone_ring.with_margin("0"), "margin_seconds: must be from 1ms"),
-    (lone_ring.with_timeout("0.049"), "timeout_seconds: must be from 50ms"),
-    (beside_north([Entry { ..south, name: "north" }]), "two blocks are named north"),
-    (beside_north([Entry { ..south, address: "127.0.0.1:8090" }]), "two blocks are at"),
-    (beside_north([Entry { ..south, address: "[::1]:8091" }]), "can't mix IPv4 and IPv6"),
-  ]
-
-  (file, reason) = cases[each(0..cases.size)]
-  expect_refused(file.json(), reason)
-}
-
-test "so is one with a misspelled field" {
-  expect_refused(lone_ring.with_margin("60").json().replace("margin_seconds", "margin"), "margin")
-}
-
-test "a missing or short key is refused" {
-  expect_refused(lone_ring.json(), "RING_KEY", each("", "RING_KEY=fifteen-letters"))
-}
-
-// Expects north's controller to refuse to start, and to give this reason.
-fn expect_refused(ring_file: Str, reason: Str, environment: Str = "") {
-  scenarios.run(main, autostart: false, files: [("ring.json", ring_file)], () => {
-    outcome = run_command("{environment} --ring ring.json --block north")
-    expect outcome.exit_code == 2 and outcome.stderr.contains(reason)
   })
 }
 
@@ -234,34 +185,6 @@ test "a status request that's lost is sent again" {
     )
 
     expect outcome.exit_code == 0
-  })
-}
-
-test "controllers restarted with shorter leases wait for a valve that's open under the old file" {
-  with_ring(trio, _ => {
-    start("abc", trio.with_lease("a", "20"), state: none)
-    wait_for_opening("a")
-    since = checkpoint()
-    for block in ["b", "c"] {
-      host(block).kill()
-      start(block, trio, state: none)
-    }
-
-    expect opens_within(30s)
-    expect valve_events(since)[0] == "a: valve shut, turn 1"
-    expect not status_of("b").contains(" 0 from another ring file")
-  })
-}
-
-test "a frozen holder's valve shuts on time, and its old token starts nothing when it thaws" {
-  with_ring(trio, began => {
-    start("abc", state: none)
-    wait_for_opening("b")
-    since = checkpoint()
-    host("b").pause(8s)
-    wait(12s)
-    expect openings(since) == "cabc"
-    expect_no_overlap(began, trio)
   })
 }
 

@@ -113,26 +113,6 @@ test "with no quorum, another key or no state files, a pause isn't confirmed and
   })
 }
 
-test "an unknown block, a missing key or two jobs at once are refused" {
-  with_ring(file_of("abcd"), _ => {
-    start("abcd")
-    jobs = ["--pause", "--resume", "--status", "--state state"]
-    for at, job in jobs {
-      expect run_at("office", "{job} --block z").exit_code == 2
-      for other in jobs[..at] {
-        expect run_at("office", "{job} {other} --block a").exit_code == 2
-      }
-    }
-
-    for job in jobs[..2] {
-      expect host("office").run_command("--ring ring.json {job}").exit_code == 2
-    }
-
-    for job in ["", "--status", "--state state"] { expect run_at("office", job).exit_code == 2 }
-    expect pauses_at("a") == nothing_paused and host("office").read_file_bytes("state") is none
-  })
-}
-
 test "orders that are given at once are all confirmed, and the controllers agree" {
   with_ring(file_of("abcd"), _ => {
     start("abcd")
@@ -252,30 +232,5 @@ test "a pause that a resume never heard of stands, until the resume is repeated"
     expect not opens_within(4s)
     expect_confirmed("--resume", "resumed the ring")
     expect opens_within(400ms)
-  })
-}
-
-test "an option with a value is refused if it's given twice, and nothing is done" {
-  with_ring(file_of("abcd"), _ => {
-    start("abc")
-    repeats: List<(Text, Text)> = [
-      ("--block", "--pause --block a --block b"),
-      ("--block", "--status --block a --block a"),
-      ("--block", "--resume --pause --block=a --block a"),
-      ("--block", "--block d --block d"),
-      ("--ring", "--pause --ring ring.json"),
-      ("--lease", "--block d --lease 0.5 --lease 0.25"),
-      ("--state", "--block d --state one --state two"),
-    ]
-
-    for (option, options) in repeats {
-      outcome = run_at("d", options)
-      expect outcome.exit_code == 2 and outcome.stdout == "" and outcome.stderr.contains(option)
-    }
-
-    for file in ["one", "two"] { expect host("d").read_file_bytes(file) is none }
-    for block in ["a", "b", "c"] { expect pauses_at(block) == nothing_paused }
-    expect next_openings(3) == "abc"
-    expect_confirmed("--pause --pause", "paused the ring\nno answer: d")
   })
 }

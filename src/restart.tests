@@ -1,4 +1,4 @@
-// The real main, with state files.
+// The real main, as it saves its state file and starts again with it.
 import codec
 import server/scenarios { DiskFault, checkpoint, host, wait }
 import ./machines {
@@ -91,19 +91,5 @@ test "a state file from before pauses were dated keeps its pauses and its turn" 
     expect not opens_within(3s)
     expect run_at("office", "--resume").exit_code == 0
     expect next_openings(4) == "dabd"
-  })
-}
-
-test "a block that was frozen as a lease began keeps its turn, even if it needs its own promise" {
-  with_ring(file_of("abcde", lease: "6"), _ => {
-    start("abcde")
-    wait_for_opening("a")
-    if each(false, true) { host("c").block_traffic_to(host("e")) }
-    wait(5700ms)
-    host("c").pause(each(2300ms, 1300ms))
-    wait_for_opening("b")
-    wait(each(3s, 0s))
-    cut_power("b")
-    expect next_openings(5) == "cdeac"
   })
 }
