@@ -5,10 +5,10 @@ import server/scenarios {
   udp_listen_at, wait, write_bytes,
 }
 import ./machines {
-  ask_status, cut_power, expect_no_overlap, openings, start, stop, valve_events, wait_for_opening,
-  with_north, with_ring,
+  ask_status, command_line, cut_power, expect_no_overlap, openings, start, stop, valve_events,
+  wait_for_opening, with_north, with_ring,
 }
-import ./ring_json { lone_ring, trio }
+import ./ring_json { file_of, lone_ring, trio }
 import ./status
 
 with scenarios
@@ -109,6 +109,20 @@ test "SIGTERM shuts the valve and hands the token on" {
     wait(300ms)
     expect valve_events(since) == ["b: valve shut, turn 2", "c: valve open, turn 3"]
     expect since.exit_codes() == [0]
+  })
+}
+
+test "so does Ctrl-C" {
+  with_ring(file_of("abc", lease: "5"), _ => {
+    start("ac")
+    holder = host("b").start_command(command_line("--block b --state state"))
+    wait_for_opening("b")
+    wait(1s)
+    since = checkpoint()
+    holder.signal(:int)
+    wait(100ms)
+    expect valve_events(since) == ["b: valve shut, turn 2", "c: valve open, turn 3"]
+    expect holder.exit_code() == 0
   })
 }
 

@@ -1,4 +1,5 @@
 // The real main, as the grower pauses and resumes a ring of four from the office.
+import io
 import tasks
 import server/scenarios { CommandResult, checkpoint, heal_network, host, partition, wait }
 import ./machines {
@@ -8,6 +9,8 @@ import ./machines {
 import ./ring_json { file_of }
 
 with scenarios
+
+const not_confirmed: CommandResult = CommandResult { exit_code: 1, stderr: "not confirmed\n" }
 
 test "a paused block is skipped, and once it's resumed, waits for its place" {
   with_ring(file_of("abcd"), _ => {
@@ -107,9 +110,29 @@ test "with no quorum, another key or no state files, a pause isn't confirmed and
     start(running, state: state, ring_key: ring_key)
 
     since = checkpoint()
-    expect run_at("office", "--pause") == CommandResult { exit_code: 1, stderr: "not confirmed\n" }
+    expect run_at("office", "--pause") == not_confirmed
     expect checkpoint().at - since.at < 2000
     for block in running.chars { expect pauses_at("{block}") == nothing_paused }
+  })
+}
+
+test "if a quorum can't save, a pause stops the ring, and no resume ends it until they can" {
+  with_ring(file_of("abc"), _ => {
+    machines = [host("a"), host("b"), host("c")]
+    for machine in machines { machine.run_function(() => io.make_folders("saves")) }
+    start("abc", state: "saves/state")
+    wait_for_opening("b")
+    for machine in machines { machine.run_function(() => io.remove_tree("saves")) }
+    wait(2s)
+    for job in ["--pause", "--resume"] {
+      expect run_at("office", job) == not_confirmed
+      expect not opens_within(3s) and pauses_at("a").starts_with("paused: ring yes")
+    }
+
+    for machine in machines { machine.run_function(() => io.make_folders("saves")) }
+    wait(1s)
+    expect_confirmed("--resume", "resumed the ring")
+    expect opens_within(400ms)
   })
 }
 

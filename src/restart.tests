@@ -2,7 +2,8 @@
 import codec
 import server/scenarios { DiskFault, checkpoint, host, wait }
 import ./machines {
-  cut_power, next_openings, opens_within, run_at, start, stop, wait_for_opening, with_ring,
+  command_line, cut_power, expect_confirmed, give_file, next_openings, nothing_paused, opens_within,
+  pauses_at, run_at, start, status_of, stop, wait_for_opening, with_ring,
 }
 import ./ring_json { file_of }
 
@@ -17,6 +18,59 @@ test "after a total power cut, the order goes on from the block that was waterin
     start("abcdefgh")
     expect not opens_within(1200ms)
     expect next_openings(5) == "efgha"
+  })
+}
+
+test "a paused ring says who watered last, before a total power cut and after it" {
+  with_ring(file_of("abc", lease: "5"), _ => {
+    start("abc")
+    wait_for_opening("b")
+    wait(1s)
+    expect_confirmed("--pause", "paused the ring")
+    for _ in 0..2 {
+      wait(1s)
+      for block in ["a", "b", "c"] {
+        expect status_of(block).contains("\ntoken: turn 2, last held by b\n")
+      }
+
+      cut_power("abc")
+      start("abc")
+    }
+  })
+}
+
+test "state files keep the pauses and the turn through a change of key" {
+  with_ring(file_of("abc"), _ => {
+    start("abc")
+    wait_for_opening("a")
+    expect_confirmed("--pause --block b", "paused b")
+    wait_for_opening("a")
+    wait(500ms)
+    cut_power("abc")
+    for block in ["a", "b", "c"] {
+      arguments = command_line("--block {block} --state state", "another-key-for-this-ring")
+      _ = host(block).start_command(arguments)
+    }
+
+    expect next_openings(4) == "caca"
+    expect pauses_at("b") == "paused: ring no, this block yes, other blocks 0"
+  })
+}
+
+test "a paused block that's renamed needs a new state file, and isn't paused any more" {
+  with_ring(file_of("abc"), _ => {
+    start("abc")
+    expect_confirmed("--pause --block b", "paused b")
+    stop("abc")
+    renamed = file_of("abc").with_name("b", "x")
+    for machine in ["a", "b", "c", "office"] { give_file(machine, renamed) }
+    refused = run_at("b", "--block x --state state")
+    expect refused.exit_code == 2 and refused.stderr.contains("the file belongs to the block b")
+
+    start("ac")
+    _ = host("b").start_command(command_line("--block x --state new"))
+    expect next_openings(4) == "axca"
+    for block in ["a", "x", "c"] { expect pauses_at(block) == nothing_paused }
   })
 }
 
