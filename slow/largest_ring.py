@@ -10,25 +10,25 @@ from concurrent.futures import ThreadPoolExecutor
 
 sys.dont_write_bytecode = True
 sys.path.append(os.path.join(os.path.dirname(__file__), "..", "test"))
-from saved_ring import Ring, wait_until
+from harness import LARGEST, Ring, wait_until
 
-names = [f"b{place}".ljust(64, "-") for place in range(256)]
-with Ring("large", names, 2, 2) as ring:
-    wait_until(ring.openings)
-    assert ring.run("--pause") == ["paused the ring"]
+with Ring(LARGEST, lease=2, timeout=2) as ring:
+    ring.start(LARGEST)
+    wait_until(ring.openings, limit=60)
+    assert ring.order("--pause") == ["paused the ring"]
     watered = ring.openings()
 
-    spared = names[names.index(watered[-1]) + 3]
-    others = [name for name in names if name != spared]
+    spared = LARGEST[LARGEST.index(watered[-1]) + 3]
+    others = [name for name in LARGEST if name != spared]
     with ThreadPoolExecutor(8) as pool:
-        printed = pool.map(lambda name: ring.run("--pause", "--block", name), others)
+        printed = pool.map(lambda name: ring.order("--pause", "--block", name), others)
     assert list(printed) == [[f"paused {name}"] for name in others]
 
-    ring.kill(names)
-    ring.start(names)
+    ring.kill(LARGEST)
+    ring.start(LARGEST)
     time.sleep(10)
-    assert ring.pauses(spared) == "paused: ring yes, this block no, other blocks 255"
+    assert ring.status(spared)[-1] == "paused: ring yes, this block no, other blocks 255"
     assert ring.openings() == watered
-    assert ring.run("--resume") == ["resumed the ring"]
-    wait_until(lambda: ring.openings() != watered)
+    assert ring.order("--resume") == ["resumed the ring"]
+    wait_until(lambda: ring.openings() != watered, limit=60)
     assert ring.openings() == watered + [spared]
