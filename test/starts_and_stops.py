@@ -1,12 +1,12 @@
 #!/usr/bin/env python3
-"""Starts and stops one controller, with real files, signals and clocks."""
+"""Starts and stops the program, with real pipes, signals and clocks."""
 import os
 import stat
 import subprocess
 import sys
 
 sys.dont_write_bytecode = True
-from harness import ENVIRONMENT, Ring, parse_line
+from harness import ENVIRONMENT, PROGRAM, Ring, parse_line, wait_until
 
 
 def check_pipe_as_state_file():
@@ -17,6 +17,15 @@ def check_pipe_as_state_file():
             refused = ring.run("--block", "a", "--state", path, limit=10)
             assert (refused.returncode, refused.stdout) == (2, "") and "--state" in refused.stderr, refused
     assert stat.S_ISFIFO(os.stat("pipe").st_mode)
+
+
+def check_pipe_as_ring_file():
+    with Ring("abc", lease=1, timeout=1) as ring:
+        ring.start("abc")
+        wait_until(ring.openings)
+        command = [PROGRAM, "--ring", "/dev/stdin", "--block", "b", "--status"]
+        status = subprocess.check_output(command, input=ring.file.read_text(), text=True, timeout=30)
+        assert status.splitlines()[0] == "block: b (2 of 3)"
 
 
 def check_stop_at_opening():
@@ -33,4 +42,5 @@ def check_stop_at_opening():
 
 
 check_pipe_as_state_file()
+check_pipe_as_ring_file()
 check_stop_at_opening()
