@@ -2,7 +2,7 @@ import random
 import ./examples { ring_of }
 import ./message { Order }
 import ./ring { Span }
-import ./field { Field, Packet, Weather, max_lateness }
+import ./field { Field, Packet, Weather, draw_storm, max_lateness }
 
 fn four_blocks() -> Field { Field(ring_of([5000, 8000, 3000, 6000])) }
 
@@ -76,14 +76,6 @@ test "when the next block is stopped just as it asks, its lease isn't waited out
 
 fn five_blocks(seed: Int = 0) -> Field { Field(ring_of([5000, 8000, 3000, 6000, 4000]), seed) }
 
-// Expects just these blocks to water, in this order, for three rounds.
-fn Field.expect_rounds(edit self, round: List<Place>) {
-  @run_until_opens(round[0])
-  since = @now
-  for _ in 0..3 { @run_until_opens(round[0]) }
-  expect @order_since(since) == round + round + round + [round[0]]
-}
-
 test "an old token, or any other old message, changes nothing" {
   var field = four_blocks(), recorded = List<Packet>()
   for _ in 0..40_000 {
@@ -112,7 +104,7 @@ test "when all the others try to replace the token at once, one waters" (seed: I
   expect field.machines[1..].all(machine => machine.controller?.activity is some(:calling(_)))
 
   field.weather.max_delay = 300
-  field.cut_links.clear()
+  field.mend_links()
   field.run_for(2500)
   expect field.waterings.size == 2
 }
@@ -121,15 +113,15 @@ test "a holder that's cut off finishes its lease, and then only the larger side 
   var field = five_blocks()
   field.run_until_opens(1)
   field.partition([0, 1])
-  field.expect_rounds([2, 3, 4])
-  field.cut_links.clear()
-  field.expect_rounds([0, 1, 2, 3, 4])
+  field.expect_rounds([2, 3, 4], rounds: 4)
+  field.mend_links()
+  field.expect_rounds([0, 1, 2, 3, 4], rounds: 4)
 }
 
 test "of two equal halves, the one with the first block waters" {
   var field = four_blocks()
   field.partition([1, 2])
-  field.expect_rounds([0, 3])
+  field.expect_rounds([0, 3], rounds: 4)
 }
 
 test "without a quorum nobody waters, until there is one again" {
@@ -138,7 +130,7 @@ test "without a quorum nobody waters, until there is one again" {
   field.run_for(300_000)
   expect field.waterings.is_empty()
   field.power_on(3)
-  field.expect_rounds([1, 3, 4])
+  field.expect_rounds([1, 3, 4], rounds: 4)
 }
 
 test "voters that restart during a lease don't let a second valve open" {
@@ -146,7 +138,7 @@ test "voters that restart during a lease don't let a second valve open" {
   field.run_until_opens(0)
   field.partition([0])
   for place in [1, 2] { field.power_on(place) }
-  field.expect_rounds([1, 2])
+  field.expect_rounds([1, 2], rounds: 4)
 }
 
 test "a slow holder's day-long lease is waited out by fast voters" {
@@ -167,24 +159,24 @@ test "a controller that can't hear, or can't be heard, is skipped" {
   field.run_for(each(0, 20_000, 25_000))
   is_deaf = each(false, true)
   for other in [0, 1, 3, 4] {
-    field.cut_links.add(if is_deaf { (other, 2) } else { (2, other) })
+    if is_deaf { field.cut_link(other, 2) } else { field.cut_link(2, other) }
   }
 
   field.run_for(60_000)
-  field.expect_rounds([0, 1, 3, 4])
+  field.expect_rounds([0, 1, 3, 4], rounds: 4)
 }
 
 test "one broken link costs no block its turn" {
   var field = five_blocks()
-  field.cut_links.add((1, each(0, 2, 3, 4)))
-  field.expect_rounds([0, 1, 2, 3, 4])
+  field.cut_link(1, each(0, 2, 3, 4))
+  field.expect_rounds([0, 1, 2, 3, 4], rounds: 4)
 }
 
 // The blocks are linked in a line: 0, 1, 3, 2. All but block 2 can reach a quorum.
 test "a block that can reach a quorum gets water, though the block after it can't hear it" {
   var field = four_blocks()
-  field.cut_links.extend([(0, 2), (2, 0), (0, 3), (3, 0), (1, 2), (2, 1)])
-  field.expect_rounds([0, 1, 3])
+  field.break_links([(0, 2), (0, 3), (1, 2)])
+  field.expect_rounds([0, 1, 3], rounds: 4)
 }
 
 test "with a third of the messages lost, every block gets nearly all its turns" (seed: Int) {
@@ -211,28 +203,24 @@ test "no storm opens two valves, and afterward the ring recovers" (seed: Int) {
       0 => field.power_off(place)
       1 => field.stop(place)
       2 | 3 | 4 => field.power_on(place, clock_percent: 99 + rng.below(3))
-      5 => field.cut_links.add((place, rng.below(size)))
+      5 => field.cut_link(place, rng.below(size))
       6 => field.partition([place, rng.below(size)])
-      7 | 8 => field.cut_links.clear()
-      else => field.weather = Weather {
-        loss: rng.float() / 2.0,
-        repeats: rng.float() / 2.0,
-        lateness: rng.float() / 4.0,
-        max_delay: 1 + rng.below(1000),
-      }
+      7 | 8 => field.mend_links()
+      else => field.weather = draw_storm(edit rng)
     }
 
     field.run_for(rng.below(15_000))
   }
 
   field.weather = Weather {}
-  field.cut_links.clear()
+  field.mend_links()
   for dead in 0..size {
     if field.machines[dead].controller is none { field.power_on(dead) }
   }
 
   field.run_for(max_lateness + 30_000)
-  field.expect_rounds(List.filled_by(size, i => i))
+  field.run_until_opens(0)
+  field.expect_rounds(field.places_after(0), rounds: 3)
 }
 
 test "no message that fits the ring makes a controller panic" (steps: List<(u8, Message, u16)>) {

@@ -12,10 +12,6 @@ const c = 2
 const d = 3
 const e = 4
 
-fn Field.break_links(edit self, links: [(Place, Place)]) {
-  for (one, other) in links { @cut_links.extend([(one, other), (other, one)]) }
-}
-
 test "pausing and resuming a block that has no quorum leaves the next its turn in every round" {
   ring = Ring { ..ring_of([1000; 5]), margin: 200, timeout: each(500, 100, 1000) }
   var field = Field.with_state_files(ring)
@@ -89,7 +85,7 @@ test "whoever was upset earlier, every block that can reach a quorum waters in o
     // Until then, a block may be without a quorum that it has afterward.
     field.run_for(field.ring.time_to_outlast(field.ring.longest_lease()))
     field.run_until_count(field.waterings.size + 1)
-    for _ in 0..2 { field.expect_order_goes_on(field.reaching_a_quorum()) }
+    for _ in 0..2 { field.expect_rounds(field.reaching_a_quorum()) }
   }
 }
 
@@ -97,7 +93,7 @@ test "whoever was upset earlier, every block that can reach a quorum waters in o
 // quorum is free from `free_at`, unless it has promised the pump since.
 fn Field.expect_prompt_round(edit self, live: [Place], free_at: Int) {
   count = @waterings.size
-  @expect_order_goes_on(live)
+  @expect_rounds(live)
   for at in count..@waterings.size {
     (last, next) = (@waterings[at - 1], @waterings[at])
     skipped = (next.place - last.place - 1).floor_mod(@ring.size())
@@ -160,12 +156,6 @@ test "a block that read the holder's messages late is still next when the holder
   expect field.waterings[2].opened_at - field.waterings[1].opened_at >= 6200
 }
 
-// Returns whether this block can reach a quorum that has none of those.
-fn Field.has_quorum_without(self, place: Place, absent: [Place]) -> Bool {
-  @is_quorum(@places_after(0)
-    .filter(other => { not absent.has(other) and not @cut_links.has((place, other)) }))
-}
-
 // Runs to the end of a turn in which the holder loses power, and returns who waters next. From now
 // until some moment of that lease, one block is upset.
 fn Field.next_after_upset(edit self, holder: Place, upset: Upset, place: Place) -> Place {
@@ -191,19 +181,19 @@ test "whoever was upset during a lease, the token that dies with it goes to the 
     var field = draw_field(edit rng, 4 + rng.below(4), [0.0, 0.2][rng.below(2)])
     holder = rng.choice(field.reaching_a_quorum()) else panic("two can")
     line = field.places_after(holder).filter(place => place != holder)
-    next = line.first_where(place => field.has_quorum_without(place, [holder])) else continue
+    next = line.first_where(place => field.reaches_a_quorum(place, absent: [holder])) else continue
     (upset, place) = ([Upset.frozen, :delayed, :restarted][rng.below(3)], line[rng.below(2)])
 
     // The upset comes as the holder asks for the pump, or as it opens.
     field.run_until_opens(holder)
-    is_early = rng.chance(0.5) and field.has_quorum_without(holder, [place])
+    is_early = rng.chance(0.5) and field.reaches_a_quorum(holder, absent: [place])
     while is_early and field.machines[holder].controller?.activity is not some(:asking(_, _)) {
       expect field.step(field.now + 600_000)
     }
 
     // A promise for a request that came late runs out late, and a new controller makes none. A
     // block that needs that promise has no quorum yet.
-    if upset is :frozen or field.has_quorum_without(next, [holder, place]) {
+    if upset is :frozen or field.reaches_a_quorum(next, absent: [holder, place]) {
       expect field.next_after_upset(holder, upset, place) == next
     }
   }

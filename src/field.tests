@@ -59,6 +59,21 @@ pub data Weather {
   max_delay: Int = 5,
 }
 
+// Returns weather that's no worse than this.
+pub fn draw_storm(
+  edit rng: random.Rng,
+  max_loss: F64 = 0.5,
+  max_repeats: F64 = 0.5,
+  max_delay: Int = 1000,
+) -> Weather {
+  Weather {
+    loss: rng.float() * max_loss,
+    repeats: rng.float() * max_repeats,
+    lateness: rng.float() / 4.0,
+    max_delay: 1 + rng.below(max_delay),
+  }
+}
+
 // A run of the grower's command. They have the places after the machines', in the order they began.
 pub data Errand { command: Command, began_at: Int, outcome: Outcome? = none, ended_at: Int? = none }
 
@@ -210,14 +225,27 @@ fn Field.run_errand(edit self, number: Size, packet: Packet?) {
   }
 }
 
+// Nothing that the first sends reaches the second.
+pub fn Field.cut_link(edit self, from: Place, to: Place) { @cut_links.add((from, to)) }
+
+// Cuts each of these links in both directions.
+pub fn Field.break_links(edit self, links: [(Place, Place)]) {
+  for (one, other) in links {
+    @cut_link(one, other)
+    @cut_link(other, one)
+  }
+}
+
 // Cuts these blocks off from the rest, in both directions.
 pub fn Field.partition(edit self, side: [Place]) {
   for inside in side {
-    for outside in 0..@ring.size() {
-      if not side.has(outside) { @cut_links.extend([(inside, outside), (outside, inside)]) }
+    for outside in 0..@machines.size {
+      if not side.has(outside) { @break_links([(inside, outside)]) }
     }
   }
 }
+
+pub fn Field.mend_links(edit self) { @cut_links.clear() }
 
 pub fn Field.run_for(edit self, time: Int) {
   end = @now + time
@@ -253,28 +281,44 @@ pub fn Field.run_until_count(edit self, count: Int) {
 }
 
 // Returns every place, in the order of their turns after this one's.
-pub fn Field.places_after(self, last: Place) -> List<Place> {
-  List.filled_by(@ring.size(), i => (last + 1 + i) % @ring.size())
+pub fn Field.places_after(self, last: Place) -> List<Place> { @files[0].line_after(last) }
+
+fn RingFile.line_after(self, last: Place) -> List<Place> {
+  next = @place_of(last) + 1
+  @machines[next..] + @machines[..next]
 }
 
-pub fn Field.is_quorum(self, places: [Place]) -> Bool {
-  2 * places.size > @ring.size() or (2 * places.size == @ring.size() and places.has(0))
+// This says the rule a second time, so it mustn't call the program's.
+pub fn RingFile.is_quorum(self, side: [Place]) -> Bool {
+  2 * side.size > @machines.size or (2 * side.size == @machines.size and side.has(@machines[0]))
 }
 
-// Expects the blocks that are in touch to water in order for a round, from the last that did.
-pub fn Field.expect_order_goes_on(edit self, live: [Place]) {
+pub fn Field.is_quorum(self, side: [Place]) -> Bool { @files[0].is_quorum(side) }
+
+// Expects just these to water, for this many rounds and one more turn. They go in the file's order,
+// from the one after the last that watered, or else from the first.
+pub fn Field.expect_rounds(edit self, live: [Place], rounds: Size = 1, file: Size = 0) {
+  listed = copy @files[file].machines
+  line = if @waterings.last() is some(last) { @files[file].line_after(last.place) } else { listed }
+  round = line.filter(each => live.has(each))
+  expect round.size == live.size
+  expected = List.filled_by(rounds * round.size + 1, at => round[at % round.size])
   count = @waterings.size
-  round = @places_after(@waterings[count - 1].place).filter(place => live.has(place))
-  @run_until_count(count + round.size + 1)
-  expect @order_since(0)[count..].first_items(round.size + 1) == round + [round[0]]
+  @run_until_count(count + expected.size)
+  expect @order_since(0)[count..].first_items(expected.size) == expected
 }
 
-// Returns the blocks that can hear a quorum, and be heard by it.
+// Returns whether this block can hear a quorum that has none of the absent, and be heard by it.
+pub fn Field.reaches_a_quorum(self, place: Place, absent: [Place] = []) -> Bool {
+  @is_quorum(@places_after(0).filter(other => {
+    not absent.has(other)
+      and not @cut_links.has((place, other))
+      and not @cut_links.has((other, place))
+  }))
+}
+
 pub fn Field.reaching_a_quorum(self) -> List<Place> {
-  everyone = @places_after(0)
-  everyone.filter(place => @is_quorum(everyone.filter(other => {
-    not @cut_links.has((place, other)) and not @cut_links.has((other, place))
-  })))
+  @places_after(0).filter(place => @reaches_a_quorum(place))
 }
 
 pub fn Field.is_holding_off(self, place: Place) -> Bool {

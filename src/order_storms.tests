@@ -2,7 +2,7 @@
 import random
 import ./command { Wish }
 import ./examples { ring_of }
-import ./field { Field, Weather, max_lateness }
+import ./field { Field, Weather, draw_storm, max_lateness }
 import ./keeper { State }
 import ./pauses { Scope }
 import ./ring { Place, Ring, Span }
@@ -61,7 +61,7 @@ fn Field.suffer_one(edit self, edit rng: random.Rng, scopes: [Scope]) {
     1 | 2 => @power_on(place, clock_percent: 99 + rng.below(3))
     3 => if rng.chance(0.3) { @restart_all() } else { @freeze(place, rng.below(3000)) }
     4 => @partition([place, rng.below(size)])
-    5 => @cut_links.clear()
+    5 => @mend_links()
     6 => {
       @machines[place].disk.is_broken = rng.chance(0.3)
       @machines[place].disk.delay = 1 + rng.below(2000)
@@ -70,12 +70,7 @@ fn Field.suffer_one(edit self, edit rng: random.Rng, scopes: [Scope]) {
       recorded = @recording else panic("it's recording")
       @replay(recorded.filter(_ => rng.below(recorded.size) < 100), 2000)
     }
-    8 => @weather = Weather {
-      loss: rng.float() / 3.0,
-      repeats: rng.float() / 4.0,
-      lateness: rng.float() / 4.0,
-      max_delay: 1 + rng.below(600),
-    }
+    8 => @weather = draw_storm(edit rng, max_loss: 1.0 / 3.0, max_repeats: 0.25, max_delay: 600)
     else => {
       // The command may lose touch with some controllers partway, or with all but one.
       sender = size + @errands.size
@@ -86,7 +81,7 @@ fn Field.suffer_one(edit self, edit rng: random.Rng, scopes: [Scope]) {
       @run_for(rng.below(2 * @weather.max_delay))
       chance = rng.float()
       for other in 0..size {
-        if other != place and rng.chance(chance) { @cut_links.add((sender, other)) }
+        if other != place and rng.chance(chance) { @cut_link(sender, other) }
       }
     }
   }
@@ -114,7 +109,7 @@ test "no storm undoes a confirmed pause, and afterward the unpaused blocks water
 
   field.recording = none
   field.weather = Weather {}
-  field.cut_links.clear()
+  field.mend_links()
   for place in 0..size {
     field.machines[place].disk.is_broken = false
     if field.machines[place].controller is none { field.power_on(place) }

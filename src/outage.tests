@@ -1,7 +1,7 @@
 // Whose turn it is after the ring has been without a quorum.
 import random
 import ./examples { ring_of }
-import ./field { Field, Packet, Weather, max_lateness }
+import ./field { Field, Packet, Weather, draw_storm, max_lateness }
 import ./message { Message }
 import ./ring { Place, Ring, Span }
 
@@ -60,7 +60,7 @@ test "a block that stays cut off is skipped, and doesn't get that water back" {
   field.partition([2])
   field.lose_everything_for(1000 + each(30_000, 3_600_000))
   field.run_for(8000)
-  field.cut_links.clear()
+  field.mend_links()
   expect field.first_blocks(7) == "ABDEABC"
 }
 
@@ -126,11 +126,11 @@ fn Field.suffer_outage(edit self, edit rng: random.Rng, fates: [Fate], length: I
   @partition(group)
   for place in 0..fates.size {
     if not group.has(place) {
-      for other in 0..fates.size { @cut_links.extend([(place, other), (other, place)]) }
+      for other in 0..fates.size { @break_links([(place, other)]) }
     }
   }
 
-  lasting = @cut_one_way(fates)
+  @cut_one_way(fates)
   until_power = rng.below(length + 1)
   @run_for(until_power)
   for place, fate in fates {
@@ -138,21 +138,18 @@ fn Field.suffer_outage(edit self, edit rng: random.Rng, fates: [Fate], length: I
   }
 
   @run_for(length - until_power)
-  @cut_links = lasting
+  @mend_links()
+  @cut_one_way(fates)
 }
 
-// Cuts the links of the deaf and the mute, and returns them.
-fn Field.cut_one_way(edit self, fates: [Fate]) -> Set<(Place, Place)> {
-  var links = Set<(Place, Place)>()
+// Cuts the links of the deaf and the mute.
+fn Field.cut_one_way(edit self, fates: [Fate]) {
   for place, fate in fates {
     for other in 0..fates.size {
-      if other != place and fate is :deaf { links.add((other, place)) }
-      if other != place and fate is :mute { links.add((place, other)) }
+      if other != place and fate is :deaf { @cut_link(other, place) }
+      if other != place and fate is :mute { @cut_link(place, other) }
     }
   }
-
-  @cut_links.add_all(links)
-  links
 }
 
 // Returns when a quorum can promise the pump, going by README.md and not by the controllers' state.
@@ -194,7 +191,7 @@ test "after any outage, the order goes on from the last to water, and promptly" 
     field.suffer_outage(edit rng, fates, rng.below([10, 40][rng.below(2)] * timeout))
     count = field.waterings.size
     promisable_at = field.promisable_at(fates)
-    field.expect_order_goes_on(in_touch(fates))
+    field.expect_rounds(in_touch(fates))
 
     next = field.waterings[count]
     skipped = field.places_after(holder).find(next.place) else panic("it's in the ring")
@@ -211,14 +208,13 @@ test "a block that's back within a timeout of the others keeps its turn" (seed: 
 
   // The rest of the timeout is for its answer to arrive.
   field.run_for(each(500, 980))
-  field.cut_links.clear()
+  field.mend_links()
   expect field.first_blocks(4) == if is_c_dead { "ABDE" } else { "ABCD" }
 }
 
 test "one broken link costs no block its turn after an outage" {
   var field = near_end_of_b(0)
-  link: (Place, Place) = (each(0..5), each(0..5))
-  field.cut_links.extend([link, (link.1, link.0)])
+  field.break_links([(each(0..5), each(0..5))])
   field.lose_everything_for(each(1300, 2500, 30_000))
   expect field.first_blocks(7) == "ABCDEAB"
 }
@@ -235,7 +231,7 @@ test "an outage at any moment of a handover or a skip leaves the order as it was
 test "a block that goes deaf as it's handed the token gives its promises back" {
   var field = near_end_of_b(0)
   while field.machines[2].controller?.activity is not some(:asking(_, _)) { field.run_for(1) }
-  for other in 0..5 { field.cut_links.add((other, 2)) }
+  for other in 0..5 { field.cut_link(other, 2) }
   deaf_at = field.now
   expect field.first_blocks(6) == "ABDEAB"
   expect field.waterings[2].opened_at - deaf_at <= 4000
@@ -246,7 +242,7 @@ test "a next block whose link keeps dropping out doesn't stop the others" {
   field.lose_everything_for(30_000)
   down_for = each(500, 1100, 1700, 1900, 2100, 3000)
   for _ in 0..10 {
-    field.cut_links.clear()
+    field.mend_links()
     field.run_for(450)
     field.partition([2])
     field.run_for(down_for)
@@ -263,7 +259,8 @@ test "nor does it stop a block behind it that can't hear it" {
   up_for = each(1600, 1900, 2500)
   down_for = each(2650, 3550)
   for _ in 0..5 {
-    field.cut_links = Set.of([(4, 5), (5, 4)])
+    field.mend_links()
+    field.break_links([(4, 5)])
     field.run_for(up_for)
     field.partition([4])
     field.run_for(down_for)
@@ -290,7 +287,7 @@ test "nor does the order go back to a block that it had skipped" {
   var field = near_end_of_b(each(0..4))
   field.partition([2])
   field.open_unheard(3)
-  field.cut_links.clear()
+  field.mend_links()
   match each(Fate.unharmed, :restarted, :dead) {
     :restarted => field.power_on(3)
     :dead => field.power_off(3)
@@ -323,8 +320,8 @@ test "a block that remembers a turn from before a power cut doesn't set the orde
   field.run_until_opens(1 + rng.below(3))
   field.run_for([100 + rng.below(9000), 10_000 + rng.below(500)][rng.below(2)])
   if rng.chance(0.5) { field.lose_everything_for(rng.below(60_000)) }
-  field.cut_links.clear()
-  field.expect_order_goes_on([0, 1, 2, 3, 4])
+  field.mend_links()
+  field.expect_rounds([0, 1, 2, 3, 4])
 }
 
 // Freezes E during its lease, and restarts the others, who begin again from A.
@@ -351,7 +348,7 @@ test "nor does one that thaws at any other moment" (seed: Int) {
   frozen_for = [near_handover, rng.below(70_000)][rng.below(2)]
   var field = forgotten_while_e_is_frozen(seed, frozen_for)
   field.run_for(frozen_for)
-  field.expect_order_goes_on([0, 1, 2, 3, 4])
+  field.expect_rounds([0, 1, 2, 3, 4])
 }
 
 test "no message from before a power cut changes the order while a valve is open" (seed: Int) {
@@ -378,7 +375,7 @@ test "no message from before a power cut changes the order while a valve is open
       replayed.in_flight.push(Packet { ..late, to, arrives_at: field.now })
     }
 
-    replayed.expect_order_goes_on([0, 1, 2, 3])
+    replayed.expect_rounds([0, 1, 2, 3])
   }
 }
 
@@ -391,15 +388,10 @@ test "whatever storm came before an outage, the order goes on after it" (seed: I
   for _ in 0..15 {
     place = rng.below(size)
     match rng.below(6) {
-      0 => field.cut_links.add((place, rng.below(size)))
+      0 => field.cut_link(place, rng.below(size))
       1 => field.partition([place, rng.below(size)])
-      2 | 3 => field.cut_links.clear()
-      else => field.weather = Weather {
-        loss: rng.float() / 2.0,
-        repeats: rng.float() / 2.0,
-        lateness: rng.float() / 4.0,
-        max_delay: 1 + rng.below(1000),
-      }
+      2 | 3 => field.mend_links()
+      else => field.weather = draw_storm(edit rng)
     }
 
     field.run_for(rng.below(15_000))
@@ -407,10 +399,10 @@ test "whatever storm came before an outage, the order goes on after it" (seed: I
 
   field.lose_everything_for(max_lateness + 15_000)
   field.weather = Weather { max_delay: 1 + rng.below(480) }
-  field.cut_links.clear()
+  field.mend_links()
   count = field.waterings.size
   back_at = field.now
-  field.expect_order_goes_on(field.places_after(0))
+  field.expect_rounds(field.places_after(0))
   expect field.waterings[count].opened_at - back_at <= 3000
 }
 
@@ -431,7 +423,7 @@ test "a block that's back at the end of its timeout doesn't have to race the nex
   var field = near_end_of_b(0)
   field.partition([2])
   field.run_for(1990)
-  field.cut_links.clear()
+  field.mend_links()
 
   // Only its own messages are slow.
   for _ in 0..300 {
@@ -476,7 +468,7 @@ test "a crowd of blocks that can't hear takes no longer to skip than dead ones" 
   field.run_for(500)
   skipped = each(1, 7, 8, 10)
   fates = List.filled_by(24, place => if 2 <= place < 2 + skipped { Fate.deaf } else { :unharmed })
-  _ = field.cut_one_way(fates)
+  field.cut_one_way(fates)
   field.lose_everything_for(20_000 + 200 * each(0..5))
   back_at = field.now
   field.run_until_count(3)
@@ -495,9 +487,10 @@ fn check_broken_links(seed: Int, draws_leases: Bool) {
     if draws_leases { field.restart_all() }
     for place in 0..size {
       for other in 0..place {
-        if rng.chance(0.3) { field.cut_links.extend([(place, other), (other, place)]) }
+        if rng.chance(0.3) { field.break_links([(place, other)]) }
         if rng.chance(0.1) {
-          field.cut_links.add([(place, other), (other, place)][rng.below(2)])
+          (from, to) = [(place, other), (other, place)][rng.below(2)]
+          field.cut_link(from, to)
         }
       }
     }
@@ -505,7 +498,7 @@ fn check_broken_links(seed: Int, draws_leases: Bool) {
     live = field.reaching_a_quorum()
     if live.is_empty() { continue }
     field.run_until_count(1)
-    field.expect_order_goes_on(live)
+    field.expect_rounds(live)
   }
 }
 

@@ -4,19 +4,6 @@ import ./examples { ring_of }
 import ./field { Field, draw_lease }
 import ./ring { Span }
 
-// Expects two rounds in order, with the pump hardly idle and each valve open for just this long.
-fn Field.expect_rounds_of(edit self, leases: [Span]) {
-  @run_until_opens(0)
-  first = @waterings.size - 1
-  _ = @next_to_water(2 * leases.size)
-  for at in first..first + 2 * leases.size {
-    watering = @waterings[at]
-    shut_at = watering.opened_at + leases[watering.place]
-    expect watering.place == (at - first) % leases.size and watering.shut_at == shut_at
-    expect @waterings[at + 1].opened_at - shut_at < 250
-  }
-}
-
 test "each block waters for its own lease if it has one, and otherwise for the file's" (seed: Int) {
   var rng = random.new(seed)
   var leases: List<Span> = List.filled_by(1 + rng.below(6), _ => 1 + rng.below(8000))
@@ -32,7 +19,14 @@ test "each block waters for its own lease if it has one, and otherwise for the f
     field.power_on(place, own_lease: lease)
   }
 
-  field.expect_rounds_of(leases)
+  field.run_until_opens(0)
+  first = field.waterings.size - 1
+  field.expect_rounds(field.places_after(0), rounds: 2)
+  for at in first..first + 2 * leases.size {
+    watering = field.waterings[at]
+    shut_at = watering.opened_at + leases[watering.place]
+    expect watering.shut_at == shut_at and field.waterings[at + 1].opened_at - shut_at < 250
+  }
 }
 
 // The field checks that the margin is waited out too.

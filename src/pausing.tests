@@ -116,7 +116,7 @@ fn Field.agrees_on(self, pauses: Pauses) -> Bool {
 test "controllers that heard different orders come to agree, even along a line" (seed: Int) {
   var field = early_in_second_lease(seed)
   for place in 0..5 {
-    for other in place + 2..5 { field.cut_links.extend([(place, other), (other, place)]) }
+    for other in place + 2..5 { field.break_links([(place, other)]) }
   }
 
   field.tell(0, :block(4), 1)

@@ -51,10 +51,6 @@ fn Field.start(edit self, machine: Place, file: Size) {
   @power_on(machine, clock_percent: 99 + @rng.below(3), file: file)
 }
 
-fn RingFile.is_quorum(self, side: [Place]) -> Bool {
-  2 * side.size > @machines.size or (2 * side.size == @machines.size and side.has(@machines[0]))
-}
-
 // Returns a field, and for each file the machines that are to run it, which are a quorum.
 fn draw_two_quorums(edit rng: random.Rng) -> (Field, List<List<Place>>) {
   loop {
@@ -198,14 +194,6 @@ test "nor if a side that's holding off is played a recording of itself watering"
   }
 }
 
-// Expects just these machines to water, in the file's order, for two rounds.
-fn Field.expect_rounds(edit self, file: Size, side: [Place]) {
-  round = @files[file].machines.filter(machine => side.has(machine))
-  order = @next_to_water(2 * round.size)
-  first = round.find(order[0]) else panic("another side watered")
-  expect order == (round + round + round)[first..].first_items(order.size)
-}
-
 test "once one file's controllers are updated or stopped, the rest water, and promptly" (
   seed: Int,
 ) {
@@ -237,7 +225,8 @@ test "once one file's controllers are updated or stopped, the rest water, and pr
     expect field.now <= limit
 
     field.run_for(max(limit - field.now, 0))
-    field.expect_rounds(kept, sides[kept])
+    expect sides[kept].has(field.next_to_water(1)[0])
+    field.expect_rounds(sides[kept], rounds: 2, file: kept)
   }
 }
 
@@ -249,7 +238,8 @@ test "controllers that are too few for a quorum never hold the others off" (seed
     rng.shuffle(edit sides[few])
     while field.files[few].is_quorum(sides[few]) { _ = sides[few].pop() }
     field.start_in_turn(edit rng, sides)
-    field.expect_rounds(1 - few, sides[1 - few])
+    expect sides[1 - few].has(field.next_to_water(1)[0])
+    field.expect_rounds(sides[1 - few], rounds: 2, file: 1 - few)
     expect field.waterings.all(watering => watering.file != few)
     expect sides[1 - few].all(machine => field.machines[machine].controller?.truce.held_until == 0)
   }
@@ -272,6 +262,6 @@ test "a side that's watering keeps the pump, and all of the other side holds off
     expect sides[1 - first].all(machine => field.is_holding_off(machine))
   }
 
-  field.expect_rounds(first, sides[first])
+  field.expect_rounds(sides[first], rounds: 2, file: first)
   expect field.waterings.all(watering => watering.file == first)
 }
