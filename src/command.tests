@@ -104,7 +104,7 @@ test "a pause isn't confirmed while promises that are on their way could open th
   }
 
   field.partition([1])
-  field.cut_link(5, 1)
+  field.cut_command_link(0, 1)
   expect field.give_order(:block(1), :pause) == :confirmed([1])
   expect field.order_since(0) == [0, 1]
 }

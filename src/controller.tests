@@ -12,7 +12,7 @@ test "the blocks water in order, each for its lease, with the pump hardly idle" 
   expect field.order_since(0) == [0, 1, 2, 3, 0, 1, 2, 3, 0]
   for at in 0..8 {
     watering = field.waterings[at]
-    shut_at = watering.opened_at + field.ring.blocks[watering.place].lease
+    shut_at = watering.opened_at + field.ring.blocks[watering.machine].lease
     expect watering.turn == at + 1 and watering.shut_at == shut_at
     expect field.waterings[at + 1].opened_at - shut_at < 250
   }
@@ -220,7 +220,7 @@ test "no storm opens two valves, and afterward the ring recovers" (seed: Int) {
 
   field.run_for(max_lateness + 30_000)
   field.run_until_opens(0)
-  field.expect_rounds(field.places_after(0), rounds: 3)
+  field.expect_rounds(field.line_after(0), rounds: 3)
 }
 
 test "no message that fits the ring makes a controller panic" (steps: List<(u8, Message, u16)>) {

@@ -2,9 +2,9 @@
 import random
 import ./command { Wish }
 import ./examples { ring_of }
-import ./field { Field, Packet }
+import ./field { Field, MachineId, Node, Packet }
 import ./pauses { Scope }
-import ./ring { Place, Ring, Span }
+import ./ring { Ring, Span }
 
 const a = 0
 const b = 1
@@ -47,19 +47,21 @@ fn draw_field(edit rng: random.Rng, size: Size, share_broken: F64) -> Field {
 
 type Upset = frozen | delayed | restarted | paused | ring_paused | held_off
 
-fn Field.begin_upset(edit self, upset: Upset, place: Place, time: Int) {
+fn Field.begin_upset(edit self, upset: Upset, place: MachineId, time: Int) {
   match upset {
     :frozen => @freeze(place, time)
     :delayed => @machines[place].delayed_until = @now + time
     :restarted => @power_off(place)
     :paused => expect @give_order(:block(place), :pause) is :confirmed(_)
     :ring_paused => expect @give_order(:ring, :pause) is :confirmed(_)
-    :held_off =>
-      @replay([Packet { arrives_at: 0, from: place, to: place, file: 1, message: :notice }], 0)
+    :held_off => {
+      node = Node.machine(place)
+      @replay([Packet { arrives_at: 0, from: node, to: node, file: 1, message: :notice }], 0)
+    }
   }
 }
 
-fn Field.end_upset(edit self, upset: Upset, place: Place) {
+fn Field.end_upset(edit self, upset: Upset, place: MachineId) {
   match upset {
     :restarted => @power_on(place)
     :paused => expect @give_order(:block(place), :resume) is :confirmed(_)
@@ -91,12 +93,12 @@ test "whoever was upset earlier, every block that can reach a quorum waters in o
 
 // Expects a round of just these blocks, with the pump never idle for longer than README.md says. A
 // quorum is free from `free_at`, unless it has promised the pump since.
-fn Field.expect_prompt_round(edit self, live: [Place], free_at: Int) {
+fn Field.expect_prompt_round(edit self, live: [MachineId], free_at: Int) {
   count = @waterings.size
   @expect_rounds(live)
   for at in count..@waterings.size {
     (last, next) = (@waterings[at - 1], @waterings[at])
-    skipped = (next.place - last.place - 1).floor_mod(@ring.size())
+    skipped = (next.machine - last.machine - 1).floor_mod(@ring.size())
     expect next.opened_at - max(free_at, last.reserved_until) <= (3 + skipped) * @ring.timeout
   }
 }
@@ -105,7 +107,7 @@ test "whoever is paused, blocks that restart water as soon as the others can pro
   var rng = random.new(seed)
   for _ in 0..10 {
     size = 3 + rng.below(5)
-    var places: List<Place> = List.filled_by(size, place => place)
+    var places: List<MachineId> = List.filled_by(size, place => place)
     rng.shuffle(edit places)
     restarted = places.split_off(size / 2 + 1)
     paused = places.filter(_ => rng.chance(0.8))
@@ -158,11 +160,16 @@ test "a block that read the holder's messages late is still next when the holder
 
 // Runs to the end of a turn in which the holder loses power, and returns who waters next. From now
 // until some moment of that lease, one block is upset.
-fn Field.next_after_upset(edit self, holder: Place, upset: Upset, place: Place) -> Place {
+fn Field.next_after_upset(
+  edit self,
+  holder: MachineId,
+  upset: Upset,
+  place: MachineId,
+) -> MachineId {
   lease = @ring.blocks[holder].lease
   back_at = @now + @rng.below(lease)
   @begin_upset(upset, place, back_at - @now)
-  if @waterings.last()?.place != holder { @run_until_opens(holder) }
+  if @waterings.last()?.machine != holder { @run_until_opens(holder) }
   dies_at = @now + @rng.below(lease)
   for time in [back_at, dies_at].sorted() {
     @run_for(max(time - @now, 0))
@@ -180,7 +187,7 @@ test "whoever was upset during a lease, the token that dies with it goes to the 
   for _ in 0..10 {
     var field = draw_field(edit rng, 4 + rng.below(4), [0.0, 0.2][rng.below(2)])
     holder = rng.choice(field.reaching_a_quorum()) else panic("two can")
-    line = field.places_after(holder).filter(place => place != holder)
+    line = field.line_after(holder).filter(place => place != holder)
     next = line.first_where(place => field.reaches_a_quorum(place, absent: [holder])) else continue
     (upset, place) = ([Upset.frozen, :delayed, :restarted][rng.below(3)], line[rng.below(2)])
 
@@ -220,7 +227,7 @@ test "no pause that's over before a block is due costs it even one turn" (seed: 
     field.run_until_count(field.waterings.size + live.size)
     order = field.order_since(0)
     for at in 1..order.size {
-      expect field.places_after(order[at - 1]).first_where(each => live.has(each)) == order[at]
+      expect field.line_after(order[at - 1]).first_where(each => live.has(each)) == order[at]
     }
   }
 }
@@ -236,5 +243,5 @@ test "a pause that cuts a lease short leaves the next block its turn, though a v
   scope = each(Scope.ring, :block(a))
   for wish in Wish.all { expect field.give_order(scope, wish) == :confirmed([]) }
   field.run_until_count(count + 1)
-  expect field.waterings[count].place == b
+  expect field.waterings[count].machine == b
 }

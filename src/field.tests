@@ -9,10 +9,16 @@ import ./message { Message, Order, Turn }
 import ./pauses { Level, Pauses, Scope }
 import ./ring { Place, Ring, Span }
 
-// A machine is known by its place in the field's first file, which lists them all.
+// The first ring file lists every machine, and they're numbered in its order. A block's Place in
+// any other file may be another number.
+pub type MachineId = Size
+
+// What sends and receives packets. Commands are numbered in the order that they began.
+pub type Node = machine(MachineId) | command(Size)
+
 pub data RingFile {
   ring: Ring,
-  machines: List<Place>,  // of each block
+  machines: List<MachineId>,  // of each block
   // For what's sent to a machine that isn't running this file, if the field's weather isn't.
   weather_abroad: Weather? = none,
 }
@@ -37,10 +43,10 @@ pub data Machine {
   thaws_at: Int = 0,  // It does nothing until then, though its clock and its valve's timer run.
 }
 
-pub data Packet { arrives_at: Int, from: Place, to: Place, file: Size, message: Message }
+pub data Packet { arrives_at: Int, from: Node, to: Node, file: Size, message: Message }
 
 pub data Watering {
-  place: Place,
+  machine: MachineId,
   file: Size,
   lease: Span,
   turn: Turn,
@@ -74,7 +80,7 @@ pub fn draw_storm(
   }
 }
 
-// A run of the grower's command. They have the places after the machines', in the order they began.
+// A run of the grower's command.
 pub data Errand { command: Command, began_at: Int, outcome: Outcome? = none, ended_at: Int? = none }
 
 pub data Field {
@@ -86,7 +92,7 @@ pub data Field {
   date_at_start: Moment = Moment.from_seconds(1_800_000_000),  // on the grower's machine
   draws_leases: Bool = false,  // whether a controller that starts may get a lease of its own
   weather: Weather = Weather {},
-  cut_links: Set<(Place, Place)> = Set(),
+  cut_links: Set<(Node, Node)> = Set(),
   in_flight: List<Packet> = [],
   waterings: List<Watering> = [],
   errands: List<Errand> = [],
@@ -101,19 +107,19 @@ pub fn Field.new(ring: Ring, seed: Int = 0) -> Field {
   file = RingFile { ring, machines: List.filled_by(ring.size(), i => i) }
   machines = List.filled(ring.size(), Machine {})
   var field = Field { ring, files: [file], machines, rng: random.new(seed) }
-  for place in 0..ring.size() { field.power_on(place) }
+  for id in 0..ring.size() { field.power_on(id) }
   field
 }
 
 pub fn Field.power_on(
   edit self,
-  place: Place,
+  id: MachineId,
   clock_percent: Int = 100,
   file: Size = 0,
   own_lease: Span? = none,
 ) {
-  @power_off(place)
-  disk = copy @machines[place].disk
+  @power_off(id)
+  disk = copy @machines[id].disk
   given = @files[file]
   lease: Span? = if @draws_leases and @rng.chance(0.7) {
     draw_lease(edit @rng, given.ring)
@@ -121,8 +127,8 @@ pub fn Field.power_on(
     own_lease
   }
 
-  controller = Controller(given.ring, given.place_of(place), @rng.next(), disk.state, lease)
-  @machines[place] = Machine {
+  controller = Controller(given.ring, given.place_of(id), @rng.next(), disk.state, lease)
+  @machines[id] = Machine {
     controller,
     file,
     own_lease: lease,
@@ -137,47 +143,47 @@ pub fn draw_lease(edit rng: random.Rng, ring: Ring) -> Span {
 }
 
 pub fn Field.restart_all(edit self) {
-  for place in 0..@ring.size() { @power_on(place) }
+  for id in 0..@machines.size { @power_on(id) }
 }
 
 pub fn Field.with_state_files(ring: Ring, seed: Int = 0) -> Field {
   var field = Field(ring, seed)
-  for place in 0..ring.size() { field.give_state_file(place) }
+  for id in 0..ring.size() { field.give_state_file(id) }
   field
 }
 
 // Starts a controller again, with a new state file.
-pub fn Field.give_state_file(edit self, place: Place, file: Size = 0) {
-  @power_off(place)
-  @machines[place].disk.state = State { pauses: Pauses(@files[file].ring), last_watered: 0 }
-  @power_on(place, file: file)
+pub fn Field.give_state_file(edit self, id: MachineId, file: Size = 0) {
+  @power_off(id)
+  @machines[id].disk.state = State { pauses: Pauses(@files[file].ring), last_watered: 0 }
+  @power_on(id, file: file)
 }
 
-fn RingFile.place_of(self, machine: Place) -> Place {
-  @machines.find(machine) else panic("the file lists the machine")
+fn RingFile.place_of(self, id: MachineId) -> Place {
+  @machines.find(id) else panic("the file lists the machine")
 }
 
-pub fn Field.power_off(edit self, place: Place) {
+pub fn Field.power_off(edit self, id: MachineId) {
   // A save that's cut short may or may not have reached the disk.
-  edit machine = @machines[place]
+  edit machine = @machines[id]
   if machine.disk.done_at.take() is not none and @rng.chance(0.5) { machine.write_state() }
   machine.controller = none
   for edit watering in @waterings {
-    if watering.place == place and watering.shut_at is none { watering.shut_at = @now }
+    if watering.machine == id and watering.shut_at is none { watering.shut_at = @now }
   }
 }
 
-pub fn Field.stop(edit self, place: Place) {
-  @drive(place, (edit controller, now) => controller.stop(now))
-  @power_off(place)
+pub fn Field.stop(edit self, id: MachineId) {
+  @drive(id, (edit controller, now) => controller.stop(now))
+  @power_off(id)
 }
 
 // Holds a controller up for this long. What's sent to it meanwhile waits, as in a socket.
-pub fn Field.freeze(edit self, place: Place, time: Int) { @machines[place].thaws_at = @now + time }
+pub fn Field.freeze(edit self, id: MachineId, time: Int) { @machines[id].thaws_at = @now + time }
 
 // Hands an order straight to a controller, if it has power.
-pub fn Field.tell(edit self, place: Place, scope: Scope, level: Level) {
-  @drive(place, (edit controller, now) => {
+pub fn Field.tell(edit self, id: MachineId, scope: Scope, level: Level) {
+  @drive(id, (edit controller, now) => {
     controller.receive(
       0,
       :order(Order { command: 0, run: controller.valve.run, scope, level }),
@@ -187,7 +193,7 @@ pub fn Field.tell(edit self, place: Place, scope: Scope, level: Level) {
 }
 
 pub fn Field.tell_all(edit self, scope: Scope, level: Level) {
-  for place in 0..@ring.size() { @tell(place, scope, level) }
+  for id in 0..@machines.size { @tell(id, scope, level) }
 }
 
 pub fn Field.begin_order(edit self, scope: Scope, wish: Wish) {
@@ -210,8 +216,8 @@ fn Field.run_errand(edit self, number: Size, packet: Packet?) {
   if errand.ended_at is not none { return }
   clock = @now - errand.began_at
   expect clock <= 20 * @ring.timeout
-  if packet is some(heard) and heard.message is :receipt(receipt) {
-    errand.command.hear(heard.from, receipt, clock)
+  if packet is some(Packet { from: :machine(id), message: :receipt(receipt), .. }) {
+    errand.command.hear(@files[0].place_of(id), receipt, clock)
   }
 
   errand.outcome = errand.command.outcome(clock)
@@ -220,16 +226,27 @@ fn Field.run_errand(edit self, number: Size, packet: Packet?) {
     return
   }
 
-  for (to, order) in errand.command.take_orders(clock) {
-    @transmit(@machines.size + number, to, 0, :order(order), @weather)
+  for (place, order) in errand.command.take_orders(clock) {
+    @transmit(:command(number), :machine(@files[0].machines[place]), 0, :order(order), @weather)
   }
 }
 
 // Nothing that the first sends reaches the second.
-pub fn Field.cut_link(edit self, from: Place, to: Place) { @cut_links.add((from, to)) }
+pub fn Field.cut_link(edit self, from: MachineId, to: MachineId) {
+  @cut_links.add((:machine(from), :machine(to)))
+}
+
+// Nothing that this run of the command sends reaches the machine.
+pub fn Field.cut_command_link(edit self, number: Size, to: MachineId) {
+  @cut_links.add((:command(number), :machine(to)))
+}
+
+fn Field.is_cut(self, from: MachineId, to: MachineId) -> Bool {
+  @cut_links.has((:machine(from), :machine(to)))
+}
 
 // Cuts each of these links in both directions.
-pub fn Field.break_links(edit self, links: [(Place, Place)]) {
+pub fn Field.break_links(edit self, links: [(MachineId, MachineId)]) {
   for (one, other) in links {
     @cut_link(one, other)
     @cut_link(other, one)
@@ -237,7 +254,7 @@ pub fn Field.break_links(edit self, links: [(Place, Place)]) {
 }
 
 // Cuts these blocks off from the rest, in both directions.
-pub fn Field.partition(edit self, side: [Place]) {
+pub fn Field.partition(edit self, side: [MachineId]) {
   for inside in side {
     for outside in 0..@machines.size {
       if not side.has(outside) { @break_links([(inside, outside)]) }
@@ -253,14 +270,14 @@ pub fn Field.run_for(edit self, time: Int) {
 }
 
 // Runs until a block opens its valve, which has to happen within ten minutes.
-pub fn Field.run_until_opens(edit self, place: Place) {
+pub fn Field.run_until_opens(edit self, id: MachineId) {
   end = @now + 600_000
   count = @waterings.size
-  while not @waterings[count..].any(watering => watering.place == place) { expect @step(end) }
+  while not @waterings[count..].any(watering => watering.machine == id) { expect @step(end) }
 }
 
 // Runs until there have been this many more waterings, and returns their machines.
-pub fn Field.next_to_water(edit self, count: Size) -> List<Place> {
+pub fn Field.next_to_water(edit self, count: Size) -> List<MachineId> {
   seen = @waterings.size
   end = @now + 600_000
   while @waterings.size < seen + count { expect @step(end) }
@@ -268,8 +285,8 @@ pub fn Field.next_to_water(edit self, count: Size) -> List<Place> {
 }
 
 // Returns the blocks that have opened their valves since then, in order.
-pub fn Field.order_since(self, time: Int) -> List<Place> {
-  @waterings.filter(watering => watering.opened_at >= time).map(watering => watering.place)
+pub fn Field.order_since(self, time: Int) -> List<MachineId> {
+  @waterings.filter(watering => watering.opened_at >= time).map(watering => watering.machine)
 }
 
 pub fn Field.run_until_count(edit self, count: Int) {
@@ -280,26 +297,31 @@ pub fn Field.run_until_count(edit self, count: Int) {
   }
 }
 
-// Returns every place, in the order of their turns after this one's.
-pub fn Field.places_after(self, last: Place) -> List<Place> { @files[0].line_after(last) }
+// Returns every machine, in the order of their turns after this one's.
+pub fn Field.line_after(self, last: MachineId) -> List<MachineId> { @files[0].line_after(last) }
 
-fn RingFile.line_after(self, last: Place) -> List<Place> {
+fn RingFile.line_after(self, last: MachineId) -> List<MachineId> {
   next = @place_of(last) + 1
   @machines[next..] + @machines[..next]
 }
 
 // This says the rule a second time, so it mustn't call the program's.
-pub fn RingFile.is_quorum(self, side: [Place]) -> Bool {
+pub fn RingFile.is_quorum(self, side: [MachineId]) -> Bool {
   2 * side.size > @machines.size or (2 * side.size == @machines.size and side.has(@machines[0]))
 }
 
-pub fn Field.is_quorum(self, side: [Place]) -> Bool { @files[0].is_quorum(side) }
+pub fn Field.is_quorum(self, side: [MachineId]) -> Bool { @files[0].is_quorum(side) }
 
 // Expects just these to water, for this many rounds and one more turn. They go in the file's order,
 // from the one after the last that watered, or else from the first.
-pub fn Field.expect_rounds(edit self, live: [Place], rounds: Size = 1, file: Size = 0) {
+pub fn Field.expect_rounds(edit self, live: [MachineId], rounds: Size = 1, file: Size = 0) {
   listed = copy @files[file].machines
-  line = if @waterings.last() is some(last) { @files[file].line_after(last.place) } else { listed }
+  line = if @waterings.last() is some(last) {
+    @files[file].line_after(last.machine)
+  } else {
+    listed
+  }
+
   round = line.filter(each => live.has(each))
   expect round.size == live.size
   expected = List.filled_by(rounds * round.size + 1, at => round[at % round.size])
@@ -309,20 +331,18 @@ pub fn Field.expect_rounds(edit self, live: [Place], rounds: Size = 1, file: Siz
 }
 
 // Returns whether this block can hear a quorum that has none of the absent, and be heard by it.
-pub fn Field.reaches_a_quorum(self, place: Place, absent: [Place] = []) -> Bool {
-  @is_quorum(@places_after(0).filter(other => {
-    not absent.has(other)
-      and not @cut_links.has((place, other))
-      and not @cut_links.has((other, place))
+pub fn Field.reaches_a_quorum(self, id: MachineId, absent: [MachineId] = []) -> Bool {
+  @is_quorum(@line_after(0).filter(other => {
+    not absent.has(other) and not @is_cut(id, other) and not @is_cut(other, id)
   }))
 }
 
-pub fn Field.reaching_a_quorum(self) -> List<Place> {
-  @places_after(0).filter(place => @reaches_a_quorum(place))
+pub fn Field.reaching_a_quorum(self) -> List<MachineId> {
+  @line_after(0).filter(id => @reaches_a_quorum(id))
 }
 
-pub fn Field.is_holding_off(self, place: Place) -> Bool {
-  machine = @machines[place]
+pub fn Field.is_holding_off(self, id: MachineId) -> Bool {
+  machine = @machines[id]
   machine.controller is some(controller) and controller.truce.is_held(machine.clock(@now))
 }
 
@@ -353,30 +373,42 @@ pub fn Field.step(edit self, end: Int) -> Bool {
 }
 
 fn Field.deliver(edit self, packet: Packet) {
-  if packet.to >= @machines.size { return @run_errand(packet.to - @machines.size, packet) }
-  arrives_at = max(@machines[packet.to].thaws_at, @machines[packet.to].delayed_until)
-  if @now < arrives_at {
-    @schedule(Packet { ..packet, arrives_at })
-    return
-  }
-
-  Packet { from, to, file, message, .. } = packet
-  if file == @machines[to].file and message is :order(order) {
-    @drive(to, (edit controller, now) => controller.receive(0, message, now))
-    if @machines[to].controller?.receipt(order) is some(receipt) {
-      @transmit(to, from, file, :receipt(receipt), @weather)
+  match packet.to {
+    :command(number) => @run_errand(number, packet)
+    :machine(id) => {
+      arrives_at = max(@machines[id].thaws_at, @machines[id].delayed_until)
+      if @now < arrives_at {
+        @schedule(Packet { ..packet, arrives_at })
+      } else {
+        @receive(id, packet)
+      }
     }
-  } else if file == @machines[to].file {
-    if @machines[to].backlog.is_stale(message, @machines[to].clock(@now)) { return }
-    sender = @files[file].place_of(from)
-    @drive(to, (edit controller, now) => controller.receive(sender, message, now))
-  } else {
-    var reply: Message? = none
-    @drive(to, (edit controller, now) => {
-      reply = controller.receive_from_other_ring(message, now)
-    })
+  }
+}
 
-    if reply is some(sent) { @post(to, from, sent) }
+fn Field.receive(edit self, id: MachineId, packet: Packet) {
+  Packet { from, file, message, .. } = packet
+  match from {
+    :command(_) => {
+      :order(order) = message else panic("a command sends only orders")
+      @drive(id, (edit controller, now) => controller.receive(0, message, now))
+      if @machines[id].controller?.receipt(order) is some(receipt) {
+        @transmit(:machine(id), from, file, :receipt(receipt), @weather)
+      }
+    }
+    :machine(sender) if file == @machines[id].file => {
+      if @machines[id].backlog.is_stale(message, @machines[id].clock(@now)) { return }
+      place = @files[file].place_of(sender)
+      @drive(id, (edit controller, now) => controller.receive(place, message, now))
+    }
+    :machine(sender) => {
+      var reply: Message? = none
+      @drive(id, (edit controller, now) => {
+        reply = controller.receive_from_other_ring(message, now)
+      })
+
+      if reply is some(sent) { @post(id, sender, sent) }
+    }
   }
 }
 
@@ -403,9 +435,9 @@ fn Machine.finish_save(edit self, now: Int) {
 }
 
 // Calls a controller that has power, and carries out its actions.
-fn Field.drive(edit self, place: Place, call: fn(edit Controller, Int)) {
-  listed = copy @files[@machines[place].file].machines
-  edit machine = @machines[place]
+fn Field.drive(edit self, id: MachineId, call: fn(edit Controller, Int)) {
+  listed = copy @files[@machines[id].file].machines
+  edit machine = @machines[id]
   clock = machine.clock(@now)
   edit controller = machine.controller else return
   machine.backlog.note_waking(controller.ring, clock)
@@ -413,29 +445,22 @@ fn Field.drive(edit self, place: Place, call: fn(edit Controller, Int)) {
   if controller.begin_save(clock) is not none { machine.disk.done_at = @now + machine.disk.delay }
   for action in controller.take_actions() {
     match action {
-      :send(to, message) => @post(place, listed[to], message)
-      :broadcast(message) => for to in listed { @post(place, to, message) }
-      :valve_opened(turn, _) => @record_opening(place, turn)
-      :valve_shut(_, _) => @record_shutting(place)
+      :send(to, message) => @post(id, listed[to], message)
+      :broadcast(message) => for to in listed { @post(id, to, message) }
+      :valve_opened(turn, _) => @record_opening(id, turn)
+      :valve_shut(_, _) => @record_shutting(id)
     }
   }
 }
 
-fn Field.post(edit self, from: Place, to: Place, message: Message) {
+fn Field.post(edit self, from: MachineId, to: MachineId, message: Message) {
   file = @machines[from].file
   is_abroad = @machines[to].controller is none or @machines[to].file != file
   weather = if is_abroad { @files[file].weather_abroad else @weather } else { @weather }
-  @transmit(from, to, file, message, weather)
+  @transmit(:machine(from), :machine(to), file, message, weather)
 }
 
-fn Field.transmit(
-  edit self,
-  from: Place,
-  to: Place,
-  file: Size,
-  message: Message,
-  weather: Weather,
-) {
+fn Field.transmit(edit self, from: Node, to: Node, file: Size, message: Message, weather: Weather) {
   @sent += 1
   if edit @recording is some(recorded) {
     recorded.push(Packet { arrives_at: @now, from, to, file, message })
@@ -465,35 +490,35 @@ fn Field.schedule(edit self, packet: Packet) {
 
 // Returns whether the valve's own timer has shut it, while its controller was frozen.
 fn Field.shut_while_frozen(self, watering: Watering) -> Bool {
-  machine = @machines[watering.place]
+  machine = @machines[watering.machine]
   lease_end = machine.clock(watering.opened_at) + watering.lease
   @now <= machine.thaws_at and machine.clock(@now) >= lease_end
 }
 
-fn Field.record_opening(edit self, place: Place, turn: Turn) {
+fn Field.record_opening(edit self, id: MachineId, turn: Turn) {
   if @waterings.last() is some(previous) {
     expect previous.shut_at is not none or @shut_while_frozen(previous)
   }
 
-  file = @machines[place].file
+  file = @machines[id].file
   if @waterings.last_where(each => each.file == file) is some(previous) {
     expect @now >= previous.reserved_until
   }
 
   // A controller never uses a turn again, or goes back to an earlier one, while it has power.
-  started_at = @machines[place].started_at
+  started_at = @machines[id].started_at
   expect @waterings.all(earlier => {
-    earlier.place != place or earlier.opened_at <= started_at or earlier.turn < turn
+    earlier.machine != id or earlier.opened_at <= started_at or earlier.turn < turn
   })
 
   ring = @files[file].ring
-  lease = @machines[place].own_lease else ring.blocks[@files[file].place_of(place)].lease
+  lease = @machines[id].own_lease else ring.blocks[@files[file].place_of(id)].lease
   reserved_until = @now + lease + ring.margin
-  @waterings.push(Watering { place, file, lease, turn, opened_at: @now, reserved_until })
+  @waterings.push(Watering { machine: id, file, lease, turn, opened_at: @now, reserved_until })
 }
 
-fn Field.record_shutting(edit self, place: Place) {
-  at = @waterings.find_last_where(each => each.place == place) else panic("it never opened")
+fn Field.record_shutting(edit self, id: MachineId) {
+  at = @waterings.find_last_where(each => each.machine == id) else panic("it never opened")
   is_reported_late = @shut_while_frozen(@waterings[at])
   edit watering = @waterings[at]
   expect watering.shut_at is none
@@ -502,7 +527,7 @@ fn Field.record_shutting(edit self, place: Place) {
   if is_reported_late { return }
 
   // It shut at the first step at which its own clock showed that the lease was over, or sooner.
-  machine = @machines[place]
+  machine = @machines[id]
   expect at == @waterings.size - 1
   expect machine.clock(@now - 1) < machine.clock(watering.opened_at) + watering.lease
 }

@@ -2,10 +2,10 @@
 import random
 import ./command { Wish }
 import ./examples { ring_of }
-import ./field { Field, Weather, draw_storm, max_lateness }
+import ./field { Field, MachineId, Weather, draw_storm, max_lateness }
 import ./keeper { State }
 import ./pauses { Scope }
-import ./ring { Place, Ring, Span }
+import ./ring { Ring, Span }
 
 // Goes by what the commands said and the valves did, and not by any level.
 fn Field.expect_pauses_held(self) {
@@ -20,7 +20,7 @@ fn Field.expect_pauses_held(self) {
     })
 
     for watering in @waterings {
-      if scope is :ring or scope == :block(watering.place) {
+      if scope is :ring or scope == :block(watering.machine) {
         expect not (confirmed_at <= watering.opened_at <= (resume?.began_at else @now))
       }
     }
@@ -73,7 +73,7 @@ fn Field.suffer_one(edit self, edit rng: random.Rng, scopes: [Scope]) {
     8 => @weather = draw_storm(edit rng, max_loss: 1.0 / 3.0, max_repeats: 0.25, max_delay: 600)
     else => {
       // The command may lose touch with some controllers partway, or with all but one.
-      sender = size + @errands.size
+      number = @errands.size
 
       // With one ring file and the state files kept, its date doesn't have to be right.
       @date_at_start = Moment.from_seconds([-1000, 1_800_000_000, 500_000_000_000][rng.below(3)])
@@ -81,7 +81,7 @@ fn Field.suffer_one(edit self, edit rng: random.Rng, scopes: [Scope]) {
       @run_for(rng.below(2 * @weather.max_delay))
       chance = rng.float()
       for other in 0..size {
-        if other != place and rng.chance(chance) { @cut_link(sender, other) }
+        if other != place and rng.chance(chance) { @cut_command_link(number, other) }
       }
     }
   }
@@ -121,7 +121,7 @@ test "no storm undoes a confirmed pause, and afterward the unpaused blocks water
   )
   expect field.give_order(:block(paused), :pause) == :confirmed([])
   expect field.give_order(:ring, :resume) == :confirmed([])
-  round: List<Place> = List.filled_by(size - 1, i => (paused + 1 + i) % size)
+  round: List<MachineId> = List.filled_by(size - 1, i => (paused + 1 + i) % size)
   field.run_until_opens(round[size - 2])
   expect field.next_to_water(2 * round.size) == round + round
   field.expect_pauses_held()
@@ -130,7 +130,7 @@ test "no storm undoes a confirmed pause, and afterward the unpaused blocks water
 // Cuts the power, and starts a quorum. Each state file is kept, lost, or put back from a backup. A
 // block that has just been added is like one whose file was lost.
 fn Field.restart_some_with_any_files(edit self, edit rng: random.Rng, edit backups: List<State?>) {
-  var places: List<Place> = List.filled_by(@ring.size(), place => place)
+  var places: List<MachineId> = List.filled_by(@ring.size(), place => place)
   for place in places {
     @power_off(place)
     match rng.below(4) {

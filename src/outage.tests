@@ -1,9 +1,9 @@
 // Whose turn it is after the ring has been without a quorum.
 import random
 import ./examples { ring_of }
-import ./field { Field, Packet, Weather, draw_storm, max_lateness }
+import ./field { Field, MachineId, Packet, Weather, draw_storm, max_lateness }
 import ./message { Message }
-import ./ring { Place, Ring, Span }
+import ./ring { Ring, Span }
 
 const blackout: Weather = Weather { loss: 1.0 }
 
@@ -46,7 +46,7 @@ test "a block that died in the outage is skipped, which takes one more timeout" 
 
 test "when most controllers lose power and come back, the order goes on" {
   var field = near_end_of_b(each(0..4))
-  places: List<Place> = [each(2, 0), 3, 4]
+  places: List<MachineId> = [each(2, 0), 3, 4]
   for place in places { field.power_off(place) }
   field.run_for(31_000)
   for place in places { field.power_on(place) }
@@ -101,8 +101,8 @@ fn draw_field(edit rng: random.Rng, has_own_leases: Bool) -> Field {
 // What an outage does to a controller. Only the first two are in touch afterward.
 type Fate = unharmed | restarted | dead | deaf | mute
 
-fn in_touch(fates: [Fate]) -> List<Place> {
-  places: List<Place> = List.filled_by(fates.size, i => i)
+fn in_touch(fates: [Fate]) -> List<MachineId> {
+  places: List<MachineId> = List.filled_by(fates.size, i => i)
   places.filter(place => fates[place] is :unharmed | :restarted)
 }
 
@@ -117,7 +117,7 @@ fn Field.draw_fates(self, edit rng: random.Rng) -> List<Fate> {
 // Leaves no quorum in touch for this long. Each controller is alone, or in one group that's too
 // small, or has no power.
 fn Field.suffer_outage(edit self, edit rng: random.Rng, fates: [Fate], length: Int) {
-  var group = List<Place>()
+  var group = List<MachineId>()
   for place, fate in fates {
     if fate is :restarted | :dead { @power_off(place) }
     if rng.chance(0.7) and not @is_quorum(group + [place]) { group.push(place) }
@@ -155,8 +155,8 @@ fn Field.cut_one_way(edit self, fates: [Fate]) {
 // Returns when a quorum can promise the pump, going by README.md and not by the controllers' state.
 fn Field.promisable_at(self, fates: [Fate]) -> Int {
   last = @waterings[@waterings.size - 1]
-  promised = max(last.lease, @ring.blocks[last.place].lease)
-  busy_for = if fates[last.place] is :unharmed {
+  promised = max(last.lease, @ring.blocks[last.machine].lease)
+  busy_for = if fates[last.machine] is :unharmed {
     last.lease
   } else {
     @ring.time_to_outlast(promised)
@@ -194,7 +194,7 @@ test "after any outage, the order goes on from the last to water, and promptly" 
     field.expect_rounds(in_touch(fates))
 
     next = field.waterings[count]
-    skipped = field.places_after(holder).find(next.place) else panic("it's in the ring")
+    skipped = field.line_after(holder).find(next.machine) else panic("it's in the ring")
     expect next.opened_at - promisable_at <= (3 + skipped) * timeout
   }
 }
@@ -270,7 +270,7 @@ test "nor does it stop a block behind it that can't hear it" {
 }
 
 // Runs until a block opens its valve, in an outage that begins just too late to stop it.
-fn Field.open_unheard(edit self, place: Place) {
+fn Field.open_unheard(edit self, place: MachineId) {
   @run_until_opens(place)
   @in_flight.retain(packet => packet.message is not :watering(_, _))
   @lose_everything_for(30_000)
@@ -372,7 +372,7 @@ test "no message from before a power cut changes the order while a valve is open
   for _, late in recorded {
     var replayed = copy field
     for to in 0..4 {
-      replayed.in_flight.push(Packet { ..late, to, arrives_at: field.now })
+      replayed.in_flight.push(Packet { ..late, to: :machine(to), arrives_at: field.now })
     }
 
     replayed.expect_rounds([0, 1, 2, 3])
@@ -402,7 +402,7 @@ test "whatever storm came before an outage, the order goes on after it" (seed: I
   field.mend_links()
   count = field.waterings.size
   back_at = field.now
-  field.expect_rounds(field.places_after(0))
+  field.expect_rounds(field.line_after(0))
   expect field.waterings[count].opened_at - back_at <= 3000
 }
 
@@ -429,7 +429,8 @@ test "a block that's back at the end of its timeout doesn't have to race the nex
   for _ in 0..300 {
     field.run_for(1)
     for edit packet in field.in_flight {
-      if packet.from == 2 and packet.arrives_at < field.waterings[1].reserved_until + 1100 {
+      if packet.from == :machine(2)
+          and packet.arrives_at < field.waterings[1].reserved_until + 1100 {
         packet.arrives_at += 100
       }
     }
@@ -472,7 +473,7 @@ test "a crowd of blocks that can't hear takes no longer to skip than dead ones" 
   field.lose_everything_for(20_000 + 200 * each(0..5))
   back_at = field.now
   field.run_until_count(3)
-  expect field.waterings[2].place == 2 + skipped
+  expect field.waterings[2].machine == 2 + skipped
   expect field.waterings[2].opened_at - back_at <= (3 + skipped) * 1000
 }
 

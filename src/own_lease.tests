@@ -21,10 +21,10 @@ test "each block waters for its own lease if it has one, and otherwise for the f
 
   field.run_until_opens(0)
   first = field.waterings.size - 1
-  field.expect_rounds(field.places_after(0), rounds: 2)
+  field.expect_rounds(field.line_after(0), rounds: 2)
   for at in first..first + 2 * leases.size {
     watering = field.waterings[at]
-    shut_at = watering.opened_at + leases[watering.place]
+    shut_at = watering.opened_at + leases[watering.machine]
     expect watering.shut_at == shut_at and field.waterings[at + 1].opened_at - shut_at < 250
   }
 }
@@ -72,14 +72,14 @@ fn check_changes_of_lease(seed: Int) -> Int {
   var due = 0, shut_at = 0, missed = 0
   for watering in field.waterings {
     // As without --lease, it can miss a turn by being stopped once it has been handed the token.
-    if due == changed and watering.place != changed {
+    if due == changed and watering.machine != changed {
       expect stops.any(time => shut_at <= time <= watering.opened_at)
       due = (due + 1) % 5
       missed += 1
     }
 
-    expect watering.place == due
-    if watering.place != changed {
+    expect watering.machine == due
+    if watering.machine != changed {
       expect watering.shut_at == watering.opened_at + field.ring.blocks[due].lease
     }
 

@@ -2,9 +2,9 @@
 // at every opening that no other valve is open.
 import random
 import ./examples { ring_of }
-import ./field { Field, Packet, RingFile, Weather }
-import ./pauses { Scope }
-import ./ring { Place, Ring, Span }
+import ./field { Field, MachineId, Packet, RingFile, Weather }
+import ./pauses { Level, Scope }
+import ./ring { Ring, Span }
 
 // Its times are from the least that a file may have to a hundred times as much.
 fn draw_ring(edit rng: random.Rng, size: Size) -> Ring {
@@ -47,12 +47,12 @@ fn Ring.time_to_wait_out(self) -> Int { (@timeout + @longest_lease() + @margin) 
 // Returns about how long a ring takes from its start to its first opening.
 fn Ring.time_to_start(self) -> Int { @time_to_wait_out() + 2 * @timeout }
 
-fn Field.start(edit self, machine: Place, file: Size) {
+fn Field.start(edit self, machine: MachineId, file: Size) {
   @power_on(machine, clock_percent: 99 + @rng.below(3), file: file)
 }
 
 // Returns a field, and for each file the machines that are to run it, which are a quorum.
-fn draw_two_quorums(edit rng: random.Rng) -> (Field, List<List<Place>>) {
+fn draw_two_quorums(edit rng: random.Rng) -> (Field, List<List<MachineId>>) {
   loop {
     field = draw_field(edit rng)
     second = field.files[1].machines.filter(_ => rng.chance(0.7))
@@ -64,7 +64,7 @@ fn draw_two_quorums(edit rng: random.Rng) -> (Field, List<List<Place>>) {
 }
 
 // Starts one side and then the other, whichever is drawn.
-fn Field.start_in_turn(edit self, edit rng: random.Rng, sides: [List<Place>]) {
+fn Field.start_in_turn(edit self, edit rng: random.Rng, sides: [List<MachineId>]) {
   first = rng.below(2)
   for file in [first, 1 - first] {
     for machine in sides[file] { @start(machine, file) }
@@ -145,7 +145,7 @@ test "nor if either side is paused and resumed, in whole or in part" (seed: Int)
       :block(rng.below(field.files[file].ring.size()))
     }
 
-    level = u32(2 * number + rng.below(2))
+    level: Level = 2 * number + rng.below(2)
     for machine in sides[file] {
       if rng.chance(0.8) { field.tell(machine, scope, level) }
     }
@@ -174,7 +174,7 @@ test "nor if a side that's holding off is played a recording of itself watering"
   field.power_off(3)
   while field.step(30_000) {
     if field.in_flight.last() is some(next) and next.message is :watering(_, _) | :token(_) {
-      if next.to != 3 { recorded.push(next) }
+      if next.to != :machine(3) { recorded.push(next) }
     }
   }
 
@@ -248,7 +248,7 @@ test "controllers that are too few for a quorum never hold the others off" (seed
 test "a side that's watering keeps the pump, and all of the other side holds off" (seed: Int) {
   var rng = random.new(seed), field = Field(ring_of([3000, 500, 2000, 1, 1000]), seed)
   field.files.push(RingFile { ring: ring_of([1000]), machines: [3] })
-  sides: List<List<Place>> = [[0, 1, 2, 4], [3]]
+  sides: List<List<MachineId>> = [[0, 1, 2, 4], [3]]
   for machine in 0..5 { field.power_off(machine) }
   first = rng.below(2)
   for machine in sides[first] { field.start(machine, first) }
