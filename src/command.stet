@@ -10,9 +10,9 @@
 // heard of. A resume's doesn't, so it ends no pause that's newer than one it was told of.
 import ./message { Order, Receipt }
 import ./pauses { Level, Scope, is_pause }
+import ./quorum { has_quorum }
 import ./ring { Place, Ring, with_drift }
 import ./ticket { Time, Uptime }
-import ./valve { has_quorum }
 
 // This leaves time for the last wait, and to start and end, within twenty.
 const timeouts_until_giving_up = 15
@@ -40,9 +40,11 @@ pub type Command {
 }
   claim @obeyed.size == @obeyed_with_file.size == @saved.size == @ring.blocks.size
   claim if @goal is some(goal) {
-    (goal % 2 == 1) == (@wish is :pause) and has_quorum(@obeyed_with_file, 0)
+    (goal % 2 == 1) == (@wish is :pause) and has_quorum(@obeyed_with_file, each => each >= 0)
   }
-  claim if @saved_at is not none { @goal is some(goal) and has_quorum(@saved, goal) }
+  claim if @saved_at is not none {
+    @goal is some(goal) and has_quorum(@saved, each => each >= goal)
+  }
   claim every method except [hear] {
     identical(self, Command { ..old self, sent: @sent, resend_at: @resend_at })
   }
@@ -111,11 +113,13 @@ pub fn Command.hear(edit self, place: Place, receipt: Receipt, now: Uptime) {
 
   if receipt.storage is :saved { @saved[place] = max(@saved[place], level) }
 
-  if @goal is none and has_quorum(@obeyed_with_file, 0) {
+  if @goal is none and has_quorum(@obeyed_with_file, each => each >= 0) {
     @goal = level_for(@wish, @obeyed.max() else panic("a ring isn't empty"), @date)
   }
 
-  if @saved_at is none and @goal is some(goal) and has_quorum(@saved, goal) { @saved_at = now }
+  if @saved_at is none and @goal is some(goal) and has_quorum(@saved, each => each >= goal) {
+    @saved_at = now
+  }
 }
 
 // Each millisecond since 1970 has a level for a pause, and then one for the resume that ends it.
@@ -132,7 +136,11 @@ fn level_for(wish: Wish, highest: Level, date: Moment) -> Level {
 // hears of that pause, even if it misses the resume, and can get above them both.
 fn Command.level_to_send(self) -> Level {
   goal = @goal else return 0
-  if @wish is :pause or @obeyed.has(goal) or has_quorum(@saved, goal - 1) { goal } else { goal - 1 }
+  if @wish is :pause or @obeyed.has(goal) or has_quorum(@saved, each => each >= goal - 1) {
+    goal
+  } else {
+    goal - 1
+  }
 }
 
 // Returns what's due to be sent, and to whom. An order is repeated until its receipt says that it's
@@ -140,7 +148,8 @@ fn Command.level_to_send(self) -> Level {
 pub fn Command.take_orders(edit self, now: Uptime) -> List<(Place, Order)> {
   // It changes nothing until a quorum with state files has answered.
   claim every sent in result {
-    sent.1.scope == @scope and (sent.1.level == 0 or has_quorum(@obeyed_with_file, 0))
+    sent.1.scope == @scope
+      and (sent.1.level == 0 or has_quorum(@obeyed_with_file, each => each >= 0))
   }
 
   is_resending = now >= @resend_at
@@ -168,7 +177,7 @@ pub fn Command.outcome(self, now: Uptime) -> Outcome? {
   claim if result is some(:confirmed(_)) {
     @goal is some(goal)
       and (@saved.all(level => level >= goal)
-        or (has_quorum(@saved, goal)
+        or (has_quorum(@saved, each => each >= goal)
           and @saved_at is some(time)
           and now > time + 2 * @ring.timeout))
   }

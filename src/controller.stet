@@ -7,12 +7,13 @@ import ./conduct {
 import ./keeper { Keeper, State }
 import ./message { Gossip, Memory, Message, Order, Receipt, Turn }
 import ./pauses { Pauses, is_pause }
+import ./quorum { has_quorum }
 import ./ring { Place, Ring, Span, notice_interval, with_drift }
 import ./roll_call { RollCall }
 import ./ticket { Ticket, Time, Uptime }
 import ./token { Token, owner }
 import ./truce { Truce }
-import ./valve { Valve, has_quorum }
+import ./valve { Valve }
 import ./voter { Voter }
 
 pub type Activity =
@@ -380,7 +381,7 @@ fn Controller.waits_in_vain(self, now: Time) -> Bool {
   now < @token.overdue_at
     and knows_no_holder
     and not @is_paused()
-    and has_quorum(@pauses.blocks.map(level => if is_pause(level) { 1 } else { 0 }), 1)
+    and has_quorum(@pauses.blocks, is_pause)
 }
 
 fn Controller.call_at(self) -> Time {
@@ -465,7 +466,8 @@ fn Controller.start_asking(edit self, now: Time) {
 // Only a block that has a quorum's promises may keep them while it waits to open. The next block
 // may need one of them, and has just its own timeout before it's skipped.
 fn Controller.gives_up_at(self, since: Time) -> Time {
-  @ring.timeout + if has_quorum(@granted, since) { max(since, @opens_from) } else { since }
+  @ring.timeout
+    + if has_quorum(@granted, time => time >= since) { max(since, @opens_from) } else { since }
 }
 
 fn Controller.turn_to_open(self) -> Turn? {

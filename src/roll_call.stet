@@ -1,9 +1,9 @@
 // The wait before a block asks for a pump that wasn't handed to it. The block calls the whole ring
 // again and again, and only the time for which a quorum keeps answering counts. So an outage of any
 // length uses up nobody's timeout, and a block that can't hear or be heard never gets to ask.
+import ./quorum { has_quorum }
 import ./ring { Place, Ring }
 import ./ticket { Time }
-import ./valve { has_quorum }
 
 // After this many timeouts without a quorum, the count starts again. A shorter gap only pauses it,
 // or it might never finish on a network that loses many messages.
@@ -60,7 +60,8 @@ pub fn RollCall.hear_answer(
 ) -> Bool {
   // Time counts only when a quorum has answered, and never more of it than has gone by.
   claim if result {
-    has_quorum(@answered, @confirmed) and @counted - old @counted <= @confirmed - old @confirmed
+    has_quorum(@answered, time => time >= @confirmed)
+      and @counted - old @counted <= @confirmed - old @confirmed
   } else {
     @counted == old @counted
   }
@@ -69,8 +70,8 @@ pub fn RollCall.hear_answer(
 
   // An older call says nothing about who is in touch now.
   earliest = max(@confirmed + 1, now - ring.timeout)
-  confirmed = @answered.filter(time => time >= earliest and has_quorum(@answered, time)).max()
-    else return false
+  confirmed =
+    @answered.filter(time => time >= earliest and @is_answered_since(time)).max() else return false
   gap = confirmed - @confirmed
   @confirmed = confirmed
   @is_backed = true
@@ -83,4 +84,9 @@ pub fn RollCall.hear_answer(
   }
 
   true
+}
+
+// Returns whether a quorum has answered calls that were made at this time or later.
+fn RollCall.is_answered_since(self, time: Time) -> Bool {
+  has_quorum(@answered, called_at => called_at >= time)
 }

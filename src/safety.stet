@@ -6,7 +6,7 @@
 // number of times or never. installation.stet carries the proof over to whole controllers.
 import ./ring { Place, Ring, Span }
 import ./ticket { Ticket, Time }
-import ./valve { Valve, has_quorum }
+import ./valve { Valve, is_covered }
 import ./voter { Voter }
 
 pub data Promise { voter: Place, request: Ticket }
@@ -79,7 +79,7 @@ pub type Vineyard {
     }
   }
   claim every _, valve in @valves {
-    if valve.lease_end is some(end) { end > 0 and has_quorum(valve.covered_until, end) }
+    if valve.lease_end is some(end) { end > 0 and is_covered(valve.covered_until, end) }
   }
 
 pub fn reading(clock: Size) -> Time { clock / 1000 }
@@ -261,6 +261,6 @@ pub proof fn one_valve_at_a_time(vineyard: Vineyard, a: u64, b: u64) {
 
 // Any two quorums share a voter, who can only have promised the pump to one of them.
 proof fn quorums_overlap(a: [Time], a_end: Time, b: [Time], b_end: Time) {
-  require a.size == b.size and a.size <= 256 and has_quorum(a, a_end) and has_quorum(b, b_end)
+  require a.size == b.size and a.size <= 256 and is_covered(a, a_end) and is_covered(b, b_end)
   claim any voter in 0..a.size { a[voter] >= a_end and b[voter] >= b_end }
 }

@@ -1,5 +1,6 @@
 // The simulated valve, and its interlock. It opens only with promises from a quorum, and shuts by
 // its own timer, so it's shut on time even if the controller is held up.
+import ./quorum { has_quorum }
 import ./ring { Place, Ring, Span }
 import ./ticket { Ticket, Time }
 
@@ -57,26 +58,18 @@ pub fn Valve.hear_promise(edit self, ring: Ring, voter: Place, request: Ticket) 
   @covered_until[voter] = max(@covered_until[voter], end)
 }
 
-// A quorum is more than half of the ring, or exactly half with the first block, so any two overlap.
-pub fn has_quorum(covered_until: [Time], end: Time) -> Bool {
-  claim result == {
-    twice = 2 * covered_until.count(until => until >= end)
-    twice > covered_until.size
-      or (twice == covered_until.size and (covered_until.first() is some(first) and first >= end))
-  }
-
-  in_favor = covered_until.count(until => until >= end)
-  against = covered_until.size - in_favor
-  in_favor > against or (in_favor == against and in_favor > 0 and covered_until[0] >= end)
+// Returns whether a quorum's promises let a valve be open until this time.
+pub fn is_covered(covered_until: [Time], end: Time) -> Bool {
+  has_quorum(covered_until, until => until >= end)
 }
 
 pub fn Valve.could_open(self, ring: Ring, now: Time) -> Bool {
-  has_quorum(@covered_until, now + @lease(ring))
+  is_covered(@covered_until, now + @lease(ring))
 }
 
 // Opens the valve if a quorum's promises cover a whole lease from now, and returns whether it did.
 pub fn Valve.try_open(edit self, ring: Ring, now: Time) -> Bool {
-  claim result == (old @lease_end is none and has_quorum(@covered_until, now + @lease(ring)))
+  claim result == (old @lease_end is none and is_covered(@covered_until, now + @lease(ring)))
 
   // A lease is exactly as long as the grower set, and is never extended.
   claim if result { old @lease_end is none and @lease_end == now + @lease(ring) }
@@ -84,7 +77,7 @@ pub fn Valve.try_open(edit self, ring: Ring, now: Time) -> Bool {
   claim if not result { @lease_end == old @lease_end }
 
   end = now + @lease(ring)
-  if @lease_end is not none or not has_quorum(@covered_until, end) { return false }
+  if @lease_end is not none or not is_covered(@covered_until, end) { return false }
   @lease_end = end
   true
 }

@@ -9,18 +9,6 @@ fn promised_by(voters: [Place]) -> Valve {
   valve
 }
 
-test has_quorum {
-  [9], 9          => true
-  [8], 9          => false
-  [9, 0], 9       => true
-  [0, 9], 9       => false
-  [9, 0, 0], 9    => false
-  [0, 9, 9], 9    => true
-  [9, 0, 0, 9], 9 => true
-  [0, 9, 0, 9], 9 => false
-  [0, 9, 9, 9], 9 => true
-}
-
 test "a quorum opens the valve for its whole lease, and it shuts by itself" {
   var valve = promised_by([0, 2])
   expect not valve.is_open(150)
