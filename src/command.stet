@@ -4,12 +4,9 @@
 // It first sends level 0, which changes nothing, to learn each controller's run and level. Once a
 // quorum with state files has answered, it picks the order's level, and sends that until it's
 // saved.
-//
-// A quorum knows of the last order only if the ring file and the state files have been kept. So a
-// pause's level also goes by its date, which puts it above older orders that nobody in touch has
-// heard of. A resume's doesn't, so it ends no pause that's newer than one it was told of.
+import ./level { Level, pause_after, pause_ended_by, resume_after }
 import ./message { Order, Receipt }
-import ./pauses { Level, Scope, is_pause }
+import ./pauses { Scope }
 import ./quorum { has_quorum }
 import ./ring { Place, Ring, with_drift }
 import ./ticket { Time, Uptime }
@@ -114,7 +111,8 @@ pub fn Command.hear(edit self, place: Place, receipt: Receipt, now: Uptime) {
   if receipt.storage is :saved { @saved[place] = max(@saved[place], level) }
 
   if @goal is none and has_quorum(@obeyed_with_file, each => each >= 0) {
-    @goal = level_for(@wish, @obeyed.max() else panic("a ring isn't empty"), @date)
+    highest = @obeyed.max() else panic("a ring isn't empty")
+    @goal = if @wish is :pause { pause_after(highest, @date) } else { resume_after(highest) }
   }
 
   if @saved_at is none and @goal is some(goal) and has_quorum(@saved, each => each >= goal) {
@@ -125,22 +123,12 @@ pub fn Command.hear(edit self, place: Place, receipt: Receipt, now: Uptime) {
 // Each millisecond since 1970 has a level for a pause, and then one for the resume that ends it.
 spec fn is_older(level: Int, date_ms: Int) -> Bool { level <= 2 * date_ms }
 
-// A pause always takes a new level, whatever its date, to get above any resume that went
-// unconfirmed.
-fn level_for(wish: Wish, highest: Level, date: Moment) -> Level {
-  resumed = if is_pause(highest) { highest + 1 } else { highest }
-  if wish is :pause { max(resumed, 2 * date.ms()) + 1 } else { resumed }
-}
-
 // A new resume isn't sent until a quorum has saved the pause that it ends. So any later command
 // hears of that pause, even if it misses the resume, and can get above them both.
 fn Command.level_to_send(self) -> Level {
   goal = @goal else return 0
-  if @wish is :pause or @obeyed.has(goal) or has_quorum(@saved, each => each >= goal - 1) {
-    goal
-  } else {
-    goal - 1
-  }
+  pause = pause_ended_by(goal) else return goal
+  if @obeyed.has(goal) or has_quorum(@saved, each => each >= pause) { goal } else { pause }
 }
 
 // Returns what's due to be sent, and to whom. An order is repeated until its receipt says that it's

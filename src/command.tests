@@ -1,5 +1,6 @@
 import ./examples { ring_of }
 import ./field { Field }
+import ./level { is_pause }
 import ./message { Storage }
 
 fn five_with_files() -> Field {

@@ -5,8 +5,9 @@ import ./conduct {
   reports_its_valve,
 }
 import ./keeper { Keeper, State }
+import ./level { is_pause }
 import ./message { Gossip, Memory, Message, Order, Receipt, Turn }
-import ./pauses { Pauses, is_pause }
+import ./pauses { Pauses }
 import ./quorum { has_quorum }
 import ./ring { Place, Ring, Span, notice_interval, with_drift }
 import ./roll_call { RollCall }

@@ -3,8 +3,9 @@
 import ./controller { Action, Controller }
 import ./examples { ring_of }
 import ./keeper { State }
+import ./level { Level }
 import ./message { Gossip, Memory, Message, Order }
-import ./pauses { Level, Pauses, Scope }
+import ./pauses { Pauses, Scope }
 import ./ring { Place, Ring }
 import ./ticket { Ticket, Time }
 

@@ -5,8 +5,9 @@ import ./backlog { Backlog }
 import ./command { Command, Outcome, Wish }
 import ./controller { Controller }
 import ./keeper { State }
+import ./level { Level }
 import ./message { Message, Order, Turn }
-import ./pauses { Level, Pauses, Scope }
+import ./pauses { Pauses, Scope }
 import ./ring { Place, Ring, Span }
 
 // The first ring file lists every machine, and they're numbered in its order. A block's Place in

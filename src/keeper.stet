@@ -1,7 +1,8 @@
 // What a controller knows of its state file: what's safely in it, and when to save it again. A save
 // runs beside the controller, so that a slow or broken disk can't keep it from watering.
+import ./level { Level }
 import ./message { Storage, Turn }
-import ./pauses { Level, Pauses, Scope }
+import ./pauses { Pauses, Scope }
 import ./ring { Ring }
 import ./ticket { Time }
 

@@ -1,7 +1,7 @@
 // The bytes of each message, as README.md lays them out, for the claims in wire.stet. Nothing here
 // runs in the program.
+import ./level { Level }
 import ./message { Gossip, Memory, Message, Order, Receipt }
-import ./pauses { Level }
 import ./ticket { Ticket }
 import ./wire { Envelope }
 

@@ -1,5 +1,6 @@
 // What controllers say to each other, and to the grower's command.
-import ./pauses { Level, Pauses, Scope }
+import ./level { Level }
+import ./pauses { Pauses, Scope }
 import ./ring { Ring, Span }
 import ./ticket { Ticket }
 

@@ -1,14 +1,9 @@
 // What the grower has paused, as far as one controller knows.
+import ./level { Level, is_pause }
 import ./ring { Place, Ring, max_blocks }
 
 // What an order applies to.
 pub type Scope = ring | block(Place)
-
-// The orders for one scope are numbered, and the highest stands. An odd level is a pause, an even
-// one is a resume, and 0 means that there has been no order.
-pub type Level = Size
-
-pub fn is_pause(level: Level) -> Bool { level % 2 == 1 }
 
 pub type Levels = List<Level> where it.size <= max_blocks
 

@@ -5,8 +5,9 @@ import settings
 import sha256
 import ./config { Config }
 import ./keeper { State }
+import ./level { Level }
 import ./message { Turn }
-import ./pauses { Level, Pauses }
+import ./pauses { Pauses }
 import ./ring { Place }
 
 const checksum_size = 32

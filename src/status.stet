@@ -1,7 +1,7 @@
 // The grower's status request, and its reply. Both are plain text.
 import addr
 import ./controller { Controller }
-import ./pauses { is_pause }
+import ./level { is_pause }
 import ./ticket { Time }
 import ./token { owner }
 

@@ -1,6 +1,7 @@
 import ./examples { ring_of }
+import ./level { Level }
 import ./message { Message, Order }
-import ./pauses { Level, Scope }
+import ./pauses { Scope }
 import ./ring { Block, Ring, max_blocks, max_span }
 import ./ticket { Ticket }
 

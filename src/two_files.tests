@@ -3,7 +3,8 @@
 import random
 import ./examples { ring_of }
 import ./field { Field, MachineId, Packet, RingFile, Weather }
-import ./pauses { Level, Scope }
+import ./level { Level }
+import ./pauses { Scope }
 import ./ring { Ring, Span }
 
 // Its times are from the least that a file may have to a hundred times as much.

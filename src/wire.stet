@@ -5,8 +5,9 @@ import ./layout {
   count_bytes, envelope_bytes, gossip_bytes, levels_bytes, memory_bytes, order_bytes, receipt_bytes,
   ticket_bytes,
 }
+import ./level { Level }
 import ./message { Gossip, Memory, Message, Order, Receipt, Storage, Turn }
-import ./pauses { Level, Levels, Pauses, Scope }
+import ./pauses { Levels, Pauses, Scope }
 import ./ring { Place, Span, max_blocks }
 import ./ticket { Ticket }
 
