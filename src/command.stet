@@ -18,117 +18,131 @@ pub type Wish = pause | resume
 
 pub type Outcome = confirmed(unanswered: List<Place>) | unconfirmed
 
+// What a command knows of one controller.
+pub data Contact {
+  run: u64 = 0,
+  has_file: Bool = false,  // whether it has said that it has a state file
+  obeyed: Level? = none,   // the highest level that it has reported, if it has answered
+  saved: Level? = none,    // the highest that it has reported as saved
+  sent: Order? = none,     // the last that it was sent
+}
+
+fn Contact.hear(edit self, receipt: Receipt) {
+  Receipt { run, level, storage, .. } = receipt
+  @run = run
+  @obeyed = max(@obeyed else level, level)
+  if storage is not :no_file { @has_file = true }
+  if storage is :saved { @saved = max(@saved else level, level) }
+}
+
+fn Contact.has_obeyed(self, level: Level) -> Bool { @obeyed is some(highest) and highest >= level }
+
+fn Contact.has_saved(self, level: Level) -> Bool { @saved is some(highest) and highest >= level }
+
 pub type Command {
   pub readonly ring: Ring,
   id: u64,
   pub readonly scope: Scope,
   pub readonly wish: Wish,
-  pub readonly date: Moment,  // when it was given, by the grower's machine
-  runs: List<u64>,            // by place, as are the other lists
-  // The highest level that each controller has reported, or -1. The second leaves out the reports
-  // of those with no state file, and the third those of a level that wasn't saved yet.
-  pub readonly obeyed: List<Int>,
-  pub readonly obeyed_with_file: List<Int>,
-  pub readonly saved: List<Int>,
+  pub readonly date: Moment,             // when it was given, by the grower's machine
+  pub readonly contacts: List<Contact>,  // by place
   pub readonly goal: Level? = none,
   pub readonly saved_at: Time? = none,  // when a quorum was known to have saved the goal
-  sent: List<Order?>,
   resend_at: Time = 0,
 }
-  claim @obeyed.size == @obeyed_with_file.size == @saved.size == @ring.blocks.size
+  claim @contacts.size == @ring.blocks.size
   claim if @goal is some(goal) {
-    (goal % 2 == 1) == (@wish is :pause) and has_quorum(@obeyed_with_file, each => each >= 0)
+    (goal % 2 == 1) == (@wish is :pause) and has_quorum(@contacts, contact => contact.has_file)
   }
   claim if @saved_at is not none {
-    @goal is some(goal) and has_quorum(@saved, each => each >= goal)
+    @goal is some(goal) and has_quorum(@contacts, contact => reaches(contact.saved, goal))
   }
   claim every method except [hear] {
-    identical(self, Command { ..old self, sent: @sent, resend_at: @resend_at })
+    identical(self, Command { ..old self, contacts: @contacts, resend_at: @resend_at })
+      and every place, contact in @contacts {
+        contact == Contact { ..(old @contacts)[place], sent: contact.sent }
+      }
   }
+
+spec fn reaches(reported: Level?, level: Int) -> Bool {
+  reported is some(highest) and highest >= level
+}
+
+// Each millisecond since 1970 has a level for a pause, and then one for the resume that ends it.
+spec fn is_older(level: Int, date_ms: Int) -> Bool { level <= 2 * date_ms }
 
 // Its clock starts at 0. `id` has to differ from that of every other command.
 pub fn Command.new(ring: Ring, id: u64, scope: Scope, wish: Wish, date: Moment) -> Command {
   claim result.date == date
-  claim result.goal is none and every level in result.obeyed_with_file + result.saved { level < 0 }
+  claim result.goal is none
+    and every contact in result.contacts { not contact.has_file and contact.saved is none }
 
-  unheard = List.filled(ring.size(), -1)
-  Command {
-    ring,
-    id,
-    scope,
-    wish,
-    date,
-    runs: List.filled(ring.size(), 0),
-    obeyed: unheard,
-    obeyed_with_file: unheard,
-    saved: unheard,
-    sent: List.filled(ring.size(), none),
-  }
+  Command { ring, id, scope, wish, date, contacts: List.filled(ring.size(), Contact {}) }
 }
 
 pub fn Command.hear(edit self, place: Place, receipt: Receipt, now: Uptime) {
   // Only a controller's own receipt for this command counts, and only if it says that it has saved.
-  claim every other, level in @saved {
-    level == (old @saved)[other]
+  claim every other, contact in @contacts {
+    contact.saved == (old @contacts)[other].saved
       or (other == place
         and receipt.command == @id
         and receipt.storage is :saved
-        and level == receipt.level)
+        and contact.saved == receipt.level)
   }
 
-  claim every other, level in @obeyed_with_file {
-    level == (old @obeyed_with_file)[other]
+  claim every other, contact in @contacts {
+    contact.has_file == (old @contacts)[other].has_file
       or (other == place and receipt.command == @id and receipt.storage is not :no_file)
   }
 
-  claim if receipt.command == @id { @obeyed[place] >= receipt.level }
+  claim if receipt.command == @id { reaches(@contacts[place].obeyed, receipt.level) }
   claim if old @goal is not none { @goal == old @goal }
 
   // An order is below none that it has heard of. A pause is also above the resume of any of them.
   claim if old @goal is none and @goal is some(goal) {
-    every level in @obeyed {
-      if @wish is :pause { goal > level + level % 2 } else { goal >= level }
+    every contact in @contacts {
+      if contact.obeyed is some(level) {
+        if @wish is :pause { goal > level + level % 2 } else { goal >= level }
+      }
     }
   }
 
   // A pause is above any order that's older than its date, heard of or not. And if those that it
   // has heard of are older, so is this one, a millisecond later.
   claim if old @goal is none and @goal is some(goal) {
+    has_heard_only_older = every contact in @contacts {
+      if contact.obeyed is some(level) { is_older(level, @date.ms()) }
+    }
+
     (if @wish is :pause { not is_older(goal, @date.ms()) })
-      and if @obeyed.all(level => is_older(level, @date.ms())) { is_older(goal, @date.ms() + 1) }
+      and if has_heard_only_older { is_older(goal, @date.ms() + 1) }
   }
 
   claim @saved_at == old @saved_at or @saved_at == now
 
   if receipt.command != @id { return }
-  level = receipt.level
-  @runs[place] = receipt.run
-  @obeyed[place] = max(@obeyed[place], level)
-  if receipt.storage is not :no_file {
-    @obeyed_with_file[place] = max(@obeyed_with_file[place], level)
-  }
-
-  if receipt.storage is :saved { @saved[place] = max(@saved[place], level) }
-
-  if @goal is none and has_quorum(@obeyed_with_file, each => each >= 0) {
-    highest = @obeyed.max() else panic("a ring isn't empty")
+  @contacts[place].hear(receipt)
+  if @goal is none and has_quorum(@contacts, contact => contact.has_file) {
+    highest = @contacts.filter_map(contact => contact.obeyed).max() else panic("one has answered")
     @goal = if @wish is :pause { pause_after(highest, @date) } else { resume_after(highest) }
   }
 
-  if @saved_at is none and @goal is some(goal) and has_quorum(@saved, each => each >= goal) {
+  if @saved_at is none and @goal is some(goal) and is_saved_by_quorum(@contacts, goal) {
     @saved_at = now
   }
 }
 
-// Each millisecond since 1970 has a level for a pause, and then one for the resume that ends it.
-spec fn is_older(level: Int, date_ms: Int) -> Bool { level <= 2 * date_ms }
+fn is_saved_by_quorum(contacts: [Contact], level: Level) -> Bool {
+  has_quorum(contacts, contact => contact.has_saved(level))
+}
 
 // A new resume isn't sent until a quorum has saved the pause that it ends. So any later command
 // hears of that pause, even if it misses the resume, and can get above them both.
 fn Command.level_to_send(self) -> Level {
   goal = @goal else return 0
   pause = pause_ended_by(goal) else return goal
-  if @obeyed.has(goal) or has_quorum(@saved, each => each >= pause) { goal } else { pause }
+  is_new = @contacts.all(contact => contact.obeyed != goal)
+  if is_new and not is_saved_by_quorum(@contacts, pause) { pause } else { goal }
 }
 
 // Returns what's due to be sent, and to whom. An order is repeated until its receipt says that it's
@@ -137,18 +151,18 @@ pub fn Command.take_orders(edit self, now: Uptime) -> List<(Place, Order)> {
   // It changes nothing until a quorum with state files has answered.
   claim every sent in result {
     sent.1.scope == @scope
-      and (sent.1.level == 0 or has_quorum(@obeyed_with_file, each => each >= 0))
+      and (sent.1.level == 0 or has_quorum(@contacts, contact => contact.has_file))
   }
 
   is_resending = now >= @resend_at
   if is_resending { @resend_at = now + @ring.resend_interval() }
   level = @level_to_send()
   var orders = List<(Place, Order)>()
-  for place in 0..@ring.size() {
-    order = Order { command: @id, run: @runs[place], scope: @scope, level }
-    is_done = @goal is some(goal) and @saved[place] >= goal
-    if not is_done and (is_resending or @sent[place] != order) {
-      @sent[place] = order
+  for place, edit contact in @contacts {
+    order = Order { command: @id, run: contact.run, scope: @scope, level }
+    is_done = @goal is some(goal) and contact.has_saved(goal)
+    if not is_done and (is_resending or contact.sent != order) {
+      contact.sent = order
       orders.push((place, order))
     }
   }
@@ -164,17 +178,20 @@ pub fn Command.outcome(self, now: Uptime) -> Outcome? {
   // An order is confirmed only if everyone has saved it, or a quorum had two timeouts ago.
   claim if result is some(:confirmed(_)) {
     @goal is some(goal)
-      and (@saved.all(level => level >= goal)
-        or (has_quorum(@saved, each => each >= goal)
+      and (@contacts.all(contact => reaches(contact.saved, goal))
+        or (has_quorum(@contacts, contact => reaches(contact.saved, goal))
           and @saved_at is some(time)
           and now > time + 2 * @ring.timeout))
   }
 
-  if @goal is some(goal) and @saved.all(level => level >= goal) { return :confirmed([]) }
+  if @goal is some(goal) and @contacts.all(contact => contact.has_saved(goal)) {
+    return :confirmed([])
+  }
+
   if now < @ends_at() { return none }
   (some(level), some(_)) = (@goal, @saved_at) else return :unconfirmed
   places: List<Place> = List.filled_by(@ring.size(), place => place)
-  :confirmed(places.filter(place => @obeyed[place] < level))
+  :confirmed(places.filter(place => not @contacts[place].has_obeyed(level)))
 }
 
 // A block that hasn't saved the pause could open on promises from before the quorum did, for up to

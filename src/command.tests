@@ -81,6 +81,12 @@ test "a resume is sent only once a quorum has saved the pause that it ends" {
   expect command.level_after(5, :saved) == 6
 }
 
+test "a resume that has no pause to end stays at 0, even if it then hears of one" {
+  var command = command_to(:resume)
+  expect command.level_after(0, :unsaved) == 0
+  expect command.level_after(5, :unsaved) == 0
+}
+
 test "a receipt for another command counts for nothing" {
   var command = command_to(:pause)
   expect command.level_after(5, :saved, id: 8) == 0
