@@ -243,7 +243,7 @@ pub fn Controller.receive(edit self, sender: Place, message: Message, now: Uptim
     :answer(memory, call) => @hear_answer(sender, memory, call, now)
     :lapsed(turn, request) => @hear_lapsed(turn, request, now)
     :hold(turn) => if turn > @token.last_watered { @defer_to(turn, now) }
-    :shut(turn) => @token.hear_shut(turn, now)
+    :shut(turn) => @token.hear_lease_over(turn, now)
     :order(order) => if order.run == @valve.run {
       @obey(@pauses.raised(order.scope, order.level), now)
     }
@@ -365,7 +365,7 @@ fn Controller.stand_down(edit self, is_ring_paused: Bool, now: Time) {
     :watering(turn) => {
       until = @lease_end() + @ring.margin + @ring.timeout
       @short_turn = ShortTurn { turn: @held_turn(), until }
-      @token.hear_shut(@held_turn(), now)
+      @token.hear_lease_over(@held_turn(), now)
       @resend_at = now
 
       // The next block may not have heard of the ring's pause yet. Given the token, it would spend
@@ -378,7 +378,7 @@ fn Controller.stand_down(edit self, is_ring_paused: Bool, now: Time) {
 // A controller that has just started knows of no holder, and counts on the others' calls to tell it
 // that the pump is free. But paused blocks don't call, so if they make a quorum, it has to.
 fn Controller.waits_in_vain(self, now: Time) -> Bool {
-  knows_no_holder = @voter.promised is none and @token.stage is not :watering(_)
+  knows_no_holder = @voter.promised is none and @token.stage is not :opened(_)
   now < @token.overdue_at
     and knows_no_holder
     and not @is_paused()
@@ -542,7 +542,7 @@ fn Controller.hear_call(
   // The lease may be over sooner than this block was told. A backed call settles that, since a
   // quorum was free after the valve opened. A voter that has made no promise takes any caller's
   // word.
-  if is_backed or not @voter.is_bound(now) { @token.hear_shut(memory.turn, now) }
+  if is_backed or not @voter.is_bound(now) { @token.hear_lease_over(memory.turn, now) }
   if memory.turn < @token.last_watered or @token.time_left(now) is not none {
     @bring_up_to_date(call, now)
     return

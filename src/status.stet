@@ -66,9 +66,9 @@ fn describe_token(controller: Controller, now: Time) -> Text {
     :remembered => "turn {token.turn}, last held by {name}"
     :passed => "turn {token.turn}, passed to {name}"
     :claimed => "turn {token.turn}, claimed by {name}"
-    :watering(ends) if now < ends => "turn {token.turn}, held by {name}"
-    :watering(_) if is_pause(controller.pauses.ring) => "turn {token.turn}, last held by {name}"
-    :watering(_) => "turn {token.turn}, overdue from {name}"
+    :opened(shuts_at) if now < shuts_at => "turn {token.turn}, held by {name}"
+    :opened(_) if is_pause(controller.pauses.ring) => "turn {token.turn}, last held by {name}"
+    :opened(_) => "turn {token.turn}, overdue from {name}"
   }
 }
 

@@ -8,11 +8,11 @@ import ./roll_call { RollCall }
 import ./ticket { Time }
 
 pub type Stage =
-  | unknown     // Nothing has been heard since this controller started.
+  | unknown  // Nothing has been heard since this controller started.
   | remembered  // Nor has it, but its state file says that this turn was the last to water.
-  | passed      // The token was sent to the turn's owner, which hasn't answered.
-  | claimed     // The owner has asked for the pump, so it may have it.
-  | watering(ends: Time)
+  | passed  // The token was sent to the turn's owner, which hasn't answered.
+  | claimed  // The owner has asked for the pump, so it may have it.
+  | opened(shuts_at: Time)  // The owner's valve has opened, and may since have shut.
 
 pub type Token {
   pub readonly turn: Turn = 0,
@@ -43,7 +43,7 @@ pub fn Token.hear_passed(edit self, turn: Turn, now: Time) {
 
   previous = turn - 1
   if previous > @last_watered
-      or (previous == @last_watered and @stage is :watering(_) | :remembered) {
+      or (previous == @last_watered and @stage is :opened(_) | :remembered) {
     opened_at = if previous == @last_watered { @opened_at } else { now }
     self = Token { turn, stage: :passed, last_watered: previous, opened_at, overdue_at: now }
   }
@@ -53,13 +53,7 @@ pub fn Token.hear_passed(edit self, turn: Turn, now: Time) {
 pub fn Token.hear_watering(edit self, ring: Ring, turn: Turn, left: Span, now: Time) {
   if turn < @last_watered or (turn == @last_watered and @stage is not :remembered) { return }
   overdue_at = now + ring.time_to_outlast(left)
-  self = Token {
-    turn,
-    stage: :watering(now + left),
-    last_watered: turn,
-    opened_at: now,
-    overdue_at,
-  }
+  self = Token { turn, stage: :opened(now + left), last_watered: turn, opened_at: now, overdue_at }
 }
 
 // This turn's valve has opened, and isn't known to be open still.
@@ -67,14 +61,15 @@ pub fn Token.hear_used(edit self, memory: Memory, now: Time) {
   turn = memory.turn
   if turn <= @last_watered { return }
   opened_at = now - memory.age
-  self = Token { turn, stage: :watering(now), last_watered: turn, opened_at, overdue_at: now }
+  self = Token { turn, stage: :opened(now), last_watered: turn, opened_at, overdue_at: now }
 }
 
-// This turn's valve has been shut by a pause, so its lease and the margin needn't be waited for.
-pub fn Token.hear_shut(edit self, turn: Turn, now: Time) {
+// This turn's valve is known to have shut, perhaps early, so the rest of its lease and the margin
+// needn't be waited for.
+pub fn Token.hear_lease_over(edit self, turn: Turn, now: Time) {
   @hear_used(Memory { turn, age: 0 }, now)
-  if turn == @last_watered and @stage is :watering(_) {
-    @stage = :watering(now)
+  if turn == @last_watered and @stage is :opened(_) {
+    @stage = :opened(now)
     @stop_waiting(now)
   }
 }
@@ -89,7 +84,7 @@ pub fn Token.hear_claim(edit self, turn: Turn, now: Time) -> Bool {
   claim if result { turn > @last_watered }
 
   // It supports any other, unless it knows of an open valve.
-  claim if turn > @last_watered and old @stage is not :watering(_) { result }
+  claim if turn > @last_watered and old @stage is not :opened(_) { result }
 
   if turn <= @last_watered or @time_left(now) is not none { return false }
   @turn = turn
@@ -103,7 +98,7 @@ pub fn Token.stop_waiting(edit self, now: Time) { @overdue_at = min(@overdue_at,
 
 // Returns how much longer the holder's valve is open, or none if it isn't known to be.
 pub fn Token.time_left(self, now: Time) -> Span? {
-  if @stage is :watering(ends) and now < ends { ends - now } else { none }
+  if @stage is :opened(shuts_at) and now < shuts_at { shuts_at - now } else { none }
 }
 
 // A token lets its owner ask without a roll call, so it's only sent for a timeout, and once more at
