@@ -13,7 +13,6 @@ import ./status
 import ./wire { Envelope }
 
 const attempts = 5
-const receipt_size = 68
 
 // A write only waits if the system's buffer is full, and the order is sent again anyway.
 const write_limit = 1ms
@@ -70,7 +69,7 @@ fn connect(address: settings.Peer) -> net.Socket? {
 fn receive(socket: net.Socket) -> List<u8>? {
   loop {
     var datagram = List<u8>()
-    match Udp.receive(socket, edit datagram, receipt_size) {
+    match Udp.receive(socket, edit datagram, wire.receipt_size) {
       :ok(_, _) => return datagram
       :refused => {}  // The controller is dead, but may yet start.
       :closed | :timed_out | :canceled | :malformed => return none

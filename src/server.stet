@@ -14,10 +14,7 @@ import ./saver { Saves }
 import ./state_file
 import ./status
 import ./ticket { Time }
-import ./wire { Envelope }
-
-// The gossip of the largest ring takes 2115 bytes.
-const max_datagram_size = 2200
+import ./wire { Envelope, max_datagram_size }
 
 // A send only waits if the system's buffer is full. Losing the message is better than falling
 // behind.

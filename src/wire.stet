@@ -6,7 +6,7 @@ import ./layout {
   ticket_bytes,
 }
 import ./level { Level }
-import ./message { Gossip, Memory, Message, Order, Receipt, Storage, Turn }
+import ./message { Gossip, Memory, Message, Order, Receipt, Storage }
 import ./pauses { Levels, Pauses, Scope }
 import ./ring { Place, Span, max_blocks }
 import ./ticket { Ticket }
@@ -41,6 +41,24 @@ pub data Envelope {
 }
 
 pub type Rejection = bad_signature | malformed
+
+// The datagram of any receipt is this long.
+pub const receipt_size: Int =
+  sealed_size(:receipt(Receipt { command: 0, run: 0, level: 0, storage: :saved }))
+
+// No message is longer than the gossip of the largest ring.
+const longest_message: Message = :gossip(Gossip {
+  from_run: 0,
+  for_run: 0,
+  pauses: Pauses { ring: 0, blocks: List.filled(max_blocks, 0) },
+})
+
+// A controller drops any longer datagram unread, and doesn't count it as ignored.
+pub const max_datagram_size: Int = sealed_size(longest_message).round_up(100)
+
+fn sealed_size(message: Message) -> Int {
+  encode(Envelope { fingerprint: 0, sender: 0, message }).size + signature_size
+}
 
 pub fn seal(key: [u8], envelope: Envelope) -> List<u8> {
   require key.size > 0

@@ -14,6 +14,14 @@ test "every message reads back" (envelope: Envelope) {
   expect open(key, seal(key, envelope)) == envelope
 }
 
+test "every message fits what its receiver reads" (envelope: Envelope) {
+  size = seal(key, envelope).size
+  expect size <= sealed_size(longest_message) <= max_datagram_size
+  if envelope.message is :receipt(_) { expect size == receipt_size }
+}
+
+expect (receipt_size, sealed_size(longest_message), max_datagram_size) == (68, 2115, 2200)
+
 test "the layout is the one in README.md" {
   fields = ["01", "0102030405060708", "02", "02", "0000000000000009"]
   ticket_fields = ["02", "000000000000aabb", "0000000000001234"]
