@@ -1,5 +1,6 @@
 // One block's controller. It's given each message and the time, and says what to do, without using
 // the network or a clock itself.
+import ./bid { Bid, Wait }
 import ./conduct {
   follows_protocol, forgets_no_order, frees_every_voter, is_paused_in, keeps_watering,
   reports_its_valve,
@@ -20,7 +21,7 @@ import ./voter { Voter }
 pub type Activity =
   | waiting
   | calling(RollCall)  // The token is overdue, and this block is waiting for its place in line.
-  | asking(turn: Turn, since: Time)
+  | asking(Bid)
   | watering(Turn)
 
 pub type Action =
@@ -54,9 +55,7 @@ pub type Controller {
   pub readonly activity: Activity = :waiting,
   deferred_until: Time = 0,  // A block that's ahead of this one has until then to take the pump.
   backed_until: Time = 0,  // a timeout after a quorum last answered its call
-  opens_from: Time = 0,  // No promise counts until then, when it asks again.
-  granted: List<Time>,  // for each controller, the latest request that it has promised the pump for
-  is_saving_turn: Bool = false,  // It's asking, and could have opened but for its state file.
+  last_wait_end: Time = 0,  // when the wait of its last bid ended, or would have
   promised_turn: Turn = 0,  // what the voter's latest promise was for
   own_turn: Turn? = none,  // this block's latest turn to water, as the ring now numbers it
   releases: Map<Place, Ticket> = Map(),  // the last to arrive from each block
@@ -75,7 +74,9 @@ pub type Controller {
     and @pauses.blocks.size == @ring.blocks.size
   claim (@activity is :watering(_)) == (@valve.lease_end is not none)
   claim @last_opened <= @token.last_watered
-  claim if @activity is :asking(turn, _) { turn > @last_opened and owner(@ring, turn) == @place }
+  claim if @activity is :asking(bid) {
+    bid.turn > @last_opened and owner(@ring, bid.turn) == @place
+  }
   // A block that knows that it's paused doesn't water, or try to.
   claim if is_paused_in(@pauses, @place) { @activity is :waiting }
   claim every method { @valve.own_lease == old @valve.own_lease }
@@ -122,7 +123,6 @@ pub fn Controller.new(
     token: Token(voter.bound_until, start.last_watered),
     pauses: start.pauses,
     keeper: Keeper(saved is not none),
-    granted: List.filled(ring.size(), -1),
     gossip_to,
   }
 }
@@ -132,15 +132,18 @@ pub fn Controller.take_actions(edit self) -> List<Action> { replace(edit @action
 
 // Returns what to put in the state file, if a save is due. `end_save` has to be told how it went.
 pub fn Controller.begin_save(edit self, now: Uptime) -> State? {
-  @keeper.begin_save(@pauses, @turn_to_open() else @token.last_watered, now)
+  turn = match @activity {
+    :asking(bid) if bid.has_begun_saving() => bid.turn
+    else => @token.last_watered
+  }
+
+  @keeper.begin_save(@pauses, turn, now)
 }
 
 pub fn Controller.end_save(edit self, is_saved: Bool, now: Uptime) {
   @keeper.end_save(@ring, is_saved, now)
-  if @turn_to_open() is some(turn) and not @keeper.has_yet_to_save(turn) and now < @opens_from {
-    @opens_from = now
-    @resend_at = now
-  }
+  :asking(bid) = edit @activity else return
+  if not @keeper.has_yet_to_save(bid.turn) and bid.stop_waiting_for_save(now) { @resend_at = now }
 }
 
 // Returns the reply to an order that it has been given by `receive`.
@@ -164,7 +167,7 @@ pub fn Controller.wake_at(self) -> Time {
   send_at = min(@resend_at, @speak_at else @resend_at)
   match @activity {
     :waiting => if @is_paused() { send_at } else { min(send_at, @call_at()) }
-    :calling(_) | :asking(_, _) => send_at
+    :calling(_) | :asking(_) => send_at
     :watering(_) => min(send_at, @lease_end())
   }
 }
@@ -179,12 +182,11 @@ pub fn Controller.tick(edit self, now: Uptime) {
   @truce.note_lease(@lease_left(now), now)
 
   if @has_token() and not @is_paused() and @activity is :waiting | :calling(_) {
-    if @truce.doubts_token { @opens_from = now + @ring.time_to_reply() }
-    @start_asking(now)
+    @start_asking(@wait_with_token(now), now)
   }
 
   // If it can't water, the promises that it has would only hold up the others.
-  if @activity is :asking(_, since) and (now >= @gives_up_at(since) or @truce.is_held(now)) {
+  if @activity is :asking(bid) and (now >= bid.gives_up_at(@ring) or @truce.is_held(now)) {
     @release(now)
     @start_calling(now)
   }
@@ -196,8 +198,8 @@ pub fn Controller.tick(edit self, now: Uptime) {
   if now >= @resend_at {
     @resend(now)
     @resend_at = now + @ring.resend_interval()
-    if @activity is :asking(_, _) and now < @opens_from {
-      @resend_at = min(@resend_at, @opens_from)
+    if @activity is :asking(bid) and bid.is_waiting(now) {
+      @resend_at = min(@resend_at, bid.wait.until)
     }
   }
 
@@ -260,7 +262,7 @@ pub fn Controller.receive(edit self, sender: Place, message: Message, now: Uptim
     @deferred_until = now
     match @activity {
       :calling(_) => @activity = :waiting
-      :asking(_, _) => @release(now)
+      :asking(_) => @release(now)
       :waiting | :watering(_) => {}
     }
   }
@@ -303,9 +305,7 @@ pub fn Controller.receive_from_other_ring(edit self, message: Message, now: Upti
   }
 
   @truce.hear_other_file(@ring, now)
-  if @activity is :asking(_, _) and now <= @opens_from {
-    @opens_from = max(@opens_from, @truce.clear_at(@ring, now))
-  }
+  if edit @activity is :asking(bid) { bid.extend_wait(@truce.clear_at(@ring, now), now) }
 
   if message is :watering(_, left) {
     @voter.wait_out(@ring, left, now)
@@ -327,7 +327,7 @@ pub fn Controller.stop(edit self, now: Uptime) {
   claim reports_its_valve(old self, self, now)
 
   // It gives back every promise, however recently it asked. It won't be there to be reminded.
-  claim if old @activity is :asking(_, _) | :watering(_) {
+  claim if old @activity is :asking(_) | :watering(_) {
     any action in @actions {
       action is :broadcast(:release(release)) and frees_every_voter(old @valve, release, now)
     }
@@ -335,7 +335,7 @@ pub fn Controller.stop(edit self, now: Uptime) {
 
   match @activity {
     :waiting | :calling(_) => {}
-    :asking(_, _) => @release(now)
+    :asking(_) => @release(now)
     :watering(turn) => @pass_token(turn, now)
   }
 }
@@ -361,7 +361,7 @@ fn Controller.obey(edit self, take pauses: Pauses, now: Time) {
 fn Controller.stand_down(edit self, is_ring_paused: Bool, now: Time) {
   match @activity {
     :waiting | :calling(_) => @activity = :waiting
-    :asking(_, _) => @release(now)
+    :asking(_) => @release(now)
     :watering(turn) => {
       until = @lease_end() + @ring.margin + @ring.timeout
       @short_turn = ShortTurn { turn: @held_turn(), until }
@@ -401,14 +401,14 @@ fn Controller.sent_token(self) -> Bool {
 fn Controller.expects_water(self, now: Time) -> Bool {
   is_handing_over = @sent_token() and @token.is_worth_sending(@ring, now)
   is_next = @activity is :calling(_) and @deferred_until <= now < @backed_until
-  @activity is :asking(_, _) | :watering(_)
+  @activity is :asking(_) | :watering(_)
     or ((is_handing_over or is_next) and not @truce.is_held(now))
 }
 
 // Returns from when rings with other files have to keep hearing from this controller, if they do.
 fn Controller.speaks_from(self, now: Time) -> Time? {
   match @activity {
-    :asking(_, since) => since
+    :asking(bid) => bid.since
     _ if @expects_water(now) => now
     :waiting if @token.is_nearly_due(@ring, @place, 0) => @token.overdue_at
     :calling(roll) if @token.is_nearly_due(@ring, @place, roll.counted) => now
@@ -452,27 +452,31 @@ fn Controller.start_calling(edit self, now: Time) {
   @resend_at = now
 }
 
-fn Controller.start_asking(edit self, now: Time) {
+fn Controller.start_asking(edit self, wait: Wait, now: Time) {
   proved require @activity is not :watering(_) and not @is_paused()
 
   turn = @token.next_turn(@ring, @place)
   if @token.hear_claim(turn, now) {
     since = max(now, @valve.released_before)
-    @activity = :asking(turn, since)
-    @is_saving_turn = false
+    @activity = :asking(Bid(@ring, turn, since, wait))
     @resend_at = since
   }
 }
 
-// Only a block that has a quorum's promises may keep them while it waits to open. The next block
-// may need one of them, and has just its own timeout before it's skipped.
-fn Controller.gives_up_at(self, since: Time) -> Time {
-  @ring.timeout
-    + if has_quorum(@granted, time => time >= since) { max(since, @opens_from) } else { since }
+// A handover needs no notice, since the last holder's runs on into this one's.
+fn Controller.wait_with_token(self, now: Time) -> Wait {
+  if @truce.doubts_token {
+    Wait { reason: :giving_notice, until: now + @ring.time_to_reply() }
+  } else {
+    Wait { reason: :left_over, until: @last_wait_end }
+  }
 }
 
-fn Controller.turn_to_open(self) -> Turn? {
-  if @activity is :asking(turn, _) and @is_saving_turn { turn } else { none }
+// It has been speaking for a timeout, which leaves only a fast clock to allow for, unless another
+// file has replied.
+fn Controller.wait_after_roll_call(self, now: Time) -> Wait {
+  until = max(now + @ring.time_to_reply() - @ring.timeout, @truce.clear_at(@ring, now))
+  Wait { reason: :giving_notice, until }
 }
 
 fn Controller.is_ahead(self, turn: Turn) -> Bool { turn < @token.next_turn(@ring, @place) }
@@ -481,7 +485,7 @@ fn Controller.is_ahead(self, turn: Turn) -> Bool { turn < @token.next_turn(@ring
 fn Controller.defer_to(edit self, turn: Turn, now: Time) {
   if not @is_ahead(turn) { return }
   @deferred_until = now + @ring.timeout
-  if @activity is :asking(_, _) { @release(now) }
+  if @activity is :asking(_) { @release(now) }
 }
 
 // A higher turn usually watered later. But if a quorum forgot the turn and began again from 1, the
@@ -594,11 +598,9 @@ fn Controller.hear_answer(edit self, voter: Place, memory: Memory, call: Ticket,
   :calling(roll) = edit @activity else return
   if call.run != @valve.run or not roll.hear_answer(@ring, voter, call.time, now) { return }
   @backed_until = now + @ring.timeout
-  if now < @deferred_until or not @token.has_waited(@ring, @place, roll, now) { return }
-
-  // It has been speaking for a timeout, which leaves only a fast clock to allow for.
-  @opens_from = max(now + @ring.time_to_reply() - @ring.timeout, @truce.clear_at(@ring, now))
-  @start_asking(now)
+  if now >= @deferred_until and @token.has_waited(@ring, @place, roll, now) {
+    @start_asking(@wait_after_roll_call(now), now)
+  }
 }
 
 fn Controller.hear_request(edit self, turn: Turn, request: Ticket, longer_lease: Span?, now: Time) {
@@ -636,8 +638,8 @@ fn Controller.hear_request(edit self, turn: Turn, request: Ticket, longer_lease:
 // A holder that didn't give its promise back during this block's roll call may have watered
 // unheard, so its turn counts as used. The voter can't judge that, since the request may be old.
 fn Controller.hear_lapsed(edit self, turn: Turn, request: Ticket, now: Time) {
-  :asking(_, since) = @activity else return
-  if request.run == @valve.run and request.time >= since {
+  :asking(bid) = @activity else return
+  if request.run == @valve.run and request.time >= bid.since {
     @token.hear_used(Memory { turn, age: 0 }, now)
   }
 }
@@ -659,32 +661,44 @@ fn Controller.remind_holder(edit self) {
 }
 
 fn Controller.hear_promise(edit self, voter: Place, request: Ticket, now: Time) {
-  if request.run == @valve.run { @granted[voter] = max(@granted[voter], request.time) }
-  match @activity {
-    :waiting | :calling(_) => if request.run == @valve.run {
+  is_own = request.run == @valve.run
+  match edit @activity {
+    :waiting | :calling(_) => if is_own {
       @actions.push(:send(voter, :release(@valve.release(now))))
     }
-    :asking(turn, _) => if now >= @opens_from and not @truce.is_held(now) {
+    :asking(bid) => {
+      if is_own { bid.hear_promise(voter, request) }
+      if bid.is_waiting(now) or @truce.is_held(now) { return }
       @valve.hear_promise(@ring, voter, request)
-      if @keeper.has_yet_to_save(turn) and not @is_saving_turn {
-        // The turn is saved first, or a power cut as the valve opens would have it water twice. But
-        // the disk gets only a timeout.
-        if @valve.could_open(@ring, now) {
-          @is_saving_turn = true
-          @opens_from = now + @ring.timeout
-        }
-      } else if @valve.try_open(@ring, now) {
-        @activity = :watering(turn)
-        @own_turn = turn
-        @last_opened = proof_only(turn)
-        @truce.note_opening()
-        @token.hear_watering(@ring, turn, @valve.lease(@ring), now)
-        @actions.push(:valve_opened(turn, now))
-        @resend_at = now
-      }
+      @save_or_open(now)
     }
     :watering(_) => {}
   }
+}
+
+// Takes a bid's next step, if a quorum's promises allow. The turn is saved first, or a power cut as
+// the valve opens would have it water twice.
+fn Controller.save_or_open(edit self, now: Time) {
+  :asking(bid) = edit @activity else return
+  if @keeper.has_yet_to_save(bid.turn) and not bid.has_begun_saving() {
+    if @valve.could_open(@ring, now) { bid.wait_for_save(@ring, now) }
+  } else {
+    @try_open(now)
+  }
+}
+
+fn Controller.try_open(edit self, now: Time) {
+  :asking(bid) = @activity else return
+  if not @valve.try_open(@ring, now) { return }
+  turn = bid.turn
+  @last_wait_end = bid.wait.until
+  @activity = :watering(turn)
+  @own_turn = turn
+  @last_opened = proof_only(turn)
+  @truce.note_opening()
+  @token.hear_watering(@ring, turn, @valve.lease(@ring), now)
+  @actions.push(:valve_opened(turn, now))
+  @resend_at = now
 }
 
 fn Controller.hear_release(edit self, release: Ticket, now: Time) {
@@ -737,8 +751,8 @@ fn Controller.resend(edit self, now: Time) {
       call = Message.call(@token.memory(now), @valve.request(now), roll.take_backing())
       @broadcast(call, now)
     }
-    :asking(turn, _) =>
-      @broadcast(:request(turn, @valve.request(now), @valve.longer_lease(@ring)), now)
+    :asking(bid) =>
+      @broadcast(:request(bid.turn, @valve.request(now), @valve.longer_lease(@ring)), now)
     :watering(_) => @broadcast(@news_of_valve(now), now)
   }
 }
@@ -772,6 +786,7 @@ fn Controller.pass_token(edit self, turn: Turn, now: Time) {
 }
 
 fn Controller.release(edit self, now: Time) {
+  if @activity is :asking(bid) { @last_wait_end = bid.wait.until }
   @activity = :waiting
   @actions.push(:broadcast(:release(@valve.release(now))))
 }

@@ -64,7 +64,7 @@ test "when the next block is stopped just as it asks, its lease isn't waited out
   field.run_until_opens(0)
   field.run_for(100)
   field.stop(0)
-  while field.machines[1].controller?.activity is not some(:asking(_, _)) {
+  while field.machines[1].controller?.activity is not some(:asking(_)) {
     expect field.step(field.now + 1000)
   }
 

@@ -139,7 +139,7 @@ test "so does one that has heard another ask for the pump, which was then paused
   field.run_for(999)
   field.power_on(c)
   field.run_for(30)
-  expect field.machines[b].controller?.activity is some(:asking(_, _))
+  expect field.machines[b].controller?.activity is some(:asking(_))
   for place in [a, b, d] { field.tell_all(:block(place), 1) }
   field.expect_prompt_round([c], field.now)
 }
@@ -194,7 +194,7 @@ test "whoever was upset during a lease, the token that dies with it goes to the 
     // The upset comes as the holder asks for the pump, or as it opens.
     field.run_until_opens(holder)
     is_early = rng.chance(0.5) and field.reaches_a_quorum(holder, absent: [place])
-    while is_early and field.machines[holder].controller?.activity is not some(:asking(_, _)) {
+    while is_early and field.machines[holder].controller?.activity is not some(:asking(_)) {
       expect field.step(field.now + 600_000)
     }
 

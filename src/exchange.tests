@@ -287,7 +287,7 @@ test "a block that has nearly waited its turn goes on saying hello while it hold
 fn Controller.time_of_opening(edit self, asked_at: Time) -> Time {
   for voter in 0..3 { _ = @hear(voter, :promise(ticket_of(2, asked_at)), asked_at) }
   if @valve.is_open(asked_at) { return asked_at }
-  expect @activity is :asking(_, _)
+  expect @activity is :asking(_)
   now = @wake_at()
   @tick(now)
   expect @take_actions() == [:broadcast(:request(3, ticket_of(2, now), none))]
@@ -325,6 +325,16 @@ test "so does one that has held off, but only until it has watered" {
   expect controller.time_of_opening(later + 30_000) == later + 30_000
 }
 
+test "a block that gave way during its notice waits out the rest, even if it's handed the token" {
+  var controller = waiting()
+  _ = controller.hear(0, :answer(Memory { turn: 2, age: 0 }, ticket_of(2)))
+  _ = controller.receive_from_other_ring(:present, later)
+  asked_at = controller.time_of_first(later, is_request)
+  _ = controller.hear(1, :watering(7, 100), asked_at)
+  _ = controller.hear(1, :token(8), asked_at + 100)
+  expect controller.activity is :asking(bid) and bid.turn == 8 and bid.wait.until == later + 1411
+}
+
 fn order_of(scope: Scope, level: Level, run: u64 = 2) -> Message {
   :order(Order { command: 7, run, scope, level })
 }
@@ -357,7 +367,7 @@ test "a block that was handed the token during a pause gives a timeout's notice 
   _ = controller.hear(0, order_of(:ring, 1))
   _ = controller.hear(1, :token(3))
   _ = controller.hear(0, order_of(:ring, 2))
-  expect controller.activity is :asking(3, _) and not controller.opens()
+  expect controller.activity is :asking(bid) and bid.turn == 3 and not controller.opens()
 }
 
 test "gossip is obeyed only by the run that it's for, and answered only if the two then differ" {

@@ -230,7 +230,7 @@ test "an outage at any moment of a handover or a skip leaves the order as it was
 
 test "a block that goes deaf as it's handed the token gives its promises back" {
   var field = near_end_of_b(0)
-  while field.machines[2].controller?.activity is not some(:asking(_, _)) { field.run_for(1) }
+  while field.machines[2].controller?.activity is not some(:asking(_)) { field.run_for(1) }
   for other in 0..5 { field.cut_link(other, 2) }
   deaf_at = field.now
   expect field.first_blocks(6) == "ABDEAB"

@@ -73,7 +73,7 @@ test "a block that asked without getting a quorum hasn't had its turn" {
   field.run_for(100)
   for place in 2..5 { field.power_off(place) }
   field.run_for(5400)
-  expect field.machines[1].controller?.activity is some(:asking(_, _))
+  expect field.machines[1].controller?.activity is some(:asking(_))
   field.restart_all()
   expect field.next_to_water(1) == [1]
 }

@@ -51,7 +51,7 @@ fn describe_valve(controller: Controller, rival: addr.Endpoint?, now: Time) -> T
     "open for {Duration.from_ms(end - now)} more"
   } else if controller.truce.is_held(now) and rival is some(address) {
     "shut, holding off for another ring file at {address}"
-  } else if controller.activity is :calling(_) | :asking(_, _) {
+  } else if controller.activity is :calling(_) | :asking(_) {
     "shut, until a quorum promises the pump"
   } else {
     "shut"
