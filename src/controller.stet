@@ -7,6 +7,7 @@ import ./conduct {
 }
 import ./keeper { Keeper, State }
 import ./level { is_pause }
+import ./line { Line }
 import ./message { Gossip, Memory, Message, Order, Receipt, Turn }
 import ./pauses { Pauses }
 import ./quorum { has_quorum }
@@ -37,9 +38,6 @@ pub fn Action.message(self) -> Message? {
   }
 }
 
-// The first in line of the callers that have a quorum. It's forgotten soon after its last call.
-data FrontRunner { turn: Turn = 0, until: Time = 0 }
-
 // A turn whose valve a pause has shut, and until when the others would wait for it.
 data ShortTurn { turn: Turn = 0, until: Time = 0 }
 
@@ -53,13 +51,11 @@ pub type Controller {
   pub readonly keeper: Keeper,
   pub readonly truce: Truce = Truce(),
   pub readonly activity: Activity = :waiting,
-  deferred_until: Time = 0,  // A block that's ahead of this one has until then to take the pump.
-  backed_until: Time = 0,  // a timeout after a quorum last answered its call
+  line: Line = Line(),
   last_wait_end: Time = 0,  // when the wait of its last bid ended, or would have
   promised_turn: Turn = 0,  // what the voter's latest promise was for
   own_turn: Turn? = none,  // this block's latest turn to water, as the ring now numbers it
   releases: Map<Place, Ticket> = Map(),  // the last to arrive from each block
-  front_runner: FrontRunner = FrontRunner {},
   short_turn: ShortTurn = ShortTurn {},
   resumed_at: Time = 0,
   gossip_to: Place,  // who is next to be sent its pauses
@@ -259,7 +255,7 @@ pub fn Controller.receive(edit self, sender: Place, message: Message, now: Uptim
 
   // The ring has moved on, so other blocks are ahead of this one now.
   if @token.last_watered != last_watered {
-    @deferred_until = now
+    @line.stop_deferring(now)
     match @activity {
       :calling(_) => @activity = :waiting
       :asking(_) => @release(now)
@@ -386,7 +382,7 @@ fn Controller.waits_in_vain(self, now: Time) -> Bool {
 }
 
 fn Controller.call_at(self) -> Time {
-  max(@token.call_at(@ring, @place, @resumed_at), @deferred_until)
+  max(@token.call_at(@ring, @place, @resumed_at), @line.deferred_until)
 }
 
 fn Controller.has_token(self) -> Bool {
@@ -400,7 +396,7 @@ fn Controller.sent_token(self) -> Bool {
 // Returns whether it's this controller's job to give notice to rings with other files.
 fn Controller.expects_water(self, now: Time) -> Bool {
   is_handing_over = @sent_token() and @token.is_worth_sending(@ring, now)
-  is_next = @activity is :calling(_) and @deferred_until <= now < @backed_until
+  is_next = @activity is :calling(_) and @line.is_next(now)
   @activity is :asking(_) | :watering(_)
     or ((is_handing_over or is_next) and not @truce.is_held(now))
 }
@@ -441,7 +437,7 @@ fn Controller.lease_left(self, now: Time) -> Span? {
 // It goes on calling, which is how it hears whether the other ring still has the pump.
 fn Controller.hold_off(edit self, until: Time) {
   @truce.hold_off(until)
-  @backed_until = 0
+  @line.forget_backing()
   if edit @activity is :calling(roll) { _ = roll.take_backing() }
 }
 
@@ -484,7 +480,7 @@ fn Controller.is_ahead(self, turn: Turn) -> Bool { turn < @token.next_turn(@ring
 // Lets another block go first, if its turn comes before this one's.
 fn Controller.defer_to(edit self, turn: Turn, now: Time) {
   if not @is_ahead(turn) { return }
-  @deferred_until = now + @ring.timeout
+  @line.defer(@ring, now)
   if @activity is :asking(_) { @release(now) }
 }
 
@@ -541,39 +537,57 @@ fn Controller.hear_call(
   is_backed: Bool,
   now: Time,
 ) {
-  @hear_memory(memory, now)
-
-  // The lease may be over sooner than this block was told. A backed call settles that, since a
-  // quorum was free after the valve opened. A voter that has made no promise takes any caller's
-  // word.
-  if is_backed or not @voter.is_bound(now) { @token.hear_lease_over(memory.turn, now) }
+  @learn_from_call(memory, is_backed, now)
   if memory.turn < @token.last_watered or @token.time_left(now) is not none {
     @bring_up_to_date(call, now)
     return
   }
 
   if @pauses.covers(call.place) { return }
+  turn = @token.next_turn(@ring, call.place)
 
   // The caller may not hear the front runner, but any two quorums share a controller that hears
   // both.
-  turn = @token.next_turn(@ring, call.place)
-  if now < @front_runner.until and @token.last_watered < @front_runner.turn < turn {
-    @actions.push(:send(call.place, :hold(@front_runner.turn)))
+  if @line.is_behind_front_runner(turn, @token.last_watered, now) {
+    @actions.push(:send(call.place, :hold(@line.front_runner)))
   } else {
-    if is_backed {
-      if turn != @front_runner.turn and sender == call.place { @pass_call_on(memory, call) }
-      @front_runner = FrontRunner { turn, until: now + @ring.timeout / 2 }
-    }
-
-    if not @voter.is_bound(now) and not @truce.is_held(now) {
-      @actions.push(:send(call.place, :answer(@token.memory(now), call)))
-    }
+    if is_backed { @follow_front_runner(sender, memory, call, now) }
+    @answer_if_free(call, now)
   }
 
   @remind_holder()
+  @join_roll_call(turn, is_backed, now)
+}
 
-  // This block has to join in, or the caller may skip it. It only lets a backed caller go first,
-  // since one that can't hear goes on calling forever.
+// A call says who watered last, and that the caller takes that lease to be over. It may be over
+// sooner than this block was told. A backed call settles that, since a quorum was free after the
+// valve opened. A voter that has made no promise takes any caller's word.
+fn Controller.learn_from_call(edit self, memory: Memory, is_backed: Bool, now: Time) {
+  @hear_memory(memory, now)
+  if is_backed or not @voter.is_bound(now) { @token.hear_lease_over(memory.turn, now) }
+}
+
+// A call that has been passed on already isn't passed on again.
+fn Controller.follow_front_runner(
+  edit self,
+  sender: Place,
+  memory: Memory,
+  call: Ticket,
+  now: Time,
+) {
+  turn = @token.next_turn(@ring, call.place)
+  if turn != @line.front_runner and sender == call.place { @pass_call_on(memory, call) }
+  @line.note_front_runner(@ring, turn, now)
+}
+
+fn Controller.answer_if_free(edit self, call: Ticket, now: Time) {
+  if @voter.is_bound(now) or @truce.is_held(now) { return }
+  @actions.push(:send(call.place, :answer(@token.memory(now), call)))
+}
+
+// This block has to call too, or the caller whose turn this is may skip it. It only lets a backed
+// caller go first, since one that can't hear goes on calling forever.
+fn Controller.join_roll_call(edit self, turn: Turn, is_backed: Bool, now: Time) {
   @token.stop_waiting(now)
   if is_backed { @defer_to(turn, now) }
   if @is_ahead(turn) and edit @activity is :calling(roll) { roll.hear_block_ahead() }
@@ -597,8 +611,8 @@ fn Controller.hear_answer(edit self, voter: Place, memory: Memory, call: Ticket,
   if @truce.is_held(now) { return }
   :calling(roll) = edit @activity else return
   if call.run != @valve.run or not roll.hear_answer(@ring, voter, call.time, now) { return }
-  @backed_until = now + @ring.timeout
-  if now >= @deferred_until and @token.has_waited(@ring, @place, roll, now) {
+  @line.note_backing(@ring, now)
+  if not @line.is_deferring(now) and @token.has_waited(@ring, @place, roll, now) {
     @start_asking(@wait_after_roll_call(now), now)
   }
 }
@@ -708,7 +722,7 @@ fn Controller.hear_release(edit self, release: Ticket, now: Time) {
   // The block that asked has given up. Those that never heard it haven't been waiting for it.
   if @token.stage is :claimed and not @voter.is_bound(now) {
     @token.stop_waiting(now)
-    @deferred_until = now
+    @line.stop_deferring(now)
   }
 }
 
@@ -745,7 +759,7 @@ fn Controller.resend(edit self, now: Time) {
 
   match edit @activity {
     :waiting => {}
-    :calling(roll) => if now < @deferred_until {
+    :calling(roll) => if @line.is_deferring(now) {
       roll.pause(now)
     } else if roll.try_call(@ring, now) {
       call = Message.call(@token.memory(now), @valve.request(now), roll.take_backing())
