@@ -7,6 +7,7 @@ import ./conduct {
 }
 import ./keeper { Keeper, State }
 import ./level { is_pause }
+import ./ledger { Ledger }
 import ./line { Line }
 import ./message { Gossip, Memory, Message, Order, Receipt, Turn }
 import ./pauses { Pauses }
@@ -53,9 +54,8 @@ pub type Controller {
   pub readonly activity: Activity = :waiting,
   line: Line = Line(),
   last_wait_end: Time = 0,  // when the wait of its last bid ended, or would have
-  promised_turn: Turn = 0,  // what the voter's latest promise was for
+  ledger: Ledger = Ledger(),
   own_turn: Turn? = none,  // this block's latest turn to water, as the ring now numbers it
-  releases: Map<Place, Ticket> = Map(),  // the last to arrive from each block
   short_turn: ShortTurn = ShortTurn {},
   resumed_at: Time = 0,
   gossip_to: Place,  // who is next to be sent its pauses
@@ -620,26 +620,16 @@ fn Controller.hear_answer(edit self, voter: Place, memory: Memory, call: Ticket,
 fn Controller.hear_request(edit self, turn: Turn, request: Ticket, longer_lease: Span?, now: Time) {
   // This is what keeps a paused valve shut if its own controller hasn't heard the order.
   if @pauses.covers(request.place) { return }
-
-  // After a very short lease, the release can overtake the request. A promise made then would hold
-  // up the next block, unless the last holder could be reminded of it.
-  if @releases.get(request.place) is some(release)
-      and release.run == request.run
-      and request.time < release.time {
-    return
-  }
-
+  if @ledger.is_overtaken(request) { return }
   if not @token.hear_claim(turn, now) {
     @bring_up_to_date(request, now)
     return
   }
 
-  has_lapsed =
-    @voter.promised is some(earlier) and earlier.run != request.run and not @voter.is_bound(now)
-  if has_lapsed and turn <= @promised_turn {
-    @actions.push(:send(request.place, :lapsed(@promised_turn, request)))
+  if @ledger.lapsed_turn(@voter, request, now) is some(lapsed) and turn <= lapsed {
+    @actions.push(:send(request.place, :lapsed(lapsed, request)))
   } else if not @truce.is_held(now) and @voter.promise(@ring, request, now, longer_lease) {
-    @promised_turn = turn
+    @ledger.note_promise(turn)
     @actions.push(:send(request.place, :promise(request)))
   } else {
     @remind_holder()
@@ -717,7 +707,7 @@ fn Controller.try_open(edit self, now: Time) {
 
 fn Controller.hear_release(edit self, release: Ticket, now: Time) {
   @voter.hear_release(release, now)
-  @releases[release.place] = release
+  @ledger.note_release(release)
 
   // The block that asked has given up. Those that never heard it haven't been waiting for it.
   if @token.stage is :claimed and not @voter.is_bound(now) {
