@@ -253,16 +253,7 @@ pub fn Controller.receive(edit self, sender: Place, message: Message, now: Uptim
   prove follows_protocol(old self, self, :from_ring(sender, message), now)
   prove reports_its_valve(old self, self, now)
 
-  // The ring has moved on, so other blocks are ahead of this one now.
-  if @token.last_watered != last_watered {
-    @line.stop_deferring(now)
-    match @activity {
-      :calling(_) => @activity = :waiting
-      :asking(_) => @release(now)
-      :waiting | :watering(_) => {}
-    }
-  }
-
+  if @token.last_watered != last_watered { @lose_place_in_line(now) }
   prove reports_its_valve(old self, self, now)
   @tick(now)
 }
@@ -725,28 +716,11 @@ fn Controller.send_gossip(edit self, to: Place, for_run: u64) {
   @actions.push(:send(to, :gossip(Gossip { from_run: @valve.run, for_run, pauses: @pauses })))
 }
 
+// Any message may be lost, so whatever is still true is said again in every interval.
 fn Controller.resend(edit self, now: Time) {
-  if @pauses.has_orders() {
-    // It doesn't know the other's run, so it gives its own.
-    @send_gossip(@gossip_to, @valve.run)
-    @gossip_to = (@gossip_to + 1) % @ring.size()
-  }
-
-  if @token.is_worth_sending(@ring, now) {
-    // The others pass it on too, in case its sender has died or can't reach its owner.
-    token = Message.token(@token.turn)
-    if @sent_token() {
-      @broadcast(token, now)
-    } else {
-      @actions.push(:send(owner(@ring, @token.turn), token))
-    }
-  }
-
-  // Whoever hasn't heard this is still waiting out the lease.
-  if now < @short_turn.until and @short_turn.turn == @token.last_watered {
-    @actions.push(:broadcast(:shut(@short_turn.turn)))
-  }
-
+  @gossip_to_next()
+  @resend_token(now)
+  @resend_short_turn(now)
   match edit @activity {
     :waiting => {}
     :calling(roll) => if @line.is_deferring(now) {
@@ -798,3 +772,39 @@ fn Controller.release(edit self, now: Time) {
 fn Controller.held_turn(self) -> Turn { @own_turn else panic("watering needs a turn") }
 
 fn Controller.lease_end(self) -> Time { @valve.lease_end else panic("watering needs a lease") }
+
+fn Controller.gossip_to_next(edit self) {
+  if not @pauses.has_orders() { return }
+
+  // It doesn't know the other's run, so it gives its own.
+  @send_gossip(@gossip_to, @valve.run)
+  @gossip_to = (@gossip_to + 1) % @ring.size()
+}
+
+// The others pass it on too, in case its sender has died or can't reach its owner.
+fn Controller.resend_token(edit self, now: Time) {
+  if not @token.is_worth_sending(@ring, now) { return }
+  token = Message.token(@token.turn)
+  if @sent_token() {
+    @broadcast(token, now)
+  } else {
+    @actions.push(:send(owner(@ring, @token.turn), token))
+  }
+}
+
+// Whoever hasn't heard that a pause has shut the valve is still waiting out the lease.
+fn Controller.resend_short_turn(edit self, now: Time) {
+  if now < @short_turn.until and @short_turn.turn == @token.last_watered {
+    @actions.push(:broadcast(:shut(@short_turn.turn)))
+  }
+}
+
+// The ring has moved on, so other blocks are ahead of this one now.
+fn Controller.lose_place_in_line(edit self, now: Time) {
+  @line.stop_deferring(now)
+  match @activity {
+    :calling(_) => @activity = :waiting
+    :asking(_) => @release(now)
+    :waiting | :watering(_) => {}
+  }
+}
