@@ -1,13 +1,23 @@
 // One block's controller. It's given each message and the time, and says what to do, without using
 // the network or a clock itself.
+//
+// This file has its state, the calls that the server makes, and what's claimed of them. Each of its
+// jobs has a part in controller/.
+part controller/turns
+part controller/calling
+part controller/watering
+part controller/voting
+part controller/pausing
+part controller/notice
+
 import ./bid { Bid, Wait }
 import ./conduct {
   follows_protocol, forgets_no_order, frees_every_voter, is_paused_in, keeps_watering,
   reports_its_valve,
 }
 import ./keeper { Keeper, State }
-import ./level { is_pause }
 import ./ledger { Ledger }
+import ./level { is_pause }
 import ./line { Line }
 import ./message { Gossip, Memory, Message, Order, Receipt, Turn }
 import ./pauses { Pauses }
@@ -39,9 +49,6 @@ pub fn Action.message(self) -> Message? {
   }
 }
 
-// A turn whose valve a pause has shut, and until when the others would wait for it.
-data ShortTurn { turn: Turn = 0, until: Time = 0 }
-
 pub type Controller {
   pub readonly ring: Ring,
   pub readonly place: Place,
@@ -52,18 +59,23 @@ pub type Controller {
   pub readonly keeper: Keeper,
   pub readonly truce: Truce = Truce(),
   pub readonly activity: Activity = :waiting,
-  line: Line = Line(),
-  last_wait_end: Time = 0,  // when the wait of its last bid ended, or would have
-  ledger: Ledger = Ledger(),
-  own_turn: Turn? = none,  // this block's latest turn to water, as the ring now numbers it
-  short_turn: ShortTurn = ShortTurn {},
-  resumed_at: Time = 0,
-  gossip_to: Place,  // who is next to be sent its pauses
-  resend_at: Time = 0,
-  spoke_at: Time = -notice_interval,  // when rings with other files last heard from it
-  speak_at: Time? = none,             // when they next have to
   pub readonly actions: List<Action> = [],
   pub readonly last_opened: ProofOnly<Turn> = proof_only(0),  // as it was numbered at the time
+  resend_at: Time = 0,
+  // for calling
+  line: Line = Line(),
+  // for watering
+  last_wait_end: Time = 0,  // when the wait of its last bid ended, or would have
+  own_turn: Turn? = none,   // this block's latest turn to water, as the ring now numbers it
+  // for voting
+  ledger: Ledger = Ledger(),
+  // for pausing
+  short_turn: ShortTurn = ShortTurn {},
+  resumed_at: Time = 0,
+  gossip_to: Place,                   // who is next to be sent its pauses
+  // for giving notice
+  spoke_at: Time = -notice_interval,  // when rings with other files last heard from it
+  speak_at: Time? = none,             // when they next have to
 }
   claim @valve.place == @place < @ring.blocks.size
     and @valve.covered_until.size == @ring.blocks.size
@@ -327,395 +339,6 @@ pub fn Controller.stop(edit self, now: Uptime) {
   }
 }
 
-// A paused block neither calls nor asks, so the others skip it as they would a dead one.
-fn Controller.is_paused(self) -> Bool { @pauses.covers(@place) }
-
-fn Controller.obey(edit self, take pauses: Pauses, now: Time) {
-  proved require pauses.blocks.size == @ring.size()
-
-  if pauses.covers(@place) {
-    @stand_down(is_pause(pauses.ring), now)
-  } else if @is_paused() {
-    @resumed_at = now
-
-    // The token has lain here through the pause, and its sender's notice may have ended long ago.
-    if @has_token() { @truce.doubt_token() }
-  }
-
-  @pauses = pauses
-}
-
-fn Controller.stand_down(edit self, is_ring_paused: Bool, now: Time) {
-  match @activity {
-    :waiting | :calling(_) => @activity = :waiting
-    :asking(_) => @release(now)
-    :watering(turn) => {
-      until = @lease_end() + @ring.margin + @ring.timeout
-      @short_turn = ShortTurn { turn: @held_turn(), until }
-      @token.hear_lease_over(@held_turn(), now)
-      @resend_at = now
-
-      // The next block may not have heard of the ring's pause yet. Given the token, it would spend
-      // its turn in a moment.
-      if is_ring_paused { @shut_valve(turn, now) } else { @pass_token(turn, now) }
-    }
-  }
-}
-
-// A controller that has just started knows of no holder, and counts on the others' calls to tell it
-// that the pump is free. But paused blocks don't call, so if they make a quorum, it has to.
-fn Controller.waits_in_vain(self, now: Time) -> Bool {
-  knows_no_holder = @voter.promised is none and @token.stage is not :opened(_)
-  now < @token.overdue_at
-    and knows_no_holder
-    and not @is_paused()
-    and has_quorum(@pauses.blocks, is_pause)
-}
-
-fn Controller.call_at(self) -> Time {
-  max(@token.call_at(@ring, @place, @resumed_at), @line.deferred_until)
-}
-
-fn Controller.has_token(self) -> Bool {
-  @token.stage is :passed and owner(@ring, @token.turn) == @place
-}
-
-fn Controller.sent_token(self) -> Bool {
-  @token.stage is :passed and owner(@ring, @token.turn - 1) == @place
-}
-
-// Returns whether it's this controller's job to give notice to rings with other files.
-fn Controller.expects_water(self, now: Time) -> Bool {
-  is_handing_over = @sent_token() and @token.is_worth_sending(@ring, now)
-  is_next = @activity is :calling(_) and @line.is_next(now)
-  @activity is :asking(_) | :watering(_)
-    or ((is_handing_over or is_next) and not @truce.is_held(now))
-}
-
-// Returns from when rings with other files have to keep hearing from this controller, if they do.
-fn Controller.speaks_from(self, now: Time) -> Time? {
-  match @activity {
-    :asking(bid) => bid.since
-    _ if @expects_water(now) => now
-    :waiting if @token.is_nearly_due(@ring, @place, 0) => @token.overdue_at
-    :calling(roll) if @token.is_nearly_due(@ring, @place, roll.counted) => now
-    else => none
-  }
-}
-
-// Fills any gap in what it sends anyway.
-fn Controller.keep_speaking(edit self, now: Time) {
-  is_giving_notice = @expects_water(now)
-  if not is_giving_notice { @truce.end_notice() }
-  from = @speaks_from(now)
-  if from is some(time) and now >= max(time, @spoke_at + notice_interval) {
-    message: Message = match @activity {
-      :watering(_) => @news_of_valve(now)
-      else => if is_giving_notice { :notice } else { :hello }
-    }
-
-    @broadcast(message, now)
-  }
-
-  @speak_at = from.map(time => max(time, @spoke_at + notice_interval))
-}
-
-// Returns how much longer a valve of this ring is open, or none if none is known to be.
-fn Controller.lease_left(self, now: Time) -> Span? {
-  if @valve.is_open(now) { @lease_end() - now } else { @token.time_left(now) }
-}
-
-// It goes on calling, which is how it hears whether the other ring still has the pump.
-fn Controller.hold_off(edit self, until: Time) {
-  @truce.hold_off(until)
-  @line.forget_backing()
-  if edit @activity is :calling(roll) { _ = roll.take_backing() }
-}
-
-fn Controller.start_calling(edit self, now: Time) {
-  proved require @activity is not :watering(_) and not @is_paused()
-
-  @activity = :calling(RollCall(@ring, now))
-  @resend_at = now
-}
-
-fn Controller.start_asking(edit self, wait: Wait, now: Time) {
-  proved require @activity is not :watering(_) and not @is_paused()
-
-  turn = @token.next_turn(@ring, @place)
-  if @token.hear_claim(turn, now) {
-    since = max(now, @valve.released_before)
-    @activity = :asking(Bid(@ring, turn, since, wait))
-    @resend_at = since
-  }
-}
-
-// A handover needs no notice, since the last holder's runs on into this one's.
-fn Controller.wait_with_token(self, now: Time) -> Wait {
-  if @truce.doubts_token {
-    Wait { reason: :giving_notice, until: now + @ring.time_to_reply() }
-  } else {
-    Wait { reason: :left_over, until: @last_wait_end }
-  }
-}
-
-// It has been speaking for a timeout, which leaves only a fast clock to allow for, unless another
-// file has replied.
-fn Controller.wait_after_roll_call(self, now: Time) -> Wait {
-  until = max(now + @ring.time_to_reply() - @ring.timeout, @truce.clear_at(@ring, now))
-  Wait { reason: :giving_notice, until }
-}
-
-fn Controller.is_ahead(self, turn: Turn) -> Bool { turn < @token.next_turn(@ring, @place) }
-
-// Lets another block go first, if its turn comes before this one's.
-fn Controller.defer_to(edit self, turn: Turn, now: Time) {
-  if not @is_ahead(turn) { return }
-  @line.defer(@ring, now)
-  if @activity is :asking(_) { @release(now) }
-}
-
-// A higher turn usually watered later. But if a quorum forgot the turn and began again from 1, the
-// higher number is the stale one. The block that watered last can tell, from the age, and it then
-// gives its own turn a number that's higher still.
-fn Controller.hear_memory(edit self, memory: Memory, now: Time) {
-  if memory.turn <= @token.last_watered { return }
-  own = @token.memory(now)
-  @token.hear_used(memory, now)
-  if @valve.is_open(now) {
-    @renumber_open_valve(now)
-  } else if @own_turn == own.turn and memory.age > with_drift(own.age + @ring.timeout) {
-    turn = @token.next_turn(@ring, @place)
-    @own_turn = turn
-    @token.hear_used(Memory { turn, age: own.age }, now)
-  }
-}
-
-// An open valve is the latest to water, so a higher turn is stale, whichever message brought it.
-fn Controller.renumber_open_valve(edit self, now: Time) {
-  if not @valve.is_open(now) or @token.last_watered <= @held_turn() { return }
-  turn = @token.next_turn(@ring, @place)
-  @own_turn = turn
-  @token.hear_watering(@ring, turn, @lease_end() - now, now)
-}
-
-// A token that's relayed to a controller that has just started may be from a holder that was
-// stopped a while ago, and whose notice ended then.
-fn Controller.hear_token(edit self, sender: Place, turn: Turn, now: Time) {
-  is_relayed = owner(@ring, turn) != (sender + 1) % @ring.size()
-  if is_relayed and now < @ring.timeout { @truce.doubt_token() }
-  @token.hear_passed(turn, now)
-}
-
-// If the ring forgot the turn that's in this state file, the holder has to hear of it while its
-// valve is open. At the handover, it would pass for the last to water.
-fn Controller.hear_watering(edit self, sender: Place, turn: Turn, left: Span, now: Time) {
-  if @token.stage is :remembered and turn < @token.last_watered {
-    @actions.push(:send(sender, :answer(@token.memory(now), @valve.request(now))))
-  }
-
-  @token.hear_watering(@ring, turn, left, now)
-
-  // Its calls would tell the others that the valve has shut.
-  if @activity is :calling(_) and @token.time_left(now) is not none { @activity = :waiting }
-}
-
-fn Controller.hear_call(
-  edit self,
-  sender: Place,
-  memory: Memory,
-  call: Ticket,
-  is_backed: Bool,
-  now: Time,
-) {
-  @learn_from_call(memory, is_backed, now)
-  if memory.turn < @token.last_watered or @token.time_left(now) is not none {
-    @bring_up_to_date(call, now)
-    return
-  }
-
-  if @pauses.covers(call.place) { return }
-  turn = @token.next_turn(@ring, call.place)
-
-  // The caller may not hear the front runner, but any two quorums share a controller that hears
-  // both.
-  if @line.is_behind_front_runner(turn, @token.last_watered, now) {
-    @actions.push(:send(call.place, :hold(@line.front_runner)))
-  } else {
-    if is_backed { @follow_front_runner(sender, memory, call, now) }
-    @answer_if_free(call, now)
-  }
-
-  @remind_holder()
-  @join_roll_call(turn, is_backed, now)
-}
-
-// A call says who watered last, and that the caller takes that lease to be over. It may be over
-// sooner than this block was told. A backed call settles that, since a quorum was free after the
-// valve opened. A voter that has made no promise takes any caller's word.
-fn Controller.learn_from_call(edit self, memory: Memory, is_backed: Bool, now: Time) {
-  @hear_memory(memory, now)
-  if is_backed or not @voter.is_bound(now) { @token.hear_lease_over(memory.turn, now) }
-}
-
-// A call that has been passed on already isn't passed on again.
-fn Controller.follow_front_runner(
-  edit self,
-  sender: Place,
-  memory: Memory,
-  call: Ticket,
-  now: Time,
-) {
-  turn = @token.next_turn(@ring, call.place)
-  if turn != @line.front_runner and sender == call.place { @pass_call_on(memory, call) }
-  @line.note_front_runner(@ring, turn, now)
-}
-
-fn Controller.answer_if_free(edit self, call: Ticket, now: Time) {
-  if @voter.is_bound(now) or @truce.is_held(now) { return }
-  @actions.push(:send(call.place, :answer(@token.memory(now), call)))
-}
-
-// This block has to call too, or the caller whose turn this is may skip it. It only lets a backed
-// caller go first, since one that can't hear goes on calling forever.
-fn Controller.join_roll_call(edit self, turn: Turn, is_backed: Bool, now: Time) {
-  @token.stop_waiting(now)
-  if is_backed { @defer_to(turn, now) }
-  if @is_ahead(turn) and edit @activity is :calling(roll) { roll.hear_block_ahead() }
-}
-
-// The blocks that a new front runner would skip may not hear it. One that has restarted, or whose
-// news came late, has no other way to tell that the token is overdue.
-fn Controller.pass_call_on(edit self, memory: Memory, call: Ticket) {
-  for turn in memory.turn + 1..@token.next_turn(@ring, call.place) {
-    place = owner(@ring, turn)
-    if not @pauses.covers(place) { @actions.push(:send(place, :call(memory, call, true))) }
-  }
-}
-
-fn Controller.hear_answer(edit self, voter: Place, memory: Memory, call: Ticket, now: Time) {
-  if memory.turn != @token.last_watered {
-    @hear_memory(memory, now)
-    return
-  }
-
-  if @truce.is_held(now) { return }
-  :calling(roll) = edit @activity else return
-  if call.run != @valve.run or not roll.hear_answer(@ring, voter, call.time, now) { return }
-  @line.note_backing(@ring, now)
-  if not @line.is_deferring(now) and @token.has_waited(@ring, @place, roll, now) {
-    @start_asking(@wait_after_roll_call(now), now)
-  }
-}
-
-fn Controller.hear_request(edit self, turn: Turn, request: Ticket, longer_lease: Span?, now: Time) {
-  // This is what keeps a paused valve shut if its own controller hasn't heard the order.
-  if @pauses.covers(request.place) { return }
-  if @ledger.is_overtaken(request) { return }
-  if not @token.hear_claim(turn, now) {
-    @bring_up_to_date(request, now)
-    return
-  }
-
-  if @ledger.lapsed_turn(@voter, request, now) is some(lapsed) and turn <= lapsed {
-    @actions.push(:send(request.place, :lapsed(lapsed, request)))
-  } else if not @truce.is_held(now) and @voter.promise(@ring, request, now, longer_lease) {
-    @ledger.note_promise(turn)
-    @actions.push(:send(request.place, :promise(request)))
-  } else {
-    @remind_holder()
-  }
-
-  @token.wait_until(@voter.bound_until)
-  @defer_to(turn, now)
-}
-
-// A holder that didn't give its promise back during this block's roll call may have watered
-// unheard, so its turn counts as used. The voter can't judge that, since the request may be old.
-fn Controller.hear_lapsed(edit self, turn: Turn, request: Ticket, now: Time) {
-  :asking(bid) = @activity else return
-  if request.run == @valve.run and request.time >= bid.since {
-    @token.hear_used(Memory { turn, age: 0 }, now)
-  }
-}
-
-// The ticket's sender may be out of the holder's reach, so tell it who is watering, or last did.
-fn Controller.bring_up_to_date(edit self, ticket: Ticket, now: Time) {
-  news: Message = if @token.time_left(now) is some(left) {
-    :watering(@token.turn, left)
-  } else {
-    :answer(@token.memory(now), ticket)
-  }
-
-  @actions.push(:send(ticket.place, news))
-}
-
-// The release may have been lost. A controller answers an unwanted promise with another.
-fn Controller.remind_holder(edit self) {
-  if @voter.promised is some(earlier) { @actions.push(:send(earlier.place, :promise(earlier))) }
-}
-
-fn Controller.hear_promise(edit self, voter: Place, request: Ticket, now: Time) {
-  is_own = request.run == @valve.run
-  match edit @activity {
-    :waiting | :calling(_) => if is_own {
-      @actions.push(:send(voter, :release(@valve.release(now))))
-    }
-    :asking(bid) => {
-      if is_own { bid.hear_promise(voter, request) }
-      if bid.is_waiting(now) or @truce.is_held(now) { return }
-      @valve.hear_promise(@ring, voter, request)
-      @save_or_open(now)
-    }
-    :watering(_) => {}
-  }
-}
-
-// Takes a bid's next step, if a quorum's promises allow. The turn is saved first, or a power cut as
-// the valve opens would have it water twice.
-fn Controller.save_or_open(edit self, now: Time) {
-  :asking(bid) = edit @activity else return
-  if @keeper.has_yet_to_save(bid.turn) and not bid.has_begun_saving() {
-    if @valve.could_open(@ring, now) { bid.wait_for_save(@ring, now) }
-  } else {
-    @try_open(now)
-  }
-}
-
-fn Controller.try_open(edit self, now: Time) {
-  :asking(bid) = @activity else return
-  if not @valve.try_open(@ring, now) { return }
-  turn = bid.turn
-  @last_wait_end = bid.wait.until
-  @activity = :watering(turn)
-  @own_turn = turn
-  @last_opened = proof_only(turn)
-  @truce.note_opening()
-  @token.hear_watering(@ring, turn, @valve.lease(@ring), now)
-  @actions.push(:valve_opened(turn, now))
-  @resend_at = now
-}
-
-fn Controller.hear_release(edit self, release: Ticket, now: Time) {
-  @voter.hear_release(release, now)
-  @ledger.note_release(release)
-
-  // The block that asked has given up. Those that never heard it haven't been waiting for it.
-  if @token.stage is :claimed and not @voter.is_bound(now) {
-    @token.stop_waiting(now)
-    @line.stop_deferring(now)
-  }
-}
-
-fn Controller.hear_gossip(edit self, sender: Place, gossip: Gossip, now: Time) {
-  if gossip.for_run == @valve.run { @obey(@pauses.merged(gossip.pauses), now) }
-  if gossip.pauses != @pauses { @send_gossip(sender, gossip.from_run) }
-}
-
-fn Controller.send_gossip(edit self, to: Place, for_run: u64) {
-  @actions.push(:send(to, :gossip(Gossip { from_run: @valve.run, for_run, pauses: @pauses })))
-}
-
 // Any message may be lost, so whatever is still true is said again in every interval.
 fn Controller.resend(edit self, now: Time) {
   @gossip_to_next()
@@ -732,79 +355,5 @@ fn Controller.resend(edit self, now: Time) {
     :asking(bid) =>
       @broadcast(:request(bid.turn, @valve.request(now), @valve.longer_lease(@ring)), now)
     :watering(_) => @broadcast(@news_of_valve(now), now)
-  }
-}
-
-fn Controller.news_of_valve(self, now: Time) -> Message {
-  :watering(@held_turn(), @lease_end() - now)
-}
-
-fn Controller.broadcast(edit self, message: Message, now: Time) {
-  if message.is_notice() { @truce.note_notice(now) }
-  if message.is_notice() or not @expects_water(now) { @spoke_at = now }
-  @actions.push(:broadcast(message))
-}
-
-fn Controller.shut_valve(edit self, turn: Turn, now: Time) {
-  // If the controller was held up, the valve's own timer has already shut it.
-  @actions.push(:valve_shut(turn, min(now, @lease_end())))
-  @release(now)
-}
-
-fn Controller.pass_token(edit self, turn: Turn, now: Time) {
-  lease_end = @lease_end()
-  @shut_valve(turn, now)
-
-  // The ring may have gone on without it, and even begun again. So it waits and calls, since a call
-  // says how old its turn is, and a token doesn't.
-  if now >= lease_end + @ring.margin + @ring.timeout { return }
-  next = @held_turn() + 1
-  @token.hear_passed(next, now)
-  @actions.push(:broadcast(:token(next)))
-}
-
-fn Controller.release(edit self, now: Time) {
-  if @activity is :asking(bid) { @last_wait_end = bid.wait.until }
-  @activity = :waiting
-  @actions.push(:broadcast(:release(@valve.release(now))))
-}
-
-fn Controller.held_turn(self) -> Turn { @own_turn else panic("watering needs a turn") }
-
-fn Controller.lease_end(self) -> Time { @valve.lease_end else panic("watering needs a lease") }
-
-fn Controller.gossip_to_next(edit self) {
-  if not @pauses.has_orders() { return }
-
-  // It doesn't know the other's run, so it gives its own.
-  @send_gossip(@gossip_to, @valve.run)
-  @gossip_to = (@gossip_to + 1) % @ring.size()
-}
-
-// The others pass it on too, in case its sender has died or can't reach its owner.
-fn Controller.resend_token(edit self, now: Time) {
-  if not @token.is_worth_sending(@ring, now) { return }
-  token = Message.token(@token.turn)
-  if @sent_token() {
-    @broadcast(token, now)
-  } else {
-    @actions.push(:send(owner(@ring, @token.turn), token))
-  }
-}
-
-// Whoever hasn't heard that a pause has shut the valve is still waiting out the lease.
-fn Controller.resend_short_turn(edit self, now: Time) {
-  if now < @short_turn.until and @short_turn.turn == @token.last_watered {
-    @actions.push(:broadcast(:shut(@short_turn.turn)))
-  }
-}
-
-// The ring has moved on, so other blocks are ahead of this one now.
-fn Controller.lose_place_in_line(edit self, now: Time) {
-  @line.stop_deferring(now)
-  match @activity {
-    :calling(_) => @activity = :waiting
-    :asking(_) => @release(now)
-    :waiting | :watering(_) => {}
   }
 }
