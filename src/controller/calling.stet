@@ -93,6 +93,11 @@ fn Controller.follow_front_runner(
 // news came late, has no other way to tell that the token is overdue.
 fn Controller.pass_call_on(edit self, memory: Memory, call: Ticket) {
   for turn in memory.turn + 1..@token.next_turn(@ring, call.place) {
+    // Without this, the proof of `receive` takes three times as long.
+    invariant every action in @actions {
+      (old @actions).has(action) or action is :send(_, :call(_, _, _))
+    }
+
     place = owner(@ring, turn)
     if not @pauses.covers(place) { @actions.push(:send(place, :call(memory, call, true))) }
   }
