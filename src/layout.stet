@@ -1,5 +1,5 @@
-// The bytes of each message, as README.md lays them out, for the claims in wire.stet. Nothing here
-// runs in the program.
+// The bytes of each message, as PROTOCOL.md lays them out, for the claims in wire.stet. Nothing
+// here runs in the program.
 import ./level { Level }
 import ./message { Gossip, Memory, Message, Order, Receipt }
 import ./ticket { Ticket }

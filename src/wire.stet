@@ -1,4 +1,4 @@
-// A message as a signed datagram. README.md has the layout.
+// A message as a signed datagram. PROTOCOL.md has the layout.
 import cursor
 import sha256
 import ./layout {

@@ -22,7 +22,7 @@ test "every message fits what its receiver reads" (envelope: Envelope) {
 
 expect (receipt_size, sealed_size(longest_message), max_datagram_size) == (68, 2115, 2200)
 
-test "the layout is the one in README.md" {
+test "the layout is the one in PROTOCOL.md" {
   fields = ["01", "0102030405060708", "02", "02", "0000000000000009"]
   ticket_fields = ["02", "000000000000aabb", "0000000000001234"]
   expect codec.hex(encode(sample)) == fields.join("") + ticket_fields.join("")

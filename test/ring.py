@@ -24,7 +24,7 @@ def listen_as(ring, block):
 
 
 def check_layout():
-    """Listens in a block's place, and reads a call and a request as README.md lays them out."""
+    """Listens in a block's place, and reads a call and a request as PROTOCOL.md lays them out."""
     with plain_ring("ab", lease=0.1, timeout=0.5) as ring, listen_as(ring, "b") as listener:
         ring.start("a")
         bodies = {}
