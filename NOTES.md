@@ -41,29 +41,25 @@ None.
     repeated.
 
 ## Other rules
+SPEC.md and README.md give the rest.
 - A controller that never asked for the pump is skipped after the timeout, and not after a whole
   lease. One that did ask is a possible holder, and its lease and the margin are waited out.
 - A block that's skipped, that a quorum went on without, or that loses power during its lease
   doesn't get that water back. It waits for its next turn.
 - A block that was promised the pump, and then died or restarted unheard, has had its turn, since
   nobody can tell whether its valve opened. Any blocks that it had skipped wait for the next round.
-- Replayed datagrams may hold up watering, or cost blocks their turns.
 - If nobody in touch remembers the turn, as after a total power cut with no state files, it's
   forgotten, and watering starts again from the first live block. A controller that turns up later
   with the old turn makes the turn numbers jump, and the order goes on from the last block that watered.
-- A controller that has just started can water on the others' promises, but doesn't count toward a
-  quorum until the longest lease must be over.
-- SIGTERM or Ctrl-C shuts the valve and hands the token on at once, with no wait for the lease. Those
-  last messages are sent once, so if they're lost or overtaken, the lease is waited out.
+- A controller that's stopped sends its last messages once, so if they're lost or overtaken, its lease is
+  waited out.
 - The valve has its own timer. If its controller freezes, it still shuts on time, and the line that
   says so is printed late but has the true date. If it thaws more than the margin and the timeout
   after that, it passes no token on.
 - For a fifth of a timeout after it thaws, a controller that was frozen for over a timeout promises
   nothing.
-- A request that the network delays is promised from when it comes. If its holder then loses power, that
-  controller is that much later in counting toward a quorum.
-- Setting the date has no effect on a lease. A `shut` line is never dated before its `open` line, so if
-  the date was set back in between, it may have the same one.
+- Setting the date has no effect on a lease. If it's set back while a valve is open, the `shut` line may
+  have the same date as the `open` line.
 - A controller with another key or ring file is skipped like a dead one, and its datagrams are counted
   in the status. While another file is being heard, a roll call takes up to a timeout longer.
 - A side that loses its quorum still holds the other off until its last lease has been waited out, and
@@ -75,27 +71,19 @@ None.
   - A valve opens up to 1% of a timeout and 2 ms later after a roll call.
   - If the longest lease and the margin come to under 0.2 s, a start waits as if they came to that.
   - A block that's relayed the token in its first timeout after starting opens a timeout later.
-- A paused block takes a timeout to skip, like a dead one, and its controller counts toward the quorum.
-- A valve that a pause shuts has had its turn, and a resumed block waits for its place in the order.
-- After a total power cut, state files keep the pauses, and the order goes on after the block that
-  last watered.
-- A controller that has no state file, or whose last save failed, waters and obeys orders, but doesn't
-  count toward confirming one. It logs the first failure, and tries again in every timeout.
+- A controller that fails to save logs the first failure, and tries again in every timeout.
 - A block saves its turn before it opens its valve, and waits up to a timeout for that. If the power
   goes between the two, it has had its turn.
 - An order is given up after fifteen timeouts without a quorum. Unless every controller saves it, the
   command takes two timeouts more once a quorum has.
 - `no answer` names the controllers that never said that they had the order, even if they answered the
   command's first question.
-- A pause that wasn't confirmed may take effect even after a later resume, or for a moment during one.
 - A block that was handed the token while paused, and is resumed before it's skipped, opens a timeout
   later.
 - If the holder loses power just after a pause has shut its valve, whoever missed that news waits out
   its lease.
 - A block that's taken out of the ring file while paused is still paused if it's put back.
 - A state file still opens after a change of key. An empty file counts as damaged.
-- `--lease` may be longer than the block's own `lease_seconds`, up to the longest in the ring file. A
-  longer one is refused, since a controller that starts waits out only that long.
 - A silent holder with a shorter `--lease` may be waited out for its whole `lease_seconds`.
 - A second controller for a block can't take its address, and exits without watering.
 - Names are 1 to 64 letters, digits, hyphens or underscores. Names and addresses are unique, addresses

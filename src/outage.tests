@@ -152,7 +152,8 @@ fn Field.cut_one_way(edit self, fates: [Fate]) {
   }
 }
 
-// Returns when a quorum can promise the pump, going by README.md and not by the controllers' state.
+// Returns when a quorum can promise the pump, going by PROTOCOL.md and not by the controllers'
+// state.
 fn Field.promisable_at(self, fates: [Fate]) -> Int {
   last = @waterings[@waterings.size - 1]
   promised = max(last.lease, @ring.blocks[last.machine].lease)

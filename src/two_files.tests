@@ -42,7 +42,7 @@ fn draw_field(edit rng: random.Rng) -> Field {
   field
 }
 
-// Returns how long README.md gives a lease of this ring to be waited out, by a slow clock.
+// Returns how long PROTOCOL.md gives a lease of this ring to be waited out, by a slow clock.
 fn Ring.time_to_wait_out(self) -> Int { (@timeout + @longest_lease() + @margin) * 105 / 100 + 2 }
 
 // Returns about how long a ring takes from its start to its first opening.
