@@ -60,6 +60,12 @@ pub fn Valve.hear_promise(edit self, ring: Ring, voter: Place, request: Ticket) 
 
 // Returns whether a quorum's promises let a valve be open until this time.
 pub fn is_covered(covered_until: [Time], end: Time) -> Bool {
+  claim result == {
+    twice = 2 * covered_until.count(until => until >= end)
+    twice > covered_until.size
+      or (twice == covered_until.size and (covered_until.first() is some(first) and first >= end))
+  }
+
   has_quorum(covered_until, until => until >= end)
 }
 

@@ -9,6 +9,11 @@ fn promised_by(voters: [Place]) -> Valve {
   valve
 }
 
+test is_covered {
+  [9], 9 => true
+  [8], 9 => false
+}
+
 test "a quorum opens the valve for its whole lease, and it shuts by itself" {
   var valve = promised_by([0, 2])
   expect not valve.is_open(150)
