@@ -141,11 +141,13 @@ pub fn next_openings(count: Size, since: Checkpoint? = none) -> Text {
 }
 
 // The block has to be one of the next ten to open, within half a minute.
-pub fn wait_for_opening(block: Str) {
+pub fn wait_for_opening(block: Str, interval: Duration = 50ms) {
   since = checkpoint()
-  while not openings(since).contains(block) {
-    expect openings(since).size < 10 and checkpoint().at - since.at < 30_000
-    wait(50ms)
+  loop {
+    opened = openings(since)
+    if opened.contains(block) { return }
+    expect opened.size < 10 and checkpoint().at - since.at < 30_000
+    wait(interval)
   }
 }
 

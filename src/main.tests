@@ -206,11 +206,14 @@ test "whatever fails, no two valves are open at once, and then every block gets 
   set_time_limit(120s)
   with_ring(trio, began => {
     start("abc", state: none)
-    wait_for_opening("a")
+
+    // Cheaper runs let the simulation try more faults.
+    interval = 400ms
+    wait_for_opening("a", interval)
 
     // The check reads dates from the output. Another test moves the date.
     simulate(except: [:clock_jump], () => wait(6s))
-    for name in ["a", "b", "c"] { wait_for_opening(name) }
+    for name in ["a", "b", "c"] { wait_for_opening(name, interval) }
     expect_no_overlap(began, trio)
   })
 }
